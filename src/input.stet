@@ -1,0 +1,56 @@
+// What the readers of the three CSV files have in common.
+import csv
+import ./units { Amount, Resource, Rounding }
+
+// `line` is none if the fault lies with the file as a whole.
+pub data BadInput { line: Int? = none, message: Text }
+
+pub BadInput is Shown {
+  fn text(self) -> Text {
+    if @line is some(line) { "line {line}: {@message}" } else { @message }
+  }
+}
+
+pub fn next_row(edit reader: csv.Reader) -> Bool {
+  reader.next() catch e {
+    fail BadInput { line: e.line, message: "{e.kind.message()}" }
+  }
+}
+
+// Where the wanted columns are, and how many cells each row has.
+pub data Header<n> { columns: [Size; n], width: Size }
+
+pub fn read_header<n>(edit reader: csv.Reader, names: [Str; n]) -> Header<n> {
+  if not next_row(edit reader) { fail BadInput { message: "the file is empty" } }
+  found = reader.row.map(cell => cell.trim().lower_ascii())
+  var columns: [Size; n] = [0; n]
+  for at, name in names {
+    columns[at] = found.find_where(cell => cell == name)
+      else fail BadInput { line: reader.line, message: "there's no column named {name}" }
+    if found.count(cell => cell == name) > 1 {
+      fail BadInput { line: reader.line, message: "two columns are named {name}" }
+    }
+  }
+
+  Header { columns, width: found.size }
+}
+
+// Moves to the next row, which has to be as wide as the header.
+pub fn Header.next_row(self, edit reader: csv.Reader) -> Bool {
+  if not next_row(edit reader) { return false }
+  if reader.row.size != @width {
+    fail BadInput {
+      line: reader.line,
+      message: "expected {@width} cells, but found {reader.row.size}",
+    }
+  }
+
+  true
+}
+
+pub fn read_amount(cell: Str, resource: Resource, rounding: Rounding, line: Int) -> Amount {
+  units.parse_amount(cell.trim(), rounding) else fail BadInput {
+    line,
+    message: "{resource.name} must be from 0 to 1000000 {resource.unit}, written like 2.5, not \"{cell}\"",
+  }
+}

@@ -1,0 +1,88 @@
+// The price list, and the choice of a server size for a peak.
+import csv
+import ./input { BadInput }
+import ./units { Amount, PerResource }
+
+pub type Money = Decimal(2)
+
+// The limit keeps a whole bill far from overflowing.
+pub type Price = Money where 0 <= it <= 10_000_000_000
+
+// The percentage of a server's capacity that has to stay free.
+pub type Headroom = Int where 0 <= it <= 99
+
+pub type Capacity = Amount where it > 0
+pub data ServerSize { name: Text, capacity: PerResource<Capacity>, price: Price }
+
+pub spec fn leaves_free(demand: Int, capacity: Int, percent: Int) -> Bool {
+  (capacity - demand) * 100 >= capacity * percent
+}
+
+// Returns the highest demand that keeps the headroom.
+pub fn usable(capacity: Amount, headroom: Headroom) -> Int {
+  claim every demand: Int {
+    (demand <= result) == leaves_free(demand, capacity, headroom)
+  }
+
+  Int(capacity) * (100 - headroom) / 100
+}
+
+pub fn ServerSize.holds(self, peak: PerResource<u32>, headroom: Headroom) -> Bool {
+  claim result
+    == (leaves_free(peak.cpu, @capacity.cpu, headroom)
+      and leaves_free(peak.memory, @capacity.memory, headroom))
+
+  peak.cpu <= usable(@capacity.cpu, headroom) and peak.memory <= usable(@capacity.memory, headroom)
+}
+
+// Returns the position of the cheapest size that holds the peak. The first listed wins a tie.
+pub fn find_cheapest(sizes: [ServerSize], peak: PerResource<u32>, headroom: Headroom) -> Size? {
+  claim (result is none) == every size in sizes { not size.holds(peak, headroom) }
+  claim if result is some(chosen) {
+    chosen < sizes.size and sizes[chosen].holds(peak, headroom) and every size in sizes {
+      if size.holds(peak, headroom) { sizes[chosen].price <= size.price }
+    }
+  }
+
+  var cheapest: Size? = none
+  for at, size in sizes {
+    if not size.holds(peak, headroom) { continue }
+    if cheapest is some(best) and sizes[best].price <= size.price { continue }
+    cheapest = at
+  }
+
+  cheapest
+}
+
+fn read_capacity(cell: Str, resource: units.Resource, line: Int) -> Capacity {
+  Capacity.of(input.read_amount(cell, resource, :down, line))
+    else fail BadInput { line, message: "a server's {resource.name} must be above 0" }
+}
+
+fn parse_price(cell: Str) -> Price? { Price.of(try Money.read(cell.trim())) }
+
+pub fn parse(text: Str) -> List<ServerSize> {
+  var reader = csv.reader(text, ','), sizes = List<ServerSize>(), names = Set<Text>()
+  header = input.read_header(edit reader, ["size", "cpu", "memory", "price"])
+  [name_at, cpu_at, memory_at, price_at] = header.columns
+  while header.next_row(edit reader) {
+    line = reader.line
+    name = reader.row[name_at].trim()
+    if name.is_empty() { fail BadInput { line, message: "the size has no name" } }
+    if not names.add(name) { fail BadInput { line, message: "{name} is listed twice" } }
+    capacity = PerResource {
+      cpu: read_capacity(reader.row[cpu_at], :cpu, line),
+      memory: read_capacity(reader.row[memory_at], :memory, line),
+    }
+
+    price = parse_price(reader.row[price_at]) else fail BadInput {
+      line,
+      message: "price must be from 0 to 10000000000, with at most two decimal places",
+    }
+
+    sizes.push(ServerSize { name, capacity, price })
+  }
+
+  if sizes.is_empty() { fail BadInput { message: "there are no server sizes" } }
+  sizes
+}
