@@ -1,0 +1,154 @@
+// Reads each service's hourly readings, and lines them up on one timeline.
+import csv
+import parallel
+import time
+import csv/split
+import ./input { BadInput }
+import ./units { Amount, PerResource, Resource }
+
+pub const hours_per_day = 24
+pub const hours_per_week = 7 * hours_per_day
+const seconds_per_hour = 3600
+
+// Hours since the start of 1970, in UTC.
+pub type Hour = i32
+
+// `readings` has an item for each hour of the history, which is none if it's missing.
+pub data Service { name: Text, readings: PerResource<List<Amount?>> }
+
+// The services are in order of name, so the order of the file's rows can't change a plan.
+pub data History { start: Hour, hours: Size, services: List<Service> }
+
+// Writes the hour that's `offset` hours into the history, as in "2026-03-02 09:00".
+pub fn History.hour_text(self, offset: Int) -> Text {
+  hour = Int(@start) + offset
+  date = time.date(Moment.from_seconds(hour * seconds_per_hour))
+  "{date} {hour.floor_mod(hours_per_day).zero_pad(2)}:00"
+}
+
+// A run of whole rows, which one core reads.
+data Chunk { text: Str, lines_before: Size }
+
+// `service` is a position in the batch's `names`.
+data Row { line: Size, service: u32, hour: Hour, reading: PerResource<Amount?> }
+data Batch { names: List<Text>, rows: List<Row> }
+
+pub fn parse(text: Str, chunk_bytes: Size = 1 << 20) -> History {
+  var reader = csv.reader(text, ',')
+  header = input.read_header(edit reader, ["service", "hour", "cpu", "memory"])
+  batches = parallel.map(split_rows(text, chunk_bytes), chunk => {
+    read_batch(chunk, header, reader.line) catch e {
+      fail BadInput { ..e, line: e.line.map(line => chunk.lines_before + line) }
+    }
+  })
+
+  line_up(batches)
+}
+
+fn split_rows(text: Str, chunk_bytes: Size) -> List<Chunk> {
+  var chunks = List<Chunk>(), start = 0, lines_before = 0
+  for end in split.split_offsets(text.bytes, chunk_bytes) + [text.size] {
+    chunks.push(Chunk { text: text[start..end], lines_before })
+    lines_before += text.bytes[start..end].count(byte => byte == '\n')
+    start = end
+  }
+
+  chunks
+}
+
+// A failure's line counts from the start of the chunk.
+fn read_batch(chunk: Chunk, header: input.Header<4>, header_line: Int) -> Batch {
+  [name_at, hour_at, cpu_at, memory_at] = header.columns
+  var reader = csv.reader(chunk.text, ','), positions = Map<Text, u32>(), rows = List<Row>()
+  while header.next_row(edit reader) {
+    line = reader.line
+    if chunk.lines_before + line == header_line { continue }
+    name = reader.row[name_at].trim()
+    if name.is_empty() { fail BadInput { line, message: "the service has no name" } }
+    rows.push(Row {
+      line: chunk.lines_before + line,
+      service: positions.get_or_insert(name, u32(positions.size)),
+      hour: read_hour(reader.row[hour_at], line),
+      reading: PerResource {
+        cpu: read_reading(reader.row[cpu_at], :cpu, line),
+        memory: read_reading(reader.row[memory_at], :memory, line),
+      },
+    })
+  }
+
+  Batch { names: positions.keys(), rows }
+}
+
+fn read_hour(cell: Str, line: Int) -> Hour {
+  moment = time.parse(cell.trim()) else fail BadInput {
+    line,
+    message: "hour must be written like 2026-03-02T09:00:00Z, not \"{cell}\"",
+  }
+
+  if moment.round_down(1h) != moment {
+    fail BadInput { line, message: "{cell} isn't the start of an hour in UTC" }
+  }
+
+  i32(moment.seconds() / seconds_per_hour)
+}
+
+fn read_reading(cell: Str, resource: Resource, line: Int) -> Amount? {
+  if cell.is_blank() { none } else { input.read_amount(cell, resource, :up, line) }
+}
+
+// Returns a history that spans the rows, with every reading missing.
+fn blank_history(batches: [Batch]) -> History {
+  var names = Set<Text>(), row_count = 0, first = i32.max_value(), last = i32.min_value()
+  for batch in batches {
+    names.extend(batch.names)
+    row_count += batch.rows.size
+    for row in batch.rows { (first, last) = (min(first, row.hour), max(last, row.hour)) }
+  }
+
+  if row_count == 0 { fail BadInput { message: "there are no readings" } }
+  var history = History { start: first, hours: Int(last) - first + 1, services: [] }
+
+  // One mistyped year could otherwise ask for gigabytes of missing readings.
+  if row_count * 100 < names.size * history.hours {
+    span = "{history.hour_text(0)} to {history.hour_text(history.hours - 1)}"
+    fail BadInput { message: "over 99% of the rows from {span} are missing. Is a date wrong?" }
+  }
+
+  missing: List<Amount?> = List.filled(history.hours, none)
+  history.services = parallel.map(names.keys().sorted(), name => {
+    Service { name, readings: PerResource { cpu: missing, memory: missing } }
+  })
+
+  history
+}
+
+fn line_up(batches: [Batch]) -> History {
+  var history = blank_history(batches)
+  var has_row = List.filled(history.services.size, List.filled(history.hours, false))
+  positions = history.positions()
+  for batch in batches {
+    services = batch.names.map(name => positions.get(name) else panic("each name has a service"))
+    for row in batch.rows {
+      (service, offset) = (services[row.service], Int(row.hour) - history.start)
+      if replace(edit has_row[service][offset], true) {
+        fail BadInput {
+          line: row.line,
+          message: "{batch.names[row.service]} already has a row for {history.hour_text(offset)}",
+        }
+      }
+
+      edit readings = history.services[service].readings
+      readings.cpu[offset] = row.reading.cpu
+      readings.memory[offset] = row.reading.memory
+    }
+  }
+
+  history
+}
+
+// Returns each service's position, by its name.
+pub fn History.positions(self) -> Map<Text, Size> {
+  var positions = Map<Text, Size>()
+  for at, service in @services { positions[service.name] = at }
+  positions
+}
