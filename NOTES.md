@@ -4,9 +4,10 @@
 - **What should a missing reading count as?** SPEC.md only says "never idle". Counting it as the
   service's all-time peak would let one hour of monitoring outage put every service at its peak at
   once, and wipe out the saving. So it counts as the service's highest reading at that time of day.
-  If that hour of the week has no reading above zero, it counts as the highest reading of all.
+  If that hour of the week has no reading above zero, it counts as the highest reading of all,
+  and if every reading is zero, as one core or one GiB.
 - **What about a service that can't be sized?** One may be too large for every server size, or have
-  gaps and no planning reading above zero to fill them from. Placing it would break rule 3 or 5, and
+  no processor or no memory reading in the planning hours. Placing it could break rule 3, and
   leaving it out would break rule 1. So the command names every such service, and prints no plan.
 
 ## Rules that must always hold
