@@ -1,0 +1,52 @@
+const small = ServerSize {
+  name: "small",
+  capacity: PerResource { cpu: 100, memory: 100 },
+  price: 10,
+}
+
+// Services 0 and 1 together are exactly at the limit, and 1 and 2 must stay apart.
+const estate = Estate {
+  hours: 2,
+  demands: [
+    PerResource { cpu: [70, 10], memory: [10, 40] },
+    PerResource { cpu: [10, 70], memory: [10, 40] },
+    PerResource { cpu: [0, 0], memory: [0, 0] },
+  ],
+  apart: [[1, 2]],
+  sizes: [small],
+  headroom: 20,
+}
+
+fn on_small(groups: [List<Size>]) -> List<Server> {
+  groups.map(services => Server { size: small, services })
+}
+
+test "a plan that's exactly at the limit passes" {
+  expect is_sound(estate, on_small([[0, 1], [2]]))
+}
+
+test "a service that's made up, left out or placed twice is caught" {
+  expect not is_sound(estate, on_small([[0, 1], [2, 3]]))
+  expect not is_sound(estate, on_small([[0, 1]]))
+  expect not is_sound(estate, on_small([[0, 1], [0, 2]]))
+  expect not is_sound(estate, on_small([[0, 1], [2, 2]]))
+}
+
+test "services that must stay apart are caught sharing" {
+  expect not is_sound(estate, on_small([[0], [2, 1]]))
+}
+
+test "a thousandth too much of either resource, in any hour, is caught" {
+  var busier = copy estate
+  hour = each(0, 1)
+  match each(Resource.all) {
+    :cpu => busier.demands[0].cpu[hour] = 81 - estate.demands[1].cpu[hour]
+    :memory => busier.demands[0].memory[hour] = 81 - estate.demands[1].memory[hour]
+  }
+
+  expect not is_sound(busier, on_small([[0, 1], [2]]))
+}
+
+test "a size that isn't on the price list is caught" {
+  expect not is_sound(Estate { ..estate, sizes: [] }, on_small([[0, 1], [2]]))
+}
