@@ -1,0 +1,154 @@
+import sim
+import ./prices { ServerSize }
+
+fn size(name: Str, cpu: u32, memory: u32, price: prices.Price) -> ServerSize {
+  ServerSize { name, capacity: PerResource { cpu, memory }, price }
+}
+
+// Each service uses the given processor, and a little memory.
+fn estate_of(cpus: [List<Amount>], take apart: List<List<Size>> = []) -> Estate {
+  Estate {
+    hours: cpus[0].size,
+    demands: cpus.map(cpu => PerResource { cpu, memory: List.filled(cpu.size, 1) }),
+    apart,
+    sizes: [size("small", 100, 100, 10), size("large", 200, 200, 20)],
+    headroom: 20,
+  }
+}
+
+fn grouping(estate: Estate) -> List<List<Size>> {
+  plan(estate).servers.map(server => server.services)
+}
+
+test "services share if their peaks fall at different times, and not if nothing is saved" {
+  expect grouping(estate_of([[70, 10], [10, 70]])) == [[0, 1]]
+  expect grouping(estate_of([[70, 10], [70, 10]])) == [[0], [1]]
+  expect grouping(estate_of([[70, 10], [11, 70]])) == [[0], [1]]
+}
+
+test "the pair that saves most goes first" {
+  expect grouping(estate_of([[150, 0], [0, 70], [0, 150]])) == [[0, 2], [1]]
+}
+
+test "services that must stay apart aren't brought together by a third" {
+  expect grouping(estate_of([[1], [1], [1]], apart: [[1, 2]])) == [[0, 1], [2]]
+}
+
+test "every service that's too large is reported" {
+  expect plan(estate_of([[161], [160], [999]])) fails TooLarge { services: [0, 2] }
+}
+
+test "the largest amounts and prices don't overflow" {
+  most: Amount = units.max_amount
+  estate = Estate {
+    ..estate_of([[most, 0], [most, most], [0, most]]),
+    sizes: [size("vast", most, most, 10_000_000_000)],
+    headroom: 0,
+  }
+
+  expect grouping(estate) == [[0, 2], [1]]
+}
+
+// The plain version works everything out again for every pair, in every round.
+fn plain_peak(estate: Estate, services: [Size]) -> (Int, Int) {
+  var cpu = 0, memory = 0
+  for hour in 0..estate.hours {
+    cpu = max(cpu, services.sum(service => Int(estate.demands[service].cpu[hour])))
+    memory = max(memory, services.sum(service => Int(estate.demands[service].memory[hour])))
+  }
+
+  (cpu, memory)
+}
+
+fn plain_size(estate: Estate, services: [Size]) -> ServerSize? {
+  (cpu, memory) = plain_peak(estate, services)
+  percent = 100 - estate.headroom
+  fitting = estate.sizes.filter(
+    size => cpu * 100 <= percent * size.capacity.cpu
+      and memory * 100 <= percent * size.capacity.memory
+  )
+  fitting.min_by(size => size.price)
+}
+
+fn plain_merit(estate: Estate, a: List<Size>, b: List<Size>) -> (Money, Int, Int)? {
+  both = a + b
+  if estate.apart.any(rule => both.count(service => rule.has(service)) > 1) { return none }
+  saving = (try plain_size(estate, a)).price
+    + (try plain_size(estate, b)).price
+    - (try plain_size(estate, both)).price
+  if saving <= 0 { return none }
+  (first, second, together) =
+    (plain_peak(estate, a), plain_peak(estate, b), plain_peak(estate, both))
+  (saving, first.0 + second.0 - together.0, first.1 + second.1 - together.1)
+}
+
+fn plain_servers(estate: Estate) -> List<Server> {
+  var groups: List<List<Size>> = List.filled_by(estate.demands.size, service => [service])
+  loop {
+    var best: ((Money, Int, Int), Int, Int)? = none
+    for a in 0..groups.size {
+      for b in a + 1..groups.size {
+        merit = plain_merit(estate, groups[a], groups[b]) else continue
+        if best is some(leader) and leader.0 >= merit { continue }
+        best = (merit, a, b)
+      }
+    }
+
+    (_, a, b) = best else break
+    both = groups.remove(b) + groups.remove(a)
+    groups.push(both.sorted())
+  }
+
+  groups.sorted()
+    .map(services => Server { size: plain_size(estate, services) else panic("it fits"), services })
+}
+
+// Few distinct amounts and prices, so that ties are common. The last size holds any one service.
+fn any_estate(service_count: Int) -> Estate {
+  hours = sim.one_of([1, 2, 3, 9, 70])
+  var demands = List<Demand>(), apart = List<List<Size>>()
+  for _ in 0..service_count {
+    demands.push(PerResource { cpu: any_hours(hours), memory: any_hours(hours) })
+  }
+
+  for _ in 0..Sim.below(4) {
+    apart.push(
+      List.filled_by(service_count, service => Size(service)).filter(_ => Sim.below(3) == 0)
+    )
+  }
+
+  sizes = List.filled_by(
+    4,
+    at => size(
+      "size {at}",
+      u32(10 + 10 * Sim.below(12)),
+      u32(10 + 10 * Sim.below(12)),
+      Money.units(100 * Sim.below(12)),
+    ),
+  )
+  Estate {
+    hours,
+    demands,
+    apart,
+    sizes: sizes + [size("last", 100, 100, 12)],
+    headroom: sim.one_of([0, 20, 33, 50]),
+  }
+}
+
+fn any_hours(hours: Int) -> List<Amount> {
+  var amounts: List<Amount> = List.filled(hours, u32(5 * Sim.below(3)))
+  for _ in 0..3 { amounts[Sim.below(hours)] = u32(10 * Sim.below(6)) }
+  amounts
+}
+
+test "the plan is the plain version's, and costs no more than a server each" (count: u8) {
+  estate = any_estate(count % 10)
+  found = plan(estate)
+  expect found.servers == plain_servers(estate)
+  alone = List.filled_by(
+    estate.demands.size,
+    service => plain_size(estate, [service]) else panic("it fits"),
+  )
+  expect found.bill() <= found.bill_alone
+  expect found.bill_alone == alone.sum(size => size.price)
+}
