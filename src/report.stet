@@ -1,0 +1,71 @@
+// Writes a plan for people to read.
+import unicode
+import ./history { History }
+import ./hosting { Estate, Server }
+import ./planner { Plan }
+import ./prices { Money }
+import ./units { Resource }
+
+pub fn write(past: History, estate: Estate, plan: Plan) -> Text {
+  sections = [summary(past, estate, plan), hosting_plan(past, estate, plan)]
+  sections.join("\n")
+}
+
+fn money(amount: Money) -> Text { amount.text().with_commas() }
+
+fn percent(part: Int, whole: Int, rounding: Round) -> Text {
+  tenths = part.mul_div(1000, whole, rounding) else panic("no share is that large")
+  "{tenths / 10}.{tenths % 10}%"
+}
+
+fn span(past: History, from: Int, to: Int) -> Text {
+  hours = (to - from).with_noun("hour", "hours")
+  "{past.hour_text(from)} to {past.hour_text(to - 1)} UTC ({hours})"
+}
+
+fn servers_costing(count: Int, bill: Money) -> Text {
+  "{count.with_noun("server", "servers")}, {money(bill)} a month"
+}
+
+fn summary(past: History, estate: Estate, plan: Plan) -> Text {
+  saving = plan.bill_alone - plan.bill()
+  share = if saving > 0 {
+    " ({percent(saving.units, plan.bill_alone.units, :half_even)})"
+  } else {
+    ""
+  }
+
+  rows: List<List<Text>> = [
+    ["Planned on", span(past, 0, estate.hours)],
+    ["Headroom", "{estate.headroom}% of each server's processor and memory"],
+    ["Each alone", servers_costing(past.services.size, plan.bill_alone)],
+    ["Shared", servers_costing(plan.servers.size, plan.bill())],
+    ["Saving", "{money(saving)} a month{share}"],
+  ]
+  unicode.format_table(rows, [])
+}
+
+fn peak_text(estate: Estate, server: Server, resource: Resource) -> Text {
+  var peak = 0
+  for hour in 0..estate.hours {
+    peak = max(peak, server.load(estate.demands, resource, hour))
+  }
+
+  units.amount_text(peak)
+}
+
+fn hosting_plan(past: History, estate: Estate, plan: Plan) -> Text {
+  var rows: List<List<Text>> = [["Server", "Size", "Price", "Peak cores", "Peak GiB", "Services"]]
+  for at, server in plan.servers {
+    rows.push([
+      "{at + 1}",
+      server.size.name,
+      money(server.size.price),
+      peak_text(estate, server, :cpu),
+      peak_text(estate, server, :memory),
+      server.services.map(service => past.services[service].name).join(", "),
+    ])
+  }
+
+  "HOSTING PLAN\n" + unicode.format_table(rows, [:right, :left, :right, :right, :right])
+}
