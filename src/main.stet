@@ -11,6 +11,8 @@ import ./prices
 import ./report
 import ./separation
 
+type RowCount = Size where it >= 1
+
 // Finds hosted services whose peaks fall at different hours, and plans shared servers for them.
 data Options {
   history: cli.File,               // CSV of hourly readings: service,hour,cpu,memory
@@ -18,6 +20,7 @@ data Options {
   apart: cli.File,                 // CSV whose rows each list services that must stay apart
   headroom: prices.Headroom = 20,  // how much of each server has to stay free
   check_weeks: u32 = 2,            // how many of the last weeks to hold back for checking
+  tightest: RowCount = 10,         // how many servers to list the tightest hour of
 }
 
 Options is cli.Cli { history as "HISTORY", headroom as "--headroom PERCENT" }
@@ -52,7 +55,7 @@ fn run(options: Options) -> Text {
     }
   }
 
-  report.write(past, estate, plan)
+  report.write(past, estate, plan, options.tightest)
 }
 
 fn main() -> u8 {

@@ -129,3 +129,16 @@ test "the separation file can't be forgotten, and options are in range" with sce
     expect run_command("{files} --check-weeks -1").exit_code == 2
   })
 }
+
+test "the tightest hours come first, by whichever resource is fuller" with scenarios {
+  with_tool(() => {
+    write_file("history", three_weeks([("mirror", 167, "3.9,7.801")]))
+    expect section("TIGHTEST") == """
+      TIGHTEST HOURS
+      Server  Hour               Full  Demand
+           2  2026-03-08 23:00  78.1%  7.801 of 10 GiB
+           1  2026-03-02 00:00  70.0%  3.500 of 5 cores
+      """
+    expect section("TIGHTEST", "--tightest 1").ends_with("GiB")
+  })
+}

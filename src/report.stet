@@ -5,9 +5,14 @@ import ./hosting { Estate, Server }
 import ./planner { Plan }
 import ./prices { Money }
 import ./units { Resource }
+import ./usage { Usage }
 
-pub fn write(past: History, estate: Estate, plan: Plan) -> Text {
-  sections = [summary(past, estate, plan), hosting_plan(past, estate, plan)]
+pub fn write(past: History, estate: Estate, plan: Plan, tightest_count: Size) -> Text {
+  sections = [
+    summary(past, estate, plan),
+    hosting_plan(past, estate, plan),
+    tightest_hours(past, estate, plan, tightest_count),
+  ]
   sections.join("\n")
 }
 
@@ -68,4 +73,21 @@ fn hosting_plan(past: History, estate: Estate, plan: Plan) -> Text {
   }
 
   "HOSTING PLAN\n" + unicode.format_table(rows, [:right, :left, :right, :right, :right])
+}
+
+// Rounds up, so that a load that's over a limit never looks within it.
+fn fullness(used: Usage) -> Text { percent(used.load, used.capacity, :up) }
+
+fn load_text(used: Usage) -> Text {
+  capacity = units.amount_text(used.capacity).without_trailing_zeros()
+  "{units.amount_text(used.load)} of {capacity} {used.resource.unit}"
+}
+
+fn tightest_hours(past: History, estate: Estate, plan: Plan, count: Size) -> Text {
+  var rows: List<List<Text>> = [["Server", "Hour", "Full", "Demand"]]
+  for (at, used) in usage.tightest_hours(estate, plan.servers).first_items(count) {
+    rows.push(["{at + 1}", past.hour_text(used.hour), fullness(used), load_text(used)])
+  }
+
+  "TIGHTEST HOURS\n" + unicode.format_table(rows, [:right, :left, :right])
 }
