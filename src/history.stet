@@ -16,6 +16,10 @@ pub type Hour = i32
 // `readings` has an item for each hour of the history, which is none if it's missing.
 pub data Service { name: Text, readings: PerResource<List<Amount?>> }
 
+pub fn Service.has_gap(self, hour: Int) -> Bool {
+  @readings.cpu[hour] is none or @readings.memory[hour] is none
+}
+
 // The services are in order of name, so the order of the file's rows can't change a plan.
 pub data History { start: Hour, hours: Size, services: List<Service> }
 

@@ -142,3 +142,42 @@ test "the tightest hours come first, by whichever resource is fuller" with scena
     expect section("TIGHTEST", "--tightest 1").ends_with("GiB")
   })
 }
+
+test "held-back hours are short above the headroom, and overloaded above capacity" with scenarios {
+  with_tool(() => {
+    expect section("HELD").contains("0 of 2 servers would") and section("SERVERS") == ""
+    expect section("HELD", "--check-weeks 0").contains("None were held back")
+
+    write_file("history", three_weeks([
+      ("web", 168, "1.001,1"),
+      ("mirror", 200, "4,8"),
+      ("mirror", 335, "5,1"),
+      ("mirror", 336, "1,8.001"),
+      ("mirror", 503, "5.001,1"),
+    ]))
+    expect section("HELD") == """
+      HELD-BACK WEEKS
+      Checked on 2026-03-09 00:00 to 2026-03-22 23:00 UTC (336 hours).
+      2 of 2 servers would have run short of headroom.
+      Week  Short  Overloaded  Estimated  Tightest hour       Full  Demand
+         1      2           0          0  2026-03-15 23:00  100.0%  5.000 of 5 cores
+         2      2           1          0  2026-03-22 23:00  100.1%  5.001 of 5 cores
+      Short: server-hours without the headroom. Of those, Overloaded were beyond the
+      server's whole capacity, and Estimated had a missing reading.
+      """
+    expect section("SERVERS") == """
+      SERVERS THAT RAN SHORT
+      Server  Short  Overloaded  Estimated  Tightest hour       Full  Demand
+           1      1           0          0  2026-03-09 00:00   80.1%  4.001 of 5 cores
+           2      3           1          0  2026-03-22 23:00  100.1%  5.001 of 5 cores
+      """
+  })
+}
+
+test "a missing reading can't hide growth in the held-back weeks" with scenarios {
+  with_tool(() => {
+    write_file("history", three_weeks([("mirror", 200, "4.5,1"), ("mirror", 224, ",1")]))
+    expect section("SERVERS")
+      .ends_with("2      2           0          1  2026-03-10 08:00  90.0%  4.500 of 5 cores")
+  })
+}

@@ -1,6 +1,7 @@
 // Writes a plan for people to read.
 import unicode
-import ./history { History }
+import ./backtest { Outcome }
+import ./history { History, hours_per_week }
 import ./hosting { Estate, Server }
 import ./planner { Plan }
 import ./prices { Money }
@@ -12,6 +13,7 @@ pub fn write(past: History, estate: Estate, plan: Plan, tightest_count: Size) ->
     summary(past, estate, plan),
     hosting_plan(past, estate, plan),
     tightest_hours(past, estate, plan, tightest_count),
+    held_back_weeks(past, estate, plan),
   ]
   sections.join("\n")
 }
@@ -90,4 +92,50 @@ fn tightest_hours(past: History, estate: Estate, plan: Plan, count: Size) -> Tex
   }
 
   "TIGHTEST HOURS\n" + unicode.format_table(rows, [:right, :left, :right])
+}
+
+fn outcome_table(past: History, heading: Str, outcomes: [(Text, Outcome)]) -> Text {
+  var rows: List<List<Text>> = [
+    [heading, "Short", "Overloaded", "Estimated", "Tightest hour", "Full", "Demand"],
+  ]
+  for (label, outcome) in outcomes {
+    rows.push([
+      label,
+      outcome.short.with_commas(),
+      outcome.overloaded.with_commas(),
+      outcome.estimated.with_commas(),
+      past.hour_text(outcome.tightest.hour),
+      fullness(outcome.tightest),
+      load_text(outcome.tightest),
+    ])
+  }
+
+  unicode.format_table(rows, [:right, :right, :right, :right, :left, :right])
+}
+
+const outcome_key = """
+  Short: server-hours without the headroom. Of those, Overloaded were beyond the
+  server's whole capacity, and Estimated had a missing reading.
+
+  """
+
+fn held_back_weeks(past: History, estate: Estate, plan: Plan) -> Text {
+  var text = "HELD-BACK WEEKS\n"
+  checked = backtest.run(past, estate, plan.servers)
+    else return text + "None were held back, so the plan hasn't been tried on other weeks.\n"
+  var weeks = List<(Text, Outcome)>(), short_servers = List<(Text, Outcome)>()
+  for at, outcome in checked.by_week { weeks.push(("{at + 1}", outcome)) }
+  for at, outcome in checked.by_server {
+    if outcome.short > 0 { short_servers.push(("{at + 1}", outcome)) }
+  }
+
+  servers = plan.servers.size.with_noun("server", "servers")
+  text.add("Checked on {span(past, estate.hours, past.hours)}.\n")
+  text.add("{short_servers.size} of {servers} would have run short of headroom.\n")
+  text.add(outcome_table(past, "Week", weeks) + outcome_key)
+  if not short_servers.is_empty() {
+    text.add("\nSERVERS THAT RAN SHORT\n" + outcome_table(past, "Server", short_servers))
+  }
+
+  text
 }
