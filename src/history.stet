@@ -20,6 +20,13 @@ pub fn Service.has_gap(self, hour: Int) -> Bool {
   @readings.cpu[hour] is none or @readings.memory[hour] is none
 }
 
+// Counts the hours in `from..to` that lack either reading.
+pub fn Service.count_gaps(self, from: Int, to: Int) -> Int {
+  var count = 0
+  for hour in from..to { count += Int(@has_gap(hour)) }
+  count
+}
+
 // The services are in order of name, so the order of the file's rows can't change a plan.
 pub data History { start: Hour, hours: Size, services: List<Service> }
 

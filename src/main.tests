@@ -181,3 +181,18 @@ test "a missing reading can't hide growth in the held-back weeks" with scenarios
       .ends_with("2      2           0          1  2026-03-10 08:00  90.0%  4.500 of 5 cores")
   })
 }
+
+test "services with missing readings are listed, with the least measured first" with scenarios {
+  with_tool(() => {
+    expect section("MISSING") == "MISSING READINGS\nNone."
+
+    write_file("history", three_weeks([("web", 0, ","), ("web", 167, "1,"), ("batch", 168, ",1")]))
+    expect section("MISSING") == """
+      MISSING READINGS
+      Each counts as at least the service's highest reading at that time of day.
+      Planning hours  Held-back hours  Service
+                   2                0  web
+                   0                1  batch
+      """
+  })
+}

@@ -14,6 +14,7 @@ pub fn write(past: History, estate: Estate, plan: Plan, tightest_count: Size) ->
     hosting_plan(past, estate, plan),
     tightest_hours(past, estate, plan, tightest_count),
     held_back_weeks(past, estate, plan),
+    missing_readings(past, estate.hours),
   ]
   sections.join("\n")
 }
@@ -138,4 +139,26 @@ fn held_back_weeks(past: History, estate: Estate, plan: Plan) -> Text {
   }
 
   text
+}
+
+data GapCount { service: Str, planning: Int, held_back: Int }
+
+fn missing_readings(past: History, planning_hours: Size) -> Text {
+  var counts = past.services.map(service => GapCount {
+    service: service.name,
+    planning: service.count_gaps(0, planning_hours),
+    held_back: service.count_gaps(planning_hours, past.hours),
+  })
+
+  counts.retain(count => count.planning + count.held_back > 0)
+  if counts.is_empty() { return "MISSING READINGS\nNone.\n" }
+  counts.sort_by(count => (-count.planning, -count.held_back))
+
+  var rows: List<List<Text>> = [["Planning hours", "Held-back hours", "Service"]]
+  for count in counts {
+    rows.push([count.planning.with_commas(), count.held_back.with_commas(), count.service])
+  }
+
+  "MISSING READINGS\nEach counts as at least the service's highest reading at that time of day.\n"
+    + unicode.format_table(rows, [:right, :right])
 }
