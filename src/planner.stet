@@ -80,22 +80,38 @@ fn offer(estate: Estate, groups: [Group?], older: Size, newer: Size) -> Offer? {
 }
 
 // Compares one group with each that's older. So no pair is ever compared twice.
-fn add_offers(edit offers: Heap<Offer>, estate: Estate, groups: [Group?], newer: Size) {
+fn offers_for(estate: Estate, groups: [Group?], newer: Size) -> Heap<Offer> {
+  var offers = Heap<Offer>()
   for found in parallel.filled_by(newer, older => offer(estate, groups, older, newer)) {
     if found is some(worthwhile) { offers.push(worthwhile, is_better) }
   }
+
+  offers
+}
+
+// Drops the leading offers whose older group has been merged since, and returns the best left.
+fn best_offer(groups: [Group?], edit offers_by_group: [Heap<Offer>]) -> Offer? {
+  var best: Offer? = none
+  for edit offers in offers_by_group {
+    while offers.peek() is some(top) and groups[top.older] is none { _ = offers.pop(is_better) }
+    candidate = offers.peek() else continue
+    if best is some(leader) and is_better(leader, candidate) { continue }
+    best = candidate
+  }
+
+  best
 }
 
 // A merged group goes at the end, and leaves none in its two parts' places.
 fn merge_best_pairs(estate: Estate, edit groups: List<Group?>) {
-  var offers = Heap<Offer>()
-  for newer in 0..groups.size { add_offers(edit offers, estate, groups, newer) }
-  while offers.pop(is_better) is some(best) {
-    if groups[best.older] is none or groups[best.newer] is none { continue }
-    older = groups[best.older].take() else panic("the group is still there")
-    newer = groups[best.newer].take() else panic("an offer is for two different groups")
+  var offers = parallel.filled_by(groups.size, newer => offers_for(estate, groups, newer))
+  while best_offer(groups, edit offers) is some(best) {
+    older = groups[best.older].take() else panic("stale offers were dropped")
+    newer = groups[best.newer].take() else panic("a group's offers go when it does")
+    offers[best.older] = Heap()
+    offers[best.newer] = Heap()
     groups.push(merge(estate, older, newer))
-    add_offers(edit offers, estate, groups, groups.size - 1)
+    offers.push(offers_for(estate, groups, groups.size - 1))
   }
 }
 
