@@ -17,3 +17,26 @@ test "the largest peak is found in every lane, and in the hours left over" {
     }
   }
 }
+
+type Spike = (u8, Amount)
+
+fn with_spikes(size: Int, spikes: [Spike]) -> List<Amount> {
+  var hours: List<Amount> = List.filled(size, 0)
+  for (hour, amount) in spikes {
+    if hour < size { hours[hour] = amount }
+  }
+
+  hours
+}
+
+test "skipping blocks doesn't change a peak" (size: u8, first: List<Spike>, second: List<Spike>) {
+  (a, b) = (with_spikes(size, first), with_spikes(size, second))
+  expect Curve(a).peak_with(Curve(b)) == plain_combined_peak(a, b)
+}
+
+test "the peak needn't be in the likeliest block" {
+  hour: u8 = each(0, 63, 128, 199)
+  a = with_spikes(200, [(70, 9), (hour, 5)])
+  b = with_spikes(200, [(71, 9), (hour, 5)])
+  expect Curve(a).peak_with(Curve(b)) == 10
+}

@@ -1,8 +1,9 @@
 // Starts with a server for each service, and merges the best-saving pair until no pair saves.
 import bitset { BitSet }
 import parallel
-import ./hosting { Demand, Estate, Server }
-import ./peaks
+import ./history { hours_per_week }
+import ./hosting { Estate, Server }
+import ./peaks { Curve }
 import ./prices { Money }
 import ./units { Amount, PerResource }
 
@@ -15,7 +16,13 @@ pub fn Plan.bill(self) -> Money { @servers.sum(server => server.size.price) }
 pub data TooLarge { services: List<Size> }
 
 // Services that share a server. `barred` has every service that's in a separation rule with one.
-type Group { services: BitSet, barred: BitSet, demand: Demand, peak: PerResource<u32>, size: Size }
+type Group {
+  services: BitSet,
+  barred: BitSet,
+  demand: PerResource<Curve>,
+  peak: PerResource<u32>,
+  size: Size,
+}
 
 // A merge that would save money. `spared` is how far the combined peak is below the two peaks' sum.
 data Offer { older: Size, newer: Size, saving: Money, spared: PerResource<u32> }
@@ -31,28 +38,44 @@ fn Group.new(
   estate: Estate,
   take services: BitSet,
   take barred: BitSet,
-  take demand: Demand,
+  take demand: PerResource<Curve>,
 ) -> Group? {
-  peak = PerResource<u32> { cpu: demand.cpu.max() else 0, memory: demand.memory.max() else 0 }
+  peak = PerResource<u32> {
+    cpu: demand.cpu.hours.max() else 0,
+    memory: demand.memory.hours.max() else 0,
+  }
+
   size = try prices.find_cheapest(estate.sizes, peak, estate.headroom)
   Group { services, barred, demand, peak, size }
 }
 
-fn lone_group(estate: Estate, service: Size) -> Group? {
-  barred = estate.apart.filter(rule => rule.has(service)).flat_map(rule => rule)
-  Group(estate, BitSet.of([service]), BitSet.of(barred), estate.demands[service])
+// A peak doesn't depend on the order of the hours. Putting the same hour of every week side by side
+// gathers the quiet ones into blocks that can be skipped.
+fn weekly_curve(amounts: [Amount]) -> Curve {
+  var reordered = List<Amount>()
+  for first in 0..hours_per_week {
+    for hour in first..amounts.size by hours_per_week { reordered.push(amounts[hour]) }
+  }
+
+  Curve(reordered)
 }
 
-fn add_hourly(a: [Amount], b: [Amount]) -> List<Amount> {
-  List.filled_by(a.size, hour => a[hour] + b[hour])
+fn lone_group(estate: Estate, service: Size) -> Group? {
+  barred = estate.apart.filter(rule => rule.has(service)).flat_map(rule => rule)
+  demand = PerResource {
+    cpu: weekly_curve(estate.demands[service].cpu),
+    memory: weekly_curve(estate.demands[service].memory),
+  }
+
+  Group(estate, BitSet.of([service]), BitSet.of(barred), demand)
 }
 
 fn merge(estate: Estate, take a: Group, b: Group) -> Group {
   a.services.add_all(b.services)
   a.barred.add_all(b.barred)
   demand = PerResource {
-    cpu: add_hourly(a.demand.cpu, b.demand.cpu),
-    memory: add_hourly(a.demand.memory, b.demand.memory),
+    cpu: a.demand.cpu.plus(b.demand.cpu),
+    memory: a.demand.memory.plus(b.demand.memory),
   }
 
   Group(estate, a.services, a.barred, demand)
@@ -64,8 +87,8 @@ fn offer(estate: Estate, groups: [Group?], older: Size, newer: Size) -> Offer? {
   b = try groups[newer]
   if a.barred.has_any(b.services) { return none }
   peak = PerResource {
-    cpu: peaks.combined_peak(a.demand.cpu, b.demand.cpu),
-    memory: peaks.combined_peak(a.demand.memory, b.demand.memory),
+    cpu: a.demand.cpu.peak_with(b.demand.cpu),
+    memory: a.demand.memory.peak_with(b.demand.memory),
   }
 
   size = try prices.find_cheapest(estate.sizes, peak, estate.headroom)

@@ -105,8 +105,8 @@ fn plain_servers(estate: Estate) -> List<Server> {
 
 // Few distinct amounts and prices, so that ties are common. The last size holds any one service.
 fn any_estate(service_count: Int) -> Estate {
-  hours = sim.one_of([1, 2, 3, 9, 70])
-  var demands = List<Demand>(), apart = List<List<Size>>()
+  hours = sim.one_of([1, 2, 3, 9, 70, 170])
+  var demands = List<hosting.Demand>(), apart = List<List<Size>>()
   for _ in 0..service_count {
     demands.push(PerResource { cpu: any_hours(hours), memory: any_hours(hours) })
   }
