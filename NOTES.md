@@ -18,3 +18,22 @@
 5. Missing readings never count as idle.
 6. The weeks held back for checking have no say in the plan.
 7. The plan never costs more than giving each service a server of its own.
+
+## Other rules
+- The history runs from the earliest row of any service to the latest. A service that started late
+  or stopped early has missing readings for the rest.
+- The held-back weeks are the last 168-hour stretches, and needn't begin on a Monday. At least one
+  hour has to be left to plan on.
+- A gap in the planning hours is filled from those hours alone. One in the held-back weeks is filled
+  from the whole history, so that it can't hide growth.
+- Running short in the held-back weeks is reported, and doesn't change the exit code.
+- A timestamp has to be the start of an hour in UTC. Times of day, and the report's, are in UTC.
+- Two rows for one service and hour are refused, even if they agree.
+- A history that lacks over 99% of its rows is refused, since a date is probably mistyped.
+- A separation rule is refused if it names an unknown service, one service twice, or only one.
+- Names are compared exactly, apart from spaces around them.
+- Readings are rounded up to a thousandth, and capacities down. How full a server is rounds up.
+- A price has at most two decimal places, and is at most 10,000,000,000.
+- "Each alone" is the cheapest size for each service with the same headroom, not today's bill.
+- If pairs save the same, the one that spares most processor goes first, then most memory, and then
+  the oldest groups, with lone services in order of name. Of equally cheap sizes, the first wins.
