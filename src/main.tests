@@ -196,3 +196,10 @@ test "services with missing readings are listed, with the least measured first" 
       """
   })
 }
+
+test "held-back weeks that were hardly measured say so" with scenarios {
+  with_tool(() => {
+    write_file("history", three_weeks() + "web,2026-04-05T23:00:00Z,1,1")
+    expect section("HELD", "--check-weeks 4").contains("50.0% of those service-hours lacked")
+  })
+}

@@ -120,6 +120,14 @@ const outcome_key = """
 
   """
 
+// Weeks that were hardly measured would otherwise look like a clean result.
+fn coverage_warning(past: History, planning_hours: Size) -> Text {
+  missing = past.services.sum(service => service.count_gaps(planning_hours, past.hours))
+  if missing == 0 { return "" }
+  share = percent(missing, past.services.size * (past.hours - planning_hours), :up)
+  "{share} of those service-hours lacked a reading, and were filled in.\n"
+}
+
 fn held_back_weeks(past: History, estate: Estate, plan: Plan) -> Text {
   var text = "HELD-BACK WEEKS\n"
   checked = backtest.run(past, estate, plan.servers)
@@ -132,6 +140,7 @@ fn held_back_weeks(past: History, estate: Estate, plan: Plan) -> Text {
 
   servers = plan.servers.size.with_noun("server", "servers")
   text.add("Checked on {span(past, estate.hours, past.hours)}.\n")
+  text.add(coverage_warning(past, estate.hours))
   text.add("{short_servers.size} of {servers} would have run short of headroom.\n")
   text.add(outcome_table(past, "Week", weeks) + outcome_key)
   if not short_servers.is_empty() {
