@@ -11,7 +11,7 @@ import ./prices
 import ./report
 import ./separation
 
-type RowCount = Size where it >= 1
+type RowCount = u32 where it >= 1
 
 // Finds hosted services whose peaks fall at different hours, and plans shared servers for them.
 data Options {
