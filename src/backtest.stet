@@ -1,10 +1,9 @@
 // Replays the weeks that were held back on a plan's servers.
+import bitset { BitSet }
 import parallel
-import ./gaps
 import ./history { History, hours_per_week }
 import ./hosting { Demand, Estate, Server }
 import ./prices { Headroom }
-import ./units { PerResource }
 import ./usage { Usage }
 
 // How some servers fared over some hours. Each count is of server-hours.
@@ -31,36 +30,33 @@ fn total(outcomes: [Outcome]) -> Outcome {
   sum
 }
 
-fn judge(past: History, server: Server, headroom: Headroom, used: Usage) -> Outcome {
+fn judge(server: Server, gaps: BitSet, headroom: Headroom, used: Usage) -> Outcome {
   is_short = used.load > prices.usable(server.size.capacity.get(used.resource), headroom)
   Outcome {
     short: Int(is_short),
     overloaded: Int(used.load > used.capacity),
-    estimated: Int(
-      is_short and server.services.any(service => past.services[service].has_gap(used.hour))
-    ),
+    estimated: Int(is_short and gaps.has(used.hour)),
     tightest: used,
   }
 }
 
-// Gaps are filled from the whole history, so that one can't hide growth since the planning hours.
-fn whole_demands(past: History) -> List<Demand> {
-  parallel.map(past.services, service => PerResource {
-    cpu: gaps.fill(service.readings.cpu),
-    memory: gaps.fill(service.readings.memory),
+// Returns the outcome of each held-back hour.
+fn replay(past: History, estate: Estate, held_back: [Demand], server: Server) -> List<Outcome> {
+  var gaps = BitSet.new()
+  for service in server.services { gaps.add_all(past.services[service].gaps()) }
+  List.filled_by(past.hours - estate.hours, hour => {
+    used = Usage { ..usage.in_hour(server, held_back, hour), hour: estate.hours + hour }
+    judge(server, gaps, estate.headroom, used)
   })
 }
 
 // Returns none if no week was held back.
-pub fn run(past: History, estate: Estate, servers: [Server]) -> Backtest? {
+pub fn run(past: History, estate: Estate, held_back: [Demand], servers: [Server]) -> Backtest? {
   weeks = (past.hours - estate.hours) / hours_per_week
   if weeks == 0 { return none }
-  demands = whole_demands(past)
-  server_weeks = parallel.map(servers, server => List.filled_by(weeks, week => {
-    start = estate.hours + week * hours_per_week
-    hours = List.filled_by(hours_per_week, hour => usage.in_hour(server, demands, start + hour))
-    total(hours.map(used => judge(past, server, estate.headroom, used)))
-  }))
+  server_weeks = parallel.map(servers, server => {
+    replay(past, estate, held_back, server).chunks(hours_per_week).map(week => total(week))
+  })
 
   Backtest {
     by_week: List.filled_by(weeks, week => total(server_weeks.map(outcomes => outcomes[week]))),

@@ -1,3 +1,44 @@
+import sim
+
+fn filled(readings: [Amount?], first: Size = 0) -> List<Amount> {
+  var amounts = Series.of(readings.map(reading => reading else 0)), missing = BitSet.new()
+  for hour, reading in readings {
+    if reading is none { missing.add(hour) }
+  }
+
+  fill(edit amounts, missing, first)
+  amounts.list()
+}
+
+fn plain_highest_in_cycle(readings: [Amount?], period: Size) -> List<Amount> {
+  var highest: List<Amount> = List.filled(period, 0)
+  for hour, reading in readings {
+    if reading is some(amount) { highest[hour % period] = max(highest[hour % period], amount) }
+  }
+
+  highest
+}
+
+fn plain_filled(readings: [Amount?]) -> List<Amount> {
+  daily = plain_highest_in_cycle(readings, hours_per_day)
+  weekly = plain_highest_in_cycle(readings, hours_per_week)
+  highest = daily.max() else panic("a day has hours")
+  worst_case: Amount = if highest > 0 { highest } else { last_resort }
+  List.filled_by(readings.size, hour => {
+    if readings[hour] is some(amount) { return amount }
+    usual = daily[hour % hours_per_day]
+    if min(usual, weekly[hour % hours_per_week]) > 0 { usual } else { worst_case }
+  })
+}
+
+test "gaps are filled as the plain version fills them" (hours: u8, first: u8) {
+  choices: List<Amount?> = [none, none, 0, 0, sim.one_of([0, 7]), sim.one_of([0, 900, 70_000])]
+  readings = List.filled_by(2 * Int(hours), _ => sim.one_of(choices))
+  start = min(Int(first), readings.size)
+  expect filled(readings) == plain_filled(readings)
+  expect filled(readings, start)[start..] == plain_filled(readings)[start..]
+}
+
 // Two weeks at 10, with 900 at noon on the first day and 50 at 03:00 on the second.
 fn fortnight() -> List<Amount?> {
   var readings: List<Amount?> = List.filled(2 * 168, 10)
@@ -9,14 +50,14 @@ fn fortnight() -> List<Amount?> {
 test "a gap counts as the highest reading at its time of day" {
   var readings = fortnight()
   readings[3] = none
-  expect fill(readings)[2..5] == [10, 50, 10]
+  expect filled(readings)[2..5] == [10, 50, 10]
 }
 
 test "a gap in an hour of the week that was never seen busy counts as the highest of all" {
   var readings = fortnight()
   readings[3] = none
   readings[168 + 3] = if each(true, false) { none } else { 0 }
-  expect fill(readings)[3] == 900
+  expect filled(readings)[3] == 900
 }
 
-test "a gap isn't idle even if every reading is" { expect fill([0, none, 0]) == [0, 1000, 0] }
+test "a gap isn't idle even if every reading is" { expect filled([0, none, 0]) == [0, 1000, 0] }

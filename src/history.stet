@@ -1,9 +1,11 @@
 // Reads each service's hourly readings, and lines them up on one timeline.
+import bitset { BitSet }
 import csv
 import parallel
 import time
 import csv/split
 import ./input { BadInput }
+import ./series { Series }
 import ./units { Amount, PerResource, Resource }
 
 pub const hours_per_day = 24
@@ -13,22 +15,21 @@ const seconds_per_hour = 3600
 // Hours since the start of 1970, in UTC.
 pub type Hour = i32
 
-// `readings` has an item for each hour of the history, which is none if it's missing.
-pub data Service { name: Text, readings: PerResource<List<Amount?>> }
+// `missing` has the hours that lack a reading, counted from the start of the history.
+pub data Service { name: Text, missing: PerResource<BitSet> }
 
-pub fn Service.has_gap(self, hour: Int) -> Bool {
-  @readings.cpu[hour] is none or @readings.memory[hour] is none
-}
-
-// Counts the hours in `from..to` that lack either reading.
-pub fn Service.count_gaps(self, from: Int, to: Int) -> Int {
-  var count = 0
-  for hour in from..to { count += Int(@has_gap(hour)) }
-  count
+// Returns the hours that lack either reading.
+pub fn Service.gaps(self) -> BitSet {
+  var gaps = copy @missing.cpu
+  gaps.add_all(@missing.memory)
+  gaps
 }
 
 // The services are in order of name, so the order of the file's rows can't change a plan.
 pub data History { start: Hour, hours: Size, services: List<Service> }
+
+// What each service used in each hour of the history. A missing reading is 0 until it's filled.
+pub data Readings { past: History, amounts: List<PerResource<Series>> }
 
 // Writes the hour that's `offset` hours into the history, as in "2026-03-02 09:00".
 pub fn History.hour_text(self, offset: Int) -> Text {
@@ -44,7 +45,7 @@ data Chunk { text: Str, lines_before: Size }
 data Row { line: Size, service: u32, hour: Hour, reading: PerResource<Amount?> }
 data Batch { names: List<Text>, rows: List<Row> }
 
-pub fn parse(text: Str, chunk_bytes: Size = 1 << 20) -> History {
+pub fn parse(text: Str, chunk_bytes: Size = 1 << 20) -> Readings {
   var reader = csv.reader(text, ',')
   header = input.read_header(edit reader, ["service", "hour", "cpu", "memory"])
   batches = parallel.map(split_rows(text, chunk_bytes), chunk => {
@@ -125,16 +126,20 @@ fn blank_history(batches: [Batch]) -> History {
     fail BadInput { message: "over 99% of the rows from {span} are missing. Is a date wrong?" }
   }
 
-  missing: List<Amount?> = List.filled(history.hours, none)
-  history.services = parallel.map(names.keys().sorted(), name => {
-    Service { name, readings: PerResource { cpu: missing, memory: missing } }
+  missing = BitSet.new().complement(history.hours)
+  history.services = names.keys().sorted().map(name => {
+    Service { name, missing: PerResource { cpu: missing, memory: missing } }
   })
 
   history
 }
 
-fn line_up(batches: [Batch]) -> History {
+fn line_up(batches: [Batch]) -> Readings {
   var history = blank_history(batches)
+  var amounts = parallel.map(history.services, _ => {
+    PerResource { cpu: Series.zeros(history.hours), memory: Series.zeros(history.hours) }
+  })
+
   var has_row = List.filled(history.services.size, List.filled(history.hours, false))
   positions = history.positions()
   for batch in batches {
@@ -148,13 +153,15 @@ fn line_up(batches: [Batch]) -> History {
         }
       }
 
-      edit readings = history.services[service].readings
-      readings.cpu[offset] = row.reading.cpu
-      readings.memory[offset] = row.reading.memory
+      for resource in Resource.all {
+        amount = row.reading.get(resource) else continue
+        amounts[service].get(resource).set(offset, amount)
+        history.services[service].missing.get(resource).remove(offset)
+      }
     }
   }
 
-  history
+  Readings { past: history, amounts }
 }
 
 // Returns each service's position, by its name.

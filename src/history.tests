@@ -16,18 +16,13 @@ fn complaint(text: Str, chunk_bytes: Size = 1000) -> Text {
 }
 
 test "rows are lined up in any order, and absent rows and empty cells are missing" {
-  history = parse(sample, chunk_bytes: each(1, 40, 1000))
-  expect history.hour_text(0) == "2026-03-02 00:00" and history.hours == 3
-  expect history.services == [
-    Service {
-      name: "batch, old",
-      readings: PerResource { cpu: [none, 0, none], memory: [none, 1, none] },
-    },
-    Service {
-      name: "web",
-      readings: PerResource { cpu: [1500, none, 3000], memory: [2000, none, none] },
-    },
-  ]
+  Readings { past, amounts } = parse(sample, chunk_bytes: each(1, 40, 1000))
+  expect past.hour_text(0) == "2026-03-02 00:00" and past.hours == 3
+  expect past.services.map(service => service.name) == ["batch, old", "web"]
+  expect past.services.map(service => service.missing.cpu.list()) == [[0, 2], [1]]
+  expect past.services.map(service => service.missing.memory.list()) == [[0, 2], [1, 2]]
+  expect amounts.map(used => used.cpu.list()) == [[0, 0, 0], [1500, 0, 3000]]
+  expect amounts.map(used => used.memory.list()) == [[0, 1, 0], [2000, 0, 0]]
 }
 
 test "a bad row is reported at its line, however the file is split" {
@@ -52,7 +47,7 @@ test "a history with no rows, or a stray date, is refused" {
 }
 
 test "hours before 1970 are written correctly" {
-  expect parse("{heading}a,1969-12-31T23:00:00Z,1,1").hour_text(0) == "1969-12-31 23:00"
+  expect parse("{heading}a,1969-12-31T23:00:00Z,1,1").past.hour_text(0) == "1969-12-31 23:00"
 }
 
 test "a damaged file gets the same verdict whole as in chunks" (position: u16, new_byte: u8?) {

@@ -1,10 +1,11 @@
 // What a hosting plan has to get right, and the check that every plan passes before it's used.
 // The check adds up demand plainly, and shares none of the planner's sums.
 import ./prices { Headroom, ServerSize }
-import ./units { Amount, PerResource, Resource }
+import ./series { Series }
+import ./units { PerResource, Resource }
 
 // An amount for each hour, with no gaps.
-pub type Demand = PerResource<List<Amount>>
+pub type Demand = PerResource<Series>
 
 // All that a plan may depend on. A service is a position in `demands`, which has only the planning
 // hours. No two services in one list of `apart` may share.
@@ -14,7 +15,10 @@ pub data Estate {
   apart: List<List<Size>>,
   sizes: List<ServerSize>,
   headroom: Headroom,
-} where every demand in demands { demand.cpu.size == hours and demand.memory.size == hours }
+}
+  where every demand in demands {
+    demand.cpu.hours() == hours and demand.memory.hours() == hours
+  }
 
 pub data Server { size: ServerSize, services: List<Size> }
 
@@ -37,8 +41,8 @@ pub spec fn keeps_apart(estate: Estate, server: Server) -> Bool {
 pub spec fn keeps_headroom(estate: Estate, server: Server) -> Bool {
   if any service in server.services { service >= estate.demands.size } { return false }
   every hour in 0..estate.hours {
-    cpu = server.services.sum(service => estate.demands[service].cpu[hour])
-    memory = server.services.sum(service => estate.demands[service].memory[hour])
+    cpu = server.services.sum(service => estate.demands[service].cpu.at(hour))
+    memory = server.services.sum(service => estate.demands[service].memory.at(hour))
     prices.leaves_free(cpu, server.size.capacity.cpu, estate.headroom)
       and prices.leaves_free(memory, server.size.capacity.memory, estate.headroom)
   }
@@ -51,7 +55,7 @@ pub spec fn keeps_rules(estate: Estate, servers: [Server]) -> Bool {
 }
 
 pub fn Server.load(self, demands: [Demand], resource: Resource, hour: Int) -> Int {
-  @services.sum(service => Int(demands[service].get(resource)[hour]))
+  @services.sum(service => Int(demands[service].get(resource).at(hour)))
 }
 
 fn is_separated(estate: Estate, server: Server) -> Bool {

@@ -8,9 +8,9 @@ const small = ServerSize {
 const estate = Estate {
   hours: 2,
   demands: [
-    PerResource { cpu: [70, 10], memory: [10, 40] },
-    PerResource { cpu: [10, 70], memory: [10, 40] },
-    PerResource { cpu: [0, 0], memory: [0, 0] },
+    PerResource { cpu: Series.of([70, 10]), memory: Series.of([10, 40]) },
+    PerResource { cpu: Series.of([10, 70]), memory: Series.of([10, 40]) },
+    PerResource { cpu: Series.of([0, 0]), memory: Series.of([0, 0]) },
   ],
   apart: [[1, 2]],
   sizes: [small],
@@ -39,11 +39,8 @@ test "services that must stay apart are caught sharing" {
 test "a thousandth too much of either resource, in any hour, is caught" {
   var busier = copy estate
   hour = each(0, 1)
-  match each(Resource.all) {
-    :cpu => busier.demands[0].cpu[hour] = 81 - estate.demands[1].cpu[hour]
-    :memory => busier.demands[0].memory[hour] = 81 - estate.demands[1].memory[hour]
-  }
-
+  resource = each(Resource.all)
+  busier.demands[0].get(resource).set(hour, 81 - estate.demands[1].get(resource).at(hour))
   expect not is_sound(busier, on_small([[0, 1], [2]]))
 }
 

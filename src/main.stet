@@ -2,10 +2,10 @@
 import cli
 import io
 import system
-import ./history
+import ./history { Readings }
 import ./hosting { Estate }
 import ./input { BadInput }
-import ./periods
+import ./periods { Periods }
 import ./planner
 import ./prices
 import ./report
@@ -42,11 +42,12 @@ fn load<T: Owned>(file: cli.File, parse: fn(Str) -> T fails BadInput) -> T {
 
 fn run(options: Options) -> Text {
   sizes = load(options.prices, text => prices.parse(text))
-  past = load(options.history, text => history.parse(text))
+  Readings { past, amounts } = load(options.history, text => history.parse(text))
   apart = load(options.apart, text => separation.parse(text, past.positions()))
   hours = blaming(options.history, () => periods.planning_hours(past, options.check_weeks))
-  demands = blaming(options.history, () => periods.planning_demands(past, hours))
-  estate = Estate { hours, demands, apart, sizes, headroom: options.headroom }
+  blaming(options.history, () => periods.check_measured(past, hours))
+  Periods { planning, held_back } = periods.divide(past, amounts, hours)
+  estate = Estate { hours, demands: planning, apart, sizes, headroom: options.headroom }
   plan = planner.plan(estate) catch too_large {
     names = too_large.services.map(service => past.services[service].name).join(", ")
     fail Failure {
@@ -55,7 +56,7 @@ fn run(options: Options) -> Text {
     }
   }
 
-  report.write(past, estate, plan, options.tightest)
+  report.write(past, estate, held_back, plan, options.tightest)
 }
 
 fn main() -> u8 {

@@ -1,9 +1,11 @@
 // Divides the history into the hours to plan on, and the last weeks, which are held back.
+import bitset { BitSet }
 import parallel
 import ./gaps
 import ./history { History, hours_per_week }
 import ./hosting { Demand }
 import ./input { BadInput }
+import ./series { Series }
 import ./units { PerResource, Resource }
 
 pub fn planning_hours(past: History, check_weeks: u32) -> Size {
@@ -17,12 +19,14 @@ pub fn planning_hours(past: History, check_weeks: u32) -> Size {
   hours
 }
 
-// Returns each service's demand in the first `hours`. No later reading helps to fill a gap.
-pub fn planning_demands(past: History, hours: Size) -> List<Demand> {
+// Each service's demand in the planning hours, and in the hours after them.
+pub data Periods { planning: List<Demand>, held_back: List<Demand> }
+
+pub fn check_measured(past: History, hours: Size) {
   var unmeasured = List<Text>()
   for service in past.services {
     for resource in Resource.all {
-      if service.readings.get(resource)[..hours].all(reading => reading is none) {
+      if service.missing.get(resource).count_in(0, hours) == hours {
         unmeasured.push("{service.name} ({resource.name})")
       }
     }
@@ -31,9 +35,27 @@ pub fn planning_demands(past: History, hours: Size) -> List<Demand> {
   if not unmeasured.is_empty() {
     fail BadInput { message: "the planning hours have no readings for {unmeasured.join(", ")}" }
   }
+}
 
-  parallel.map(past.services, service => PerResource {
-    cpu: gaps.fill(service.readings.cpu[..hours]),
-    memory: gaps.fill(service.readings.memory[..hours]),
+// Cuts off and returns the held-back hours. Their gaps are filled from the whole history, so that
+// one can't hide growth. No later reading helps to fill a gap in the planning hours.
+fn hold_back(edit amounts: Series, missing: BitSet, hours: Size) -> Series {
+  gaps.fill(edit amounts, missing, first: hours)
+  held_back = amounts.split_off(hours)
+  gaps.fill(edit amounts, missing, first: 0)
+  held_back
+}
+
+pub fn divide(past: History, take amounts: List<PerResource<Series>>, hours: Size) -> Periods {
+  none_yet = PerResource { cpu: Series.zeros(0), memory: Series.zeros(0) }
+  var held_back = List.filled(amounts.size, none_yet)
+  parallel.each_index(amounts.size, service => {
+    missing = past.services[service].missing
+    held_back[service] = PerResource {
+      cpu: hold_back(edit amounts[service].cpu, missing.cpu, hours),
+      memory: hold_back(edit amounts[service].memory, missing.memory, hours),
+    }
   })
+
+  Periods { planning: amounts, held_back }
 }

@@ -63,8 +63,8 @@ fn weekly_curve(amounts: [Amount]) -> Curve {
 fn lone_group(estate: Estate, service: Size) -> Group? {
   barred = estate.apart.filter(rule => rule.has(service)).flat_map(rule => rule)
   demand = PerResource {
-    cpu: weekly_curve(estate.demands[service].cpu),
-    memory: weekly_curve(estate.demands[service].memory),
+    cpu: weekly_curve(estate.demands[service].cpu.list()),
+    memory: weekly_curve(estate.demands[service].memory.list()),
   }
 
   Group(estate, BitSet.of([service]), BitSet.of(barred), demand)

@@ -1,5 +1,6 @@
 import sim
 import ./prices { ServerSize }
+import ./series { Series }
 
 fn size(name: Str, cpu: u32, memory: u32, price: prices.Price) -> ServerSize {
   ServerSize { name, capacity: PerResource { cpu, memory }, price }
@@ -9,7 +10,10 @@ fn size(name: Str, cpu: u32, memory: u32, price: prices.Price) -> ServerSize {
 fn estate_of(cpus: [List<Amount>], take apart: List<List<Size>> = []) -> Estate {
   Estate {
     hours: cpus[0].size,
-    demands: cpus.map(cpu => PerResource { cpu, memory: List.filled(cpu.size, 1) }),
+    demands: cpus.map(cpu => PerResource {
+      cpu: Series.of(cpu),
+      memory: Series.of(List.filled(cpu.size, 1)),
+    }),
     apart,
     sizes: [size("small", 100, 100, 10), size("large", 200, 200, 20)],
     headroom: 20,
@@ -53,8 +57,8 @@ test "the largest amounts and prices don't overflow" {
 fn plain_peak(estate: Estate, services: [Size]) -> (Int, Int) {
   var cpu = 0, memory = 0
   for hour in 0..estate.hours {
-    cpu = max(cpu, services.sum(service => Int(estate.demands[service].cpu[hour])))
-    memory = max(memory, services.sum(service => Int(estate.demands[service].memory[hour])))
+    cpu = max(cpu, services.sum(service => Int(estate.demands[service].cpu.at(hour))))
+    memory = max(memory, services.sum(service => Int(estate.demands[service].memory.at(hour))))
   }
 
   (cpu, memory)
@@ -135,10 +139,10 @@ fn any_estate(service_count: Int) -> Estate {
   }
 }
 
-fn any_hours(hours: Int) -> List<Amount> {
+fn any_hours(hours: Int) -> Series {
   var amounts: List<Amount> = List.filled(hours, u32(5 * Sim.below(3)))
   for _ in 0..3 { amounts[Sim.below(hours)] = u32(10 * Sim.below(6)) }
-  amounts
+  Series.of(amounts)
 }
 
 test "the plan is the plain version's, and costs no more than a server each" (count: u8) {

@@ -2,18 +2,24 @@
 import unicode
 import ./backtest { Outcome }
 import ./history { History, hours_per_week }
-import ./hosting { Estate, Server }
+import ./hosting { Demand, Estate, Server }
 import ./planner { Plan }
 import ./prices { Money }
 import ./units { Resource }
 import ./usage { Usage }
 
-pub fn write(past: History, estate: Estate, plan: Plan, tightest_count: Size) -> Text {
+pub fn write(
+  past: History,
+  estate: Estate,
+  held_back: [Demand],
+  plan: Plan,
+  tightest_count: Size,
+) -> Text {
   sections = [
     summary(past, estate, plan),
     hosting_plan(past, estate, plan),
     tightest_hours(past, estate, plan, tightest_count),
-    held_back_weeks(past, estate, plan),
+    held_back_weeks(past, estate, held_back, plan),
     missing_readings(past, estate.hours),
   ]
   sections.join("\n")
@@ -122,15 +128,15 @@ const outcome_key = """
 
 // Weeks that were hardly measured would otherwise look like a clean result.
 fn coverage_warning(past: History, planning_hours: Size) -> Text {
-  missing = past.services.sum(service => service.count_gaps(planning_hours, past.hours))
+  missing = past.services.sum(service => service.gaps().count_in(planning_hours, past.hours))
   if missing == 0 { return "" }
   share = percent(missing, past.services.size * (past.hours - planning_hours), :up)
   "{share} of those service-hours lacked a reading, and were filled in.\n"
 }
 
-fn held_back_weeks(past: History, estate: Estate, plan: Plan) -> Text {
+fn held_back_weeks(past: History, estate: Estate, held_back: [Demand], plan: Plan) -> Text {
   var text = "HELD-BACK WEEKS\n"
-  checked = backtest.run(past, estate, plan.servers)
+  checked = backtest.run(past, estate, held_back, plan.servers)
     else return text + "None were held back, so the plan hasn't been tried on other weeks.\n"
   var weeks = List<(Text, Outcome)>(), short_servers = List<(Text, Outcome)>()
   for at, outcome in checked.by_week { weeks.push(("{at + 1}", outcome)) }
@@ -155,8 +161,8 @@ data GapCount { service: Str, planning: Int, held_back: Int }
 fn missing_readings(past: History, planning_hours: Size) -> Text {
   var counts = past.services.map(service => GapCount {
     service: service.name,
-    planning: service.count_gaps(0, planning_hours),
-    held_back: service.count_gaps(planning_hours, past.hours),
+    planning: service.gaps().count_in(0, planning_hours),
+    held_back: service.gaps().count_in(planning_hours, past.hours),
   })
 
   counts.retain(count => count.planning + count.held_back > 0)

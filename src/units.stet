@@ -12,7 +12,7 @@ pub table Resource | unit: Str {
 
 pub data PerResource<T> { cpu: T, memory: T }
 
-pub fn PerResource.get(self, resource: Resource) -> read T {
+pub fn PerResource.get(self, resource: Resource) -> edit T {
   match resource {
     :cpu => @cpu
     :memory => @memory
