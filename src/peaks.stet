@@ -1,71 +1,56 @@
 // The vector code that finds how high two hourly demands rise together.
+import ./series { Series, Stored }
 import ./units { Amount }
 
-pub spec fn is_combined_peak(a: [Amount], b: [Amount], peak: Int) -> Bool {
-  a.size == b.size
-    and (every hour in 0..a.size { a[hour] + b[hour] <= peak })
-    and (peak == 0 or any hour in 0..a.size { a[hour] + b[hour] == peak })
+pub spec fn is_combined_peak(a: Series, b: Series, peak: Int) -> Bool {
+  (every hour in 0..a.hours() { a.at(hour) + b.at(hour) <= peak })
+    and (peak == 0 or any hour in 0..a.hours() { a.at(hour) + b.at(hour) == peak })
 }
 
-simd fn combined_peak(a: [Amount], b: [Amount]) -> u32 {
+simd fn highest_sum<A: Stored, B: Stored>(a: [A], b: [B]) -> u32 {
   require a.size == b.size
-  claim is_combined_peak(a, b, result)
 
   var peak: u32 = 0
-  for hour in 0..a.size { peak = max(peak, a[hour] + b[hour]) }
+  for hour in 0..a.size { peak = max(peak, a[hour].value() + b[hour].value()) }
   peak
 }
 
-const block_hours = 64
+pub fn combined_peak(a: Series, b: Series) -> u32 {
+  require a.hours() == b.hours()
+  tested claim is_combined_peak(a, b, result)
 
-// A demand, with a ceiling for each block of hours that lets most blocks go unread.
-pub type Curve { pub readonly hours: List<Amount>, ceilings: List<Amount> }
-  claim @ceilings.size == @hours.size.ceil_div(block_hours)
-  claim every hour, amount in @hours { amount <= @ceilings[hour / block_hours] }
-
-inline fn block_of(hours: [Amount], block: Int) -> [Amount] {
-  hours[block * block_hours..min((block + 1) * block_hours, hours.size)]
+  match (a, b) {
+    (:narrow(first), :narrow(second)) => highest_sum(first, second)
+    (:narrow(narrow), :wide(wide)) | (:wide(wide), :narrow(narrow)) => highest_sum(narrow, wide)
+    (:wide(first), :wide(second)) => highest_sum(first, second)
+  }
 }
 
-pub fn Curve.new(take hours: List<Amount>) -> Curve {
-  claim result.hours == old hours
+simd fn add_narrow(edit total: [u16], more: [u16]) {
+  require total.size == more.size
 
-  ceilings = List.filled_by(hours.size.ceil_div(block_hours), block => {
-    block_of(hours, block).max() else panic("no block is empty")
-  })
-
-  Curve { hours, ceilings }
+  for hour in 0..total.size { total[hour] += more[hour] }
 }
 
-pub fn Curve.plus(self, other: Curve) -> Curve {
-  require @hours.size == other.hours.size
+simd fn add_wide<T: Stored>(edit total: [Amount], more: [T]) {
+  require total.size == more.size
 
-  Curve(List.filled_by(@hours.size, hour => @hours[hour] + other.hours[hour]))
+  for hour in 0..total.size { total[hour] += more[hour].value() }
 }
 
-// Reads the likeliest block first, and then only those whose ceilings could beat the peak so far.
-pub simd fn Curve.peak_with(self, other: Curve) -> u32 {
-  require @hours.size == other.hours.size
-  claim is_combined_peak(@hours, other.hours, result)
-
-  highest_ceiling = combined_peak(@ceilings, other.ceilings)
-  var peak: u32 = 0
-  for block in 0..@ceilings.size {
-    if @ceilings[block] + other.ceilings[block] == highest_ceiling {
-      peak = @block_peak_with(other, block)
-      break
+// Adds up two demands, whose combined peak is known.
+pub fn sum(take total: Series, more: Series, peak: Amount) -> Series {
+  if peak > series.narrow_limit or more is :wide(_) { total.widen() }
+  match edit total {
+    :narrow(amounts) => {
+      :narrow(others) = more else panic("the total was widened to match")
+      add_narrow(edit amounts, others)
+    }
+    :wide(amounts) => match more {
+      :narrow(others) => add_wide(edit amounts, others)
+      :wide(others) => add_wide(edit amounts, others)
     }
   }
 
-  for block in 0..@ceilings.size {
-    if @ceilings[block] + other.ceilings[block] > peak {
-      peak = max(peak, @block_peak_with(other, block))
-    }
-  }
-
-  peak
-}
-
-inline fn Curve.block_peak_with(self, other: Curve, block: Int) -> u32 {
-  combined_peak(block_of(@hours, block), block_of(other.hours, block))
+  total
 }

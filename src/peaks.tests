@@ -2,41 +2,31 @@ fn plain_combined_peak(a: [Amount], b: [Amount]) -> Int {
   List.filled_by(a.size, hour => Int(a[hour]) + Int(b[hour])).max() else 0
 }
 
+// Each side is tried with small amounts too, so that both widths meet each other.
+fn both_sides(hours: [(Amount, Amount)]) -> (List<Amount>, List<Amount>) {
+  (first_limit, second_limit) = (each(u32(65_536), 1 << 30), each(u32(65_536), 1 << 30))
+  (hours.map(hour => hour.0 % first_limit), hours.map(hour => hour.1 % second_limit))
+}
+
 test "combined peaks match the plain version" (hours: List<(Amount, Amount)>) {
-  a: List<Amount> = hours.map(hour => hour.0)
-  b: List<Amount> = hours.map(hour => hour.1)
-  expect combined_peak(a, b) == plain_combined_peak(a, b)
+  (a, b) = both_sides(hours)
+  expect combined_peak(Series.of(a), Series.of(b)) == plain_combined_peak(a, b)
 }
 
 test "the largest peak is found in every lane, and in the hours left over" {
+  most: Amount = each(65_535, units.max_amount)
   for size in 1..=100 {
     for hour in 0..size {
       var demand: List<Amount> = List.filled(size, 1)
-      demand[hour] = units.max_amount
-      expect combined_peak(demand, demand) == 2_000_000_000
+      demand[hour] = most
+      expect combined_peak(Series.of(demand), Series.of(demand)) == 2 * most
     }
   }
 }
 
-type Spike = (u8, Amount)
-
-fn with_spikes(size: Int, spikes: [Spike]) -> List<Amount> {
-  var hours: List<Amount> = List.filled(size, 0)
-  for (hour, amount) in spikes {
-    if hour < size { hours[hour] = amount }
-  }
-
-  hours
-}
-
-test "skipping blocks doesn't change a peak" (size: u8, first: List<Spike>, second: List<Spike>) {
-  (a, b) = (with_spikes(size, first), with_spikes(size, second))
-  expect Curve(a).peak_with(Curve(b)) == plain_combined_peak(a, b)
-}
-
-test "the peak needn't be in the likeliest block" {
-  hour: u8 = each(0, 63, 128, 199)
-  a = with_spikes(200, [(70, 9), (hour, 5)])
-  b = with_spikes(200, [(71, 9), (hour, 5)])
-  expect Curve(a).peak_with(Curve(b)) == 10
+test "a sum has each hour's total" (hours: List<(Amount, Amount)>) {
+  (a, b) = both_sides(hours)
+  peak = Amount.of(plain_combined_peak(a, b)) else return
+  expect sum(Series.of(a), Series.of(b), peak).list()
+    == List.filled_by(a.size, hour => Amount(a[hour] + b[hour]))
 }

@@ -1,165 +1,148 @@
 // Starts with a server for each service, and merges the best-saving pair until no pair saves.
-import bitset { BitSet }
-import parallel
-import ./history { hours_per_week }
+import ./groups { GroupId, Groups, Offer, is_better }
 import ./hosting { Estate, Server }
-import ./peaks { Curve }
+import ./leads { Leads, Rank, Roster, Tariff }
 import ./prices { Money }
-import ./units { Amount, PerResource }
 
 // `bill_alone` is what the services would cost on a server each.
 pub data Plan { servers: List<Server>, bill_alone: Money }
 
 pub fn Plan.bill(self) -> Money { @servers.sum(server => server.size.price) }
 
-// No size holds these services, even alone.
-pub data TooLarge { services: List<Size> }
-
-// Services that share a server. `barred` has every service that's in a separation rule with one.
-type Group {
-  services: BitSet,
-  barred: BitSet,
-  demand: PerResource<Curve>,
-  peak: PerResource<u32>,
-  size: Size,
+// Every pair that may save is in one of three places. It's in `offers` if it could reach the
+// threshold. Otherwise it's among one of its groups' `leads`, or else has a service that's still
+// `waiting`, because it's too small for any pair of its to reach the threshold.
+type Search {
+  tariff: Tariff,
+  threshold: Rank,
+  offers: Heap<Offer> = Heap(),
+  waiting: List<(Rank, GroupId)>,
+  roster: Roster = Roster.new(),
+  leads: List<Leads> = [],
+  best_leads: List<Rank> = [],
+  places: List<Size>,
 }
 
-// A merge that would save money. `spared` is how far the combined peak is below the two peaks' sum.
-data Offer { older: Size, newer: Size, saving: Money, spared: PerResource<u32> }
+fn Search.new(groups: Groups) -> Search {
+  var waiting = groups.ids().map(id => {
+    group = groups.get(id)
+    (leads.rank_of(group.price, group.peak().cpu), id)
+  })
 
-// Prices come in steps, so savings often tie. The pair whose peaks overlap least then goes first.
-fn is_better(a: Offer, b: Offer) -> Bool {
-  (a.saving, a.spared.cpu, a.spared.memory, b.older, b.newer)
-    > (b.saving, b.spared.cpu, b.spared.memory, a.older, a.newer)
+  waiting.sort_by_int(service => service.0)
+  places: List<Size> = List.filled(2 * waiting.size, 0)
+  Search { tariff: Tariff(groups.estate), threshold: Int.max_value(), waiting, places }
 }
 
-// Returns none if no size holds the demand.
-fn Group.new(
-  estate: Estate,
-  take services: BitSet,
-  take barred: BitSet,
-  take demand: PerResource<Curve>,
-) -> Group? {
-  peak = PerResource<u32> {
-    cpu: demand.cpu.hours.max() else 0,
-    memory: demand.memory.hours.max() else 0,
-  }
-
-  size = try prices.find_cheapest(estate.sizes, peak, estate.headroom)
-  Group { services, barred, demand, peak, size }
+fn Search.enter(edit self, id: GroupId, groups: Groups) {
+  @places[id] = @roster.size
+  @roster.push(id, groups)
+  @leads.push(Leads.none())
+  @best_leads.push(0)
 }
 
-// A peak doesn't depend on the order of the hours. Putting the same hour of every week side by side
-// gathers the quiet ones into blocks that can be skipped.
-fn weekly_curve(amounts: [Amount]) -> Curve {
-  var reordered = List<Amount>()
-  for first in 0..hours_per_week {
-    for hour in first..amounts.size by hours_per_week { reordered.push(amounts[hour]) }
-  }
-
-  Curve(reordered)
+fn Search.leave(edit self, id: GroupId, groups: Groups) {
+  at = @places[id]
+  @places[@roster.id(@roster.size - 1)] = at
+  @roster.swap_remove(at, groups)
+  @leads.swap_remove(at)
+  @best_leads.swap_remove(at)
 }
 
-fn lone_group(estate: Estate, service: Size) -> Group? {
-  barred = estate.apart.filter(rule => rule.has(service)).flat_map(rule => rule)
-  demand = PerResource {
-    cpu: weekly_curve(estate.demands[service].cpu.list()),
-    memory: weekly_curve(estate.demands[service].memory.list()),
-  }
+data Job { at: Size, leads: Leads, offers: List<Offer> = [], best: Rank = 0 }
 
-  Group(estate, BitSet.of([service]), BitSet.of(barred), demand)
-}
+// Follows the leads of the groups at these places. Those from `first_new` on have none yet.
+fn Search.follow(edit self, groups: Groups, places: [Size], first_new: Size) {
+  var jobs = places.map(at => Job { at, leads: replace(edit @leads[at], Leads.none()) })
+  jobs.parallel_each((_, edit job) => {
+    if job.at >= first_new { job.leads = Leads(groups, @tariff, @roster, job.at) }
+    job.offers = job.leads.follow(groups, @tariff, @threshold)
+    job.best = job.leads.best()
+  })
 
-fn merge(estate: Estate, take a: Group, b: Group) -> Group {
-  a.services.add_all(b.services)
-  a.barred.add_all(b.barred)
-  demand = PerResource {
-    cpu: a.demand.cpu.plus(b.demand.cpu),
-    memory: a.demand.memory.plus(b.demand.memory),
-  }
-
-  Group(estate, a.services, a.barred, demand)
-    else panic("a pair is only offered if a size holds it")
-}
-
-fn offer(estate: Estate, groups: [Group?], older: Size, newer: Size) -> Offer? {
-  a = try groups[older]
-  b = try groups[newer]
-  if a.barred.has_any(b.services) { return none }
-  peak = PerResource {
-    cpu: a.demand.cpu.peak_with(b.demand.cpu),
-    memory: a.demand.memory.peak_with(b.demand.memory),
-  }
-
-  size = try prices.find_cheapest(estate.sizes, peak, estate.headroom)
-  saving = estate.sizes[a.size].price + estate.sizes[b.size].price - estate.sizes[size].price
-  if saving <= 0 { return none }
-  spared = PerResource {
-    cpu: a.peak.cpu + b.peak.cpu - peak.cpu,
-    memory: a.peak.memory + b.peak.memory - peak.memory,
-  }
-
-  Offer { older, newer, saving, spared }
-}
-
-// Compares one group with each that's older. So no pair is ever compared twice.
-fn offers_for(estate: Estate, groups: [Group?], newer: Size) -> Heap<Offer> {
-  var offers = Heap<Offer>()
-  for found in parallel.filled_by(newer, older => offer(estate, groups, older, newer)) {
-    if found is some(worthwhile) { offers.push(worthwhile, is_better) }
-  }
-
-  offers
-}
-
-// Drops the leading offers whose older group has been merged since, and returns the best left.
-fn best_offer(groups: [Group?], edit offers_by_group: [Heap<Offer>]) -> Offer? {
-  var best: Offer? = none
-  for edit offers in offers_by_group {
-    while offers.peek() is some(top) and groups[top.older] is none { _ = offers.pop(is_better) }
-    candidate = offers.peek() else continue
-    if best is some(leader) and is_better(leader, candidate) { continue }
-    best = candidate
-  }
-
-  best
-}
-
-// A merged group goes at the end, and leaves none in its two parts' places.
-fn merge_best_pairs(estate: Estate, edit groups: List<Group?>) {
-  var offers = parallel.filled_by(groups.size, newer => offers_for(estate, groups, newer))
-  while best_offer(groups, edit offers) is some(best) {
-    older = groups[best.older].take() else panic("stale offers were dropped")
-    newer = groups[best.newer].take() else panic("a group's offers go when it does")
-    offers[best.older] = Heap()
-    offers[best.newer] = Heap()
-    groups.push(merge(estate, older, newer))
-    offers.push(offers_for(estate, groups, groups.size - 1))
+  for job in take jobs {
+    for offer in job.offers { @offers.push(offer, is_better) }
+    @best_leads[job.at] = job.best
+    @leads[job.at] = take job.leads
   }
 }
 
-fn servers_for(estate: Estate, groups: [Group?]) -> List<Server> {
-  servers = groups.filter_map(slot => slot.map(group => Server {
-    size: estate.sizes[group.size],
-    services: group.services.list(),
-  }))
+// Lowers the threshold until about `batch` groups have leads that reach it, and follows those.
+fn Search.look_further(edit self, groups: Groups, batch: Size) {
+  var best = Heap.of(List.filled(batch, leads.lowest_saving_rank), (a, b) => a < b)
+  var lowest = leads.lowest_saving_rank
+  for rank in @best_leads + @waiting.last_items(batch).map(service => service.0) {
+    if rank > lowest {
+      best.replace_first(rank, (a, b) => a < b)
+      lowest = best.peek() else panic("a batch isn't empty")
+    }
+  }
+
+  @threshold = lowest
+  first_new = @roster.size
+  while @waiting.last() is some((rank, id)) and rank >= @threshold {
+    @enter(id, groups)
+    @waiting.pop()
+  }
+
+  var places = List<Size>()
+  for at, rank in @best_leads {
+    if rank >= @threshold or at >= first_new { places.push(at) }
+  }
+
+  @follow(groups, places, first_new)
+}
+
+fn Search.best_offer(edit self, groups: Groups, batch: Size) -> Offer? {
+  loop {
+    top = @offers.peek() else {
+      if @threshold == leads.lowest_saving_rank { return none }
+      @look_further(groups, batch)
+      continue
+    }
+
+    if not groups.has(top.older) or not groups.has(top.newer) {
+      @offers.pop(is_better)
+    } else if leads.rank_of(top.saving, top.spared.cpu) < @threshold {
+      @look_further(groups, batch)
+    } else if top.certainty is :exact {
+      return top
+    } else if groups.firm_up(top) is some(firmer) {
+      @offers.replace_first(firmer, is_better)
+    } else {
+      @offers.pop(is_better)
+    }
+  }
+}
+
+fn merge_best_pairs(edit groups: Groups, batch: Size) {
+  var search = Search(groups)
+  while search.best_offer(groups, batch) is some(best) {
+    search.leave(best.older, groups)
+    search.leave(best.newer, groups)
+    search.enter(groups.merge(best), groups)
+    last = search.roster.size - 1
+    search.follow(groups, [last], first_new: last)
+  }
+}
+
+fn servers_for(groups: Groups) -> List<Server> {
+  servers = groups.ids().map(id => {
+    group = groups.get(id)
+    Server { size: groups.estate.sizes[group.size], services: group.services.list() }
+  })
 
   servers.sorted_by(server => server.services[0])
 }
 
-pub fn plan(estate: Estate) -> Plan {
-  claim if succeeds { hosting.keeps_rules(estate, result.servers) }
+// `batch` changes only how the work is divided.
+pub fn plan(estate: Estate, batch: Size = 64) -> Plan {
+  tested claim if succeeds { hosting.keeps_rules(estate, result.servers) }
 
-  var groups = parallel.filled_by(estate.demands.size, service => lone_group(estate, service))
-  var too_large = List<Size>()
-  for service, group in groups {
-    if group is none { too_large.push(service) }
-  }
-
-  if not too_large.is_empty() { fail TooLarge { services: too_large } }
-  bill_alone = servers_for(estate, groups).sum(server => server.size.price)
-  merge_best_pairs(estate, edit groups)
-  servers = servers_for(estate, groups)
+  var groups = Groups(estate)
+  bill_alone = groups.ids().sum(id => estate.sizes[groups.get(id).size].price)
+  merge_best_pairs(edit groups, batch)
+  servers = servers_for(groups)
   if not hosting.is_sound(estate, servers) { panic("the planner broke a rule") }
   Plan { servers, bill_alone }
 }

@@ -1,4 +1,7 @@
+import random
 import sim
+import ./groups { TooLarge }
+import ./units { Amount, PerResource }
 import ./prices { ServerSize }
 import ./series { Series }
 
@@ -147,7 +150,7 @@ fn any_hours(hours: Int) -> Series {
 
 test "the plan is the plain version's, and costs no more than a server each" (count: u8) {
   estate = any_estate(count % 10)
-  found = plan(estate)
+  found = plan(estate, batch: sim.one_of([1, 3, 64]))
   expect found.servers == plain_servers(estate)
   alone = List.filled_by(
     estate.demands.size,
@@ -155,4 +158,36 @@ test "the plan is the plain version's, and costs no more than a server each" (co
   )
   expect found.bill() <= found.bill_alone
   expect found.bill_alone == alone.sum(size => size.price)
+}
+
+// Every hour differs, so a pair's peak is often in neither one's busiest hours. The largest unit
+// spares more than a rank can tell apart.
+fn noisy_estate(service_count: Int, hours: Int) -> Estate {
+  var rng = random.new(Sim.below(1_000_000))
+  unit = sim.one_of([1, 1000, 1_000_000])
+  var demands = List<hosting.Demand>()
+  for _ in 0..service_count {
+    demands.push(PerResource {
+      cpu: noise(edit rng, hours, unit),
+      memory: noise(edit rng, hours, unit),
+    })
+  }
+
+  sizes = List.filled_by(sim.one_of([3, 40]), at => {
+    (cpu, memory) = (20 + rng.below(200), 20 + rng.below(200))
+    size("size {at}", u32(cpu * unit), u32(memory * unit), Money.units(20 + (cpu + memory) / 8 * 8))
+  })
+
+  last = size("last", u32(100 * unit), u32(100 * unit), 9)
+  Estate { hours, demands, apart: [[0, 1]], sizes: sizes + [last], headroom: 20 }
+}
+
+fn noise(edit rng: random.Rng, hours: Int, unit: Int) -> Series {
+  most = (1 + rng.below(60)) * unit
+  Series.of(List.filled_by(hours, _ => Amount(rng.below(most) * rng.below(101) / 100)))
+}
+
+test "the plan is the plain version's for noisy hours, and for many services" (many: Bool) {
+  estate = if many { noisy_estate(17 + Sim.below(20), 3) } else { noisy_estate(5, 700) }
+  expect plan(estate, batch: sim.one_of([1, 3, 64])).servers == plain_servers(estate)
 }
