@@ -44,8 +44,12 @@ fn judge(server: Server, gaps: BitSet, headroom: Headroom, used: Usage) -> Outco
 fn replay(past: History, estate: Estate, held_back: [Demand], server: Server) -> List<Outcome> {
   var gaps = BitSet.new()
   for service in server.services { gaps.add_all(past.services[service].gaps()) }
-  List.filled_by(past.hours - estate.hours, hour => {
-    used = Usage { ..usage.in_hour(server, held_back, hour), hour: estate.hours + hour }
+  hours = past.hours - estate.hours
+  (cpu, memory) = (server.loads(held_back, :cpu, hours), server.loads(held_back, :memory, hours))
+  List.filled_by(hours, at => {
+    hour = estate.hours + at
+    used =
+      usage.tighter(Usage(server, :cpu, hour, cpu[at]), Usage(server, :memory, hour, memory[at]))
     judge(server, gaps, estate.headroom, used)
   })
 }

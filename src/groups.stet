@@ -103,6 +103,12 @@ pub fn Groups.ids(self) -> List<GroupId> {
   List.filled_by(@slots.size, id => u32(id)).filter(id => @has(id))
 }
 
+pub fn Groups.list(self) -> List<read Group> {
+  var live = List<read Group>()
+  for id in @ids() { live.push(@get(id)) }
+  live
+}
+
 pub fn Groups.may_share(self, a: GroupId, b: GroupId) -> Bool {
   not @get(a).barred.has_any(@get(b).services)
 }

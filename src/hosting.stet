@@ -1,7 +1,8 @@
 // What a hosting plan has to get right, and the check that every plan passes before it's used.
 // The check adds up demand plainly, and shares none of the planner's sums.
+import parallel
 import ./prices { Headroom, ServerSize }
-import ./series { Series }
+import ./series { Series, Stored }
 import ./units { PerResource, Resource }
 
 // An amount for each hour, with no gaps.
@@ -54,8 +55,23 @@ pub spec fn keeps_rules(estate: Estate, servers: [Server]) -> Bool {
   }
 }
 
-pub fn Server.load(self, demands: [Demand], resource: Resource, hour: Int) -> Int {
-  @services.sum(service => Int(demands[service].get(resource).at(hour)))
+simd fn add_to<T: Stored>(edit loads: [Int], amounts: [T]) {
+  require loads.size == amounts.size
+
+  for hour in 0..loads.size { loads[hour] += Int(amounts[hour].value()) }
+}
+
+// Returns what the server's services use together, in each of the demands' hours.
+pub fn Server.loads(self, demands: [Demand], resource: Resource, hours: Size) -> List<Int> {
+  var loads = List.filled(hours, 0)
+  for service in @services {
+    match demands[service].get(resource) {
+      :narrow(amounts) => add_to(edit loads, amounts)
+      :wide(amounts) => add_to(edit loads, amounts)
+    }
+  }
+
+  loads
 }
 
 fn is_separated(estate: Estate, server: Server) -> Bool {
@@ -69,31 +85,34 @@ fn is_separated(estate: Estate, server: Server) -> Bool {
 }
 
 fn has_headroom(estate: Estate, server: Server) -> Bool {
-  claim result == keeps_headroom(estate, server)
+  tested claim result == keeps_headroom(estate, server)
 
   if server.services.any(service => service >= estate.demands.size) { return false }
   cpu_limit = prices.usable(server.size.capacity.cpu, estate.headroom)
   memory_limit = prices.usable(server.size.capacity.memory, estate.headroom)
-  for hour in 0..estate.hours {
-    if server.load(estate.demands, :cpu, hour) > cpu_limit { return false }
-    if server.load(estate.demands, :memory, hour) > memory_limit { return false }
-  }
-
-  true
+  server.loads(estate.demands, :cpu, estate.hours).all(load => load <= cpu_limit)
+    and server.loads(estate.demands, :memory, estate.hours).all(load => load <= memory_limit)
 }
 
-pub fn is_sound(estate: Estate, servers: [Server]) -> Bool {
-  claim result == keeps_rules(estate, servers)
+fn is_placed_once(estate: Estate, servers: [Server]) -> Bool {
+  tested claim result == places_each_once(estate, servers)
 
-  for service in 0..estate.demands.size {
-    if servers.sum(server => server.services.count(placed => placed == service)) != 1 {
-      return false
+  var counts = List.filled(estate.demands.size, 0)
+  for server in servers {
+    for service in server.services {
+      if service < counts.size { counts[service] += 1 }
     }
   }
 
-  servers.all(
-    server => estate.sizes.has(server.size)
-      and is_separated(estate, server)
-      and has_headroom(estate, server)
-  )
+  counts.all(count => count == 1)
+}
+
+pub fn is_sound(estate: Estate, servers: [Server]) -> Bool {
+  tested claim result == keeps_rules(estate, servers)
+
+  verdicts = parallel.map(servers, server => {
+    estate.sizes.has(server.size) and is_separated(estate, server) and has_headroom(estate, server)
+  })
+
+  is_placed_once(estate, servers) and verdicts.all(is_kept => is_kept)
 }

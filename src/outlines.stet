@@ -68,6 +68,16 @@ pub fn Outline.new(demand: Series) -> Outline {
   }
 }
 
+// Returns the first hour in which the demand is at its peak.
+pub fn Outline.first_peak(self) -> BusyHour {
+  var first = @busy[0]
+  for busy in @busy {
+    if busy.amount == first.amount and busy.hour < first.hour { first = busy }
+  }
+
+  first
+}
+
 // Returns the highest combined demand in some of one side's busy hours.
 pub inline fn highest_with(busy: [BusyHour], other: Series) -> u32 {
   var highest: u32 = 0

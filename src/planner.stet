@@ -2,10 +2,13 @@
 import ./groups { GroupId, Groups, Offer, is_better }
 import ./hosting { Estate, Server }
 import ./leads { Leads, Rank, Roster, Tariff }
+import ./outlines { BusyHour }
 import ./prices { Money }
+import ./units { PerResource }
 
-// `bill_alone` is what the services would cost on a server each.
-pub data Plan { servers: List<Server>, bill_alone: Money }
+// `peaks` has an item for each server. `bill_alone` is what the services would cost on a server
+// each.
+pub data Plan { servers: List<Server>, peaks: List<PerResource<BusyHour>>, bill_alone: Money }
 
 pub fn Plan.bill(self) -> Money { @servers.sum(server => server.size.price) }
 
@@ -126,23 +129,21 @@ fn merge_best_pairs(edit groups: Groups, batch: Size) {
   }
 }
 
-fn servers_for(groups: Groups) -> List<Server> {
-  servers = groups.ids().map(id => {
-    group = groups.get(id)
-    Server { size: groups.estate.sizes[group.size], services: group.services.list() }
-  })
-
-  servers.sorted_by(server => server.services[0])
-}
-
 // `batch` changes only how the work is divided.
 pub fn plan(estate: Estate, batch: Size = 64) -> Plan {
   tested claim if succeeds { hosting.keeps_rules(estate, result.servers) }
 
   var groups = Groups(estate)
-  bill_alone = groups.ids().sum(id => estate.sizes[groups.get(id).size].price)
+  bill_alone = groups.list().sum(group => estate.sizes[group.size].price)
   merge_best_pairs(edit groups, batch)
-  servers = servers_for(groups)
+  merged = groups.list().sorted_by(group => group.services.list())
+  servers =
+    merged.map(group => Server { size: estate.sizes[group.size], services: group.services.list() })
+  peaks = merged.map(group => PerResource {
+    cpu: group.outline.cpu.first_peak(),
+    memory: group.outline.memory.first_peak(),
+  })
+
   if not hosting.is_sound(estate, servers) { panic("the planner broke a rule") }
-  Plan { servers, bill_alone }
+  Plan { servers, peaks, bill_alone }
 }

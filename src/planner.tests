@@ -1,7 +1,7 @@
 import random
 import sim
 import ./groups { TooLarge }
-import ./units { Amount, PerResource }
+import ./units { Amount }
 import ./prices { ServerSize }
 import ./series { Series }
 

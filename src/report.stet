@@ -2,10 +2,10 @@
 import unicode
 import ./backtest { Outcome }
 import ./history { History, hours_per_week }
-import ./hosting { Demand, Estate, Server }
+import ./hosting { Demand, Estate }
 import ./planner { Plan }
 import ./prices { Money }
-import ./units { Resource }
+import ./units
 import ./usage { Usage }
 
 pub fn write(
@@ -17,8 +17,8 @@ pub fn write(
 ) -> Text {
   sections = [
     summary(past, estate, plan),
-    hosting_plan(past, estate, plan),
-    tightest_hours(past, estate, plan, tightest_count),
+    hosting_plan(past, plan),
+    tightest_hours(past, plan, tightest_count),
     held_back_weeks(past, estate, held_back, plan),
     missing_readings(past, estate.hours),
   ]
@@ -59,24 +59,15 @@ fn summary(past: History, estate: Estate, plan: Plan) -> Text {
   unicode.format_table(rows, [])
 }
 
-fn peak_text(estate: Estate, server: Server, resource: Resource) -> Text {
-  var peak = 0
-  for hour in 0..estate.hours {
-    peak = max(peak, server.load(estate.demands, resource, hour))
-  }
-
-  units.amount_text(peak)
-}
-
-fn hosting_plan(past: History, estate: Estate, plan: Plan) -> Text {
+fn hosting_plan(past: History, plan: Plan) -> Text {
   var rows: List<List<Text>> = [["Server", "Size", "Price", "Peak cores", "Peak GiB", "Services"]]
   for at, server in plan.servers {
     rows.push([
       "{at + 1}",
       server.size.name,
       money(server.size.price),
-      peak_text(estate, server, :cpu),
-      peak_text(estate, server, :memory),
+      units.amount_text(plan.peaks[at].cpu.amount),
+      units.amount_text(plan.peaks[at].memory.amount),
       server.services.map(service => past.services[service].name).join(", "),
     ])
   }
@@ -92,9 +83,9 @@ fn load_text(used: Usage) -> Text {
   "{units.amount_text(used.load)} of {capacity} {used.resource.unit}"
 }
 
-fn tightest_hours(past: History, estate: Estate, plan: Plan, count: Size) -> Text {
+fn tightest_hours(past: History, plan: Plan, count: Size) -> Text {
   var rows: List<List<Text>> = [["Server", "Hour", "Full", "Demand"]]
-  for (at, used) in usage.tightest_hours(estate, plan.servers).first_items(count) {
+  for (at, used) in usage.tightest_hours(plan).first_items(count) {
     rows.push(["{at + 1}", past.hour_text(used.hour), fullness(used), load_text(used)])
   }
 
