@@ -45,9 +45,13 @@ data Chunk { text: Str, lines_before: Size }
 data Row { line: Size, service: u32, hour: Hour, reading: PerResource<Amount?> }
 data Batch { names: List<Text>, rows: List<Row> }
 
+pub fn read_header(edit reader: csv.Reader) -> input.Header<4> {
+  input.read_header(edit reader, ["service", "hour", "cpu", "memory"])
+}
+
 pub fn parse(text: Str, chunk_bytes: Size = 1 << 20) -> Readings {
   var reader = csv.reader(text, ',')
-  header = input.read_header(edit reader, ["service", "hour", "cpu", "memory"])
+  header = read_header(edit reader)
   batches = parallel.map(split_rows(text, chunk_bytes), chunk => {
     read_batch(chunk, header, reader.line) catch e {
       fail BadInput { ..e, line: e.line.map(line => chunk.lines_before + line) }
@@ -91,7 +95,7 @@ fn read_batch(chunk: Chunk, header: input.Header<4>, header_line: Int) -> Batch 
   Batch { names: positions.keys(), rows }
 }
 
-fn read_hour(cell: Str, line: Int) -> Hour {
+pub fn read_hour(cell: Str, line: Int) -> Hour {
   moment = time.parse(cell.trim()) else fail BadInput {
     line,
     message: "hour must be written like 2026-03-02T09:00:00Z, not \"{cell}\"",
@@ -104,8 +108,13 @@ fn read_hour(cell: Str, line: Int) -> Hour {
   i32(moment.seconds() / seconds_per_hour)
 }
 
-fn read_reading(cell: Str, resource: Resource, line: Int) -> Amount? {
+pub fn read_reading(cell: Str, resource: Resource, line: Int) -> Amount? {
   if cell.is_blank() { none } else { input.read_amount(cell, resource, :up, line) }
+}
+
+// One mistyped year could otherwise ask for gigabytes of missing readings.
+pub fn is_too_sparse(row_count: Int, service_count: Size, hours: Size) -> Bool {
+  row_count * 100 < service_count * hours
 }
 
 // Returns a history that spans the rows, with every reading missing.
@@ -120,8 +129,7 @@ fn blank_history(batches: [Batch]) -> History {
   if row_count == 0 { fail BadInput { message: "there are no readings" } }
   var history = History { start: first, hours: Int(last) - first + 1, services: [] }
 
-  // One mistyped year could otherwise ask for gigabytes of missing readings.
-  if row_count * 100 < names.size * history.hours {
+  if is_too_sparse(row_count, names.size, history.hours) {
     span = "{history.hour_text(0)} to {history.hour_text(history.hours - 1)}"
     fail BadInput { message: "over 99% of the rows from {span} are missing. Is a date wrong?" }
   }

@@ -10,6 +10,7 @@ import ./planner
 import ./prices
 import ./report
 import ./separation
+import ./streaming
 
 type RowCount = u32 where it >= 1
 
@@ -32,17 +33,41 @@ fn blaming<T>(file: cli.File, work: fn() -> T fails BadInput) -> T {
   work() catch e { fail Failure { exit_code: 2, message: "{file.path()}: {e}" } }
 }
 
+fn reading<T>(work: fn() -> T fails io.Error) -> T {
+  work() catch e { fail Failure { exit_code: 2, message: "{e.unquoted()}" } }
+}
+
+fn parsing<T: Owned>(file: cli.File, bytes: [u8], parse: fn(Str) -> T fails BadInput) -> T {
+  blaming(file, () => parse(bytes.utf8() else fail BadInput { message: "it isn't UTF-8 text" }))
+}
+
 fn load<T: Owned>(file: cli.File, parse: fn(Str) -> T fails BadInput) -> T {
-  bytes = io.reader(file.path()).read_all() catch e {
-    fail Failure { exit_code: 2, message: "{e.unquoted()}" }
+  parsing(file, reading(() => io.reader(file.path()).read_all()), parse)
+}
+
+// A smaller history is read sooner without starting the cores.
+const large_history_bytes = 1 << 20
+
+// A pipe can only be read once, so it's kept whole in case the plain reader needs it.
+fn load_history(file: cli.File) -> Readings {
+  opened = reading(() => io.open(file.path()))
+  stat = reading(() => opened.stat())
+  is_large_file = stat.kind is :file and stat.size >= large_history_bytes
+  if is_large_file and streaming.read(:file(opened), stat.size) is some(readings) {
+    return readings
   }
 
-  blaming(file, () => parse(bytes.utf8() else fail BadInput { message: "it isn't UTF-8 text" }))
+  bytes = reading(() => opened.reader().read_all())
+  if not is_large_file and bytes.size >= large_history_bytes {
+    if streaming.read(:bytes(bytes), bytes.size) is some(readings) { return readings }
+  }
+
+  parsing(file, bytes, text => history.parse(text))
 }
 
 fn run(options: Options) -> Text {
   sizes = load(options.prices, text => prices.parse(text))
-  Readings { past, amounts } = load(options.history, text => history.parse(text))
+  Readings { past, amounts } = load_history(options.history)
   apart = load(options.apart, text => separation.parse(text, past.positions()))
   hours = blaming(options.history, () => periods.planning_hours(past, options.check_weeks))
   blaming(options.history, () => periods.check_measured(past, hours))

@@ -1,0 +1,111 @@
+// Where the cores put the readings that they find. Each shelf has its own lock, and its own share
+// of the services.
+import bitset { BitSet }
+import masks
+import ./history { History, Hour, Readings, Service }
+import ./series { Series }
+import ./units { Amount, PerResource }
+
+pub const shelf_count = 16
+pub const tile_hours = 64
+
+// What a tile holds for an hour that has no row, and for an empty cell. A reading is stored with
+// `reading_base` added.
+pub const no_row = 0
+pub const empty_cell = 1
+pub const reading_base = 2
+
+// A processor and a memory cell for each hour.
+pub type Cells = [u32; 2 * tile_hours]
+
+// Some of a service's rows, for the hours from `number * tile_hours` on.
+pub data Tile { service: u32, number: u32, cells: Cells }
+
+// A bit for each of a tile's hours that has a row, and that has each reading.
+data Found { rows: u64 = 0, cpu: u64 = 0, memory: u64 = 0 }
+data Stock { amounts: PerResource<Series>, found: List<Found> }
+
+pub port Shelves {
+  put(shelf: Int, tiles: [Tile])
+}
+
+pub locked type Shelf { tile_count: Size, stocks: List<Stock?> = [] }
+
+pub Shelf is Shelves {
+  fn put(edit self, _shelf: Int, tiles: [Tile]) { store(edit @stocks, @tile_count, tiles) }
+}
+
+pub fn new(hours: Size) -> List<Shelf> {
+  List.filled_by(shelf_count, _ => Shelf { tile_count: hours.ceil_div(tile_hours) })
+}
+
+pub fn shelf_of(service: u32) -> Int { service % shelf_count }
+
+// Two cores may each have a part of one tile, so what's already there is kept.
+inline fn store_cells(edit amounts: Series, tile: Tile, resource: Int) -> u64 {
+  var cells = [u32(0); tile_hours], read = [u32(0); tile_hours]
+  for hour in 0..tile_hours { cells[hour] = tile.cells[2 * hour + resource] }
+  for hour in 0..tile_hours { read[hour] = max(cells[hour], reading_base) - reading_base }
+  if masks.bitmask_x64(hour => read[hour] > series.narrow_limit) != 0 { amounts.widen() }
+  match edit amounts {
+    :narrow(all) => {
+      edit hours = all.chunk(tile.number, tile_hours)
+      for hour in 0..tile_hours { hours[hour] = max(hours[hour], u16.wrap(read[hour])) }
+    }
+    :wide(all) => {
+      edit hours = all.chunk(tile.number, tile_hours)
+      for hour in 0..tile_hours { hours[hour] = max(hours[hour], read[hour]) }
+    }
+  }
+
+  masks.bitmask_x64(hour => cells[hour] >= reading_base)
+}
+
+fn Stock.new(tile_count: Size) -> Stock {
+  hours = tile_count * tile_hours
+  Stock {
+    amounts: PerResource { cpu: Series.zeros(hours), memory: Series.zeros(hours) },
+    found: List.filled(tile_count, Found {}),
+  }
+}
+
+simd fn store(edit stocks: List<Stock?>, tile_count: Size, tiles: [Tile]) {
+  for tile in tiles {
+    at = Int(tile.service) / shelf_count
+    while stocks.size <= at { stocks.push(none) }
+    if stocks[at] is none { stocks[at] = Stock(tile_count) }
+    edit stock = stocks[at] else panic("it was just made")
+    edit found = stock.found[tile.number]
+    found.rows |= masks.bitmask_x64(hour => tile.cells[2 * hour] != no_row)
+    found.cpu |= store_cells(edit stock.amounts.cpu, tile, 0)
+    found.memory |= store_cells(edit stock.amounts.memory, tile, 1)
+  }
+}
+
+fn Shelf.take_stock(edit self, service: Int) -> Stock {
+  @stocks[service / shelf_count].take() else panic("each service has a row")
+}
+
+// Returns the history, and how many different hours of services had a row. `names` is in the order
+// of the services' numbers.
+pub fn gather(edit shelves: [Shelf], names: [Text], start: Hour, hours: Size) -> (Readings, Int) {
+  var past = History { start, hours, services: [] }, amounts = List<PerResource<Series>>()
+  var row_count = 0
+  for service in names.sorted_indexes((a, b) => a < b) {
+    var stock = shelves[shelf_of(u32(service))].take_stock(service)
+    row_count += stock.found.sum(found => found.rows.count_ones())
+    past.services.push(Service {
+      name: names[service],
+      missing: PerResource {
+        cpu: BitSet.of_words(stock.found.map(found => found.cpu)).complement(hours),
+        memory: BitSet.of_words(stock.found.map(found => found.memory)).complement(hours),
+      },
+    })
+
+    _ = stock.amounts.cpu.split_off(hours)
+    _ = stock.amounts.memory.split_off(hours)
+    amounts.push(take stock.amounts)
+  }
+
+  (Readings { past, amounts }, row_count)
+}

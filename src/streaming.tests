@@ -1,0 +1,146 @@
+import random
+import sim
+import time
+import ./series { Series }
+import ./units { PerResource }
+
+data Contents {
+  start: Int,
+  hours: Int,
+  services: List<(Text, List<Size>, List<Size>)>,
+  amounts: List<PerResource<Series>>,
+}
+
+fn contents(readings: Readings) -> Contents {
+  services = readings.past.services.map(service => {
+    (service.name, service.missing.cpu.list(), service.missing.memory.list())
+  })
+
+  Contents {
+    start: readings.past.start,
+    hours: readings.past.hours,
+    services,
+    amounts: readings.amounts,
+  }
+}
+
+fn plainly(bytes: [u8]) -> Contents? {
+  contents(history.parse(try bytes.utf8()) catch _ { return none })
+}
+
+fn streamed(bytes: [u8], block_bytes: Size) -> Contents? {
+  contents(try read(:bytes(bytes), bytes.size, block_bytes))
+}
+
+const names = [
+  "a",
+  "ab",
+  "web-1",
+  "caf\u{e9}",
+  " padded ",
+  `"batch, ""old"""`,
+  "thirty-one-bytes-of-name-exactly",
+  "a-name-that-runs-past-the-first-32-bytes-1",
+  "a-name-that-runs-past-the-first-32-bytes-2",
+]
+
+const odd_amounts = [
+  "",
+  "0",
+  "7",
+  "1.5",
+  "65.535",
+  "65.536",
+  "99999.999",
+  "1000000",
+  "0.0001",
+  " 2 ",
+  `"3.25"`,
+  "007.10",
+]
+
+const headings = [
+  "service,hour,cpu,memory",
+  "service,hour,cpu,memory",
+  "hour,service,cpu,memory",
+  "\u{feff}Service,hour,memory,cpu",
+  "cpu,note,memory,hour,service",
+]
+
+fn any_amount(edit rng: random.Rng) -> Text {
+  if rng.below(12) == 0 { return odd_amounts[rng.below(odd_amounts.size)] }
+  units.amount_text(rng.below(20_000))
+}
+
+// A valid history, with its rows in one of several orders, and some of them absent.
+fn any_history() -> List<u8> {
+  var rng = random.new(Sim.below(1_000_000)), rows = List<(Int, Int)>()
+  (heading, ending) = (sim.one_of(headings), sim.one_of(["\n", "\n", "\r\n"]))
+  (hours, services) = (sim.one_of([2, 30, 64, 140]), 1 + Sim.below(4))
+  first_name = Sim.below(names.size)
+  for service in 0..services {
+    for hour in 0..hours {
+      if hour == 1 or rng.below(10) > 0 { rows.push((service, hour)) }
+    }
+  }
+
+  match Sim.below(4) {
+    0 => {}
+    1 => rows.sort_by(row => row.1)
+    2 => rows.reverse()
+    else => rng.shuffle(edit rows)
+  }
+
+  (start, zone) = (sim.one_of([-7200, 1_772_409_600]), sim.one_of(["Z", "+01:00", ".000000+00:00"]))
+  var text = "{heading}{ending}"
+  for (service, hour) in rows {
+    cells = heading.split(',').map(column => match column {
+      "hour" => time.format(Moment.from_seconds(start + hour * 3600))[..19] + zone
+      "cpu" | "memory" => any_amount(edit rng)
+      "note" => "\"so, {hour}\""
+      else => "{names[(first_name + service) % names.size]}"
+    })
+
+    text.add(cells.join(",") + ending.repeat(1 + Int(rng.below(50) == 0)))
+  }
+
+  copy (if Sim.below(2) == 0 { text.trim_chars(line_ends) } else { text[..] }).bytes
+}
+
+const line_ends = ascii_set("\r\n")
+
+fn any_block_size() -> Size { sim.one_of([7, 100, 1000, 1 << 18]) }
+
+test "a valid history is read as the plain reader reads it" (_run: u8) {
+  bytes = any_history()
+  expected = plainly(bytes)
+  expect expected is not none and streamed(bytes, any_block_size()) == expected
+}
+
+test "a damaged history is read as the plain reader reads it, or left to it" (byte: u8) {
+  var bytes = any_history()
+  at = Sim.below(bytes.size)
+  new_byte = sim.one_of([byte, '"', ',', '.', '\r', '\n', '0', '9', '/', ':', ' '])
+  match Sim.below(4) {
+    0 => bytes[at] = new_byte
+    1 => bytes.insert(at, new_byte)
+    2 => _ = bytes.remove(at)
+    else => bytes.truncate(at)
+  }
+
+  if streamed(bytes, any_block_size()) is some(found) { expect plainly(bytes) == found }
+}
+
+test "a repeated row, a stray date or a cell of several lines is left to the plain reader" {
+  rows = "service,hour,cpu,memory\na,2026-03-02T00:00:00Z,1,1\na,2026-03-02T01:00:00Z,,\n"
+  block_bytes = each(7, 1000)
+  expect streamed(rows, block_bytes) is not none
+  last = each(
+    "a,2026-03-02T00:00:00Z,1,1",
+    " a ,2026-03-02T02:00:00+01:00,,",
+    "a,9999-03-02T00:00:00Z,1,1",
+    "\"a\nb\",2026-03-02T00:00:00Z,1,1",
+    "b,2026-03-02T00:00:00Z,1,1\r",
+  )
+  expect streamed(rows + last, block_bytes) is none
+}
