@@ -1,7 +1,10 @@
 // Reads the history's lines on one core, and sends their readings to the shelves a tile at a time.
 import csv
+import hint
+import masks
 import ./history { Hour }
 import ./input { Header }
+import ./shapes { Shapes }
 import ./shelves { Cells, Shelves, Tile, empty_cell, reading_base, shelf_count, tile_hours }
 import ./units { Resource }
 
@@ -22,22 +25,69 @@ pub fn Span.joined(self, other: Span) -> Span {
   Span { first: min(@first, other.first), last: max(@last, other.last) }
 }
 
-// One way in which a service's name is written, and the tile that its rows are going into.
-data Name { service: u32, tile_number: u32 }
+const key_bytes = 32
+
+// How many bytes have to follow the last line, since vector code reads past its end.
+pub const slack_bytes = key_bytes + shapes.width
+
+// A cell as it was written, with its comma. `head` has only the start of a long one.
+data Key { head: [u8; key_bytes] = [0; key_bytes], size: u32 = u32.max_value() }
+
+fn Key.of(cell: Str) -> Key {
+  var key = Key { size: u32.of(cell.size + 1) else u32.max_value() }
+  known = cell.bytes.first_items(key_bytes)
+  key.head[..known.size].copy_from(known)
+  if known.size < key_bytes { key.head[known.size] = ',' }
+  key
+}
+
+// Returns how many of the head's bytes are at the start of the text.
+inline fn Key.matched(self, text: [u8], from: Int) -> Int {
+  bytes = text[from..from + key_bytes]
+  (~masks.bitmask_x32(at => bytes[at] == @head[at])).trailing_zeros()
+}
+
+// One way in which a service's name is written, and the tile that its rows are going into. `next`
+// is the name that's expected on the line after.
+data Name { key: Key, next: u32, service: u32, tile_number: u32 }
+
+// The last line's name and hour, and how far its hour was from the one before.
+data Cursor { slot: u32 = 0, offset: Int = 0, step: Int = 0 }
+
+// Lines can be guessed if they start with the name and the hour, and the two numbers end them.
+data Layout { is_hour_first: Bool, is_memory_first: Bool }
+
+fn Layout.of(header: Header<4>) -> Layout? {
+  [name_at, hour_at, cpu_at, memory_at] = header.columns
+  if header.width != 4 or max(name_at, hour_at) != 1 { return none }
+  Layout { is_hour_first: hour_at < name_at, is_memory_first: memory_at < cpu_at }
+}
 
 // Rows outside `expected` are checked and counted, but not kept. `seen` spans all the rows.
 pub type Scanner {
   header: Header<4>,
+  layout: Layout?,
   expected: Span,
   pub readonly seen: Span = Span {},
   pub readonly row_count: Int = 0,
   slots: Map<Text, u32> = Map(),
   names: List<Name> = [],
+  spellings: List<Text> = [],
+  stamps: List<Key>,
+  shapes: Box<Shapes> = Shapes.new(),
+  cursor: Cursor = Cursor {},
   open_tiles: List<Cells> = [],
   outboxes: List<List<Tile>> = List.filled(shelf_count, []),
 }
 
-pub fn Scanner.new(header: Header<4>, expected: Span) -> Scanner { Scanner { header, expected } }
+pub fn Scanner.new(header: Header<4>, expected: Span) -> Scanner {
+  Scanner {
+    header,
+    layout: Layout.of(header),
+    expected,
+    stamps: List.filled(expected.hours(), Key {}),
+  }
+}
 
 // Returns where the cell at the start of `rest` ends.
 fn cell_end(rest: [u8]) -> Int {
@@ -80,7 +130,8 @@ fn Scanner.slot_of(edit self, cell: Str) -> u32 {
   service = Register.number_of(name) else fail Unusual {}
   slot = u32(@names.size)
   @slots[cell] = slot
-  @names.push(Name { service, tile_number: 0 })
+  @spellings.push("{cell},")
+  @names.push(Name { key: Key.of(cell), next: slot, service, tile_number: 0 })
   @open_tiles.push([0; 2 * tile_hours])
   slot
 }
@@ -92,8 +143,9 @@ inline fn close_tile(name: Name, edit cells: Cells, edit outboxes: [List<Tile>])
   cells = [0; 2 * tile_hours]
 }
 
-// Reads any one line, without its line feed.
-fn Scanner.read_line(edit self, bytes: [u8]) {
+// Reads any one line, which has `size` bytes before its line feed, and learns what to expect next.
+fn Scanner.read_line(edit self, text: [u8], size: Size) {
+  bytes = text[..size]
   line = (bytes.strip_suffix("\r") else bytes).utf8() else fail Unusual {}
   if line.is_empty() { return }
   if line.starts_with("\u{feff}") { fail Unusual {} }
@@ -123,6 +175,89 @@ fn Scanner.read_line(edit self, bytes: [u8]) {
 
   @open_tiles[slot][2 * (offset % tile_hours)] = cpu
   @open_tiles[slot][2 * (offset % tile_hours) + 1] = memory
+
+  layout = @layout else return
+  @shapes.learn(text, name_cell.size + hour_cell.size + 2, layout.is_memory_first)
+  @stamps[offset] = Key.of(hour_cell)
+  @names[@cursor.slot].next = slot
+  step = if slot == @cursor.slot { (offset - @cursor.offset).sign() } else { 0 }
+  @cursor = Cursor { slot, offset, step }
+}
+
+// How many absent rows in a row can be passed over.
+const most_skips = 8
+
+// Returns the name that's at `at`, if it's `first` or comes soon after.
+inline fn find_name(names: [Name], spellings: [Text], first: u32, text: [u8], at: Int) -> u32? {
+  var slot = first
+  for _ in 0..most_skips {
+    matched = names[slot].key.matched(text, at)
+    if matched >= names[slot].key.size { return slot }
+    hint.cold_path()
+    if matched == key_bytes and text[at..].starts_with(spellings[slot]) { return slot }
+    slot = names[slot].next
+  }
+
+  none
+}
+
+inline fn find_hour(stamps: [Key], first: Int, step: Int, text: [u8], at: Int) -> Int? {
+  var offset = first
+  for _ in 0..most_skips {
+    stamp = try stamps.get(offset)
+    if stamp.matched(text, at) >= stamp.size { return offset }
+    hint.cold_path()
+    offset += step | 1
+  }
+
+  none
+}
+
+// Reads lines for as long as each has the expected name and hour, and numbers of a known shape.
+// Every byte is compared with text that read_line has accepted. Returns where it stopped.
+simd fn Scanner.read_expected(
+  edit self,
+  text: [u8],
+  from: Int,
+  end: Int,
+  is_hour_first: Bool,
+) -> Int {
+  var at = from, cursor = @cursor, count = 0
+  edit names = @names[..]
+  edit tiles = @open_tiles[..names.size]
+  (stamps, known) = (@stamps[..], @shapes.value)
+  while at < end {
+    var slot = names[cursor.slot].next, offset = cursor.offset + cursor.step, next = at
+    if is_hour_first {
+      offset = find_hour(stamps, offset, cursor.step, text, next) else break
+      next += stamps[offset].size
+    }
+
+    slot = find_name(names, @spellings, slot, text, next) else break
+    next += names[slot].key.size
+    if not is_hour_first {
+      offset = find_hour(stamps, offset, cursor.step, text, next) else break
+      next += stamps[offset].size
+    }
+
+    (cells, size) = known.read(text, next) else break
+    if names[slot].tile_number != offset / tile_hours {
+      hint.cold_path()
+      close_tile(names[slot], edit tiles[slot], edit @outboxes)
+      names[slot].tile_number = u32(offset / tile_hours)
+    }
+
+    for resource in 0..2 {
+      tiles[slot][2 * (offset % tile_hours) + resource] = cells[resource]
+    }
+
+    (at, cursor.slot, cursor.offset) = (next + size, slot, offset)
+    count += 1
+  }
+
+  @cursor = cursor
+  @row_count += count
+  at
 }
 
 fn Scanner.send_tiles(edit self) {
@@ -133,13 +268,18 @@ fn Scanner.send_tiles(edit self) {
   }
 }
 
-// Reads the lines before `end`, which has to follow a line feed.
+// Reads the lines before `end`, which has to follow a line feed and leave `slack_bytes` after it.
 pub fn Scanner.read_lines(edit self, text: [u8], end: Size) {
   var at = 0
   while at < end {
-    line_end = at + text[at..].find_or_end('\n')
-    @read_line(text[at..line_end])
-    at = line_end + 1
+    if @layout is some(layout) and not @names.is_empty() {
+      at = @read_expected(text, at, end, layout.is_hour_first)
+      if at == end { break }
+    }
+
+    size = text[at..].find_or_end('\n')
+    @read_line(text[at..], size)
+    at += size + 1
   }
 
   @send_tiles()

@@ -78,7 +78,7 @@ fn Job.read_block(self, at: Int, edit buffer: List<u8>) -> Size {
   var wanted = @block_bytes
   loop {
     count = min(wanted, @size - at)
-    buffer.grow_to(count + 1, 0)
+    buffer.grow_to(count + 1 + scanner.slack_bytes, 0)
     @source.read(at, edit buffer[..count])
     if buffer[..count].find_last('\n') is some(last) { return last + 1 }
     if at + count == @size {

@@ -1,0 +1,117 @@
+// Reads the two numbers that end a line with a few vector instructions, if they have the same
+// shape as an earlier line's, such as 00.000,0.000.
+import masks
+import ./shelves { empty_cell, reading_base }
+
+// The most bytes that the numbers, their comma and the line's ending can take.
+pub const width = 16
+
+const whole_digits = 5
+const places = 3
+const no_digit = 0x80
+
+// Text has a shape if no byte is further above `lowest` than `ranges` allows. `order` then says
+// where to find eight digits of thousandths for the processor, and eight for the memory.
+data Shape {
+  lowest: [u8; width] = [0; width],
+  ranges: [u8; width] = [255; width],
+  order: [u8; width] = [no_digit; width],
+  bases: [u32; 4] = [empty_cell; 4],
+}
+
+// Returns none unless the text is two plain numbers that need no rounding, and a line's ending.
+fn Shape.of(text: [u8], is_memory_first: Bool) -> Shape? {
+  (line, some(_)) = text.cut('\n') else return none
+  (first, some(second)) = (line.strip_suffix("\r") else line).cut(',') else return none
+  var shape = Shape {}
+  try shape.place(first, from: 0, resource: Int(is_memory_first))
+  try shape.place(second, from: first.size + 1, resource: Int(not is_memory_first))
+  for at, byte in text[..line.size + 1] {
+    (shape.lowest[at], shape.ranges[at]) = if byte.is_digit() { ('0', 9) } else { (byte, 0) }
+  }
+
+  shape
+}
+
+fn Shape.place(edit self, number: [u8], from: Int, resource: Int) -> ()? {
+  if number.is_empty() { return () }
+  (whole, fraction) = number.cut('.')
+  if not is_digits(whole, whole_digits) { return none }
+  point = 8 * resource + whole_digits
+  for at in 0..whole.size { @order[point - whole.size + at] = u8(from + at) }
+  if fraction is some(digits) {
+    if not is_digits(digits, places) { return none }
+    for at in 0..digits.size { @order[point + at] = u8(from + whole.size + 1 + at) }
+  }
+
+  @bases[resource] = reading_base
+  ()
+}
+
+fn is_digits(text: [u8], most: Int) -> Bool {
+  1 <= text.size <= most and text.all(byte => byte.is_digit())
+}
+
+// `by_marks` has a position in `known` for each pattern of punctuation, or 0 if it has none.
+pub type Shapes { by_marks: [u8; 1 << width], known: [Shape; 256], newest: u8 }
+
+pub fn Shapes.new() -> Box<Shapes> {
+  Box.of(Shapes { by_marks: [0; 1 << width], known: [Shape {}; 256], newest: 0 })
+}
+
+// A bit for each byte of punctuation, up to the line's end. A comma counts twice, to tell it from
+// a point. This only picks a shape to try, so it needn't be exact.
+inline fn marks_of(text: [u8; width], line_ends: u32) -> u16 {
+  marks = u32(masks.bitmask_x16(at => i8.wrap(text[at]) < 48))
+  commas = u32(masks.bitmask_x16(at => text[at] == ','))
+  u16.wrap((marks + commas) & (line_ends ^ (line_ends -% 1)))
+}
+
+inline fn line_ends_of(text: [u8; width]) -> u32 { masks.bitmask_x16(at => text[at] == '\n') }
+
+inline fn window(text: [u8], from: Int) -> [u8; width] {
+  bytes = text[from..from + width]
+  var row = [u8(0); width]
+  for at in 0..width { row[at] = bytes[at] }
+  row
+}
+
+pub fn Shapes.learn(edit self, text: [u8], from: Int, is_memory_first: Bool) {
+  row = window(text, from)
+  shape = Shape.of(row, is_memory_first) else return
+  edit position = @by_marks[marks_of(row, line_ends_of(row))]
+  if position != 0 and @known[position] == shape { return }
+  @newest = @newest % 255 + 1
+  (position, @known[@newest]) = (@newest, shape)
+}
+
+// Returns a tile's cells for the processor and the memory, and how many bytes they took.
+pub inline fn Shapes.read(self, text: [u8], from: Int) -> ([u32; 2], Int)? {
+  row = window(text, from)
+  line_ends = line_ends_of(row)
+  position = @by_marks[marks_of(row, line_ends)]
+  if position == 0 { return none }
+  shape = @known[position]
+  var digits = [u8(0); width], placed = [u8(0); width]
+  for at in 0..width { digits[at] = row[at] -% shape.lowest[at] }
+  if masks.bitmask_x16(at => digits[at] <= shape.ranges[at]) != 0xffff { return none }
+  for at in 0..width {
+    placed[at] = if shape.order[at] >= no_digit { 0 } else { digits[Int(shape.order[at] & 15)] }
+  }
+
+  // Each byte is a digit, so nothing here can wrap.
+  var pairs = [i16(0); 8], quads = [i32(0); 4], cells = [u32(0); 2]
+  for at in 0..8 {
+    pairs[at] = i16(placed[2 * at]) *% 10 +% i16(placed[2 * at + 1])
+  }
+
+  for at in 0..4 {
+    quads[at] = i32(pairs[2 * at]) *% 100 +% i32(pairs[2 * at + 1])
+  }
+
+  for at in 0..2 {
+    cells[at] = u32.wrap(quads[2 * at] *% 10_000 +% quads[2 * at + 1]) +% shape.bases[at]
+  }
+
+  (cells, line_ends.trailing_zeros() + 1)
+}
