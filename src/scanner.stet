@@ -5,7 +5,7 @@ import masks
 import ./history { Hour }
 import ./input { Header }
 import ./shapes { Shapes }
-import ./shelves { Cells, Shelves, Tile, empty_cell, reading_base, shelf_count, tile_hours }
+import ./shelves { Shelves, Tile, empty_cell, reading_base, shelf_count, tile_hours }
 import ./units { Resource }
 
 // The text is wrong, or is written in a rare way. The plain reader can say which.
@@ -28,7 +28,7 @@ pub fn Span.joined(self, other: Span) -> Span {
 const key_bytes = 32
 
 // How many bytes have to follow the last line, since vector code reads past its end.
-pub const slack_bytes = key_bytes + shapes.width
+pub const slack_bytes = 2 * key_bytes + shapes.width
 
 // A cell as it was written, with its comma. `head` has only the start of a long one.
 data Key { head: [u8; key_bytes] = [0; key_bytes], size: u32 = u32.max_value() }
@@ -49,7 +49,7 @@ inline fn Key.matched(self, text: [u8], from: Int) -> Int {
 
 // One way in which a service's name is written, and the tile that its rows are going into. `next`
 // is the name that's expected on the line after.
-data Name { key: Key, next: u32, service: u32, tile_number: u32 }
+data Name { key: Key, next: u32, tile_number: u32 }
 
 // The last line's name and hour, and how far its hour was from the one before.
 data Cursor { slot: u32 = 0, offset: Int = 0, step: Int = 0 }
@@ -63,7 +63,7 @@ fn Layout.of(header: Header<4>) -> Layout? {
   Layout { is_hour_first: hour_at < name_at, is_memory_first: memory_at < cpu_at }
 }
 
-// Rows outside `expected` are checked and counted, but not kept. `seen` spans all the rows.
+// Rows outside `expected` are checked, but not kept or counted. `seen` spans all the rows.
 pub type Scanner {
   header: Header<4>,
   layout: Layout?,
@@ -76,7 +76,7 @@ pub type Scanner {
   stamps: List<Key>,
   shapes: Box<Shapes> = Shapes.new(),
   cursor: Cursor = Cursor {},
-  open_tiles: List<Cells> = [],
+  open_tiles: List<Tile> = [],
   outboxes: List<List<Tile>> = List.filled(shelf_count, []),
 }
 
@@ -131,16 +131,32 @@ fn Scanner.slot_of(edit self, cell: Str) -> u32 {
   slot = u32(@names.size)
   @slots[cell] = slot
   @spellings.push("{cell},")
-  @names.push(Name { key: Key.of(cell), next: slot, service, tile_number: 0 })
-  @open_tiles.push([0; 2 * tile_hours])
+  @names.push(Name { key: Key.of(cell), next: slot, tile_number: 0 })
+  @open_tiles.push(Tile { service, number: 0, cells: [0; 2 * tile_hours] })
   slot
 }
 
 // Moves a tile's cells to the outbox for its shelf.
-inline fn close_tile(name: Name, edit cells: Cells, edit outboxes: [List<Tile>]) {
-  tile = Tile { service: name.service, number: name.tile_number, cells }
-  outboxes[shelves.shelf_of(name.service)].push(tile)
-  cells = [0; 2 * tile_hours]
+inline fn close_tile(edit tile: Tile, edit outboxes: [List<Tile>]) {
+  outboxes[shelves.shelf_of(tile.service)].push(tile)
+  tile.cells = [0; 2 * tile_hours]
+}
+
+inline fn Scanner.keep(edit self, slot: u32, offset: Int, cells: [u32; 2]) {
+  edit name = @names[slot]
+  if name.tile_number != offset / tile_hours {
+    close_tile(edit @open_tiles[slot], edit @outboxes)
+    name.tile_number = u32(offset / tile_hours)
+    @open_tiles[slot].number = name.tile_number
+  }
+
+  for resource in 0..2 {
+    @open_tiles[slot].cells[2 * (offset % tile_hours) + resource] = cells[resource]
+  }
+
+  @row_count += 1
+  step = if slot == @cursor.slot { (offset - @cursor.offset).sign() } else { 0 }
+  @cursor = Cursor { slot, offset, step }
 }
 
 // Reads any one line, which has `size` bytes before its line feed, and learns what to expect next.
@@ -162,101 +178,185 @@ fn Scanner.read_line(edit self, text: [u8], size: Size) {
   hour_text = simple_content(hour_cell) else fail Unusual {}
   hour = history.read_hour(hour_text, line: 0) catch _ { fail Unusual {} }
   (cpu, memory) = (stored_reading(cpu_cell, :cpu), stored_reading(memory_cell, :memory))
-  @row_count += 1
   @seen = @seen.joined(Span { first: hour, last: hour })
   if not (@expected.first <= hour <= @expected.last) { return }
 
   (slot, offset) = (@slot_of(name_cell), Int(hour) - @expected.first)
-  edit name = @names[slot]
-  if name.tile_number != offset / tile_hours {
-    close_tile(name, edit @open_tiles[slot], edit @outboxes)
-    name.tile_number = u32(offset / tile_hours)
-  }
-
-  @open_tiles[slot][2 * (offset % tile_hours)] = cpu
-  @open_tiles[slot][2 * (offset % tile_hours) + 1] = memory
-
+  @names[@cursor.slot].next = slot
+  @keep(slot, offset, [cpu, memory])
   layout = @layout else return
   @shapes.learn(text, name_cell.size + hour_cell.size + 2, layout.is_memory_first)
   @stamps[offset] = Key.of(hour_cell)
-  @names[@cursor.slot].next = slot
-  step = if slot == @cursor.slot { (offset - @cursor.offset).sign() } else { 0 }
-  @cursor = Cursor { slot, offset, step }
 }
 
 // How many absent rows in a row can be passed over.
 const most_skips = 8
 
-// Returns the name that's at `at`, if it's `first` or comes soon after.
-inline fn find_name(names: [Name], spellings: [Text], first: u32, text: [u8], at: Int) -> u32? {
-  var slot = first
-  for _ in 0..most_skips {
-    matched = names[slot].key.matched(text, at)
-    if matched >= names[slot].key.size { return slot }
-    hint.cold_path()
-    if matched == key_bytes and text[at..].starts_with(spellings[slot]) { return slot }
-    slot = names[slot].next
+// Returns the name that's at `at`, if it's the expected one or comes soon after.
+inline fn Scanner.find_name(self, text: [u8], at: Int) -> u32? {
+  var slot = @cursor.slot, tries = 0
+  while tries < most_skips {
+    slot = @names[slot].next
+    matched = @names[slot].key.matched(text, at)
+    if matched >= @names[slot].key.size { return slot }
+    if matched == key_bytes and text[at..].starts_with(@spellings[slot]) { return slot }
+    tries += 1
   }
 
   none
 }
 
-inline fn find_hour(stamps: [Key], first: Int, step: Int, text: [u8], at: Int) -> Int? {
-  var offset = first
-  for _ in 0..most_skips {
-    stamp = try stamps.get(offset)
+inline fn Scanner.find_hour(self, text: [u8], at: Int) -> Int? {
+  var offset = @cursor.offset + @cursor.step, tries = 0
+  while tries < most_skips {
+    stamp = try @stamps.get(offset)
     if stamp.matched(text, at) >= stamp.size { return offset }
-    hint.cold_path()
-    offset += step | 1
+    offset += @cursor.step | 1
+    tries += 1
   }
 
   none
 }
 
-// Reads lines for as long as each has the expected name and hour, and numbers of a known shape.
-// Every byte is compared with text that read_line has accepted. Returns where it stopped.
+// Reads one line if it's much as expected, and returns where the next one starts.
+inline fn Scanner.read_guessed(edit self, text: [u8], start: Int, is_hour_first: Bool) -> Size? {
+  var offset = 0, at = start
+  if is_hour_first {
+    offset = try @find_hour(text, at)
+    at += @stamps[offset].size
+  }
+
+  slot = try @find_name(text, at)
+  at += @names[slot].key.size
+  if not is_hour_first {
+    offset = try @find_hour(text, at)
+    at += @stamps[offset].size
+  }
+
+  (cells, size) = try @shapes.read(text, at)
+  @keep(slot, offset, cells)
+  at + size
+}
+
+// Returns a line's cells and where the next one starts, if it has exactly these keys.
+inline fn read_exact(
+  text: [u8],
+  at: Size,
+  first: Key,
+  second: Key,
+  known: Shapes,
+) -> ([u32; 2], Size)? {
+  require at + slack_bytes <= text.size
+
+  if first.matched(text, at) < first.size { return none }
+  if second.matched(text, at + first.size) < second.size { return none }
+  numbers = at + first.size + second.size
+  (cells, size) = try known.read(text, numbers)
+  (cells, numbers + size)
+}
+
+// Reads on for as long as the lines have the same service and the next hour of its tile.
+inline fn Scanner.read_hours(
+  edit self,
+  text: [u8],
+  start: Size,
+  end: Size,
+  is_hour_first: Bool,
+) -> Size {
+  require end + slack_bytes <= text.size
+
+  name = @names[@cursor.slot].key
+  (first, known) = (@cursor.offset.round_down(tile_hours), @shapes.value)
+  stamps = @stamps[first..min(first + tile_hours, @stamps.size)]
+  edit tile = @open_tiles[@cursor.slot].cells
+  var at = start, hour = @cursor.offset - first + 1
+  while hour < stamps.size and at < end {
+    stamp = stamps[hour]
+    found = if is_hour_first {
+      read_exact(text, at, stamp, name, known)
+    } else {
+      read_exact(text, at, name, stamp, known)
+    }
+
+    (cells, next) = found else break
+    for resource in 0..2 { tile[2 * hour + resource] = cells[resource] }
+    (at, hour) = (next, hour + 1)
+  }
+
+  @row_count += first + hour - 1 - @cursor.offset
+  @cursor.offset = first + hour - 1
+  at
+}
+
+// Reads on for as long as the lines have the same hour and the next service, whose tile is open.
+inline fn Scanner.read_services(
+  edit self,
+  text: [u8],
+  start: Size,
+  end: Size,
+  is_hour_first: Bool,
+) -> Size {
+  require end + slack_bytes <= text.size
+
+  (stamp, names, known) = (@stamps[@cursor.offset], @names[..], @shapes.value)
+  (tile_number, hour) = (u32(@cursor.offset / tile_hours), @cursor.offset & (tile_hours - 1))
+  edit tiles = @open_tiles[..names.size]
+  var at = start, last = @cursor.slot, slot = names[last].next, count: u64 = 0
+  while at < end {
+    name = names[slot]
+    if name.tile_number != tile_number { break }
+    found = if is_hour_first {
+      read_exact(text, at, stamp, name.key, known)
+    } else {
+      read_exact(text, at, name.key, stamp, known)
+    }
+
+    (cells, next) = found else break
+    for resource in 0..2 { tiles[slot].cells[2 * hour + resource] = cells[resource] }
+    (at, last, slot, count) = (next, slot, name.next, count +% 1)
+  }
+
+  @row_count += Int(count)
+  @cursor.slot = last
+  at
+}
+
+// Each loop has a function to itself, so that all its values stay in registers.
+simd fn Scanner.read_run(
+  edit self,
+  text: [u8],
+  start: Size,
+  end: Size,
+  is_hour_first: Bool,
+) -> Size {
+  require end + slack_bytes <= text.size
+
+  hint.no_inline()
+
+  match (@cursor.step, is_hour_first) {
+    (0, false) => @read_services(text, start, end, false)
+    (0, true) => @read_services(text, start, end, true)
+    (1, false) => @read_hours(text, start, end, false)
+    (1, true) => @read_hours(text, start, end, true)
+    else => start
+  }
+}
+
+// Reads lines for as long as each is much as expected. Every byte is compared with text that
+// read_line has accepted. Returns where it stopped.
 simd fn Scanner.read_expected(
   edit self,
   text: [u8],
-  from: Int,
-  end: Int,
+  start: Size,
+  end: Size,
   is_hour_first: Bool,
-) -> Int {
-  var at = from, cursor = @cursor, count = 0
-  edit names = @names[..]
-  edit tiles = @open_tiles[..names.size]
-  (stamps, known) = (@stamps[..], @shapes.value)
+) -> Size {
+  var at = start
   while at < end {
-    var slot = names[cursor.slot].next, offset = cursor.offset + cursor.step, next = at
-    if is_hour_first {
-      offset = find_hour(stamps, offset, cursor.step, text, next) else break
-      next += stamps[offset].size
-    }
-
-    slot = find_name(names, @spellings, slot, text, next) else break
-    next += names[slot].key.size
-    if not is_hour_first {
-      offset = find_hour(stamps, offset, cursor.step, text, next) else break
-      next += stamps[offset].size
-    }
-
-    (cells, size) = known.read(text, next) else break
-    if names[slot].tile_number != offset / tile_hours {
-      hint.cold_path()
-      close_tile(names[slot], edit tiles[slot], edit @outboxes)
-      names[slot].tile_number = u32(offset / tile_hours)
-    }
-
-    for resource in 0..2 {
-      tiles[slot][2 * (offset % tile_hours) + resource] = cells[resource]
-    }
-
-    (at, cursor.slot, cursor.offset) = (next + size, slot, offset)
-    count += 1
+    at = @read_guessed(text, at, is_hour_first) else break
+    at = @read_run(text, at, end, is_hour_first)
   }
 
-  @cursor = cursor
-  @row_count += count
   at
 }
 
@@ -286,6 +386,6 @@ pub fn Scanner.read_lines(edit self, text: [u8], end: Size) {
 }
 
 pub fn Scanner.finish(edit self) {
-  for slot, name in @names { close_tile(name, edit @open_tiles[slot], edit @outboxes) }
+  for edit tile in @open_tiles { close_tile(edit tile, edit @outboxes) }
   @send_tiles()
 }

@@ -8,6 +8,7 @@ pub const width = 16
 
 const whole_digits = 5
 const places = 3
+const tens: [i8; 16] = [10, 1, 10, 1, 10, 1, 10, 1, 10, 1, 10, 1, 10, 1, 10, 1]
 const no_digit = 0x80
 
 // Text has a shape if no byte is further above `lowest` than `ranges` allows. `order` then says
@@ -102,16 +103,20 @@ pub inline fn Shapes.read(self, text: [u8], from: Int) -> ([u32; 2], Int)? {
   // Each byte is a digit, so nothing here can wrap.
   var pairs = [i16(0); 8], quads = [i32(0); 4], cells = [u32(0); 2]
   for at in 0..8 {
-    pairs[at] = i16(placed[2 * at]) *% 10 +% i16(placed[2 * at + 1])
+    pair = i32(placed[2 * at]) * i32(tens[2 * at]) + i32(placed[2 * at + 1]) * i32(tens[2 * at + 1])
+    pairs[at] = i16(pair.clamp(-32_768, 32_767))
   }
 
   for at in 0..4 {
     quads[at] = i32(pairs[2 * at]) *% 100 +% i32(pairs[2 * at + 1])
   }
 
-  for at in 0..2 {
-    cells[at] = u32.wrap(quads[2 * at] *% 10_000 +% quads[2 * at + 1]) +% shape.bases[at]
+  var packed = [i16(0); 8], wholes = [i32(0); 4]
+  for at in 0..8 { packed[at] = i16(quads[at % 4].clamp(-32_768, 32_767)) }
+  for at in 0..4 {
+    wholes[at] = i32(packed[2 * at]) *% 10_000 +% i32(packed[2 * at + 1])
   }
 
+  for at in 0..2 { cells[at] = u32.wrap(wholes[at]) +% shape.bases[at] }
   (cells, line_ends.trailing_zeros() + 1)
 }

@@ -69,8 +69,24 @@ fn Stock.new(tile_count: Size) -> Stock {
   }
 }
 
+inline fn prefetch_hours(amounts: Series, first: Int) {
+  match amounts {
+    :narrow(all) => for hour in [0, 32, 63] { all.prefetch(first + hour) }
+    :wide(all) => for hour in [0, 16, 32, 48, 63] { all.prefetch(first + hour) }
+  }
+}
+
+// In a history that goes hour by hour, each tile is for another service, far away in memory.
+inline fn prefetch(stocks: [Stock?], tile: Tile) {
+  some(some(stock)) = stocks.get(tile.service / shelf_count) else return
+  stock.found.prefetch(tile.number)
+  prefetch_hours(stock.amounts.cpu, Int(tile.number) * tile_hours)
+  prefetch_hours(stock.amounts.memory, Int(tile.number) * tile_hours)
+}
+
 simd fn store(edit stocks: List<Stock?>, tile_count: Size, tiles: [Tile]) {
-  for tile in tiles {
+  for number, tile in tiles {
+    if tiles.get(number + 4) is some(soon) { prefetch(stocks, soon) }
     at = Int(tile.service) / shelf_count
     while stocks.size <= at { stocks.push(none) }
     if stocks[at] is none { stocks[at] = Stock(tile_count) }
