@@ -1,28 +1,25 @@
 // The groups of services that share a server so far, and what merging two of them would save.
-import bitset { BitSet }
 import parallel
 import ./hosting { Demand, Estate }
 import ./outlines { Outline }
 import ./peaks
 import ./prices
-import ./units { PerResource }
+import ./series { Series }
+import ./tariffs { Cost }
+import ./units { Amount, PerResource, Resource }
 
 // Groups are numbered as they're made, and a lone service's group has that service's number.
 pub type GroupId = u32
 
-// `barred` has every service that's in a separation rule with one of `services`. A lone service
-// has no `sum`, since its demand is in the estate.
+// `cost` is that of the cheapest size that holds the peak.
+pub data Need { peak: PerResource<Amount>, cost: Cost }
+
+// `rules` has the positions of the separation rules that name any of the services.
 pub data Group {
   size: Size,
-  price: Int,
-  sum: Demand?,
+  services: List<Size>,
+  rules: List<Size>,
   outline: PerResource<Outline>,
-  services: BitSet,
-  barred: BitSet,
-}
-
-pub fn Group.peak(self) -> PerResource<u32> {
-  PerResource { cpu: @outline.cpu.peak, memory: @outline.memory.peak }
 }
 
 // A merge that may save money, in hundredths. `spared` is how far the combined peak is below the
@@ -46,118 +43,145 @@ pub fn is_better(a: Offer, b: Offer) -> Bool {
 // No size holds these services, even alone.
 pub data TooLarge { services: List<Size> }
 
-// A group that has been merged leaves none in its place.
-pub type Groups { pub readonly estate: read Estate, slots: List<Box<Group>?> }
+// What the search reads most is in lists of its own, to stay in the cache. `sums` has the demand of
+// each group that isn't a lone service. A group that's been merged leaves none in `slots`.
+pub type Groups {
+  pub readonly estate: read Estate,
+  pub readonly is_live: List<Bool> = [],
+  pub readonly needs: List<Need> = [],
+  slots: List<Box<Group>?> = [],
+  sums: List<Demand> = [],
+}
 
 // Returns none if no size holds the demand.
 fn new_group(
   estate: Estate,
   demand: Demand,
-  take services: BitSet,
-  take barred: BitSet,
+  take services: List<Size>,
+  take rules: List<Size>,
 ) -> Box<Group>? {
   outline = PerResource { cpu: Outline(demand.cpu), memory: Outline(demand.memory) }
-  peak = PerResource { cpu: outline.cpu.peak, memory: outline.memory.peak }
+  peak = PerResource<u32> { cpu: outline.cpu.peak(), memory: outline.memory.peak() }
   size = try prices.find_cheapest(estate.sizes, peak, estate.headroom)
-  Box.of(Group {
-    size,
-    price: estate.sizes[size].price.units,
-    sum: none,
-    outline,
-    services,
-    barred,
-  })
+  Box.of(Group { size, services, rules, outline })
+}
+
+fn Groups.add(edit self, take group: Box<Group>) -> ignorable GroupId {
+  peak = PerResource { cpu: group.outline.cpu.peak(), memory: group.outline.memory.peak() }
+  @needs.push(Need { peak, cost: @estate.sizes[group.size].price.units })
+  @is_live.push(true)
+  @slots.push(group)
+  u32(@slots.size - 1)
 }
 
 // Gives each service a group of its own.
 pub fn Groups.new(estate: Estate) -> Groups {
-  var barred = List.filled(estate.demands.size, BitSet.new()), too_large = List<Size>()
-  for rule in estate.apart {
-    members = BitSet.of(rule)
-    for service in rule { barred[service].add_all(members) }
+  var rules = List.filled(estate.demands.size, List<Size>())
+  for at, rule in estate.apart {
+    for service in rule { rules[service].push(at) }
   }
 
-  slots = parallel.filled_by(estate.demands.size, service => {
-    new_group(estate, estate.demands[service], BitSet.of([service]), barred[service])
+  var groups = Groups { estate }, too_large = List<Size>()
+  lone = parallel.filled_by(estate.demands.size, service => {
+    new_group(estate, estate.demands[service], [service], rules[service])
   })
 
-  for service, slot in slots {
-    if slot is none { too_large.push(service) }
+  for service, slot in take lone {
+    if take slot is some(group) { groups.add(group) } else { too_large.push(service) }
   }
 
   if not too_large.is_empty() { fail TooLarge { services: too_large } }
-  Groups { estate, slots }
+  groups
 }
-
-pub inline fn Groups.has(self, id: GroupId) -> Bool { @slots[id] is not none }
 
 pub inline fn Groups.get(self, id: GroupId) -> read Group {
   (@slots[id] else panic("a merged group isn't used again")).value
 }
 
 pub inline fn Groups.demand(self, id: GroupId) -> read Demand {
-  @get(id).sum else @estate.demands[id]
+  lone_count = @estate.demands.size
+  if id < lone_count { @estate.demands[id] } else { @sums[Int(id) - lone_count] }
 }
 
-pub fn Groups.ids(self) -> List<GroupId> {
-  List.filled_by(@slots.size, id => u32(id)).filter(id => @has(id))
+// Starts to fetch what the search will want to know of a group.
+pub inline fn Groups.prefetch(self, id: GroupId, resource: Resource, first_busy: Int) {
+  @needs.prefetch(id)
+  @estate.demands.prefetch(id)
+  @sums.prefetch(Int(id) - @estate.demands.size)
+  @get(id).outline.get(resource).busy.prefetch(first_busy)
 }
 
 pub fn Groups.list(self) -> List<read Group> {
   var live = List<read Group>()
-  for id in @ids() { live.push(@get(id)) }
+  for slot in @slots {
+    if slot is some(group) { live.push(group.value) }
+  }
+
   live
 }
 
-pub fn Groups.may_share(self, a: GroupId, b: GroupId) -> Bool {
-  not @get(a).barred.has_any(@get(b).services)
+fn Groups.must_stay_apart(self, a: GroupId, b: GroupId) -> Bool {
+  rules = @get(b).rules
+  @get(a).rules.any(rule => rules.get(rules.partition_point(other => other < rule)) == rule)
+}
+
+pub fn Groups.are_live(self, offer: Offer) -> Bool {
+  @is_live[offer.older] and @is_live[offer.newer]
 }
 
 // Reads every hour of the next resource that the offer has only estimated. Returns none if it
-// turns out to save nothing.
+// turns out to save nothing, or if the two can't share.
 pub fn Groups.firm_up(self, offer: Offer) -> Offer? {
-  (a, b) = (@get(offer.older), @get(offer.newer))
-  (first, second) = (@demand(offer.older), @demand(offer.newer))
-  (cpu_apart, memory_apart) = (a.peak().cpu + b.peak().cpu, a.peak().memory + b.peak().memory)
+  is_first = offer.certainty is :estimated
+  if is_first and @must_stay_apart(offer.older, offer.newer) { return none }
+  (a, b) = (@needs[offer.older], @needs[offer.newer])
+  apart = PerResource { cpu: a.peak.cpu + b.peak.cpu, memory: a.peak.memory + b.peak.memory }
+  resource: Resource = if is_first { :cpu } else { :memory }
 
   // If nothing is spared at best, then nothing is spared.
   var spared = offer.spared
-  if offer.certainty is :estimated {
-    if spared.cpu > 0 {
-      spared.cpu = cpu_apart - peaks.combined_peak(first.cpu, second.cpu)
-    }
-  } else if spared.memory > 0 {
-    spared.memory = memory_apart - peaks.combined_peak(first.memory, second.memory)
+  if spared.get(resource) > 0 {
+    (first, second) = (@demand(offer.older).get(resource), @demand(offer.newer).get(resource))
+    spared.get(resource) = apart.get(resource) - peaks.combined_peak(first, second)
   }
 
-  peak = PerResource { cpu: cpu_apart - spared.cpu, memory: memory_apart - spared.memory }
+  peak = PerResource { cpu: apart.cpu - spared.cpu, memory: apart.memory - spared.memory }
   size = try prices.find_cheapest(@estate.sizes, peak, @estate.headroom)
-  saving = min(offer.saving, a.price + b.price - @estate.sizes[size].price.units)
+  saving = min(offer.saving, a.cost + b.cost - @estate.sizes[size].price.units)
   if saving <= 0 { return none }
-  certainty: Certainty = if offer.certainty is :estimated { :exact_cpu } else { :exact }
-  Offer { ..offer, saving, spared, certainty }
+  Offer { ..offer, saving, spared, certainty: if is_first { :exact_cpu } else { :exact } }
+}
+
+// Returns the group's own demand, unless it's a lone service's.
+fn Groups.take_sum(edit self, id: GroupId, resource: Resource) -> Series? {
+  edit sum = @sums.get(Int(id) - @estate.demands.size) else return none
+  replace(edit sum.get(resource), Series.zeros(0))
+}
+
+// Adds to the newer group's own sum if it has one. If it hasn't, then nor has the older.
+fn Groups.add_up(edit self, offer: Offer, resource: Resource) -> Series {
+  apart = @needs[offer.older].peak.get(resource) + @needs[offer.newer].peak.get(resource)
+  start = @take_sum(offer.newer, resource) else copy @demand(offer.newer).get(resource)
+  total = peaks.sum(start, @demand(offer.older).get(resource), apart - offer.spared.get(resource))
+  _ = @take_sum(offer.older, resource)
+  total
 }
 
 // Returns the new group.
 pub fn Groups.merge(edit self, offer: Offer) -> GroupId {
   require offer.certainty is :exact
 
-  var newer = @slots[offer.newer].take() else panic("stale offers are dropped")
-  older = @slots[offer.older].take() else panic("stale offers are dropped")
-  cpu_peak = older.peak().cpu + newer.peak().cpu - offer.spared.cpu
-  memory_peak = older.peak().memory + newer.peak().memory - offer.spared.memory
-  more = older.sum else @estate.demands[offer.older]
-  PerResource { cpu, memory } = (newer.sum.take() else copy @estate.demands[offer.newer])
-  sum = PerResource {
-    cpu: peaks.sum(cpu, more.cpu, cpu_peak),
-    memory: peaks.sum(memory, more.memory, memory_peak),
+  sum = PerResource { cpu: @add_up(offer, :cpu), memory: @add_up(offer, :memory) }
+  var services = List<Size>(), rules = List<Size>()
+  for id in [offer.older, offer.newer] {
+    part = @slots[id].take() else panic("stale offers are dropped")
+    services.extend(part.services)
+    rules.extend(part.rules)
+    @is_live[id] = false
   }
 
-  newer.services.add_all(older.services)
-  newer.barred.add_all(older.barred)
-  var merged = new_group(@estate, sum, newer.services, newer.barred)
+  merged = new_group(@estate, sum, services, rules.sorted())
     else panic("a pair is only offered if a size holds it")
-  merged.sum = sum
-  @slots.push(merged)
-  u32(@slots.size - 1)
+  @sums.push(sum)
+  @add(merged)
 }

@@ -1,299 +1,132 @@
-// Compares a group with the others, looking at no more hours than it takes to rule a pair out.
+// Looks at more and more of a pair's busy hours, to rule it out without reading them all.
 //
 // A combined peak is at least the sum in any one hour, and a higher peak never costs less. So a few
 // hours give a limit on what a pair could save, and more hours can only lower it.
-import masks
-import cpu/simd
-import cpu/simd512
-import ./groups { Group, GroupId, Groups, Offer }
-import ./hosting { Estate }
-import ./outlines
-import ./prices
-import ./series { Series, Stored }
+import ./groups { GroupId, Groups, Need, Offer }
+import ./outlines { BusyHour }
+import ./tariffs { Tariff }
 import ./units { PerResource, Resource }
 
 // An offer's saving and spared processor as one number. A higher rank is always a better offer,
-// but offers of equal rank may differ. The lowest bits are left free for a lead's stage.
+// but offers of equal rank may differ.
 pub type Rank = Int
 
-const stage_bits = 3
+// A saving is at most one price, which takes 40 bits. Offers that spare more than fits below it
+// tie.
 const saving_shift = 23
-const most_spared = (1 << (saving_shift - stage_bits)) - 1
+const most_spared = (1 << saving_shift) - 1
 pub const lowest_saving_rank = 1 << saving_shift
 
 pub inline fn rank_of(saving: Int, spared_cpu: u32) -> Rank {
-  (saving <<% saving_shift) | (Int(min(spared_cpu, most_spared)) << stage_bits)
+  (saving << saving_shift) | Int(min(spared_cpu, most_spared))
 }
 
-pub fn without_stage(rank: Rank) -> Rank { rank >> stage_bits << stage_bits }
+// A pair of groups, with the best rank that it could have. Its combined memory is at least
+// `least_memory`, going by the first `memory_seen` of each side's busy hours.
+pub data Lead {
+  rank: Rank,
+  owner: GroupId,
+  partner: GroupId,
+  least_memory: u32 = 0,
+  memory_seen: u8 = 0,
+}
 
-const lanes = 16
+// By the end of each stage, this many of both sides' busy hours have been looked at.
+const stage_ends = [2, 8, 24, outlines.busy_count]
+pub const stage_count = 4
 
-// What each size can take, cheapest first. The last place stands for a peak that no size holds.
-pub type Tariff { cpu: List<u32>, memory: List<u32>, prices: List<Int>, count: Size }
+// Enough leads to keep many reads from memory under way at once.
+const follow_size = 32
 
-pub fn Tariff.new(estate: Estate) -> Tariff {
-  var tariff = Tariff { cpu: [], memory: [], prices: [], count: estate.sizes.size }
-  for size in estate.sizes.sorted_by(size => size.price) {
-    tariff.cpu.push(u32(prices.usable(size.capacity.cpu, estate.headroom)))
-    tariff.memory.push(u32(prices.usable(size.capacity.memory, estate.headroom)))
-    tariff.prices.push(size.price.units)
+// Some of each side's busy hours, for one resource.
+data Probe { resource: Resource, from: Int, to: Int }
+
+inline fn Probe.busy(self, groups: Groups, id: GroupId) -> [BusyHour] {
+  groups.get(id).outline.get(@resource).busy[@from..@to]
+}
+
+inline fn Probe.prefetch_groups(self, groups: Groups, lead: Lead) {
+  groups.prefetch(lead.owner, @resource, @from)
+  groups.prefetch(lead.partner, @resource, @from)
+}
+
+inline fn Probe.prefetch_hours(self, groups: Groups, lead: Lead) {
+  outlines.prefetch(@busy(groups, lead.owner), groups.demand(lead.partner).get(@resource))
+  outlines.prefetch(@busy(groups, lead.partner), groups.demand(lead.owner).get(@resource))
+}
+
+inline fn Probe.highest(self, groups: Groups, lead: Lead) -> u32 {
+  first =
+    outlines.highest_with(@busy(groups, lead.owner), groups.demand(lead.partner).get(@resource))
+  second =
+    outlines.highest_with(@busy(groups, lead.partner), groups.demand(lead.owner).get(@resource))
+  max(first, second)
+}
+
+// The least that a lead's combined processor peak can be, going by its rank.
+inline fn least_cpu(lead: Lead, a: Need, b: Need) -> u32 {
+  spared = u32(lead.rank & most_spared)
+  if spared < most_spared { a.peak.cpu + b.peak.cpu - spared } else { max(a.peak.cpu, b.peak.cpu) }
+}
+
+inline fn lower(edit lead: Lead, tariff: Tariff, a: Need, b: Need, cpu: u32) {
+  cost = tariff.cost(PerResource { cpu, memory: lead.least_memory })
+  saving = min(lead.rank >> saving_shift, a.cost + b.cost - cost)
+  lead.rank = rank_of(max(saving, 0), a.peak.cpu + b.peak.cpu - cpu)
+}
+
+// Memory is only looked at if it could change the saving, or at the end, to break ties.
+inline fn follow_some(groups: Groups, tariff: Tariff, edit leads: [Lead], from: Int, to: Int) {
+  cpu_probe = Probe { resource: :cpu, from, to }
+  for lead in leads { cpu_probe.prefetch_groups(groups, lead) }
+  for lead in leads { cpu_probe.prefetch_hours(groups, lead) }
+  var unsure = [(0, cpu_probe); follow_size], unsure_count = 0
+  for at, edit lead in leads {
+    (a, b) = (groups.needs[lead.owner], groups.needs[lead.partner])
+    cpu = max(least_cpu(lead, a, b), cpu_probe.highest(groups, lead))
+    lead.least_memory = max(lead.least_memory, max(a.peak.memory, b.peak.memory))
+    lower(edit lead, tariff, a, b, cpu)
+    at_worst = tariff.cost(PerResource { cpu, memory: a.peak.memory + b.peak.memory })
+    could_change = a.cost + b.cost - at_worst < lead.rank >> saving_shift
+    wanted = if could_change { to } else if to == outlines.busy_count { stage_ends[0] } else { 0 }
+    unsure[unsure_count] = (at, Probe { resource: :memory, from: lead.memory_seen, to: wanted })
+    unsure_count += Int((lead.rank >= lowest_saving_rank) & (wanted > lead.memory_seen))
   }
 
-  padded = (tariff.count + 1).round_up(32)
-  tariff.prices.grow_to(padded, 2 * (tariff.prices.last() else 0))
-  tariff.cpu.grow_to(padded, u32.max_value())
-  tariff.memory.grow_to(padded, u32.max_value())
-  tariff
-}
-
-inline fn Tariff.cheapest(self, peak: PerResource<u32>) -> Int {
-  var block = 0
-  loop {
-    (cpu, memory) = (@cpu.chunk(block, 32), @memory.chunk(block, 32))
-    holds = masks.bitmask_x32(at => (peak.cpu <= cpu[at]) & (peak.memory <= memory[at]))
-    if holds != 0 { return 32 * block + holds.trailing_zeros() }
-    block += 1
+  for (at, probe) in unsure[..unsure_count] { probe.prefetch_groups(groups, leads[at]) }
+  for (at, probe) in unsure[..unsure_count] { probe.prefetch_hours(groups, leads[at]) }
+  for (at, probe) in unsure[..unsure_count] {
+    edit lead = leads[at]
+    (a, b) = (groups.needs[lead.owner], groups.needs[lead.partner])
+    lead.least_memory = max(lead.least_memory, probe.highest(groups, lead))
+    lead.memory_seen = u8(probe.to)
+    lower(edit lead, tariff, a, b, least_cpu(lead, a, b))
   }
 }
 
-// One resource of sixteen groups, side by side.
-data Columns { peak: [u32; lanes], floor: [u32; lanes], peak_hour: [u32; lanes] }
-data Block { ids: [GroupId; lanes], prices: [Int; lanes], columns: PerResource<Columns> }
-
-// The groups that are being compared, laid out for vector code.
-pub type Roster { blocks: List<Block> = [], pub readonly size: Size = 0 }
-
-pub fn Roster.new() -> Roster { Roster {} }
-
-pub fn Roster.id(self, at: Int) -> GroupId { @blocks[at / lanes].ids[at % lanes] }
-
-fn Roster.put(edit self, at: Int, id: GroupId, group: Group) {
-  edit block = @blocks[at / lanes]
-  lane = at % lanes
-  block.ids[lane] = id
-  block.prices[lane] = group.price
-  for resource in Resource.all {
-    outline = group.outline.get(resource)
-    edit columns = block.columns.get(resource)
-    columns.peak[lane] = outline.peak
-    columns.floor[lane] = outline.floor
-    columns.peak_hour[lane] = outline.busy[0].hour
-  }
-}
-
-pub fn Roster.push(edit self, id: GroupId, groups: Groups) {
-  if @size == @blocks.size * lanes {
-    empty = Columns { peak: [0; lanes], floor: [0; lanes], peak_hour: [0; lanes] }
-    columns = PerResource { cpu: empty, memory: empty }
-    @blocks.push(Block { ids: [0; lanes], prices: [0; lanes], columns })
-  }
-
-  @put(@size, id, groups.get(id))
-  @size += 1
-}
-
-// Moves the last group into the gap.
-pub fn Roster.swap_remove(edit self, at: Int, groups: Groups) {
-  @size -= 1
-  if at < @size {
-    last = @id(@size)
-    @put(at, last, groups.get(last))
-  }
-}
-
-// The pairs that one group might save by, each with the best rank that it could have. A rank's
-// lowest bits say how many stages it has been through, and it's 0 once the pair is dealt with.
-pub type Leads { owner: GroupId, partners: List<GroupId>, ranks: List<Rank> }
-
-pub fn Leads.none() -> Leads { Leads { owner: 0, partners: [], ranks: [] } }
-
-pub simd fn Leads.best(self) -> Rank {
-  var best = 0
-  for rank in @ranks { best = max(best, rank) }
-  without_stage(best)
-}
-
-inline fn least_peaks(own: outlines.Outline, demand: Series, others: Columns) -> [u32; lanes] {
-  var least = [u32(0); lanes]
-  match demand {
-    :narrow(amounts) => for lane in 0..lanes { least[lane] = amounts[others.peak_hour[lane]] }
-    :wide(amounts) => for lane in 0..lanes { least[lane] = amounts[others.peak_hour[lane]] }
-  }
-
-  for lane in 0..lanes {
-    least[lane] = max(least[lane] +% others.peak[lane], own.peak +% others.floor[lane])
-  }
-
-  least
-}
-
-// Compares a group with each that's before it in the roster, at that one's peak hours.
-pub simd fn Leads.new(groups: Groups, tariff: Tariff, roster: Roster, at: Size) -> Leads {
-  simd512.enable()
-  simd.enable_gathers()
-  owner = roster.id(at)
-  (group, demand) = (groups.get(owner), groups.demand(owner))
-  own_peak = group.peak()
-  var sizes = List<(u32, u32, u32)>()
-  for size in reverse 0..tariff.count {
-    if own_peak.cpu <= tariff.cpu[size] and own_peak.memory <= tariff.memory[size] {
-      sizes.push((u32(size), tariff.cpu[size], tariff.memory[size]))
+// Lowers each lead's rank by what this stage's hours show.
+pub simd fn follow(groups: Groups, tariff: Tariff, stage: Int, edit leads: [Lead]) {
+  for part in 0..leads.size.ceil_div(follow_size) {
+    edit some_leads = leads.chunk_up_to(part, follow_size)
+    match stage {
+      0 => follow_some(groups, tariff, edit some_leads, 0, stage_ends[0])
+      1 => follow_some(groups, tariff, edit some_leads, stage_ends[0], stage_ends[1])
+      else => follow_some(groups, tariff, edit some_leads, stage_ends[stage - 1], stage_ends[stage])
     }
   }
-
-  var partners = List.filled(at, u32(0)), ranks = List.filled(at, 0), count = 0
-  (none_holds, own_price, size_prices) = (u32(tariff.count), group.price, tariff.prices[..])
-  for number, block in roster.blocks[..at.ceil_div(lanes)] {
-    cpu = least_peaks(group.outline.cpu, demand.cpu, block.columns.cpu)
-    memory = least_peaks(group.outline.memory, demand.memory, block.columns.memory)
-    var cheapest = [none_holds; lanes], found = [0; lanes]
-    for (size, most_cpu, most_memory) in sizes {
-      for lane in 0..lanes {
-        holds = (cpu[lane] <= most_cpu) & (memory[lane] <= most_memory)
-        cheapest[lane] = if holds { size } else { cheapest[lane] }
-      }
-    }
-
-    for lane in 0..lanes {
-      saving = max(own_price +% block.prices[lane] -% size_prices[cheapest[lane]], 0)
-      found[lane] = rank_of(saving, own_peak.cpu +% block.columns.cpu.peak[lane] -% cpu[lane])
-    }
-
-    var saves = u64(masks.bitmask_x16(lane => found[lane] >= lowest_saving_rank))
-    saves &= (u64(1) << min(at - number * lanes, lanes)) - 1
-    while saves != 0 {
-      lane = masks.first_set_bit(saves)
-      (partners[count], ranks[count]) = (block.ids[lane], found[lane])
-      count += 1
-      saves = masks.clear_first_set_bit(saves)
-    }
-  }
-
-  Leads { owner, partners: copy partners[..count], ranks: copy ranks[..count] }
 }
 
-// Each stage looks at this many of both sides' busy hours in all.
-const stage_ends = [0, 2, 8, 24, outlines.busy_count]
-
-// A lead that's being followed. `least` is the highest combined demand that has been seen.
-data Trial {
-  at: Size,
-  stage: Int,
-  saving: Int,
-  price_apart: Int,
-  apart: PerResource<u32>,
-  least: PerResource<u32>,
-  group: read Group,
-  demand: read hosting.Demand,
-}
-
-// Follows each lead of at least this rank, until it falls below that or has been through every
-// stage. Those that last become offers.
-pub simd fn Leads.follow(
-  edit self,
-  groups: Groups,
-  tariff: Tariff,
-  threshold: Rank,
-) -> List<Offer> {
-  simd512.enable()
-  (own, own_demand) = (groups.get(@owner), groups.demand(@owner))
-  var trials = List<Trial>()
-  for at in 0..@ranks.size {
-    rank = @ranks[at]
-    if rank < threshold { continue }
-    @ranks[at] = 0
-    partner = @partners[at]
-    if not groups.has(partner) { continue }
-    group = groups.get(partner)
-    apart = PerResource {
-      cpu: own.peak().cpu + group.peak().cpu,
-      memory: own.peak().memory + group.peak().memory,
-    }
-
-    spared = u32((rank >> stage_bits) & most_spared)
-    trials.push(Trial {
-      at,
-      stage: rank & 7,
-      saving: rank >> saving_shift,
-      price_apart: own.price + group.price,
-      apart,
-      least: PerResource {
-        cpu: if spared < most_spared {
-          apart.cpu - spared
-        } else {
-          max(own.peak().cpu, group.peak().cpu)
-        },
-        memory: max(
-          own.peak().memory + group.outline.memory.floor,
-          group.peak().memory + own.outline.memory.floor,
-        ),
-      },
-      group,
-      demand: groups.demand(partner),
-    })
+// The offer that a lead stands for, at best.
+pub fn offer_for(groups: Groups, lead: Lead) -> Offer {
+  (a, b) = (groups.needs[lead.owner], groups.needs[lead.partner])
+  Offer {
+    saving: lead.rank >> saving_shift,
+    spared: PerResource {
+      cpu: a.peak.cpu + b.peak.cpu - least_cpu(lead, a, b),
+      memory: a.peak.memory + b.peak.memory - lead.least_memory,
+    },
+    older: min(lead.owner, lead.partner),
+    newer: max(lead.owner, lead.partner),
+    certainty: :estimated,
   }
-
-  for stage in 0..4 {
-    (from, to) = (stage_ends[stage], stage_ends[stage + 1])
-    for edit trial in trials {
-      if trial.stage > stage { continue }
-      trial.least.cpu = max(
-        trial.least.cpu,
-        max(
-          outlines.highest_with(own.outline.cpu.busy[from..to], trial.demand.cpu),
-          outlines.highest_with(trial.group.outline.cpu.busy[from..to], own_demand.cpu),
-        ),
-      )
-    }
-
-    var kept = 0
-    for number in 0..trials.size {
-      edit trial = trials[number]
-      if trial.stage <= stage {
-        var size = tariff.cheapest(trial.least)
-        if tariff.prices[size] < trial.price_apart and tariff.memory[size] < trial.apart.memory {
-          trial.least.memory = max(
-            trial.least.memory,
-            max(
-              outlines.highest_with(own.outline.memory.busy[from..to], trial.demand.memory),
-              outlines.highest_with(trial.group.outline.memory.busy[from..to], own_demand.memory),
-            ),
-          )
-          size = tariff.cheapest(trial.least)
-        }
-
-        trial.saving = min(trial.saving, trial.price_apart - tariff.prices[size])
-        if trial.saving <= 0 { continue }
-        rank = rank_of(trial.saving, trial.apart.cpu - trial.least.cpu)
-        if rank < threshold {
-          @ranks[trial.at] = rank + stage + 1
-          continue
-        }
-      }
-
-      trials[kept] = trials[number]
-      kept += 1
-    }
-
-    trials.truncate(kept)
-  }
-
-  var offers = List<Offer>()
-  for trial in trials {
-    partner = @partners[trial.at]
-    if not groups.may_share(@owner, partner) { continue }
-    offers.push(Offer {
-      saving: trial.saving,
-      spared: PerResource {
-        cpu: trial.apart.cpu - trial.least.cpu,
-        memory: trial.apart.memory - trial.least.memory,
-      },
-      older: min(@owner, partner),
-      newer: max(@owner, partner),
-      certainty: :estimated,
-    })
-  }
-
-  offers
 }

@@ -1,13 +1,16 @@
 // A demand's busiest hours. Looking at just those shows that most pairs aren't worth merging yet.
 import masks
 import ./series { Series, Stored }
+import ./units { Amount }
 
 pub const busy_count = 64
 
-pub data BusyHour { hour: u32, amount: u32 }
+pub data BusyHour { hour: u32, amount: Amount }
 
 // `busy` has the highest of every 64th hour, for each place to start, with the highest first.
-pub data Outline { floor: u32, peak: u32, busy: [BusyHour; busy_count] }
+pub data Outline { floor: Amount, busy: [BusyHour; busy_count] }
+
+pub fn Outline.peak(self) -> Amount { @busy[0].amount }
 
 simd fn outline_of<T: Stored>(amounts: [T]) -> Outline {
   var highest = [u32(0); busy_count], rows = [u32(0); busy_count]
@@ -44,8 +47,7 @@ simd fn outline_of<T: Stored>(amounts: [T]) -> Outline {
     }
   }
 
-  busy = highest_first(unsorted)
-  Outline { floor, peak: busy[0].amount, busy }
+  Outline { floor, busy: highest_first(unsorted) }
 }
 
 // Finds each hour's place by counting those that go before it, which takes no branches.
@@ -78,12 +80,19 @@ pub fn Outline.first_peak(self) -> BusyHour {
   first
 }
 
+pub inline fn prefetch(busy: [BusyHour], other: Series) {
+  match other {
+    :narrow(amounts) => for one in busy { amounts.prefetch(one.hour) }
+    :wide(amounts) => for one in busy { amounts.prefetch(one.hour) }
+  }
+}
+
 // Returns the highest combined demand in some of one side's busy hours.
 pub inline fn highest_with(busy: [BusyHour], other: Series) -> u32 {
   var highest: u32 = 0
   match other {
-    :narrow(amounts) => for one in busy { highest = max(highest, one.amount +% amounts[one.hour]) }
-    :wide(amounts) => for one in busy { highest = max(highest, one.amount +% amounts[one.hour]) }
+    :narrow(amounts) => for one in busy { highest = max(highest, one.amount + amounts[one.hour]) }
+    :wide(amounts) => for one in busy { highest = max(highest, one.amount + amounts[one.hour]) }
   }
 
   highest

@@ -1,7 +1,10 @@
 // Starts with a server for each service, and merges the best-saving pair until no pair saves.
 import ./groups { GroupId, Groups, Offer, is_better }
 import ./hosting { Estate, Server }
-import ./leads { Leads, Rank, Roster, Tariff }
+import ./leads { Lead, Rank }
+import ./prospects { Prospects, Roster }
+import ./queues { Queue }
+import ./tariffs { Tariff }
 import ./outlines { BusyHour }
 import ./prices { Money }
 import ./units { PerResource }
@@ -12,108 +15,129 @@ pub data Plan { servers: List<Server>, peaks: List<PerResource<BusyHour>>, bill_
 
 pub fn Plan.bill(self) -> Money { @servers.sum(server => server.size.price) }
 
-// Every pair that may save is in one of three places. It's in `offers` if it could reach the
-// threshold. Otherwise it's among one of its groups' `leads`, or else has a service that's still
-// `waiting`, because it's too small for any pair of its to reach the threshold.
+// A pair that may save moves through these places, and only moves on when it could be the best.
+// 1. It isn't looked at while either service is `waiting`, as too small to be in the best pair.
+// 2. It's among one group's `prospects`, with a rank below `threshold`.
+// 3. It's in the queue of those that have been through one stage, then two, and so on.
+// 4. It's in `offers`, where it's firmed up until it's exact.
 type Search {
   tariff: Tariff,
-  threshold: Rank,
-  offers: Heap<Offer> = Heap(),
   waiting: List<(Rank, GroupId)>,
   roster: Roster = Roster.new(),
-  leads: List<Leads> = [],
-  best_leads: List<Rank> = [],
   places: List<Size>,
+  prospects: List<Prospects> = [],
+  best_prospects: List<Rank> = [],
+  threshold: Rank = Int.max_value(),
+  queues: List<Queue>,
+  offers: Heap<Offer> = Heap(),
 }
 
 fn Search.new(groups: Groups) -> Search {
-  var waiting = groups.ids().map(id => {
-    group = groups.get(id)
-    (leads.rank_of(group.price, group.peak().cpu), id)
+  var waiting = List.filled_by(groups.needs.size, id => {
+    (leads.rank_of(groups.needs[id].cost, groups.needs[id].peak.cpu), u32(id))
   })
 
   waiting.sort_by_int(service => service.0)
   places: List<Size> = List.filled(2 * waiting.size, 0)
-  Search { tariff: Tariff(groups.estate), threshold: Int.max_value(), waiting, places }
+  queues = List.filled(leads.stage_count - 1, Queue())
+  Search { tariff: Tariff(groups.estate), queues, waiting, places }
 }
 
 fn Search.enter(edit self, id: GroupId, groups: Groups) {
-  @places[id] = @roster.size
+  @places[id] = @roster.ids.size
   @roster.push(id, groups)
-  @leads.push(Leads.none())
-  @best_leads.push(0)
+  @prospects.push(Prospects.none())
+  @best_prospects.push(0)
 }
 
-fn Search.leave(edit self, id: GroupId, groups: Groups) {
+fn Search.leave(edit self, id: GroupId) {
   at = @places[id]
-  @places[@roster.id(@roster.size - 1)] = at
-  @roster.swap_remove(at, groups)
-  @leads.swap_remove(at)
-  @best_leads.swap_remove(at)
+  @places[@roster.ids[@roster.ids.size - 1]] = at
+  @roster.swap_remove(at)
+  @prospects.swap_remove(at)
+  @best_prospects.swap_remove(at)
 }
 
-data Job { at: Size, leads: Leads, offers: List<Offer> = [], best: Rank = 0 }
-
-// Follows the leads of the groups at these places. Those from `first_new` on have none yet.
-fn Search.follow(edit self, groups: Groups, places: [Size], first_new: Size) {
-  var jobs = places.map(at => Job { at, leads: replace(edit @leads[at], Leads.none()) })
-  jobs.parallel_each((_, edit job) => {
-    if job.at >= first_new { job.leads = Leads(groups, @tariff, @roster, job.at) }
-    job.offers = job.leads.follow(groups, @tariff, @threshold)
-    job.best = job.leads.best()
-  })
-
-  for job in take jobs {
-    for offer in job.offers { @offers.push(offer, is_better) }
-    @best_leads[job.at] = job.best
-    @leads[job.at] = take job.leads
-  }
+// One group's part in lowering the threshold. A new group hasn't been compared with the others yet.
+data Job {
+  at: Size,
+  is_new: Bool,
+  prospects: Prospects,
+  found: List<Lead> = [],
+  best_left: Rank = 0,
 }
 
-// Lowers the threshold until about `batch` groups have leads that reach it, and follows those.
+// Takes a group's prospects that reach the threshold through the first stage.
+fn Search.explore(self, groups: Groups, edit job: Job) {
+  if job.is_new { job.prospects = Prospects(groups, @tariff, @roster, job.at) }
+  (job.found, job.best_left) = job.prospects.take_best(@threshold, groups.is_live)
+  leads.follow(groups, @tariff, 0, edit job.found)
+  job.found.retain(lead => lead.rank >= leads.lowest_saving_rank)
+}
+
+fn Search.record(edit self, groups: Groups, take job: Job) {
+  @queues[0].add(job.found, groups.is_live)
+  @best_prospects[job.at] = job.best_left
+  @prospects[job.at] = take job.prospects
+}
+
+// Lowers the threshold until about `batch` groups have prospects that reach it.
 fn Search.look_further(edit self, groups: Groups, batch: Size) {
-  var best = Heap.of(List.filled(batch, leads.lowest_saving_rank), (a, b) => a < b)
-  var lowest = leads.lowest_saving_rank
-  for rank in @best_leads + @waiting.last_items(batch).map(service => service.0) {
-    if rank > lowest {
-      best.replace_first(rank, (a, b) => a < b)
-      lowest = best.peek() else panic("a batch isn't empty")
-    }
-  }
-
-  @threshold = lowest
-  first_new = @roster.size
+  var ranks = @best_prospects + @waiting.last_items(batch).map(service => service.0)
+  ranks.sort()
+  @threshold = max(ranks.get(ranks.size - batch) else 0, leads.lowest_saving_rank)
+  first_new = @roster.ids.size
   while @waiting.last() is some((rank, id)) and rank >= @threshold {
     @enter(id, groups)
     @waiting.pop()
   }
 
-  var places = List<Size>()
-  for at, rank in @best_leads {
-    if rank >= @threshold or at >= first_new { places.push(at) }
+  var jobs = List<Job>()
+  for at, rank in @best_prospects {
+    is_new = at >= first_new
+    if rank < @threshold and not is_new { continue }
+    jobs.push(Job { at, is_new, prospects: replace(edit @prospects[at], Prospects.none()) })
   }
 
-  @follow(groups, places, first_new)
+  jobs.parallel_each((_, edit job) => @explore(groups, edit job))
+  for job in take jobs { @record(groups, job) }
+}
+
+// Takes the best leads in one queue through their next stage.
+fn Search.advance(edit self, groups: Groups, queue: Int, batch: Size) {
+  stage = queue + 1
+  var taken = @queues[queue].take_best(max((8 * batch) >> (2 * stage), 1), groups.is_live)
+
+  // Each stage takes about three times as long as the last, and a short job isn't worth sharing.
+  if taken.size << (2 * stage) < batch {
+    leads.follow(groups, @tariff, stage, edit taken)
+  } else {
+    taken.parallel_chunks(
+      32 >> stage,
+      (_, edit some_leads) => leads.follow(groups, @tariff, stage, edit some_leads),
+    )
+  }
+
+  taken.retain(lead => lead.rank >= leads.lowest_saving_rank)
+  if stage < @queues.size { return @queues[stage].add(taken, groups.is_live) }
+  for lead in taken { @offers.push(leads.offer_for(groups, lead), is_better) }
 }
 
 fn Search.best_offer(edit self, groups: Groups, batch: Size) -> Offer? {
   loop {
-    top = @offers.peek() else {
+    while @offers.peek() is some(top) and not groups.are_live(top) { @offers.pop(is_better) }
+    best_offer = @offers.peek().map(top => leads.rank_of(top.saving, top.spared.cpu)) else 0
+    queue = @queues.find_max_by(queue => queue.best()) else panic("there are stages")
+    best_lead = @queues[queue].best()
+    if max(best_lead, best_offer) < @threshold {
       if @threshold == leads.lowest_saving_rank { return none }
       @look_further(groups, batch)
-      continue
-    }
-
-    if not groups.has(top.older) or not groups.has(top.newer) {
-      @offers.pop(is_better)
-    } else if leads.rank_of(top.saving, top.spared.cpu) < @threshold {
-      @look_further(groups, batch)
-    } else if top.certainty is :exact {
-      return top
-    } else if groups.firm_up(top) is some(firmer) {
-      @offers.replace_first(firmer, is_better)
+    } else if best_lead >= best_offer {
+      @advance(groups, queue, batch)
     } else {
-      @offers.pop(is_better)
+      top = try @offers.pop(is_better)
+      if top.certainty is :exact { return top }
+      if groups.firm_up(top) is some(firmer) { @offers.push(firmer, is_better) }
     }
   }
 }
@@ -121,24 +145,29 @@ fn Search.best_offer(edit self, groups: Groups, batch: Size) -> Offer? {
 fn merge_best_pairs(edit groups: Groups, batch: Size) {
   var search = Search(groups)
   while search.best_offer(groups, batch) is some(best) {
-    search.leave(best.older, groups)
-    search.leave(best.newer, groups)
+    search.leave(best.older)
+    search.leave(best.newer)
+    last = search.roster.ids.size
     search.enter(groups.merge(best), groups)
-    last = search.roster.size - 1
-    search.follow(groups, [last], first_new: last)
+    var job = Job { at: last, is_new: true, prospects: Prospects.none() }
+    search.explore(groups, edit job)
+    search.record(groups, job)
   }
 }
 
 // `batch` changes only how the work is divided.
-pub fn plan(estate: Estate, batch: Size = 64) -> Plan {
+pub fn plan(estate: Estate, batch: Size = 256) -> Plan {
   tested claim if succeeds { hosting.keeps_rules(estate, result.servers) }
 
   var groups = Groups(estate)
   bill_alone = groups.list().sum(group => estate.sizes[group.size].price)
   merge_best_pairs(edit groups, batch)
-  merged = groups.list().sorted_by(group => group.services.list())
-  servers =
-    merged.map(group => Server { size: estate.sizes[group.size], services: group.services.list() })
+  merged = groups.list().sorted_by(group => group.services.min() else 0)
+  servers = merged.map(group => Server {
+    size: estate.sizes[group.size],
+    services: group.services.sorted(),
+  })
+
   peaks = merged.map(group => PerResource {
     cpu: group.outline.cpu.first_peak(),
     memory: group.outline.memory.first_peak(),

@@ -150,7 +150,7 @@ fn any_hours(hours: Int) -> Series {
 
 test "the plan is the plain version's, and costs no more than a server each" (count: u8) {
   estate = any_estate(count % 10)
-  found = plan(estate, batch: sim.one_of([1, 3, 64]))
+  found = plan(estate, batch: sim.one_of([1, 3, 256]))
   expect found.servers == plain_servers(estate)
   alone = List.filled_by(
     estate.demands.size,
@@ -189,5 +189,5 @@ fn noise(edit rng: random.Rng, hours: Int, unit: Int) -> Series {
 
 test "the plan is the plain version's for noisy hours, and for many services" (many: Bool) {
   estate = if many { noisy_estate(17 + Sim.below(20), 3) } else { noisy_estate(5, 700) }
-  expect plan(estate, batch: sim.one_of([1, 3, 64])).servers == plain_servers(estate)
+  expect plan(estate, batch: sim.one_of([1, 3, 256])).servers == plain_servers(estate)
 }
