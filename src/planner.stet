@@ -39,7 +39,7 @@ fn Search.new(groups: Groups) -> Search {
 
   waiting.sort_by_int(service => service.0)
   places: List<Size> = List.filled(2 * waiting.size, 0)
-  queues = List.filled(leads.stage_count - 1, Queue())
+  queues = List.filled(leads.stage_count - prospects.early_stages, Queue())
   Search { tariff: Tariff(groups.estate), queues, waiting, places }
 }
 
@@ -70,9 +70,7 @@ data Job {
 // Takes a group's prospects that reach the threshold through the first stage.
 fn Search.explore(self, groups: Groups, edit job: Job) {
   if job.is_new { job.prospects = Prospects(groups, @tariff, @roster, job.at) }
-  (job.found, job.best_left) = job.prospects.take_best(@threshold, groups.is_live)
-  leads.follow(groups, @tariff, 0, edit job.found)
-  job.found.retain(lead => lead.rank >= leads.lowest_saving_rank)
+  (job.found, job.best_left) = job.prospects.explore(groups, @tariff, @threshold)
 }
 
 fn Search.record(edit self, groups: Groups, take job: Job) {
@@ -105,7 +103,7 @@ fn Search.look_further(edit self, groups: Groups, batch: Size) {
 
 // Takes the best leads in one queue through their next stage.
 fn Search.advance(edit self, groups: Groups, queue: Int, batch: Size) {
-  stage = queue + 1
+  stage = queue + prospects.early_stages
   var taken = @queues[queue].take_best(max((8 * batch) >> (2 * stage), 1), groups.is_live)
 
   // Each stage takes about three times as long as the last, and a short job isn't worth sharing.
@@ -119,7 +117,7 @@ fn Search.advance(edit self, groups: Groups, queue: Int, batch: Size) {
   }
 
   taken.retain(lead => lead.rank >= leads.lowest_saving_rank)
-  if stage < @queues.size { return @queues[stage].add(taken, groups.is_live) }
+  if queue + 1 < @queues.size { return @queues[queue + 1].add(taken, groups.is_live) }
   for lead in taken { @offers.push(leads.offer_for(groups, lead), is_better) }
 }
 

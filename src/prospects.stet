@@ -44,7 +44,12 @@ pub fn Roster.swap_remove(edit self, at: Int) {
 
 // The groups that one might save money with, each with the best rank that the pair could have. A
 // rank is 0 once its lead has been taken.
-pub type Prospects { owner: GroupId = 0, partners: List<GroupId> = [], ranks: List<Rank> = [] }
+pub type Prospects {
+  owner: GroupId = 0,
+  partners: List<GroupId> = [],
+  ranks: List<Rank> = [],
+  stages: List<u8> = [],
+}
 
 pub fn Prospects.none() -> Prospects { Prospects {} }
 
@@ -88,18 +93,28 @@ pub simd fn Prospects.new(groups: Groups, tariff: Tariff, roster: Roster, at: Si
     count += Int(rank >= lowest_saving_rank)
   }
 
-  Prospects { owner, partners: copy partners[..count], ranks: copy ranks[..count] }
+  Prospects {
+    owner,
+    partners: copy partners[..count],
+    ranks: copy ranks[..count],
+    stages: List.filled(count, 0),
+  }
 }
 
 const lanes = 16
+pub const early_stages = 2
 
-// Removes the leads of at least this rank, and returns those that aren't stale, and the best rank
-// that's left.
-pub simd fn Prospects.take_best(edit self, threshold: Rank, is_live: [Bool]) -> (List<Lead>, Rank) {
-  simd512.enable()
-  var leads = List<Lead>(), best = 0
-  for first in 0..@ranks.size by lanes {
-    edit ranks = @ranks[first..min(first + lanes, @ranks.size)]
+// Removes the prospects of at least this rank. Returns those that aren't stale, by how many stages
+// they've been through.
+inline fn Prospects.take_best(
+  edit self,
+  threshold: Rank,
+  is_live: [Bool],
+) -> [List<Lead>; early_stages + 1] {
+  var taken = [List<Lead>(), List<Lead>(), List<Lead>()], end = @ranks.size
+  while end > 0 {
+    first = (end - 1).round_down(lanes)
+    ranks = @ranks[first..end]
     var reached: u64 = 0
     if ranks.size == lanes {
       reached = masks.bitmask_x16(lane => ranks[lane] >= threshold)
@@ -107,19 +122,45 @@ pub simd fn Prospects.take_best(edit self, threshold: Rank, is_live: [Bool]) -> 
       for lane, rank in ranks { reached |= u64(Int(rank >= threshold)) << lane }
     }
 
+    // Going backward, whatever moves into a gap has already been looked at.
     while reached != 0 {
-      lane = masks.first_set_bit(reached)
-      lead = Lead {
-        rank: replace(edit ranks[lane], 0),
-        partner: @partners[first + lane],
-        owner: @owner,
-      }
-
-      if is_live[lead.partner] { leads.push(lead) }
-      reached = masks.clear_first_set_bit(reached)
+      lane = reached.bit_width() - 1
+      (rank, partner) = (@ranks.swap_remove(first + lane), @partners.swap_remove(first + lane))
+      stages = @stages.swap_remove(first + lane)
+      if is_live[partner] { taken[stages].push(Lead { rank, owner: @owner, partner }) }
+      reached ^= u64(1) << lane
     }
+
+    end = first
   }
 
+  taken
+}
+
+// Takes the prospects that reach the threshold through the early stages. Returns those that still
+// reach it, and the best rank among the rest.
+pub simd fn Prospects.explore(
+  edit self,
+  groups: Groups,
+  tariff: Tariff,
+  threshold: Rank,
+) -> (List<Lead>, Rank) {
+  simd512.enable()
+  var taken = @take_best(threshold, groups.is_live), found = List<Lead>(), best = 0
+  for stage in 0..early_stages {
+    found.extend(taken[stage])
+    leads.follow(groups, tariff, stage, edit found)
+    for lead in found {
+      if not (lowest_saving_rank <= lead.rank < threshold) { continue }
+      @ranks.push(lead.rank)
+      @partners.push(lead.partner)
+      @stages.push(u8(stage + 1))
+    }
+
+    found.retain(lead => lead.rank >= threshold)
+  }
+
+  found.extend(taken[early_stages])
   for rank in @ranks { best = max(best, rank) }
-  (leads, best)
+  (found, best)
 }
