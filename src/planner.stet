@@ -104,18 +104,8 @@ fn Search.look_further(edit self, groups: Groups, batch: Size) {
 // Takes the best leads in one queue through their next stage.
 fn Search.advance(edit self, groups: Groups, queue: Int, batch: Size) {
   stage = queue + prospects.early_stages
-  var taken = @queues[queue].take_best(max((8 * batch) >> (2 * stage), 1), groups.is_live)
-
-  // Each stage takes about three times as long as the last, and a short job isn't worth sharing.
-  if taken.size << (2 * stage) < batch {
-    leads.follow(groups, @tariff, stage, edit taken)
-  } else {
-    taken.parallel_chunks(
-      32 >> stage,
-      (_, edit some_leads) => leads.follow(groups, @tariff, stage, edit some_leads),
-    )
-  }
-
+  var taken = @queues[queue].take_best(max(batch >> (2 * queue + 3), 1), groups.is_live)
+  leads.follow(groups, @tariff, stage, edit taken)
   taken.retain(lead => lead.rank >= leads.lowest_saving_rank)
   if queue + 1 < @queues.size { return @queues[queue + 1].add(taken, groups.is_live) }
   for lead in taken { @offers.push(leads.offer_for(groups, lead), is_better) }
