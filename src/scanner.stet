@@ -116,10 +116,10 @@ fn content(cell: Str) -> Text {
   only
 }
 
-fn stored_reading(cell: Str, resource: Resource) -> u32 {
+fn stored_reading(cell: Str, resource: Resource) -> i32 {
   text = simple_content(cell) else fail Unusual {}
   reading = history.read_reading(text, resource, line: 0) catch _ { fail Unusual {} }
-  if reading is some(amount) { amount + reading_base } else { empty_cell }
+  if reading is some(amount) { i32(amount) + reading_base } else { empty_cell }
 }
 
 fn Scanner.slot_of(edit self, cell: Str) -> u32 {
@@ -142,7 +142,7 @@ inline fn close_tile(edit tile: Tile, edit outboxes: [List<Tile>]) {
   tile.cells = [0; 2 * tile_hours]
 }
 
-inline fn Scanner.keep(edit self, slot: u32, offset: Int, cells: [u32; 2]) {
+inline fn Scanner.keep(edit self, slot: u32, offset: Int, cells: [i32; 2]) {
   edit name = @names[slot]
   if name.tile_number != offset / tile_hours {
     close_tile(edit @open_tiles[slot], edit @outboxes)
@@ -245,7 +245,7 @@ inline fn read_exact(
   first: Key,
   second: Key,
   known: Shapes,
-) -> ([u32; 2], Size)? {
+) -> ([i32; 2], Size)? {
   require at + slack_bytes <= text.size
 
   if first.matched(text, at) < first.size { return none }
@@ -301,7 +301,7 @@ inline fn Scanner.read_services(
   (stamp, names, known) = (@stamps[@cursor.offset], @names[..], @shapes.value)
   (tile_number, hour) = (u32(@cursor.offset / tile_hours), @cursor.offset & (tile_hours - 1))
   edit tiles = @open_tiles[..names.size]
-  var at = start, last = @cursor.slot, slot = names[last].next, count: u64 = 0
+  var at = start, last = @cursor.slot, slot = names[last].next, count = 0
   while at < end {
     name = names[slot]
     if name.tile_number != tile_number { break }
@@ -313,10 +313,10 @@ inline fn Scanner.read_services(
 
     (cells, next) = found else break
     for resource in 0..2 { tiles[slot].cells[2 * hour + resource] = cells[resource] }
-    (at, last, slot, count) = (next, slot, name.next, count +% 1)
+    (at, last, slot, count) = (next, slot, name.next, count + 1)
   }
 
-  @row_count += Int(count)
+  @row_count += count
   @cursor.slot = last
   at
 }

@@ -11,13 +11,15 @@ const places = 3
 const tens: [i8; 16] = [10, 1, 10, 1, 10, 1, 10, 1, 10, 1, 10, 1, 10, 1, 10, 1]
 const no_digit = 0x80
 
+type Base = i32 where empty_cell <= it <= reading_base
+
 // Text has a shape if no byte is further above `lowest` than `ranges` allows. `order` then says
 // where to find eight digits of thousandths for the processor, and eight for the memory.
 data Shape {
   lowest: [u8; width] = [0; width],
   ranges: [u8; width] = [255; width],
   order: [u8; width] = [no_digit; width],
-  bases: [u32; 4] = [empty_cell; 4],
+  bases: [Base; 4] = [empty_cell; 4],
 }
 
 // Returns none unless the text is two plain numbers that need no rounding, and a line's ending.
@@ -87,7 +89,7 @@ pub fn Shapes.learn(edit self, text: [u8], from: Int, is_memory_first: Bool) {
 }
 
 // Returns a tile's cells for the processor and the memory, and how many bytes they took.
-pub inline fn Shapes.read(self, text: [u8], from: Int) -> ([u32; 2], Int)? {
+pub inline fn Shapes.read(self, text: [u8], from: Int) -> ([i32; 2], Int)? {
   row = window(text, from)
   line_ends = line_ends_of(row)
   position = @by_marks[marks_of(row, line_ends)]
@@ -100,23 +102,24 @@ pub inline fn Shapes.read(self, text: [u8], from: Int) -> ([u32; 2], Int)? {
     placed[at] = if shape.order[at] >= no_digit { 0 } else { digits[Int(shape.order[at] & 15)] }
   }
 
-  // Each byte is a digit, so nothing here can wrap.
-  var pairs = [i16(0); 8], quads = [i32(0); 4], cells = [u32(0); 2]
+  // Each byte is a digit, so the clamps change nothing. They're part of the instructions that
+  // multiply and add neighbors, and that pack the results.
+  var pairs = [i16(0); 8], quads = [i32(0); 4], cells = [i32(0); 2]
   for at in 0..8 {
     pair = i32(placed[2 * at]) * i32(tens[2 * at]) + i32(placed[2 * at + 1]) * i32(tens[2 * at + 1])
     pairs[at] = i16(pair.clamp(-32_768, 32_767))
   }
 
   for at in 0..4 {
-    quads[at] = i32(pairs[2 * at]) *% 100 +% i32(pairs[2 * at + 1])
+    quads[at] = i32(pairs[2 * at]) * 100 + i32(pairs[2 * at + 1])
   }
 
   var packed = [i16(0); 8], wholes = [i32(0); 4]
   for at in 0..8 { packed[at] = i16(quads[at % 4].clamp(-32_768, 32_767)) }
   for at in 0..4 {
-    wholes[at] = i32(packed[2 * at]) *% 10_000 +% i32(packed[2 * at + 1])
+    wholes[at] = i32(packed[2 * at]) * 10_000 + i32(packed[2 * at + 1])
   }
 
-  for at in 0..2 { cells[at] = u32.wrap(wholes[at]) +% shape.bases[at] }
+  for at in 0..2 { cells[at] = wholes[at] + shape.bases[at] }
   (cells, line_ends.trailing_zeros() + 1)
 }

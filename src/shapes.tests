@@ -3,12 +3,12 @@ import ./units
 
 fn padded(text: Str) -> List<u8> { copy (text + "web-1,2026-03-02").bytes }
 
-fn plain_cell(text: [u8]) -> u32? {
+fn plain_cell(text: [u8]) -> i32? {
   if text.is_empty() { return empty_cell }
-  try units.parse_amount(text, :up) + reading_base
+  i32(try units.parse_amount(text, :up)) + reading_base
 }
 
-fn plain_read(text: [u8]) -> ([u32; 2], Int)? {
+fn plain_read(text: [u8]) -> ([i32; 2], Int)? {
   (line, some(_)) = text.cut('\n') else return none
   (cpu, some(memory)) = (line.strip_suffix("\r") else line).cut(',') else return none
   ([try plain_cell(cpu), try plain_cell(memory)], line.size + 1)

@@ -16,7 +16,7 @@ pub const empty_cell = 1
 pub const reading_base = 2
 
 // A processor and a memory cell for each hour.
-pub type Cells = [u32; 2 * tile_hours]
+pub type Cells = [i32; 2 * tile_hours]
 
 // Some of a service's rows, for the hours from `number * tile_hours` on.
 pub data Tile { service: u32, number: u32, cells: Cells }
@@ -43,14 +43,14 @@ pub fn shelf_of(service: u32) -> Int { service % shelf_count }
 
 // Two cores may each have a part of one tile, so what's already there is kept.
 inline fn store_cells(edit amounts: Series, tile: Tile, resource: Int) -> u64 {
-  var cells = [u32(0); tile_hours], read = [u32(0); tile_hours]
+  var cells = [i32(0); tile_hours], read = [u32(0); tile_hours]
   for hour in 0..tile_hours { cells[hour] = tile.cells[2 * hour + resource] }
-  for hour in 0..tile_hours { read[hour] = max(cells[hour], reading_base) - reading_base }
+  for hour in 0..tile_hours { read[hour] = u32(max(cells[hour], reading_base) - reading_base) }
   if masks.bitmask_x64(hour => read[hour] > series.narrow_limit) != 0 { amounts.widen() }
   match edit amounts {
     :narrow(all) => {
       edit hours = all.chunk(tile.number, tile_hours)
-      for hour in 0..tile_hours { hours[hour] = max(hours[hour], u16.wrap(read[hour])) }
+      for hour in 0..tile_hours { hours[hour] = max(hours[hour], u16(read[hour])) }
     }
     :wide(all) => {
       edit hours = all.chunk(tile.number, tile_hours)
@@ -102,25 +102,35 @@ fn Shelf.take_stock(edit self, service: Int) -> Stock {
   @stocks[service / shelf_count].take() else panic("each service has a row")
 }
 
+// Most services have no gaps, and their sets take no memory.
+inline fn missing_hours(found: [Found], hours: Size, bits: fn(Found) -> u64) -> BitSet {
+  if found.sum(tile => bits(tile).count_ones()) == hours { return BitSet.new() }
+  BitSet.of_words(found.map(bits)).complement(hours)
+}
+
+// Cuts off the unused end of the last tile. Returns the service, and how many hours had a row.
+simd fn Stock.finish(edit self, name: Str, hours: Size) -> (Service, Int) {
+  _ = @amounts.cpu.split_off(hours)
+  _ = @amounts.memory.split_off(hours)
+  missing = PerResource {
+    cpu: missing_hours(@found, hours, tile => tile.cpu),
+    memory: missing_hours(@found, hours, tile => tile.memory),
+  }
+
+  (Service { name, missing }, @found.sum(tile => tile.rows.count_ones()))
+}
+
 // Returns the history, and how many different hours of services had a row. `names` is in the order
 // of the services' numbers.
 pub fn gather(edit shelves: [Shelf], names: [Text], start: Hour, hours: Size) -> (Readings, Int) {
   var past = History { start, hours, services: [] }, amounts = List<PerResource<Series>>()
   var row_count = 0
-  for service in names.sorted_indexes((a, b) => a < b) {
-    var stock = shelves[shelf_of(u32(service))].take_stock(service)
-    row_count += stock.found.sum(found => found.rows.count_ones())
-    past.services.push(Service {
-      name: names[service],
-      missing: PerResource {
-        cpu: BitSet.of_words(stock.found.map(found => found.cpu)).complement(hours),
-        memory: BitSet.of_words(stock.found.map(found => found.memory)).complement(hours),
-      },
-    })
-
-    _ = stock.amounts.cpu.split_off(hours)
-    _ = stock.amounts.memory.split_off(hours)
+  for number in names.sorted_indexes((a, b) => a < b) {
+    var stock = shelves[shelf_of(u32(number))].take_stock(number)
+    (service, rows) = stock.finish(names[number], hours)
+    past.services.push(service)
     amounts.push(take stock.amounts)
+    row_count += rows
   }
 
   (Readings { past, amounts }, row_count)
