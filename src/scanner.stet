@@ -136,10 +136,21 @@ fn Scanner.slot_of(edit self, cell: Str) -> u32 {
   slot
 }
 
+// Enough tiles to be worth taking a lock for, and few enough to stay in the cache.
+const outbox_size = 16
+
+fn send(shelf: Int, edit outbox: List<Tile>) {
+  hint.no_inline()
+  Shelves.put(shelf, outbox)
+  outbox.clear()
+}
+
 // Moves a tile's cells to the outbox for its shelf.
 inline fn close_tile(edit tile: Tile, edit outboxes: [List<Tile>]) {
-  outboxes[shelves.shelf_of(tile.service)].push(tile)
+  shelf = shelves.shelf_of(tile.service)
+  outboxes[shelf].push(tile)
   tile.cells = [0; 2 * tile_hours]
+  if outboxes[shelf].size == outbox_size { send(shelf, edit outboxes[shelf]) }
 }
 
 inline fn Scanner.keep(edit self, slot: u32, offset: Int, cells: [i32; 2]) {
@@ -150,9 +161,7 @@ inline fn Scanner.keep(edit self, slot: u32, offset: Int, cells: [i32; 2]) {
     @open_tiles[slot].number = name.tile_number
   }
 
-  for resource in 0..2 {
-    @open_tiles[slot].cells[2 * (offset % tile_hours) + resource] = cells[resource]
-  }
+  @open_tiles[slot].cells.chunk(offset % tile_hours, 2).copy_from(cells)
 
   @row_count += 1
   step = if slot == @cursor.slot { (offset - @cursor.offset).sign() } else { 0 }
@@ -279,7 +288,7 @@ inline fn Scanner.read_hours(
     }
 
     (cells, next) = found else break
-    for resource in 0..2 { tile[2 * hour + resource] = cells[resource] }
+    tile.chunk(hour, 2).copy_from(cells)
     (at, hour) = (next, hour + 1)
   }
 
@@ -312,7 +321,7 @@ inline fn Scanner.read_services(
     }
 
     (cells, next) = found else break
-    for resource in 0..2 { tiles[slot].cells[2 * hour + resource] = cells[resource] }
+    tiles[slot].cells.chunk(hour, 2).copy_from(cells)
     (at, last, slot, count) = (next, slot, name.next, count + 1)
   }
 
@@ -360,14 +369,6 @@ simd fn Scanner.read_expected(
   at
 }
 
-fn Scanner.send_tiles(edit self) {
-  for shelf, edit outbox in @outboxes {
-    if outbox.is_empty() { continue }
-    Shelves.put(shelf, outbox)
-    outbox.clear()
-  }
-}
-
 // Reads the lines before `end`, which has to follow a line feed and leave `slack_bytes` after it.
 pub fn Scanner.read_lines(edit self, text: [u8], end: Size) {
   var at = 0
@@ -381,11 +382,9 @@ pub fn Scanner.read_lines(edit self, text: [u8], end: Size) {
     @read_line(text[at..], size)
     at += size + 1
   }
-
-  @send_tiles()
 }
 
 pub fn Scanner.finish(edit self) {
   for edit tile in @open_tiles { close_tile(edit tile, edit @outboxes) }
-  @send_tiles()
+  for shelf, edit outbox in @outboxes { send(shelf, edit outbox) }
 }

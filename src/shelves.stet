@@ -45,7 +45,10 @@ pub fn shelf_of(service: u32) -> Int { service % shelf_count }
 inline fn store_cells(edit amounts: Series, tile: Tile, resource: Int) -> u64 {
   var cells = [i32(0); tile_hours], read = [u32(0); tile_hours]
   for hour in 0..tile_hours { cells[hour] = tile.cells[2 * hour + resource] }
-  for hour in 0..tile_hours { read[hour] = u32(max(cells[hour], reading_base) - reading_base) }
+  for hour in 0..tile_hours {
+    read[hour] = u32(max(cells[hour], reading_base) - reading_base)
+  }
+
   if masks.bitmask_x64(hour => read[hour] > series.narrow_limit) != 0 { amounts.widen() }
   match edit amounts {
     :narrow(all) => {
@@ -85,8 +88,9 @@ inline fn prefetch(stocks: [Stock?], tile: Tile) {
 }
 
 simd fn store(edit stocks: List<Stock?>, tile_count: Size, tiles: [Tile]) {
-  for number, tile in tiles {
-    if tiles.get(number + 4) is some(soon) { prefetch(stocks, soon) }
+  for tile in tiles { stocks.prefetch(tile.service / shelf_count) }
+  for tile in tiles { prefetch(stocks, tile) }
+  for tile in tiles {
     at = Int(tile.service) / shelf_count
     while stocks.size <= at { stocks.push(none) }
     if stocks[at] is none { stocks[at] = Stock(tile_count) }
