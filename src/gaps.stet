@@ -7,27 +7,72 @@ import ./units { Amount }
 // One core or one GiB, for a service that has never read above zero.
 const last_resort = 1000
 
-// Returns the highest amount at each position in a cycle, such as each hour of the week.
-simd fn highest_in_cycle<T: Stored>(amounts: [T], period: Size) -> List<Amount> {
-  require period > 0
-  tested claim result.size == period
-  tested claim every hour, amount in amounts { amount.value() <= result[hour % period] }
+inline fn raise_to<T: Stored>(edit highest: [Amount], amounts: [T]) {
+  require amounts.size <= highest.size
+  claim every at in 0..highest.size { highest[at] >= (old highest)[at] }
+  claim every at, amount in amounts { highest[at] >= amount.value() }
 
-  var highest: List<Amount> = List.filled(period, 0)
-  for cycle in amounts.chunks(period) {
-    for at, amount in cycle { highest[at] = max(highest[at], amount.value()) }
+  for at, amount in amounts { highest[at] = max(highest[at], amount.value()) }
+}
+
+// Returns the highest amount at each position in a cycle, such as each hour of the week.
+simd fn highest_in_cycle<T: Stored, period>(amounts: [T]) -> [Amount; period] {
+  claim every hour, amount in amounts { amount.value() <= result[hour % period] }
+
+  var highest: [Amount; period] = [0; period], start = 0
+  while start < amounts.size {
+    invariant start >= 0 and start % period == 0
+    invariant every hour in 0..min(start, amounts.size) {
+      amounts[hour].value() <= highest[hour % period]
+    }
+
+    raise_to(edit highest, amounts[start..min(start + period, amounts.size)])
+    start += period
   }
 
   highest
 }
 
-// Fills the gaps from the hour `first` on, going by all the hours. Each gap has to hold 0 so far.
+fn highest_in_week(amounts: Series) -> [Amount; hours_per_week] {
+  claim every hour in 0..amounts.hours() { amounts.at(hour) <= result[hour % hours_per_week] }
+
+  match amounts {
+    :narrow(narrow) => highest_in_cycle(narrow)
+    :wide(wide) => highest_in_cycle(wide)
+  }
+}
+
+// Returns what a gap counts as, for each hour of the week.
 //
-// A gap counts as the highest reading at its time of day. But if its hour of the week was never
-// seen busy, it may hide a weekly job, so it counts as the highest reading of all.
+// It's the highest reading at its time of day. But if its hour of the week was never seen busy, it
+// may hide a weekly job, so it counts as the highest reading of all.
+fn stand_ins(amounts: Series) -> List<Amount> {
+  claim result.size == hours_per_week and every stand_in in result { stand_in > 0 }
+  claim every gap in 0..hours_per_week {
+    every hour in 0..amounts.hours() {
+      if hour % 24 == gap % 24 { result[gap] >= amounts.at(hour) }
+    }
+  }
+
+  weekly = highest_in_week(amounts)
+  daily: [Amount; hours_per_day] = highest_in_cycle(weekly)
+  prove every hour in 0..amounts.hours() {
+    weekly[hour % hours_per_week] <= daily[hour % hours_per_day]
+  }
+
+  highest = daily.max() else panic("a day has hours")
+  worst_case: Amount = if highest > 0 { highest } else { last_resort }
+  List.filled_by(hours_per_week, hour => if weekly[hour] > 0 {
+    daily[hour % hours_per_day]
+  } else {
+    worst_case
+  })
+}
+
+// Fills the gaps from the hour `first` on, going by all the hours. Each gap has to hold 0 so far.
 pub fn fill(edit amounts: Series, missing: BitSet, first: Size) {
-  tested claim amounts.hours() == (old amounts).hours()
-  tested claim every hour in 0..amounts.hours() {
+  claim amounts.hours() == (old amounts).hours()
+  claim every hour in 0..amounts.hours() {
     if hour >= first and missing.has(hour) {
       amounts.at(hour) > 0
     } else {
@@ -35,24 +80,27 @@ pub fn fill(edit amounts: Series, missing: BitSet, first: Size) {
     }
   }
 
-  tested claim every gap in first..amounts.hours() {
+  claim every gap in first..amounts.hours() {
     every hour in 0..amounts.hours() {
       if missing.has(gap) and hour % 24 == gap % 24 { amounts.at(gap) >= (old amounts).at(hour) }
     }
   }
 
-  if missing.first_from(first) is none { return }
-  weekly = match amounts {
-    :narrow(narrow) => highest_in_cycle(narrow, hours_per_week)
-    :wide(wide) => highest_in_cycle(wide, hours_per_week)
-  }
+  var gap = missing.first_from(first) else return
+  by_hour = stand_ins(amounts)
+  while gap < amounts.hours() {
+    invariant (gap >= first and missing.has(gap)) or gap == amounts.hours()
+    invariant amounts.hours() == (old amounts).hours()
+    invariant every hour in 0..amounts.hours() {
+      amounts.at(hour)
+        == if first <= hour < gap and missing.has(hour) {
+          by_hour[hour % hours_per_week]
+        } else {
+          (old amounts).at(hour)
+        }
+    }
 
-  daily = highest_in_cycle(weekly, hours_per_day)
-  highest = daily.max() else panic("a day has hours")
-  worst_case: Amount = if highest > 0 { highest } else { last_resort }
-  for gap in missing.iter_from(first) {
-    if gap >= amounts.hours() { break }
-    was_seen_busy = weekly[gap % hours_per_week] > 0
-    amounts.set(gap, if was_seen_busy { daily[gap % hours_per_day] } else { worst_case })
+    amounts.set(gap, by_hour[gap % hours_per_week])
+    gap = missing.first_from(gap + 1) else amounts.hours()
   }
 }

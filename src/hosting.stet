@@ -23,10 +23,12 @@ pub data Estate {
 
 pub data Server { size: ServerSize, services: List<Size> }
 
+spec fn times_placed(servers: [Server], service: Int) -> Int {
+  servers.sum(server => server.services.count(placed => placed == service))
+}
+
 pub spec fn places_each_once(estate: Estate, servers: [Server]) -> Bool {
-  every service in 0..estate.demands.size {
-    servers.sum(server => server.services.count(placed => placed == service)) == 1
-  }
+  every service in 0..estate.demands.size { times_placed(servers, service) == 1 }
 }
 
 pub spec fn keeps_apart(estate: Estate, server: Server) -> Bool {
@@ -57,14 +59,29 @@ pub spec fn keeps_rules(estate: Estate, servers: [Server]) -> Bool {
 
 simd fn add_to<T: Stored>(edit loads: [Int], amounts: [T]) {
   require loads.size == amounts.size
+  claim every hour, amount in amounts { loads[hour] == (old loads)[hour] + amount.value() }
 
   for hour in 0..loads.size { loads[hour] += Int(amounts[hour].value()) }
 }
 
 // Returns what the server's services use together, in each of the demands' hours.
 pub fn Server.loads(self, demands: [Demand], resource: Resource, hours: Size) -> List<Int> {
+  require every service in @services {
+    service < demands.size and demands[service].get(resource).hours() == hours
+  }
+
+  claim result.size == hours
+  claim every hour in 0..hours {
+    result[hour] == @services.sum(service => demands[service].get(resource).at(hour))
+  }
+
   var loads = List.filled(hours, 0)
-  for service in @services {
+  for done, service in @services {
+    invariant loads.size == hours
+    invariant every hour in 0..hours {
+      loads[hour] == @services[..done].sum(other => demands[other].get(resource).at(hour))
+    }
+
     match demands[service].get(resource) {
       :narrow(amounts) => add_to(edit loads, amounts)
       :wide(amounts) => add_to(edit loads, amounts)
@@ -85,7 +102,7 @@ fn is_separated(estate: Estate, server: Server) -> Bool {
 }
 
 fn has_headroom(estate: Estate, server: Server) -> Bool {
-  tested claim result == keeps_headroom(estate, server)
+  claim result == keeps_headroom(estate, server)
 
   if server.services.any(service => service >= estate.demands.size) { return false }
   cpu_limit = prices.usable(server.size.capacity.cpu, estate.headroom)
@@ -95,11 +112,21 @@ fn has_headroom(estate: Estate, server: Server) -> Bool {
 }
 
 fn is_placed_once(estate: Estate, servers: [Server]) -> Bool {
-  tested claim result == places_each_once(estate, servers)
+  claim result == places_each_once(estate, servers)
 
   var counts = List.filled(estate.demands.size, 0)
-  for server in servers {
-    for service in server.services {
+  for done, server in servers {
+    invariant counts.size == estate.demands.size
+    invariant every one, count in counts { count == times_placed(servers[..done], one) }
+
+    for at, service in server.services {
+      invariant counts.size == estate.demands.size
+      invariant every one, count in counts {
+        count
+          == times_placed(servers[..done], one)
+            + server.services[..at].count(placed => placed == one)
+      }
+
       if service < counts.size { counts[service] += 1 }
     }
   }
@@ -108,7 +135,7 @@ fn is_placed_once(estate: Estate, servers: [Server]) -> Bool {
 }
 
 pub fn is_sound(estate: Estate, servers: [Server]) -> Bool {
-  tested claim result == keeps_rules(estate, servers)
+  claim result == keeps_rules(estate, servers)
 
   verdicts = parallel.map(servers, server => {
     estate.sizes.has(server.size) and is_separated(estate, server) and has_headroom(estate, server)

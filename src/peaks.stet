@@ -17,7 +17,7 @@ simd fn highest_sum<A: Stored, B: Stored>(a: [A], b: [B]) -> u32 {
 
 pub fn combined_peak(a: Series, b: Series) -> u32 {
   require a.hours() == b.hours()
-  tested claim is_combined_peak(a, b, result)
+  claim is_combined_peak(a, b, result)
 
   match (a, b) {
     (:narrow(first), :narrow(second)) => highest_sum(first, second)

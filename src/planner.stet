@@ -145,7 +145,7 @@ fn merge_best_pairs(edit groups: Groups, batch: Size) {
 
 // `batch` changes only how the work is divided.
 pub fn plan(estate: Estate, batch: Size = 256) -> Plan {
-  tested claim if succeeds { hosting.keeps_rules(estate, result.servers) }
+  claim if succeeds { hosting.keeps_rules(estate, result.servers) }
 
   var groups = Groups(estate)
   bill_alone = groups.list().sum(group => estate.sizes[group.size].price)

@@ -46,6 +46,11 @@ pub fn Series.widen(edit self) {
 }
 
 pub fn Series.set(edit self, hour: Int, amount: Amount) {
+  claim @hours() == (old self).hours()
+  claim every other in 0..@hours() {
+    @at(other) == if other == hour { amount } else { (old self).at(other) }
+  }
+
   if amount > narrow_limit { @widen() }
   match edit self {
     :narrow(amounts) => amounts[hour] = u16(amount)
