@@ -2,8 +2,11 @@
 import bitset { BitSet }
 import parallel
 import ./history { History, hours_per_week }
-import ./hosting { Demand, Estate, Server }
+import ./hosting { Estate, Server }
+import ./ledgers { Demand }
 import ./prices { Headroom }
+import ./series { Stored }
+import ./units { Resource }
 import ./usage { Usage }
 
 // How some servers fared over some hours. Each count is of server-hours.
@@ -40,12 +43,31 @@ fn judge(server: Server, gaps: BitSet, headroom: Headroom, used: Usage) -> Outco
   }
 }
 
+simd fn add_to<T: Stored>(edit loads: [Int], amounts: [T]) {
+  require loads.size == amounts.size
+
+  for hour in 0..loads.size { loads[hour] += Int(amounts[hour].value()) }
+}
+
+// Returns what the server's services use together, in each of the demands' hours.
+fn loads(server: Server, demands: [Demand], resource: Resource, hours: Size) -> List<Int> {
+  var totals = List.filled(hours, 0)
+  for service in server.services {
+    match demands[service].get(resource) {
+      :narrow(amounts) => add_to(edit totals, amounts)
+      :wide(amounts) => add_to(edit totals, amounts)
+    }
+  }
+
+  totals
+}
+
 // Returns the outcome of each held-back hour.
 fn replay(past: History, estate: Estate, held_back: [Demand], server: Server) -> List<Outcome> {
   var gaps = BitSet.new()
   for service in server.services { gaps.add_all(past.services[service].gaps()) }
   hours = past.hours - estate.hours
-  (cpu, memory) = (server.loads(held_back, :cpu, hours), server.loads(held_back, :memory, hours))
+  (cpu, memory) = (loads(server, held_back, :cpu, hours), loads(server, held_back, :memory, hours))
   List.filled_by(hours, at => {
     hour = estate.hours + at
     used =

@@ -1,10 +1,10 @@
 // The groups of services that share a server so far, and what merging two of them would save.
 import parallel
-import ./hosting { Demand, Estate }
+import ./hosting { Estate }
+import ./ledgers { Demand, Ledger }
 import ./outlines { Outline }
 import ./peaks
 import ./prices
-import ./series { Series }
 import ./tariffs { Cost }
 import ./units { Amount, PerResource, Resource }
 
@@ -15,12 +15,7 @@ pub type GroupId = u32
 pub data Need { peak: PerResource<Amount>, cost: Cost }
 
 // `rules` has the positions of the separation rules that name any of the services.
-pub data Group {
-  size: Size,
-  services: List<Size>,
-  rules: List<Size>,
-  outline: PerResource<Outline>,
-}
+pub data Group { size: Size, rules: List<Size>, outline: PerResource<Outline> }
 
 // A merge that may save money, in hundredths. `spared` is how far the combined peak is below the
 // two peaks' sum. Until an offer is exact, its figures may be too good, but are never too poor.
@@ -43,27 +38,22 @@ pub fn is_better(a: Offer, b: Offer) -> Bool {
 // No size holds these services, even alone.
 pub data TooLarge { services: List<Size> }
 
-// What the search reads most is in lists of its own, to stay in the cache. `sums` has the demand of
-// each group that isn't a lone service. A group that's been merged leaves none in `slots`.
+// What the search reads most is in lists of its own, to stay in the cache. A group that's been
+// merged leaves none in `slots`.
 pub type Groups {
   pub readonly estate: read Estate,
+  pub readonly ledger: Ledger,
   pub readonly is_live: List<Bool> = [],
   pub readonly needs: List<Need> = [],
   slots: List<Box<Group>?> = [],
-  sums: List<Demand> = [],
 }
 
 // Returns none if no size holds the demand.
-fn new_group(
-  estate: Estate,
-  demand: Demand,
-  take services: List<Size>,
-  take rules: List<Size>,
-) -> Box<Group>? {
+fn new_group(estate: Estate, demand: Demand, take rules: List<Size>) -> Box<Group>? {
   outline = PerResource { cpu: Outline(demand.cpu), memory: Outline(demand.memory) }
   peak = PerResource<u32> { cpu: outline.cpu.peak(), memory: outline.memory.peak() }
   size = try prices.find_cheapest(estate.sizes, peak, estate.headroom)
-  Box.of(Group { size, services, rules, outline })
+  Box.of(Group { size, rules, outline })
 }
 
 fn Groups.add(edit self, take group: Box<Group>) -> ignorable GroupId {
@@ -75,17 +65,17 @@ fn Groups.add(edit self, take group: Box<Group>) -> ignorable GroupId {
 }
 
 // Gives each service a group of its own.
-pub fn Groups.new(estate: Estate) -> Groups {
-  var rules = List.filled(estate.demands.size, List<Size>())
+pub fn Groups.new(estate: Estate, take demands: List<Demand>) -> Groups {
+  claim if succeeds { result.ledger.demands == old demands }
+
+  var rules = List.filled(demands.size, List<Size>())
   for at, rule in estate.apart {
     for service in rule { rules[service].push(at) }
   }
 
-  var groups = Groups { estate }, too_large = List<Size>()
-  lone = parallel.filled_by(estate.demands.size, service => {
-    new_group(estate, estate.demands[service], [service], rules[service])
-  })
-
+  lone =
+    parallel.filled_by(demands.size, service => new_group(estate, demands[service], rules[service]))
+  var groups = Groups { estate, ledger: Ledger(demands, estate.hours) }, too_large = List<Size>()
   for service, slot in take lone {
     if take slot is some(group) { groups.add(group) } else { too_large.push(service) }
   }
@@ -98,26 +88,17 @@ pub inline fn Groups.get(self, id: GroupId) -> read Group {
   (@slots[id] else panic("a merged group isn't used again")).value
 }
 
-pub inline fn Groups.demand(self, id: GroupId) -> read Demand {
-  lone_count = @estate.demands.size
-  if id < lone_count { @estate.demands[id] } else { @sums[Int(id) - lone_count] }
-}
+pub inline fn Groups.demand(self, id: GroupId) -> read Demand { @ledger.totals[id] }
 
 // Starts to fetch what the search will want to know of a group.
 pub inline fn Groups.prefetch(self, id: GroupId, resource: Resource, first_busy: Int) {
   @needs.prefetch(id)
-  @estate.demands.prefetch(id)
-  @sums.prefetch(Int(id) - @estate.demands.size)
+  @ledger.totals.prefetch(id)
   @get(id).outline.get(resource).busy.prefetch(first_busy)
 }
 
-pub fn Groups.list(self) -> List<read Group> {
-  var live = List<read Group>()
-  for slot in @slots {
-    if slot is some(group) { live.push(group.value) }
-  }
-
-  live
+pub fn Groups.live_ids(self) -> List<GroupId> {
+  List.filled_by(@slots.size, id => u32(id)).filter(id => @is_live[id])
 }
 
 fn Groups.must_stay_apart(self, a: GroupId, b: GroupId) -> Bool {
@@ -152,36 +133,25 @@ pub fn Groups.firm_up(self, offer: Offer) -> Offer? {
   Offer { ..offer, saving, spared, certainty: if is_first { :exact_cpu } else { :exact } }
 }
 
-// Returns the group's own demand, unless it's a lone service's.
-fn Groups.take_sum(edit self, id: GroupId, resource: Resource) -> Series? {
-  edit sum = @sums.get(Int(id) - @estate.demands.size) else return none
-  replace(edit sum.get(resource), Series.zeros(0))
-}
-
-// Adds to the newer group's own sum if it has one. If it hasn't, then nor has the older.
-fn Groups.add_up(edit self, offer: Offer, resource: Resource) -> Series {
-  apart = @needs[offer.older].peak.get(resource) + @needs[offer.newer].peak.get(resource)
-  start = @take_sum(offer.newer, resource) else copy @demand(offer.newer).get(resource)
-  total = peaks.sum(start, @demand(offer.older).get(resource), apart - offer.spared.get(resource))
-  _ = @take_sum(offer.older, resource)
-  total
-}
-
 // Returns the new group.
 pub fn Groups.merge(edit self, offer: Offer) -> GroupId {
   require offer.certainty is :exact
+  claim @ledger.demands == old @ledger.demands
 
-  sum = PerResource { cpu: @add_up(offer, :cpu), memory: @add_up(offer, :memory) }
-  var services = List<Size>(), rules = List<Size>()
+  (a, b) = (@needs[offer.older].peak, @needs[offer.newer].peak)
+  peak = PerResource<Amount> {
+    cpu: a.cpu + b.cpu - offer.spared.cpu,
+    memory: a.memory + b.memory - offer.spared.memory,
+  }
+
+  @ledger.merge(offer.older, offer.newer, peak)
+  var rules = List<Size>()
   for id in [offer.older, offer.newer] {
-    part = @slots[id].take() else panic("stale offers are dropped")
-    services.extend(part.services)
-    rules.extend(part.rules)
+    rules.extend((@slots[id].take() else panic("stale offers are dropped")).rules)
     @is_live[id] = false
   }
 
-  merged = new_group(@estate, sum, services, rules.sorted())
+  merged = new_group(@estate, @ledger.totals[@slots.size], rules.sorted())
     else panic("a pair is only offered if a size holds it")
-  @sums.push(sum)
   @add(merged)
 }

@@ -73,8 +73,8 @@ fn run(options: Options) -> Text {
   hours = blaming(options.history, () => periods.planning_hours(past, options.check_weeks))
   blaming(options.history, () => periods.check_measured(past, hours))
   Periods { planning, held_back } = periods.divide(past, amounts, hours)
-  estate = Estate { hours, demands: planning, apart, sizes, headroom: options.headroom }
-  plan = planner.plan(estate) catch too_large {
+  estate = Estate { hours, apart, sizes, headroom: options.headroom }
+  plan = planner.plan(estate, planning) catch too_large {
     names = too_large.services.map(service => past.services[service].name).join(", ")
     fail Failure {
       exit_code: 1,

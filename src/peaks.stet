@@ -28,22 +28,31 @@ pub fn combined_peak(a: Series, b: Series) -> u32 {
 
 simd fn add_narrow(edit total: [u16], more: [u16]) {
   require total.size == more.size
+  claim every hour, amount in more { total[hour] == (old total)[hour] + amount }
 
   for hour in 0..total.size { total[hour] += more[hour] }
 }
 
 simd fn add_wide<T: Stored>(edit total: [Amount], more: [T]) {
   require total.size == more.size
+  claim every hour, amount in more { total[hour] == (old total)[hour] + amount.value() }
 
   for hour in 0..total.size { total[hour] += more[hour].value() }
 }
 
-// Adds up two demands, whose combined peak is known.
-pub fn sum(take total: Series, more: Series, peak: Amount) -> Series {
-  if peak > series.narrow_limit or more is :wide(_) { total.widen() }
+// Adds up two demands whose combined peak is known, in the memory of one that's wide enough.
+pub fn sum(take total: Series, take more: Series, peak: Amount) -> Series {
+  require total.hours() == more.hours()
+  claim result.hours() == (old total).hours()
+  claim every hour in 0..result.hours() {
+    result.at(hour) == (old total).at(hour) + (old more).at(hour)
+  }
+
+  if more is :wide(_) { swap(edit total, edit more) }
+  if peak > series.narrow_limit { total.widen() }
   match edit total {
     :narrow(amounts) => {
-      :narrow(others) = more else panic("the total was widened to match")
+      :narrow(others) = more else panic("a wide one goes first")
       add_narrow(edit amounts, others)
     }
     :wide(amounts) => match more {

@@ -3,8 +3,8 @@ import bitset { BitSet }
 import parallel
 import ./gaps
 import ./history { History, hours_per_week }
-import ./hosting { Demand }
 import ./input { BadInput }
+import ./ledgers { Demand }
 import ./series { Series }
 import ./units { PerResource, Resource }
 

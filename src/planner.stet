@@ -2,11 +2,12 @@
 import ./groups { GroupId, Groups, Offer, is_better }
 import ./hosting { Estate, Server }
 import ./leads { Lead, Rank }
+import ./ledgers { Demand }
+import ./outlines { BusyHour }
+import ./prices { Money }
 import ./prospects { Prospects, Roster }
 import ./queues { Queue }
 import ./tariffs { Tariff }
-import ./outlines { BusyHour }
-import ./prices { Money }
 import ./units { PerResource }
 
 // `peaks` has an item for each server. `bill_alone` is what the services would cost on a server
@@ -131,6 +132,8 @@ fn Search.best_offer(edit self, groups: Groups, batch: Size) -> Offer? {
 }
 
 fn merge_best_pairs(edit groups: Groups, batch: Size) {
+  claim groups.ledger.demands == old groups.ledger.demands
+
   var search = Search(groups)
   while search.best_offer(groups, batch) is some(best) {
     search.leave(best.older)
@@ -144,23 +147,23 @@ fn merge_best_pairs(edit groups: Groups, batch: Size) {
 }
 
 // `batch` changes only how the work is divided.
-pub fn plan(estate: Estate, batch: Size = 256) -> Plan {
-  claim if succeeds { hosting.keeps_rules(estate, result.servers) }
+pub fn plan(estate: Estate, take demands: List<Demand>, batch: Size = 256) -> Plan {
+  claim if succeeds { hosting.keeps_rules(estate, old demands, result.servers) }
 
-  var groups = Groups(estate)
-  bill_alone = groups.list().sum(group => estate.sizes[group.size].price)
+  var groups = Groups(estate, demands)
+  bill_alone = groups.live_ids().sum(id => estate.sizes[groups.get(id).size].price)
   merge_best_pairs(edit groups, batch)
-  merged = groups.list().sorted_by(group => group.services.min() else 0)
-  servers = merged.map(group => Server {
-    size: estate.sizes[group.size],
-    services: group.services.sorted(),
+  ids = groups.live_ids().sorted_by(id => groups.ledger.members[id][0])
+  servers = ids.map(id => Server {
+    size: estate.sizes[groups.get(id).size],
+    services: groups.ledger.members[id],
   })
 
-  peaks = merged.map(group => PerResource {
-    cpu: group.outline.cpu.first_peak(),
-    memory: group.outline.memory.first_peak(),
+  peaks = ids.map(id => {
+    outline = groups.get(id).outline
+    PerResource { cpu: outline.cpu.first_peak(), memory: outline.memory.first_peak() }
   })
 
-  if not hosting.is_sound(estate, servers) { panic("the planner broke a rule") }
+  if not hosting.is_sound(estate, groups.ledger, servers) { panic("the planner broke a rule") }
   Plan { servers, peaks, bill_alone }
 }

@@ -9,9 +9,22 @@ fn size(name: Str, cpu: u32, memory: u32, price: prices.Price) -> ServerSize {
   ServerSize { name, capacity: PerResource { cpu, memory }, price }
 }
 
+// An estate, with its services' demands.
+data Case {
+  hours: Size,
+  demands: List<Demand>,
+  apart: List<List<Size>>,
+  sizes: List<ServerSize>,
+  headroom: prices.Headroom,
+}
+
+fn Case.plan(self, batch: Size = 256) -> Plan {
+  plan(Estate { hours: @hours, apart: @apart, sizes: @sizes, headroom: @headroom }, @demands, batch)
+}
+
 // Each service uses the given processor, and a little memory.
-fn estate_of(cpus: [List<Amount>], take apart: List<List<Size>> = []) -> Estate {
-  Estate {
+fn estate_of(cpus: [List<Amount>], take apart: List<List<Size>> = []) -> Case {
+  Case {
     hours: cpus[0].size,
     demands: cpus.map(cpu => PerResource {
       cpu: Series.of(cpu),
@@ -23,8 +36,8 @@ fn estate_of(cpus: [List<Amount>], take apart: List<List<Size>> = []) -> Estate 
   }
 }
 
-fn grouping(estate: Estate) -> List<List<Size>> {
-  plan(estate).servers.map(server => server.services)
+fn grouping(estate: Case) -> List<List<Size>> {
+  estate.plan().servers.map(server => server.services)
 }
 
 test "services share if their peaks fall at different times, and not if nothing is saved" {
@@ -42,12 +55,12 @@ test "services that must stay apart aren't brought together by a third" {
 }
 
 test "every service that's too large is reported" {
-  expect plan(estate_of([[161], [160], [999]])) fails TooLarge { services: [0, 2] }
+  expect estate_of([[161], [160], [999]]).plan() fails TooLarge { services: [0, 2] }
 }
 
 test "the largest amounts and prices don't overflow" {
   most: Amount = units.max_amount
-  estate = Estate {
+  estate = Case {
     ..estate_of([[most, 0], [most, most], [0, most]]),
     sizes: [size("vast", most, most, 10_000_000_000)],
     headroom: 0,
@@ -57,7 +70,7 @@ test "the largest amounts and prices don't overflow" {
 }
 
 // The plain version works everything out again for every pair, in every round.
-fn plain_peak(estate: Estate, services: [Size]) -> (Int, Int) {
+fn plain_peak(estate: Case, services: [Size]) -> (Int, Int) {
   var cpu = 0, memory = 0
   for hour in 0..estate.hours {
     cpu = max(cpu, services.sum(service => Int(estate.demands[service].cpu.at(hour))))
@@ -67,7 +80,7 @@ fn plain_peak(estate: Estate, services: [Size]) -> (Int, Int) {
   (cpu, memory)
 }
 
-fn plain_size(estate: Estate, services: [Size]) -> ServerSize? {
+fn plain_size(estate: Case, services: [Size]) -> ServerSize? {
   (cpu, memory) = plain_peak(estate, services)
   percent = 100 - estate.headroom
   fitting = estate.sizes.filter(
@@ -77,7 +90,7 @@ fn plain_size(estate: Estate, services: [Size]) -> ServerSize? {
   fitting.min_by(size => size.price)
 }
 
-fn plain_merit(estate: Estate, a: List<Size>, b: List<Size>) -> (Money, Int, Int)? {
+fn plain_merit(estate: Case, a: List<Size>, b: List<Size>) -> (Money, Int, Int)? {
   both = a + b
   if estate.apart.any(rule => both.count(service => rule.has(service)) > 1) { return none }
   saving = (try plain_size(estate, a)).price
@@ -89,7 +102,7 @@ fn plain_merit(estate: Estate, a: List<Size>, b: List<Size>) -> (Money, Int, Int
   (saving, first.0 + second.0 - together.0, first.1 + second.1 - together.1)
 }
 
-fn plain_servers(estate: Estate) -> List<Server> {
+fn plain_servers(estate: Case) -> List<Server> {
   var groups: List<List<Size>> = List.filled_by(estate.demands.size, service => [service])
   loop {
     var best: ((Money, Int, Int), Int, Int)? = none
@@ -111,9 +124,9 @@ fn plain_servers(estate: Estate) -> List<Server> {
 }
 
 // Few distinct amounts and prices, so that ties are common. The last size holds any one service.
-fn any_estate(service_count: Int) -> Estate {
+fn any_estate(service_count: Int) -> Case {
   hours = sim.one_of([1, 2, 3, 9, 70, 170])
-  var demands = List<hosting.Demand>(), apart = List<List<Size>>()
+  var demands = List<Demand>(), apart = List<List<Size>>()
   for _ in 0..service_count {
     demands.push(PerResource { cpu: any_hours(hours), memory: any_hours(hours) })
   }
@@ -133,7 +146,7 @@ fn any_estate(service_count: Int) -> Estate {
       Money.units(100 * Sim.below(12)),
     ),
   )
-  Estate {
+  Case {
     hours,
     demands,
     apart,
@@ -150,7 +163,7 @@ fn any_hours(hours: Int) -> Series {
 
 test "the plan is the plain version's, and costs no more than a server each" (count: u8) {
   estate = any_estate(count % 10)
-  found = plan(estate, batch: sim.one_of([1, 3, 256]))
+  found = estate.plan(batch: sim.one_of([1, 3, 256]))
   expect found.servers == plain_servers(estate)
   alone = List.filled_by(
     estate.demands.size,
@@ -162,10 +175,10 @@ test "the plan is the plain version's, and costs no more than a server each" (co
 
 // Every hour differs, so a pair's peak is often in neither one's busiest hours. The largest unit
 // spares more than a rank can tell apart.
-fn noisy_estate(service_count: Int, hours: Int) -> Estate {
+fn noisy_estate(service_count: Int, hours: Int) -> Case {
   var rng = random.new(Sim.below(1_000_000))
   unit = sim.one_of([1, 1000, 1_000_000])
-  var demands = List<hosting.Demand>()
+  var demands = List<Demand>()
   for _ in 0..service_count {
     demands.push(PerResource {
       cpu: noise(edit rng, hours, unit),
@@ -179,7 +192,7 @@ fn noisy_estate(service_count: Int, hours: Int) -> Estate {
   })
 
   last = size("last", u32(100 * unit), u32(100 * unit), 9)
-  Estate { hours, demands, apart: [[0, 1]], sizes: sizes + [last], headroom: 20 }
+  Case { hours, demands, apart: [[0, 1]], sizes: sizes + [last], headroom: 20 }
 }
 
 fn noise(edit rng: random.Rng, hours: Int, unit: Int) -> Series {
@@ -189,5 +202,5 @@ fn noise(edit rng: random.Rng, hours: Int, unit: Int) -> Series {
 
 test "the plan is the plain version's for noisy hours, and for many services" (many: Bool) {
   estate = if many { noisy_estate(17 + Sim.below(20), 3) } else { noisy_estate(5, 700) }
-  expect plan(estate, batch: sim.one_of([1, 3, 256])).servers == plain_servers(estate)
+  expect estate.plan(batch: sim.one_of([1, 3, 256])).servers == plain_servers(estate)
 }

@@ -2,7 +2,8 @@
 import unicode
 import ./backtest { Outcome }
 import ./history { History, hours_per_week }
-import ./hosting { Demand, Estate }
+import ./hosting { Estate }
+import ./ledgers { Demand }
 import ./planner { Plan }
 import ./prices { Money }
 import ./units

@@ -1,14 +1,15 @@
 import sim
 import ./hosting { Estate }
+import ./ledgers { Demand }
 import ./prices { ServerSize }
 import ./series { Series }
 import ./units { Amount, PerResource }
 
-fn plain_tightest(estate: Estate, server: Server) -> Usage {
+fn plain_tightest(demands: [Demand], server: Server) -> Usage {
   var worst: Usage? = none
-  for hour in 0..estate.hours {
+  for hour in 0..demands[0].cpu.hours() {
     for resource in Resource.all {
-      load = server.services.sum(service => Int(estate.demands[service].get(resource).at(hour)))
+      load = server.services.sum(service => Int(demands[service].get(resource).at(hour)))
       used = Usage(server, resource, hour, load)
       if worst is some(so_far) and not used.is_tighter(so_far) { continue }
       worst = used
@@ -29,10 +30,6 @@ test "a server's tightest hour is the first in which it's fullest" (last_hour: u
   hours = Int(last_hour) + 1
   estate = Estate {
     hours,
-    demands: List.filled_by(4, _ => PerResource {
-      cpu: any_series(hours),
-      memory: any_series(hours),
-    }),
     apart: [[0, 1]],
     sizes: [
       ServerSize {
@@ -44,6 +41,10 @@ test "a server's tightest hour is the first in which it's fullest" (last_hour: u
     headroom: 0,
   }
 
-  plan = planner.plan(estate)
-  for (at, used) in tightest_hours(plan) { expect used == plain_tightest(estate, plan.servers[at]) }
+  demands =
+    List.filled_by(4, _ => PerResource { cpu: any_series(hours), memory: any_series(hours) })
+  plan = planner.plan(estate, demands)
+  for (at, used) in tightest_hours(plan) {
+    expect used == plain_tightest(demands, plan.servers[at])
+  }
 }
