@@ -101,20 +101,15 @@ pub fn Groups.live_ids(self) -> List<GroupId> {
   List.filled_by(@slots.size, id => u32(id)).filter(id => @is_live[id])
 }
 
-fn Groups.must_stay_apart(self, a: GroupId, b: GroupId) -> Bool {
+pub fn Groups.must_stay_apart(self, a: GroupId, b: GroupId) -> Bool {
   rules = @get(b).rules
   @get(a).rules.any(rule => rules.get(rules.partition_point(other => other < rule)) == rule)
 }
 
-pub fn Groups.are_live(self, offer: Offer) -> Bool {
-  @is_live[offer.older] and @is_live[offer.newer]
-}
-
 // Reads every hour of the next resource that the offer has only estimated. Returns none if it
-// turns out to save nothing, or if the two can't share.
+// turns out to save nothing.
 pub fn Groups.firm_up(self, offer: Offer) -> Offer? {
   is_first = offer.certainty is :estimated
-  if is_first and @must_stay_apart(offer.older, offer.newer) { return none }
   (a, b) = (@needs[offer.older], @needs[offer.newer])
   apart = PerResource { cpu: a.peak.cpu + b.peak.cpu, memory: a.peak.memory + b.peak.memory }
   resource: Resource = if is_first { :cpu } else { :memory }

@@ -1,8 +1,9 @@
 // Starts with a server for each service, and merges the best-saving pair until no pair saves.
-import ./groups { GroupId, Groups, Offer, is_better }
+import ./groups { GroupId, Groups, Offer }
 import ./hosting { Estate, Server }
 import ./leads { Lead, Rank }
 import ./ledgers { Demand }
+import ./offers { Offers }
 import ./outlines { BusyHour }
 import ./prices { Money }
 import ./prospects { Prospects, Roster }
@@ -19,7 +20,7 @@ pub fn Plan.bill(self) -> Money { @servers.sum(server => server.size.price) }
 // A pair that may save moves through these places, and only moves on when it could be the best.
 // 1. It isn't looked at while either service is `waiting`, as too small to be in the best pair.
 // 2. It's among one group's `prospects`, with a rank below `threshold`.
-// 3. It's in the queue of those that have been through one stage, then two, and so on.
+// 3. It's in the queue of those that have been through the early stages, and then in the next.
 // 4. It's in `offers`, where it's firmed up until it's exact.
 type Search {
   tariff: Tariff,
@@ -30,7 +31,7 @@ type Search {
   best_prospects: List<Rank> = [],
   threshold: Rank = Int.max_value(),
   queues: List<Queue>,
-  offers: Heap<Offer> = Heap(),
+  offers: Offers,
 }
 
 fn Search.new(groups: Groups) -> Search {
@@ -41,7 +42,7 @@ fn Search.new(groups: Groups) -> Search {
   waiting.sort_by_int(service => service.0)
   places: List<Size> = List.filled(2 * waiting.size, 0)
   queues = List.filled(leads.stage_count - prospects.early_stages, Queue())
-  Search { tariff: Tariff(groups.estate), queues, waiting, places }
+  Search { tariff: Tariff(groups.estate), queues, waiting, places, offers: Offers(places.size) }
 }
 
 fn Search.enter(edit self, id: GroupId, groups: Groups) {
@@ -54,6 +55,7 @@ fn Search.enter(edit self, id: GroupId, groups: Groups) {
 fn Search.leave(edit self, id: GroupId) {
   at = @places[id]
   @places[@roster.ids[@roster.ids.size - 1]] = at
+  @offers.forget(id)
   @roster.swap_remove(at)
   @prospects.swap_remove(at)
   @best_prospects.swap_remove(at)
@@ -68,7 +70,7 @@ data Job {
   best_left: Rank = 0,
 }
 
-// Takes a group's prospects that reach the threshold through the first stage.
+// Takes a group's prospects that reach the threshold through the early stages.
 fn Search.explore(self, groups: Groups, edit job: Job) {
   if job.is_new { job.prospects = Prospects(groups, @tariff, @roster, job.at) }
   (job.found, job.best_left) = job.prospects.explore(groups, @tariff, @threshold)
@@ -106,16 +108,23 @@ fn Search.look_further(edit self, groups: Groups, batch: Size) {
 fn Search.advance(edit self, groups: Groups, queue: Int, batch: Size) {
   stage = queue + prospects.early_stages
   var taken = @queues[queue].take_best(max(batch >> (2 * queue + 3), 1), groups.is_live)
-  leads.follow(groups, @tariff, stage, edit taken)
+
+  // Only ties make a batch large enough to be worth sharing.
+  if taken.size > 8 * batch {
+    taken.parallel_chunks(batch, (_, edit part) => leads.follow(groups, @tariff, stage, edit part))
+  } else {
+    leads.follow(groups, @tariff, stage, edit taken)
+  }
+
   taken.retain(lead => lead.rank >= leads.lowest_saving_rank)
   if queue + 1 < @queues.size { return @queues[queue + 1].add(taken, groups.is_live) }
-  for lead in taken { @offers.push(leads.offer_for(groups, lead), is_better) }
+  for lead in taken { @offers.push(leads.offer_for(groups, lead)) }
 }
 
 fn Search.best_offer(edit self, groups: Groups, batch: Size) -> Offer? {
   loop {
-    while @offers.peek() is some(top) and not groups.are_live(top) { @offers.pop(is_better) }
-    best_offer = @offers.peek().map(top => leads.rank_of(top.saving, top.spared.cpu)) else 0
+    leader = @offers.best(groups.is_live)
+    best_offer = leader.map(top => leads.rank_of(top.saving, top.spared.cpu)) else 0
     queue = @queues.find_max_by(queue => queue.best()) else panic("there are stages")
     best_lead = @queues[queue].best()
     if max(best_lead, best_offer) < @threshold {
@@ -124,9 +133,10 @@ fn Search.best_offer(edit self, groups: Groups, batch: Size) -> Offer? {
     } else if best_lead >= best_offer {
       @advance(groups, queue, batch)
     } else {
-      top = try @offers.pop(is_better)
+      top = try leader
+      @offers.remove_best(groups.is_live)
       if top.certainty is :exact { return top }
-      if groups.firm_up(top) is some(firmer) { @offers.push(firmer, is_better) }
+      if groups.firm_up(top) is some(firmer) { @offers.push(firmer) }
     }
   }
 }

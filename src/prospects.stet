@@ -138,7 +138,7 @@ inline fn Prospects.take_best(
 }
 
 // Takes the prospects that reach the threshold through the early stages. Returns those that still
-// reach it, and the best rank among the rest.
+// reach it and are allowed to share, and the best rank among the rest.
 pub simd fn Prospects.explore(
   edit self,
   groups: Groups,
@@ -161,6 +161,7 @@ pub simd fn Prospects.explore(
   }
 
   found.extend(taken[early_stages])
+  found.retain(lead => not groups.must_stay_apart(lead.owner, lead.partner))
   for rank in @ranks { best = max(best, rank) }
   (found, best)
 }

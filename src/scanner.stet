@@ -199,7 +199,7 @@ fn Scanner.read_line(edit self, text: [u8], size: Size) {
 }
 
 // How many absent rows in a row can be passed over.
-const most_skips = 8
+const most_skips = 4
 
 // Returns the name that's at `at`, if it's the expected one or comes soon after.
 inline fn Scanner.find_name(self, text: [u8], at: Int) -> u32? {

@@ -79,13 +79,13 @@ inline fn window(text: [u8], from: Int) -> [u8; width] {
   row
 }
 
-pub fn Shapes.learn(edit self, text: [u8], from: Int, is_memory_first: Bool) {
+pub simd fn Shapes.learn(edit self, text: [u8], from: Int, is_memory_first: Bool) {
+  if @read(text, from) is not none { return }
   row = window(text, from)
   shape = Shape.of(row, is_memory_first) else return
-  edit position = @by_marks[marks_of(row, line_ends_of(row))]
-  if position != 0 and @known[position] == shape { return }
   @newest = @newest % 255 + 1
-  (position, @known[@newest]) = (@newest, shape)
+  @known[@newest] = shape
+  @by_marks[marks_of(row, line_ends_of(row))] = @newest
 }
 
 // Returns a tile's cells for the processor and the memory, and how many bytes they took.
