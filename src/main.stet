@@ -1,6 +1,5 @@
 // The command. It reads the three files, and prints the plan or the reason that there's none.
 import cli
-import cores
 import io
 import system
 import ./history { Readings }
@@ -86,7 +85,6 @@ fn run(options: Options) -> Text {
 }
 
 fn main() -> u8 {
-  cores.use_huge_pages()
   options = cli.read<Options>("canshare") catch e { return cli.report(e) }
   text = run(options) catch failure {
     return io.report(failure.exit_code, "canshare: {system.unquoted_line(failure.message)}")
