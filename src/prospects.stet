@@ -42,8 +42,8 @@ pub fn Roster.swap_remove(edit self, at: Int) {
   }
 }
 
-// The groups that one might save money with, each with the best rank that the pair could have. A
-// rank is 0 once its lead has been taken.
+// The groups that one might save money with, in no order. Each has the best rank that the pair
+// could have, and the number of early stages that it's been through.
 pub type Prospects {
   owner: GroupId = 0,
   partners: List<GroupId> = [],

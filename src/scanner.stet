@@ -330,7 +330,7 @@ inline fn Scanner.read_services(
   at
 }
 
-// Each loop has a function to itself, so that all its values stay in registers.
+// These loops are kept out of their caller, so that all their values stay in registers.
 simd fn Scanner.read_run(
   edit self,
   text: [u8],
