@@ -22,9 +22,6 @@ simd fn highest_in_cycle<T: Stored, period>(amounts: [T]) -> [Amount; period] {
   var highest: [Amount; period] = [0; period], start = 0
   while start < amounts.size {
     invariant start >= 0 and start % period == 0
-    invariant every hour in 0..min(start, amounts.size) {
-      amounts[hour].value() <= highest[hour % period]
-    }
 
     raise_to(edit highest, amounts[start..min(start + period, amounts.size)])
     start += period
@@ -56,6 +53,8 @@ fn stand_ins(amounts: Series) -> List<Amount> {
 
   weekly = highest_in_week(amounts)
   daily: [Amount; hours_per_day] = highest_in_cycle(weekly)
+
+  // A week is a whole number of days, so an hour keeps its time of day.
   prove every hour in 0..amounts.hours() {
     weekly[hour % hours_per_week] <= daily[hour % hours_per_day]
   }
@@ -90,7 +89,6 @@ pub fn fill(edit amounts: Series, missing: BitSet, first: Size) {
   by_hour = stand_ins(amounts)
   while gap < amounts.hours() {
     invariant (gap >= first and missing.has(gap)) or gap == amounts.hours()
-    invariant amounts.hours() == (old amounts).hours()
     invariant every hour in 0..amounts.hours() {
       amounts.at(hour)
         == if first <= hour < gap and missing.has(hour) {

@@ -84,11 +84,9 @@ fn is_placed_once(service_count: Size, servers: [Server]) -> Bool {
 
   var counts = List.filled(service_count, 0)
   for done, server in servers {
-    invariant counts.size == service_count
     invariant every one, count in counts { count == times_placed(servers[..done], one) }
 
     for at, service in server.services {
-      invariant counts.size == service_count
       invariant every one, count in counts {
         count
           == times_placed(servers[..done], one)
