@@ -144,3 +144,8 @@ test "a repeated row, a stray date or a cell of several lines is left to the pla
   )
   expect streamed(rows + last, block_bytes) is none
 }
+
+test "the cores find the same readings, in whatever order they run" {
+  bytes = any_history()
+  expect simulate(only: [], () => streamed(bytes, 100)) == plainly(bytes)
+}
