@@ -1,6 +1,10 @@
 # Notes
 
 ## Open questions
+- **Does every pair have to be read in full?** SPEC.md says that SIMD finds the highest combined
+  demand "for every pair". That's taken to mean that the merges have to be just those that doing so
+  would give. A pair is passed over while some of its hours already show that another saves more.
+  Every pair that's merged has its exact combined peak.
 - **What should a missing reading count as?** SPEC.md only says "never idle". Counting it as the
   service's all-time peak would let one hour of monitoring outage put every service at its peak at
   once, and wipe out the saving. So it counts as the service's highest reading at that time of day.

@@ -35,8 +35,7 @@ The report begins:
 | `--tightest N` | 10 | How many servers to list the tightest hour of |
 
 It exits with 0 for a plan, 1 if a service is too large for every size, 2 for bad input, and 3 if
-the output couldn't be written. A year of 1,000 services (380 MB) takes about a second on four
-cores, and 770 MB of memory.
+the output couldn't be written.
 
 ## The files
 All three are CSV. `cpu` is in cores and `memory` in GiB, as plain decimals up to 1000000. Columns
@@ -60,18 +59,36 @@ so that it can't be forgotten, but it may be empty.
     payroll,public-site
     database-1,database-2,database-3
 
+## How fast it is
+A year of 3,000 services (26 million rows, 1.1 GB) takes about 0.35 s on four cores, and 150 MB of
+memory, once the file is in the system's cache. `slow/large_department.sh` makes that load up and
+checks its report.
+
+- **Reading.** All cores read the history a block at a time, so its text isn't held, unless it comes
+  from a pipe. A history that has a mistake or a cell of several lines, or that's nearly all gaps,
+  goes to a plain reader instead. That's far slower, and takes twice the file's size in memory.
+- **Comparing.** A few busy hours show the most that a pair could save. All of a pair's hours are
+  read only if it could be the best, so the merges are the same as if every pair were read in full.
+  Where a great many pairs tie, as when all readings are whole numbers, it can take several seconds.
+
 ## How sure it is
 **Proved,** for every input:
-- The vector code finds exactly the highest hourly sum of two demands (src/peaks.stet).
+- The vector code that reads all of a pair's hours finds exactly their highest sum (src/peaks.stet).
+- In every planning hour, a group's demand is the sum of its services' (src/ledgers.stet).
 - Filling gaps leaves real readings alone. A missing one counts as more than zero, and as at least
   the highest of the readings it's filled from at that time of day (src/gaps.stet).
 - The size that's chosen for a peak is the cheapest that keeps the headroom (src/prices.stet).
 
 **Checked on every run:** every service is placed exactly once, services that must stay apart don't
 share, and each server is a listed size that keeps its headroom in every planning hour. It's proved
-that the check passes exactly those plans (src/hosting.stet), and that the planner returns no other.
+that the check passes exactly those plans, if each server has a group that the planner has added up
+(src/hosting.stet), and that the planner returns no other.
 
-**Only tested:** reading the files, including noticing which readings are missing; that the
-held-back weeks don't affect the plan; that the planner passes its check, merges as a plain version
-does and never raises the bill; and the report's figures. test/department.py works out the peaks,
-the bill and the short hours of a 600-service plan again from the files.
+**Only tested:**
+- Reading the files, including noticing which readings are missing. The streaming reader is compared
+  with the plain one, and test/exports.py has the built program read one history in many layouts.
+- That the held-back weeks don't affect the plan.
+- That the planner passes its check, never raises the bill, and merges as a plain version does. That
+  includes finding each group's own peak and busy hours, and never passing over the best pair.
+- The report's figures. test/department.py works out the peaks, the bill and the short hours of a
+  600-service plan again from the files.
