@@ -60,7 +60,7 @@ so that it can't be forgotten, but it may be empty.
     database-1,database-2,database-3
 
 ## How fast it is
-A year of 3,000 services (26 million rows, 1.1 GB) takes about 0.35 s on four cores, and 150 MB of
+A year of 3,000 services (26 million rows, 1.1 GB) takes about 0.4 s on four cores, and 150 MB of
 memory, once the file is in the system's cache. `slow/large_department.sh` makes that load up and
 checks its report.
 

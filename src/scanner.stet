@@ -1,6 +1,5 @@
 // Reads the history's lines on one core, and sends their readings to the shelves a tile at a time.
 import csv
-import hint
 import masks
 import ./history { Hour }
 import ./input { Header }
@@ -140,7 +139,6 @@ fn Scanner.slot_of(edit self, cell: Str) -> u32 {
 const outbox_size = 16
 
 fn send(shelf: Int, edit outbox: List<Tile>) {
-  hint.no_inline()
   Shelves.put(shelf, outbox)
   outbox.clear()
 }
@@ -330,7 +328,7 @@ inline fn Scanner.read_services(
   at
 }
 
-// These loops are kept out of their caller, so that all their values stay in registers.
+// Each order of rows and columns gets a loop of its own, with no choices left inside it.
 simd fn Scanner.read_run(
   edit self,
   text: [u8],
@@ -339,8 +337,6 @@ simd fn Scanner.read_run(
   is_hour_first: Bool,
 ) -> Size {
   require end + slack_bytes <= text.size
-
-  hint.no_inline()
 
   match (@cursor.step, is_hour_first) {
     (0, false) => @read_services(text, start, end, false)
