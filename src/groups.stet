@@ -17,6 +17,22 @@ pub data Need { peak: PerResource<Amount>, cost: Cost }
 // `rules` has the positions of the separation rules that name any of the services.
 pub data Group { size: Size, rules: List<Size>, outline: PerResource<Outline> }
 
+fn peak_of(outline: PerResource<Outline>) -> PerResource<u32> {
+  PerResource { cpu: outline.cpu.peak(), memory: outline.memory.peak() }
+}
+
+fn Group.need(self, estate: Estate) -> Need {
+  peak = PerResource { cpu: @outline.cpu.peak(), memory: @outline.memory.peak() }
+  Need { peak, cost: estate.sizes[@size].price.units }
+}
+
+spec fn Group.describes(self, demand: Demand, estate: Estate) -> Bool {
+  @outline.cpu.describes(demand.cpu)
+    and @outline.memory.describes(demand.memory)
+    and @size < estate.sizes.size
+    and prices.is_cheapest(estate.sizes[@size], estate.sizes, peak_of(@outline), estate.headroom)
+}
+
 // A merge that may save money, in hundredths. `spared` is how far the combined peak is below the
 // two peaks' sum. Until an offer is exact, its figures may be too good, but are never too poor.
 pub data Offer {
@@ -43,30 +59,37 @@ pub data TooLarge { services: List<Size> }
 pub type Groups {
   pub readonly estate: read Estate,
   pub readonly ledger: Ledger,
-  pub readonly is_live: List<Bool> = [],
-  pub readonly needs: List<Need> = [],
-  slots: List<Box<Group>?> = [],
+  pub readonly is_live: List<Bool>,
+  pub readonly needs: List<Need>,
+  slots: List<Box<Group>?>,
 }
+  claim @ledger.hours == @estate.hours
+  claim @slots.size == @ledger.totals.size
+    and @needs.size == @slots.size
+    and @is_live.size == @slots.size
+  claim every id, slot in @slots { @is_live[id] == (slot is not none) }
+  claim every id, slot in @slots {
+    if slot is some(group) {
+      group.value.describes(@ledger.totals[id], @estate)
+        and @needs[id] == group.value.need(@estate)
+        and not @ledger.members[id].is_empty()
+    }
+  }
 
 // Returns none if no size holds the demand.
 fn new_group(estate: Estate, demand: Demand, take rules: List<Size>) -> Box<Group>? {
-  outline = PerResource { cpu: Outline(demand.cpu), memory: Outline(demand.memory) }
-  peak = PerResource<u32> { cpu: outline.cpu.peak(), memory: outline.memory.peak() }
-  size = try prices.find_cheapest(estate.sizes, peak, estate.headroom)
-  Box.of(Group { size, rules, outline })
-}
+  claim if result is some(group) { group.value.describes(demand, estate) }
 
-fn Groups.add(edit self, take group: Box<Group>) -> ignorable GroupId {
-  peak = PerResource { cpu: group.outline.cpu.peak(), memory: group.outline.memory.peak() }
-  @needs.push(Need { peak, cost: @estate.sizes[group.size].price.units })
-  @is_live.push(true)
-  @slots.push(group)
-  u32(@slots.size - 1)
+  outline = PerResource { cpu: Outline(demand.cpu), memory: Outline(demand.memory) }
+  size = try prices.find_cheapest(estate.sizes, peak_of(outline), estate.headroom)
+  Box.of(Group { size, rules, outline })
 }
 
 // Gives each service a group of its own.
 pub fn Groups.new(estate: Estate, take demands: List<Demand>) -> Groups {
-  claim if succeeds { result.ledger.demands == old demands }
+  claim if succeeds {
+    result.ledger.demands == old demands and result.estate == estate
+  }
 
   var rules = List.filled(demands.size, List<Size>())
   for at, rule in estate.apart {
@@ -75,13 +98,20 @@ pub fn Groups.new(estate: Estate, take demands: List<Demand>) -> Groups {
 
   lone =
     parallel.filled_by(demands.size, service => new_group(estate, demands[service], rules[service]))
-  var groups = Groups { estate, ledger: Ledger(demands, estate.hours) }, too_large = List<Size>()
-  for service, slot in take lone {
-    if take slot is some(group) { groups.add(group) } else { too_large.push(service) }
+  var needs = List<Need>(), too_large = List<Size>()
+  for service, slot in lone {
+    invariant if too_large.is_empty() {
+      needs.size == service and every done, need in needs {
+        lone[done] is some(group) and need == group.value.need(estate)
+      }
+    }
+
+    if slot is some(group) { needs.push(group.value.need(estate)) } else { too_large.push(service) }
   }
 
   if not too_large.is_empty() { fail TooLarge { services: too_large } }
-  groups
+  is_live = List.filled(lone.size, true)
+  Groups { estate, ledger: Ledger(demands, estate.hours), is_live, needs, slots: lone }
 }
 
 pub inline fn Groups.get(self, id: GroupId) -> read Group {
@@ -131,7 +161,7 @@ pub fn Groups.firm_up(self, offer: Offer) -> Offer? {
 // Returns the new group.
 pub fn Groups.merge(edit self, offer: Offer) -> GroupId {
   require offer.certainty is :exact
-  claim @ledger.demands == old @ledger.demands
+  claim @ledger.demands == old @ledger.demands and @estate == old @estate
 
   (a, b) = (@needs[offer.older].peak, @needs[offer.newer].peak)
   peak = PerResource<Amount> {
@@ -148,5 +178,8 @@ pub fn Groups.merge(edit self, offer: Offer) -> GroupId {
 
   merged = new_group(@estate, @ledger.totals[@slots.size], rules.sorted())
     else panic("a pair is only offered if a size holds it")
-  @add(merged)
+  @needs.push(merged.value.need(@estate))
+  @is_live.push(true)
+  @slots.push(merged)
+  u32(@slots.size - 1)
 }

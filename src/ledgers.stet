@@ -2,7 +2,7 @@
 // needs no new memory. That loses the services' own demands, and so the totals are proved instead.
 import ./peaks
 import ./series { Series }
-import ./units { Amount, PerResource }
+import ./units { Amount, PerResource, Resource }
 
 // An amount for each hour, with no gaps.
 pub type Demand = PerResource<Series>
@@ -10,6 +10,16 @@ pub type Demand = PerResource<Series>
 spec fn all_have_hours(demands: [Demand], hours: Int) -> Bool {
   every demand in demands {
     demand.cpu.hours() == hours and demand.memory.hours() == hours
+  }
+}
+
+// What some services use together in one hour.
+pub spec fn load(demands: [Demand], services: [Size], resource: Resource, hour: Int) -> Int {
+  require every service in services { service < demands.size }
+
+  match resource {
+    :cpu => services.sum(service => demands[service].cpu.at(hour))
+    :memory => services.sum(service => demands[service].memory.at(hour))
   }
 }
 
@@ -41,6 +51,8 @@ pub type Ledger {
 pub fn Ledger.new(take demands: List<Demand>, hours: Size) -> Ledger {
   require demands.all(demand => demand.cpu.hours() == hours and demand.memory.hours() == hours)
   claim result.demands == old demands and result.hours == hours
+  claim result.totals == old demands
+    and every service, members in result.members { members == [service] }
 
   members = List.filled_by(demands.size, service => List.filled(1, Size(service)))
   Ledger {
@@ -60,6 +72,13 @@ fn no_demand() -> Demand {
 pub fn Ledger.merge(edit self, a: Size, b: Size, peak: PerResource<Amount>) {
   require a != b and not @members[a].is_empty() and not @members[b].is_empty()
   claim @demands == old @demands and @hours == old @hours
+  claim @totals.size == old @totals.size + 1
+  claim is_permutation(@members[old @totals.size], (old @members)[a] + (old @members)[b])
+  claim every group in 0..old @totals.size {
+    group == a
+      or group == b
+      or (@totals[group] == (old @totals)[group] and @members[group] == (old @members)[group])
+  }
 
   services = (@members[a].take() + @members[b].take()).sorted()
   PerResource { cpu, memory } = replace(edit @totals[a], no_demand())

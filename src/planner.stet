@@ -9,7 +9,7 @@ import ./prices { Money }
 import ./prospects { Prospects, Roster }
 import ./queues { Queue }
 import ./tariffs { Tariff }
-import ./units { PerResource }
+import ./units { PerResource, Resource }
 
 // `peaks` has an item for each server. `bill_alone` is what the services would cost on a server
 // each.
@@ -142,7 +142,7 @@ fn Search.best_offer(edit self, groups: Groups, batch: Size) -> Offer? {
 }
 
 fn merge_best_pairs(edit groups: Groups, batch: Size) {
-  claim groups.ledger.demands == old groups.ledger.demands
+  claim groups.ledger.demands == old groups.ledger.demands and groups.estate == old groups.estate
 
   var search = Search(groups)
   while search.best_offer(groups, batch) is some(best) {
@@ -156,24 +156,62 @@ fn merge_best_pairs(edit groups: Groups, batch: Size) {
   }
 }
 
+// `peak` is the most that the services use together in any hour, with the first hour that has it.
+spec fn is_first_peak(
+  peak: BusyHour,
+  demands: [Demand],
+  services: [Size],
+  resource: Resource,
+  hours: Int,
+) -> Bool {
+  (every service in services { service < demands.size })
+    and peak.hour < hours
+    and ledgers.load(demands, services, resource, peak.hour) == peak.amount
+    and (every hour in 0..hours {
+      ledgers.load(demands, services, resource, hour) <= peak.amount
+    })
+    and every hour in 0..peak.hour {
+      ledgers.load(demands, services, resource, hour) < peak.amount
+    }
+}
+
+spec fn is_sized_exactly(
+  estate: Estate,
+  demands: [Demand],
+  server: Server,
+  peak: PerResource<BusyHour>,
+) -> Bool {
+  amounts = PerResource<u32> { cpu: peak.cpu.amount, memory: peak.memory.amount }
+  is_first_peak(peak.cpu, demands, server.services, :cpu, estate.hours)
+    and is_first_peak(peak.memory, demands, server.services, :memory, estate.hours)
+    and prices.is_cheapest(server.size, estate.sizes, amounts, estate.headroom)
+}
+
+fn server_for(groups: Groups, id: GroupId) -> Server {
+  Server { size: groups.estate.sizes[groups.get(id).size], services: groups.ledger.members[id] }
+}
+
+fn peaks_of(groups: Groups, id: GroupId) -> PerResource<BusyHour> {
+  claim is_sized_exactly(groups.estate, groups.ledger.demands, server_for(groups, id), result)
+
+  outline = groups.get(id).outline
+  PerResource { cpu: outline.cpu.first_peak(), memory: outline.memory.first_peak() }
+}
+
 // `batch` changes only how the work is divided.
 pub fn plan(estate: Estate, take demands: List<Demand>, batch: Size = 256) -> Plan {
   claim if succeeds { hosting.keeps_rules(estate, old demands, result.servers) }
+  claim if succeeds {
+    result.peaks.size == result.servers.size and every at, server in result.servers {
+      is_sized_exactly(estate, old demands, server, result.peaks[at])
+    }
+  }
 
   var groups = Groups(estate, demands)
   bill_alone = groups.live_ids().sum(id => estate.sizes[groups.get(id).size].price)
   merge_best_pairs(edit groups, batch)
   ids = groups.live_ids().sorted_by(id => groups.ledger.members[id][0])
-  servers = ids.map(id => Server {
-    size: estate.sizes[groups.get(id).size],
-    services: groups.ledger.members[id],
-  })
-
-  peaks = ids.map(id => {
-    outline = groups.get(id).outline
-    PerResource { cpu: outline.cpu.first_peak(), memory: outline.memory.first_peak() }
-  })
-
+  servers = ids.map(id => server_for(groups, id))
   if not hosting.is_sound(estate, groups.ledger, servers) { panic("the planner broke a rule") }
-  Plan { servers, peaks, bill_alone }
+  Plan { servers, peaks: ids.map(id => peaks_of(groups, id)), bill_alone }
 }

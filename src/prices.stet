@@ -35,13 +35,22 @@ pub fn ServerSize.holds(self, peak: PerResource<u32>, headroom: Headroom) -> Boo
   peak.cpu <= usable(@capacity.cpu, headroom) and peak.memory <= usable(@capacity.memory, headroom)
 }
 
+pub spec fn is_cheapest(
+  chosen: ServerSize,
+  sizes: [ServerSize],
+  peak: PerResource<u32>,
+  headroom: Headroom,
+) -> Bool {
+  chosen.holds(peak, headroom) and every size in sizes {
+    if size.holds(peak, headroom) { chosen.price <= size.price }
+  }
+}
+
 // Returns the position of the cheapest size that holds the peak. The first listed wins a tie.
 pub fn find_cheapest(sizes: [ServerSize], peak: PerResource<u32>, headroom: Headroom) -> Size? {
   claim (result is none) == every size in sizes { not size.holds(peak, headroom) }
   claim if result is some(chosen) {
-    chosen < sizes.size and sizes[chosen].holds(peak, headroom) and every size in sizes {
-      if size.holds(peak, headroom) { sizes[chosen].price <= size.price }
-    }
+    chosen < sizes.size and is_cheapest(sizes[chosen], sizes, peak, headroom)
   }
 
   var cheapest: Size? = none
