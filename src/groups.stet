@@ -29,7 +29,10 @@ fn Group.need(self, estate: Estate) -> Need {
 spec fn Group.describes(self, demand: Demand, estate: Estate) -> Bool {
   @outline.cpu.describes(demand.cpu)
     and @outline.memory.describes(demand.memory)
+    and @outline.cpu.peak() == peaks.own_peak(demand.cpu)
+    and @outline.memory.peak() == peaks.own_peak(demand.memory)
     and @size < estate.sizes.size
+    and estate.sizes[@size].price.units == estate.cost_alone(demand)
     and prices.is_cheapest(estate.sizes[@size], estate.sizes, peak_of(@outline), estate.headroom)
 }
 
@@ -78,6 +81,7 @@ pub type Groups {
 
 // Returns none if no size holds the demand.
 fn new_group(estate: Estate, demand: Demand, take rules: List<Size>) -> Box<Group>? {
+  claim (result is none) == (estate.cost_alone(demand) == prices.prohibitive)
   claim if result is some(group) { group.value.describes(demand, estate) }
 
   outline = PerResource { cpu: Outline(demand.cpu), memory: Outline(demand.memory) }
@@ -91,6 +95,12 @@ pub fn Groups.new(estate: Estate, take demands: List<Demand>) -> Groups {
     result.ledger.demands == old demands and result.estate == estate
   }
 
+  claim if succeeds {
+    result.ledger.totals == old demands and every is_live in result.is_live { is_live }
+  }
+
+  claim fails == any demand in old demands { estate.cost_alone(demand) == prices.prohibitive }
+
   var rules = List.filled(demands.size, List<Size>())
   for at, rule in estate.apart {
     for service in rule { rules[service].push(at) }
@@ -100,6 +110,7 @@ pub fn Groups.new(estate: Estate, take demands: List<Demand>) -> Groups {
     parallel.filled_by(demands.size, service => new_group(estate, demands[service], rules[service]))
   var needs = List<Need>(), too_large = List<Size>()
   for service, slot in lone {
+    invariant too_large.is_empty() == every done in lone[..service] { done is not none }
     invariant if too_large.is_empty() {
       needs.size == service and every done, need in needs {
         lone[done] is some(group) and need == group.value.need(estate)

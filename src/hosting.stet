@@ -1,6 +1,7 @@
 // What a hosting plan has to get right, and the check that every plan passes before it's used.
 import parallel
 import ./ledgers { Demand, Ledger }
+import ./peaks
 import ./prices { Headroom, ServerSize }
 import ./series { Series }
 
@@ -11,6 +12,15 @@ pub data Estate {
   apart: List<List<Size>>,
   sizes: List<ServerSize>,
   headroom: Headroom,
+}
+
+pub spec fn Estate.cost(self, cpu: Int, memory: Int) -> Int {
+  prices.lowest_cost(@sizes, @headroom, cpu, memory)
+}
+
+// What a demand would cost on a server of its own, in hundredths.
+pub spec fn Estate.cost_alone(self, demand: Demand) -> Int {
+  @cost(peaks.own_peak(demand.cpu), peaks.own_peak(demand.memory))
 }
 
 pub data Server { size: ServerSize, services: List<Size> }

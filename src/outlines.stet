@@ -2,6 +2,7 @@
 part proofs/outlines
 
 import masks
+import ./peaks
 import ./series { Series, Stored }
 import ./units { Amount }
 
@@ -167,7 +168,7 @@ simd fn highest_first(hours: [BusyHour; busy_count]) -> [BusyHour; busy_count] {
 }
 
 pub fn Outline.new(demand: Series) -> Outline {
-  claim result.describes(demand)
+  claim result.describes(demand) and result.peak() == peaks.own_peak(demand)
 
   Outline { floor, busy } = match demand {
     :narrow(amounts) => scan(amounts)

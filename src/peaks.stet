@@ -7,6 +7,34 @@ pub spec fn is_combined_peak(a: Series, b: Series, peak: Int) -> Bool {
     and (peak == 0 or any hour in 0..a.hours() { a.at(hour) + b.at(hour) == peak })
 }
 
+spec fn highest(amounts: [Int]) -> Int {
+  claim result >= 0 and every amount in amounts { amount <= result }
+  claim result == 0 or any amount in amounts { amount == result }
+
+  last = amounts.last() else return 0
+  max(highest(amounts[..amounts.size - 1]), last)
+}
+
+// The plain versions, which look at every hour.
+pub spec fn own_peak(demand: Series) -> Int {
+  opaque
+
+  claim 0 <= result <= units.max_amount
+  claim every hour in 0..demand.hours() { demand.at(hour) <= result }
+  claim result == 0 or any hour in 0..demand.hours() { demand.at(hour) == result }
+
+  highest(range_list(0, demand.hours()).map(hour => Int(demand.at(hour))))
+}
+
+pub spec fn joint_peak(a: Series, b: Series) -> Int {
+  opaque
+
+  require a.hours() == b.hours()
+  claim result >= 0 and is_combined_peak(a, b, result)
+
+  highest(range_list(0, a.hours()).map(hour => Int(a.at(hour)) + b.at(hour)))
+}
+
 simd fn highest_sum<A: Stored, B: Stored>(a: [A], b: [B]) -> u32 {
   require a.size == b.size
 
@@ -17,7 +45,7 @@ simd fn highest_sum<A: Stored, B: Stored>(a: [A], b: [B]) -> u32 {
 
 pub fn combined_peak(a: Series, b: Series) -> u32 {
   require a.hours() == b.hours()
-  claim is_combined_peak(a, b, result)
+  claim is_combined_peak(a, b, result) and result == joint_peak(a, b)
 
   match (a, b) {
     (:narrow(first), :narrow(second)) => highest_sum(first, second)

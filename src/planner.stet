@@ -207,11 +207,23 @@ pub fn plan(estate: Estate, take demands: List<Demand>, batch: Size = 256) -> Pl
     }
   }
 
+  claim if succeeds {
+    result.bill() <= result.bill_alone
+      and result.bill_alone.units == (old demands).sum(demand => estate.cost_alone(demand))
+  }
+
+  claim fails == any demand in old demands { estate.cost_alone(demand) == prices.prohibitive }
+
   var groups = Groups(estate, demands)
-  bill_alone = groups.live_ids().sum(id => estate.sizes[groups.get(id).size].price)
+  bill_alone = Money.units(groups.needs.sum(need => need.cost))
+  prove groups.needs.map(need => Int(need.cost))
+    == (old demands).map(demand => estate.cost_alone(demand))
+  prove bill_alone.units == (old demands).sum(demand => estate.cost_alone(demand))
   merge_best_pairs(edit groups, batch)
   ids = groups.live_ids().sorted_by(id => groups.ledger.members[id][0])
   servers = ids.map(id => server_for(groups, id))
   if not hosting.is_sound(estate, groups.ledger, servers) { panic("the planner broke a rule") }
-  Plan { servers, peaks: ids.map(id => peaks_of(groups, id)), bill_alone }
+  found = Plan { servers, peaks: ids.map(id => peaks_of(groups, id)), bill_alone }
+  if found.bill() > bill_alone { panic("the planner raised the bill") }
+  found
 }

@@ -46,12 +46,41 @@ pub spec fn is_cheapest(
   }
 }
 
+// In hundredths, twice the highest price. It stands for a peak that no size holds, so that a pair
+// with such a peak saves nothing.
+pub const prohibitive = 2_000_000_000_000
+
+pub spec fn ServerSize.takes(self, cpu: Int, memory: Int, headroom: Headroom) -> Bool {
+  cpu <= usable(@capacity.cpu, headroom) and memory <= usable(@capacity.memory, headroom)
+}
+
+// The lowest price of a size that holds a peak, in hundredths.
+pub spec fn lowest_cost(sizes: [ServerSize], headroom: Headroom, cpu: Int, memory: Int) -> Int {
+  opaque
+
+  claim 0 <= result <= prohibitive
+  claim every size in sizes {
+    if size.takes(cpu, memory, headroom) { result <= size.price.units }
+  }
+
+  claim result == prohibitive or any size in sizes {
+    size.takes(cpu, memory, headroom) and result == size.price.units
+  }
+
+  last = sizes.last() else return prohibitive
+  others = lowest_cost(sizes[..sizes.size - 1], headroom, cpu, memory)
+  if last.takes(cpu, memory, headroom) { min(others, last.price.units) } else { others }
+}
+
 // Returns the position of the cheapest size that holds the peak. The first listed wins a tie.
 pub fn find_cheapest(sizes: [ServerSize], peak: PerResource<u32>, headroom: Headroom) -> Size? {
   claim (result is none) == every size in sizes { not size.holds(peak, headroom) }
   claim if result is some(chosen) {
     chosen < sizes.size and is_cheapest(sizes[chosen], sizes, peak, headroom)
   }
+
+  claim lowest_cost(sizes, headroom, peak.cpu, peak.memory)
+    == if result is some(chosen) { sizes[chosen].price.units } else { prohibitive }
 
   var cheapest: Size? = none
   for at, size in sizes {
