@@ -54,6 +54,22 @@ pub fn is_better(a: Offer, b: Offer) -> Bool {
     > (b.saving, b.spared.cpu, b.spared.memory, a.older, a.newer)
 }
 
+// What a merge would really save, and its combined peak. Only claims use this, to say that the
+// estimates don't sell it short.
+pub data Deal { offer: Offer, peak: PerResource<u32> }
+
+// The offer is for the deal's pair, is at least as good, and is right wherever it says that it is.
+pub spec fn Offer.covers(self, deal: Deal) -> Bool {
+  real = deal.offer
+  (@older, @newer) == (real.older, real.newer)
+    and @saving >= real.saving
+    and @spared.cpu >= real.spared.cpu
+    and @spared.memory >= real.spared.memory
+    and (@certainty is :estimated or @spared.cpu == real.spared.cpu)
+    and (@certainty is not :exact
+      or (@spared.memory == real.spared.memory and @saving == real.saving))
+}
+
 // No size holds these services, even alone.
 pub data TooLarge { services: List<Size> }
 
@@ -147,9 +163,29 @@ pub fn Groups.must_stay_apart(self, a: GroupId, b: GroupId) -> Bool {
   @get(a).rules.any(rule => rules.get(rules.partition_point(other => other < rule)) == rule)
 }
 
+// The deal is between two live groups, and saves money. Its figures are those that reading all of
+// their hours would give.
+pub spec fn Groups.is_real(self, deal: Deal) -> Bool {
+  Deal { offer, peak } = deal
+  if not (offer.older < offer.newer < @is_live.size) { return false }
+  if not (@is_live[offer.older] and @is_live[offer.newer]) { return false }
+  (a, b) = (@ledger.totals[offer.older], @ledger.totals[offer.newer])
+  peak.cpu == peaks.joint_peak(a.cpu, b.cpu)
+    and peak.memory == peaks.joint_peak(a.memory, b.memory)
+    and offer.spared.cpu == peaks.own_peak(a.cpu) + peaks.own_peak(b.cpu) - peak.cpu
+    and offer.spared.memory == peaks.own_peak(a.memory) + peaks.own_peak(b.memory) - peak.memory
+    and offer.saving
+      == @estate.cost_alone(a) + @estate.cost_alone(b) - @estate.cost(peak.cpu, peak.memory)
+    and offer.saving > 0
+}
+
 // Reads every hour of the next resource that the offer has only estimated. Returns none if it
 // turns out to save nothing.
 pub fn Groups.firm_up(self, offer: Offer) -> Offer? {
+  claim every deal: Deal {
+    if @is_real(deal) and offer.covers(deal) { result is some(firmer) and firmer.covers(deal) }
+  }
+
   is_first = offer.certainty is :estimated
   (a, b) = (@needs[offer.older], @needs[offer.newer])
   apart = PerResource { cpu: a.peak.cpu + b.peak.cpu, memory: a.peak.memory + b.peak.memory }
@@ -171,8 +207,13 @@ pub fn Groups.firm_up(self, offer: Offer) -> Offer? {
 
 // Returns the new group.
 pub fn Groups.merge(edit self, offer: Offer) -> GroupId {
-  require offer.certainty is :exact
+  require offer.certainty is :exact and offer.older < offer.newer
   claim @ledger.demands == old @ledger.demands and @estate == old @estate
+  claim result == old @needs.size and @needs.size == result + 1
+  claim (old self).is_real(Deal {
+    offer,
+    peak: PerResource { cpu: @needs[result].peak.cpu, memory: @needs[result].peak.memory },
+  })
 
   (a, b) = (@needs[offer.older].peak, @needs[offer.newer].peak)
   peak = PerResource<Amount> {
@@ -189,7 +230,13 @@ pub fn Groups.merge(edit self, offer: Offer) -> GroupId {
 
   merged = new_group(@estate, @ledger.totals[@slots.size], rules.sorted())
     else panic("a pair is only offered if a size holds it")
-  @needs.push(merged.value.need(@estate))
+  need = merged.value.need(@estate)
+  saving = @needs[offer.older].cost + @needs[offer.newer].cost - need.cost
+  if need.peak != peak or saving != offer.saving or saving <= 0 {
+    panic("a merge isn't what was offered")
+  }
+
+  @needs.push(need)
   @is_live.push(true)
   @slots.push(merged)
   u32(@slots.size - 1)

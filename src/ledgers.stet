@@ -73,6 +73,10 @@ pub fn Ledger.merge(edit self, a: Size, b: Size, peak: PerResource<Amount>) {
   require a != b and not @members[a].is_empty() and not @members[b].is_empty()
   claim @demands == old @demands and @hours == old @hours
   claim @totals.size == old @totals.size + 1
+  claim peaks.own_peak(@totals[old @totals.size].cpu)
+    == peaks.joint_peak((old @totals)[a].cpu, (old @totals)[b].cpu)
+  claim peaks.own_peak(@totals[old @totals.size].memory)
+    == peaks.joint_peak((old @totals)[a].memory, (old @totals)[b].memory)
   claim is_permutation(@members[old @totals.size], (old @members)[a] + (old @members)[b])
   claim every group in 0..old @totals.size {
     group == a

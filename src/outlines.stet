@@ -22,6 +22,8 @@ pub spec fn is_reached(busy: BusyHour, demand: Series) -> Bool {
 // The demand stays between the floor and the peak, and reaches each busy hour's amount. The first
 // hour of its peak is one of those.
 pub spec fn Outline.describes(self, demand: Series) -> Bool {
+  opaque
+
   (every hour in 0..demand.hours() { @floor <= demand.at(hour) <= @peak() })
     and (every busy in @busy { is_reached(busy, demand) })
     and every hour in 0..demand.hours() {
