@@ -58,6 +58,14 @@ pub fn is_better(a: Offer, b: Offer) -> Bool {
 // estimates don't sell it short.
 pub data Deal { offer: Offer, peak: PerResource<u32> }
 
+pub spec fn Deal.joins(self, a: GroupId, b: GroupId) -> Bool {
+  (@offer.older == a and @offer.newer == b) or (@offer.older == b and @offer.newer == a)
+}
+
+pub spec fn Deal.is_live(self, is_live: [Bool]) -> Bool {
+  @offer.older < @offer.newer < is_live.size and is_live[@offer.older] and is_live[@offer.newer]
+}
+
 // The offer is for the deal's pair, is at least as good, and is right wherever it says that it is.
 pub spec fn Offer.covers(self, deal: Deal) -> Bool {
   real = deal.offer
@@ -68,6 +76,16 @@ pub spec fn Offer.covers(self, deal: Deal) -> Bool {
     and (@certainty is :estimated or @spared.cpu == real.spared.cpu)
     and (@certainty is not :exact
       or (@spared.memory == real.spared.memory and @saving == real.saving))
+}
+
+// The deal's figures follow from its peak and its two groups' needs.
+pub spec fn Deal.is_between(self, a: Need, b: Need, estate: Estate) -> Bool {
+  @peak.cpu >= max(a.peak.cpu, b.peak.cpu)
+    and @peak.memory >= max(a.peak.memory, b.peak.memory)
+    and @offer.spared.cpu == a.peak.cpu + b.peak.cpu - @peak.cpu
+    and @offer.spared.memory == a.peak.memory + b.peak.memory - @peak.memory
+    and @offer.saving == a.cost + b.cost - estate.cost(@peak.cpu, @peak.memory)
+    and 0 < @offer.saving <= min(a.cost, b.cost)
 }
 
 // No size holds these services, even alone.
@@ -166,9 +184,15 @@ pub fn Groups.must_stay_apart(self, a: GroupId, b: GroupId) -> Bool {
 // The deal is between two live groups, and saves money. Its figures are those that reading all of
 // their hours would give.
 pub spec fn Groups.is_real(self, deal: Deal) -> Bool {
+  opaque
+
+  claim if result {
+    deal.is_live(@is_live)
+      and deal.is_between(@needs[deal.offer.older], @needs[deal.offer.newer], @estate)
+  }
+
   Deal { offer, peak } = deal
-  if not (offer.older < offer.newer < @is_live.size) { return false }
-  if not (@is_live[offer.older] and @is_live[offer.newer]) { return false }
+  if not deal.is_live(@is_live) { return false }
   (a, b) = (@ledger.totals[offer.older], @ledger.totals[offer.newer])
   peak.cpu == peaks.joint_peak(a.cpu, b.cpu)
     and peak.memory == peaks.joint_peak(a.memory, b.memory)

@@ -2,8 +2,9 @@
 //
 // A combined peak is at least the sum in any one hour, and a higher peak never costs less. So a few
 // hours give a limit on what a pair could save, and more hours can only lower it.
-import ./groups { GroupId, Groups, Need, Offer }
+import ./groups { Deal, GroupId, Groups, Need, Offer }
 import ./outlines { BusyHour }
+import ./peaks
 import ./tariffs { Tariff }
 import ./units { PerResource, Resource }
 
@@ -17,7 +18,22 @@ const saving_shift = 23
 const most_spared = (1 << saving_shift) - 1
 pub const lowest_saving_rank = 1 << saving_shift
 
+pub spec fn true_rank(deal: Deal) -> Int {
+  deal.offer.saving * lowest_saving_rank + min(deal.offer.spared.cpu, most_spared)
+}
+
+// Each part of the rank is at least the deal's.
+pub spec fn rank_covers(rank: Rank, deal: Deal) -> Bool {
+  rank >= 0
+    and rank / lowest_saving_rank >= deal.offer.saving
+    and rank % lowest_saving_rank >= min(deal.offer.spared.cpu, most_spared)
+}
+
 pub inline fn rank_of(saving: Int, spared_cpu: u32) -> Rank {
+  claim if saving >= 0 {
+    result == saving * lowest_saving_rank + min(spared_cpu, most_spared)
+  }
+
   (saving << saving_shift) | Int(min(spared_cpu, most_spared))
 }
 
@@ -29,6 +45,17 @@ pub data Lead {
   partner: GroupId,
   least_memory: u32 = 0,
   memory_seen: u8 = 0,
+}
+
+pub spec fn Lead.covers(self, deal: Deal) -> Bool {
+  deal.joins(@owner, @partner) and rank_covers(@rank, deal) and @least_memory <= deal.peak.memory
+}
+
+// A lead hasn't been lowered too far.
+pub spec fn Lead.still_covers(self, before: Lead, groups: Groups) -> Bool {
+  every deal: Deal {
+    if groups.is_real(deal) and before.covers(deal) { @covers(deal) }
+  }
 }
 
 // By the end of each stage, this many of both sides' busy hours have been looked at.
@@ -55,21 +82,49 @@ inline fn Probe.prefetch_hours(self, groups: Groups, lead: Lead) {
   outlines.prefetch(@busy(groups, lead.partner), groups.demand(lead.owner).get(@resource))
 }
 
+// Returns the highest combined demand in the first group's busy hours.
+inline fn Probe.highest_for(self, groups: Groups, id: GroupId, other: GroupId) -> u32 {
+  claim every deal: Deal {
+    if groups.is_real(deal) and deal.joins(id, other) { result <= deal.peak.get(@resource) }
+  }
+
+  (busy, demand) = (@busy(groups, id), groups.demand(other).get(@resource))
+  spec own = groups.ledger.totals[id].get(@resource)
+  prove every one in busy { outlines.is_reached(one, own) }
+  highest = outlines.highest_with(busy, demand)
+  prove if own.hours() == demand.hours() {
+    highest <= peaks.joint_peak(own, demand) and highest <= peaks.joint_peak(demand, own)
+  }
+
+  highest
+}
+
 inline fn Probe.highest(self, groups: Groups, lead: Lead) -> u32 {
-  first =
-    outlines.highest_with(@busy(groups, lead.owner), groups.demand(lead.partner).get(@resource))
-  second =
-    outlines.highest_with(@busy(groups, lead.partner), groups.demand(lead.owner).get(@resource))
-  max(first, second)
+  max(
+    @highest_for(groups, lead.owner, lead.partner),
+    @highest_for(groups, lead.partner, lead.owner),
+  )
 }
 
 // The least that a lead's combined processor peak can be, going by its rank.
 inline fn least_cpu(lead: Lead, a: Need, b: Need) -> u32 {
+  claim every deal: Deal {
+    if lead.covers(deal) and deal.offer.spared.cpu <= min(a.peak.cpu, b.peak.cpu) {
+      result <= a.peak.cpu + b.peak.cpu - deal.offer.spared.cpu
+    }
+  }
+
   spared = u32(lead.rank & most_spared)
   if spared < most_spared { a.peak.cpu + b.peak.cpu - spared } else { max(a.peak.cpu, b.peak.cpu) }
 }
 
 inline fn lower(edit lead: Lead, tariff: Tariff, a: Need, b: Need, cpu: u32) {
+  claim every deal: Deal {
+    if deal.is_between(a, b, tariff.estate) and (old lead).covers(deal) and cpu <= deal.peak.cpu {
+      lead.covers(deal)
+    }
+  }
+
   cost = tariff.cost(PerResource { cpu, memory: lead.least_memory })
   saving = min(lead.rank >> saving_shift, a.cost + b.cost - cost)
   lead.rank = rank_of(max(saving, 0), a.peak.cpu + b.peak.cpu - cpu)
@@ -77,11 +132,18 @@ inline fn lower(edit lead: Lead, tariff: Tariff, a: Need, b: Need, cpu: u32) {
 
 // Memory is only looked at if it could change the saving, or at the end, to break ties.
 inline fn follow_some(groups: Groups, tariff: Tariff, edit leads: [Lead], from: Int, to: Int) {
+  proved require tariff.estate == groups.estate
+  claim every at, lead in leads { lead.still_covers((old leads)[at], groups) }
+
   cpu_probe = Probe { resource: :cpu, from, to }
   for lead in leads { cpu_probe.prefetch_groups(groups, lead) }
   for lead in leads { cpu_probe.prefetch_hours(groups, lead) }
   var unsure = [(0, cpu_probe); follow_size], unsure_count = 0
   for at, edit lead in leads {
+    invariant 0 <= unsure_count <= follow_size
+      and every one in 0..unsure_count { unsure[one].1.resource is :memory }
+    invariant every each, now in leads { now.still_covers((old leads)[each], groups) }
+
     (a, b) = (groups.needs[lead.owner], groups.needs[lead.partner])
     cpu = max(least_cpu(lead, a, b), cpu_probe.highest(groups, lead))
     lead.least_memory = max(lead.least_memory, max(a.peak.memory, b.peak.memory))
@@ -96,17 +158,27 @@ inline fn follow_some(groups: Groups, tariff: Tariff, edit leads: [Lead], from: 
   for (at, probe) in unsure[..unsure_count] { probe.prefetch_groups(groups, leads[at]) }
   for (at, probe) in unsure[..unsure_count] { probe.prefetch_hours(groups, leads[at]) }
   for (at, probe) in unsure[..unsure_count] {
+    invariant every each, now in leads { now.still_covers((old leads)[each], groups) }
+
     edit lead = leads[at]
+    spec before = lead
     (a, b) = (groups.needs[lead.owner], groups.needs[lead.partner])
     lead.least_memory = max(lead.least_memory, probe.highest(groups, lead))
     lead.memory_seen = u8(probe.to)
+    prove lead.still_covers(before, groups)
     lower(edit lead, tariff, a, b, least_cpu(lead, a, b))
+    prove lead.still_covers(before, groups)
   }
 }
 
 // Lowers each lead's rank by what this stage's hours show.
 pub simd fn follow(groups: Groups, tariff: Tariff, stage: Int, edit leads: [Lead]) {
+  proved require tariff.estate == groups.estate
+  claim every at, lead in leads { lead.still_covers((old leads)[at], groups) }
+
   for part in 0..leads.size.ceil_div(follow_size) {
+    invariant every at, lead in leads { lead.still_covers((old leads)[at], groups) }
+
     edit some_leads = leads.chunk_up_to(part, follow_size)
     match stage {
       0 => follow_some(groups, tariff, edit some_leads, 0, stage_ends[0])
@@ -118,6 +190,10 @@ pub simd fn follow(groups: Groups, tariff: Tariff, stage: Int, edit leads: [Lead
 
 // The offer that a lead stands for, at best.
 pub fn offer_for(groups: Groups, lead: Lead) -> Offer {
+  claim every deal: Deal {
+    if groups.is_real(deal) and lead.covers(deal) { result.covers(deal) }
+  }
+
   (a, b) = (groups.needs[lead.owner], groups.needs[lead.partner])
   Offer {
     saving: lead.rank >> saving_shift,

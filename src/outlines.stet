@@ -204,6 +204,10 @@ pub inline fn prefetch(busy: [BusyHour], other: Series) {
 
 // Returns the highest combined demand in some of one side's busy hours.
 pub inline fn highest_with(busy: [BusyHour], other: Series) -> u32 {
+  claim result == 0 or any one in busy {
+    one.hour < other.hours() and result == one.amount + other.at(one.hour)
+  }
+
   var highest: u32 = 0
   match other {
     :narrow(amounts) => for one in busy { highest = max(highest, one.amount + amounts[one.hour]) }

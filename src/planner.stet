@@ -72,6 +72,8 @@ data Job {
 
 // Takes a group's prospects that reach the threshold through the early stages.
 fn Search.explore(self, groups: Groups, edit job: Job) {
+  proved require @tariff.estate == groups.estate
+
   if job.is_new { job.prospects = Prospects(groups, @tariff, @roster, job.at) }
   (job.found, job.best_left) = job.prospects.explore(groups, @tariff, @threshold)
 }
@@ -84,6 +86,8 @@ fn Search.record(edit self, groups: Groups, take job: Job) {
 
 // Lowers the threshold until about `batch` groups have prospects that reach it.
 fn Search.look_further(edit self, groups: Groups, batch: Size) {
+  proved require @tariff.estate == groups.estate
+
   var ranks = @best_prospects + @waiting.last_items(batch).map(service => service.0)
   ranks.sort()
   @threshold = max(ranks.get(ranks.size - batch) else 0, leads.lowest_saving_rank)
@@ -106,6 +110,8 @@ fn Search.look_further(edit self, groups: Groups, batch: Size) {
 
 // Takes the best leads in one queue through their next stage.
 fn Search.advance(edit self, groups: Groups, queue: Int, batch: Size) {
+  proved require @tariff.estate == groups.estate
+
   stage = queue + prospects.early_stages
   var taken = @queues[queue].take_best(max(batch >> (2 * queue + 3), 1), groups.is_live)
 
@@ -122,6 +128,8 @@ fn Search.advance(edit self, groups: Groups, queue: Int, batch: Size) {
 }
 
 fn Search.best_offer(edit self, groups: Groups, batch: Size) -> Offer? {
+  proved require @tariff.estate == groups.estate
+
   loop {
     leader = @offers.best(groups.is_live)
     best_offer = leader.map(top => leads.rank_of(top.saving, top.spared.cpu)) else 0

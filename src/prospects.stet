@@ -145,6 +145,8 @@ pub simd fn Prospects.explore(
   tariff: Tariff,
   threshold: Rank,
 ) -> (List<Lead>, Rank) {
+  proved require tariff.estate == groups.estate
+
   simd512.enable()
   var taken = @take_best(threshold, groups.is_live), found = List<Lead>(), best = 0
   for stage in 0..early_stages {
