@@ -113,10 +113,31 @@ pub type Groups {
     }
   }
 
+  claim every id, slot in @slots {
+    if slot is some(group) { all_name(group.value.rules, @ledger.members[id], @estate) }
+  }
+
+spec fn names_any(rule: [Size], services: [Size]) -> Bool {
+  any service in services { rule.has(service) }
+}
+
+spec fn all_name(rules: [Size], services: [Size], estate: Estate) -> Bool {
+  every rule in rules {
+    rule < estate.apart.size and names_any(estate.apart[rule], services)
+  }
+}
+
+// No rule names a service from each side.
+pub spec fn may_share(a: [Size], b: [Size], estate: Estate) -> Bool {
+  every rule in estate.apart { not (names_any(rule, a) and names_any(rule, b)) }
+}
+
 // Returns none if no size holds the demand.
 fn new_group(estate: Estate, demand: Demand, take rules: List<Size>) -> Box<Group>? {
   claim (result is none) == (estate.cost_alone(demand) == prices.prohibitive)
-  claim if result is some(group) { group.value.describes(demand, estate) }
+  claim if result is some(group) {
+    group.value.describes(demand, estate) and group.value.rules == old rules
+  }
 
   outline = PerResource { cpu: Outline(demand.cpu), memory: Outline(demand.memory) }
   size = try prices.find_cheapest(estate.sizes, peak_of(outline), estate.headroom)
@@ -137,7 +158,13 @@ pub fn Groups.new(estate: Estate, take demands: List<Demand>) -> Groups {
 
   var rules = List.filled(demands.size, List<Size>())
   for at, rule in estate.apart {
-    for service in rule { rules[service].push(at) }
+    invariant every service, own in rules { all_name(own, [service], estate) }
+
+    for service in rule {
+      invariant every each, own in rules { all_name(own, [each], estate) }
+
+      rules[service].push(at)
+    }
   }
 
   lone =
@@ -177,6 +204,10 @@ pub fn Groups.live_ids(self) -> List<GroupId> {
 }
 
 pub fn Groups.must_stay_apart(self, a: GroupId, b: GroupId) -> Bool {
+  claim every deal: Deal {
+    if @is_open(deal) and deal.joins(a, b) { not result }
+  }
+
   rules = @get(b).rules
   @get(a).rules.any(rule => rules.get(rules.partition_point(other => other < rule)) == rule)
 }
@@ -201,6 +232,16 @@ pub spec fn Groups.is_real(self, deal: Deal) -> Bool {
     and offer.saving
       == @estate.cost_alone(a) + @estate.cost_alone(b) - @estate.cost(peak.cpu, peak.memory)
     and offer.saving > 0
+}
+
+// A merge that the search mustn't lose sight of.
+pub spec fn Groups.is_open(self, deal: Deal) -> Bool {
+  opaque
+
+  claim if result { @is_real(deal) }
+
+  @is_real(deal)
+    and may_share(@ledger.members[deal.offer.older], @ledger.members[deal.offer.newer], @estate)
 }
 
 // Reads every hour of the next resource that the offer has only estimated. Returns none if it
@@ -246,13 +287,23 @@ pub fn Groups.merge(edit self, offer: Offer) -> GroupId {
   }
 
   @ledger.merge(offer.older, offer.newer, peak)
+  prove every service in (old @ledger.members)[offer.older] {
+    @ledger.members[@slots.size].has(service)
+  }
+
+  prove every service in (old @ledger.members)[offer.newer] {
+    @ledger.members[@slots.size].has(service)
+  }
+
   var rules = List<Size>()
   for id in [offer.older, offer.newer] {
     rules.extend((@slots[id].take() else panic("stale offers are dropped")).rules)
     @is_live[id] = false
   }
 
-  merged = new_group(@estate, @ledger.totals[@slots.size], rules.sorted())
+  rules.sort()
+  prove all_name(rules, @ledger.members[@slots.size], @estate)
+  merged = new_group(@estate, @ledger.totals[@slots.size], rules)
     else panic("a pair is only offered if a size holds it")
   need = merged.value.need(@estate)
   saving = @needs[offer.older].cost + @needs[offer.newer].cost - need.cost

@@ -24,6 +24,8 @@ pub spec fn true_rank(deal: Deal) -> Int {
 
 // Each part of the rank is at least the deal's.
 pub spec fn rank_covers(rank: Rank, deal: Deal) -> Bool {
+  claim if result { rank >= true_rank(deal) }
+
   rank >= 0
     and rank / lowest_saving_rank >= deal.offer.saving
     and rank % lowest_saving_rank >= min(deal.offer.spared.cpu, most_spared)
@@ -51,9 +53,13 @@ pub spec fn Lead.covers(self, deal: Deal) -> Bool {
   deal.joins(@owner, @partner) and rank_covers(@rank, deal) and @least_memory <= deal.peak.memory
 }
 
+pub spec fn any_covers(leads: [Lead], deal: Deal) -> Bool {
+  any lead in leads { lead.covers(deal) }
+}
+
 // A lead hasn't been lowered too far.
 pub spec fn Lead.still_covers(self, before: Lead, groups: Groups) -> Bool {
-  every deal: Deal {
+  @owner == before.owner and every deal: Deal {
     if groups.is_real(deal) and before.covers(deal) { @covers(deal) }
   }
 }

@@ -1,8 +1,10 @@
 // The first comparison of a group with all the others, which looks at one hour for each resource.
 import masks
 import cpu/simd512
-import ./groups { GroupId, Groups }
+import ./groups { Deal, GroupId, Groups, Need }
 import ./leads { Lead, Rank, lowest_saving_rank }
+import ./ledgers { Demand }
+import ./outlines { Outline }
 import ./series { Series, Stored }
 import ./tariffs { Cost, Tariff }
 import ./units { Amount, PerResource, Resource }
@@ -10,45 +12,97 @@ import ./units { Amount, PerResource, Resource }
 // One resource of each group in the roster.
 data Column { peak: List<Amount> = [], floor: List<Amount> = [], peak_hour: List<u32> = [] }
 
+spec fn Column.has_size(self, size: Int) -> Bool {
+  @peak.size == size and @floor.size == size and @peak_hour.size == size
+}
+
+// The demand reaches the peak in its hour, and is never below the floor.
+spec fn is_sketch_of(demand: Series, peak: Int, peak_hour: u32, floor: Int) -> Bool {
+  peak_hour < demand.hours()
+    and peak <= demand.at(peak_hour)
+    and every hour in 0..demand.hours() { floor <= demand.at(hour) }
+}
+
 // The groups that are being compared, laid out for vector code.
 pub type Roster {
   pub readonly ids: List<GroupId> = [],
   costs: List<Cost> = [],
   columns: PerResource<Column> = PerResource { cpu: Column {}, memory: Column {} },
 }
+  claim @costs.size == @ids.size
+    and @columns.cpu.has_size(@ids.size)
+    and @columns.memory.has_size(@ids.size)
 
-pub fn Roster.new() -> Roster { Roster {} }
+spec fn Roster.is_right_at(self, at: Int, need: Need, demand: Demand) -> Bool {
+  require 0 <= at < @ids.size
 
-pub fn Roster.push(edit self, id: GroupId, groups: Groups) {
-  @ids.push(id)
-  @costs.push(groups.needs[id].cost)
-  for resource in Resource.all {
-    outline = groups.get(id).outline.get(resource)
-    edit column = @columns.get(resource)
-    column.peak.push(outline.peak())
-    column.floor.push(outline.floor)
-    column.peak_hour.push(outline.busy[0].hour)
+  PerResource { cpu, memory } = @columns
+  @costs[at] == need.cost
+    and cpu.peak[at] == need.peak.cpu
+    and is_sketch_of(demand.cpu, cpu.peak[at], cpu.peak_hour[at], cpu.floor[at])
+    and is_sketch_of(demand.memory, memory.peak[at], memory.peak_hour[at], memory.floor[at])
+}
+
+// What the roster says of each live group is true.
+pub spec fn Roster.matches(self, groups: Groups) -> Bool {
+  opaque
+
+  every at, id in @ids {
+    id < groups.needs.size
+      and (not groups.is_live[id] or @is_right_at(at, groups.needs[id], groups.ledger.totals[id]))
   }
 }
 
+pub fn Roster.new() -> Roster { Roster {} }
+
+fn Column.push(edit self, outline: Outline) {
+  @peak.push(outline.peak())
+  @floor.push(outline.floor)
+  @peak_hour.push(outline.busy[0].hour)
+}
+
+fn Column.swap_remove(edit self, at: Int) {
+  @peak.swap_remove(at)
+  @floor.swap_remove(at)
+  @peak_hour.swap_remove(at)
+}
+
+pub fn Roster.push(edit self, id: GroupId, groups: Groups) {
+  claim @ids == old @ids + [id]
+  claim if (old self).matches(groups) { @matches(groups) }
+
+  @ids.push(id)
+  @costs.push(groups.needs[id].cost)
+  @columns.cpu.push(groups.get(id).outline.cpu)
+  @columns.memory.push(groups.get(id).outline.memory)
+}
+
 pub fn Roster.swap_remove(edit self, at: Int) {
+  claim @ids == (old @ids).swap_removed(at)
+  claim every groups: Groups {
+    if (old self).matches(groups) { @matches(groups) }
+  }
+
   @ids.swap_remove(at)
   @costs.swap_remove(at)
-  for resource in Resource.all {
-    edit column = @columns.get(resource)
-    column.peak.swap_remove(at)
-    column.floor.swap_remove(at)
-    column.peak_hour.swap_remove(at)
-  }
+  @columns.cpu.swap_remove(at)
+  @columns.memory.swap_remove(at)
 }
 
 // The groups that one might save money with, in no order. Each has the best rank that the pair
 // could have, and the number of early stages that it's been through.
 pub type Prospects {
-  owner: GroupId = 0,
+  pub readonly owner: GroupId = 0,
   partners: List<GroupId> = [],
   ranks: List<Rank> = [],
   stages: List<u8> = [],
+}
+  claim @partners.size == @ranks.size
+
+pub spec fn Prospects.covers(self, deal: Deal) -> Bool {
+  any at in 0..@ranks.size {
+    deal.joins(@owner, @partners[at]) and leads.rank_covers(@ranks[at], deal)
+  }
 }
 
 pub fn Prospects.none() -> Prospects { Prospects {} }
@@ -59,6 +113,13 @@ inline fn amounts_at<T: Stored>(amounts: [T], hours: [u32]) -> List<u32> {
 
 // Returns the least that a demand's combined peak could be with each of the first `count` groups.
 inline fn least_peaks(peak: Amount, demand: Series, others: Column, count: Size) -> List<u32> {
+  claim result.size == count
+    and count <= min(others.peak.size, min(others.floor.size, others.peak_hour.size))
+  claim every at, least in result {
+    others.peak_hour[at] < demand.hours()
+      and least == max(demand.at(others.peak_hour[at]) + others.peak[at], peak + others.floor[at])
+  }
+
   var least = match demand {
     :narrow(amounts) => amounts_at(amounts, others.peak_hour[..count])
     :wide(amounts) => amounts_at(amounts, others.peak_hour[..count])
@@ -71,11 +132,31 @@ inline fn least_peaks(peak: Amount, demand: Series, others: Column, count: Size)
 
 // Compares a group with each that's before it in the roster, at that one's peak hours.
 pub simd fn Prospects.new(groups: Groups, tariff: Tariff, roster: Roster, at: Size) -> Prospects {
+  proved require tariff.estate == groups.estate
+  claim at < roster.ids.size and result.owner == roster.ids[at]
+  claim if roster.matches(groups) {
+    every deal: Deal {
+      every other in 0..at {
+        if groups.is_real(deal) and deal.joins(roster.ids[at], roster.ids[other]) {
+          result.covers(deal)
+        }
+      }
+    }
+  }
+
   simd512.enable()
   owner = roster.ids[at]
   (need, demand) = (groups.needs[owner], groups.demand(owner))
   cpu = least_peaks(need.peak.cpu, demand.cpu, roster.columns.cpu, at)[..at]
   memory = least_peaks(need.peak.memory, demand.memory, roster.columns.memory, at)
+  prove every other in 0..at {
+    every deal: Deal {
+      if roster.matches(groups) and groups.is_real(deal) and deal.joins(owner, roster.ids[other]) {
+        cpu[other] <= deal.peak.cpu and memory[other] <= deal.peak.memory
+      }
+    }
+  }
+
   together =
     tariff.costs_of(cpu, memory, PerResource { cpu: need.peak.cpu, memory: need.peak.memory })[..at]
   (costs, peaks) = (roster.costs[..at], roster.columns.cpu.peak[..at])
@@ -86,8 +167,28 @@ pub simd fn Prospects.new(groups: Groups, tariff: Tariff, roster: Roster, at: Si
     )
   })
 
+  prove every other in 0..at {
+    every deal: Deal {
+      if roster.matches(groups) and groups.is_real(deal) and deal.joins(owner, roster.ids[other]) {
+        leads.rank_covers(ranks[other], deal)
+      }
+    }
+  }
+
+  spec all_ranks = ranks
   var partners = copy roster.ids[..at], count = 0
   for other in 0..at {
+    invariant 0 <= count <= other
+    invariant every left in other..at {
+      ranks[left] == all_ranks[left] and partners[left] == roster.ids[left]
+    }
+
+    invariant every done in 0..other {
+      all_ranks[done] < lowest_saving_rank or any kept in 0..count {
+        ranks[kept] == all_ranks[done] and partners[kept] == roster.ids[done]
+      }
+    }
+
     rank = ranks[other]
     (ranks[count], partners[count]) = (rank, partners[other])
     count += Int(rank >= lowest_saving_rank)
@@ -111,19 +212,55 @@ inline fn Prospects.take_best(
   threshold: Rank,
   is_live: [Bool],
 ) -> [List<Lead>; early_stages + 1] {
+  claim @owner == old @owner and every rank in @ranks { rank < threshold }
+  claim every list in result {
+    every lead in list { lead.owner == @owner }
+  }
+
+  claim every deal: Deal {
+    if (old self).covers(deal) and deal.is_live(is_live) {
+      @covers(deal) or any list in result { leads.any_covers(list, deal) }
+    }
+  }
+
   var taken = [List<Lead>(), List<Lead>(), List<Lead>()], end = @ranks.size
   while end > 0 {
+    invariant 0 <= end <= @ranks.size and every at in end..@ranks.size { @ranks[at] < threshold }
+    invariant @partners.size == @ranks.size
+    invariant every deal: Deal {
+      if (old self).covers(deal) and deal.is_live(is_live) {
+        @covers(deal) or any list in taken { leads.any_covers(list, deal) }
+      }
+    }
+
     first = (end - 1).round_down(lanes)
     ranks = @ranks[first..end]
     var reached: u64 = 0
     if ranks.size == lanes {
       reached = masks.bitmask_x16(lane => ranks[lane] >= threshold)
     } else {
-      for lane, rank in ranks { reached |= u64(Int(rank >= threshold)) << lane }
+      for lane, rank in ranks {
+        invariant every bit in 0..64 {
+          has_bit(reached, bit) == (bit < lane and ranks[bit] >= threshold)
+        }
+
+        reached |= u64(Int(rank >= threshold)) << lane
+      }
     }
 
     // Going backward, whatever moves into a gap has already been looked at.
     while reached != 0 {
+      invariant first <= @ranks.size and every at in first..@ranks.size {
+        @ranks[at] < threshold or has_bit(reached, at - first)
+      }
+
+      invariant @partners.size == @ranks.size
+      invariant every deal: Deal {
+        if (old self).covers(deal) and deal.is_live(is_live) {
+          @covers(deal) or any list in taken { leads.any_covers(list, deal) }
+        }
+      }
+
       lane = reached.bit_width() - 1
       (rank, partner) = (@ranks.swap_remove(first + lane), @partners.swap_remove(first + lane))
       stages = @stages.swap_remove(first + lane)
@@ -137,6 +274,41 @@ inline fn Prospects.take_best(
   taken
 }
 
+// Takes back the leads that have fallen below the threshold, unless they save nothing.
+inline fn Prospects.put_back(edit self, edit found: List<Lead>, threshold: Rank, stages: u8) {
+  proved require every lead in found { lead.owner == @owner }
+  claim @owner == old @owner and every lead in found { lead.owner == @owner }
+  claim if every rank in old @ranks { rank < threshold } {
+    every rank in @ranks { rank < threshold }
+  }
+
+  claim every deal: Deal {
+    if deal.offer.saving > 0 and ((old self).covers(deal) or leads.any_covers(old found, deal)) {
+      @covers(deal) or leads.any_covers(found, deal)
+    }
+  }
+
+  for done, lead in found {
+    invariant @partners.size == @ranks.size
+    invariant every deal: Deal {
+      if (old self).covers(deal) { @covers(deal) }
+    }
+
+    invariant every back in found[..done] {
+      if lowest_saving_rank <= back.rank < threshold {
+        any at in 0..@ranks.size { @ranks[at] == back.rank and @partners[at] == back.partner }
+      }
+    }
+
+    if not (lowest_saving_rank <= lead.rank < threshold) { continue }
+    @ranks.push(lead.rank)
+    @partners.push(lead.partner)
+    @stages.push(stages)
+  }
+
+  found.retain(lead => lead.rank >= threshold)
+}
+
 // Takes the prospects that reach the threshold through the early stages. Returns those that still
 // reach it and are allowed to share, and the best rank among the rest.
 pub simd fn Prospects.explore(
@@ -145,25 +317,39 @@ pub simd fn Prospects.explore(
   tariff: Tariff,
   threshold: Rank,
 ) -> (List<Lead>, Rank) {
+  claim @owner == old @owner and result.1 < max(threshold, 1)
+  claim every deal: Deal {
+    if groups.is_open(deal) and (old self).covers(deal) {
+      leads.any_covers(result.0, deal) or (@covers(deal) and leads.true_rank(deal) <= result.1)
+    }
+  }
+
   proved require tariff.estate == groups.estate
 
   simd512.enable()
   var taken = @take_best(threshold, groups.is_live), found = List<Lead>(), best = 0
   for stage in 0..early_stages {
-    found.extend(taken[stage])
-    leads.follow(groups, tariff, stage, edit found)
-    for lead in found {
-      if not (lowest_saving_rank <= lead.rank < threshold) { continue }
-      @ranks.push(lead.rank)
-      @partners.push(lead.partner)
-      @stages.push(u8(stage + 1))
+    invariant @partners.size == @ranks.size and every rank in @ranks { rank < threshold }
+    invariant every deal: Deal {
+      if groups.is_real(deal) and (old self).covers(deal) {
+        @covers(deal)
+          or leads.any_covers(found, deal)
+          or any later in stage..early_stages + 1 { leads.any_covers(taken[later], deal) }
+      }
     }
 
-    found.retain(lead => lead.rank >= threshold)
+    found.extend(taken[stage])
+    leads.follow(groups, tariff, stage, edit found)
+    @put_back(edit found, threshold, stages: u8(stage + 1))
   }
 
   found.extend(taken[early_stages])
   found.retain(lead => not groups.must_stay_apart(lead.owner, lead.partner))
   for rank in @ranks { best = max(best, rank) }
+  prove every rank in @ranks { rank <= best }
+  prove every deal: Deal {
+    if @covers(deal) { leads.true_rank(deal) <= best }
+  }
+
   (found, best)
 }
