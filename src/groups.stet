@@ -49,9 +49,10 @@ pub data Offer {
 pub type Certainty = estimated | exact_cpu | exact
 
 // Prices come in steps, so savings often tie. The pair whose peaks overlap least then goes first.
+// No two different offers tie, so a heap has only one best.
 pub fn is_better(a: Offer, b: Offer) -> Bool {
-  (a.saving, a.spared.cpu, a.spared.memory, b.older, b.newer)
-    > (b.saving, b.spared.cpu, b.spared.memory, a.older, a.newer)
+  (a.saving, a.spared.cpu, a.spared.memory, b.older, b.newer, Int(a.certainty))
+    > (b.saving, b.spared.cpu, b.spared.memory, a.older, a.newer, Int(b.certainty))
 }
 
 // What a merge would really save, and its combined peak. Only claims use this, to say that the

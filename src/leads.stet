@@ -49,6 +49,11 @@ pub data Lead {
   memory_seen: u8 = 0,
 }
 
+// Neither group has been merged.
+pub spec fn Lead.is_live(self, is_live: [Bool]) -> Bool {
+  is_live.get(@owner) == true and is_live.get(@partner) == true
+}
+
 pub spec fn Lead.covers(self, deal: Deal) -> Bool {
   deal.joins(@owner, @partner) and rank_covers(@rank, deal) and @least_memory <= deal.peak.memory
 }

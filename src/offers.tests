@@ -24,6 +24,6 @@ test "the best live offer comes first, as groups are merged" (steps: u8) {
     all.retain(left => is_live[left.older] and is_live[left.newer])
     all.sort_with((a, b) => is_better(b, a))
     expect offers.best(is_live) == all.last()
-    if Sim.below(3) == 0 and all.pop() is not none { offers.remove_best(is_live) }
+    if Sim.below(3) == 0 and all.pop() is some(best) { offers.remove_best(best, is_live) }
   }
 }

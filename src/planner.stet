@@ -142,7 +142,7 @@ fn Search.best_offer(edit self, groups: Groups, batch: Size) -> Offer? {
       @advance(groups, queue, batch)
     } else {
       top = try leader
-      @offers.remove_best(groups.is_live)
+      @offers.remove_best(top, groups.is_live)
       if top.certainty is :exact { return top }
       if groups.firm_up(top) is some(firmer) { @offers.push(firmer) }
     }
