@@ -12,7 +12,7 @@ import ./units { Amount, PerResource, Resource }
 pub type GroupId = u32
 
 // `cost` is that of the cheapest size that holds the peak.
-pub data Need { peak: PerResource<Amount>, cost: Cost }
+pub data Need { peak: PerResource<Amount>, cost: Cost where it <= prices.prohibitive / 2 }
 
 // `rules` has the positions of the separation rules that name any of the services.
 pub data Group { size: Size, rules: List<Size>, outline: PerResource<Outline> }
@@ -62,6 +62,8 @@ pub data Deal { offer: Offer, peak: PerResource<u32> }
 pub spec fn Deal.joins(self, a: GroupId, b: GroupId) -> Bool {
   (@offer.older == a and @offer.newer == b) or (@offer.older == b and @offer.newer == a)
 }
+
+pub spec fn Deal.has(self, id: GroupId) -> Bool { @offer.older == id or @offer.newer == id }
 
 pub spec fn Deal.is_live(self, is_live: [Bool]) -> Bool {
   @offer.older < @offer.newer < is_live.size and is_live[@offer.older] and is_live[@offer.newer]
@@ -245,6 +247,16 @@ pub spec fn Groups.is_open(self, deal: Deal) -> Bool {
     and may_share(@ledger.members[deal.offer.older], @ledger.members[deal.offer.newer], @estate)
 }
 
+// A group that's live was live before, and hasn't changed.
+pub spec fn Groups.has_kept(self, before: Groups, id: Int) -> Bool {
+  0 <= id < min(@needs.size, before.needs.size)
+    and @needs[id] == before.needs[id]
+    and (not @is_live[id]
+      or (before.is_live[id]
+        and @ledger.totals[id] == before.ledger.totals[id]
+        and @ledger.members[id] == before.ledger.members[id]))
+}
+
 // Reads every hour of the next resource that the offer has only estimated. Returns none if it
 // turns out to save nothing.
 pub fn Groups.firm_up(self, offer: Offer) -> Offer? {
@@ -274,8 +286,14 @@ pub fn Groups.firm_up(self, offer: Offer) -> Offer? {
 // Returns the new group.
 pub fn Groups.merge(edit self, offer: Offer) -> GroupId {
   require offer.certainty is :exact and offer.older < offer.newer
+  proved require every deal: Deal {
+    if @is_open(deal) { not is_better(deal.offer, offer) }
+  }
+
   claim @ledger.demands == old @ledger.demands and @estate == old @estate
   claim result == old @needs.size and @needs.size == result + 1
+  claim not @is_live[offer.older] and not @is_live[offer.newer]
+  claim every id in 0..result { @has_kept(old self, id) }
   claim (old self).is_real(Deal {
     offer,
     peak: PerResource { cpu: @needs[result].peak.cpu, memory: @needs[result].peak.memory },

@@ -22,6 +22,11 @@ pub spec fn true_rank(deal: Deal) -> Int {
   deal.offer.saving * lowest_saving_rank + min(deal.offer.spared.cpu, most_spared)
 }
 
+// No pair that has this group ranks higher.
+pub spec fn top_rank(need: Need) -> Int {
+  need.cost * lowest_saving_rank + min(need.peak.cpu, most_spared)
+}
+
 // Each part of the rank is at least the deal's.
 pub spec fn rank_covers(rank: Rank, deal: Deal) -> Bool {
   claim if result { rank >= true_rank(deal) }
@@ -34,6 +39,8 @@ pub spec fn rank_covers(rank: Rank, deal: Deal) -> Bool {
 pub inline fn rank_of(saving: Int, spared_cpu: u32) -> Rank {
   claim if saving >= 0 {
     result == saving * lowest_saving_rank + min(spared_cpu, most_spared)
+  } else {
+    result < 0
   }
 
   (saving << saving_shift) | Int(min(spared_cpu, most_spared))

@@ -1,5 +1,7 @@
 // Starts with a server for each service, and merges the best-saving pair until no pair saves.
-import ./groups { GroupId, Groups, Offer }
+part proofs/planner
+
+import ./groups { Deal, GroupId, Groups, Offer, is_better }
 import ./hosting { Estate, Server }
 import ./leads { Lead, Rank }
 import ./ledgers { Demand }
@@ -33,8 +35,18 @@ type Search {
   queues: List<Queue>,
   offers: Offers,
 }
+  claim @threshold >= leads.lowest_saving_rank
+  claim every later, service in @waiting {
+    every at in 0..later { @waiting[at].0 <= service.0 }
+  }
+  claim @prospects.size == @roster.ids.size and @best_prospects.size == @prospects.size
+  claim every at, own in @prospects {
+    own.owner == @roster.ids[at] and own.are_within(@best_prospects[at])
+  }
 
 fn Search.new(groups: Groups) -> Search {
+  claim result.misses_nothing(groups)
+
   var waiting = List.filled_by(groups.needs.size, id => {
     (leads.rank_of(groups.needs[id].cost, groups.needs[id].peak.cpu), u32(id))
   })
@@ -46,17 +58,29 @@ fn Search.new(groups: Groups) -> Search {
 }
 
 fn Search.enter(edit self, id: GroupId, groups: Groups) {
+  claim @roster.ids == old @roster.ids + [id] and @best_prospects == old @best_prospects + [0]
+  claim @prospects == old @prospects + [Prospects.none(id)]
+  claim if (old @roster).matches(groups) { @roster.matches(groups) }
+
   @places[id] = @roster.ids.size
   @roster.push(id, groups)
-  @prospects.push(Prospects.none())
+  @prospects.push(Prospects.none(id))
   @best_prospects.push(0)
 }
 
-fn Search.leave(edit self, id: GroupId) {
+fn Search.leave(edit self, id: GroupId, groups: Groups) {
+  require @roster.ids[@places[id]] == id
+  claim every other in old @roster.ids { other == id or @roster.ids.has(other) }
+  claim if (old @roster).matches(groups) { @roster.matches(groups) }
+  claim if (old self).is_explored() { @is_explored() }
+  claim every deal: Deal {
+    if (old self).holds(deal) and not deal.has(id) { @holds(deal) }
+  }
+
   at = @places[id]
   @places[@roster.ids[@roster.ids.size - 1]] = at
   @offers.forget(id)
-  @roster.swap_remove(at)
+  @roster.swap_remove(at, proof_only(groups))
   @prospects.swap_remove(at)
   @best_prospects.swap_remove(at)
 }
@@ -72,65 +96,225 @@ data Job {
 
 // Takes a group's prospects that reach the threshold through the early stages.
 fn Search.explore(self, groups: Groups, edit job: Job) {
-  proved require @tariff.estate == groups.estate
+  proved require @tariff.estate == groups.estate and @roster.matches(groups)
+  claim job.at == old job.at and job.is_done(@threshold)
+  claim if (old job).is_in(@roster.ids) { job.is_in(@roster.ids) }
+  claim every deal: Deal {
+    if groups.is_open(deal) and (old job).is_for(deal, @roster.ids) { job.holds(deal) }
+  }
 
   if job.is_new { job.prospects = Prospects(groups, @tariff, @roster, job.at) }
   (job.found, job.best_left) = job.prospects.explore(groups, @tariff, @threshold)
 }
 
 fn Search.record(edit self, groups: Groups, take job: Job) {
+  proved require job.is_in(@roster.ids) and job.is_done(@threshold) and @best_prospects[job.at] == 0
+  claim @best_prospects == (old @best_prospects).with_item_at(old job.at, old job.best_left)
+  claim every deal: Deal {
+    if groups.is_open(deal) and ((old self).holds(deal) or (old job).holds(deal)) { @holds(deal) }
+  }
+
   @queues[0].add(job.found, groups.is_live)
   @best_prospects[job.at] = job.best_left
   @prospects[job.at] = take job.prospects
 }
 
+// Moves the waiting services that reach the threshold to the roster.
+fn Search.admit(edit self, groups: Groups) {
+  proved require @matches(groups)
+  claim @matches(groups) and every service in @waiting { service.0 < @threshold }
+  claim (old @prospects).is_prefix_of(@prospects)
+  claim every service in old @waiting {
+    @waiting.has(service)
+      or any at in old @prospects.size..@prospects.size { @roster.ids[at] == service.1 }
+  }
+
+  while @waiting.last() is some((rank, id)) and rank >= @threshold {
+    invariant @matches(groups) and (old @prospects).is_prefix_of(@prospects)
+    invariant every service in old @waiting {
+      @waiting.has(service)
+        or any at in old @prospects.size..@prospects.size { @roster.ids[at] == service.1 }
+    }
+
+    @enter(id, groups)
+    @waiting.pop()
+  }
+}
+
+// Takes out the prospects of each group that's new, or has some that reach the threshold.
+fn Search.take_jobs(edit self, first_new: Size) -> List<Job> {
+  claim every rank in @best_prospects { rank < @threshold }
+  claim every job in result { job.is_in(@roster.ids) and @best_prospects[job.at] == 0 }
+  claim every later, job in result {
+    every earlier in 0..later { result[earlier].at < job.at }
+  }
+
+  claim every at, own in old @prospects {
+    (at < first_new and @prospects[at] == own) or any job in result {
+      job.at == at and job.is_new == (at >= first_new) and job.prospects == own
+    }
+  }
+
+  var jobs = List<Job>()
+  for at, id in @roster.ids {
+    invariant @prospects.size == @roster.ids.size and @best_prospects.size == @prospects.size
+    invariant every each, own in @prospects {
+      own.owner == @roster.ids[each] and own.are_within(@best_prospects[each])
+    }
+
+    invariant every done in 0..at { @best_prospects[done] < @threshold }
+    invariant every job in jobs {
+      job.at < at and job.is_in(@roster.ids) and @best_prospects[job.at] == 0
+    }
+
+    invariant every later, job in jobs {
+      every earlier in 0..later { jobs[earlier].at < job.at }
+    }
+
+    invariant every each, own in old @prospects {
+      ((each < first_new or each >= at) and @prospects[each] == own) or any job in jobs {
+        job.at == each and job.is_new == (each >= first_new) and job.prospects == own
+      }
+    }
+
+    is_new = at >= first_new
+    if @best_prospects[at] < @threshold and not is_new { continue }
+    @best_prospects[at] = 0
+    jobs.push(Job { at, is_new, prospects: replace(edit @prospects[at], Prospects.none(id)) })
+  }
+
+  jobs
+}
+
+// Moves on all the prospects that reach the threshold. The groups from `first_new` on are new.
+fn Search.explore_all(edit self, groups: Groups, first_new: Size) {
+  proved require @tariff.estate == groups.estate and @roster.matches(groups)
+  claim every rank in @best_prospects { rank < @threshold }
+  claim every deal: Deal {
+    if groups.is_open(deal) and (old self).will_hold(deal, first_new) { @holds(deal) }
+  }
+
+  var jobs = @take_jobs(first_new)
+  spec given = jobs
+  prove every deal: Deal {
+    if (old self).will_hold(deal, first_new) {
+      @holds(deal) or any job in given { job.is_for(deal, @roster.ids) }
+    }
+  }
+
+  jobs.parallel_each((at, edit job) => {
+    invariant every left in at..given.size { jobs[left] == given[left] }
+    invariant every done in 0..at {
+      jobs[done].at == given[done].at
+        and jobs[done].is_in(@roster.ids)
+        and jobs[done].is_done(@threshold)
+    }
+
+    invariant every done in 0..at {
+      every deal: Deal {
+        if groups.is_open(deal) and given[done].is_for(deal, @roster.ids) { jobs[done].holds(deal) }
+      }
+    }
+
+    @explore(groups, edit job)
+  })
+
+  spec explored = jobs
+  for at, job in take jobs {
+    invariant every rank in @best_prospects { rank < @threshold }
+    invariant every left in at..explored.size { @best_prospects[explored[left].at] == 0 }
+    invariant every deal: Deal {
+      if groups.is_open(deal) and (old self).will_hold(deal, first_new) {
+        @holds(deal) or any left in at..explored.size { explored[left].holds(deal) }
+      }
+    }
+
+    @record(groups, job)
+  }
+}
+
 // Lowers the threshold until about `batch` groups have prospects that reach it.
 fn Search.look_further(edit self, groups: Groups, batch: Size) {
-  proved require @tariff.estate == groups.estate
+  proved require @misses_nothing(groups)
+  claim @misses_nothing(groups)
 
   var ranks = @best_prospects + @waiting.last_items(batch).map(service => service.0)
   ranks.sort()
   @threshold = max(ranks.get(ranks.size - batch) else 0, leads.lowest_saving_rank)
   first_new = @roster.ids.size
-  while @waiting.last() is some((rank, id)) and rank >= @threshold {
-    @enter(id, groups)
-    @waiting.pop()
+  @admit(groups)
+  prove every deal: Deal {
+    if groups.is_open(deal) { @will_hold(deal, first_new) }
   }
 
-  var jobs = List<Job>()
-  for at, rank in @best_prospects {
-    is_new = at >= first_new
-    if rank < @threshold and not is_new { continue }
-    jobs.push(Job { at, is_new, prospects: replace(edit @prospects[at], Prospects.none()) })
-  }
-
-  jobs.parallel_each((_, edit job) => @explore(groups, edit job))
-  for job in take jobs { @record(groups, job) }
+  @explore_all(groups, first_new)
 }
 
-// Takes the best leads in one queue through their next stage.
-fn Search.advance(edit self, groups: Groups, queue: Int, batch: Size) {
+// Takes leads through a stage, and keeps those that may still save.
+fn Search.follow(self, groups: Groups, stage: Int, edit taken: List<Lead>, batch: Size) {
   proved require @tariff.estate == groups.estate
-
-  stage = queue + prospects.early_stages
-  var taken = @queues[queue].take_best(max(batch >> (2 * queue + 3), 1), groups.is_live)
+  claim every deal: Deal {
+    if groups.is_real(deal) and leads.any_covers(old taken, deal) { leads.any_covers(taken, deal) }
+  }
 
   // Only ties make a batch large enough to be worth sharing.
   if taken.size > 8 * batch {
-    taken.parallel_chunks(batch, (_, edit part) => leads.follow(groups, @tariff, stage, edit part))
+    taken.parallel_chunks(batch, (_, edit part) => {
+      invariant every at, lead in taken { lead.still_covers((old taken)[at], groups) }
+
+      leads.follow(groups, @tariff, stage, edit part)
+    })
   } else {
     leads.follow(groups, @tariff, stage, edit taken)
   }
 
   taken.retain(lead => lead.rank >= leads.lowest_saving_rank)
+}
+
+// Takes the best leads in one queue through their next stage.
+fn Search.advance(edit self, groups: Groups, queue: Int, batch: Size) {
+  proved require @tariff.estate == groups.estate
+  claim every deal: Deal {
+    if groups.is_open(deal) and (old self).holds(deal) { @holds(deal) }
+  }
+
+  stage = queue + prospects.early_stages
+  var taken = @queues[queue].take_best(max(batch >> (2 * queue + 3), 1), groups.is_live)
+
+  @follow(groups, stage, edit taken, batch)
   if queue + 1 < @queues.size { return @queues[queue + 1].add(taken, groups.is_live) }
-  for lead in taken { @offers.push(leads.offer_for(groups, lead)) }
+  for at, lead in taken {
+    invariant every deal: Deal {
+      if groups.is_open(deal)
+          and (is_offered(old @offers, deal) or leads.any_covers(taken[..at], deal)) {
+        is_offered(@offers, deal)
+      }
+    }
+
+    @offers.push(leads.offer_for(groups, lead))
+  }
+}
+
+fn Search.firm_up(edit self, groups: Groups, best: Offer) {
+  proved require @offers.is_led_by(best)
+  claim every deal: Deal {
+    if groups.is_open(deal) and (old self).holds(deal) { @holds(deal) }
+  }
+
+  @offers.remove_best(best, groups.is_live)
+  if groups.firm_up(best) is some(firmer) { @offers.push(firmer) }
 }
 
 fn Search.best_offer(edit self, groups: Groups, batch: Size) -> Offer? {
-  proved require @tariff.estate == groups.estate
+  proved require @misses_nothing(groups)
+  claim @misses_nothing(groups)
+  claim every deal: Deal {
+    if groups.is_open(deal) { result is some(best) and not is_better(deal.offer, best) }
+  }
 
   loop {
+    invariant @misses_nothing(groups)
+
     leader = @offers.best(groups.is_live)
     best_offer = leader.map(top => leads.rank_of(top.saving, top.spared.cpu)) else 0
     queue = @queues.find_max_by(queue => queue.best()) else panic("there are stages")
@@ -142,25 +326,62 @@ fn Search.best_offer(edit self, groups: Groups, batch: Size) -> Offer? {
       @advance(groups, queue, batch)
     } else {
       top = try leader
-      @offers.remove_best(top, groups.is_live)
       if top.certainty is :exact { return top }
-      if groups.firm_up(top) is some(firmer) { @offers.push(firmer) }
+      @firm_up(groups, top)
     }
   }
 }
 
+// Compares a group that's just been made with all the others.
+fn Search.introduce(edit self, id: GroupId, groups: Groups) {
+  proved require @tariff.estate == groups.estate and @roster.matches(groups) and @is_explored()
+  claim @roster.ids == old @roster.ids + [id] and @roster.matches(groups) and @is_explored()
+  claim every deal: Deal {
+    if groups.is_open(deal)
+        and ((old self).holds(deal) or any other in old @roster.ids { deal.joins(id, other) }) {
+      @holds(deal)
+    }
+  }
+
+  var job = Job { at: @roster.ids.size, is_new: true, prospects: Prospects.none(id) }
+  @enter(id, groups)
+  @explore(groups, edit job)
+  @record(groups, job)
+}
+
+fn Search.merge(edit self, edit groups: Groups, best: Offer) {
+  proved require @misses_nothing(groups)
+  proved require every deal: Deal {
+    if groups.is_open(deal) { not is_better(deal.offer, best) }
+  }
+
+  claim @misses_nothing(groups)
+  claim groups.ledger.demands == old groups.ledger.demands and groups.estate == old groups.estate
+
+  @leave(best.older, groups)
+  @leave(best.newer, groups)
+  merged = groups.merge(best)
+  prove @roster.matches(groups)
+  prove every deal: Deal {
+    if groups.is_open(deal) and deal.offer.newer != merged {
+      (old groups).is_open(deal) and not deal.has(best.older) and not deal.has(best.newer)
+    }
+  } by {
+    was_open(old groups, groups, deal)
+  }
+
+  @introduce(merged, groups)
+}
+
 fn merge_best_pairs(edit groups: Groups, batch: Size) {
   claim groups.ledger.demands == old groups.ledger.demands and groups.estate == old groups.estate
+  claim every deal: Deal { not groups.is_open(deal) }
 
   var search = Search(groups)
   while search.best_offer(groups, batch) is some(best) {
-    search.leave(best.older)
-    search.leave(best.newer)
-    last = search.roster.ids.size
-    search.enter(groups.merge(best), groups)
-    var job = Job { at: last, is_new: true, prospects: Prospects.none() }
-    search.explore(groups, edit job)
-    search.record(groups, job)
+    invariant search.misses_nothing(groups)
+
+    search.merge(edit groups, best)
   }
 }
 

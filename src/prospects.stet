@@ -77,11 +77,9 @@ pub fn Roster.push(edit self, id: GroupId, groups: Groups) {
   @columns.memory.push(groups.get(id).outline.memory)
 }
 
-pub fn Roster.swap_remove(edit self, at: Int) {
+pub fn Roster.swap_remove(edit self, at: Int, groups: ProofOnly<Groups>) {
   claim @ids == (old @ids).swap_removed(at)
-  claim every groups: Groups {
-    if (old self).matches(groups) { @matches(groups) }
-  }
+  claim if (old self).matches(groups) { @matches(groups) }
 
   @ids.swap_remove(at)
   @costs.swap_remove(at)
@@ -105,7 +103,11 @@ pub spec fn Prospects.covers(self, deal: Deal) -> Bool {
   }
 }
 
-pub fn Prospects.none() -> Prospects { Prospects {} }
+pub spec fn Prospects.are_within(self, best: Rank) -> Bool {
+  every rank in @ranks { rank <= best }
+}
+
+pub fn Prospects.none(owner: GroupId) -> Prospects { Prospects { owner } }
 
 inline fn amounts_at<T: Stored>(amounts: [T], hours: [u32]) -> List<u32> {
   hours.map(hour => amounts[hour].value())
@@ -317,10 +319,10 @@ pub simd fn Prospects.explore(
   tariff: Tariff,
   threshold: Rank,
 ) -> (List<Lead>, Rank) {
-  claim @owner == old @owner and result.1 < max(threshold, 1)
+  claim @owner == old @owner and @are_within(result.1) and result.1 < max(threshold, 1)
   claim every deal: Deal {
     if groups.is_open(deal) and (old self).covers(deal) {
-      leads.any_covers(result.0, deal) or (@covers(deal) and leads.true_rank(deal) <= result.1)
+      leads.any_covers(result.0, deal) or @covers(deal)
     }
   }
 
@@ -347,9 +349,6 @@ pub simd fn Prospects.explore(
   found.retain(lead => not groups.must_stay_apart(lead.owner, lead.partner))
   for rank in @ranks { best = max(best, rank) }
   prove every rank in @ranks { rank <= best }
-  prove every deal: Deal {
-    if @covers(deal) { leads.true_rank(deal) <= best }
-  }
 
   (found, best)
 }
