@@ -203,6 +203,11 @@ pub inline fn Groups.prefetch(self, id: GroupId, resource: Resource, first_busy:
 }
 
 pub fn Groups.live_ids(self) -> List<GroupId> {
+  claim every id in result { id < @is_live.size and @is_live[id] }
+  claim every later, id in result {
+    every at in 0..later { result[at] < id }
+  }
+
   List.filled_by(@slots.size, id => u32(id)).filter(id => @is_live[id])
 }
 

@@ -7,7 +7,7 @@ import ./leads { Lead, Rank }
 import ./ledgers { Demand }
 import ./offers { Offers }
 import ./outlines { BusyHour }
-import ./prices { Money }
+import ./prices { Money, ServerSize }
 import ./prospects { Prospects, Roster }
 import ./queues { Queue }
 import ./tariffs { Tariff }
@@ -416,6 +416,34 @@ spec fn is_sized_exactly(
     and prices.is_cheapest(server.size, estate.sizes, amounts, estate.headroom)
 }
 
+// The two servers' services may share, and a size that costs less than both would hold them.
+spec fn could_save(
+  estate: Estate,
+  demands: [Demand],
+  a: Server,
+  b: Server,
+  size: ServerSize,
+) -> Bool {
+  groups.may_share(a.services, b.services, estate)
+    and size.price.units < a.size.price.units + b.size.price.units
+    and (every service in a.services { service < demands.size })
+    and (every service in b.services { service < demands.size })
+    and every hour in 0..estate.hours {
+      cpu = ledgers.load(demands, a.services, :cpu, hour)
+        + ledgers.load(demands, b.services, :cpu, hour)
+      memory = ledgers.load(demands, a.services, :memory, hour)
+        + ledgers.load(demands, b.services, :memory, hour)
+      prices.leaves_free(cpu, size.capacity.cpu, estate.headroom)
+        and prices.leaves_free(memory, size.capacity.memory, estate.headroom)
+    }
+}
+
+spec fn no_size_saves(estate: Estate, demands: [Demand], a: Server, b: Server) -> Bool {
+  opaque
+
+  every size in estate.sizes { not could_save(estate, demands, a, b, size) }
+}
+
 fn server_for(groups: Groups, id: GroupId) -> Server {
   Server { size: groups.estate.sizes[groups.get(id).size], services: groups.ledger.members[id] }
 }
@@ -441,6 +469,12 @@ pub fn plan(estate: Estate, take demands: List<Demand>, batch: Size = 256) -> Pl
       and result.bill_alone.units == (old demands).sum(demand => estate.cost_alone(demand))
   }
 
+  claim if succeeds {
+    every later, b in result.servers {
+      every at in 0..later { no_size_saves(estate, old demands, result.servers[at], b) }
+    }
+  }
+
   claim fails == any demand in old demands { estate.cost_alone(demand) == prices.prohibitive }
 
   var groups = Groups(estate, demands)
@@ -451,6 +485,18 @@ pub fn plan(estate: Estate, take demands: List<Demand>, batch: Size = 256) -> Pl
   merge_best_pairs(edit groups, batch)
   ids = groups.live_ids().sorted_by(id => groups.ledger.members[id][0])
   servers = ids.map(id => server_for(groups, id))
+  prove every later in 0..ids.size {
+    every at in 0..later { ids[at] != ids[later] }
+  }
+
+  prove every later in 0..ids.size {
+    every at in 0..later {
+      no_size_saves(estate, old demands, servers[at], servers[later])
+    }
+  } by {
+    nothing_is_left(groups, ids[at], ids[later], servers[at], servers[later])
+  }
+
   if not hosting.is_sound(estate, groups.ledger, servers) { panic("the planner broke a rule") }
   found = Plan { servers, peaks: ids.map(id => peaks_of(groups, id)), bill_alone }
   if found.bill() > bill_alone { panic("the planner raised the bill") }
