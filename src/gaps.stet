@@ -7,10 +7,72 @@ import ./units { Amount }
 // One core or one GiB, for a service that has never read above zero.
 const last_resort = 1000
 
+// The highest amount in the first `known` hours that's a whole number of periods from `gap`.
+spec fn highest_like(gap: Int, period: Int, amounts: Series, known: Int) -> Int {
+  opaque
+
+  require period > 0 and known <= amounts.hours()
+  claim result >= 0 and every hour in 0..known {
+    if hour % period == gap % period { amounts.at(hour) <= result }
+  }
+
+  claim result == 0
+    or any hour in 0..known { hour % period == gap % period and amounts.at(hour) == result }
+
+  if known <= 0 { return 0 }
+  earlier = highest_like(gap, period, amounts, known - 1)
+  if (known - 1) % period == gap % period {
+    max(earlier, Int(amounts.at(known - 1)))
+  } else {
+    earlier
+  }
+}
+
+// What an hour counts as, going by just the first `known` hours. This is the rule in NOTES.md.
+pub spec fn counted(amounts: Series, missing: BitSet, known: Int, hour: Int) -> Int {
+  opaque
+
+  require 0 <= hour < known <= amounts.hours()
+  claim if missing.has(hour) { result > 0 } else { result == amounts.at(hour) }
+
+  if missing.has(hour) { stand_in(amounts, known, hour % 168) } else { amounts.at(hour) }
+}
+
+spec fn stand_in(amounts: Series, known: Int, gap: Int) -> Int {
+  require known <= amounts.hours()
+  claim result > 0
+
+  if highest_like(gap, 168, amounts, known) > 0 { return highest_like(gap, 24, amounts, known) }
+  if highest_like(0, 1, amounts, known) > 0 { highest_like(0, 1, amounts, known) } else { 1000 }
+}
+
+pub proof fn later_hours_have_no_say(
+  a: Series,
+  a_missing: BitSet,
+  b: Series,
+  b_missing: BitSet,
+  known: Int,
+  hour: Int,
+) {
+  require 0 <= hour < known <= min(a.hours(), b.hours())
+  require every each in 0..known {
+    a.at(each) == b.at(each) and a_missing.has(each) == b_missing.has(each)
+  }
+
+  claim counted(a, a_missing, known, hour) == counted(b, b_missing, known, hour)
+
+  prove highest_like(hour % 168, 168, a, known) == highest_like(hour % 168, 168, b, known)
+  prove highest_like(hour % 168, 24, a, known) == highest_like(hour % 168, 24, b, known)
+  prove highest_like(0, 1, a, known) == highest_like(0, 1, b, known)
+}
+
 inline fn raise_to<T: Stored>(edit highest: [Amount], amounts: [T]) {
   require amounts.size <= highest.size
   claim every at in 0..highest.size { highest[at] >= (old highest)[at] }
   claim every at, amount in amounts { highest[at] >= amount.value() }
+  claim every at, high in highest {
+    high == (old highest)[at] or (at < amounts.size and high == amounts[at].value())
+  }
 
   for at, amount in amounts { highest[at] = max(highest[at], amount.value()) }
 }
@@ -18,10 +80,16 @@ inline fn raise_to<T: Stored>(edit highest: [Amount], amounts: [T]) {
 // Returns the highest amount at each position in a cycle, such as each hour of the week.
 simd fn highest_in_cycle<T: Stored, period>(amounts: [T]) -> [Amount; period] {
   claim every hour, amount in amounts { amount.value() <= result[hour % period] }
+  claim every at, high in result {
+    high == 0 or any hour, amount in amounts { hour % period == at and amount.value() == high }
+  }
 
   var highest: [Amount; period] = [0; period], start = 0
   while start < amounts.size {
     invariant start >= 0 and start % period == 0
+    invariant every at, high in highest {
+      high == 0 or any hour, amount in amounts { hour % period == at and amount.value() == high }
+    }
 
     raise_to(edit highest, amounts[start..min(start + period, amounts.size)])
     start += period
@@ -32,6 +100,10 @@ simd fn highest_in_cycle<T: Stored, period>(amounts: [T]) -> [Amount; period] {
 
 fn highest_in_week(amounts: Series) -> [Amount; hours_per_week] {
   claim every hour in 0..amounts.hours() { amounts.at(hour) <= result[hour % hours_per_week] }
+  claim every at, high in result {
+    high == 0
+      or any hour in 0..amounts.hours() { hour % hours_per_week == at and amounts.at(hour) == high }
+  }
 
   match amounts {
     :narrow(narrow) => highest_in_cycle(narrow)
@@ -44,7 +116,8 @@ fn highest_in_week(amounts: Series) -> [Amount; hours_per_week] {
 // It's the highest reading at its time of day. But if its hour of the week was never seen busy, it
 // may hide a weekly job, so it counts as the highest reading of all.
 fn stand_ins(amounts: Series) -> List<Amount> {
-  claim result.size == hours_per_week and every stand_in in result { stand_in > 0 }
+  claim result.size == hours_per_week and every amount in result { amount > 0 }
+  claim every gap, amount in result { amount == stand_in(amounts, amounts.hours(), gap) }
   claim every gap in 0..hours_per_week {
     every hour in 0..amounts.hours() {
       if hour % 24 == gap % 24 { result[gap] >= amounts.at(hour) }
@@ -60,6 +133,12 @@ fn stand_ins(amounts: Series) -> List<Amount> {
   }
 
   highest = daily.max() else panic("a day has hours")
+  prove every gap, high in weekly { high == highest_like(gap, 168, amounts, amounts.hours()) }
+  prove every gap in 0..hours_per_week {
+    daily[gap % 24] == highest_like(gap, 24, amounts, amounts.hours())
+  }
+
+  prove highest == highest_like(0, 1, amounts, amounts.hours())
   worst_case: Amount = if highest > 0 { highest } else { last_resort }
   List.filled_by(hours_per_week, hour => if weekly[hour] > 0 {
     daily[hour % hours_per_day]
@@ -83,6 +162,10 @@ pub fn fill(edit amounts: Series, missing: BitSet, first: Size) {
     every hour in 0..amounts.hours() {
       if missing.has(gap) and hour % 24 == gap % 24 { amounts.at(gap) >= (old amounts).at(hour) }
     }
+  }
+
+  claim every hour in first..amounts.hours() {
+    amounts.at(hour) == counted(old amounts, missing, amounts.hours(), hour)
   }
 
   var gap = missing.first_from(first) else return

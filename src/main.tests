@@ -1,4 +1,5 @@
 // These tests run the real main on a simulated machine.
+import sim
 import time
 import server/scenarios { CommandResult, run_command, write_file }
 
@@ -90,6 +91,30 @@ test "the weeks held back have no say in the plan, even to fill a gap" with scen
       ("web", 177, "50,50"),
     ]))
     expect section("HOSTING") == before
+  })
+}
+
+// Changes to a few hours of the day in some weeks, so that gaps and large readings often line up.
+fn any_changes(weeks: [Int], cells: [Str]) -> List<(Str, Int, Str)> {
+  var changes = List<(Str, Int, Str)>()
+  for _ in 0..Sim.below(12) {
+    hour = 168 * sim.one_of(weeks) + sim.one_of([0, 9, 24, 33, 143, 167])
+    changes.push((["web", "batch", "mirror"][Sim.below(3)], hour, cells[Sim.below(cells.size)]))
+  }
+
+  changes
+}
+
+// A reading of 70 also changes how the service's planning hours are stored.
+test "whatever the held-back weeks have, the plan is the same" (_run: u8) with scenarios {
+  planning = any_changes([0], [",", "1,", ",1", "0,0", "3.5,7"])
+  held_back = any_changes([1, 2], [",", "1,", "0,0", "3.9,7.9", "70,70"])
+  with_tool(() => {
+    write_file("history", three_weeks(planning))
+    before = run_command(files).stdout
+    write_file("history", three_weeks(planning + held_back))
+    expect before.contains("HOSTING PLAN")
+    expect run_command(files).stdout.cut_text("HELD-BACK").0 == before.cut_text("HELD-BACK").0
   })
 }
 

@@ -60,6 +60,10 @@ pub fn Series.set(edit self, hour: Int, amount: Amount) {
 
 // Removes and returns the hours from `hour` on.
 pub fn Series.split_off(edit self, hour: Int) -> Series {
+  claim @hours() == hour and result.hours() == (old self).hours() - hour
+  claim every kept in 0..hour { @at(kept) == (old self).at(kept) }
+  claim every later in 0..result.hours() { result.at(later) == (old self).at(hour + later) }
+
   match edit self {
     :narrow(amounts) => :narrow(amounts.split_off(hour))
     :wide(amounts) => :wide(amounts.split_off(hour))
