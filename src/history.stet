@@ -109,6 +109,8 @@ pub fn read_hour(cell: Str, line: Int) -> Hour {
 }
 
 pub fn read_reading(cell: Str, resource: Resource, line: Int) -> Amount? {
+  claim if succeeds { (result is none) == cell.is_blank() }
+
   if cell.is_blank() { none } else { input.read_amount(cell, resource, :up, line) }
 }
 
@@ -119,6 +121,14 @@ pub fn is_too_sparse(row_count: Int, service_count: Size, hours: Size) -> Bool {
 
 // Returns a history that spans the rows, with every reading missing.
 fn blank_history(batches: [Batch]) -> History {
+  claim if succeeds {
+    every service in result.services {
+      every hour in 0..result.hours {
+        service.missing.cpu.has(hour) and service.missing.memory.has(hour)
+      }
+    }
+  }
+
   var names = Set<Text>(), row_count = 0, first = i32.max_value(), last = i32.min_value()
   for batch in batches {
     names.extend(batch.names)
@@ -142,7 +152,71 @@ fn blank_history(batches: [Batch]) -> History {
   history
 }
 
+// Some row gives the service this reading in this hour.
+spec fn was_read(
+  batches: [Batch],
+  name: Str,
+  hour: Int,
+  resource: Resource,
+  amount: Amount,
+) -> Bool {
+  opaque
+
+  any batch in batches {
+    any row in batch.rows {
+      row.service < batch.names.size
+        and batch.names[row.service] == name
+        and row.hour == hour
+        and row.reading.get(resource) == amount
+    }
+  }
+}
+
+// Each of a service's hours is marked as missing, or else has the amount that a row gave it.
+spec fn Service.is_accounted_for(
+  self,
+  amounts: PerResource<Series>,
+  batches: [Batch],
+  start: Hour,
+  hours: Size,
+) -> Bool {
+  opaque
+
+  every resource: Resource {
+    series = amounts.get(resource)
+    series.hours() == hours and every offset in 0..hours {
+      if @missing.get(resource).has(offset) {
+        series.at(offset) == 0
+      } else {
+        was_read(batches, @name, start + offset, resource, series.at(offset))
+      }
+    }
+  }
+}
+
+spec fn is_accounted_for(past: History, amounts: [PerResource<Series>], batches: [Batch]) -> Bool {
+  amounts.size == past.services.size and every at, service in past.services {
+    service.is_accounted_for(amounts[at], batches, past.start, past.hours)
+  }
+}
+
+fn record(edit amounts: Series, edit missing: BitSet, offset: Int, reading: Amount?) {
+  claim amounts.hours() == (old amounts).hours()
+  claim every hour in 0..amounts.hours() {
+    if hour == offset and reading is some(amount) {
+      amounts.at(hour) == amount and not missing.has(hour)
+    } else {
+      amounts.at(hour) == (old amounts).at(hour) and missing.has(hour) == (old missing).has(hour)
+    }
+  }
+
+  amounts.set(offset, reading else return)
+  missing.remove(offset)
+}
+
 fn line_up(batches: [Batch]) -> Readings {
+  claim if succeeds { is_accounted_for(result.past, result.amounts, batches) }
+
   var history = blank_history(batches)
   var amounts = parallel.map(history.services, _ => {
     PerResource { cpu: Series.zeros(history.hours), memory: Series.zeros(history.hours) }
@@ -151,8 +225,18 @@ fn line_up(batches: [Batch]) -> Readings {
   var has_row = List.filled(history.services.size, List.filled(history.hours, false))
   positions = history.positions()
   for batch in batches {
+    invariant is_accounted_for(history, amounts, batches)
+    invariant every name, at in positions {
+      at < history.services.size and history.services[at].name == name
+    }
+
     services = batch.names.map(name => positions.get(name) else panic("each name has a service"))
     for row in batch.rows {
+      invariant is_accounted_for(history, amounts, batches)
+      invariant every name, at in positions {
+        at < history.services.size and history.services[at].name == name
+      }
+
       (service, offset) = (services[row.service], Int(row.hour) - history.start)
       if replace(edit has_row[service][offset], true) {
         fail BadInput {
@@ -161,11 +245,9 @@ fn line_up(batches: [Batch]) -> Readings {
         }
       }
 
-      for resource in Resource.all {
-        amount = row.reading.get(resource) else continue
-        amounts[service].get(resource).set(offset, amount)
-        history.services[service].missing.get(resource).remove(offset)
-      }
+      edit missing = history.services[service].missing
+      record(edit amounts[service].cpu, edit missing.cpu, offset, row.reading.cpu)
+      record(edit amounts[service].memory, edit missing.memory, offset, row.reading.memory)
     }
   }
 
@@ -174,6 +256,8 @@ fn line_up(batches: [Batch]) -> Readings {
 
 // Returns each service's position, by its name.
 pub fn History.positions(self) -> Map<Text, Size> {
+  claim every name, at in result { at < @services.size and @services[at].name == name }
+
   var positions = Map<Text, Size>()
   for at, service in @services { positions[service.name] = at }
   positions
