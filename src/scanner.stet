@@ -116,6 +116,10 @@ fn content(cell: Str) -> Text {
 }
 
 fn stored_reading(cell: Str, resource: Resource) -> i32 {
+  claim if succeeds {
+    simple_content(cell) is some(text) and (result >= reading_base) == not text.is_blank()
+  }
+
   text = simple_content(cell) else fail Unusual {}
   reading = history.read_reading(text, resource, line: 0) catch _ { fail Unusual {} }
   if reading is some(amount) { i32(amount) + reading_base } else { empty_cell }

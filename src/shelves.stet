@@ -4,7 +4,7 @@ import bitset { BitSet }
 import masks
 import ./history { History, Hour, Readings, Service }
 import ./series { Series }
-import ./units { Amount, PerResource }
+import ./units { Amount, PerResource, Resource }
 
 pub const shelf_count = 16
 pub const tile_hours = 64
@@ -25,6 +25,26 @@ pub data Tile { service: u32, number: u32, cells: Cells }
 data Found { rows: u64 = 0, cpu: u64 = 0, memory: u64 = 0 }
 data Stock { amounts: PerResource<Series>, found: List<Found> }
 
+spec fn Tile.has_reading(self, resource: Resource, hour: Size) -> Bool {
+  hour / tile_hours == @number and @cells[2 * (hour % tile_hours) + Int(resource)] >= reading_base
+}
+
+inline fn Found.readings(self, resource: Resource) -> u64 {
+  match resource {
+    :cpu => @cpu
+    :memory => @memory
+  }
+}
+
+spec fn was_found(found: [Found], resource: Resource, hour: Size) -> Bool {
+  hour / tile_hours < found.size
+    and has_bit(found[hour / tile_hours].readings(resource), hour % tile_hours)
+}
+
+spec fn is_stocked(stocks: [Stock?], at: Size, resource: Resource, hour: Size) -> Bool {
+  at < stocks.size and stocks[at] is some(stock) and was_found(stock.found, resource, hour)
+}
+
 pub port Shelves {
   put(shelf: Int, tiles: [Tile])
 }
@@ -43,6 +63,10 @@ pub fn shelf_of(service: u32) -> Int { service % shelf_count }
 
 // Two cores may each have a part of one tile, so what's already there is kept.
 inline fn store_cells(edit amounts: Series, tile: Tile, resource: Int) -> u64 {
+  claim every hour in 0..tile_hours {
+    has_bit(result, hour) == (tile.cells[2 * hour + resource] >= reading_base)
+  }
+
   var cells = [i32(0); tile_hours], read = [u32(0); tile_hours]
   for hour in 0..tile_hours { cells[hour] = tile.cells[2 * hour + resource] }
   for hour in 0..tile_hours {
@@ -72,6 +96,20 @@ fn Stock.new(tile_count: Size) -> Stock {
   }
 }
 
+inline fn Stock.add(edit self, tile: Tile) {
+  claim every resource: Resource {
+    every hour: Size {
+      was_found(@found, resource, hour)
+        == (was_found(old @found, resource, hour) or tile.has_reading(resource, hour))
+    }
+  }
+
+  edit found = @found[tile.number]
+  found.rows |= masks.bitmask_x64(hour => tile.cells[2 * hour] != no_row)
+  found.cpu |= store_cells(edit @amounts.cpu, tile, 0)
+  found.memory |= store_cells(edit @amounts.memory, tile, 1)
+}
+
 inline fn prefetch_hours(amounts: Series, first: Int) {
   match amounts {
     :narrow(all) => for hour in [0, 32, 63] { all.prefetch(first + hour) }
@@ -87,18 +125,33 @@ inline fn prefetch(stocks: [Stock?], tile: Tile) {
   prefetch_hours(stock.amounts.memory, Int(tile.number) * tile_hours)
 }
 
+// The readings that are newly noted are just those that the tiles have.
+spec fn notes_just(stocks: [Stock?], before: [Stock?], tiles: [Tile]) -> Bool {
+  every at: Size {
+    every resource: Resource {
+      every hour: Size {
+        is_stocked(stocks, at, resource, hour)
+          == (is_stocked(before, at, resource, hour) or any tile in tiles {
+            tile.service / shelf_count == at and tile.has_reading(resource, hour)
+          })
+      }
+    }
+  }
+}
+
 simd fn store(edit stocks: List<Stock?>, tile_count: Size, tiles: [Tile]) {
+  claim notes_just(stocks, old stocks, tiles)
+
   for tile in tiles { stocks.prefetch(tile.service / shelf_count) }
   for tile in tiles { prefetch(stocks, tile) }
-  for tile in tiles {
+  for done, tile in tiles {
+    invariant notes_just(stocks, old stocks, tiles[..done])
+
     at = Int(tile.service) / shelf_count
     while stocks.size <= at { stocks.push(none) }
     if stocks[at] is none { stocks[at] = Stock(tile_count) }
     edit stock = stocks[at] else panic("it was just made")
-    edit found = stock.found[tile.number]
-    found.rows |= masks.bitmask_x64(hour => tile.cells[2 * hour] != no_row)
-    found.cpu |= store_cells(edit stock.amounts.cpu, tile, 0)
-    found.memory |= store_cells(edit stock.amounts.memory, tile, 1)
+    stock.add(tile)
   }
 }
 
@@ -107,18 +160,26 @@ fn Shelf.take_stock(edit self, service: Int) -> Stock {
 }
 
 // Most services have no gaps, and their sets take no memory.
-inline fn missing_hours(found: [Found], hours: Size, bits: fn(Found) -> u64) -> BitSet {
-  if found.sum(tile => bits(tile).count_ones()) == hours { return BitSet.new() }
-  BitSet.of_words(found.map(bits)).complement(hours)
+inline fn missing_hours(found: [Found], hours: Size, resource: Resource) -> BitSet {
+  claim every hour in 0..hours { result.has(hour) == not was_found(found, resource, hour) }
+
+  missing = BitSet.of_words(found.map(tile => tile.readings(resource))).complement(hours)
+  if missing.is_empty() { BitSet.new() } else { missing }
 }
 
 // Cuts off the unused end of the last tile. Returns the service, and how many hours had a row.
 simd fn Stock.finish(edit self, name: Str, hours: Size) -> (Service, Int) {
+  claim every resource: Resource {
+    every hour in 0..hours {
+      result.0.missing.get(resource).has(hour) == not was_found(@found, resource, hour)
+    }
+  }
+
   _ = @amounts.cpu.split_off(hours)
   _ = @amounts.memory.split_off(hours)
   missing = PerResource {
-    cpu: missing_hours(@found, hours, tile => tile.cpu),
-    memory: missing_hours(@found, hours, tile => tile.memory),
+    cpu: missing_hours(@found, hours, :cpu),
+    memory: missing_hours(@found, hours, :memory),
   }
 
   (Service { name, missing }, @found.sum(tile => tile.rows.count_ones()))

@@ -2,7 +2,7 @@ import random
 import sim
 import time
 import ./series { Series }
-import ./units { PerResource }
+import ./units { Amount, PerResource }
 
 data Contents {
   start: Int,
@@ -115,6 +115,64 @@ test "a valid history is read as the plain reader reads it" (_run: u8) {
   bytes = any_history()
   expected = plainly(bytes)
   expect expected is not none and streamed(bytes, any_block_size()) == expected
+}
+
+data Written { name: Text, hour: Int, cpu: u32?, memory: u32? }
+
+// Few lengths, so that a gap or a zero often follows a line of the same shape.
+fn any_reading(edit rng: random.Rng, gap_in: Int) -> u32? {
+  if rng.below(gap_in) == 0 { none } else { [u32(0), 1500, 70_000][rng.below(3)] }
+}
+
+// Works out what a reader should find from the values, without reading any text.
+fn as_written(rows: [Written], hours: Int) -> Contents {
+  var expected = Contents { start: 0, hours, services: [], amounts: [] }
+  for name in Set.of(rows.map(row => row.name)).keys().sorted() {
+    var cpu: List<u32?> = List.filled(hours, none), memory: List<u32?> = List.filled(hours, none)
+    for row in rows {
+      if row.name == name { (cpu[row.hour], memory[row.hour]) = (row.cpu, row.memory) }
+    }
+
+    every_hour = List.filled_by(hours, hour => Size(hour))
+    expected.services.push(
+      (
+        name,
+        every_hour.filter(hour => cpu[hour] is none),
+        every_hour.filter(hour => memory[hour] is none),
+      )
+    )
+    expected.amounts.push(PerResource {
+      cpu: Series.of(cpu.map(reading => Amount(reading else 0))),
+      memory: Series.of(memory.map(reading => Amount(reading else 0))),
+    })
+  }
+
+  expected
+}
+
+// With 18 services, some share a shelf.
+test "both readers find just the gaps that were written, and no zero is one" (is_by_hour: Bool) {
+  var rng = random.new(Sim.below(1_000_000)), rows = List<Written>()
+  (services, hours) = sim.one_of([(2, 63), (2, 64), (3, 128), (3, 129), (18, 5), (18, 65)])
+  for service in 0..services {
+    gap_in = [2, 30, 1000][rng.below(3)]
+    for hour in 0..hours {
+      if service > 0 and rng.below(gap_in) == 0 { continue }
+      (cpu, memory) = (any_reading(edit rng, gap_in), any_reading(edit rng, gap_in))
+      rows.push(Written { name: "s{service}", hour, cpu, memory })
+    }
+  }
+
+  if is_by_hour { rows.sort_by(row => row.hour) }
+  var text = "service,hour,cpu,memory\n"
+  for row in rows {
+    cells = [row.cpu, row.memory].map(cell => cell.map(amount => units.amount_text(amount)) else "")
+    text.add("{row.name},{time.format(Moment.from_seconds(row.hour * 3600))},{cells.join(",")}\n")
+  }
+
+  expected = as_written(rows, hours)
+  expect plainly(text) == expected
+  expect streamed(text, any_block_size()) == expected
 }
 
 test "a damaged history is read as the plain reader reads it, or left to it" (byte: u8) {
