@@ -73,16 +73,18 @@ pub type Scanner {
   names: List<Name> = [],
   spellings: List<Text> = [],
   stamps: List<Key>,
-  shapes: Box<Shapes> = Shapes.new(),
+  shapes: Box<Shapes>,
   cursor: Cursor = Cursor {},
   open_tiles: List<Tile> = [],
   outboxes: List<List<Tile>> = List.filled(shelf_count, []),
 }
 
 pub fn Scanner.new(header: Header<4>, expected: Span) -> Scanner {
+  layout = Layout.of(header)
   Scanner {
     header,
-    layout: Layout.of(header),
+    layout,
+    shapes: Shapes.new(layout?.is_memory_first else false),
     expected,
     stamps: List.filled(expected.hours(), Key {}),
   }
@@ -195,8 +197,8 @@ fn Scanner.read_line(edit self, text: [u8], size: Size) {
   (slot, offset) = (@slot_of(name_cell), Int(hour) - @expected.first)
   @names[@cursor.slot].next = slot
   @keep(slot, offset, [cpu, memory])
-  layout = @layout else return
-  @shapes.learn(text, name_cell.size + hour_cell.size + 2, layout.is_memory_first)
+  if @layout is none { return }
+  @shapes.learn(text, name_cell.size + hour_cell.size + 2)
   @stamps[offset] = Key.of(hour_cell)
 }
 

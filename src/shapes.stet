@@ -22,17 +22,50 @@ data Shape {
   bases: [Base; 4] = [empty_cell; 4],
 }
 
+spec fn Shape.wants_digit(self, at: masks.Lane16) -> Bool {
+  @lowest[at] == '0' and @ranges[at] == 9
+}
+
+spec fn Shape.has_first_comma(self, comma: masks.Lane16) -> Bool {
+  @lowest[comma] == ',' and @ranges[comma] == 0 and every at in 0..comma {
+    @wants_digit(at) or (@lowest[at] != ',' and @ranges[at] == 0)
+  }
+}
+
+spec fn Shape.gives_empty(self, is_memory: Bool) -> Bool {
+  @bases[Int(is_memory)] == empty_cell
+    and every at in 0..8 { @order[8 * Int(is_memory) + at] == no_digit }
+}
+
+// A cell only gives a reading if it has to start with a digit.
+spec fn Shape.keeps_gaps(self, is_memory_first: Bool) -> Bool {
+  (@gives_empty(is_memory_first) or @wants_digit(0))
+    and (@gives_empty(not is_memory_first)
+      or any comma in 0..width - 1 { @has_first_comma(comma) and @wants_digit(comma + 1) })
+}
+
 // Returns none unless the text is two plain numbers that need no rounding, and a line's ending.
 fn Shape.of(text: [u8], is_memory_first: Bool) -> Shape? {
+  claim if result is some(shape) { shape.keeps_gaps(is_memory_first) }
+
   (line, some(_)) = text.cut('\n') else return none
   (first, some(second)) = (line.strip_suffix("\r") else line).cut(',') else return none
   var shape = Shape {}
   try shape.place(first, from: 0, resource: Int(is_memory_first))
   try shape.place(second, from: first.size + 1, resource: Int(not is_memory_first))
   for at, byte in text[..line.size + 1] {
+    invariant at <= width and every done in 0..at {
+      if text[done].is_digit() {
+        shape.wants_digit(done)
+      } else {
+        shape.lowest[done] == text[done] and shape.ranges[done] == 0
+      }
+    }
+
     (shape.lowest[at], shape.ranges[at]) = if byte.is_digit() { ('0', 9) } else { (byte, 0) }
   }
 
+  prove first.size < width - 1 and shape.has_first_comma(first.size)
   shape
 }
 
@@ -56,10 +89,16 @@ fn is_digits(text: [u8], most: Int) -> Bool {
 }
 
 // `by_marks` has a position in `known` for each pattern of punctuation, or 0 if it has none.
-pub type Shapes { by_marks: [u8; 1 << width], known: [Shape; 256], newest: u8 }
+pub type Shapes {
+  by_marks: [u8; 1 << width],
+  known: [Shape; 256],
+  newest: u8,
+  pub readonly is_memory_first: Bool,
+}
+  claim every shape in @known { shape.keeps_gaps(@is_memory_first) }
 
-pub fn Shapes.new() -> Box<Shapes> {
-  Box.of(Shapes { by_marks: [0; 1 << width], known: [Shape {}; 256], newest: 0 })
+pub fn Shapes.new(is_memory_first: Bool) -> Box<Shapes> {
+  Box.of(Shapes { by_marks: [0; 1 << width], known: [Shape {}; 256], newest: 0, is_memory_first })
 }
 
 // A bit for each byte of punctuation, up to the line's end. A comma counts twice, to tell it from
@@ -79,10 +118,10 @@ inline fn window(text: [u8], from: Int) -> [u8; width] {
   row
 }
 
-pub simd fn Shapes.learn(edit self, text: [u8], from: Int, is_memory_first: Bool) {
+pub simd fn Shapes.learn(edit self, text: [u8], from: Int) {
   if @read(text, from) is not none { return }
   row = window(text, from)
-  shape = Shape.of(row, is_memory_first) else return
+  shape = Shape.of(row, @is_memory_first) else return
   @newest = @newest % 255 + 1
   @known[@newest] = shape
   @by_marks[marks_of(row, line_ends_of(row))] = @newest
@@ -90,6 +129,14 @@ pub simd fn Shapes.learn(edit self, text: [u8], from: Int, is_memory_first: Bool
 
 // Returns a tile's cells for the processor and the memory, and how many bytes they took.
 pub inline fn Shapes.read(self, text: [u8], from: Int) -> ([i32; 2], Int)? {
+  // An empty cell is never taken for a reading.
+  claim if result is some((cells, _)) {
+    row = text[from..from + width]
+    (cells[Int(@is_memory_first)] == empty_cell or row[0].is_digit())
+      and (cells[Int(not @is_memory_first)] == empty_cell
+        or (row.get(row.find_or_end(',') + 1) is some(byte) and byte.is_digit()))
+  }
+
   row = window(text, from)
   line_ends = line_ends_of(row)
   position = @by_marks[marks_of(row, line_ends)]
@@ -98,6 +145,22 @@ pub inline fn Shapes.read(self, text: [u8], from: Int) -> ([i32; 2], Int)? {
   var digits = [u8(0); width], placed = [u8(0); width]
   for at in 0..width { digits[at] = row[at] -% shape.lowest[at] }
   if masks.bitmask_x16(at => digits[at] <= shape.ranges[at]) != 0xffff { return none }
+  prove every at in 0..width {
+    row[at] == text[from + at] and row[at] -% shape.lowest[at] <= shape.ranges[at]
+  }
+
+  prove every at in 0..width {
+    if shape.wants_digit(at) { row[at].is_digit() }
+  }
+
+  prove every at in 0..width {
+    if shape.ranges[at] == 0 { row[at] == shape.lowest[at] }
+  }
+
+  prove every comma in 0..width {
+    if shape.has_first_comma(comma) { text[from..from + width].find_or_end(',') == comma }
+  }
+
   for at in 0..width {
     placed[at] = if shape.order[at] >= no_digit { 0 } else { digits[Int(shape.order[at] & 15)] }
   }

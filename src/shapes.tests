@@ -27,9 +27,9 @@ fn any_number() -> Text {
 test "numbers that fit are read once their shape is known, in either order" (swapped: Bool) {
   line = "{any_number()},{any_number()}{sim.one_of(["\n", "\r\n"])}"
   text = padded(line)
-  var shapes = Shapes.new()
+  var shapes = Shapes.new(is_memory_first: swapped)
   expect shapes.read(text, 0) is none
-  shapes.learn(text, 0, is_memory_first: swapped)
+  shapes.learn(text, 0)
   ([first, second], size) = try plain_read(text)
   cells = if swapped { [second, first] } else { [first, second] }
   expect shapes.read(text, 0) == if line.size <= width { (cells, size) } else { none }
@@ -37,8 +37,8 @@ test "numbers that fit are read once their shape is known, in either order" (swa
 
 test "whatever one byte becomes, a line is read as the plain version reads it, or not at all" {
   line = each("12.345,6.7\r\n", "99999.999,99999\n", ",1\n", ",\n")
-  var shapes = Shapes.new()
-  shapes.learn(padded(line), 0, is_memory_first: false)
+  var shapes = Shapes.new(is_memory_first: false)
+  shapes.learn(padded(line), 0)
   for at in 0..width {
     for byte in 0..256 {
       var text = padded(line)
@@ -50,7 +50,24 @@ test "whatever one byte becomes, a line is read as the plain version reads it, o
 
 test "a shape isn't learned from numbers that are wrong, or need rounding or a range check" {
   text = padded(each("1.,2\n", ".5,2\n", "1,2,3\n", "1.0001,2\n", "100000,2\n", " 1,2\n", "\n"))
-  var shapes = Shapes.new()
-  shapes.learn(text, 0, is_memory_first: false)
+  var shapes = Shapes.new(is_memory_first: false)
+  shapes.learn(text, 0)
   expect shapes.read(text, 0) is none
+}
+
+// There are more shapes than places to keep them, so later ones take the places of earlier ones.
+test "every shape is read as the plain version reads it, whichever others are known" {
+  var numbers: List<Text> = [""]
+  for whole in ["0", "98", "107", "6543", "99999"] {
+    for fraction in ["", ".0", ".19", ".987"] { numbers.push("{whole}{fraction}") }
+  }
+
+  var shapes = Shapes.new(is_memory_first: false)
+  for ending in ["\n", "\r\n", "\n"] {
+    for line in numbers.flat_map(cpu => numbers.map(memory => "{cpu},{memory}{ending}")) {
+      text = padded(line)
+      shapes.learn(text, 0)
+      expect shapes.read(text, 0) == if line.size <= width { plain_read(text) } else { none }
+    }
+  }
 }
