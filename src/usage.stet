@@ -1,16 +1,23 @@
 // How full a plan's servers get.
 import ./hosting { Server }
 import ./planner { Plan }
+import ./prices { Capacity }
 import ./units { Resource }
 
 // The use of one resource on one server, in one hour.
-pub data Usage { hour: Int, resource: Resource, load: Int, capacity: Int }
+pub data Usage { hour: Int, resource: Resource, load: Int, capacity: Capacity }
 
 pub fn Usage.new(server: Server, resource: Resource, hour: Int, load: Int) -> Usage {
   Usage { hour, resource, load, capacity: server.size.capacity.get(resource) }
 }
 
+pub spec fn Usage.is_as_full(self, load: Int, capacity: Int) -> Bool {
+  @load * capacity >= load * @capacity
+}
+
 pub fn Usage.is_tighter(self, other: Usage) -> Bool {
+  claim result == not other.is_as_full(@load, @capacity)
+
   i128(@load) * other.capacity > i128(other.load) * @capacity
 }
 
