@@ -51,6 +51,8 @@ pub type Certainty = estimated | exact_cpu | exact
 // Prices come in steps, so savings often tie. The pair whose peaks overlap least then goes first.
 // No two different offers tie, so a heap has only one best.
 pub fn is_better(a: Offer, b: Offer) -> Bool {
+  claim if a.saving != b.saving { result == (a.saving > b.saving) }
+
   (a.saving, a.spared.cpu, a.spared.memory, b.older, b.newer, Int(a.certainty))
     > (b.saving, b.spared.cpu, b.spared.memory, a.older, a.newer, Int(b.certainty))
 }

@@ -9,6 +9,12 @@ import ./series { Series }
 import ./units { PerResource, Resource }
 
 pub fn planning_hours(past: History, check_weeks: u32) -> Size {
+  claim if past.hours > 168 * check_weeks {
+    succeeds and past.hours - result == 168 * check_weeks
+  } else {
+    fails
+  }
+
   hours = past.hours - Int(check_weeks) * hours_per_week
   if hours <= 0 {
     fail BadInput {

@@ -17,7 +17,11 @@ import ./units { PerResource, Resource }
 // each.
 pub data Plan { servers: List<Server>, peaks: List<PerResource<BusyHour>>, bill_alone: Money }
 
-pub fn Plan.bill(self) -> Money { @servers.sum(server => server.size.price) }
+pub fn Plan.bill(self) -> Money {
+  claim result.units == @servers.sum(server => server.size.price.units)
+
+  @servers.sum(server => server.size.price)
+}
 
 // A pair that may save moves through these places, and only moves on when it could be the best.
 // 1. It isn't looked at while either service is `waiting`, as too small to be in the best pair.
