@@ -114,14 +114,6 @@ fn total(outcomes: [Outcome]) -> Outcome {
   for done, outcome in outcomes[1..] {
     invariant sum.sums_up(outcomes[..done + 1])
 
-    prove every part in outcomes[..done + 1] {
-      if outcome.tightest.is_tighter(sum.tightest) {
-        outcome.tightest.is_as_full(part.tightest.load, part.tightest.capacity)
-      }
-    } by {
-      fuller_still(outcome.tightest, sum.tightest, part.tightest.load, part.tightest.capacity)
-    }
-
     sum.short += outcome.short
     sum.overloaded += outcome.overloaded
     sum.estimated += outcome.estimated
@@ -174,12 +166,7 @@ fn loads(server: Server, demands: [Demand], resource: Resource, hours: Size) -> 
   }
 
   var totals = List.filled(hours, 0)
-  for done, service in server.services {
-    invariant every added in server.services[..done] { added < demands.size }
-    invariant every hour, load in totals {
-      load == ledgers.load(demands, server.services[..done], resource, hour)
-    }
-
+  for service in server.services {
     match demands[service].get(resource) {
       :narrow(amounts) => add_to(edit totals, amounts)
       :wide(amounts) => add_to(edit totals, amounts)

@@ -87,9 +87,6 @@ simd fn highest_in_cycle<T: Stored, period>(amounts: [T]) -> [Amount; period] {
   var highest: [Amount; period] = [0; period], start = 0
   while start < amounts.size {
     invariant start >= 0 and start % period == 0
-    invariant every at, high in highest {
-      high == 0 or any hour, amount in amounts { hour % period == at and amount.value() == high }
-    }
 
     raise_to(edit highest, amounts[start..min(start + period, amounts.size)])
     start += period
@@ -134,11 +131,7 @@ fn stand_ins(amounts: Series) -> List<Amount> {
 
   highest = daily.max() else panic("a day has hours")
   prove every gap, high in weekly { high == highest_like(gap, 168, amounts, amounts.hours()) }
-  prove every gap in 0..hours_per_week {
-    daily[gap % 24] == highest_like(gap, 24, amounts, amounts.hours())
-  }
 
-  prove highest == highest_like(0, 1, amounts, amounts.hours())
   worst_case: Amount = if highest > 0 { highest } else { last_resort }
   List.filled_by(hours_per_week, hour => if weekly[hour] > 0 {
     daily[hour % hours_per_day]

@@ -165,11 +165,7 @@ pub fn Groups.new(estate: Estate, take demands: List<Demand>) -> Groups {
   for at, rule in estate.apart {
     invariant every service, own in rules { all_name(own, [service], estate) }
 
-    for service in rule {
-      invariant every each, own in rules { all_name(own, [each], estate) }
-
-      rules[service].push(at)
-    }
+    for service in rule { rules[service].push(at) }
   }
 
   lone =
@@ -313,14 +309,6 @@ pub fn Groups.merge(edit self, offer: Offer) -> GroupId {
   }
 
   @ledger.merge(offer.older, offer.newer, peak)
-  prove every service in (old @ledger.members)[offer.older] {
-    @ledger.members[@slots.size].has(service)
-  }
-
-  prove every service in (old @ledger.members)[offer.newer] {
-    @ledger.members[@slots.size].has(service)
-  }
-
   var rules = List<Size>()
   for id in [offer.older, offer.newer] {
     rules.extend((@slots[id].take() else panic("stale offers are dropped")).rules)

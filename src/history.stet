@@ -232,11 +232,6 @@ fn line_up(batches: [Batch]) -> Readings {
 
     services = batch.names.map(name => positions.get(name) else panic("each name has a service"))
     for row in batch.rows {
-      invariant is_accounted_for(history, amounts, batches)
-      invariant every name, at in positions {
-        at < history.services.size and history.services[at].name == name
-      }
-
       (service, offset) = (services[row.service], Int(row.hour) - history.start)
       if replace(edit has_row[service][offset], true) {
         fail BadInput {

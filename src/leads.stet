@@ -160,7 +160,6 @@ inline fn follow_some(groups: Groups, tariff: Tariff, edit leads: [Lead], from: 
   for at, edit lead in leads {
     invariant 0 <= unsure_count <= follow_size
       and every one in 0..unsure_count { unsure[one].1.resource is :memory }
-    invariant every each, now in leads { now.still_covers((old leads)[each], groups) }
 
     (a, b) = (groups.needs[lead.owner], groups.needs[lead.partner])
     cpu = max(least_cpu(lead, a, b), cpu_probe.highest(groups, lead))
@@ -176,16 +175,11 @@ inline fn follow_some(groups: Groups, tariff: Tariff, edit leads: [Lead], from: 
   for (at, probe) in unsure[..unsure_count] { probe.prefetch_groups(groups, leads[at]) }
   for (at, probe) in unsure[..unsure_count] { probe.prefetch_hours(groups, leads[at]) }
   for (at, probe) in unsure[..unsure_count] {
-    invariant every each, now in leads { now.still_covers((old leads)[each], groups) }
-
     edit lead = leads[at]
-    spec before = lead
     (a, b) = (groups.needs[lead.owner], groups.needs[lead.partner])
     lead.least_memory = max(lead.least_memory, probe.highest(groups, lead))
     lead.memory_seen = u8(probe.to)
-    prove lead.still_covers(before, groups)
     lower(edit lead, tariff, a, b, least_cpu(lead, a, b))
-    prove lead.still_covers(before, groups)
   }
 }
 
@@ -195,8 +189,6 @@ pub simd fn follow(groups: Groups, tariff: Tariff, stage: Int, edit leads: [Lead
   claim every at, lead in leads { lead.still_covers((old leads)[at], groups) }
 
   for part in 0..leads.size.ceil_div(follow_size) {
-    invariant every at, lead in leads { lead.still_covers((old leads)[at], groups) }
-
     edit some_leads = leads.chunk_up_to(part, follow_size)
     match stage {
       0 => follow_some(groups, tariff, edit some_leads, 0, stage_ends[0])

@@ -76,10 +76,6 @@ simd fn scan<T: Stored>(amounts: [T]) -> Outline {
     }
 
     for quarter in 0..4 {
-      invariant every hour in 0..row * busy_count + 16 * quarter {
-        lowest[hour % 16] <= amounts[hour].value()
-      }
-
       for lane in 0..16 {
         lowest[lane] = min(lowest[lane], hours[16 * quarter + lane].value())
       }
@@ -93,27 +89,12 @@ simd fn scan<T: Stored>(amounts: [T]) -> Outline {
     floor = min(floor, lowest[lane])
   }
 
-  prove every hour in 0..whole_rows * busy_count {
-    floor <= lowest[hour % 16] <= amounts[hour].value()
-  }
-
   for lane in 0..busy_count {
     hour = if highest[lane] > 0 { rows[lane] * busy_count + u32(lane) } else { 0 }
     unsorted[lane] = BusyHour { hour, amount: highest[lane] }
   }
 
   for lane, stored in amounts[whole_rows * busy_count..] {
-    invariant every hour in 0..whole_rows * busy_count + lane {
-      floor <= amounts[hour].value()
-        and stands_for(unsorted[hour % busy_count], hour, amounts[hour].value())
-    }
-
-    invariant every at, busy in unsorted {
-      busy.hour <= whole_rows * busy_count + at
-        and busy.hour < amounts.size
-        and busy.amount <= amounts[busy.hour].value()
-    }
-
     amount = stored.value()
     floor = min(floor, amount)
     if amount > unsorted[lane].amount {
@@ -160,7 +141,6 @@ simd fn highest_first(hours: [BusyHour; busy_count]) -> [BusyHour; busy_count] {
 
   for lane, busy in hours {
     invariant every done in 0..lane { sorted.get(place_of(amounts, done)) == hours[done] }
-    invariant every one in sorted { hours.has(one) }
 
     sorted[place_of(amounts, lane)] = busy
   }

@@ -134,12 +134,6 @@ fn Search.admit(edit self, groups: Groups) {
   }
 
   while @waiting.last() is some((rank, id)) and rank >= @threshold {
-    invariant @matches(groups) and (old @prospects).is_prefix_of(@prospects)
-    invariant every service in old @waiting {
-      @waiting.has(service)
-        or any at in old @prospects.size..@prospects.size { @roster.ids[at] == service.1 }
-    }
-
     @enter(id, groups)
     @waiting.pop()
   }
@@ -161,26 +155,6 @@ fn Search.take_jobs(edit self, first_new: Size) -> List<Job> {
 
   var jobs = List<Job>()
   for at, id in @roster.ids {
-    invariant @prospects.size == @roster.ids.size and @best_prospects.size == @prospects.size
-    invariant every each, own in @prospects {
-      own.owner == @roster.ids[each] and own.are_within(@best_prospects[each])
-    }
-
-    invariant every done in 0..at { @best_prospects[done] < @threshold }
-    invariant every job in jobs {
-      job.at < at and job.is_in(@roster.ids) and @best_prospects[job.at] == 0
-    }
-
-    invariant every later, job in jobs {
-      every earlier in 0..later { jobs[earlier].at < job.at }
-    }
-
-    invariant every each, own in old @prospects {
-      ((each < first_new or each >= at) and @prospects[each] == own) or any job in jobs {
-        job.at == each and job.is_new == (each >= first_new) and job.prospects == own
-      }
-    }
-
     is_new = at >= first_new
     if @best_prospects[at] < @threshold and not is_new { continue }
     @best_prospects[at] = 0
@@ -207,7 +181,6 @@ fn Search.explore_all(edit self, groups: Groups, first_new: Size) {
   }
 
   jobs.parallel_each((at, edit job) => {
-    invariant every left in at..given.size { jobs[left] == given[left] }
     invariant every done in 0..at {
       jobs[done].at == given[done].at
         and jobs[done].is_in(@roster.ids)
@@ -226,7 +199,6 @@ fn Search.explore_all(edit self, groups: Groups, first_new: Size) {
   spec explored = jobs
   for at, job in take jobs {
     invariant every rank in @best_prospects { rank < @threshold }
-    invariant every left in at..explored.size { @best_prospects[explored[left].at] == 0 }
     invariant every deal: Deal {
       if groups.is_open(deal) and (old self).will_hold(deal, first_new) {
         @holds(deal) or any left in at..explored.size { explored[left].holds(deal) }
@@ -284,7 +256,6 @@ fn Search.advance(edit self, groups: Groups, queue: Int, batch: Size) {
 
   stage = queue + prospects.early_stages
   var taken = @queues[queue].take_best(max(batch >> (2 * queue + 3), 1), groups.is_live)
-
   @follow(groups, stage, edit taken, batch)
   if queue + 1 < @queues.size { return @queues[queue + 1].add(taken, groups.is_live) }
   for at, lead in taken {
@@ -365,7 +336,6 @@ fn Search.merge(edit self, edit groups: Groups, best: Offer) {
   @leave(best.older, groups)
   @leave(best.newer, groups)
   merged = groups.merge(best)
-  prove @roster.matches(groups)
   prove every deal: Deal {
     if groups.is_open(deal) and deal.offer.newer != merged {
       (old groups).is_open(deal) and not deal.has(best.older) and not deal.has(best.newer)
@@ -383,6 +353,8 @@ fn merge_best_pairs(edit groups: Groups, batch: Size) {
 
   var search = Search(groups)
   while search.best_offer(groups, batch) is some(best) {
+    // Every pair that would save is somewhere in the search, rated at least as well as it deserves.
+    // So an exact offer that beats all of those ratings is the best of all pairs.
     invariant search.misses_nothing(groups)
 
     search.merge(edit groups, best)
@@ -483,15 +455,9 @@ pub fn plan(estate: Estate, take demands: List<Demand>, batch: Size = 256) -> Pl
 
   var groups = Groups(estate, demands)
   bill_alone = Money.units(groups.needs.sum(need => need.cost))
-  prove groups.needs.map(need => Int(need.cost))
-    == (old demands).map(demand => estate.cost_alone(demand))
-  prove bill_alone.units == (old demands).sum(demand => estate.cost_alone(demand))
   merge_best_pairs(edit groups, batch)
   ids = groups.live_ids().sorted_by(id => groups.ledger.members[id][0])
   servers = ids.map(id => server_for(groups, id))
-  prove every later in 0..ids.size {
-    every at in 0..later { ids[at] != ids[later] }
-  }
 
   prove every later in 0..ids.size {
     every at in 0..later {

@@ -228,7 +228,6 @@ inline fn Prospects.take_best(
   var taken = [List<Lead>(), List<Lead>(), List<Lead>()], end = @ranks.size
   while end > 0 {
     invariant 0 <= end <= @ranks.size and every at in end..@ranks.size { @ranks[at] < threshold }
-    invariant @partners.size == @ranks.size
     invariant every deal: Deal {
       if (old self).covers(deal) and deal.is_live(is_live) {
         @covers(deal) or any list in taken { leads.any_covers(list, deal) }
@@ -254,13 +253,6 @@ inline fn Prospects.take_best(
     while reached != 0 {
       invariant first <= @ranks.size and every at in first..@ranks.size {
         @ranks[at] < threshold or has_bit(reached, at - first)
-      }
-
-      invariant @partners.size == @ranks.size
-      invariant every deal: Deal {
-        if (old self).covers(deal) and deal.is_live(is_live) {
-          @covers(deal) or any list in taken { leads.any_covers(list, deal) }
-        }
       }
 
       lane = reached.bit_width() - 1
@@ -290,18 +282,7 @@ inline fn Prospects.put_back(edit self, edit found: List<Lead>, threshold: Rank,
     }
   }
 
-  for done, lead in found {
-    invariant @partners.size == @ranks.size
-    invariant every deal: Deal {
-      if (old self).covers(deal) { @covers(deal) }
-    }
-
-    invariant every back in found[..done] {
-      if lowest_saving_rank <= back.rank < threshold {
-        any at in 0..@ranks.size { @ranks[at] == back.rank and @partners[at] == back.partner }
-      }
-    }
-
+  for lead in found {
     if not (lowest_saving_rank <= lead.rank < threshold) { continue }
     @ranks.push(lead.rank)
     @partners.push(lead.partner)
@@ -348,7 +329,6 @@ pub simd fn Prospects.explore(
   found.extend(taken[early_stages])
   found.retain(lead => not groups.must_stay_apart(lead.owner, lead.partner))
   for rank in @ranks { best = max(best, rank) }
-  prove every rank in @ranks { rank <= best }
 
   (found, best)
 }

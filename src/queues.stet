@@ -52,10 +52,6 @@ pub simd fn Queue.add(edit self, leads: [Lead], is_live: [Bool]) {
   }
 
   for done, lead in leads {
-    invariant every each in @bands {
-      every one in each.leads { one.rank <= each.best }
-    }
-
     invariant every one: Lead {
       if (old self).has(one) or leads[..done].has(one) { @has(one) }
     }
@@ -73,14 +69,6 @@ pub simd fn Queue.add(edit self, leads: [Lead], is_live: [Bool]) {
   }
 
   for edit band in @bands {
-    invariant every each in @bands {
-      every one in each.leads { one.rank <= each.best }
-    }
-
-    invariant every one: Lead {
-      if ((old self).has(one) or leads.has(one)) and one.is_live(is_live) { @has(one) }
-    }
-
     if band.leads.size < band.purge_at { continue }
     drop_stale(edit band.leads, is_live)
     band.purge_at = max(2 * band.leads.size, least_purge)

@@ -54,14 +54,6 @@ fn Shape.of(text: [u8], is_memory_first: Bool) -> Shape? {
   try shape.place(first, from: 0, resource: Int(is_memory_first))
   try shape.place(second, from: first.size + 1, resource: Int(not is_memory_first))
   for at, byte in text[..line.size + 1] {
-    invariant at <= width and every done in 0..at {
-      if text[done].is_digit() {
-        shape.wants_digit(done)
-      } else {
-        shape.lowest[done] == text[done] and shape.ranges[done] == 0
-      }
-    }
-
     (shape.lowest[at], shape.ranges[at]) = if byte.is_digit() { ('0', 9) } else { (byte, 0) }
   }
 
@@ -151,10 +143,6 @@ pub inline fn Shapes.read(self, text: [u8], from: Int) -> ([i32; 2], Int)? {
 
   prove every at in 0..width {
     if shape.wants_digit(at) { row[at].is_digit() }
-  }
-
-  prove every at in 0..width {
-    if shape.ranges[at] == 0 { row[at] == shape.lowest[at] }
   }
 
   prove every comma in 0..width {

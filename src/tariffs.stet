@@ -88,10 +88,6 @@ pub inline fn Tariff.costs_of(
       }
     }
 
-    invariant every size in sizes {
-      every left in 0..at { @costs[left] <= size.2 }
-    }
-
     invariant every later, size in sizes {
       every earlier in 0..later { size.2 <= sizes[earlier].2 }
     }

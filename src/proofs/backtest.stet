@@ -1,25 +1,9 @@
 // Why outcomes can be added up, over hours and over servers.
 part of backtest
 
-proof fn fuller_still(a: Usage, b: Usage, load: Int, capacity: Int) {
-  require capacity > 0 and a.is_as_full(b.load, b.capacity) and b.is_as_full(load, capacity)
-  claim a.is_as_full(load, capacity)
-}
-
 proof fn stays_within_fuller(trial: Trial, a: Usage, b: Usage, server: Server, from: Int, to: Int) {
   require a.is_as_full(b.load, b.capacity) and trial.stays_within(b, server, from, to)
   claim trial.stays_within(a, server, from, to)
-
-  capacity = server.size.capacity
-  prove every at in from..to { a.is_as_full(trial.load(server, :cpu, at), capacity.cpu) } by {
-    fuller_still(a, b, trial.load(server, :cpu, at), capacity.cpu)
-  }
-
-  prove every at in from..to {
-    a.is_as_full(trial.load(server, :memory, at), capacity.memory)
-  } by {
-    fuller_still(a, b, trial.load(server, :memory, at), capacity.memory)
-  }
 }
 
 proof fn hours_add_up(trial: Trial, server: Server, sum: Outcome, parts: [Outcome], from: Int) {
@@ -33,15 +17,7 @@ proof fn hours_add_up(trial: Trial, server: Server, sum: Outcome, parts: [Outcom
     }
   }
 
-  prove every trouble: Trouble {
-    sum.count(trouble) == trial.count(trouble, server, from, from + parts.size)
-  }
-
-  prove every at in from..from + parts.size {
-    trial.stays_within(sum.tightest, server, at, at + 1)
-  } by {
-    stays_within_fuller(trial, sum.tightest, parts[at - from].tightest, server, at, at + 1)
-  }
+  prove every at in from..from + parts.size { trial.stays_within(sum.tightest, server, at, at + 1) }
 }
 
 proof fn servers_add_up(

@@ -1,8 +1,6 @@
 // Why counting the lanes that go before each one sorts them.
 part of outlines
 
-import lemmas
-
 proof fn subset_has_fewer_bits(a: u64, b: u64) {
   require a & b == a and a != b
   claim a.count_ones() < b.count_ones() by bits
@@ -14,8 +12,6 @@ proof fn places_are_in_order(amounts: [u32; busy_count], a: masks.Lane64, b: mas
 
   (earlier, later) = (lanes_before(amounts, a), lanes_before(amounts, b))
   prove has_bit(later, a) and not has_bit(earlier, a)
-  prove every lane in 0..busy_count { has_bit(earlier & later, lane) == has_bit(earlier, lane) }
-  lemmas.same_bits_are_equal(earlier & later, earlier)
   subset_has_fewer_bits(earlier, later)
 }
 

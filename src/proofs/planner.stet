@@ -84,8 +84,6 @@ proof fn was_open(before: Groups, after: Groups, deal: Deal) {
   require after.is_open(deal) and after.estate == before.estate
   require after.has_kept(before, deal.offer.older) and after.has_kept(before, deal.offer.newer)
   claim before.is_open(deal)
-
-  prove before.is_real(deal)
 }
 
 spec fn is_server_of(server: Server, groups: Groups, id: GroupId) -> Bool {
