@@ -5,6 +5,10 @@ test "each row is a rule, and padding is ignored" {
   expect parse("a, b,\n\n,,\n\"c, d\",b,a", positions) == [[0, 1], [2, 1, 0]]
 }
 
+test "a blank cell doesn't hide the names after it" {
+  expect parse("a,b,,\"c, d\"\n,a,b", positions) == [[0, 1, 2], [0, 1]]
+}
+
 test "a rule that looks mistyped is refused" {
   expect parse("a,b\na,B", positions) fails BadInput {
     line: some(2),

@@ -1,5 +1,6 @@
 import random
 import sim
+import system { FakeDisk }
 import time
 import ./series { Series }
 import ./units { Amount, PerResource }
@@ -199,6 +200,7 @@ test "a repeated row, a stray date or a cell of several lines is left to the pla
     "a,9999-03-02T00:00:00Z,1,1",
     "\"a\nb\",2026-03-02T00:00:00Z,1,1",
     "b,2026-03-02T00:00:00Z,1,1\r",
+    "\u{feff}b,2026-03-02T00:00:00Z,1,1",
   )
   expect streamed(rows + last, block_bytes) is none
 }
@@ -206,4 +208,23 @@ test "a repeated row, a stray date or a cell of several lines is left to the pla
 test "the cores find the same readings, in whatever order they run" {
   bytes = any_history()
   expect simulate(only: [], () => streamed(bytes, 100)) == plainly(bytes)
+}
+
+// The long name makes the file large enough for the streaming reader to go on and count its rows.
+test "both readers accept a history that has 1% of its rows, and no fewer" {
+  (last, is_accepted) = each(("2026-03-10T07:00:00Z", true), ("2026-03-10T08:00:00Z", false))
+  name = "a".repeat(4000)
+  text = "service,hour,cpu,memory\n{name},2026-03-02T00:00:00Z,1,1\n{name},{last},1,1\n"
+  expect (plainly(text) is not none) == is_accepted
+  expect streamed(text, 1 << 18) == plainly(text)
+}
+
+// What's missing would be in the note, so the rest of the line can't give it away.
+test "a file that has become shorter is left to the plain reader"
+    with Fs, Disk, FileInfo, FileControl = FakeDisk.new() {
+  text = "service,hour,cpu,memory,note\na,2026-03-02T00:00:00Z,1,1,so"
+  io.save("history", text)
+  file = io.open("history")
+  expect read(:file(file), text.size).map(readings => contents(readings)) == plainly(text)
+  expect read(:file(file), text.size + 1) is none
 }
