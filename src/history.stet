@@ -64,6 +64,8 @@ pub fn parse(text: Str, chunk_bytes: Size = 1 << 20) -> Readings {
 fn split_rows(text: Str, chunk_bytes: Size) -> List<Chunk> {
   var chunks = List<Chunk>(), start = 0, lines_before = 0
   for end in split.split_offsets(text.bytes, chunk_bytes) + [text.size] {
+    // A chunk's reader would drop a byte-order mark, as if it were at the start of the file.
+    if text[end..].starts_with("\u{feff}") { continue }
     chunks.push(Chunk { text: text[start..end], lines_before })
     lines_before += text.bytes[start..end].count(byte => byte == '\n')
     start = end

@@ -57,3 +57,8 @@ test "a damaged file gets the same verdict whole as in chunks" (position: u16, n
   text = bytes.utf8_lossy()
   expect complaint(text, 1) == complaint(text, 1000)
 }
+
+test "a row that starts with a byte-order mark is read the same, however the file is split" {
+  text = "{heading}a,2026-03-02T00:00:00Z,1,1\n\u{feff}a,2026-03-02T01:00:00Z,1,1\n"
+  expect parse(text, each(1, 1000)).past.services.map(service => service.name) == ["a", "\u{feff}a"]
+}
