@@ -35,7 +35,8 @@
 - Two rows for one service and hour are refused, even if they agree.
 - A history that lacks over 99% of its rows is refused, since a date is probably mistyped.
 - A separation rule is refused if it names an unknown service, one service twice, or only one.
-- Names are compared exactly, apart from spaces around them.
+- Names are compared exactly, apart from spaces around them. A byte-order mark is only ignored at
+  the start of a file.
 - Readings are rounded up to a thousandth, and capacities down. How full a server is rounds up.
 - A price has at most two decimal places, and is at most 10,000,000,000.
 - "Each alone" is the cheapest size for each service with the same headroom, not today's bill.

@@ -72,23 +72,51 @@ checks its report.
   Where a great many pairs tie, as when all readings are whole numbers, it can take several seconds.
 
 ## How sure it is
-**Proved,** for every input:
-- The vector code that reads all of a pair's hours finds exactly their highest sum (src/peaks.stet).
-- In every planning hour, a group's demand is the sum of its services' (src/ledgers.stet).
-- Filling gaps leaves real readings alone. A missing one counts as more than zero, and as at least
-  the highest of the readings it's filled from at that time of day (src/gaps.stet).
-- The size that's chosen for a peak is the cheapest that keeps the headroom (src/prices.stet).
+The proofs cover every input, and are about runs that finish. None says that the program can't panic
+or run forever.
 
-**Checked on every run:** every service is placed exactly once, services that must stay apart don't
-share, and each server is a listed size that keeps its headroom in every planning hour. It's proved
-that the check passes exactly those plans, if each server has a group that the planner has added up
-(src/hosting.stet), and that the planner returns no other.
+**Proved of the plan** (src/planner.stet), given each service's demand in the planning hours:
+- A server's two peaks are exactly the most that its services use together in any hour, and each
+  comes with the first hour that has it. Its size is the cheapest that keeps the headroom.
+- The vector code that reads all of a pair's hours finds exactly their highest sum (src/peaks.stet).
+- No estimate underrates a pair, and the search never loses one that may share and would save. So no
+  such pair is better than the offer that's taken, and no two of a plan's servers that may share
+  could save by it.
+- "Each alone" is the sum of each service's cheapest size. The planner refuses just those estates in
+  which no size holds some service.
+
+**Proved of missing readings and the held-back weeks,** given which readings are missing:
+- Every real reading is passed on unchanged, in its own hour. Every missing one is filled as
+  NOTES.md says, so it counts as more than zero, and as at least the highest of the readings it's
+  filled from at that time of day (src/periods.stet, src/gaps.stet).
+- Changing the held-back weeks' readings or gaps changes no service's demand in a planning hour.
+- For each server, and for each held-back week, the short, overloaded and estimated hours are those
+  that a plain count gives, and no hour is fuller than the tightest (src/backtest.stet).
+
+**Proved of the readers,** in parts:
+- The plain reader takes a blank cell for no reading. From the rows that it has parsed, each hour is
+  marked as missing unless a row gave it the amount that it holds (src/history.stet).
+- Neither of the streaming reader's parsers takes an empty cell for a reading (src/scanner.stet,
+  src/shapes.stet). A shelf notes just the readings in the tiles that it's sent, and an hour is
+  marked as missing just if none was noted (src/shelves.stet).
+
+**Checked on every run,** which panics and prints no plan if a check fails:
+- Every service is placed exactly once, services that must stay apart don't share, and each server
+  is a listed size that keeps its headroom in every planning hour. It's proved that this check
+  passes exactly those plans, if each server has a group that the planner has added up
+  (src/hosting.stet).
+- Each merge saves money, and has just the combined peak and the saving that its offer gave.
+- The plan costs no more than a server for each service.
 
 **Only tested:**
-- Reading the files, including noticing which readings are missing. The streaming reader is compared
-  with the plain one, and test/exports.py has the built program read one history in many layouts.
-- That the held-back weeks don't affect the plan.
-- That the planner passes its check, never raises the bill, and merges as a plain version does. That
-  includes finding each group's own peak and busy hours, and never passing over the best pair.
-- The report's figures. test/department.py works out the peaks, the bill and the short hours of a
-  600-service plan again from the files.
+- The rest of reading the files: finding rows and cells, the value of a number or a time, and
+  getting each line to the right service's tile and shelf. Both readers are compared with the values
+  that a history was written from, and with each other on damaged ones. test/exports.py has the
+  built program read one history in many layouts.
+- That the search ends and passes its checks, and how it breaks ties. It's compared with a plain
+  planner.
+- That the whole command gives the same plan whatever the held-back weeks have, and refuses a
+  service that has no readings to plan on.
+- Choosing each server's tightest planning hour from its two peaks, and printing the report.
+  test/plain_report.py works out every table again from the readings, with its own planner.
+  test/department.py does that for the peaks, the bill and the short hours of 600 services.
