@@ -155,6 +155,14 @@ test "the separation file can't be forgotten, and options are in range" with sce
   })
 }
 
+test "a second separation file can't hide the first one's rules" with scenarios {
+  with_tool(() => {
+    write_file("first", "batch,web\n")
+    expect run_command("history --prices prices --apart first --apart apart")
+      == refusal(2, "--apart was given twice (see --help)")
+  })
+}
+
 test "the tightest hours come first, by whichever resource is fuller" with scenarios {
   with_tool(() => {
     write_file("history", three_weeks([("mirror", 167, "3.9,7.801")]))
