@@ -35,6 +35,7 @@
 - Two rows for one service and hour are refused, even if they agree.
 - A history that lacks over 99% of its rows is refused, since a date is probably mistyped.
 - A separation rule is refused if it names an unknown service, one service twice, or only one.
+- An option that's given twice is refused, so that no file or limit is dropped without a word.
 - Names are compared exactly, apart from spaces around them. A byte-order mark is only ignored at
   the start of a file.
 - Readings are rounded up to a thousandth, and capacities down. How full a server is rounds up.

@@ -85,7 +85,7 @@ fn run(options: Options) -> Text {
 }
 
 fn main() -> u8 {
-  options = cli.read<Options>("canshare") catch e { return cli.report(e) }
+  options = cli.read<Options>("canshare", reject_repeats: true) catch e { return cli.report(e) }
   text = run(options) catch failure {
     return io.report(failure.exit_code, "canshare: {system.unquoted_line(failure.message)}")
   }

@@ -163,6 +163,14 @@ test "a second separation file can't hide the first one's rules" with scenarios 
   })
 }
 
+test "no other option can be given twice either" with scenarios {
+  option = each("--prices", "--headroom", "--check-weeks", "--tightest")
+  with_tool(() => {
+    expect run_command("{files} {option} 1 {option} 2")
+      == refusal(2, "{option} was given twice (see --help)")
+  })
+}
+
 test "the tightest hours come first, by whichever resource is fuller" with scenarios {
   with_tool(() => {
     write_file("history", three_weeks([("mirror", 167, "3.9,7.801")]))
