@@ -132,6 +132,16 @@ test "there's no plan if a service can't be sized" with scenarios {
   })
 }
 
+// Joining files that each begin with a byte-order mark leaves one at the start of a row.
+test "a byte-order mark can't turn one service into two" with scenarios {
+  with_tool(() => {
+    row = "batch,2026-03-02T05"
+    write_file("history", three_weeks().replace(row, "\u{feff}{row}"))
+    expect run_command(files)
+      == refusal(2, "history: two services' names look the same: batch and <U+FEFF>batch")
+  })
+}
+
 test "bad input is blamed on its file" with scenarios {
   with_tool(() => {
     expect run_command("{files} --check-weeks 3")
