@@ -1,6 +1,7 @@
 // These tests run the real main on a simulated machine.
 import sim
 import time
+import unicode
 import server/scenarios { CommandResult, run_command, write_file }
 
 const price_list = "size,cpu,memory,price\nsmall,5,10,100\nlarge,10,20,1200.50\n"
@@ -139,6 +140,56 @@ test "a byte-order mark can't turn one service into two" with scenarios {
     write_file("history", three_weeks().replace(row, "\u{feff}{row}"))
     expect run_command(files)
       == refusal(2, "history: two services' names look the same: batch and <U+FEFF>batch")
+  })
+}
+
+fn any_char_with(property: Str) -> Char {
+  ranges = unicode.property_ranges(property) else panic("Unicode has it")
+  range = ranges.chunk(Sim.below(ranges.size / 2), 2)
+  Char.of(u32(range[0] + Sim.below(range[1] - range[0] + 1))) else panic("it's no surrogate")
+}
+
+// Another way to write "caf\u{e9} 1", which a reader of the report couldn't tell from it.
+fn any_lookalike() -> Text {
+  (unseen, space) = (any_char_with("Default_Ignorable_Code_Point"), any_char_with("Zs"))
+  wide_space = if space == ' ' { '\u{a0}' } else { space }
+  sim.one_of([
+    "{unseen}caf\u{e9} 1",
+    "ca{unseen}f\u{e9} 1",
+    "caf\u{e9} 1 {unseen}",
+    "{wide_space}caf\u{e9} 1",
+    "caf\u{e9}{wide_space}1",
+    "caf\u{e9} 1{wide_space}",
+    "cafe\u{301} 1",
+    "cafe{unseen}\u{301} 1",
+  ])
+}
+
+// Runs the command on two services, and then on two sizes, that have these names.
+fn run_with_names(first: Str, second: Str) -> [CommandResult; 2] {
+  rest = "2026-03-02T00:00:00Z,1,1"
+  write_file("apart", "")
+  write_file("history", "service,hour,cpu,memory\n{first},{rest}\nd,{rest}\n{second},{rest}\n")
+  as_services = run_command("{files} --check-weeks 0")
+  write_file("history", "service,hour,cpu,memory\nweb,{rest}\n")
+  write_file("prices", "size,cpu,memory,price\n{first},2,2,1\n{second},4,4,2\n")
+  [as_services, run_command("{files} --check-weeks 0")]
+}
+
+test "there's no plan if two services or two sizes look the same" (_run: u8) with scenarios {
+  lookalike = any_lookalike()
+  with_tool(() => {
+    [as_services, as_sizes] = run_with_names("caf\u{e9} 1", lookalike)
+    expect as_services.exit_code == 2 and as_services.stderr.contains("names look the same")
+    expect as_sizes.exit_code == 2 and as_sizes.stderr.ends_with("is listed twice\n")
+  })
+}
+
+test "names that can be told apart are accepted" with scenarios {
+  other = each("cafe 1", "Caf\u{e9} 1", "caf\u{e9}1", "caf\u{e9} \u{b9}", "\u{feff}caf\u{e9} 2")
+  with_tool(() => {
+    [as_services, as_sizes] = run_with_names("caf\u{e9} 1", other)
+    expect as_services.stdout.contains("Each alone  3 servers") and as_sizes.exit_code == 0
   })
 }
 
