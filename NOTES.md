@@ -38,6 +38,8 @@
 - An option that's given twice is refused, so that no file or limit is dropped without a word.
 - Names are compared exactly, apart from spaces around them. A byte-order mark is only ignored at
   the start of a file.
+- Two services, or two sizes, are refused if their names differ only in invisible characters, in
+  kinds of space, or in how an accent is encoded.
 - Readings are rounded up to a thousandth, and capacities down. How full a server is rounds up.
 - A price has at most two decimal places, and is at most 10,000,000,000.
 - "Each alone" is the cheapest size for each service with the same headroom, not today's bill.

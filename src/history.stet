@@ -6,6 +6,7 @@ import time
 import csv/split
 import ./input { BadInput }
 import ./series { Series }
+import ./spelling
 import ./units { Amount, PerResource, Resource }
 
 pub const hours_per_day = 24
@@ -258,4 +259,19 @@ pub fn History.positions(self) -> Map<Text, Size> {
   var positions = Map<Text, Size>()
   for at, service in @services { positions[service.name] = at }
   positions
+}
+
+// Two names that look the same would put one service in the plan twice, and a separation rule
+// would only hold for one of them.
+pub fn History.check_names(self) {
+  var by_appearance = Map<Text, Text>()
+  for service in @services {
+    appearance = spelling.appearance(service.name)
+    if by_appearance.get(appearance) is some(earlier) {
+      both = "{spelling.spelled_out(earlier)} and {spelling.spelled_out(service.name)}"
+      fail BadInput { message: "two services' names look the same: {both}" }
+    }
+
+    by_appearance[appearance] = service.name
+  }
 }

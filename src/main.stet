@@ -68,6 +68,7 @@ fn load_history(file: cli.File) -> Readings {
 fn run(options: Options) -> Text {
   sizes = load(options.prices, text => prices.parse(text))
   Readings { past, amounts } = load_history(options.history)
+  blaming(options.history, () => past.check_names())
   apart = load(options.apart, text => separation.parse(text, past.positions()))
   hours = blaming(options.history, () => periods.planning_hours(past, options.check_weeks))
   blaming(options.history, () => periods.check_measured(past, hours))

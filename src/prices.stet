@@ -1,6 +1,7 @@
 // The price list, and the choice of a server size for a peak.
 import csv
 import ./input { BadInput }
+import ./spelling
 import ./units { Amount, PerResource }
 
 pub type Money = Decimal(2)
@@ -107,7 +108,10 @@ pub fn parse(text: Str) -> List<ServerSize> {
     line = reader.line
     name = reader.row[name_at].trim()
     if name.is_empty() { fail BadInput { line, message: "the size has no name" } }
-    if not names.add(name) { fail BadInput { line, message: "{name} is listed twice" } }
+    if not names.add(spelling.appearance(name)) {
+      fail BadInput { line, message: "{name} is listed twice" }
+    }
+
     capacity = PerResource {
       cpu: read_capacity(reader.row[cpu_at], :cpu, line),
       memory: read_capacity(reader.row[memory_at], :memory, line),

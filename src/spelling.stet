@@ -1,0 +1,21 @@
+// Tells when two names that are written differently would look the same in the report.
+import unicode
+
+// Names look the same if they differ only in invisible characters, in which kinds of space they
+// have, or in whether an accent is a character of its own.
+pub fn appearance(name: Str) -> Text {
+  var visible = ""
+  for char in name.chars {
+    if unicode.is_default_ignorable(char) { continue }
+    visible.push_char(if char.is_space() { ' ' } else { char })
+  }
+
+  unicode.nfc(visible.trim())
+}
+
+// Shows what's hidden in a name, as in "<U+FEFF>web".
+pub fn spelled_out(name: Str) -> Text {
+  name.char_list()
+    .map(char => if char is ' '..='~' { "{char}" } else { "<U+{Int(char).hex(4).upper_ascii()}>" })
+    .join("")
+}
