@@ -1,18 +1,40 @@
 # Notes
 
 ## Open questions
+- **What should a missing reading count as?** SPEC.md only says "never idle", which is taken to mean
+  never zero. It counts as the service's highest reading at that time of day. If that hour of the
+  week has no reading above zero, it counts as the highest reading of all, and if every reading is
+  zero, as one core or one GiB.
+
+  **That can be the service's idle level, even in the middle of a rare peak.** Say that payroll
+  idles at 0.05 cores, runs once at 7 cores from 01:00 to 05:00, and has no reading for that 03:00.
+  The gap counts as 0.05, so payroll shares a 10-core server with a backup that takes 7 cores at
+  03:00. Safer rules cost more, above all after an outage. These are the monthly bills for 600
+  services from sample/make_large_department.py, which would cost 156,886 alone:
+
+  | A gap counts as | As made up | With no readings at 2026-02-11 17:00 |
+  |-|-|-|
+  | What it does now | 62,222 | 67,343 |
+  | At least the hours on either side too, which only covers gaps of an hour or two | 62,464 | 74,502 |
+  | The service's highest reading of all | 63,422 | 98,581 |
 - **Does every pair have to be read in full?** SPEC.md says that SIMD finds the highest combined
   demand "for every pair". That's taken to mean that the merges have to be just those that doing so
   would give. A pair is passed over while some of its hours already show that another saves more.
   Every pair that's merged has its exact combined peak.
-- **What should a missing reading count as?** SPEC.md only says "never idle". Counting it as the
-  service's all-time peak would let one hour of monitoring outage put every service at its peak at
-  once, and wipe out the saving. So it counts as the service's highest reading at that time of day.
-  If that hour of the week has no reading above zero, it counts as the highest reading of all,
-  and if every reading is zero, as one core or one GiB.
 - **What about a service that can't be sized?** One may be too large for every server size, or have
   no processor or no memory reading in the planning hours. Placing it could break rule 3, and
   leaving it out would break rule 1. So the command names every such service, and prints no plan.
+  One service that started in the held-back weeks is enough for that. It could instead be sized from
+  those weeks, against rule 6, or be listed as not placed.
+- **Should a long stretch with no rows be refused?** One row dated 2062 among a year of 2026 is under
+  the 99% limit below. It moves the held-back weeks to 2062, where no server runs short, and raised
+  one bill by 15%. The report gives those dates, and says that 100.0% of the check was filled in.
+- **Are `Web` and `web` one service?** They're taken to be two, so if a service is respelled partway
+  through the history, a separation rule holds for only the spelling that it names. Such a pair
+  could be refused, as names that look the same are.
+- **Should the report say more about its input?** It doesn't say how many separation rules it read,
+  so an emptied file or a failed pipe looks like having none. And it prints a name that has a comma
+  as it is, so `tax, customs` looks like two services.
 
 ## Rules that must always hold
 1. Every service is placed exactly once.

@@ -70,6 +70,7 @@ checks its report.
 - **Comparing.** A few busy hours show the most that a pair could save. All of a pair's hours are
   read only if it could be the best, so the merges are the same as if every pair were read in full.
   Where a great many pairs tie, as when all readings are whole numbers, it can take several seconds.
+  So can a very long separation file: 800,000 rows take about 5 s, and 2 million about 14 s.
 
 ## How sure it is
 The proofs cover every input, and are about runs that finish. None says that the program can't panic
@@ -88,8 +89,10 @@ or run forever.
 **Proved of missing readings and the held-back weeks,** given which readings are missing:
 - Every real reading is passed on unchanged, in its own hour. Every missing one is filled as
   NOTES.md says, so it counts as more than zero, and as at least the highest of the readings it's
-  filled from at that time of day (src/periods.stet, src/gaps.stet).
-- Changing the held-back weeks' readings or gaps changes no service's demand in a planning hour.
+  filled from at that time of day (src/periods.stet, src/gaps.stet). That may be no more than the
+  service uses when it's idle, so a gap can hide part of a rare peak.
+- Changing the held-back weeks' readings or gaps changes no service's demand in a planning hour, if
+  the history still ends in the same hour. Its last row decides which weeks are held back.
 - For each server, and for each held-back week, the short, overloaded and estimated hours are those
   that a plain count gives, and no hour is fuller than the tightest (src/backtest.stet).
 
@@ -113,6 +116,8 @@ or run forever.
   getting each line to the right service's tile and shelf. Both readers are compared with the values
   that a history was written from, and with each other on damaged ones. test/exports.py has the
   built program read one history in many layouts.
+- Reading the separation rules and the price list, and refusing names that look the same. The checks
+  above go by the services, rules and sizes that were read.
 - That the search ends and passes its checks, and how it breaks ties. It's compared with a plain
   planner.
 - That the whole command gives the same plan whatever the held-back weeks have, and refuses a
