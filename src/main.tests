@@ -6,13 +6,18 @@ import server/scenarios { CommandResult, run_command, write_file }
 
 const price_list = "size,cpu,memory,price\nsmall,5,10,100\nlarge,10,20,1200.50\n"
 const files = "history --prices prices --apart apart"
+const heading: Text = "service,hour,cpu,memory\n"
+
+// `hour` counts from the start of Monday 2026-03-02.
+fn row(name: Str, hour: Int, cells: Str) -> Text {
+  "{name},{time.format(Moment.from_seconds(1_772_409_600 + hour * 3600))},{cells}\n"
+}
 
 // Three weeks from Monday 2026-03-02. `web` and `mirror` are busy by day, and `batch` by night.
 // `changes` replaces the cpu and memory cells of a service, at an hour counted from the start.
 fn three_weeks(changes: [(Str, Int, Str)] = []) -> Text {
-  var text = "service,hour,cpu,memory\n"
+  var text = copy heading
   for hour in 0..3 * 168 {
-    stamp = time.format(Moment.from_seconds(1_772_409_600 + hour * 3600))
     for name in ["web", "batch", "mirror"] {
       is_busy = if name == "batch" { hour % 24 < 4 } else { 9 <= hour % 24 < 17 }
       usual = if is_busy { "3,2" } else { "0.5,1" }
@@ -20,7 +25,7 @@ fn three_weeks(changes: [(Str, Int, Str)] = []) -> Text {
           .first_where(change => change.0 == name and change.1 == hour)
           .map(change => change.2)
         else usual
-      text.add("{name},{stamp},{cells}\n")
+      text.add(row(name, hour, cells))
     }
   }
 
@@ -37,6 +42,16 @@ fn with_tool(scene: fn()) {
       scene()
     },
   )
+}
+
+// The sizes have 10 and 20 cores.
+fn with_history(rows: Str, apart: Str, scene: fn()) {
+  with_tool(() => {
+    write_file("history", heading + rows)
+    write_file("prices", "size,cpu,memory,price\nmedium,10,32,100.00\nlarge,20,64,190.00\n")
+    write_file("apart", apart)
+    scene()
+  })
 }
 
 fn refusal(exit_code: u8, message: Str) -> CommandResult {
@@ -80,6 +95,69 @@ test "a missing reading can't make room for another service" with scenarios {
   with_tool(() => {
     write_file("history", three_weeks([("web", 1, ",1")]))
     expect section("Planned").contains("Shared      3 servers")
+  })
+}
+
+test "a gap in the middle of a one-off peak isn't idle" with scenarios {
+  var rows = ""
+  for hour in 0..176 {
+    rows.add(row("backup", hour, if hour % 24 == 3 { "7,2" } else { "0.05,2" }))
+    if hour == 171 { continue }
+    rows.add(row("payroll", hour, if 169 <= hour <= 173 { "7,2" } else { "0.05,2" }))
+  }
+
+  with_history(rows, "", () => {
+    expect section("HOSTING", "--check-weeks 0")
+      .ends_with("\n     1  large  190.00      14.000     4.000  backup, payroll")
+    expect section("TIGHTEST", "--check-weeks 0")
+      .ends_with("2026-03-09 03:00  70.0%  14.000 of 20 cores")
+  })
+}
+
+test "a gap counts as the lower of the readings around it, in each resource" with scenarios {
+  var rows = ""
+  for hour in 0..184 {
+    rows.add(row("backup", hour, match hour % 24 {
+      3 => "7,1"
+      10 => "6,1"
+      13 => "0.05,11"
+      else => "0.05,1"
+    }))
+
+    rows.add(row("payroll", hour, match hour {
+      169 | 179 => "7,2"
+      170..=172 | 178 => ",2"
+      173 => "4,2"
+      180 => "0.05,9"
+      181 => "0.05,"
+      182 => "0.05,12"
+      else => "0.05,2"
+    }))
+  }
+
+  with_history(rows, "", () => {
+    expect section("HOSTING", "--check-weeks 0")
+      .ends_with("\n     1  large  190.00      11.000    20.000  backup, payroll")
+  })
+}
+
+// The first of the two missing hours is the last planning hour.
+test "only a held-back gap goes by readings on both sides of the planning's end" with scenarios {
+  var rows = ""
+  for hour in 0..340 {
+    rows.add(row("backup", hour, if 3 <= hour % 24 <= 4 { "7,2" } else { "0.05,2" }))
+    rows.add(row("payroll", hour, match hour {
+      170 | 173 => "7,2"
+      171 | 172 => ",2"
+      else => "0.05,2"
+    }))
+  }
+
+  with_history(rows, "", () => {
+    expect section("HOSTING", "--check-weeks 1")
+      .ends_with("\n     1  medium  100.00       7.050     4.000  backup, payroll")
+    expect section("SERVERS", "--check-weeks 1")
+      .ends_with("1      1           1          1  2026-03-09 04:00  140.0%  14.000 of 10 cores")
   })
 }
 
@@ -136,8 +214,8 @@ test "there's no plan if a service can't be sized" with scenarios {
 // Joining files that each begin with a byte-order mark leaves one at the start of a row.
 test "a byte-order mark can't turn one service into two" with scenarios {
   with_tool(() => {
-    row = "batch,2026-03-02T05"
-    write_file("history", three_weeks().replace(row, "\u{feff}{row}"))
+    start = "batch,2026-03-02T05"
+    write_file("history", three_weeks().replace(start, "\u{feff}{start}"))
     expect run_command(files)
       == refusal(2, "history: two services' names look the same: batch and <U+FEFF>batch")
   })
