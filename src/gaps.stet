@@ -46,6 +46,13 @@ spec fn stand_in(amounts: Series, known: Int, gap: Int) -> Int {
   if highest_like(0, 1, amounts, known) > 0 { highest_like(0, 1, amounts, known) } else { 1000 }
 }
 
+// Both hours have a real reading, and no hour between them has.
+pub spec fn are_neighbors(missing: BitSet, before: Int, after: Int) -> Bool {
+  not missing.has(before)
+    and not missing.has(after)
+    and every between in before + 1..after { missing.has(between) }
+}
+
 pub proof fn later_hours_have_no_say(
   a: Series,
   a_missing: BitSet,

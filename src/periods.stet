@@ -70,6 +70,20 @@ spec fn no_gap_is_idle(missing: BitSet, start: Size, period: Series) -> Bool {
   }
 }
 
+// However long a gap is, demand doesn't dip in it below both of the readings around it. Only those
+// up to the end of its period count.
+spec fn no_gap_dips(amounts: Series, missing: BitSet, start: Size, period: Series) -> Bool {
+  start + period.hours() <= amounts.hours() and every hour in 0..period.hours() {
+    every before in 0..start + hour {
+      every after in start + hour + 1..start + period.hours() {
+        if gaps.are_neighbors(missing, before, after) {
+          period.at(hour) >= min(amounts.at(before), amounts.at(after))
+        }
+      }
+    }
+  }
+}
+
 // Cuts off and returns the held-back hours. Their gaps are filled from the whole history, so that
 // one can't hide growth. No later reading helps to fill a gap in the planning hours.
 fn hold_back(edit amounts: Series, missing: BitSet, hours: Size) -> Series {
@@ -106,6 +120,14 @@ pub fn divide(past: History, take amounts: List<PerResource<Series>>, hours: Siz
     every resource: Resource {
       no_gap_is_idle(service.missing.get(resource), 0, result.planning[at].get(resource))
         and no_gap_is_idle(service.missing.get(resource), hours, result.held_back[at].get(resource))
+    }
+  }
+
+  claim every at, service in past.services {
+    every resource: Resource {
+      (read, missing) = ((old amounts)[at].get(resource), service.missing.get(resource))
+      no_gap_dips(read, missing, 0, result.planning[at].get(resource))
+        and no_gap_dips(read, missing, hours, result.held_back[at].get(resource))
     }
   }
 
