@@ -1,22 +1,6 @@
 # Notes
 
 ## Open questions
-- **What should a missing reading count as?** SPEC.md only says "never idle", which is taken to mean
-  never zero. It counts as the service's highest reading at that time of day. If that hour of the
-  week has no reading above zero, it counts as the highest reading of all, and if every reading is
-  zero, as one core or one GiB.
-
-  **That can be the service's idle level, even in the middle of a rare peak.** Say that payroll
-  idles at 0.05 cores, runs once at 7 cores from 01:00 to 05:00, and has no reading for that 03:00.
-  The gap counts as 0.05, so payroll shares a 10-core server with a backup that takes 7 cores at
-  03:00. Safer rules cost more, above all after an outage. These are the monthly bills for 600
-  services from sample/make_large_department.py, which would cost 156,886 alone:
-
-  | A gap counts as | As made up | With no readings at 2026-02-11 17:00 |
-  |-|-|-|
-  | What it does now | 62,222 | 67,343 |
-  | At least the hours on either side too, which only covers gaps of an hour or two | 62,464 | 74,502 |
-  | The service's highest reading of all | 63,422 | 98,581 |
 - **Does every pair have to be read in full?** SPEC.md says that SIMD finds the highest combined
   demand "for every pair". That's taken to mean that the merges have to be just those that doing so
   would give. A pair is passed over while some of its hours already show that another saves more.
@@ -41,7 +25,8 @@
 2. Services that must stay apart never share a server.
 3. Each server keeps the required headroom, in processor and memory, in every planning hour.
 4. Combined peaks match a plain version exactly.
-5. Missing readings never count as idle.
+5. Missing readings never count as idle. Each counts as at least its stand-in, and as at least the
+   lower of the two readings around it. Both are defined below.
 6. The weeks held back for checking have no say in the plan.
 7. The plan never costs more than giving each service a server of its own.
 
@@ -50,6 +35,13 @@
   or stopped early has missing readings for the rest.
 - The held-back weeks are the last 168-hour stretches, and needn't begin on a Monday. At least one
   hour has to be left to plan on.
+- A missing reading counts as its stand-in, or as the lower of the two readings around it if that's
+  more. Processor and memory are taken separately.
+  - The stand-in is the service's highest reading at that time of day. If that hour of the week has
+    no reading above zero, it's the highest reading of all, and if every reading is zero, one core
+    or one GiB.
+  - The readings around it are the service's nearest real ones before and after, however far away,
+    and even if they're zero. If there's none on one side, it counts as its stand-in.
 - A gap in the planning hours is filled from those hours alone. One in the held-back weeks is filled
   from the whole history, so that it can't hide growth.
 - Running short in the held-back weeks is reported, and doesn't change the exit code.

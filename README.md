@@ -48,6 +48,10 @@ a missing reading, and NOTES.md says what it counts as.
     payroll,2026-03-02T09:00:00Z,3.25,12
     payroll,2026-03-02T11:00:00+01:00,,12.5
 
+A gap in the middle of a peak counts as busy. But nothing can show whether a gap at a peak's very
+start or end, or one that covers a whole peak, was busy. Such a gap may count as no more than the
+service's idle level, so look at the report's missing readings for services whose peaks are rare.
+
 **The price list** has each size's monthly price, in any one currency.
 
     size,cpu,memory,price
@@ -89,8 +93,8 @@ or run forever.
 **Proved of missing readings and the held-back weeks,** given which readings are missing:
 - Every real reading is passed on unchanged, in its own hour. Every missing one is filled as
   NOTES.md says, so it counts as more than zero, and as at least the highest of the readings it's
-  filled from at that time of day (src/periods.stet, src/gaps.stet). That may be no more than the
-  service uses when it's idle, so a gap can hide part of a rare peak.
+  filled from at that time of day. If those include one on each side of it, it also counts as at
+  least the lower of the nearest two (src/periods.stet, src/gaps.stet).
 - Changing the held-back weeks' readings or gaps changes no service's demand in a planning hour, if
   the history still ends in the same hour. Its last row decides which weeks are held back.
 - For each server, and for each held-back week, the short, overloaded and estimated hours are those

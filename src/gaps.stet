@@ -28,14 +28,62 @@ spec fn highest_like(gap: Int, period: Int, amounts: Series, known: Int) -> Int 
   }
 }
 
+// Both hours have a real reading, and no hour between them has.
+pub spec fn are_neighbors(missing: BitSet, before: Int, after: Int) -> Bool {
+  not missing.has(before)
+    and not missing.has(after)
+    and every between in before + 1..after { missing.has(between) }
+}
+
+// The nearest hour before this one that has a real reading, or -1.
+spec fn read_before(missing: BitSet, hour: Int) -> Int {
+  opaque
+
+  require hour >= 0
+  claim -1 <= result < hour and (result == -1 or not missing.has(result))
+  claim every between in result + 1..hour { missing.has(between) }
+
+  if hour > 0 and missing.has(hour - 1) { read_before(missing, hour - 1) } else { hour - 1 }
+}
+
+// The nearest hour after this one that has a real reading, or `known` if none before that has.
+spec fn read_after(missing: BitSet, known: Int, hour: Int) -> Int {
+  opaque
+
+  require hour < known
+  claim hour < result <= known and (result == known or not missing.has(result))
+  claim every between in hour + 1..result { missing.has(between) }
+  decreases known - hour
+
+  next = hour + 1
+  if next < known and missing.has(next) { read_after(missing, known, next) } else { next }
+}
+
+// The lower of the two real readings around a gap, or 0 if it has none on one side.
+spec fn lower_neighbor(amounts: Series, missing: BitSet, known: Int, gap: Int) -> Int {
+  require 0 <= gap < known <= amounts.hours()
+
+  (before, after) = (read_before(missing, gap), read_after(missing, known, gap))
+  if before < 0 or after == known { 0 } else { min(amounts.at(before), amounts.at(after)) }
+}
+
 // What an hour counts as, going by just the first `known` hours. This is the rule in NOTES.md.
 pub spec fn counted(amounts: Series, missing: BitSet, known: Int, hour: Int) -> Int {
   opaque
 
   require 0 <= hour < known <= amounts.hours()
   claim if missing.has(hour) { result > 0 } else { result == amounts.at(hour) }
+  claim if missing.has(hour) { result >= stand_in(amounts, known, hour % 168) }
+  claim every before in 0..hour {
+    every after in hour + 1..known {
+      if are_neighbors(missing, before, after) {
+        result >= min(amounts.at(before), amounts.at(after))
+      }
+    }
+  }
 
-  if missing.has(hour) { stand_in(amounts, known, hour % 168) } else { amounts.at(hour) }
+  if not missing.has(hour) { return amounts.at(hour) }
+  max(stand_in(amounts, known, hour % 168), lower_neighbor(amounts, missing, known, hour))
 }
 
 spec fn stand_in(amounts: Series, known: Int, gap: Int) -> Int {
@@ -44,13 +92,6 @@ spec fn stand_in(amounts: Series, known: Int, gap: Int) -> Int {
 
   if highest_like(gap, 168, amounts, known) > 0 { return highest_like(gap, 24, amounts, known) }
   if highest_like(0, 1, amounts, known) > 0 { highest_like(0, 1, amounts, known) } else { 1000 }
-}
-
-// Both hours have a real reading, and no hour between them has.
-pub spec fn are_neighbors(missing: BitSet, before: Int, after: Int) -> Bool {
-  not missing.has(before)
-    and not missing.has(after)
-    and every between in before + 1..after { missing.has(between) }
 }
 
 pub proof fn later_hours_have_no_say(
@@ -71,6 +112,8 @@ pub proof fn later_hours_have_no_say(
   prove highest_like(hour % 168, 168, a, known) == highest_like(hour % 168, 168, b, known)
   prove highest_like(hour % 168, 24, a, known) == highest_like(hour % 168, 24, b, known)
   prove highest_like(0, 1, a, known) == highest_like(0, 1, b, known)
+  prove read_before(a_missing, hour) == read_before(b_missing, hour)
+  prove read_after(a_missing, known, hour) == read_after(b_missing, known, hour)
 }
 
 inline fn raise_to<T: Stored>(edit highest: [Amount], amounts: [T]) {
@@ -115,7 +158,7 @@ fn highest_in_week(amounts: Series) -> [Amount; hours_per_week] {
   }
 }
 
-// Returns what a gap counts as, for each hour of the week.
+// Returns the least that a gap counts as, for each hour of the week.
 //
 // It's the highest reading at its time of day. But if its hour of the week was never seen busy, it
 // may hide a weekly job, so it counts as the highest reading of all.
@@ -147,6 +190,33 @@ fn stand_ins(amounts: Series) -> List<Amount> {
   })
 }
 
+// Fills the missing hours from `gap` up to the next real reading, and returns where they end. The
+// readings around them may show that the service was busier than its stand-ins.
+fn fill_run(edit amounts: Series, missing: BitSet, gap: Size, by_hour: [Amount]) -> Size {
+  require gap < amounts.hours() and by_hour.size == hours_per_week
+  claim amounts.hours() == (old amounts).hours()
+  claim result == read_after(missing, amounts.hours(), gap)
+  claim every hour in 0..amounts.hours() {
+    amounts.at(hour)
+      == if gap <= hour < result {
+        max(by_hour[hour % 168], lower_neighbor(old amounts, missing, amounts.hours(), gap))
+      } else {
+        (old amounts).at(hour)
+      }
+  }
+
+  var before = gap - 1, after = gap + 1
+  while before >= 0 and missing.has(before) { before -= 1 }
+  while after < amounts.hours() and missing.has(after) { after += 1 }
+  has_both = before >= 0 and after < amounts.hours()
+  lower: Amount = if has_both { min(amounts.at(before), amounts.at(after)) } else { 0 }
+  for hour in gap..after {
+    amounts.set(hour, max(by_hour[hour % hours_per_week], lower))
+  }
+
+  after
+}
+
 // Fills the gaps from the hour `first` on, going by all the hours. Each gap has to hold 0 so far.
 pub fn fill(edit amounts: Series, missing: BitSet, first: Size) {
   claim amounts.hours() == (old amounts).hours()
@@ -175,13 +245,13 @@ pub fn fill(edit amounts: Series, missing: BitSet, first: Size) {
     invariant every hour in 0..amounts.hours() {
       amounts.at(hour)
         == if first <= hour < gap and missing.has(hour) {
-          by_hour[hour % hours_per_week]
+          counted(old amounts, missing, amounts.hours(), hour)
         } else {
           (old amounts).at(hour)
         }
     }
 
-    amounts.set(gap, by_hour[gap % hours_per_week])
-    gap = missing.first_from(gap + 1) else amounts.hours()
+    end = fill_run(edit amounts, missing, gap, by_hour)
+    gap = missing.first_from(end) else amounts.hours()
   }
 }

@@ -27,7 +27,10 @@ fn plain_filled(readings: [Amount?]) -> List<Amount> {
   List.filled_by(readings.size, hour => {
     if readings[hour] is some(amount) { return amount }
     usual = daily[hour % hours_per_day]
-    if min(usual, weekly[hour % hours_per_week]) > 0 { usual } else { worst_case }
+    least = if min(usual, weekly[hour % hours_per_week]) > 0 { usual } else { worst_case }
+    some(some(before)) = readings[..hour].last_where(other => other is not none) else return least
+    some(some(after)) = readings[hour..].first_where(other => other is not none) else return least
+    max(least, min(before, after))
   })
 }
 
@@ -61,3 +64,31 @@ test "a gap in an hour of the week that was never seen busy counts as the highes
 }
 
 test "a gap isn't idle even if every reading is" { expect filled([0, none, 0]) == [0, 1000, 0] }
+
+// Both readings are at noon, so that's the only time of day that counts as more.
+test "a gap in a peak counts as the lower of the readings around it, however long it is" {
+  var readings = fortnight()
+  (readings[36], readings[132]) = each((Amount(700), Amount(70_000)), (Amount(70_000), Amount(700)))
+  for hour in 37..132 { readings[hour] = none }
+  amounts = filled(readings)
+  for hour in 37..132 {
+    expect amounts[hour] == if hour % 24 == 12 { 70_000 } else { 700 }
+  }
+
+  expect filled(readings, first: 100)[100..] == amounts[100..]
+}
+
+test "a zero beside a gap is a real reading" {
+  var readings = fortnight()
+  for at, reading in [some(Amount(700)), some(Amount(0)), none, some(Amount(700))] {
+    readings[40 + at] = reading
+  }
+
+  expect filled(readings)[40..44] == [700, 0, 10, 700]
+}
+
+test "a gap with no reading on one side isn't raised by the other" {
+  var readings = fortnight()
+  (readings[0], readings[1], readings[334], readings[335]) = (none, 700, 700, none)
+  expect filled(readings)[0] == 10 and filled(readings)[335] == 10
+}

@@ -73,6 +73,8 @@ spec fn no_gap_is_idle(missing: BitSet, start: Size, period: Series) -> Bool {
 // However long a gap is, demand doesn't dip in it below both of the readings around it. Only those
 // up to the end of its period count.
 spec fn no_gap_dips(amounts: Series, missing: BitSet, start: Size, period: Series) -> Bool {
+  opaque
+
   start + period.hours() <= amounts.hours() and every hour in 0..period.hours() {
     every before in 0..start + hour {
       every after in start + hour + 1..start + period.hours() {
@@ -82,6 +84,18 @@ spec fn no_gap_dips(amounts: Series, missing: BitSet, start: Size, period: Serie
       }
     }
   }
+}
+
+proof fn divided_gaps_never_dip(
+  amounts: Series,
+  missing: BitSet,
+  hours: Size,
+  planning: Series,
+  held_back: Series,
+) {
+  require is_divided(amounts, missing, hours, planning, held_back)
+  claim no_gap_dips(amounts, missing, 0, planning)
+  claim no_gap_dips(amounts, missing, hours, held_back)
 }
 
 // Cuts off and returns the held-back hours. Their gaps are filled from the whole history, so that
@@ -153,6 +167,21 @@ pub fn divide(past: History, take amounts: List<PerResource<Series>>, hours: Siz
       memory: hold_back(edit amounts[service].memory, missing.memory, hours),
     }
   })
+
+  prove every at, service in past.services {
+    every resource: Resource {
+      (read, missing) = ((old amounts)[at].get(resource), service.missing.get(resource))
+      no_gap_dips(read, missing, hours, held_back[at].get(resource))
+    }
+  } by {
+    divided_gaps_never_dip(
+      (old amounts)[at].get(resource),
+      service.missing.get(resource),
+      hours,
+      amounts[at].get(resource),
+      held_back[at].get(resource),
+    )
+  }
 
   Periods { planning: amounts, held_back }
 }

@@ -39,7 +39,14 @@ def filled(readings):
         was_seen_busy = highest(readings[hour % WEEK :: WEEK]) > 0
         return highest(readings[hour % 24 :: 24] if was_seen_busy else readings) or 1000
 
-    return [stand_in(hour) if reading is None else reading for hour, reading in enumerate(readings)]
+    def nearest(hours):
+        return next((readings[hour] for hour in hours if readings[hour] is not None), 0)
+
+    def counted(gap):
+        before, after = nearest(reversed(range(gap))), nearest(range(gap, len(readings)))
+        return max(stand_in(gap), min(before, after))
+
+    return [counted(hour) if reading is None else reading for hour, reading in enumerate(readings)]
 
 
 def any_readings(rng, planning, hours, step):
