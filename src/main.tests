@@ -211,6 +211,27 @@ test "there's no plan if a service can't be sized" with scenarios {
   })
 }
 
+// A first row at 00:00, six more, and then one at `last_hour`.
+fn with_late_row(last_hour: Int) -> Text {
+  var rows = ""
+  for hour, cpu in [1, 2, 3, 2, 1, 1, 1] { rows.add(row("web", hour, "{cpu},4")) }
+  rows + row("web", last_hour, "1,4")
+}
+
+test "a row that comes over four weeks after the rest is refused" with scenarios {
+  with_history(with_late_row(680), "", () => {
+    expect run_command("{files} --check-weeks 0") == refusal(
+      2,
+      "history: over four weeks between 2026-03-02 06:00 and 2026-03-30 08:00 have no rows. Is a date wrong?",
+    )
+
+    write_file("history", heading + with_late_row(679))
+    expect section("Planned", "--check-weeks 0").contains("2026-03-30 07:00 UTC (680 hours)")
+    expect section("HOSTING", "--check-weeks 0").ends_with("100.00       3.000     4.000  web")
+    expect section("MISSING", "--check-weeks 0").ends_with(" 672                0  web")
+  })
+}
+
 // Joining files that each begin with a byte-order mark leaves one at the start of a row.
 test "a byte-order mark can't turn one service into two" with scenarios {
   with_tool(() => {
