@@ -219,6 +219,40 @@ test "both readers accept a history that has 1% of its rows, and no fewer" {
   expect streamed(text, 1 << 18) == plainly(text)
 }
 
+// Stretches of 30 hours with these numbers of hours between them. In each hour just one of the two
+// services has a row, and a whole stretch's cells may be empty. The names are long so that the
+// streaming reader goes on.
+fn with_silences(silences: [Int]) -> Text {
+  var rng = random.new(Sim.below(1_000_000)), rows = List<Text>(), hour = 0
+  for silence in [0] + silences {
+    hour += silence
+    (cells, services) = (sim.one_of(["1,1", ","]), sim.one_of(["a", "b", "ab"]))
+    for _ in 0..30 {
+      name = "{Char(services[rng.below(services.size)])}".repeat(600)
+      rows.push("{name},{time.format(Moment.from_seconds(hour * 3600))},{cells}\n")
+      hour += 1
+    }
+  }
+
+  if Sim.below(2) == 0 { rng.shuffle(edit rows) }
+  "service,hour,cpu,memory\n" + rows.join("")
+}
+
+test "both readers accept a history unless over four weeks have no row at all" (_run: u8) {
+  silences = List.filled_by(1 + Sim.below(3), _ => sim.one_of([1, 671, 672, 672, 673, 740]))
+  text = with_silences(silences)
+  expect streamed(text, 1 << 18) == plainly(text)
+  if silences.find_where(silence => silence > 672) is some(at) {
+    timeline = history.History { start: 0, hours: 0, services: [] }
+    before = 30 * (at + 1) + silences[..at].sum() - 1
+    sides = "{timeline.hour_text(before)} and {timeline.hour_text(before + silences[at] + 1)}"
+    expect history.parse(text) fails input.BadInput { line: none, message }
+      and message.contains(sides)
+  } else {
+    expect plainly(text) is not none
+  }
+}
+
 // What's missing would be in the note, so the rest of the line can't give it away.
 test "a file that has become shorter is left to the plain reader"
     with Fs, Disk, FileInfo, FileControl = FakeDisk.new() {
