@@ -10,9 +10,6 @@
   leaving it out would break rule 1. So the command names every such service, and prints no plan.
   One service that started in the held-back weeks is enough for that. It could instead be sized from
   those weeks, against rule 6, or be listed as not placed.
-- **Should a long stretch with no rows be refused?** One row dated 2062 among a year of 2026 is under
-  the 99% limit below. It moves the held-back weeks to 2062, where no server runs short, and raised
-  one bill by 15%. The report gives those dates, and says that 100.0% of the check was filled in.
 - **Are `Web` and `web` one service?** They're taken to be two, so if a service is respelled partway
   through the history, a separation rule holds for only the spelling that it names. Such a pair
   could be refused, as names that look the same are.
@@ -48,6 +45,8 @@
 - A timestamp has to be the start of an hour in UTC. Times of day, and the report's, are in UTC.
 - Two rows for one service and hour are refused, even if they agree.
 - A history that lacks over 99% of its rows is refused, since a date is probably mistyped.
+- Failing that, it's refused if more than 672 consecutive hours have no row from any service. A row
+  with empty cells counts. The message gives the hours on either side of the earliest such stretch.
 - A separation rule is refused if it names an unknown service, one service twice, or only one.
 - An option that's given twice is refused, so that no file or limit is dropped without a word.
 - Names are compared exactly, apart from spaces around them. A byte-order mark is only ignored at

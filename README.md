@@ -42,7 +42,8 @@ All three are CSV. `cpu` is in cores and `memory` in GiB, as plain decimals up t
 may come in any order, and others are ignored.
 
 **The history** has a row for each service and hour, in any order. An empty cell or an absent row is
-a missing reading, and NOTES.md says what it counts as.
+a missing reading, and NOTES.md says what it counts as. A history is refused if over four weeks on
+end have no row at all, since a date is probably wrong.
 
     service,hour,cpu,memory
     payroll,2026-03-02T09:00:00Z,3.25,12
@@ -106,6 +107,9 @@ or run forever.
 - Neither of the streaming reader's parsers takes an empty cell for a reading (src/scanner.stet,
   src/shapes.stet). A shelf notes just the readings in the tiles that it's sent, and an hour is
   marked as missing just if none was noted (src/shelves.stet).
+- Given which hours have a row, the earliest stretch of over four weeks without one is found, and
+  no shorter one is taken for it (src/history.stet). Noting those hours, and refusing the history
+  for it, are only tested.
 
 **Checked on every run,** which panics and prints no plan if a check fails:
 - Every service is placed exactly once, services that must stay apart don't share, and each server

@@ -122,6 +122,42 @@ pub fn is_too_sparse(row_count: Int, service_count: Size, hours: Size) -> Bool {
   row_count * 100 < service_count * hours
 }
 
+// The most hours on end in which no service need have a row.
+const longest_silence = 4 * hours_per_week
+
+// Both hours have a row, and the more than 672 hours between them have none.
+spec fn is_long_silence(with_rows: BitSet, before: Int, after: Int) -> Bool {
+  with_rows.has(before)
+    and with_rows.has(after)
+    and after - before - 1 > 672
+    and every between in before + 1..after { not with_rows.has(between) }
+}
+
+// Returns the hours on either side of the first long stretch that has no rows. One mistyped date
+// could otherwise move the held-back weeks to a time that never happened.
+pub fn find_long_silence(with_rows: BitSet) -> (Size, Size)? {
+  claim if result is some((before, after)) { is_long_silence(with_rows, before, after) }
+  claim every before: Size {
+    every after: Size {
+      if is_long_silence(with_rows, before, after) {
+        result is some((first, _)) and first <= before
+      }
+    }
+  }
+
+  var before = try with_rows.first_from(0)
+  loop {
+    invariant with_rows.has(before)
+    invariant every earlier in 0..before {
+      every after: Size { not is_long_silence(with_rows, earlier, after) }
+    }
+
+    after = try with_rows.first_from(before + 1)
+    if after - before - 1 > longest_silence { return (before, after) }
+    before = after
+  }
+}
+
 // Returns a history that spans the rows, with every reading missing.
 fn blank_history(batches: [Batch]) -> History {
   claim if succeeds {
@@ -145,6 +181,16 @@ fn blank_history(batches: [Batch]) -> History {
   if is_too_sparse(row_count, names.size, history.hours) {
     span = "{history.hour_text(0)} to {history.hour_text(history.hours - 1)}"
     fail BadInput { message: "over 99% of the rows from {span} are missing. Is a date wrong?" }
+  }
+
+  var with_rows = BitSet.new()
+  for batch in batches {
+    for row in batch.rows { with_rows.add(Int(row.hour) - first) }
+  }
+
+  if find_long_silence(with_rows) is some((before, after)) {
+    sides = "{history.hour_text(before)} and {history.hour_text(after)}"
+    fail BadInput { message: "over four weeks between {sides} have no rows. Is a date wrong?" }
   }
 
   missing = BitSet.new().complement(history.hours)

@@ -46,6 +46,10 @@ test "a history with no rows, or a stray date, is refused" {
     == "over 99% of the rows from 2026-03-02 00:00 to 9999-12-31 23:00 are missing. Is a date wrong?"
 }
 
+test "a history that lacks over 99% of its rows is refused for that, and not for four empty weeks" {
+  expect complaint("{sample}\n,web,2026-04-02T00:00:00Z,1,1").starts_with("over 99% of the rows")
+}
+
 test "hours before 1970 are written correctly" {
   expect parse("{heading}a,1969-12-31T23:00:00Z,1,1").past.hour_text(0) == "1969-12-31 23:00"
 }

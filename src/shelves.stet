@@ -155,6 +155,21 @@ simd fn store(edit stocks: List<Stock?>, tile_count: Size, tiles: [Tile]) {
   }
 }
 
+// Sets the bit of each hour in which a service on this shelf has a row.
+fn Shelf.mark_rows(self, edit words: [u64]) {
+  for place in @stocks {
+    some(stock) = place else continue
+    for at, tile in stock.found { words[at] |= tile.rows }
+  }
+}
+
+// Returns the hours in which any service has a row.
+pub fn hours_with_rows(shelves: [Shelf], hours: Size) -> BitSet {
+  var words = List.filled(hours.ceil_div(tile_hours), u64(0))
+  for shelf in shelves { shelf.mark_rows(edit words) }
+  BitSet.of_words(words)
+}
+
 fn Shelf.take_stock(edit self, service: Int) -> Stock {
   @stocks[service / shelf_count].take() else panic("each service has a row")
 }

@@ -128,6 +128,8 @@ fn Job.pass(self, pieces: [Piece], expected: Span) -> (Span, Readings?) {
 
   (tally, names) = progress.outcome()
   if tally.seen != expected or tally.row_count == 0 { return (tally.seen, none) }
+  with_rows = shelves.hours_with_rows(stores, expected.hours())
+  if history.find_long_silence(with_rows) is not none { fail Unusual {} }
   (readings, row_count) = shelves.gather(edit stores, names, expected.first, expected.hours())
   is_repeated = row_count != tally.row_count
   if is_repeated or history.is_too_sparse(row_count, names.size, expected.hours()) {

@@ -44,5 +44,9 @@ for way, text in exports.items():
     assert run(text) == expected, way
 assert run(csv(by_hour), path="/dev/stdin") == expected
 
+stray = "over four weeks between 2026-02-15 23:00 and 2026-04-05 00:00 have no rows. Is a date wrong?"
+late_row = ["office-1", "2026-04-05T00:00:00Z", "1", "1"]
+assert run(csv(rows + [late_row])) == (2, "", f"canshare: export.csv: {stray}\n")
+
 repeated = f"line {len(rows) + 2}: office-1 already has a row for 2026-01-05 00:00"
 assert run(csv(rows + rows[:1])) == (2, "", f"canshare: export.csv: {repeated}\n")
