@@ -242,6 +242,14 @@ test "a byte-order mark can't turn one service into two" with scenarios {
   })
 }
 
+test "a service that's respelled in another case can't escape its separation rule" with scenarios {
+  rows = [("Web", 0), ("web", 1), ("payroll", 0), ("payroll", 1)]
+  with_history(rows.map(((name, hour)) => row(name, hour, "1,1")).join(""), "payroll,web\n", () => {
+    expect run_command("{files} --check-weeks 0")
+      == refusal(2, "history: two services' names look the same: Web and web")
+  })
+}
+
 fn any_char_with(property: Str) -> Char {
   ranges = unicode.property_ranges(property) else panic("Unicode has it")
   range = ranges.chunk(Sim.below(ranges.size / 2), 2)
