@@ -283,17 +283,35 @@ fn run_with_names(first: Str, second: Str) -> [CommandResult; 2] {
   [as_services, run_command("{files} --check-weeks 0")]
 }
 
-test "there's no plan if two services or two sizes look the same" (_run: u8) with scenarios {
-  lookalike = any_lookalike()
+fn expect_lookalikes(first: Str, second: Str) {
   with_tool(() => {
-    [as_services, as_sizes] = run_with_names("caf\u{e9} 1", lookalike)
+    [as_services, as_sizes] = run_with_names(first, second)
     expect as_services.exit_code == 2 and as_services.stderr.contains("names look the same")
     expect as_sizes.exit_code == 2 and as_sizes.stderr.ends_with("is listed twice\n")
   })
 }
 
+test "there's no plan if two services or two sizes look the same" (_run: u8) with scenarios {
+  expect_lookalikes("caf\u{e9} 1", any_lookalike())
+}
+
+test "any capital looks the same as its small letter" (_run: u8) with scenarios {
+  capital = "web-{any_char_with("Changes_When_Lowercased")}"
+  expect_lookalikes(capital, unicode.lower(capital))
+}
+
+test "case counts for nothing beside the other differences either" (_run: u8) with scenarios {
+  letters = any_lookalike().char_list().map(char => sim.one_of([char, unicode.upper_char(char)]))
+  expect_lookalikes("Caf\u{e9} 1", letters.map(letter => "{letter}").join(""))
+}
+
+test "a letter whose capital is two letters, or is shared, looks the same too" with scenarios {
+  (first, second) = each(("stra\u{df}e", "STRASSE"), ("\u{3bf}\u{3c2}", "\u{39f}\u{3a3}"))
+  expect_lookalikes(first, second)
+}
+
 test "names that can be told apart are accepted" with scenarios {
-  other = each("cafe 1", "Caf\u{e9} 1", "caf\u{e9}1", "caf\u{e9} \u{b9}", "\u{feff}caf\u{e9} 2")
+  other = each("cafe 1", "CAFE 1", "caf\u{e9}1", "caf\u{e9} \u{b9}", "\u{feff}caf\u{e9} 2")
   with_tool(() => {
     [as_services, as_sizes] = run_with_names("caf\u{e9} 1", other)
     expect as_services.stdout.contains("Each alone  3 servers") and as_sizes.exit_code == 0
