@@ -10,9 +10,6 @@
   leaving it out would break rule 1. So the command names every such service, and prints no plan.
   One service that started in the held-back weeks is enough for that. It could instead be sized from
   those weeks, against rule 6, or be listed as not placed.
-- **Are `Web` and `web` one service?** They're taken to be two, so if a service is respelled partway
-  through the history, a separation rule holds for only the spelling that it names. Such a pair
-  could be refused, as names that look the same are.
 - **Should the report say more about its input?** It doesn't say how many separation rules it read,
   so an emptied file or a failed pipe looks like having none. And it prints a name that has a comma
   as it is, so `tax, customs` looks like two services.
@@ -49,10 +46,12 @@
   with empty cells counts. The message gives the hours on either side of the earliest such stretch.
 - A separation rule is refused if it names an unknown service, one service twice, or only one.
 - An option that's given twice is refused, so that no file or limit is dropped without a word.
-- Names are compared exactly, apart from spaces around them. A byte-order mark is only ignored at
-  the start of a file.
-- Two services, or two sizes, are refused if their names differ only in invisible characters, in
-  kinds of space, or in how an accent is encoded.
+- Names are compared exactly, apart from spaces around them, so a rule has to spell a name as the
+  history does. A byte-order mark is only ignored at the start of a file.
+- Two services, or two sizes, are refused if their names differ only in upper and lower case, in
+  invisible characters, in kinds of space, in how an accent is encoded, or in several of those.
+  Case goes by Unicode's full default folding, so `straße` looks like `STRASSE`, but the Turkish
+  `ı` doesn't look like `I`, nor `İ` like `i`.
 - Readings are rounded up to a thousandth, and capacities down. How full a server is rounds up.
 - A price has at most two decimal places, and is at most 10,000,000,000.
 - "Each alone" is the cheapest size for each service with the same headroom, not today's bill.

@@ -1,8 +1,8 @@
-// Tells when two names that are written differently would look the same in the report.
+// Tells when two names that are written differently would be taken for one in the report.
 import unicode
 
-// Names look the same if they differ only in invisible characters, in which kinds of space they
-// have, or in whether an accent is a character of its own.
+// Names look the same if they differ only in case, in invisible characters, in which kinds of space
+// they have, or in whether an accent is a character of its own.
 pub fn appearance(name: Str) -> Text {
   var visible = ""
   for char in name.chars {
@@ -10,7 +10,7 @@ pub fn appearance(name: Str) -> Text {
     visible.push_char(if char.is_space() { ' ' } else { char })
   }
 
-  unicode.nfc(visible.trim())
+  unicode.name_key(visible)
 }
 
 // Shows what's hidden in a name, as in "<U+FEFF>web".
