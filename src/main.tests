@@ -318,6 +318,38 @@ test "names that can be told apart are accepted" with scenarios {
   })
 }
 
+// Each service has two hours, at one core and then at two.
+fn two_hours(names: [Str]) -> Text {
+  names.map(name => row(name, 0, "1,4") + row(name, 1, "2,4")).join("")
+}
+
+test "the report says how many rules it read" with scenarios {
+  with_history(two_hours(["a", "b", "c", "d"]), "a,b,c\na,b\n", () => {
+    expect section("Planned", "--check-weeks 0") == """
+      Planned on  2026-03-02 00:00 to 2026-03-02 01:00 UTC (2 hours)
+      Headroom    20% of each server's processor and memory
+      Kept apart  2 rules
+      Each alone  4 servers, 400.00 a month
+      Shared      3 servers, 300.00 a month
+      Saving      100.00 a month (25.0%)
+      """
+
+    write_file("apart", "")
+    expect section("Planned", "--check-weeks 0").contains("\nKept apart  0 rules\n")
+  })
+}
+
+test "a name with a comma or a quote can't look like two services" with scenarios {
+  rows = two_hours([`"tax, customs"`, `"the ""old"" portal"`, "web"])
+  with_history(rows, "\"tax, customs\",web\n,\n", () => {
+    expect section("HOSTING", "--check-weeks 0").lines()[2..] == [
+      `     1  medium  100.00       4.000     8.000  "tax, customs", "the ""old"" portal"`,
+      `     2  medium  100.00       2.000     4.000  web`,
+    ]
+    expect section("Planned", "--check-weeks 0").contains("\nKept apart  1 rule\n")
+  })
+}
+
 test "bad input is blamed on its file" with scenarios {
   with_tool(() => {
     expect run_command("{files} --check-weeks 3")
