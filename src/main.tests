@@ -1,4 +1,5 @@
 // These tests run the real main on a simulated machine.
+import csv
 import sim
 import time
 import unicode
@@ -347,6 +348,28 @@ test "a name with a comma or a quote can't look like two services" with scenario
       `     2  medium  100.00       2.000     4.000  web`,
     ]
     expect section("Planned", "--check-weeks 0").contains("\nKept apart  1 rule\n")
+  })
+}
+
+test "every row that names services is counted as a rule, and no other" with scenarios {
+  (count, text) = each((0, "0 rules"), (1, "1 rule"), (2, "2 rules"), (1000, "1,000 rules"))
+  apart = each("", "\n , \n") + each("a,b\n", "a,,b,c\n,,\n").repeat(count)
+  with_history(two_hours(["a", "b", "c"]), apart, () => {
+    expect section("Planned", "--check-weeks 0").lines()[2] == "Kept apart  {text}"
+  })
+}
+
+// All the services fit on one server.
+test "the Services column reads back as CSV, whatever the names are" (_run: u8) with scenarios {
+  var names = Set<Text>()
+  for _ in 0..3 {
+    names.add(List.filled_by(1 + Sim.below(4), _ => sim.one_of(["a", "'", ",", "\""])).join(""))
+  }
+
+  cells = names.keys().map(name => "\"{name.replace("\"", "\"\"")}\"")
+  with_history(cells.map(cell => row(cell, 0, "1,1")).join(""), "", () => {
+    column = section("HOSTING", "--check-weeks 0").split_text("  ").last() else ""
+    expect csv.rows(column.replace(", ", ","), ',') == [names.keys().sorted()]
   })
 }
 
