@@ -10,9 +10,6 @@
   leaving it out would break rule 1. So the command names every such service, and prints no plan.
   One service that started in the held-back weeks is enough for that. It could instead be sized from
   those weeks, against rule 6, or be listed as not placed.
-- **Should the report say more about its input?** It doesn't say how many separation rules it read,
-  so an emptied file or a failed pipe looks like having none. And it prints a name that has a comma
-  as it is, so `tax, customs` looks like two services.
 
 ## Rules that must always hold
 1. Every service is placed exactly once.
@@ -54,6 +51,10 @@
   `ı` doesn't look like `I`, nor `İ` like `i`.
 - Readings are rounded up to a thousandth, and capacities down. How full a server is rounds up.
 - A price has at most two decimal places, and is at most 10,000,000,000.
+- "Kept apart" is always shown, and counts the separation file's rows that name services, repeats
+  included.
+- In the hosting plan's Services column, a name that has a comma or a double quote is put in double
+  quotes, with its own doubled. Everywhere else, names are printed without them.
 - "Each alone" is the cheapest size for each service with the same headroom, not today's bill.
 - If pairs save the same, the one that spares most processor goes first, then most memory, and then
   the oldest groups, with lone services in order of name. Of equally cheap sizes, the first wins.

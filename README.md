@@ -18,6 +18,7 @@ The report begins:
 
     Planned on  2026-01-05 00:00 to 2026-02-15 23:00 UTC (1,008 hours)
     Headroom    20% of each server's processor and memory
+    Kept apart  2 rules
     Each alone  12 servers, 4,150.00 a month
     Shared      3 servers, 2,100.00 a month
     Saving      2,050.00 a month (49.4%)

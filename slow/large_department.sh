@@ -7,10 +7,11 @@ folder=$(mktemp -d)
 trap 'rm -r "$folder"' EXIT
 python3 "$(dirname "$0")/../sample/make_large_department.py" "$folder"
 
-# The checksum is of the report that the program printed before it was tuned.
+# The checksum is of the report that the program printed before it was tuned, plus its
+# "Kept apart" line.
 check() {
   found=$("$PROGRAM" "$1" --prices "$folder/prices.csv" --apart "$folder/apart.csv" | cksum)
-  [ "$found" = "2491633765 79497" ] || { echo "the report on $1 has changed"; exit 1; }
+  [ "$found" = "3428236952 79519" ] || { echo "the report on $1 has changed"; exit 1; }
 }
 
 check "$folder/by_service.csv"

@@ -72,6 +72,7 @@ test "a day service and a night service share, unless they must stay apart" with
     expect section("Planned") == """
       Planned on  2026-03-02 00:00 to 2026-03-08 23:00 UTC (168 hours)
       Headroom    20% of each server's processor and memory
+      Kept apart  1 rule
       Each alone  3 servers, 300.00 a month
       Shared      2 servers, 200.00 a month
       Saving      100.00 a month (33.3%)

@@ -53,11 +53,17 @@ fn summary(past: History, estate: Estate, plan: Plan) -> Text {
   rows: List<List<Text>> = [
     ["Planned on", span(past, 0, estate.hours)],
     ["Headroom", "{estate.headroom}% of each server's processor and memory"],
+    ["Kept apart", estate.apart.size.with_noun("rule", "rules")],
     ["Each alone", servers_costing(past.services.size, plan.bill_alone)],
     ["Shared", servers_costing(plan.servers.size, plan.bill())],
     ["Saving", "{money(saving)} a month{share}"],
   ]
   unicode.format_table(rows, [])
+}
+
+// Quotes a name as CSV does, if it could otherwise be misread in a list.
+fn listed(name: Str) -> Text {
+  if name.has(',') or name.has('"') { "\"{name.replace("\"", "\"\"")}\"" } else { name }
 }
 
 fn hosting_plan(past: History, plan: Plan) -> Text {
@@ -69,7 +75,7 @@ fn hosting_plan(past: History, plan: Plan) -> Text {
       money(server.size.price),
       units.amount_text(plan.peaks[at].cpu.amount),
       units.amount_text(plan.peaks[at].memory.amount),
-      server.services.map(service => past.services[service].name).join(", "),
+      server.services.map(service => listed(past.services[service].name)).join(", "),
     ])
   }
 
