@@ -1,15 +1,7 @@
 # Notes
 
 ## Open questions
-- **Does every pair have to be read in full?** SPEC.md says that SIMD finds the highest combined
-  demand "for every pair". That's taken to mean that the merges have to be just those that doing so
-  would give. A pair is passed over while some of its hours already show that another saves more.
-  Every pair that's merged has its exact combined peak.
-- **What about a service that can't be sized?** One may be too large for every server size, or have
-  no processor or no memory reading in the planning hours. Placing it could break rule 3, and
-  leaving it out would break rule 1. So the command names every such service, and prints no plan.
-  One service that started in the held-back weeks is enough for that. It could instead be sized from
-  those weeks, against rule 6, or be listed as not placed.
+None.
 
 ## Rules that must always hold
 1. Every service is placed exactly once.
@@ -56,5 +48,10 @@
 - In the hosting plan's Services column, a name that has a comma or a double quote is put in double
   quotes, with its own doubled. Everywhere else, names are printed without them.
 - "Each alone" is the cheapest size for each service with the same headroom, not today's bill.
+- A service that can't be sized stops the run, and every such service is named. It may be too large
+  for every size, or have no processor or no memory reading in the planning hours, as when it
+  started in the held-back weeks.
+- A pair may be passed over, so long as the merges are those that reading every pair in full would
+  give.
 - If pairs save the same, the one that spares most processor goes first, then most memory, and then
   the oldest groups, with lone services in order of name. Of equally cheap sizes, the first wins.

@@ -73,6 +73,7 @@ checks its report.
 - **Reading.** All cores read the history a block at a time, so its text isn't held, unless it comes
   from a pipe. A history that has a mistake or a cell of several lines, or that's nearly all gaps,
   goes to a plain reader instead. That's far slower, and takes twice the file's size in memory.
+  A stray date can take more before it's refused: one row of 2062 in that year took 3.5 s and 4.2 GB.
 - **Comparing.** A few busy hours show the most that a pair could save. All of a pair's hours are
   read only if it could be the best, so the merges are the same as if every pair were read in full.
   Where a great many pairs tie, as when all readings are whole numbers, it can take several seconds.
