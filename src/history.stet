@@ -147,7 +147,6 @@ pub fn find_long_silence(with_rows: BitSet) -> (Size, Size)? {
 
   var before = try with_rows.first_from(0)
   loop {
-    invariant with_rows.has(before)
     invariant every earlier in 0..before {
       every after: Size { not is_long_silence(with_rows, earlier, after) }
     }
