@@ -95,6 +95,9 @@ def check(seed, count, planning, step, headroom):
     }
     for name, absent_hour in zip(names, [0, planning - 1, planning, hours - 1]):
         history[name][0][absent_hour] = history[name][1][absent_hour] = None
+    # One-off peaks with a gap inside: in each period, and across the end of the planning hours.
+    for at, start in enumerate([20, 50, planning - 2, planning - 2, planning + 30, planning + 60]):
+        history[names[4 + at]][at % 2][start : start + 5] = [80_000, None, None, None, 76_000]
     sizes = [
         (1000 * cores, 1000 * gib, 1000 + 301 * cores + 100 * gib, f"c{cores}-m{gib}")
         for cores in (4, 8, 16, 48, 96, 160)
