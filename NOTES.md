@@ -31,8 +31,9 @@ None.
 - A timestamp has to be the start of an hour in UTC. Times of day, and the report's, are in UTC.
 - Two rows for one service and hour are refused, even if they agree.
 - A history that lacks over 99% of its rows is refused, since a date is probably mistyped.
-- Failing that, it's refused if more than 672 consecutive hours have no row from any service. A row
-  with empty cells counts. The message gives the hours on either side of the earliest such stretch.
+- One that passes that test is refused if more than 672 consecutive hours have no row from any
+  service. A row with empty cells counts as a row. The message gives the hours on either side of the
+  earliest such stretch.
 - A separation rule is refused if it names an unknown service, one service twice, or only one.
 - An option that's given twice is refused, so that no file or limit is dropped without a word.
 - Names are compared exactly, apart from spaces around them, so a rule has to spell a name as the

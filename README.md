@@ -53,6 +53,7 @@ end have no row at all, since a date is probably wrong.
 A gap in the middle of a peak counts as busy. But nothing can show whether a gap at a peak's very
 start or end, or one that covers a whole peak, was busy. Such a gap may count as no more than the
 service's idle level, so look at the report's missing readings for services whose peaks are rare.
+A peak that runs on into the held-back weeks ends there as far as the plan is concerned.
 
 **The price list** has each size's monthly price, in any one currency.
 
@@ -73,7 +74,7 @@ checks its report.
 - **Reading.** All cores read the history a block at a time, so its text isn't held, unless it comes
   from a pipe. A history that has a mistake or a cell of several lines, or that's nearly all gaps,
   goes to a plain reader instead. That's far slower, and takes twice the file's size in memory.
-  A stray date can take more before it's refused: one row of 2062 in that year took 3.5 s and 4.2 GB.
+  A stray date can take more to refuse: one row of 2062 in that year took 3.5 s and 4.2 GB.
 - **Comparing.** A few busy hours show the most that a pair could save. All of a pair's hours are
   read only if it could be the best, so the merges are the same as if every pair were read in full.
   Where a great many pairs tie, as when all readings are whole numbers, it can take several seconds.
