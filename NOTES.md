@@ -1,7 +1,10 @@
 # Notes
 
 ## Open questions
-None.
+1. May `--save` name the history, the price list or the separation file? Only the file given to
+   `--current` is said to be allowed. For now the others are refused, with exit 2.
+2. May the file given to `--current` have a header and no rows? A price list may not. For now it
+   may, and every service is new.
 
 ## Rules that must always hold
 1. Every service is placed exactly once.
@@ -11,7 +14,14 @@ None.
 5. Missing readings never count as idle. Each counts as at least its stand-in, and as at least the
    lower of the two readings around it. Both are defined below.
 6. The weeks held back for checking have no say in the plan.
-7. The plan never costs more than giving each service a server of its own.
+7. Without `--current`, the plan never costs more than giving each service a server of its own.
+8. No more services move than `--max-moves` allows, and MOVES lists every service whose server
+   differs from today's, and no other.
+9. If today's hosting has every service, and keeps the separation rules and the headroom, the plan
+   costs no more than it does.
+10. A plan saved with no limit on moves, and given back with the same inputs, has no moves or server
+    changes.
+11. The file given to `--save` is replaced whole or not at all, and is untouched if there's no plan.
 
 ## Other rules
 - The history runs from the earliest row of any service to the latest. A service that started late
@@ -55,4 +65,19 @@ None.
 - A pair may be passed over, so long as the merges are those that reading every pair in full would
   give.
 - If pairs save the same, the one that spares most processor goes first, then most memory, and then
-  the oldest groups, with lone services in order of name. Of equally cheap sizes, the first wins.
+  the oldest groups. The starting groups' ages go by their first service's name. Of equally cheap
+  sizes, the server's present one wins, or else the first.
+- Today's hosting is refused for an empty cell, a service that's repeated or isn't in the history,
+  an unlisted size, a server with two sizes, or two servers whose names look the same. It has to
+  spell services and sizes as the other files do.
+- Each of today's servers takes its services in order of name. One stays unless it breaks a
+  separation rule with those kept so far (`apart`), or else no size holds it with them (`no room`).
+  The kept ones start as one group. Evicted and new services start alone, on no server.
+- A merged group takes the server of the side that has more services still on their own server, or
+  if equal, the first by name. Groups with no server are named `new-1`, `new-2` and so on, in the
+  plan's order, skipping names that look like any of today's, even one that's given up.
+- A move is a listed service ending on another server. Resizing, and placing a new service, aren't
+  moves. Each step takes the best merge that keeps the moves within the limit, evictions included.
+- Order of name is by Unicode code point, so `Z` comes before `a`, and `new-10` before `new-2`.
+- A saved plan's lines end in LF. If the report can't be printed in full, the plan isn't saved,
+  since that could replace today's hosting and lose the list of moves.
