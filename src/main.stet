@@ -1,7 +1,8 @@
-// The command. It reads the three files, and prints the plan or the reason that there's none.
+// The command. It reads the files, and prints the plan or the reason that there's none.
 import cli
 import io
 import system
+import ./changes
 import ./history { Readings }
 import ./hosting { Estate }
 import ./input { BadInput }
@@ -22,6 +23,7 @@ data Options {
   headroom: prices.Headroom = 20,  // how much of each server has to stay free
   check_weeks: u32 = 2,            // how many of the last weeks to hold back for checking
   tightest: RowCount = 10,         // how many servers to list the tightest hour of
+  save: cli.File?,                 // where to write the plan, as CSV: service,server,size
 }
 
 Options is cli.Cli { history as "HISTORY", headroom as "--headroom PERCENT" }
@@ -65,7 +67,28 @@ fn load_history(file: cli.File) -> Readings {
   parsing(file, bytes, text => history.parse(text))
 }
 
-fn run(options: Options) -> Text {
+fn print(text: Str) {
+  io.write_stdout(text) catch e {
+    fail Failure { exit_code: 3, message: "the output is incomplete: {e}" }
+  }
+}
+
+// The report is printed once the save has begun, but before the file is replaced. The file may be
+// today's hosting, and without it a lost report's moves couldn't be worked out again.
+fn save_and_print(options: Options, file: cli.File, saved: Str, text: Str) {
+  for needed in [options.history, options.prices, options.apart] {
+    if io.is_same_file(file.path(), needed.path()) {
+      fail Failure { exit_code: 2, message: "--save would overwrite {needed.path()}" }
+    }
+  }
+
+  io.save_with(file.path(), add => {
+    add(saved)
+    print(text)
+  })
+}
+
+fn run(options: Options) {
   sizes = load(options.prices, text => prices.parse(text))
   Readings { past, amounts } = load_history(options.history)
   blaming(options.history, () => past.check_names())
@@ -82,17 +105,18 @@ fn run(options: Options) -> Text {
     }
   }
 
-  report.write(past, estate, held_back, plan, options.tightest)
+  planned = changes.layout_of(plan, past.services.size)
+  text = report.write(past, estate, held_back, plan, options.tightest)
+  file = options.save else return print(text)
+  save_and_print(options, file, planned.csv_text(past), text) catch io.Error(e) {
+    fail Failure { exit_code: 3, message: "the plan couldn't be saved: {e.unquoted()}" }
+  }
 }
 
 fn main() -> u8 {
   options = cli.read<Options>("canshare", reject_repeats: true) catch e { return cli.report(e) }
-  text = run(options) catch failure {
+  run(options) catch failure {
     return io.report(failure.exit_code, "canshare: {system.unquoted_line(failure.message)}")
-  }
-
-  io.write_stdout(text) catch e {
-    return io.report(3, "canshare: the output is incomplete: {e}")
   }
 
   0

@@ -3,7 +3,7 @@ import csv
 import sim
 import time
 import unicode
-import server/scenarios { CommandResult, run_command, write_file }
+import server/scenarios { CommandResult, read_file, run_command, write_file }
 
 const price_list = "size,cpu,memory,price\nsmall,5,10,100\nlarge,10,20,1200.50\n"
 const files = "history --prices prices --apart apart"
@@ -484,5 +484,46 @@ test "held-back weeks that were hardly measured say so" with scenarios {
   with_tool(() => {
     write_file("history", three_weeks() + "web,2026-04-05T23:00:00Z,1,1")
     expect section("HELD", "--check-weeks 4").contains("50.0% of those service-hours lacked")
+  })
+}
+
+const hosting_heading: Text = "service,server,size\n"
+
+test "a saved plan has a row for each service, and the report is the same" with scenarios {
+  rows = two_hours(["web", `"the ""old"" portal"`, `"tax, customs"`])
+  with_history(rows, "\"tax, customs\",web\n", () => {
+    unsaved = run_command("{files} --check-weeks 0")
+    expect run_command("{files} --check-weeks 0 --save plan") == unsaved
+    expect read_file("plan")
+      == hosting_heading
+        + "\"tax, customs\",1,medium\n\"the \"\"old\"\" portal\",1,medium\nweb,2,medium\n"
+  })
+}
+
+test "the saved file is untouched if there's no plan" with scenarios {
+  (options, exit_code) = each(("--headroom 99", 1), ("--check-weeks 3", 2))
+  with_tool(() => {
+    write_file("plan", "earlier")
+    expect run_command("{files} {options} --save plan").exit_code == exit_code
+    expect read_file("plan") == "earlier"
+  })
+}
+
+test "a plan isn't saved in a missing folder, or over a file that it's made from" with scenarios {
+  needed = each("history", "prices", "apart")
+  with_tool(() => {
+    expect run_command("{files} --save nowhere/plan")
+      == refusal(3, "the plan couldn't be saved: nowhere/plan: no such file or folder")
+
+    before = read_file(needed)
+    expect run_command("{files} --save ./{needed}") == refusal(2, "--save would overwrite {needed}")
+    expect read_file(needed) == before
+  })
+}
+
+test "the saved file is replaced whole or not at all, whatever fails" with scenarios {
+  with_history(two_hours(["a", "b"]), "", () => {
+    write_file("plan", "earlier")
+    scenarios.check_all_or_nothing("{files} --check-weeks 0 --save plan")
   })
 }

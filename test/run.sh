@@ -38,5 +38,23 @@ expect_text out 'Saving      0.00 a month'
 expect_exit 2 "$PROGRAM" history.csv --prices prices.csv --apart missing
 expect_text err 'no such file or folder'
 
+plan() { "$PROGRAM" history.csv --prices prices.csv --apart /dev/null --check-weeks 0 "$@"; }
+plan_unseen() { plan "$@" > /dev/full; }
+
+expect_exit 0 plan --save plan.csv
+expect_text plan.csv 'web,1,small'
+
+mkdir folder
+for unwritable in missing/plan.csv plan.csv/below folder /dev/full; do
+  expect_exit 3 plan --save "$unwritable"
+  expect_text err "couldn't be saved"
+  [ ! -s out ] || { echo "a plan was printed for $unwritable"; exit 1; }
+done
+
+# A plan whose report is lost isn't saved.
+echo earlier > plan.csv
+expect_exit 3 plan_unseen --save plan.csv
+expect_text plan.csv earlier
+
 expect_exit 0 "$PROGRAM" --help
 expect_text out usage
