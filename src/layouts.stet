@@ -1,7 +1,9 @@
 // Which named server each service is on, in the form that's kept in a file.
 import csv
 import ./history { History }
+import ./input { BadInput }
 import ./prices { ServerSize }
+import ./spelling
 
 pub data NamedServer { name: Text, size: ServerSize }
 
@@ -18,4 +20,52 @@ pub fn Layout.csv_text(self, past: History) -> Text {
   }
 
   text
+}
+
+fn read_name(cell: Str, column: Str, line: Int) -> Text {
+  if cell.is_blank() { fail BadInput { line, message: "the {column} has no name" } }
+  cell.trim()
+}
+
+// Rows whose servers' names look the same have to agree.
+fn check_same(earlier: NamedServer, server: NamedServer, line: Int) {
+  if earlier.name != server.name {
+    both = "{spelling.spelled_out(earlier.name)} and {spelling.spelled_out(server.name)}"
+    fail BadInput { line, message: "two servers' names look the same: {both}" }
+  }
+
+  if earlier.size != server.size {
+    both = "{earlier.size.name} and {server.size.name}"
+    fail BadInput { line, message: "{server.name} has two sizes: {both}" }
+  }
+}
+
+// The servers are put in order of name, so the order of the file's rows can't change a plan.
+pub fn parse(text: Str, positions: Map<Text, Size>, sizes: [ServerSize]) -> Layout {
+  var reader = csv.reader(text, ','), by_appearance = Map<Text, NamedServer>()
+  var server_names: List<Text?> = List.filled(positions.size, none)
+  header = input.read_header(edit reader, ["service", "server", "size"])
+  [service_at, server_at, size_at] = header.columns
+  while header.next_row(edit reader) {
+    line = reader.line
+    name = read_name(reader.row[service_at], "service", line)
+    service = positions.get(name)
+      else fail BadInput { line, message: "{name} isn't in the history" }
+    if server_names[service] is not none {
+      fail BadInput { line, message: "{name} is listed twice" }
+    }
+
+    size_name = read_name(reader.row[size_at], "size for {name}", line)
+    size = sizes.first_where(size => size.name == size_name)
+      else fail BadInput { line, message: "{size_name} isn't in the price list" }
+    server = NamedServer { name: read_name(reader.row[server_at], "server for {name}", line), size }
+    check_same(by_appearance.get_or_insert(spelling.appearance(server.name), server), server, line)
+    server_names[service] = server.name
+  }
+
+  servers = by_appearance.values().sorted_by(server => server.name[..])
+  placed = server_names.map(
+    listed => listed.map(name => Size(servers.partition_point(server => server.name < name)))
+  )
+  Layout { servers, placed }
 }

@@ -1,0 +1,62 @@
+import sim
+
+const heading = "service,server,size\n"
+
+fn sizes() -> List<ServerSize> {
+  prices.parse("size,cpu,memory,price\nsmall,1,1,1\nlarge,2,2,2")
+}
+
+fn layout_in(text: Str) -> Layout {
+  parse(text, Map.of_pairs([("a", 0), ("b", 1), ("c", 2)]), sizes())
+}
+
+fn complaint(text: Str) -> Text {
+  _ = layout_in(text) catch e { return e.text() }
+  "accepted"
+}
+
+test "columns are found by name, servers are sorted, and a service may be left out" {
+  layout =
+    layout_in("\u{feff}Size, Server ,note,SERVICE\r\nlarge, west ,x,a\r\n\r\nsmall,east,, c\r\n")
+  expect layout.servers.map(server => "{server.name} {server.size.name}")
+    == ["east small", "west large"]
+  expect layout.placed == [1, none, 0]
+  expect layout_in(heading) == Layout { servers: [], placed: [none, none, none] }
+}
+
+test "bad hosting is refused, with the place and the name at fault" {
+  expect complaint("") == "the file is empty"
+  expect complaint("service,size") == "line 1: there's no column named server"
+  expect complaint("{heading}a,x") == "line 2: expected 3 cells, but found 2"
+  expect complaint("{heading} ,x,small") == "line 2: the service has no name"
+  expect complaint("{heading}a, ,small") == "line 2: the server for a has no name"
+  expect complaint("{heading}a,x,") == "line 2: the size for a has no name"
+  expect complaint("{heading}A,x,small") == "line 2: A isn't in the history"
+  expect complaint("{heading}a,x,Small") == "line 2: Small isn't in the price list"
+  expect complaint("{heading}a,x,small\na,x,small") == "line 3: a is listed twice"
+  expect complaint("{heading}a,x,small\nb,x,large") == "line 3: x has two sizes: small and large"
+  expect complaint("{heading}a,x,small\nb,X,small")
+    == "line 3: two servers' names look the same: x and X"
+  expect complaint("{heading}a,x,small\nb,x\u{200b},small")
+    == "line 3: two servers' names look the same: x and x<U+200B>"
+}
+
+// The number keeps names apart. Spaces only come in the middle, where they are not trimmed.
+fn any_name(number: Int) -> Text {
+  pieces: List<Text> = [",", "\"", "\n", "\r\n", "\r", " ", "\u{e9}"]
+  middle = List.filled_by(Sim.below(4), _ => pieces[Sim.below(pieces.size)]).join("")
+  "{sim.one_of(["a", "=", "\"", "\u{feff}"])}{middle}{number}"
+}
+
+test "a layout reads back as it was written, whatever the names are" (_run: u8) {
+  var rows = "service,hour,cpu,memory\n"
+  for at in 0..3 {
+    csv.add_exact_row(edit rows, [any_name(at), "2026-03-02T00:00:00Z", "1", "1"], ',')
+  }
+
+  past = history.parse(rows).past
+  size = ServerSize { ..sizes()[0], name: any_name(0) }
+  servers = [any_name(0), any_name(1)].sorted().map(name => NamedServer { name, size })
+  layout = Layout { servers, placed: [1, sim.one_of([none, 0, 1]), 0] }
+  expect parse(layout.csv_text(past), past.positions(), [size]) == layout
+}
