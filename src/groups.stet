@@ -8,7 +8,8 @@ import ./prices
 import ./tariffs { Cost }
 import ./units { Amount, PerResource, Resource }
 
-// Groups are numbered as they're made, and a lone service's group has that service's number.
+// A group that the search starts with has its first service's number. Later ones are numbered as
+// they're made.
 pub type GroupId = u32
 
 // `cost` is that of the cheapest size that holds the peak.
@@ -17,7 +18,7 @@ pub data Need { peak: PerResource<Amount>, cost: Cost where it <= prices.prohibi
 // `rules` has the positions of the separation rules that name any of the services.
 pub data Group { size: Size, rules: List<Size>, outline: PerResource<Outline> }
 
-fn peak_of(outline: PerResource<Outline>) -> PerResource<u32> {
+pub fn peak_of(outline: PerResource<Outline>) -> PerResource<u32> {
   PerResource { cpu: outline.cpu.peak(), memory: outline.memory.peak() }
 }
 
@@ -93,6 +94,29 @@ pub spec fn Deal.is_between(self, a: Need, b: Need, estate: Estate) -> Bool {
     and 0 < @offer.saving <= min(a.cost, b.cost)
 }
 
+// Which of today's servers a group is on, and how many of its services are there today.
+pub data Home { server: Size? = none, staying: Size = 0 }
+
+pub fn Home.new(server: Size?, services: [Size], estate: Estate) -> Home {
+  if server is none { return Home {} }
+  Home { server, staying: services.count(service => estate.server_today(service) == server) }
+}
+
+// The server that two groups take when they merge.
+fn shared_server(a: Home, b: Home) -> Size? {
+  (some(first), some(second)) = (a.server, b.server) else return a.server else b.server
+  if a.staying == b.staying {
+    min(first, second)
+  } else if a.staying > b.staying {
+    first
+  } else {
+    second
+  }
+}
+
+// Why a service can't stay on today's server.
+pub type Eviction = apart | no_room
+
 // No size holds these services, even alone.
 pub data TooLarge { services: List<Size> }
 
@@ -103,12 +127,14 @@ pub type Groups {
   pub readonly ledger: Ledger,
   pub readonly is_live: List<Bool>,
   pub readonly needs: List<Need>,
+  pub readonly homes: List<Home>,
   slots: List<Box<Group>?>,
 }
   claim @ledger.hours == @estate.hours
   claim @slots.size == @ledger.totals.size
     and @needs.size == @slots.size
     and @is_live.size == @slots.size
+    and @homes.size == @slots.size
   claim every id, slot in @slots { @is_live[id] == (slot is not none) }
   claim every id, slot in @slots {
     if slot is some(group) {
@@ -184,7 +210,9 @@ pub fn Groups.new(estate: Estate, take demands: List<Demand>) -> Groups {
 
   if not too_large.is_empty() { fail TooLarge { services: too_large } }
   is_live = List.filled(lone.size, true)
-  Groups { estate, ledger: Ledger(demands, estate.hours), is_live, needs, slots: lone }
+  homes =
+    List.filled_by(lone.size, service => Home(estate.server_today(service), [service], estate))
+  Groups { estate, ledger: Ledger(demands, estate.hours), is_live, needs, homes, slots: lone }
 }
 
 pub inline fn Groups.get(self, id: GroupId) -> read Group {
@@ -286,6 +314,26 @@ pub fn Groups.firm_up(self, offer: Offer) -> Offer? {
   Offer { ..offer, saving, spared, certainty: if is_first { :exact_cpu } else { :exact } }
 }
 
+// Replaces two groups with a new one, and returns it. `peak` is their combined peak.
+fn Groups.combine(edit self, a: GroupId, b: GroupId, peak: PerResource<Amount>) -> GroupId {
+  @ledger.merge(a, b, peak)
+  var rules = List<Size>()
+  for id in [a, b] {
+    rules.extend((@slots[id].take() else panic("stale offers are dropped")).rules)
+    @is_live[id] = false
+  }
+
+  rules.sort()
+  prove all_name(rules, @ledger.members[@slots.size], @estate)
+  merged = new_group(@estate, @ledger.totals[@slots.size], rules)
+    else panic("a pair is only combined if a size holds it")
+  @needs.push(merged.value.need(@estate))
+  @homes.push(Home(shared_server(@homes[a], @homes[b]), @ledger.members[@slots.size], @estate))
+  @is_live.push(true)
+  @slots.push(merged)
+  u32(@slots.size - 1)
+}
+
 // Returns the new group.
 pub fn Groups.merge(edit self, offer: Offer) -> GroupId {
   require offer.certainty is :exact and offer.older < offer.newer
@@ -308,25 +356,34 @@ pub fn Groups.merge(edit self, offer: Offer) -> GroupId {
     memory: a.memory + b.memory - offer.spared.memory,
   }
 
-  @ledger.merge(offer.older, offer.newer, peak)
-  var rules = List<Size>()
-  for id in [offer.older, offer.newer] {
-    rules.extend((@slots[id].take() else panic("stale offers are dropped")).rules)
-    @is_live[id] = false
-  }
-
-  rules.sort()
-  prove all_name(rules, @ledger.members[@slots.size], @estate)
-  merged = new_group(@estate, @ledger.totals[@slots.size], rules)
-    else panic("a pair is only offered if a size holds it")
-  need = merged.value.need(@estate)
-  saving = @needs[offer.older].cost + @needs[offer.newer].cost - need.cost
-  if need.peak != peak or saving != offer.saving or saving <= 0 {
+  merged = @combine(offer.older, offer.newer, peak)
+  saving = @needs[offer.older].cost + @needs[offer.newer].cost - @needs[merged].cost
+  if @needs[merged].peak != peak or saving != offer.saving or saving <= 0 {
     panic("a merge isn't what was offered")
   }
 
-  @needs.push(need)
-  @is_live.push(true)
-  @slots.push(merged)
-  u32(@slots.size - 1)
+  merged
+}
+
+// Adds a lone service to those that its server has kept so far, whose group keeps its number. If
+// it can't join them, it's left on no server, and this returns the reason.
+pub fn Groups.keep_or_evict(edit self, kept: GroupId, service: GroupId) -> Eviction? {
+  claim @ledger.demands == old @ledger.demands and @estate == old @estate
+
+  (a, b) = (@demand(kept), @demand(service))
+  (cpu, memory) = (peaks.combined_peak(a.cpu, b.cpu), peaks.combined_peak(a.memory, b.memory))
+  size = prices.find_cheapest(@estate.sizes, PerResource { cpu, memory }, @estate.headroom)
+  is_apart = @must_stay_apart(service, kept)
+  if is_apart or size is none {
+    @homes[service] = Home {}
+    return if is_apart { :apart } else { :no_room }
+  }
+
+  _ = @combine(kept, service, PerResource { cpu, memory })
+  @ledger.swap_remove(kept)
+  @is_live.swap_remove(kept)
+  @needs.swap_remove(kept)
+  @homes.swap_remove(kept)
+  @slots.swap_remove(kept)
+  none
 }

@@ -1,5 +1,6 @@
 // What a hosting plan has to get right, and the check that every plan passes before it's used.
 import parallel
+import ./layouts { Layout }
 import ./ledgers { Demand, Ledger }
 import ./peaks
 import ./prices { Headroom, ServerSize }
@@ -7,12 +8,17 @@ import ./series { Series }
 
 // All that a plan may depend on, apart from each service's demand in the planning `hours`. A
 // service is a position among those demands. No two services in one list of `apart` may share.
+// Today's servers are in order of name.
 pub data Estate {
   hours: Size,
   apart: List<List<Size>>,
   sizes: List<ServerSize>,
   headroom: Headroom,
+  today: Layout? = none,
 }
+
+// Returns a position among today's servers, or none for a new service.
+pub fn Estate.server_today(self, service: Int) -> Size? { (try @today).placed[service] }
 
 pub spec fn Estate.cost(self, cpu: Int, memory: Int) -> Int {
   prices.lowest_cost(@sizes, @headroom, cpu, memory)

@@ -96,6 +96,16 @@ pub fn Ledger.merge(edit self, a: Size, b: Size, peak: PerResource<Amount>) {
   @totals.push(total)
 }
 
+// Moves the last group to the position of one that's been merged.
+pub fn Ledger.swap_remove(edit self, group: Size) {
+  claim @demands == old @demands and @hours == old @hours
+  claim @members == (old @members).swap_removed(group)
+  claim @totals == (old @totals).swap_removed(group)
+
+  @members.swap_remove(group)
+  @totals.swap_remove(group)
+}
+
 // Returns the position of the group that has just these services.
 pub fn Ledger.find(self, services: [Size]) -> Size? {
   claim (result is not none) == @has(services)

@@ -1,7 +1,8 @@
-// Starts with a server for each service, and merges the best-saving pair until no pair saves.
+// Starts with what can stay of today's hosting, and a server for each other service. Then merges
+// the best-saving pair until no pair saves.
 part proofs/planner
 
-import ./groups { Deal, GroupId, Groups, Offer, is_better }
+import ./groups { Deal, Eviction, GroupId, Groups, Home, Offer, is_better, peak_of }
 import ./hosting { Estate, Server }
 import ./leads { Lead, Rank }
 import ./ledgers { Demand }
@@ -13,9 +14,15 @@ import ./queues { Queue }
 import ./tariffs { Tariff }
 import ./units { PerResource, Resource }
 
-// `peaks` has an item for each server. `bill_alone` is what the services would cost on a server
-// each.
-pub data Plan { servers: List<Server>, peaks: List<PerResource<BusyHour>>, bill_alone: Money }
+// `peaks` and `homes` have an item for each server, and `evictions` for each service. `bill_alone`
+// is what the services would cost on a server each.
+pub data Plan {
+  servers: List<Server>,
+  peaks: List<PerResource<BusyHour>>,
+  homes: List<Home>,
+  evictions: List<Eviction?>,
+  bill_alone: Money,
+}
 
 pub fn Plan.bill(self) -> Money {
   claim result.units == @servers.sum(server => server.size.price.units)
@@ -55,8 +62,9 @@ fn Search.new(groups: Groups) -> Search {
     (leads.rank_of(groups.needs[id].cost, groups.needs[id].peak.cpu), u32(id))
   })
 
+  waiting.retain(service => groups.is_live[service.1])
   waiting.sort_by_int(service => service.0)
-  places: List<Size> = List.filled(2 * waiting.size, 0)
+  places: List<Size> = List.filled(2 * groups.needs.size, 0)
   queues = List.filled(leads.stage_count - prospects.early_stages, Queue())
   Search { tariff: Tariff(groups.estate), queues, waiting, places, offers: Offers(places.size) }
 }
@@ -347,6 +355,23 @@ fn Search.merge(edit self, edit groups: Groups, best: Offer) {
   @introduce(merged, groups)
 }
 
+// Makes one group of the services that each of today's servers can keep, in order of name.
+fn keep_todays(edit groups: Groups) -> List<Eviction?> {
+  claim groups.ledger.demands == old groups.ledger.demands and groups.estate == old groups.estate
+
+  var evictions: List<Eviction?> = List.filled(groups.ledger.service_count, none)
+  var by_server = Map<Size, GroupId>()
+  for service in 0..evictions.size {
+    server = groups.estate.server_today(service) else continue
+    kept = by_server.get_or_insert(server, u32(service))
+    if kept != service {
+      evictions[service] = groups.keep_or_evict(kept, u32(service))
+    }
+  }
+
+  evictions
+}
+
 fn merge_best_pairs(edit groups: Groups, batch: Size) {
   claim groups.ledger.demands == old groups.ledger.demands and groups.estate == old groups.estate
   claim every deal: Deal { not groups.is_open(deal) }
@@ -420,8 +445,19 @@ spec fn no_size_saves(estate: Estate, demands: [Demand], a: Server, b: Server) -
   every size in estate.sizes { not could_save(estate, demands, a, b, size) }
 }
 
+// The cheapest size, with the server's present one winning a tie.
+fn size_for(groups: Groups, id: GroupId) -> ServerSize {
+  (estate, group) = (groups.estate, groups.get(id))
+  cheapest = estate.sizes[group.size]
+  today = estate.today else return cheapest
+  present = today.servers[groups.homes[id].server else return cheapest].size
+  is_tied =
+    present.price == cheapest.price and present.holds(peak_of(group.outline), estate.headroom)
+  if is_tied { present } else { cheapest }
+}
+
 fn server_for(groups: Groups, id: GroupId) -> Server {
-  Server { size: groups.estate.sizes[groups.get(id).size], services: groups.ledger.members[id] }
+  Server { size: size_for(groups, id), services: groups.ledger.members[id] }
 }
 
 fn peaks_of(groups: Groups, id: GroupId) -> PerResource<BusyHour> {
@@ -441,7 +477,7 @@ pub fn plan(estate: Estate, take demands: List<Demand>, batch: Size = 256) -> Pl
   }
 
   claim if succeeds {
-    result.bill() <= result.bill_alone
+    (estate.today is not none or result.bill() <= result.bill_alone)
       and result.bill_alone.units == (old demands).sum(demand => estate.cost_alone(demand))
   }
 
@@ -455,6 +491,7 @@ pub fn plan(estate: Estate, take demands: List<Demand>, batch: Size = 256) -> Pl
 
   var groups = Groups(estate, demands)
   bill_alone = Money.units(groups.needs.sum(need => need.cost))
+  evictions = keep_todays(edit groups)
   merge_best_pairs(edit groups, batch)
   ids = groups.live_ids().sorted_by(id => groups.ledger.members[id][0])
   servers = ids.map(id => server_for(groups, id))
@@ -468,7 +505,8 @@ pub fn plan(estate: Estate, take demands: List<Demand>, batch: Size = 256) -> Pl
   }
 
   if not hosting.is_sound(estate, groups.ledger, servers) { panic("the planner broke a rule") }
-  found = Plan { servers, peaks: ids.map(id => peaks_of(groups, id)), bill_alone }
-  if found.bill() > bill_alone { panic("the planner raised the bill") }
+  homes = ids.map(id => groups.homes[id])
+  found = Plan { servers, peaks: ids.map(id => peaks_of(groups, id)), homes, evictions, bill_alone }
+  if estate.today is none and found.bill() > bill_alone { panic("the planner raised the bill") }
   found
 }

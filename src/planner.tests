@@ -1,6 +1,7 @@
 import random
 import sim
 import ./groups { TooLarge }
+import ./layouts { Layout, NamedServer }
 import ./units { Amount }
 import ./prices { ServerSize }
 import ./series { Series }
@@ -16,10 +17,12 @@ data Case {
   apart: List<List<Size>>,
   sizes: List<ServerSize>,
   headroom: prices.Headroom,
+  today: Layout? = none,
 }
 
 fn Case.plan(self, batch: Size = 256) -> Plan {
-  plan(Estate { hours: @hours, apart: @apart, sizes: @sizes, headroom: @headroom }, @demands, batch)
+  Case { hours, demands, apart, sizes, headroom, today } = self
+  plan(Estate { hours, apart, sizes, headroom, today }, demands, batch)
 }
 
 // Each service uses the given processor, and a little memory.
@@ -90,9 +93,13 @@ fn plain_size(estate: Case, services: [Size]) -> ServerSize? {
   fitting.min_by(size => size.price)
 }
 
+fn breaks_rule(estate: Case, services: [Size]) -> Bool {
+  estate.apart.any(rule => services.count(service => rule.has(service)) > 1)
+}
+
 fn plain_merit(estate: Case, a: List<Size>, b: List<Size>) -> (Money, Int, Int)? {
   both = a + b
-  if estate.apart.any(rule => both.count(service => rule.has(service)) > 1) { return none }
+  if breaks_rule(estate, both) { return none }
   saving = (try plain_size(estate, a)).price
     + (try plain_size(estate, b)).price
     - (try plain_size(estate, both)).price
@@ -102,25 +109,83 @@ fn plain_merit(estate: Case, a: List<Size>, b: List<Size>) -> (Money, Int, Int)?
   (saving, first.0 + second.0 - together.0, first.1 + second.1 - together.1)
 }
 
-fn plain_servers(estate: Case) -> List<Server> {
-  var groups: List<List<Size>> = List.filled_by(estate.demands.size, service => [service])
+data PlainGroup { services: List<Size>, server: Size? = none }
+
+fn plain_today(estate: Case) -> Layout {
+  estate.today else Layout { servers: [], placed: List.filled(estate.demands.size, none) }
+}
+
+fn plain_start(estate: Case) -> (List<PlainGroup>, List<Eviction?>) {
+  today = plain_today(estate)
+  var groups = List.filled_by(today.servers.size, server => PlainGroup { services: [], server })
+  var evictions: List<Eviction?> = List.filled(estate.demands.size, none)
+  for service, placed in today.placed {
+    if placed is some(server) {
+      together = groups[server].services + [service]
+      if breaks_rule(estate, together) {
+        evictions[service] = :apart
+      } else if plain_size(estate, together) is none {
+        evictions[service] = :no_room
+      } else {
+        groups[server].services = together
+        continue
+      }
+    }
+
+    groups.push(PlainGroup { services: [service] })
+  }
+
+  (groups.sorted_by(group => group.services[0]), evictions)
+}
+
+fn plain_staying(today: Layout, group: PlainGroup) -> Int {
+  group.services.count(
+    service => group.server is not none and today.placed[service] == group.server
+  )
+}
+
+fn plain_merge(today: Layout, take groups: List<PlainGroup>, a: Int, b: Int) -> List<PlainGroup> {
+  sides = [groups.remove(b), groups.remove(a)]
+  leader = sides
+    .filter(side => side.server is not none)
+    .min_by(side => (-plain_staying(today, side), today.servers[side.server else 0].name[..]))
+  services = (sides[0].services + sides[1].services).sorted()
+  groups + [PlainGroup { services, server: leader?.server }]
+}
+
+fn plain_groups(estate: Case) -> List<PlainGroup> {
+  today = plain_today(estate)
+  var groups = plain_start(estate).0
   loop {
     var best: ((Money, Int, Int), Int, Int)? = none
     for a in 0..groups.size {
       for b in a + 1..groups.size {
-        merit = plain_merit(estate, groups[a], groups[b]) else continue
+        merit = plain_merit(estate, groups[a].services, groups[b].services) else continue
         if best is some(leader) and leader.0 >= merit { continue }
         best = (merit, a, b)
       }
     }
 
     (_, a, b) = best else break
-    both = groups.remove(b) + groups.remove(a)
-    groups.push(both.sorted())
+    groups = plain_merge(today, groups, a, b)
   }
 
-  groups.sorted()
-    .map(services => Server { size: plain_size(estate, services) else panic("it fits"), services })
+  groups.sorted_by(group => group.services[0])
+}
+
+// Of equally cheap sizes the first wins, so a server's present size is listed first.
+fn plain_servers(estate: Case) -> List<Server> {
+  plain_groups(estate).map(group => {
+    var listed = copy estate
+    if group.server is some(server) {
+      listed.sizes.insert(0, plain_today(estate).servers[server].size)
+    }
+
+    Server {
+      size: plain_size(listed, group.services) else panic("it fits"),
+      services: group.services,
+    }
+  })
 }
 
 // Few distinct amounts and prices, so that ties are common. The last size holds any one service.
@@ -203,4 +268,72 @@ fn noise(edit rng: random.Rng, hours: Int, unit: Int) -> Series {
 test "the plan is the plain version's for noisy hours, and for many services" (many: Bool) {
   estate = if many { noisy_estate(17 + Sim.below(20), 3) } else { noisy_estate(5, 700) }
   expect estate.plan(batch: sim.one_of([1, 3, 256])).servers == plain_servers(estate)
+}
+
+// Puts the services on servers with no regard for the rules, and leaves some out.
+fn hosted_anyhow(estate: Case) -> Case {
+  count = estate.demands.size
+  servers = List.filled_by(Sim.below(count + 1), at => NamedServer {
+    name: at.zero_pad(2),
+    size: estate.sizes[Sim.below(estate.sizes.size)],
+  })
+
+  var placed: List<Size?> = List.filled(count, none)
+  for at in 0..count {
+    if at < servers.size {
+      placed[at] = at
+    } else if servers.size > 0 and Sim.below(5) > 0 {
+      placed[at] = Sim.below(servers.size)
+    }
+
+    placed.swap(at, Sim.below(at + 1))
+  }
+
+  Case { ..estate, today: Layout { servers, placed } }
+}
+
+test "from any hosting, the plan is the plain version's" (count: u8, is_noisy: Bool) {
+  estate =
+    hosted_anyhow(if is_noisy { noisy_estate(2 + count % 24, 3) } else { any_estate(count % 10) })
+  found = estate.plan(batch: sim.one_of([1, 3, 256]))
+  expect found.evictions == plain_start(estate).1
+  expect found.servers == plain_servers(estate)
+  expect found.homes.map(home => home.server) == plain_groups(estate).map(group => group.server)
+}
+
+// Puts each service on a new server, or one that can take it, and gives each any size that holds
+// it.
+fn hosted_soundly(estate: Case) -> Case {
+  var groups = List<List<Size>>(), placed = List<Size?>()
+  for service in 0..estate.demands.size {
+    var at = Sim.below(groups.size + 1)
+    together = (groups.get(at) else []) + [Size(service)]
+    if breaks_rule(estate, together) or plain_size(estate, together) is none { at = groups.size }
+    if at == groups.size { groups.push([]) }
+    groups[at].push(service)
+    placed.push(at)
+  }
+
+  servers = List.filled_by(groups.size, at => {
+    sizes = estate.sizes.filter(
+      size => plain_size(Case { ..estate, sizes: [size] }, groups[at]) is not none
+    )
+    NamedServer { name: at.zero_pad(2), size: sizes[Sim.below(sizes.size)] }
+  })
+
+  Case { ..estate, today: Layout { servers, placed } }
+}
+
+test "from hosting that keeps the rules, nothing is evicted and the bill doesn't rise" (count: u8) {
+  estate = hosted_soundly(any_estate(count % 12))
+  found = estate.plan()
+  expect found.evictions.all(eviction => eviction is none)
+  expect found.bill() <= plain_today(estate).servers.sum(server => server.size.price)
+}
+
+test "a server isn't split to save, so the plan may cost more than a server each" {
+  sizes: List<ServerSize> = [size("small", 100, 100, 10), size("large", 200, 200, 25)]
+  today = Layout { servers: [NamedServer { name: "x", size: sizes[1] }], placed: [0, 0] }
+  found = Case { ..estate_of([[70], [70]]), sizes, today }.plan()
+  expect found.bill() == 25 and found.bill_alone == 20
 }
