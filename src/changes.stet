@@ -1,14 +1,58 @@
-// Names a plan's servers.
+// Names a plan's servers, and finds how it differs from today's hosting.
+import ./hosting { Estate }
 import ./layouts { Layout, NamedServer }
 import ./planner { Plan }
+import ./spelling
+
+fn server_names(estate: Estate, plan: Plan) -> List<Text> {
+  today = estate.today else return List.filled_by(plan.servers.size, at => "{at + 1}")
+  taken = Set.of(today.servers.map(server => spelling.appearance(server.name)))
+  var number = 0
+  plan.homes.map(home => {
+    if home.server is some(server) { return today.servers[server].name }
+    number += 1
+    while taken.has(spelling.appearance("new-{number}")) { number += 1 }
+    "new-{number}"
+  })
+}
 
 // The servers keep the plan's order.
-pub fn layout_of(plan: Plan, service_count: Size) -> Layout {
+pub fn layout_of(estate: Estate, plan: Plan, service_count: Size) -> Layout {
+  names = server_names(estate, plan)
   var layout = Layout { servers: [], placed: List.filled(service_count, none) }
   for at, server in plan.servers {
-    layout.servers.push(NamedServer { name: "{at + 1}", size: server.size })
+    layout.servers.push(NamedServer { name: names[at], size: server.size })
     for service in server.services { layout.placed[service] = at }
   }
 
   layout
+}
+
+// Returns the services that are moved or new, in order.
+pub fn relocated(today: Layout, planned: Layout) -> List<Size> {
+  List
+    .filled_by(planned.placed.size, service => Size(service))
+    .filter(service => today.server_of(service)?.name != planned.server_of(service)?.name)
+}
+
+// Placing a new service isn't a move.
+pub fn move_count(today: Layout, planned: Layout) -> Int {
+  relocated(today, planned).count(service => today.placed[service] is not none)
+}
+
+// The names of a server's sizes. One that's added has no `from`, and one that's given up no `to`.
+pub data ServerChange { name: Text, from: Text? = none, to: Text? = none }
+
+// Returns the servers that are resized, added or given up, in order of name.
+pub fn server_changes(today: Layout, planned: Layout) -> List<ServerChange> {
+  var by_name = Map<Text, ServerChange>()
+  for NamedServer { name, size } in today.servers {
+    by_name[name] = ServerChange { name, from: size.name }
+  }
+
+  for NamedServer { name, size } in planned.servers {
+    by_name.get_or_insert(name, ServerChange { name }).to = size.name
+  }
+
+  by_name.values().filter(change => change.from != change.to).sorted_by(change => change.name[..])
 }

@@ -2,7 +2,7 @@
 import csv
 import ./history { History }
 import ./input { BadInput }
-import ./prices { ServerSize }
+import ./prices { Money, ServerSize }
 import ./spelling
 
 pub data NamedServer { name: Text, size: ServerSize }
@@ -11,6 +11,8 @@ pub data NamedServer { name: Text, size: ServerSize }
 pub data Layout { servers: List<NamedServer>, placed: List<Size?> }
 
 pub fn Layout.server_of(self, service: Int) -> read NamedServer? { @servers[try @placed[service]] }
+
+pub fn Layout.bill(self) -> Money { @servers.sum(server => server.size.price) }
 
 pub fn Layout.csv_text(self, past: History) -> Text {
   var text = "service,server,size\n"

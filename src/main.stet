@@ -6,6 +6,7 @@ import ./changes
 import ./history { Readings }
 import ./hosting { Estate }
 import ./input { BadInput }
+import ./layouts
 import ./periods { Periods }
 import ./planner
 import ./prices
@@ -23,7 +24,8 @@ data Options {
   headroom: prices.Headroom = 20,  // how much of each server has to stay free
   check_weeks: u32 = 2,            // how many of the last weeks to hold back for checking
   tightest: RowCount = 10,         // how many servers to list the tightest hour of
-  save: cli.File?,                 // where to write the plan, as CSV: service,server,size
+  current: cli.File?,              // CSV of today's hosting, to plan from: service,server,size
+  save: cli.File?,                 // where to write the plan, in the form that --current reads
 }
 
 Options is cli.Cli { history as "HISTORY", headroom as "--headroom PERCENT" }
@@ -93,10 +95,12 @@ fn run(options: Options) {
   Readings { past, amounts } = load_history(options.history)
   blaming(options.history, () => past.check_names())
   apart = load(options.apart, text => separation.parse(text, past.positions()))
+  today =
+    options.current.map(file => load(file, text => layouts.parse(text, past.positions(), sizes)))
   hours = blaming(options.history, () => periods.planning_hours(past, options.check_weeks))
   blaming(options.history, () => periods.check_measured(past, hours))
   Periods { planning, held_back } = periods.divide(past, amounts, hours)
-  estate = Estate { hours, apart, sizes, headroom: options.headroom }
+  estate = Estate { hours, apart, sizes, headroom: options.headroom, today }
   plan = planner.plan(estate, planning) catch too_large {
     names = too_large.services.map(service => past.services[service].name).join(", ")
     fail Failure {
@@ -105,8 +109,8 @@ fn run(options: Options) {
     }
   }
 
-  planned = changes.layout_of(plan, past.services.size)
-  text = report.write(past, estate, held_back, plan, options.tightest)
+  planned = changes.layout_of(estate, plan, past.services.size)
+  text = report.write(past, estate, held_back, plan, planned, options.tightest)
   file = options.save else return print(text)
   save_and_print(options, file, planned.csv_text(past), text) catch io.Error(e) {
     fail Failure { exit_code: 3, message: "the plan couldn't be saved: {e.unquoted()}" }

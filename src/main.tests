@@ -527,3 +527,190 @@ test "the saved file is replaced whole or not at all, whatever fails" with scena
     scenarios.check_all_or_nothing("{files} --check-weeks 0 --save plan")
   })
 }
+
+const three_sizes: Text =
+  "size,cpu,memory,price\nsmall,4,16,140\nmedium,8,32,270\nlarge,16,64,530\n"
+
+const from_today = "{files} --check-weeks 0 --current current"
+
+// A service's rows, from the cores that it uses in each hour.
+fn using(name: Str, cores: Str) -> Text {
+  var rows = ""
+  for hour, cpu in cores.words().list() { rows.add(row(name, hour, "{cpu},2")) }
+  rows
+}
+
+fn with_today(rows: Str, apart: Str, today: Str, scene: fn()) {
+  with_history(rows, apart, () => {
+    write_file("prices", three_sizes)
+    write_file("current", hosting_heading + today)
+    scene()
+  })
+}
+
+test "a plan from today's hosting lists its changes, and given back has none" with scenarios {
+  rows = using("backup", "5 0.5 0.5")
+    + using("office", "0.5 5 0.5")
+    + using("portal", "0.5 0.5 4")
+    + using("wiki", "1 1 1")
+  today = "portal,web,large\noffice,desk,large\nbackup,vault,medium\nwiki,misc,medium\n"
+  with_today(rows, "wiki,portal\n", today, () => {
+    expect run_command("{from_today} --save current").stdout == """
+      Planned on  2026-03-02 00:00 to 2026-03-02 02:00 UTC (3 hours)
+      Headroom    20% of each server's processor and memory
+      Kept apart  1 rule
+      Today       4 servers, 1,600.00 a month
+      Each alone  4 servers, 950.00 a month
+      Shared      2 servers, 410.00 a month
+      Saving      1,190.00 a month (74.4%)
+      Moves       2 services
+
+      HOSTING PLAN
+      Server  Size     Price  Peak cores  Peak GiB  Services
+      desk    medium  270.00       6.000     6.000  backup, office, portal
+      misc    small   140.00       1.000     2.000  wiki
+
+      MOVES
+      Service  From   To    Why
+      backup   vault  desk  saving
+      portal   web    desk  saving
+
+      SERVER CHANGES
+      Server  From    To
+      desk    large   medium
+      misc    medium  small
+      vault   medium  -
+      web     large   -
+
+      TIGHTEST HOURS
+      Server  Hour               Full  Demand
+      desk    2026-03-02 00:00  75.0%  6.000 of 8 cores
+      misc    2026-03-02 00:00  25.0%  1.000 of 4 cores
+
+      HELD-BACK WEEKS
+      None were held back, so the plan hasn't been tried on other weeks.
+
+      MISSING READINGS
+      None.
+
+      """
+    expect read_file("current")
+      == hosting_heading
+        + "backup,desk,medium\noffice,desk,medium\nportal,desk,medium\nwiki,misc,small\n"
+    expect run_command(from_today).stdout == """
+      Planned on  2026-03-02 00:00 to 2026-03-02 02:00 UTC (3 hours)
+      Headroom    20% of each server's processor and memory
+      Kept apart  1 rule
+      Today       2 servers, 410.00 a month
+      Each alone  4 servers, 950.00 a month
+      Shared      2 servers, 410.00 a month
+      Saving      0.00 a month
+      Moves       0 services
+
+      HOSTING PLAN
+      Server  Size     Price  Peak cores  Peak GiB  Services
+      desk    medium  270.00       6.000     6.000  backup, office, portal
+      misc    small   140.00       1.000     2.000  wiki
+
+      MOVES
+      None.
+
+      SERVER CHANGES
+      None.
+
+      TIGHTEST HOURS
+      Server  Hour               Full  Demand
+      desk    2026-03-02 00:00  75.0%  6.000 of 8 cores
+      misc    2026-03-02 00:00  25.0%  1.000 of 4 cores
+
+      HELD-BACK WEEKS
+      None were held back, so the plan hasn't been tried on other weeks.
+
+      MISSING READINGS
+      None.
+
+      """
+  })
+}
+
+fn with_two_evictions(scene: fn()) {
+  rows = using("archive", "8 1")
+    + using("billing", "6 1")
+    + using("census", "1 2")
+    + using("payroll", "2 1")
+    + using("public", "3 3")
+  today = """
+    public,New-1,small
+    payroll,New-1,small
+    census,main,large
+    billing,main,large
+    archive,main,large
+    """
+  with_today(rows, "payroll,public,archive\nbilling,payroll\n", today, scene)
+}
+
+test "evicted services get servers with unused names, and may cost extra" with scenarios {
+  with_two_evictions(() => {
+    expect run_command(from_today).stdout == """
+      Planned on  2026-03-02 00:00 to 2026-03-02 01:00 UTC (2 hours)
+      Headroom    20% of each server's processor and memory
+      Kept apart  2 rules
+      Today       2 servers, 670.00 a month
+      Each alone  5 servers, 1,220.00 a month
+      Shared      4 servers, 1,080.00 a month
+      Extra       410.00 a month
+      Moves       2 services
+
+      HOSTING PLAN
+      Server  Size     Price  Peak cores  Peak GiB  Services
+      main    large   530.00       9.000     4.000  archive, census
+      new-2   medium  270.00       6.000     2.000  billing
+      New-1   small   140.00       2.000     2.000  payroll
+      new-3   small   140.00       3.000     2.000  public
+
+      MOVES
+      Service  From   To     Why
+      billing  main   new-2  no room
+      public   New-1  new-3  apart
+
+      SERVER CHANGES
+      Server  From  To
+      new-2   -     medium
+      new-3   -     small
+
+      TIGHTEST HOURS
+      Server  Hour               Full  Demand
+      new-2   2026-03-02 00:00  75.0%  6.000 of 8 cores
+      new-3   2026-03-02 00:00  75.0%  3.000 of 4 cores
+      main    2026-03-02 00:00  56.3%  9.000 of 16 cores
+      New-1   2026-03-02 00:00  50.0%  2.000 of 4 cores
+
+      HELD-BACK WEEKS
+      None were held back, so the plan hasn't been tried on other weeks.
+
+      MISSING READINGS
+      None.
+
+      """
+  })
+}
+
+test "bad hosting is blamed on its file" with scenarios {
+  today = "backup,vault,medium\noffice,desk,medium\nledger,desk,medium\n"
+  with_today(using("backup", "5 0.5") + using("office", "0.5 5"), "", today, () => {
+    expect run_command(from_today) == refusal(2, "current: line 4: ledger isn't in the history")
+
+    write_file("current", hosting_heading + "backup,vault,medium\noffice,vault,large\n")
+    expect run_command(from_today)
+      == refusal(2, "current: line 3: vault has two sizes: medium and large")
+  })
+}
+
+test "if nothing is hosted today, every service is new and none moves" with scenarios {
+  with_today(using("wiki", "1"), "", "", () => {
+    text = run_command(from_today).stdout
+    expect text.contains("\nToday       0 servers, 0.00 a month\n")
+    expect text.contains("\nExtra       140.00 a month\nMoves       0 services\n")
+    expect text.contains("\nwiki     -     new-1  new\n")
+  })
+}

@@ -1,8 +1,11 @@
 // Writes a plan for people to read.
 import unicode
 import ./backtest { Outcome }
+import ./changes
+import ./groups { Eviction }
 import ./history { History, hours_per_week }
 import ./hosting { Estate }
+import ./layouts { Layout }
 import ./ledgers { Demand }
 import ./planner { Plan }
 import ./prices { Money }
@@ -14,17 +17,32 @@ pub fn write(
   estate: Estate,
   held_back: [Demand],
   plan: Plan,
+  planned: Layout,
   tightest_count: Size,
 ) -> Text {
-  sections = [
-    summary(past, estate, plan),
-    hosting_plan(past, plan),
-    tightest_hours(past, plan, tightest_count),
-    held_back_weeks(past, estate, held_back, plan),
+  labels = Labels {
+    names: planned.servers.map(server => server.name),
+    align: if estate.today is none { :right } else { :left },
+  }
+
+  var sections: List<Text> = [
+    summary(past, estate, plan, planned),
+    hosting_plan(past, plan, labels),
+  ]
+  if estate.today is some(today) {
+    sections += [moves(past, plan, today, planned), server_changes(today, planned)]
+  }
+
+  sections += [
+    tightest_hours(past, plan, labels, tightest_count),
+    held_back_weeks(past, estate, held_back, plan, labels),
     missing_readings(past, estate.hours),
   ]
   sections.join("\n")
 }
+
+// What the Server columns show. Numbers line up on the right, and names on the left.
+data Labels { names: List<Text>, align: unicode.Align }
 
 fn money(amount: Money) -> Text { amount.text().with_commas() }
 
@@ -42,22 +60,31 @@ fn servers_costing(count: Int, bill: Money) -> Text {
   "{count.with_noun("server", "servers")}, {money(bill)} a month"
 }
 
-fn summary(past: History, estate: Estate, plan: Plan) -> Text {
-  saving = plan.bill_alone - plan.bill()
-  share = if saving > 0 {
-    " ({percent(saving.units, plan.bill_alone.units, :half_even)})"
-  } else {
-    ""
-  }
+fn saving_row(before: Money, after: Money) -> List<Text> {
+  if after > before { return ["Extra", "{money(after - before)} a month"] }
+  saving = before - after
+  share = if saving > 0 { " ({percent(saving.units, before.units, :half_even)})" } else { "" }
+  ["Saving", "{money(saving)} a month{share}"]
+}
 
-  rows: List<List<Text>> = [
+fn summary(past: History, estate: Estate, plan: Plan, planned: Layout) -> Text {
+  var rows: List<List<Text>> = [
     ["Planned on", span(past, 0, estate.hours)],
     ["Headroom", "{estate.headroom}% of each server's processor and memory"],
     ["Kept apart", estate.apart.size.with_noun("rule", "rules")],
+  ]
+  bills: List<List<Text>> = [
     ["Each alone", servers_costing(past.services.size, plan.bill_alone)],
     ["Shared", servers_costing(plan.servers.size, plan.bill())],
-    ["Saving", "{money(saving)} a month{share}"],
   ]
+  if estate.today is some(today) {
+    rows.push(["Today", servers_costing(today.servers.size, today.bill())])
+    rows += bills + [saving_row(today.bill(), plan.bill())]
+    rows.push(["Moves", changes.move_count(today, planned).with_noun("service", "services")])
+  } else {
+    rows += bills + [saving_row(plan.bill_alone, plan.bill())]
+  }
+
   unicode.format_table(rows, [])
 }
 
@@ -66,11 +93,11 @@ fn listed(name: Str) -> Text {
   if name.has(',') or name.has('"') { "\"{name.replace("\"", "\"\"")}\"" } else { name }
 }
 
-fn hosting_plan(past: History, plan: Plan) -> Text {
+fn hosting_plan(past: History, plan: Plan, labels: Labels) -> Text {
   var rows: List<List<Text>> = [["Server", "Size", "Price", "Peak cores", "Peak GiB", "Services"]]
   for at, server in plan.servers {
     rows.push([
-      "{at + 1}",
+      labels.names[at],
       server.size.name,
       money(server.size.price),
       units.amount_text(plan.peaks[at].cpu.amount),
@@ -79,7 +106,40 @@ fn hosting_plan(past: History, plan: Plan) -> Text {
     ])
   }
 
-  "HOSTING PLAN\n" + unicode.format_table(rows, [:right, :left, :right, :right, :right])
+  "HOSTING PLAN\n" + unicode.format_table(rows, [labels.align, :left, :right, :right, :right])
+}
+
+// The first row has the headings.
+fn table_or_none(rows: [List<Text>]) -> Text {
+  if rows.size > 1 { unicode.format_table(rows, []) } else { "None.\n" }
+}
+
+table reason(is_new: Bool, eviction: Eviction?) -> Str {
+  true  | _              => "new"
+  false | some(:apart)   => "apart"
+  false | some(:no_room) => "no room"
+  false | none           => "saving"
+}
+
+fn moves(past: History, plan: Plan, today: Layout, planned: Layout) -> Text {
+  var rows: List<List<Text>> = [["Service", "From", "To", "Why"]]
+  for service in changes.relocated(today, planned) {
+    from = today.server_of(service)
+    to = planned.server_of(service) else panic("every service is placed")
+    why = reason(from is none, plan.evictions[service])
+    rows.push([past.services[service].name, from?.name else "-", to.name, why])
+  }
+
+  "MOVES\n" + table_or_none(rows)
+}
+
+fn server_changes(today: Layout, planned: Layout) -> Text {
+  var rows: List<List<Text>> = [["Server", "From", "To"]]
+  for change in changes.server_changes(today, planned) {
+    rows.push([change.name, change.from else "-", change.to else "-"])
+  }
+
+  "SERVER CHANGES\n" + table_or_none(rows)
 }
 
 // Rounds up, so that a load that's over a limit never looks within it.
@@ -90,16 +150,21 @@ fn load_text(used: Usage) -> Text {
   "{units.amount_text(used.load)} of {capacity} {used.resource.unit}"
 }
 
-fn tightest_hours(past: History, plan: Plan, count: Size) -> Text {
+fn tightest_hours(past: History, plan: Plan, labels: Labels, count: Size) -> Text {
   var rows: List<List<Text>> = [["Server", "Hour", "Full", "Demand"]]
   for (at, used) in usage.tightest_hours(plan).first_items(count) {
-    rows.push(["{at + 1}", past.hour_text(used.hour), fullness(used), load_text(used)])
+    rows.push([labels.names[at], past.hour_text(used.hour), fullness(used), load_text(used)])
   }
 
-  "TIGHTEST HOURS\n" + unicode.format_table(rows, [:right, :left, :right])
+  "TIGHTEST HOURS\n" + unicode.format_table(rows, [labels.align, :left, :right])
 }
 
-fn outcome_table(past: History, heading: Str, outcomes: [(Text, Outcome)]) -> Text {
+fn outcome_table(
+  past: History,
+  heading: Str,
+  align: unicode.Align,
+  outcomes: [(Text, Outcome)],
+) -> Text {
   var rows: List<List<Text>> = [
     [heading, "Short", "Overloaded", "Estimated", "Tightest hour", "Full", "Demand"],
   ]
@@ -115,7 +180,7 @@ fn outcome_table(past: History, heading: Str, outcomes: [(Text, Outcome)]) -> Te
     ])
   }
 
-  unicode.format_table(rows, [:right, :right, :right, :right, :left, :right])
+  unicode.format_table(rows, [align, :right, :right, :right, :left, :right])
 }
 
 const outcome_key = """
@@ -132,23 +197,31 @@ fn coverage_warning(past: History, planning_hours: Size) -> Text {
   "{share} of those service-hours lacked a reading, and were filled in.\n"
 }
 
-fn held_back_weeks(past: History, estate: Estate, held_back: [Demand], plan: Plan) -> Text {
+fn held_back_weeks(
+  past: History,
+  estate: Estate,
+  held_back: [Demand],
+  plan: Plan,
+  labels: Labels,
+) -> Text {
   var text = "HELD-BACK WEEKS\n"
   checked = backtest.run(past, estate, held_back, plan.servers)
     else return text + "None were held back, so the plan hasn't been tried on other weeks.\n"
   var weeks = List<(Text, Outcome)>(), short_servers = List<(Text, Outcome)>()
   for at, outcome in checked.by_week { weeks.push(("{at + 1}", outcome)) }
   for at, outcome in checked.by_server {
-    if outcome.short > 0 { short_servers.push(("{at + 1}", outcome)) }
+    if outcome.short > 0 { short_servers.push((labels.names[at], outcome)) }
   }
 
   servers = plan.servers.size.with_noun("server", "servers")
   text.add("Checked on {span(past, estate.hours, past.hours)}.\n")
   text.add(coverage_warning(past, estate.hours))
   text.add("{short_servers.size} of {servers} would have run short of headroom.\n")
-  text.add(outcome_table(past, "Week", weeks) + outcome_key)
+  text.add(outcome_table(past, "Week", :right, weeks) + outcome_key)
   if not short_servers.is_empty() {
-    text.add("\nSERVERS THAT RAN SHORT\n" + outcome_table(past, "Server", short_servers))
+    text.add(
+      "\nSERVERS THAT RAN SHORT\n" + outcome_table(past, "Server", labels.align, short_servers)
+    )
   }
 
   text
