@@ -25,6 +25,11 @@ pub fn layout_of(estate: Estate, plan: Plan, service_count: Size) -> Layout {
     for service in server.services { layout.placed[service] = at }
   }
 
+  if estate.today is some(today)
+      and (move_count(today, layout) != plan.moves or not estate.allows(plan.moves)) {
+    panic("the planner miscounted its moves, or made too many")
+  }
+
   layout
 }
 

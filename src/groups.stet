@@ -114,6 +114,10 @@ fn shared_server(a: Home, b: Home) -> Size? {
   }
 }
 
+// When two groups merge, the side with fewer services on their own server gives it up. An evicted
+// service never gets back, since those that it couldn't join stay as long as the server does.
+pub fn moves_to_merge(a: Home, b: Home) -> Size { min(a.staying, b.staying) }
+
 // Why a service can't stay on today's server.
 pub type Eviction = apart | no_room
 
@@ -121,13 +125,14 @@ pub type Eviction = apart | no_room
 pub data TooLarge { services: List<Size> }
 
 // What the search reads most is in lists of its own, to stay in the cache. A group that's been
-// merged leaves none in `slots`.
+// merged leaves none in `slots`. `moves` counts the services that have left today's server.
 pub type Groups {
   pub readonly estate: read Estate,
   pub readonly ledger: Ledger,
   pub readonly is_live: List<Bool>,
   pub readonly needs: List<Need>,
   pub readonly homes: List<Home>,
+  pub readonly moves: Size = 0,
   slots: List<Box<Group>?>,
 }
   claim @ledger.hours == @estate.hours
@@ -246,6 +251,11 @@ pub fn Groups.must_stay_apart(self, a: GroupId, b: GroupId) -> Bool {
   @get(a).rules.any(rule => rules.get(rules.partition_point(other => other < rule)) == rule)
 }
 
+// Moves are never won back, so a pair that's over the limit stays over it.
+pub inline fn Groups.has_moves_for(self, a: GroupId, b: GroupId) -> Bool {
+  @estate.allows(@moves + moves_to_merge(@homes[a], @homes[b]))
+}
+
 // The deal is between two live groups, and saves money. Its figures are those that reading all of
 // their hours would give.
 pub spec fn Groups.is_real(self, deal: Deal) -> Bool {
@@ -272,16 +282,20 @@ pub spec fn Groups.is_real(self, deal: Deal) -> Bool {
 pub spec fn Groups.is_open(self, deal: Deal) -> Bool {
   opaque
 
-  claim if result { @is_real(deal) }
+  claim if result {
+    @is_real(deal) and @has_moves_for(deal.offer.older, deal.offer.newer)
+  }
 
   @is_real(deal)
     and may_share(@ledger.members[deal.offer.older], @ledger.members[deal.offer.newer], @estate)
+    and @has_moves_for(deal.offer.older, deal.offer.newer)
 }
 
 // A group that's live was live before, and hasn't changed.
 pub spec fn Groups.has_kept(self, before: Groups, id: Int) -> Bool {
   0 <= id < min(@needs.size, before.needs.size)
     and @needs[id] == before.needs[id]
+    and @homes[id] == before.homes[id]
     and (not @is_live[id]
       or (before.is_live[id]
         and @ledger.totals[id] == before.ledger.totals[id]
@@ -362,6 +376,7 @@ pub fn Groups.merge(edit self, offer: Offer) -> GroupId {
     panic("a merge isn't what was offered")
   }
 
+  @moves += moves_to_merge(@homes[offer.older], @homes[offer.newer])
   merged
 }
 
@@ -376,6 +391,7 @@ pub fn Groups.keep_or_evict(edit self, kept: GroupId, service: GroupId) -> Evict
   is_apart = @must_stay_apart(service, kept)
   if is_apart or size is none {
     @homes[service] = Home {}
+    @moves += 1
     return if is_apart { :apart } else { :no_room }
   }
 

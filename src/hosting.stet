@@ -15,6 +15,11 @@ pub data Estate {
   sizes: List<ServerSize>,
   headroom: Headroom,
   today: Layout? = none,
+  max_moves: Int? = none,
+}
+
+pub fn Estate.allows(self, moves: Int) -> Bool {
+  if @max_moves is some(most) { moves <= most } else { true }
 }
 
 // Returns a position among today's servers, or none for a new service.

@@ -3,18 +3,20 @@ import cli
 import io
 import system
 import ./changes
+import ./groups { TooLarge }
 import ./history { Readings }
 import ./hosting { Estate }
 import ./input { BadInput }
 import ./layouts
 import ./periods { Periods }
-import ./planner
+import ./planner { TooManyEvictions }
 import ./prices
 import ./report
 import ./separation
 import ./streaming
 
 type RowCount = u32 where it >= 1
+type MoveCount = Int where it >= 0
 
 // Finds hosted services whose peaks fall at different hours, and plans shared servers for them.
 data Options {
@@ -25,8 +27,9 @@ data Options {
   check_weeks: u32 = 2,            // how many of the last weeks to hold back for checking
   tightest: RowCount = 10,         // how many servers to list the tightest hour of
   current: cli.File?,              // CSV of today's hosting, to plan from: service,server,size
+  max_moves: MoveCount?,           // how many services may leave today's server
   save: cli.File?,                 // where to write the plan, in the form that --current reads
-}
+} where max_moves is none or current is not none, "--max-moves needs --current"
 
 Options is cli.Cli { history as "HISTORY", headroom as "--headroom PERCENT" }
 
@@ -100,13 +103,25 @@ fn run(options: Options) {
   hours = blaming(options.history, () => periods.planning_hours(past, options.check_weeks))
   blaming(options.history, () => periods.check_measured(past, hours))
   Periods { planning, held_back } = periods.divide(past, amounts, hours)
-  estate = Estate { hours, apart, sizes, headroom: options.headroom, today }
-  plan = planner.plan(estate, planning) catch too_large {
-    names = too_large.services.map(service => past.services[service].name).join(", ")
-    fail Failure {
-      exit_code: 1,
-      message: "no server size leaves {options.headroom}% headroom for {names}",
+  estate = Estate {
+    hours,
+    apart,
+    sizes,
+    headroom: options.headroom,
+    today,
+    max_moves: options.max_moves,
+  }
+
+  plan = planner.plan(estate, planning) catch e {
+    message = match e {
+      TooLarge(too_large) => {
+        names = too_large.services.map(service => past.services[service].name).join(", ")
+        "no server size leaves {options.headroom}% headroom for {names}"
+      }
+      TooManyEvictions(evicted) => "--max-moves has to be at least {evicted.count}, since that many services can't stay where they are"
     }
+
+    fail Failure { exit_code: 1, message }
   }
 
   planned = changes.layout_of(estate, plan, past.services.size)

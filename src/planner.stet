@@ -2,7 +2,7 @@
 // the best-saving pair until no pair saves.
 part proofs/planner
 
-import ./groups { Deal, Eviction, GroupId, Groups, Home, Offer, is_better, peak_of }
+import ./groups { Deal, Eviction, GroupId, Groups, Home, Offer, TooLarge, is_better, peak_of }
 import ./hosting { Estate, Server }
 import ./leads { Lead, Rank }
 import ./ledgers { Demand }
@@ -21,6 +21,7 @@ pub data Plan {
   peaks: List<PerResource<BusyHour>>,
   homes: List<Home>,
   evictions: List<Eviction?>,
+  moves: Size,
   bill_alone: Money,
 }
 
@@ -29,6 +30,9 @@ pub fn Plan.bill(self) -> Money {
 
   @servers.sum(server => server.size.price)
 }
+
+// The evictions alone are more moves than the limit allows.
+pub data TooManyEvictions { count: Size }
 
 // A pair that may save moves through these places, and only moves on when it could be the best.
 // 1. It isn't looked at while either service is `waiting`, as too small to be in the best pair.
@@ -285,7 +289,9 @@ fn Search.firm_up(edit self, groups: Groups, best: Offer) {
   }
 
   @offers.remove_best(best, groups.is_live)
-  if groups.firm_up(best) is some(firmer) { @offers.push(firmer) }
+  if groups.has_moves_for(best.older, best.newer) and groups.firm_up(best) is some(firmer) {
+    @offers.push(firmer)
+  }
 }
 
 fn Search.best_offer(edit self, groups: Groups, batch: Size) -> Offer? {
@@ -309,7 +315,7 @@ fn Search.best_offer(edit self, groups: Groups, batch: Size) -> Offer? {
       @advance(groups, queue, batch)
     } else {
       top = try leader
-      if top.certainty is :exact { return top }
+      if top.certainty is :exact and groups.has_moves_for(top.older, top.newer) { return top }
       @firm_up(groups, top)
     }
   }
@@ -487,11 +493,14 @@ pub fn plan(estate: Estate, take demands: List<Demand>, batch: Size = 256) -> Pl
     }
   }
 
-  claim fails == any demand in old demands { estate.cost_alone(demand) == prices.prohibitive }
+  claim (fails TooLarge)
+    == any demand in old demands { estate.cost_alone(demand) == prices.prohibitive }
+  claim if fails TooManyEvictions(_) { estate.max_moves is not none }
 
   var groups = Groups(estate, demands)
   bill_alone = Money.units(groups.needs.sum(need => need.cost))
   evictions = keep_todays(edit groups)
+  if not estate.allows(groups.moves) { fail TooManyEvictions { count: groups.moves } }
   merge_best_pairs(edit groups, batch)
   ids = groups.live_ids().sorted_by(id => groups.ledger.members[id][0])
   servers = ids.map(id => server_for(groups, id))
@@ -506,7 +515,15 @@ pub fn plan(estate: Estate, take demands: List<Demand>, batch: Size = 256) -> Pl
 
   if not hosting.is_sound(estate, groups.ledger, servers) { panic("the planner broke a rule") }
   homes = ids.map(id => groups.homes[id])
-  found = Plan { servers, peaks: ids.map(id => peaks_of(groups, id)), homes, evictions, bill_alone }
+  found = Plan {
+    servers,
+    peaks: ids.map(id => peaks_of(groups, id)),
+    homes,
+    evictions,
+    moves: groups.moves,
+    bill_alone,
+  }
+
   if estate.today is none and found.bill() > bill_alone { panic("the planner raised the bill") }
   found
 }

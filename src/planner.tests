@@ -1,6 +1,5 @@
 import random
 import sim
-import ./groups { TooLarge }
 import ./layouts { Layout, NamedServer }
 import ./units { Amount }
 import ./prices { ServerSize }
@@ -18,11 +17,12 @@ data Case {
   sizes: List<ServerSize>,
   headroom: prices.Headroom,
   today: Layout? = none,
+  max_moves: Int? = none,
 }
 
 fn Case.plan(self, batch: Size = 256) -> Plan {
-  Case { hours, demands, apart, sizes, headroom, today } = self
-  plan(Estate { hours, apart, sizes, headroom, today }, demands, batch)
+  Case { hours, demands, apart, sizes, headroom, today, max_moves } = self
+  plan(Estate { hours, apart, sizes, headroom, today, max_moves }, demands, batch)
 }
 
 // Each service uses the given processor, and a little memory.
@@ -144,6 +144,11 @@ fn plain_staying(today: Layout, group: PlainGroup) -> Int {
   )
 }
 
+fn plain_moves(today: Layout, groups: [PlainGroup]) -> Int {
+  today.placed.count(server => server is not none)
+    - groups.sum(group => plain_staying(today, group))
+}
+
 fn plain_merge(today: Layout, take groups: List<PlainGroup>, a: Int, b: Int) -> List<PlainGroup> {
   sides = [groups.remove(b), groups.remove(a)]
   leader = sides
@@ -162,6 +167,8 @@ fn plain_groups(estate: Case) -> List<PlainGroup> {
       for b in a + 1..groups.size {
         merit = plain_merit(estate, groups[a].services, groups[b].services) else continue
         if best is some(leader) and leader.0 >= merit { continue }
+        moves = plain_moves(today, plain_merge(today, groups, a, b))
+        if estate.max_moves is some(most) and moves > most { continue }
         best = (merit, a, b)
       }
     }
@@ -293,10 +300,24 @@ fn hosted_anyhow(estate: Case) -> Case {
 }
 
 test "from any hosting, the plan is the plain version's" (count: u8, is_noisy: Bool) {
-  estate =
+  unlimited =
     hosted_anyhow(if is_noisy { noisy_estate(2 + count % 24, 3) } else { any_estate(count % 10) })
+  evictions = plain_start(unlimited).1
+  evicted = evictions.count(eviction => eviction is not none)
+  if evicted > 0 {
+    expect Case { ..unlimited, max_moves: evicted - 1 }.plan() fails TooManyEvictions {
+      count: evicted,
+    }
+  }
+
+  estate = if Sim.below(3) == 0 {
+    unlimited
+  } else {
+    Case { ..unlimited, max_moves: evicted + Sim.below(6) }
+  }
+
   found = estate.plan(batch: sim.one_of([1, 3, 256]))
-  expect found.evictions == plain_start(estate).1
+  expect found.evictions == evictions
   expect found.servers == plain_servers(estate)
   expect found.homes.map(home => home.server) == plain_groups(estate).map(group => group.server)
 }
@@ -325,7 +346,7 @@ fn hosted_soundly(estate: Case) -> Case {
 }
 
 test "from hosting that keeps the rules, nothing is evicted and the bill doesn't rise" (count: u8) {
-  estate = hosted_soundly(any_estate(count % 12))
+  estate = Case { ..hosted_soundly(any_estate(count % 12)), max_moves: sim.one_of([none, 0, 2]) }
   found = estate.plan()
   expect found.evictions.all(eviction => eviction is none)
   expect found.bill() <= plain_today(estate).servers.sum(server => server.size.price)

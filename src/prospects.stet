@@ -327,7 +327,10 @@ pub simd fn Prospects.explore(
   }
 
   found.extend(taken[early_stages])
-  found.retain(lead => not groups.must_stay_apart(lead.owner, lead.partner))
+  found.retain(
+    lead => groups.has_moves_for(lead.owner, lead.partner)
+      and not groups.must_stay_apart(lead.owner, lead.partner)
+  )
   for rank in @ranks { best = max(best, rank) }
 
   (found, best)
