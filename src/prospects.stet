@@ -292,6 +292,19 @@ inline fn Prospects.put_back(edit self, edit found: List<Lead>, threshold: Rank,
   found.retain(lead => lead.rank >= threshold)
 }
 
+// When the moves run out, millions of pairs may be left. This rules them out at once, where the
+// threshold would only come to a few at a time.
+inline fn Prospects.rule_out_by_moves(edit self, groups: Groups) {
+  claim @owner == old @owner and every deal: Deal {
+    if groups.is_open(deal) and (old self).covers(deal) { @covers(deal) }
+  }
+
+  if groups.estate.allows(groups.moves + groups.homes[@owner].staying) { return }
+  for at, partner in @partners {
+    if not groups.has_moves_for(@owner, partner) { @ranks[at] = 0 }
+  }
+}
+
 // Takes the prospects that reach the threshold through the early stages. Returns those that still
 // reach it and are allowed to share, and the best rank among the rest.
 pub simd fn Prospects.explore(
@@ -310,6 +323,7 @@ pub simd fn Prospects.explore(
   proved require tariff.estate == groups.estate
 
   simd512.enable()
+  @rule_out_by_moves(groups)
   var taken = @take_best(threshold, groups.is_live), found = List<Lead>(), best = 0
   for stage in 0..early_stages {
     invariant @partners.size == @ranks.size and every rank in @ranks { rank < threshold }
@@ -327,10 +341,7 @@ pub simd fn Prospects.explore(
   }
 
   found.extend(taken[early_stages])
-  found.retain(
-    lead => groups.has_moves_for(lead.owner, lead.partner)
-      and not groups.must_stay_apart(lead.owner, lead.partner)
-  )
+  found.retain(lead => not groups.must_stay_apart(lead.owner, lead.partner))
   for rank in @ranks { best = max(best, rank) }
 
   (found, best)
