@@ -97,7 +97,17 @@ pub spec fn Deal.is_between(self, a: Need, b: Need, estate: Estate) -> Bool {
 // Which of today's servers a group is on, and how many of its services are there today.
 pub data Home { server: Size? = none, staying: Size = 0 }
 
-pub fn Home.new(server: Size?, services: [Size], estate: Estate) -> Home {
+pub spec fn Home.counts(self, services: [Size], estate: Estate) -> Bool {
+  opaque
+
+  (some(server), some(today)) = (@server, estate.today) else return @staying == 0
+  @staying
+    == services.count(service => service < today.placed.size and today.placed[service] == server)
+}
+
+fn Home.new(server: Size?, services: [Size], estate: Estate) -> Home {
+  claim result.server == server and result.counts(services, estate)
+
   if server is none { return Home {} }
   Home { server, staying: services.count(service => estate.server_today(service) == server) }
 }
@@ -151,6 +161,10 @@ pub type Groups {
 
   claim every id, slot in @slots {
     if slot is some(group) { all_name(group.value.rules, @ledger.members[id], @estate) }
+  }
+
+  claim every id, home in @homes {
+    if @is_live[id] { home.counts(@ledger.members[id], @estate) }
   }
 
 spec fn names_any(rule: [Size], services: [Size]) -> Bool {
@@ -330,6 +344,11 @@ pub fn Groups.firm_up(self, offer: Offer) -> Offer? {
 
 // Replaces two groups with a new one, and returns it. `peak` is their combined peak.
 fn Groups.combine(edit self, a: GroupId, b: GroupId, peak: PerResource<Amount>) -> GroupId {
+  claim @ledger.demands == old @ledger.demands and @estate == old @estate
+  claim result == old @needs.size and @needs.size == result + 1
+  claim @is_live[result] and not @is_live[a] and not @is_live[b]
+  claim every id in 0..result { @has_kept(old self, id) }
+
   @ledger.merge(a, b, peak)
   var rules = List<Size>()
   for id in [a, b] {
@@ -358,6 +377,7 @@ pub fn Groups.merge(edit self, offer: Offer) -> GroupId {
   claim @ledger.demands == old @ledger.demands and @estate == old @estate
   claim result == old @needs.size and @needs.size == result + 1
   claim not @is_live[offer.older] and not @is_live[offer.newer]
+  claim @moves >= old @moves
   claim every id in 0..result { @has_kept(old self, id) }
   claim (old self).is_real(Deal {
     offer,

@@ -19,6 +19,8 @@ pub data Estate {
 }
 
 pub fn Estate.allows(self, moves: Int) -> Bool {
+  claim result == not (@max_moves is some(most) and moves > most)
+
   if @max_moves is some(most) { moves <= most } else { true }
 }
 

@@ -453,6 +453,14 @@ spec fn no_size_saves(estate: Estate, demands: [Demand], a: Server, b: Server) -
 
 // The cheapest size, with the server's present one winning a tie.
 fn size_for(groups: Groups, id: GroupId) -> ServerSize {
+  claim result.price.units == groups.needs[id].cost
+  claim prices.is_cheapest(
+    result,
+    groups.estate.sizes,
+    peak_of(groups.get(id).outline),
+    groups.estate.headroom,
+  )
+
   (estate, group) = (groups.estate, groups.get(id))
   cheapest = estate.sizes[group.size]
   today = estate.today else return cheapest
@@ -467,7 +475,21 @@ fn server_for(groups: Groups, id: GroupId) -> Server {
 }
 
 fn peaks_of(groups: Groups, id: GroupId) -> PerResource<BusyHour> {
-  claim is_sized_exactly(groups.estate, groups.ledger.demands, server_for(groups, id), result)
+  claim every size: ServerSize {
+    if prices.is_cheapest(
+      size,
+      groups.estate.sizes,
+      peak_of(groups.get(id).outline),
+      groups.estate.headroom,
+    ) {
+      is_sized_exactly(
+        groups.estate,
+        groups.ledger.demands,
+        Server { size, services: groups.ledger.members[id] },
+        result,
+      )
+    }
+  }
 
   outline = groups.get(id).outline
   PerResource { cpu: outline.cpu.first_peak(), memory: outline.memory.first_peak() }
@@ -488,8 +510,19 @@ pub fn plan(estate: Estate, take demands: List<Demand>, batch: Size = 256) -> Pl
   }
 
   claim if succeeds {
+    result.homes.size == result.servers.size
+      and every at, server in result.servers { result.homes[at].counts(server.services, estate) }
+  }
+
+  claim if succeeds {
     every later, b in result.servers {
-      every at in 0..later { no_size_saves(estate, old demands, result.servers[at], b) }
+      every at in 0..later {
+        if estate.allows(
+          result.moves + min(result.homes[at].staying, result.homes[later].staying)
+        ) {
+          no_size_saves(estate, old demands, result.servers[at], b)
+        }
+      }
     }
   }
 
@@ -507,7 +540,9 @@ pub fn plan(estate: Estate, take demands: List<Demand>, batch: Size = 256) -> Pl
 
   prove every later in 0..ids.size {
     every at in 0..later {
-      no_size_saves(estate, old demands, servers[at], servers[later])
+      if groups.has_moves_for(ids[at], ids[later]) {
+        no_size_saves(estate, old demands, servers[at], servers[later])
+      }
     }
   } by {
     nothing_is_left(groups, ids[at], ids[later], servers[at], servers[later])

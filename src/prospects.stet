@@ -328,7 +328,7 @@ pub simd fn Prospects.explore(
   for stage in 0..early_stages {
     invariant @partners.size == @ranks.size and every rank in @ranks { rank < threshold }
     invariant every deal: Deal {
-      if groups.is_real(deal) and (old self).covers(deal) {
+      if groups.is_open(deal) and (old self).covers(deal) {
         @covers(deal)
           or leads.any_covers(found, deal)
           or any later in stage..early_stages + 1 { leads.any_covers(taken[later], deal) }
