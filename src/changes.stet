@@ -18,6 +18,22 @@ fn server_names(estate: Estate, plan: Plan) -> List<Text> {
 
 // The servers keep the plan's order.
 pub fn layout_of(estate: Estate, plan: Plan, service_count: Size) -> Layout {
+  claim result.placed.size == service_count and result.servers.size == plan.servers.size
+  claim every at, server in plan.servers {
+    result.servers[at].size == server.size
+      and every service in server.services { result.placed.get(service) is some(some(_)) }
+  }
+
+  claim every service, placed in result.placed {
+    if placed is some(at) {
+      at < plan.servers.size and plan.servers[at].services.has(service)
+    }
+  }
+
+  claim if estate.today is some(today) and estate.max_moves is some(most) {
+    move_count(today, result) <= most
+  }
+
   names = server_names(estate, plan)
   var layout = Layout { servers: [], placed: List.filled(service_count, none) }
   for at, server in plan.servers {
@@ -33,8 +49,22 @@ pub fn layout_of(estate: Estate, plan: Plan, service_count: Size) -> Layout {
   layout
 }
 
+spec fn server_name(layout: Layout, service: Int) -> Text? {
+  layout.servers.get(try try layout.placed.get(service))?.name
+}
+
 // Returns the services that are moved or new, in order.
 pub fn relocated(today: Layout, planned: Layout) -> List<Size> {
+  claim every service: Size {
+    result.has(service)
+      == (service < planned.placed.size
+        and server_name(today, service) != server_name(planned, service))
+  }
+
+  claim every later, service in result {
+    every at in 0..later { result[at] < service }
+  }
+
   List
     .filled_by(planned.placed.size, service => Size(service))
     .filter(service => today.server_of(service)?.name != planned.server_of(service)?.name)

@@ -257,6 +257,10 @@ pub fn Groups.live_ids(self) -> List<GroupId> {
 }
 
 pub fn Groups.must_stay_apart(self, a: GroupId, b: GroupId) -> Bool {
+  claim if result {
+    not may_share(@ledger.members[a], @ledger.members[b], @estate)
+  }
+
   claim every deal: Deal {
     if @is_open(deal) and deal.joins(a, b) { not result }
   }
@@ -400,10 +404,22 @@ pub fn Groups.merge(edit self, offer: Offer) -> GroupId {
   merged
 }
 
+// No service is evicted that could have stayed.
+spec fn Groups.has_cause(self, reason: Eviction, kept: GroupId, service: GroupId) -> Bool {
+  if @is_live.get(kept) != true or @is_live.get(service) != true { return false }
+  (a, b) = (@ledger.totals[kept], @ledger.totals[service])
+  match reason {
+    :apart => not may_share(@ledger.members[service], @ledger.members[kept], @estate)
+    :no_room => @estate.cost(peaks.joint_peak(a.cpu, b.cpu), peaks.joint_peak(a.memory, b.memory))
+      == prices.prohibitive
+  }
+}
+
 // Adds a lone service to those that its server has kept so far, whose group keeps its number. If
 // it can't join them, it's left on no server, and this returns the reason.
 pub fn Groups.keep_or_evict(edit self, kept: GroupId, service: GroupId) -> Eviction? {
   claim @ledger.demands == old @ledger.demands and @estate == old @estate
+  claim if result is some(reason) { (old self).has_cause(reason, kept, service) }
 
   (a, b) = (@demand(kept), @demand(service))
   (cpu, memory) = (peaks.combined_peak(a.cpu, b.cpu), peaks.combined_peak(a.memory, b.memory))

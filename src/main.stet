@@ -133,6 +133,10 @@ fn run(options: Options) {
 }
 
 fn main() -> u8 {
+  // No file is changed unless there's a plan, and then only by replacing it whole.
+  claim before io.save_with(_, _, _) { planner.plan returned _ }
+  claim never uses files except [files.read, io.save_with]
+
   options = cli.read<Options>("canshare", reject_repeats: true) catch e { return cli.report(e) }
   run(options) catch failure {
     return io.report(failure.exit_code, "canshare: {system.unquoted_line(failure.message)}")
