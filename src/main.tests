@@ -841,3 +841,45 @@ test "a limit on moves needs today's hosting, and isn't negative" with scenarios
     expect run_command("{from_today} --max-moves {Int.max_value()}") == run_command(from_today)
   })
 }
+
+// The rows of one of a report's tables, whose cells have no spaces except in the last column.
+fn table_in(text: Str, title: Str) -> List<List<Text>> {
+  part =
+    text.split_text("\n\n").first_where(part => part.starts_with(title)) else panic("it's there")
+  part.lines()[2..].map(line => line.words().map(word => "{word}"))
+}
+
+test "the moves listed are those made, within the limit, and a saved plan is settled" (_run: u8)
+    with scenarios {
+  servers = [("west", "large"), ("East", "small"), ("NEW-1", "medium-b"), ("new-3", "medium")]
+  var rows = "", today = "", before = Map<Text, Text>()
+  for name in ["a", "b", "c", "d", "e", "f", "g"] {
+    rows.add(using(name, List.filled_by(3, _ => sim.one_of(["0.5", "1", "3", "5", "9"])).join(" ")))
+    (server, size) = servers.get(Sim.below(5)) else continue
+    today = "{name},{server},{size}\n{today}"
+    before[name] = server
+  }
+
+  limit: Int? = if Sim.below(2) == 0 { none } else { Sim.below(5) }
+  option = limit.map(most => "--max-moves {most}") else ""
+  with_today(rows, "a,b\nc,d,g\n", today, () => {
+    write_file("prices", three_sizes + "medium-b,8,32,270\n")
+    outcome = run_command("{from_today} {option} --save current")
+    if outcome.exit_code == 1 and limit is some(most) {
+      unlimited = table_in(run_command(from_today).stdout, "MOVES")
+      expect unlimited.count(move => move[3] == "apart" or move[3] == "no") > most
+      return
+    }
+
+    saved = csv.rows(read_file("current") else "", ',')
+    moved = saved[1..].filter(cells => before.get(cells[0]) != cells[1])
+    expect saved.size == 8
+    expect table_in(outcome.stdout, "MOVES").map(move => move[..3].join(" "))
+      == moved.map(cells => "{cells[0]} {before.get(cells[0]) else "-"} {cells[1]}")
+    if limit is some(most) {
+      expect moved.count(cells => before.has(cells[0])) <= most
+    } else {
+      expect run_command(from_today).stdout.contains("MOVES\nNone.\n\nSERVER CHANGES\nNone.\n")
+    }
+  })
+}

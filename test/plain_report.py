@@ -61,7 +61,7 @@ def any_readings(rng, planning, hours, step):
     return readings
 
 
-def run(history, sizes, rules, headroom):
+def run(history, sizes, rules, headroom, more):
     rows = [
         f"{name},{hour_text(hour, '%Y-%m-%dT%H:00:00Z')},{amount_text(cpu)},{amount_text(memory)}\n"
         for name, readings in history.items()
@@ -76,18 +76,24 @@ def run(history, sizes, rules, headroom):
     Path("prices.csv").write_text("size,cpu,memory,price\n" + "".join(rows))
     Path("apart.csv").write_text("".join(",".join(rule) + "\n" for rule in rules))
     options = f"--prices prices.csv --apart apart.csv --headroom {headroom} --tightest 999"
-    command = [os.environ["PROGRAM"], "history.csv", *options.split()]
+    command = [os.environ["PROGRAM"], "history.csv", *options.split(), *more.split()]
     return subprocess.check_output(command, text=True)
 
 
 def table(report, title):
-    """Returns the cells of a section's rows, which start with a number and have columns."""
+    """Returns the cells of a section's rows, whose first cell ends with a digit."""
     section = next((part for part in report.split("\n\n") if part.startswith(title)), "")
     rows = [re.split(" {2,}", line.strip()) for line in section.splitlines()]
-    return [row for row in rows if row[0].isdigit()]
+    return [row for row in rows if row[0][-1].isdigit()]
 
 
-def check(seed, count, planning, step, headroom):
+def hosting_text(hosts, size_on):
+    rows = [f"{name},{host},{size_on[host][3]}\n" for name, host in sorted(hosts.items())]
+    return "service,server,size\n" + "".join(rows)
+
+
+def check(seed, count, planning, step, headroom, hosts_today=0, spare_moves=None):
+    """`spare_moves` is how many moves are allowed besides the evictions."""
     rng, hours = random.Random(seed), planning + 2 * WEEK
     names = [f"s{at:03}" for at in range(count)]
     history = {
@@ -104,6 +110,9 @@ def check(seed, count, planning, step, headroom):
         for gib in (4, 8, 16, 48, 96, 160)
     ]
     rules = [rng.sample(names, rng.randint(2, 6)) for _ in range(count // 4)]
+    hosts = [f"{rng.choice(['rack', 'NEW', 'Old'])}-{at}" for at in range(hosts_today)]
+    today = {name: rng.choice(hosts) for name in names if hosts and rng.random() < 0.9}
+    size_today = {host: rng.choice(sizes) for host in today.values()}
 
     @cache
     def load(group, resource, known):
@@ -126,11 +135,14 @@ def check(seed, count, planning, step, headroom):
     def price(group):
         return cheapest(peak(group))[2]
 
+    def breaks_rule(group):
+        return any(len(set(rule) & set(group)) > 1 for rule in rules)
+
     @cache
     def merit(a, b):
         sums = (map(add, load(a, at, planning), load(b, at, planning)) for at in RESOURCES)
         both = tuple(map(max, sums))
-        if not cheapest(both) or any(len(set(rule) & set(a + b)) > 1 for rule in rules):
+        if not cheapest(both) or breaks_rule(a + b):
             return (0,)
         spared = [peak(a)[at] + peak(b)[at] - both[at] for at in RESOURCES]
         return (price(a) + price(b) - cheapest(both)[2], *spared)
@@ -163,15 +175,72 @@ def check(seed, count, planning, step, headroom):
         counts = [f"{figure:,}" for figure in (short, overloaded, estimated)]
         return counts + tightest(some_groups, some_hours, hours)[1]
 
-    groups = [(name,) for name in names]
-    alone = sum(map(price, groups))
-    while merit(*(best := max(combinations(groups, 2), key=lambda pair: merit(*pair))))[0] > 0:
-        groups = [group for group in groups if group not in best] + [tuple(sorted(sum(best, ())))]
-    servers = {str(at + 1): group for at, group in enumerate(sorted(groups))}
-    bill = sum(map(price, groups))
+    kept, evicted = {host: () for host in size_today}, {}
+    for name, host in today.items():
+        if breaks_rule(together := kept[host] + (name,)):
+            evicted[name] = "apart"
+        elif not cheapest(peak(together)):
+            evicted[name] = "no room"
+        else:
+            kept[host] = together
 
-    report = run(history, sizes, rules, headroom)
-    assert re.findall(r"([\d,.]+) a month", report) == list(map(money, [alone, bill, alone - bill]))
+    # Each group's server, with the oldest group first.
+    groups = {(name,): None for name in names if name in evicted or name not in today}
+    groups = dict(sorted([*groups.items(), *((group, host) for host, group in kept.items())]))
+
+    def staying(group, host):
+        return sum(name in today and today[name] == host for name in group)
+
+    def merged(pair):
+        sides = [(-staying(side, groups[side]), groups[side]) for side in pair if groups[side]]
+        others = {group: host for group, host in groups.items() if group not in pair}
+        return {**others, tuple(sorted(sum(pair, ()))): min(sides)[1] if sides else None}
+
+    def moves(some_groups):
+        return len(today) - sum(staying(*item) for item in some_groups.items())
+
+    max_moves = count if spare_moves is None else len(evicted) + spare_moves
+    while True:
+        pairs = [pair for pair in combinations(groups, 2) if merit(*pair)[0] > 0]
+        pairs.sort(key=lambda pair: merit(*pair), reverse=True)
+        best = next((pair for pair in pairs if moves(merged(pair)) <= max_moves), None)
+        if not best:
+            break
+        groups = merged(best)
+
+    labels = (f"new-{at}" if hosts else str(at) for at in range(1, 2 * count))
+    unused = (label for label in labels if label not in map(str.lower, size_today))
+    servers = {groups[group] or next(unused): group for group in sorted(groups)}
+    alone, bill = sum(price((name,)) for name in names), sum(map(price, groups))
+
+    Path("today.csv").write_text(hosting_text(today, size_today))
+    options = "--save plan.csv" + (" --current today.csv" if hosts else "")
+    options += "" if spare_moves is None else f" --max-moves {max_moves}"
+    report = run(history, sizes, rules, headroom, options)
+
+    # No two sizes cost the same, so a server's present size never has a tie to win.
+    size_on = {host: cheapest(peak(group)) for host, group in servers.items()}
+    planned = {name: host for host, group in servers.items() for name in group}
+    assert Path("plan.csv").read_text() == hosting_text(planned, size_on)
+
+    bills = [alone, bill, alone - bill]
+    if hosts:
+        bill_today = sum(size[2] for size in size_today.values())
+        bills = [bill_today, alone, bill, abs(bill_today - bill)]
+        assert f"\nMoves       {moves(groups)} services\n" in report
+        why = {name: "saving" for name in today} | evicted
+        assert table(report, "MOVES") == [
+            [name, today.get(name, "-"), planned[name], why.get(name, "new")]
+            for name in names
+            if today.get(name) != planned[name]
+        ]
+        rows = [
+            [host, *(side[host][3] if host in side else "-" for side in (size_today, size_on))]
+            for host in sorted(size_today | size_on)
+        ]
+        assert table(report, "SERVER CHANGES") == [row for row in rows if row[1] != row[2]]
+
+    assert re.findall(r"([\d,.]+) a month", report) == list(map(money, bills))
     assert table(report, "HOSTING PLAN") == [
         [at, cheapest(peak(group))[3], money(price(group))]
         + [*map(amount_text, peak(group)), ", ".join(group)]
@@ -200,3 +269,8 @@ def check(seed, count, planning, step, headroom):
 check(seed=1, count=20, planning=500, step=1, headroom=0)
 check(seed=2, count=60, planning=1100, step=1, headroom=20)
 check(seed=3, count=130, planning=128, step=2000, headroom=35)
+
+# From today's hosting: on crowded servers, and then with moves that run out.
+check(seed=4, count=50, planning=200, step=1, headroom=20, hosts_today=5)
+check(seed=5, count=60, planning=200, step=1, headroom=20, hosts_today=30, spare_moves=7)
+check(seed=6, count=90, planning=128, step=2000, headroom=35, hosts_today=70, spare_moves=20)
