@@ -6,7 +6,7 @@ have fared in weeks held back for checking, and which readings were missing.
 
 It starts with each service on the cheapest size that holds it, and merges the pair of services or
 groups that saves most, until no pair saves. That isn't always the cheapest plan possible: it misses
-a saving that needs three services to move at once.
+a saving that needs three services to move at once. It can also start from today's hosting.
 
 ## Try it
 
@@ -34,12 +34,39 @@ The report begins:
 | `--headroom PERCENT` | 20 | The share of each server's capacity that has to stay free, 0 to 99 |
 | `--check-weeks N` | 2 | How many of the last weeks to hold back |
 | `--tightest N` | 10 | How many servers to list the tightest hour of |
+| `--current FILE` | none | Today's hosting, to plan from |
+| `--max-moves N` | no limit | How many services may leave today's server. It needs `--current` |
+| `--save FILE` | none | Where to write the plan, in the form that `--current` reads |
 
-It exits with 0 for a plan, 1 if a service is too large for every size, 2 for bad input, and 3 if
-the output couldn't be written.
+It exits with 0 for a plan, 1 if a service is too large for every size or the evictions exceed
+`--max-moves`, 2 for bad input, and 3 if the report or the saved plan couldn't be written.
+
+## Planning from today's hosting
+With `--current`, each server keeps its services, taken in order of name, and evicts any that would
+break a separation rule or fit no size with those kept so far. Evicted and new services start alone,
+and then groups merge as usual. A merged group takes the server on which more of its services
+already are, and one with no server gets a name like `new-1`.
+
+A move is a listed service ending on another server. Resizing, and placing a new service, aren't
+moves. With `--max-moves`, each step takes the best merge that stays within it, evictions included.
+
+The report names the servers, and gives today's bill and the `Saving` or `Extra` against it. MOVES
+lists the moved and new services, and why: `apart`, `no room`, `saving` or `new`. SERVER CHANGES
+lists the servers that are resized, added or given up.
+
+It has these limits:
+- **Evictions aren't always the fewest.** A service that's early by name may push out several.
+- **Moves aren't always the best spent.** The merge that saves most goes first, however many of the
+  moves it uses.
+- **A server is never split just to save.** So a plan may cost more than "Each alone", but only with
+  `--current`.
+
+`--save` may name the file given to `--current`, but none of the other three. The file is replaced
+whole or not at all, and only once the report has been printed in full. So a disk that fills up can
+give exit 3 after a report.
 
 ## The files
-All three are CSV. `cpu` is in cores and `memory` in GiB, as plain decimals up to 1000000. Columns
+All are CSV. `cpu` is in cores and `memory` in GiB, as plain decimals up to 1000000. Columns
 may come in any order, and others are ignored.
 
 **The history** has a row for each service and hour, in any order. An empty cell or an absent row is
@@ -66,10 +93,16 @@ so that it can't be forgotten, but it may be empty.
     payroll,public-site
     database-1,database-2,database-3
 
+**Today's hosting** has a row for each service that has a server. One that it leaves out is new. A
+plan that's saved without `--current` names its servers by their numbers.
+
+    service,server,size
+    payroll,rack-12,small
+
 ## How fast it is
 A year of 3,000 services (26 million rows, 1.1 GB) takes about 0.4 s on four cores, and 150 MB of
 memory, once the file is in the system's cache. `slow/large_department.sh` makes that load up and
-checks its report.
+checks its report. Planning it from today's hosting takes 0.3 to 0.5 s, whatever the limit on moves.
 
 - **Reading.** All cores read the history a block at a time, so its text isn't held, unless it comes
   from a pipe. A history that has a mistake or a cell of several lines, or that's nearly all gaps,
@@ -88,11 +121,22 @@ or run forever.
 - A server's two peaks are exactly the most that its services use together in any hour, and each
   comes with the first hour that has it. Its size is the cheapest that keeps the headroom.
 - The vector code that reads all of a pair's hours finds exactly their highest sum (src/peaks.stet).
-- No estimate underrates a pair, and the search never loses one that may share and would save. So no
-  such pair is better than the offer that's taken, and no two of a plan's servers that may share
-  could save by it.
-- "Each alone" is the sum of each service's cheapest size. The planner refuses just those estates in
-  which no size holds some service.
+- No estimate underrates a pair, and the search never loses one that may share, would save and is
+  within any limit on moves. So no such pair is better than the offer that's taken, and no two of a
+  plan's servers that may share could save by it within that limit. This goes by the planner's count
+  of its moves, which is checked on every run.
+- "Each alone" is the sum of each service's cheapest size. With no limit on moves, the planner
+  refuses just those estates in which no size holds some service.
+
+**Proved of moving and saving:**
+- A service is only turned away from a group of kept ones as `apart` if a rule parts it from them,
+  and as `no room` if no size holds them together (src/groups.stet). Choosing that group, and the
+  order, are only tested.
+- The services chosen for MOVES are just those whose server's name differs from today's, once each
+  and in order. Each service is given a server that has it in the plan, with that server's size
+  (src/changes.stet). Naming the servers, and writing the rows, are only tested.
+- No file is changed unless the planner has returned a plan, and then only by the library's call
+  that replaces a file whole (src/main.stet).
 
 **Proved of missing readings and the held-back weeks,** given which readings are missing:
 - Every real reading is passed on unchanged, in its own hour. Every missing one is filled as
@@ -120,17 +164,22 @@ or run forever.
   passes exactly those plans, if each server has a group that the planner has added up
   (src/hosting.stet).
 - Each merge saves money, and has just the combined peak and the saving that its offer gave.
-- The plan costs no more than a server for each service.
+- Without `--current`, the plan costs no more than a server for each service.
+- With it, the moves are counted again from the servers' names. They're as many as the planner
+  counted, and within `--max-moves`.
 
 **Only tested:**
 - The rest of reading the files: finding rows and cells, the value of a number or a time, and
   getting each line to the right service's tile and shelf. Both readers are compared with the values
   that a history was written from, and with each other on damaged ones. test/exports.py has the
   built program read one history in many layouts.
-- Reading the separation rules and the price list, and refusing names that look the same. The checks
-  above go by the services, rules and sizes that were read.
-- That the search ends and passes its checks, and how it breaks ties. It's compared with a plain
-  planner.
+- Reading the separation rules, the price list and today's hosting, and refusing names that look the
+  same. The checks above go by what was read.
+- That the search ends and passes its checks, how it breaks ties, which server a group takes, and
+  when the evictions are too many. It's compared with a plain planner.
+- That a plan costs no more than today's hosting, if that has every service and keeps the rules.
+- That a plan saved with no limit on moves, and given back, has no moves or server changes, and that
+  a crash or a failing disk leaves the old file or the new.
 - That the whole command gives the same plan whatever the held-back weeks have, and refuses a
   service that has no readings to plan on.
 - Choosing each server's tightest planning hour from its two peaks, and printing the report.
