@@ -1,10 +1,9 @@
 # Notes
 
 ## Open questions
-1. May `--save` name the history, the price list or the separation file? Only the file given to
-   `--current` is said to be allowed. For now the others are refused, with exit 2.
-2. May the file given to `--current` have a header and no rows? A price list may not. For now it
-   may, and every service is new.
+1. What should happen if the services pinned to one server break a separation rule, or no size holds
+   them together? Keeping them would break rule 2 or 3, and evicting one would break rule 12. For now
+   there's no plan: it exits with 1, and names the server and the services of the first such clash.
 
 ## Rules that must always hold
 1. Every service is placed exactly once.
@@ -22,6 +21,8 @@
 10. A plan saved with no limit on moves, and given back with the same inputs, has no moves or server
     changes.
 11. The file given to `--save` is replaced whole or not at all, and is untouched if there's no plan.
+12. No plan moves a pinned service.
+13. A saved plan pins exactly the services that today's hosting did.
 
 ## Other rules
 - The history runs from the earliest row of any service to the latest. A service that started late
@@ -65,16 +66,20 @@
 - A pair may be passed over, so long as the merges are those that reading every pair in full would
   give.
 - If pairs save the same, the one that spares most processor goes first, then most memory, and then
-  the oldest groups. The starting groups' ages go by their first service's name. Of equally cheap
-  sizes, the server's present one wins, or else the first.
-- Today's hosting is refused for an empty cell, a service that's repeated or isn't in the history,
+  the oldest groups. The starting groups' ages go by their first service's name, pinned or not. Of
+  equally cheap sizes, the server's present one wins, or else the first.
+- Today's hosting is refused for an empty name, a service that's repeated or isn't in the history,
   an unlisted size, a server with two sizes, or two servers whose names look the same. It has to
-  spell services and sizes as the other files do.
-- Each of today's servers takes its services in order of name. One stays unless it breaks a
-  separation rule with those kept so far (`apart`), or else no size holds it with them (`no room`).
-  The kept ones start as one group. Evicted and new services start alone, on no server.
-- A merged group takes the server of the side that has more services still on their own server, or
-  if equal, the first by name. Groups with no server are named `new-1`, `new-2` and so on, in the
+  spell services and sizes as the other files do. With a header and no rows, every service is new.
+- A `pinned` cell is `yes`, `no` or empty (no), ignoring case and spaces around it. Anything else is
+  refused, naming the service.
+- Each of today's servers keeps its pinned services, and then takes its others in order of name. One
+  stays unless it breaks a separation rule with those kept so far (`apart`), or else no size holds it
+  with them (`no room`). The kept ones start as one group. Evicted and new services start alone, on
+  no server.
+- Two groups that each have a pinned service never merge. If one side has one, the merged group takes
+  its server. Otherwise it takes that of the side that has more services still on their own server,
+  or if equal, the first by name. Groups with no server are named `new-1`, `new-2` and so on, in the
   plan's order, skipping names that look like any of today's, even one that's given up.
 - A move is a listed service ending on another server. Resizing, and placing a new service, aren't
   moves. Each step takes the best merge that keeps the moves within the limit, evictions included.
