@@ -20,19 +20,25 @@ pub fn next_row(edit reader: csv.Reader) -> Bool {
 // Where the wanted columns are, and how many cells each row has.
 pub data Header<n> { columns: [Size; n], width: Size }
 
-pub fn read_header<n>(edit reader: csv.Reader, names: [Str; n]) -> Header<n> {
-  if not next_row(edit reader) { fail BadInput { message: "the file is empty" } }
+// The reader has to be on the header's row.
+pub fn find_column(reader: csv.Reader, name: Str) -> Size? {
   found = reader.row.map(cell => cell.trim().lower_ascii())
-  var columns: [Size; n] = [0; n]
-  for at, name in names {
-    columns[at] = found.find_where(cell => cell == name)
-      else fail BadInput { line: reader.line, message: "there's no column named {name}" }
-    if found.count(cell => cell == name) > 1 {
-      fail BadInput { line: reader.line, message: "two columns are named {name}" }
-    }
+  if found.count(cell => cell == name) > 1 {
+    fail BadInput { line: reader.line, message: "two columns are named {name}" }
   }
 
-  Header { columns, width: found.size }
+  found.find_where(cell => cell == name)
+}
+
+pub fn read_header<n>(edit reader: csv.Reader, names: [Str; n]) -> Header<n> {
+  if not next_row(edit reader) { fail BadInput { message: "the file is empty" } }
+  var columns: [Size; n] = [0; n]
+  for at, name in names {
+    columns[at] = find_column(reader, name)
+      else fail BadInput { line: reader.line, message: "there's no column named {name}" }
+  }
+
+  Header { columns, width: reader.row.size }
 }
 
 // Moves to the next row, which has to be as wide as the header.

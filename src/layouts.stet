@@ -7,18 +7,24 @@ import ./spelling
 
 pub data NamedServer { name: Text, size: ServerSize }
 
-// `placed` has each service's position in `servers`, or none if it's on no server.
-pub data Layout { servers: List<NamedServer>, placed: List<Size?> }
+// `placed` has each service's position in `servers`, or none if it's on no server. `pinned`
+// says whether each service has to stay there, and is none if the file has no such column.
+pub data Layout { servers: List<NamedServer>, placed: List<Size?>, pinned: List<Bool>? = none }
 
 pub fn Layout.server_of(self, service: Int) -> read NamedServer? { @servers[try @placed[service]] }
 
 pub fn Layout.bill(self) -> Money { @servers.sum(server => server.size.price) }
 
 pub fn Layout.csv_text(self, past: History) -> Text {
-  var text = "service,server,size\n"
+  var text = "service,server,size{if @pinned is none { "" } else { ",pinned" }}\n"
   for at, service in past.services {
     server = @server_of(at) else continue
-    csv.add_exact_row(edit text, [service.name, server.name, server.size.name], ',', :lf)
+    var cells: List<Text> = [service.name, server.name, server.size.name]
+    if @pinned is some(pinned) {
+      cells.push(if pinned[at] { "yes" } else { "no" })
+    }
+
+    csv.add_exact_row(edit text, cells, ',', :lf)
   }
 
   text
@@ -27,6 +33,17 @@ pub fn Layout.csv_text(self, past: History) -> Text {
 fn read_name(cell: Str, column: Str, line: Int) -> Text {
   if cell.is_blank() { fail BadInput { line, message: "the {column} has no name" } }
   cell.trim()
+}
+
+fn read_pin(cell: Str, service: Str, line: Int) -> Bool {
+  match cell.trim().lower_ascii() {
+    "yes" => true
+    "no" | "" => false
+    else => fail BadInput {
+      line,
+      message: "pinned must be yes, no or empty for {service}, not \"{cell}\"",
+    }
+  }
 }
 
 // Rows whose servers' names look the same have to agree.
@@ -48,6 +65,8 @@ pub fn parse(text: Str, positions: Map<Text, Size>, sizes: [ServerSize]) -> Layo
   var server_names: List<Text?> = List.filled(positions.size, none)
   header = input.read_header(edit reader, ["service", "server", "size"])
   [service_at, server_at, size_at] = header.columns
+  pinned_at = input.find_column(reader, "pinned")
+  var pinned = List.filled(positions.size, false)
   while header.next_row(edit reader) {
     line = reader.line
     name = read_name(reader.row[service_at], "service", line)
@@ -63,11 +82,12 @@ pub fn parse(text: Str, positions: Map<Text, Size>, sizes: [ServerSize]) -> Layo
     server = NamedServer { name: read_name(reader.row[server_at], "server for {name}", line), size }
     check_same(by_appearance.get_or_insert(spelling.appearance(server.name), server), server, line)
     server_names[service] = server.name
+    if pinned_at is some(at) { pinned[service] = read_pin(reader.row[at], name, line) }
   }
 
   servers = by_appearance.values().sorted_by(server => server.name[..])
   placed = server_names.map(
     listed => listed.map(name => Size(servers.partition_point(server => server.name < name)))
   )
-  Layout { servers, placed }
+  Layout { servers, placed, pinned: if pinned_at is none { none } else { pinned } }
 }

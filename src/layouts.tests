@@ -41,6 +41,24 @@ test "bad hosting is refused, with the place and the name at fault" {
     == "line 3: two servers' names look the same: x and x<U+200B>"
 }
 
+test "a pin is yes, no or empty, in any case, and a service that's left out has none" {
+  (cell, is_pinned) = each(("yes", true), (" YeS ", true), ("No", false), ("", false), (" ", false))
+  expect layout_in(" Pinned ,{heading}no,c,x,small\n{cell},a,x,small").pinned
+    == [is_pinned, false, false]
+}
+
+test "hosting that pins nothing is told from hosting that has no column for it" {
+  expect layout_in("pinned,{heading}").pinned == [false, false, false]
+  expect layout_in("{heading}a,x,small").pinned is none
+}
+
+test "any other pin is refused, and so is a second column of them" {
+  cell = each("maybe", "y", "true", "1", "y es", "yes no")
+  expect complaint("pinned,{heading}{cell},b,x,small")
+    == "line 2: pinned must be yes, no or empty for b, not \"{cell}\""
+  expect complaint("pinned,PINNED,{heading}") == "line 1: two columns are named pinned"
+}
+
 // The number keeps names apart. Spaces only come in the middle, where they are not trimmed.
 fn any_name(number: Int) -> Text {
   pieces: List<Text> = [",", "\"", "\n", "\r\n", "\r", " ", "\u{e9}"]
@@ -57,6 +75,10 @@ test "a layout reads back as it was written, whatever the names are" (_run: u8) 
   past = history.parse(rows).past
   size = ServerSize { ..sizes()[0], name: any_name(0) }
   servers = [any_name(0), any_name(1)].sorted().map(name => NamedServer { name, size })
-  layout = Layout { servers, placed: [1, sim.one_of([none, 0, 1]), 0] }
+  var layout = Layout { servers, placed: [1, sim.one_of([none, 0, 1]), 0] }
+  if Sim.below(2) == 0 {
+    layout.pinned = layout.placed.map(server => server is not none and Sim.below(2) == 0)
+  }
+
   expect parse(layout.csv_text(past), past.positions(), [size]) == layout
 }
