@@ -134,6 +134,9 @@ pub type Eviction = apart | no_room
 // No size holds these services, even alone.
 pub data TooLarge { services: List<Size> }
 
+// A pinned service can't stay with `others`, which are pinned to the same one of today's servers.
+pub data PinsClash { service: Size, others: List<Size>, reason: Eviction }
+
 // What the search reads most is in lists of its own, to stay in the cache. A group that's been
 // merged leaves none in `slots`. `moves` counts the services that have left today's server.
 pub type Groups {
@@ -415,27 +418,40 @@ spec fn Groups.has_cause(self, reason: Eviction, kept: GroupId, service: GroupId
   }
 }
 
-// Adds a lone service to those that its server has kept so far, whose group keeps its number. If
-// it can't join them, it's left on no server, and this returns the reason.
+fn Groups.clash(self, reason: Eviction, kept: GroupId, service: GroupId) -> PinsClash {
+  var others = copy @ledger.members[kept]
+  if reason is :apart {
+    others.retain(other => @get(service).rules.any(rule => @estate.apart[rule].has(other)))
+  }
+
+  PinsClash { service, others, reason }
+}
+
+// Adds a lone service to those that its server has kept so far, and their group takes the lower
+// number. If it can't join them, it's left on no server, and this returns the reason. A pinned
+// service can't leave, so for one of those it fails instead.
 pub fn Groups.keep_or_evict(edit self, kept: GroupId, service: GroupId) -> Eviction? {
   claim @ledger.demands == old @ledger.demands and @estate == old @estate
-  claim if result is some(reason) { (old self).has_cause(reason, kept, service) }
+  claim if succeeds and result is some(reason) { (old self).has_cause(reason, kept, service) }
 
   (a, b) = (@demand(kept), @demand(service))
   (cpu, memory) = (peaks.combined_peak(a.cpu, b.cpu), peaks.combined_peak(a.memory, b.memory))
   size = prices.find_cheapest(@estate.sizes, PerResource { cpu, memory }, @estate.headroom)
   is_apart = @must_stay_apart(service, kept)
   if is_apart or size is none {
+    reason: Eviction = if is_apart { :apart } else { :no_room }
+    if @estate.is_pinned(service) { fail @clash(reason, kept, service) }
     @homes[service] = Home {}
     @moves += 1
-    return if is_apart { :apart } else { :no_room }
+    return reason
   }
 
   _ = @combine(kept, service, PerResource { cpu, memory })
-  @ledger.swap_remove(kept)
-  @is_live.swap_remove(kept)
-  @needs.swap_remove(kept)
-  @homes.swap_remove(kept)
-  @slots.swap_remove(kept)
+  first = min(kept, service)
+  @ledger.swap_remove(first)
+  @is_live.swap_remove(first)
+  @needs.swap_remove(first)
+  @homes.swap_remove(first)
+  @slots.swap_remove(first)
   none
 }

@@ -27,6 +27,10 @@ pub fn Estate.allows(self, moves: Int) -> Bool {
 // Returns a position among today's servers, or none for a new service.
 pub fn Estate.server_today(self, service: Int) -> Size? { (try @today).placed[service] }
 
+pub fn Estate.is_pinned(self, service: Int) -> Bool {
+  @today is some(today) and today.is_pinned(service)
+}
+
 pub spec fn Estate.cost(self, cpu: Int, memory: Int) -> Int {
   prices.lowest_cost(@sizes, @headroom, cpu, memory)
 }

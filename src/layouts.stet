@@ -13,6 +13,10 @@ pub data Layout { servers: List<NamedServer>, placed: List<Size?>, pinned: List<
 
 pub fn Layout.server_of(self, service: Int) -> read NamedServer? { @servers[try @placed[service]] }
 
+pub fn Layout.is_pinned(self, service: Int) -> Bool {
+  @pinned is some(pinned) and pinned.get(service) == true
+}
+
 pub fn Layout.bill(self) -> Money { @servers.sum(server => server.size.price) }
 
 pub fn Layout.csv_text(self, past: History) -> Text {

@@ -3,8 +3,8 @@ import cli
 import io
 import system
 import ./changes
-import ./groups { TooLarge }
-import ./history { Readings }
+import ./groups { PinsClash, TooLarge }
+import ./history { History, Readings }
 import ./hosting { Estate }
 import ./input { BadInput }
 import ./layouts
@@ -93,6 +93,17 @@ fn save_and_print(options: Options, file: cli.File, saved: Str, text: Str) {
   })
 }
 
+fn clash_message(past: History, estate: Estate, clash: PinsClash) -> Text {
+  server = estate.today?.server_of(clash.service) else panic("a pinned service has a server")
+  others = clash.others.map(other => past.services[other].name).join(", ")
+  why: Text = match clash.reason {
+    :apart => "a separation rule keeps them apart"
+    :no_room => "no server size leaves {estate.headroom}% headroom for them together"
+  }
+
+  "{past.services[clash.service].name} is pinned to {server.name} with {others}, but {why}"
+}
+
 fn run(options: Options) {
   sizes = load(options.prices, text => prices.parse(text))
   Readings { past, amounts } = load_history(options.history)
@@ -118,6 +129,7 @@ fn run(options: Options) {
         names = too_large.services.map(service => past.services[service].name).join(", ")
         "no server size leaves {options.headroom}% headroom for {names}"
       }
+      PinsClash(clash) => clash_message(past, estate, clash)
       TooManyEvictions(evicted) => "--max-moves has to be at least {evicted.count}, since that many services can't stay where they are"
     }
 

@@ -883,3 +883,33 @@ test "the moves listed are those made, within the limit, and a saved plan is set
     }
   })
 }
+
+const pins_heading: Text = "service,server,size,pinned\n"
+
+fn with_pins(rows: Str, apart: Str, today: Str, scene: fn()) {
+  with_history(rows, apart, () => {
+    write_file(
+      "prices",
+      "size,cpu,memory,price\nsmall,5,20,100\nmedium,10,40,180\nlarge,20,80,380\n",
+    )
+    write_file("current", pins_heading + today)
+    scene()
+  })
+}
+
+test "there's no plan if the services pinned to a server can't share it" with scenarios {
+  limit = each("", "--max-moves 0")
+  rows = using("archive", "9") + using("portal", "3") + using("vault", "5")
+  today = "vault,rack-1,large,yes\nportal,rack-1,large,yes\narchive,rack-1,large,yes\n"
+  with_pins(rows, "", today, () => {
+    expect run_command("{from_today} {limit} --save current") == refusal(
+      1,
+      "vault is pinned to rack-1 with archive, portal, but no server size leaves 20% headroom for them together",
+    )
+
+    write_file("apart", "portal,vault\n")
+    expect run_command("{from_today} {limit} --save current")
+      == refusal(1, "vault is pinned to rack-1 with portal, but a separation rule keeps them apart")
+    expect read_file("current") == pins_heading + today
+  })
+}

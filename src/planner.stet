@@ -361,18 +361,20 @@ fn Search.merge(edit self, edit groups: Groups, best: Offer) {
   @introduce(merged, groups)
 }
 
-// Makes one group of the services that each of today's servers can keep, in order of name.
+// Makes one group of the services that each of today's servers can keep. It takes its pinned ones
+// first, and then the others in order of name.
 fn keep_todays(edit groups: Groups) -> List<Eviction?> {
   claim groups.ledger.demands == old groups.ledger.demands and groups.estate == old groups.estate
 
   var evictions: List<Eviction?> = List.filled(groups.ledger.service_count, none)
   var by_server = Map<Size, GroupId>()
-  for service in 0..evictions.size {
+  by_name = List.filled_by(evictions.size, service => u32(service))
+  for service in by_name.sorted_by(service => not groups.estate.is_pinned(service)) {
     server = groups.estate.server_today(service) else continue
-    kept = by_server.get_or_insert(server, u32(service))
-    if kept != service {
-      evictions[service] = groups.keep_or_evict(kept, u32(service))
-    }
+    kept = by_server.get_or_insert(server, service)
+    if kept == service { continue }
+    evictions[service] = groups.keep_or_evict(kept, service)
+    if evictions[service] is none { by_server[server] = min(kept, service) }
   }
 
   evictions

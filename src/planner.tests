@@ -1,5 +1,6 @@
 import random
 import sim
+import ./groups { PinsClash }
 import ./layouts { Layout, NamedServer }
 import ./units { Amount }
 import ./prices { ServerSize }
@@ -357,4 +358,42 @@ test "a server isn't split to save, so the plan may cost more than a server each
   today = Layout { servers: [NamedServer { name: "x", size: sizes[1] }], placed: [0, 0] }
   found = Case { ..estate_of([[70], [70]]), sizes, today }.plan()
   expect found.bill() == 25 and found.bill_alone == 20
+}
+
+// Every server is small today.
+fn hosted(estate: Case, placed: List<Size?>, pinned: [Int]) -> Case {
+  servers = List.filled_by(Set.of(placed.filter_map(server => server)).size, at => NamedServer {
+    name: "{at}",
+    size: estate.sizes[0],
+  })
+
+  Case {
+    ..estate,
+    today: Layout {
+      servers,
+      placed,
+      pinned: List.filled_by(placed.size, service => pinned.has(service)),
+    },
+  }
+}
+
+test "a server keeps its pinned services first, and then the others by name" {
+  crowded = estate_of([[70], [70], [70]])
+  expect hosted(crowded, [0, 0, 0], pinned: []).plan().evictions == [none, none, :no_room]
+  expect hosted(crowded, [0, 0, 0], pinned: [2]).plan().evictions == [none, :no_room, none]
+  expect hosted(crowded, [0, 0, 0], pinned: [1, 2]).plan().evictions == [:no_room, none, none]
+  expect hosted(crowded, [0, 0, 0], pinned: [0, 1, 2]).plan() fails PinsClash {
+    service: 2,
+    others: [0, 1],
+    reason: :no_room,
+  }
+}
+
+// The new service saves as much with either server's group, so it joins the older.
+test "a group's age goes by the first service that it keeps, pinned or not" {
+  estate = estate_of([[10], [20], [10], [10]], apart: [[1, 2]])
+  expect grouping(hosted(estate, [1, 0, 1, none], pinned: [2])) == [[0, 2, 3], [1]]
+
+  evicting = Case { ..estate, apart: [[0, 1, 2], [0, 3]] }
+  expect grouping(hosted(evicting, [1, 0, 1, none], pinned: [2])) == [[0], [1, 3], [2]]
 }
