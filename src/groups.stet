@@ -94,8 +94,9 @@ pub spec fn Deal.is_between(self, a: Need, b: Need, estate: Estate) -> Bool {
     and 0 < @offer.saving <= min(a.cost, b.cost)
 }
 
-// Which of today's servers a group is on, and how many of its services are there today.
-pub data Home { server: Size? = none, staying: Size = 0 }
+// Which of today's servers a group is on, how many of its services are there today, and whether any
+// of them is pinned.
+pub data Home { server: Size? = none, staying: Size = 0, is_pinned: Bool = false }
 
 pub spec fn Home.counts(self, services: [Size], estate: Estate) -> Bool {
   opaque
@@ -109,11 +110,14 @@ fn Home.new(server: Size?, services: [Size], estate: Estate) -> Home {
   claim result.server == server and result.counts(services, estate)
 
   if server is none { return Home {} }
-  Home { server, staying: services.count(service => estate.server_today(service) == server) }
+  staying = services.count(service => estate.server_today(service) == server)
+  Home { server, staying, is_pinned: services.any(service => estate.is_pinned(service)) }
 }
 
 // The server that two groups take when they merge.
 fn shared_server(a: Home, b: Home) -> Size? {
+  if a.is_pinned { return a.server }
+  if b.is_pinned { return b.server }
   (some(first), some(second)) = (a.server, b.server) else return a.server else b.server
   if a.staying == b.staying {
     min(first, second)
@@ -124,9 +128,11 @@ fn shared_server(a: Home, b: Home) -> Size? {
   }
 }
 
-// When two groups merge, the side with fewer services on their own server gives it up. An evicted
-// service never gets back, since those that it couldn't join stay as long as the server does.
-pub fn moves_to_merge(a: Home, b: Home) -> Size { min(a.staying, b.staying) }
+// When two groups merge, one side gives up its server. An evicted service never gets back, since
+// those that it couldn't join stay as long as the server does.
+pub fn moves_to_merge(a: Home, b: Home) -> Size {
+  if a.is_pinned { b.staying } else if b.is_pinned { a.staying } else { min(a.staying, b.staying) }
+}
 
 // Why a service can't stay on today's server.
 pub type Eviction = apart | no_room
@@ -272,9 +278,11 @@ pub fn Groups.must_stay_apart(self, a: GroupId, b: GroupId) -> Bool {
   @get(a).rules.any(rule => rules.get(rules.partition_point(other => other < rule)) == rule)
 }
 
-// Moves are never won back, so a pair that's over the limit stays over it.
-pub inline fn Groups.has_moves_for(self, a: GroupId, b: GroupId) -> Bool {
-  @estate.allows(@moves + moves_to_merge(@homes[a], @homes[b]))
+// The merge would move no pinned service, and be within the limit. Moves are never won back, so a
+// pair that's ruled out stays so.
+pub inline fn Groups.can_move_together(self, a: GroupId, b: GroupId) -> Bool {
+  not (@homes[a].is_pinned and @homes[b].is_pinned)
+    and @estate.allows(@moves + moves_to_merge(@homes[a], @homes[b]))
 }
 
 // The deal is between two live groups, and saves money. Its figures are those that reading all of
@@ -304,12 +312,12 @@ pub spec fn Groups.is_open(self, deal: Deal) -> Bool {
   opaque
 
   claim if result {
-    @is_real(deal) and @has_moves_for(deal.offer.older, deal.offer.newer)
+    @is_real(deal) and @can_move_together(deal.offer.older, deal.offer.newer)
   }
 
   @is_real(deal)
     and may_share(@ledger.members[deal.offer.older], @ledger.members[deal.offer.newer], @estate)
-    and @has_moves_for(deal.offer.older, deal.offer.newer)
+    and @can_move_together(deal.offer.older, deal.offer.newer)
 }
 
 // A group that's live was live before, and hasn't changed.

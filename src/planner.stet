@@ -289,7 +289,7 @@ fn Search.firm_up(edit self, groups: Groups, best: Offer) {
   }
 
   @offers.remove_best(best, groups.is_live)
-  if groups.has_moves_for(best.older, best.newer) and groups.firm_up(best) is some(firmer) {
+  if groups.can_move_together(best.older, best.newer) and groups.firm_up(best) is some(firmer) {
     @offers.push(firmer)
   }
 }
@@ -315,7 +315,7 @@ fn Search.best_offer(edit self, groups: Groups, batch: Size) -> Offer? {
       @advance(groups, queue, batch)
     } else {
       top = try leader
-      if top.certainty is :exact and groups.has_moves_for(top.older, top.newer) { return top }
+      if top.certainty is :exact and groups.can_move_together(top.older, top.newer) { return top }
       @firm_up(groups, top)
     }
   }
@@ -542,7 +542,7 @@ pub fn plan(estate: Estate, take demands: List<Demand>, batch: Size = 256) -> Pl
 
   prove every later in 0..ids.size {
     every at in 0..later {
-      if groups.has_moves_for(ids[at], ids[later]) {
+      if groups.can_move_together(ids[at], ids[later]) {
         no_size_saves(estate, old demands, servers[at], servers[later])
       }
     }

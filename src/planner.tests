@@ -116,13 +116,27 @@ fn plain_today(estate: Case) -> Layout {
   estate.today else Layout { servers: [], placed: List.filled(estate.demands.size, none) }
 }
 
+fn plain_pins(today: Layout) -> List<Size> {
+  pinned = today.pinned else return []
+  List.filled_by(pinned.size, service => Size(service)).filter(service => pinned[service])
+}
+
+// Each of today's servers, with just its pinned services.
+fn plain_pinned_groups(today: Layout) -> List<PlainGroup> {
+  List.filled_by(today.servers.size, server => PlainGroup {
+    services: plain_pins(today).filter(service => today.placed[service] == server),
+    server,
+  })
+}
+
 fn plain_start(estate: Case) -> (List<PlainGroup>, List<Eviction?>) {
   today = plain_today(estate)
-  var groups = List.filled_by(today.servers.size, server => PlainGroup { services: [], server })
+  var groups = plain_pinned_groups(today)
   var evictions: List<Eviction?> = List.filled(estate.demands.size, none)
   for service, placed in today.placed {
+    if plain_pins(today).has(service) { continue }
     if placed is some(server) {
-      together = groups[server].services + [service]
+      together = (groups[server].services + [service]).sorted()
       if breaks_rule(estate, together) {
         evictions[service] = :apart
       } else if plain_size(estate, together) is none {
@@ -150,11 +164,21 @@ fn plain_moves(today: Layout, groups: [PlainGroup]) -> Int {
     - groups.sum(group => plain_staying(today, group))
 }
 
+fn has_pin(today: Layout, group: PlainGroup) -> Bool {
+  plain_pins(today).any(service => group.services.has(service))
+}
+
 fn plain_merge(today: Layout, take groups: List<PlainGroup>, a: Int, b: Int) -> List<PlainGroup> {
   sides = [groups.remove(b), groups.remove(a)]
   leader = sides
     .filter(side => side.server is not none)
-    .min_by(side => (-plain_staying(today, side), today.servers[side.server else 0].name[..]))
+    .min_by(
+      side => (
+        not has_pin(today, side),
+        -plain_staying(today, side),
+        today.servers[side.server else 0].name[..],
+      )
+    )
   services = (sides[0].services + sides[1].services).sorted()
   groups + [PlainGroup { services, server: leader?.server }]
 }
@@ -168,6 +192,7 @@ fn plain_groups(estate: Case) -> List<PlainGroup> {
       for b in a + 1..groups.size {
         merit = plain_merit(estate, groups[a].services, groups[b].services) else continue
         if best is some(leader) and leader.0 >= merit { continue }
+        if has_pin(today, groups[a]) and has_pin(today, groups[b]) { continue }
         moves = plain_moves(today, plain_merge(today, groups, a, b))
         if estate.max_moves is some(most) and moves > most { continue }
         best = (merit, a, b)
@@ -300,9 +325,8 @@ fn hosted_anyhow(estate: Case) -> Case {
   Case { ..estate, today: Layout { servers, placed } }
 }
 
-test "from any hosting, the plan is the plain version's" (count: u8, is_noisy: Bool) {
-  unlimited =
-    hosted_anyhow(if is_noisy { noisy_estate(2 + count % 24, 3) } else { any_estate(count % 10) })
+// Compares a plan with the plain version's, under some limit on moves or none, and returns it.
+fn compared_plan(unlimited: Case) -> Plan {
   evictions = plain_start(unlimited).1
   evicted = evictions.count(eviction => eviction is not none)
   if evicted > 0 {
@@ -321,6 +345,44 @@ test "from any hosting, the plan is the plain version's" (count: u8, is_noisy: B
   expect found.evictions == evictions
   expect found.servers == plain_servers(estate)
   expect found.homes.map(home => home.server) == plain_groups(estate).map(group => group.server)
+  found
+}
+
+fn any_hosted_estate(count: u8, is_noisy: Bool) -> Case {
+  hosted_anyhow(if is_noisy { noisy_estate(2 + count % 24, 3) } else { any_estate(count % 10) })
+}
+
+test "from any hosting, the plan is the plain version's" (count: u8, is_noisy: Bool) {
+  _ = compared_plan(any_hosted_estate(count, is_noisy))
+}
+
+// Pins a few of the services that have a server, or many, or all.
+fn pinned_anyhow(estate: Case) -> Case {
+  (today, odds) = (plain_today(estate), sim.one_of([6, 3, 2, 1]))
+  pinned = today.placed.map(server => server is not none and Sim.below(odds) == 0)
+  Case { ..estate, today: Layout { ..today, pinned } }
+}
+
+test "with any pins, the plan is the plain version's, and moves none" (count: u8, is_noisy: Bool) {
+  estate = pinned_anyhow(any_hosted_estate(count, is_noisy))
+  today = plain_today(estate)
+  for group in plain_pinned_groups(today) {
+    if breaks_rule(estate, group.services) or plain_size(estate, group.services) is none {
+      expect estate.plan() fails PinsClash { .. }
+      return
+    }
+  }
+
+  found = compared_plan(estate)
+  var moved = List<Size>()
+  for at, server in found.servers {
+    moved += server.services.filter(
+      service => today.placed[service] is some(from) and found.homes[at].server != from
+    )
+  }
+
+  expect found.moves == moved.size
+  expect not plain_pins(today).any(service => moved.has(service))
 }
 
 // Puts each service on a new server, or one that can take it, and gives each any size that holds
@@ -348,9 +410,10 @@ fn hosted_soundly(estate: Case) -> Case {
 
 test "from hosting that keeps the rules, nothing is evicted and the bill doesn't rise" (count: u8) {
   estate = Case { ..hosted_soundly(any_estate(count % 12)), max_moves: sim.one_of([none, 0, 2]) }
-  found = estate.plan()
-  expect found.evictions.all(eviction => eviction is none)
-  expect found.bill() <= plain_today(estate).servers.sum(server => server.size.price)
+  for found in [estate.plan(), pinned_anyhow(estate).plan()] {
+    expect found.evictions.all(eviction => eviction is none)
+    expect found.bill() <= plain_today(estate).servers.sum(server => server.size.price)
+  }
 }
 
 test "a server isn't split to save, so the plan may cost more than a server each" {

@@ -301,7 +301,7 @@ inline fn Prospects.rule_out_by_moves(edit self, groups: Groups) {
 
   if groups.estate.allows(groups.moves + groups.homes[@owner].staying) { return }
   for at, partner in @partners {
-    if not groups.has_moves_for(@owner, partner) { @ranks[at] = 0 }
+    if not groups.can_move_together(@owner, partner) { @ranks[at] = 0 }
   }
 }
 

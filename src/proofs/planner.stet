@@ -103,7 +103,7 @@ proof fn has_deal(
   size: ServerSize,
 ) {
   require older < newer and is_server_of(a, groups, older) and is_server_of(b, groups, newer)
-  require groups.has_moves_for(older, newer)
+  require groups.can_move_together(older, newer)
   require groups.estate.sizes.has(size)
     and could_save(groups.estate, groups.ledger.demands, a, b, size)
   claim any deal: Deal { groups.is_open(deal) }
@@ -124,7 +124,7 @@ proof fn has_deal(
 
 proof fn nothing_is_left(groups: Groups, first: GroupId, second: GroupId, a: Server, b: Server) {
   require first != second and is_server_of(a, groups, first) and is_server_of(b, groups, second)
-  require groups.has_moves_for(first, second)
+  require groups.can_move_together(first, second)
   require every deal: Deal { not groups.is_open(deal) }
   claim no_size_saves(groups.estate, groups.ledger.demands, a, b)
 
