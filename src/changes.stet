@@ -16,7 +16,7 @@ fn server_names(estate: Estate, plan: Plan) -> List<Text> {
   })
 }
 
-// The servers keep the plan's order.
+// The servers keep the plan's order, and the services keep today's pins.
 pub fn layout_of(estate: Estate, plan: Plan, service_count: Size) -> Layout {
   claim result.placed.size == service_count and result.servers.size == plan.servers.size
   claim every at, server in plan.servers {
@@ -35,7 +35,12 @@ pub fn layout_of(estate: Estate, plan: Plan, service_count: Size) -> Layout {
   }
 
   names = server_names(estate, plan)
-  var layout = Layout { servers: [], placed: List.filled(service_count, none) }
+  var layout = Layout {
+    servers: [],
+    placed: List.filled(service_count, none),
+    pinned: estate.today?.pinned,
+  }
+
   for at, server in plan.servers {
     layout.servers.push(NamedServer { name: names[at], size: server.size })
     for service in server.services { layout.placed[service] = at }

@@ -26,7 +26,7 @@ data Options {
   headroom: prices.Headroom = 20,  // how much of each server has to stay free
   check_weeks: u32 = 2,            // how many of the last weeks to hold back for checking
   tightest: RowCount = 10,         // how many servers to list the tightest hour of
-  current: cli.File?,              // CSV of today's hosting, to plan from: service,server,size
+  current: cli.File?,              // CSV of today's hosting: service,server,size, and maybe pinned
   max_moves: MoveCount?,           // how many services may leave today's server
   save: cli.File?,                 // where to write the plan, in the form that --current reads
 } where max_moves is none or current is not none, "--max-moves needs --current"

@@ -913,3 +913,296 @@ test "there's no plan if the services pinned to a server can't share it" with sc
     expect read_file("current") == pins_heading + today
   })
 }
+
+// Three services that peak in turn, and together fit the smallest size.
+fn in_turn() -> Text {
+  using("batch", "0.2 0.2 3") + using("mail", "3 0.2 0.2") + using("payroll", "0.2 3 0.2")
+}
+
+test "more services move to join a pinned one, and the saved plan keeps its pin" with scenarios {
+  today = "batch,rack-1,small,\nmail,rack-1,small,no\npayroll,rack-2,small,yes\n"
+  with_pins(in_turn(), "", today, () => {
+    expect run_command("{from_today} --save plan").stdout == """
+      Planned on  2026-03-02 00:00 to 2026-03-02 02:00 UTC (3 hours)
+      Headroom    20% of each server's processor and memory
+      Kept apart  0 rules
+      Pinned      1 service
+      Today       2 servers, 200.00 a month
+      Each alone  3 servers, 300.00 a month
+      Shared      1 server, 100.00 a month
+      Saving      100.00 a month (50.0%)
+      Moves       2 services
+
+      HOSTING PLAN
+      Server  Size    Price  Peak cores  Peak GiB  Services
+      rack-2  small  100.00       3.400     6.000  batch, mail, payroll
+
+      MOVES
+      Service  From    To      Why
+      batch    rack-1  rack-2  saving
+      mail     rack-1  rack-2  saving
+
+      SERVER CHANGES
+      Server  From   To
+      rack-1  small  -
+
+      TIGHTEST HOURS
+      Server  Hour               Full  Demand
+      rack-2  2026-03-02 00:00  68.0%  3.400 of 5 cores
+
+      HELD-BACK WEEKS
+      None were held back, so the plan hasn't been tried on other weeks.
+
+      MISSING READINGS
+      None.
+
+      """
+    expect read_file("plan")
+      == pins_heading + "batch,rack-2,small,no\nmail,rack-2,small,no\npayroll,rack-2,small,yes\n"
+    expect run_command("{files} --check-weeks 0 --current plan").stdout == """
+      Planned on  2026-03-02 00:00 to 2026-03-02 02:00 UTC (3 hours)
+      Headroom    20% of each server's processor and memory
+      Kept apart  0 rules
+      Pinned      1 service
+      Today       1 server, 100.00 a month
+      Each alone  3 servers, 300.00 a month
+      Shared      1 server, 100.00 a month
+      Saving      0.00 a month
+      Moves       0 services
+
+      HOSTING PLAN
+      Server  Size    Price  Peak cores  Peak GiB  Services
+      rack-2  small  100.00       3.400     6.000  batch, mail, payroll
+
+      MOVES
+      None.
+
+      SERVER CHANGES
+      None.
+
+      TIGHTEST HOURS
+      Server  Hour               Full  Demand
+      rack-2  2026-03-02 00:00  68.0%  3.400 of 5 cores
+
+      HELD-BACK WEEKS
+      None were held back, so the plan hasn't been tried on other weeks.
+
+      MISSING READINGS
+      None.
+
+      """
+  })
+}
+
+test "the moves to join a pinned service count towards the limit" with scenarios {
+  today = "batch,rack-1,small,\nmail,rack-1,small,\npayroll,rack-2,small,yes\n"
+  with_pins(in_turn(), "", today, () => {
+    expect run_command("{from_today} --max-moves 1").stdout == """
+      Planned on  2026-03-02 00:00 to 2026-03-02 02:00 UTC (3 hours)
+      Headroom    20% of each server's processor and memory
+      Kept apart  0 rules
+      Pinned      1 service
+      Today       2 servers, 200.00 a month
+      Each alone  3 servers, 300.00 a month
+      Shared      2 servers, 200.00 a month
+      Saving      0.00 a month
+      Moves       0 services
+
+      HOSTING PLAN
+      Server  Size    Price  Peak cores  Peak GiB  Services
+      rack-1  small  100.00       3.200     4.000  batch, mail
+      rack-2  small  100.00       3.000     2.000  payroll
+
+      MOVES
+      None.
+
+      SERVER CHANGES
+      None.
+
+      TIGHTEST HOURS
+      Server  Hour               Full  Demand
+      rack-1  2026-03-02 00:00  64.0%  3.200 of 5 cores
+      rack-2  2026-03-02 01:00  60.0%  3.000 of 5 cores
+
+      HELD-BACK WEEKS
+      None were held back, so the plan hasn't been tried on other weeks.
+
+      MISSING READINGS
+      None.
+
+      """
+  })
+}
+
+test "servers with pinned services don't merge, but are resized and take others" with scenarios {
+  rows = using("batch", "0.2 0.2 3") + using("mail", "3 0.2 0.2") + using("search", "3 0.2 0.2")
+  with_pins(rows, "", "batch,rack-1,large,YES\nmail,rack-2,small, Yes \n", () => {
+    expect run_command(from_today).stdout == """
+      Planned on  2026-03-02 00:00 to 2026-03-02 02:00 UTC (3 hours)
+      Headroom    20% of each server's processor and memory
+      Kept apart  0 rules
+      Pinned      2 services
+      Today       2 servers, 480.00 a month
+      Each alone  3 servers, 300.00 a month
+      Shared      2 servers, 200.00 a month
+      Saving      280.00 a month (58.3%)
+      Moves       0 services
+
+      HOSTING PLAN
+      Server  Size    Price  Peak cores  Peak GiB  Services
+      rack-1  small  100.00       3.200     4.000  batch, search
+      rack-2  small  100.00       3.000     2.000  mail
+
+      MOVES
+      Service  From  To      Why
+      search   -     rack-1  new
+
+      SERVER CHANGES
+      Server  From   To
+      rack-1  large  small
+
+      TIGHTEST HOURS
+      Server  Hour               Full  Demand
+      rack-1  2026-03-02 00:00  64.0%  3.200 of 5 cores
+      rack-2  2026-03-02 00:00  60.0%  3.000 of 5 cores
+
+      HELD-BACK WEEKS
+      None were held back, so the plan hasn't been tried on other weeks.
+
+      MISSING READINGS
+      None.
+
+      """
+  })
+}
+
+test "a pinned service stays, and evicts one that's earlier by name" with scenarios {
+  rows = using("archive", "9 9 9")
+    + using("portal", "3 3 3")
+    + using("vault", "3 3 3")
+    + using("warehouse", "14 14 14")
+  today = """
+    archive,rack-1,large,
+    warehouse,rack-1,large,yes
+    portal,rack-2,medium,
+    vault,rack-2,medium,yes
+    """
+  with_pins(rows, "portal,vault\n", today, () => {
+    expect run_command("{from_today} --max-moves 2").stdout == """
+      Planned on  2026-03-02 00:00 to 2026-03-02 02:00 UTC (3 hours)
+      Headroom    20% of each server's processor and memory
+      Kept apart  1 rule
+      Pinned      2 services
+      Today       2 servers, 560.00 a month
+      Each alone  4 servers, 960.00 a month
+      Shared      3 servers, 860.00 a month
+      Extra       300.00 a month
+      Moves       2 services
+
+      HOSTING PLAN
+      Server  Size    Price  Peak cores  Peak GiB  Services
+      new-1   large  380.00      12.000     4.000  archive, portal
+      rack-2  small  100.00       3.000     2.000  vault
+      rack-1  large  380.00      14.000     2.000  warehouse
+
+      MOVES
+      Service  From    To     Why
+      archive  rack-1  new-1  no room
+      portal   rack-2  new-1  apart
+
+      SERVER CHANGES
+      Server  From    To
+      new-1   -       large
+      rack-2  medium  small
+
+      TIGHTEST HOURS
+      Server  Hour               Full  Demand
+      rack-1  2026-03-02 00:00  70.0%  14.000 of 20 cores
+      new-1   2026-03-02 00:00  60.0%  12.000 of 20 cores
+      rack-2  2026-03-02 00:00  60.0%  3.000 of 5 cores
+
+      HELD-BACK WEEKS
+      None were held back, so the plan hasn't been tried on other weeks.
+
+      MISSING READINGS
+      None.
+
+      """
+  })
+}
+
+test "a column that pins nothing is still reported and saved" with scenarios {
+  today = "batch,rack-1,small,\nmail,rack-1,small,No\npayroll,rack-2,small,\n"
+  with_pins(in_turn(), "", today, () => {
+    expect run_command("{from_today} --save plan").stdout == """
+      Planned on  2026-03-02 00:00 to 2026-03-02 02:00 UTC (3 hours)
+      Headroom    20% of each server's processor and memory
+      Kept apart  0 rules
+      Pinned      0 services
+      Today       2 servers, 200.00 a month
+      Each alone  3 servers, 300.00 a month
+      Shared      1 server, 100.00 a month
+      Saving      100.00 a month (50.0%)
+      Moves       1 service
+
+      HOSTING PLAN
+      Server  Size    Price  Peak cores  Peak GiB  Services
+      rack-1  small  100.00       3.400     6.000  batch, mail, payroll
+
+      MOVES
+      Service  From    To      Why
+      payroll  rack-2  rack-1  saving
+
+      SERVER CHANGES
+      Server  From   To
+      rack-2  small  -
+
+      TIGHTEST HOURS
+      Server  Hour               Full  Demand
+      rack-1  2026-03-02 00:00  68.0%  3.400 of 5 cores
+
+      HELD-BACK WEEKS
+      None were held back, so the plan hasn't been tried on other weeks.
+
+      MISSING READINGS
+      None.
+
+      """
+    expect read_file("plan")
+      == pins_heading + "batch,rack-1,small,no\nmail,rack-1,small,no\npayroll,rack-1,small,no\n"
+  })
+}
+
+test "a pin that's neither yes nor no is refused, with its service" with scenarios {
+  today = "batch,rack-1,small,\nmail,rack-1,small,\npayroll,rack-2,small,maybe\n"
+  with_pins(in_turn(), "", today, () => {
+    expect run_command(from_today)
+      == refusal(2, `current: line 4: pinned must be yes, no or empty for payroll, not "maybe"`)
+  })
+}
+
+test "a saved plan has just today's pins, each where it was, and is settled" (_run: u8)
+    with scenarios {
+  servers = ["west,large", "East,small", "NEW-1,medium", "new-3,small"]
+  var rows = "", today = "", pins = List<Text>()
+  for name in ["a", "b", "c", "d", "e", "f", "g"] {
+    rows.add(using(name, List.filled_by(3, _ => sim.one_of(["0.5", "1", "3", "5", "9"])).join(" ")))
+    server = servers.get(Sim.below(5)) else continue
+    pin = sim.one_of(["yes", "no", ""])
+    today = "{name},{server},{pin}\n{today}"
+    if pin == "yes" { pins.push("{name} {server.cut(',').0}") }
+  }
+
+  with_pins(rows, "a,b\nc,d,g\n", today, () => {
+    outcome = run_command("{from_today} --save current")
+    if outcome.stderr.contains(" is pinned to ") {
+      expect outcome.exit_code == 1 and read_file("current") == pins_heading + today
+      return
+    }
+
+    saved = csv.rows(read_file("current") else "", ',')[1..]
+    expect outcome.exit_code == 0 and saved.count(cells => cells[3] == "no") == 7 - pins.size
+    expect saved.filter(cells => cells[3] == "yes").map(cells => cells[..2].join(" ")) == pins
+    expect run_command(from_today).stdout.contains("MOVES\nNone.\n\nSERVER CHANGES\nNone.\n")
+  })
+}

@@ -78,6 +78,10 @@ fn summary(past: History, estate: Estate, plan: Plan, planned: Layout) -> Text {
     ["Shared", servers_costing(plan.servers.size, plan.bill())],
   ]
   if estate.today is some(today) {
+    if today.pinned is some(pinned) {
+      rows.push(["Pinned", pinned.count(is_pinned => is_pinned).with_noun("service", "services")])
+    }
+
     rows.push(["Today", servers_costing(today.servers.size, today.bill())])
     rows += bills + [saving_row(today.bill(), plan.bill())]
     rows.push(["Moves", changes.move_count(today, planned).with_noun("service", "services")])
