@@ -292,14 +292,16 @@ inline fn Prospects.put_back(edit self, edit found: List<Lead>, threshold: Rank,
   found.retain(lead => lead.rank >= threshold)
 }
 
-// When the moves run out, millions of pairs may be left. This rules them out at once, where the
-// threshold would only come to a few at a time.
+// When the moves run out, or many groups are pinned, millions of pairs may be left. This rules them
+// out at once, where the threshold would only come to a few at a time.
 inline fn Prospects.rule_out_by_moves(edit self, groups: Groups) {
   claim @owner == old @owner and every deal: Deal {
     if groups.is_open(deal) and (old self).covers(deal) { @covers(deal) }
   }
 
-  if groups.estate.allows(groups.moves + groups.homes[@owner].staying) { return }
+  // Unless a group is pinned, none of its merges moves more services than it has on its server.
+  home = groups.homes[@owner]
+  if not home.is_pinned and groups.estate.allows(groups.moves + home.staying) { return }
   for at, partner in @partners {
     if not groups.can_move_together(@owner, partner) { @ranks[at] = 0 }
   }
