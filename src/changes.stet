@@ -5,6 +5,12 @@ import ./planner { Plan }
 import ./spelling
 
 fn server_names(estate: Estate, plan: Plan) -> List<Text> {
+  claim if estate.today is some(today) {
+    every at, home in plan.homes {
+      if home.server is some(server) { result.get(at) == today.servers.get(server)?.name }
+    }
+  }
+
   today = estate.today else return List.filled_by(plan.servers.size, at => "{at + 1}")
   taken = Set.of(today.servers.map(server => spelling.appearance(server.name)))
   var number = 0
@@ -18,6 +24,8 @@ fn server_names(estate: Estate, plan: Plan) -> List<Text> {
 
 // The servers keep the plan's order, and the services keep today's pins.
 pub fn layout_of(estate: Estate, plan: Plan, service_count: Size) -> Layout {
+  proved require plan.homes.size == plan.servers.size
+    and every at, server in plan.servers { plan.homes[at].keeps_pins(server.services, estate) }
   claim result.placed.size == service_count and result.servers.size == plan.servers.size
   claim every at, server in plan.servers {
     result.servers[at].size == server.size
@@ -32,6 +40,18 @@ pub fn layout_of(estate: Estate, plan: Plan, service_count: Size) -> Layout {
 
   claim if estate.today is some(today) and estate.max_moves is some(most) {
     move_count(today, result) <= most
+  }
+
+  // The pins are today's, and each pinned service is on the server that it was.
+  claim result.pinned == estate.today?.pinned
+  claim if estate.today is some(today) {
+    every service, placed in result.placed {
+      if today.is_pinned(service)
+          and placed is not none
+          and server_name(today, service) is some(name) {
+        server_name(result, service) == name
+      }
+    }
   }
 
   names = server_names(estate, plan)

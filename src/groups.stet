@@ -106,12 +106,29 @@ pub spec fn Home.counts(self, services: [Size], estate: Estate) -> Bool {
     == services.count(service => service < today.placed.size and today.placed[service] == server)
 }
 
+// Every pinned service among these is on today's server, and the home says whether there are any.
+pub spec fn Home.keeps_pins(self, services: [Size], estate: Estate) -> Bool {
+  @is_pinned == (any service in services { estate.is_pinned(service) })
+    and are_pinned_only_to(@server, services, estate)
+}
+
+spec fn are_pinned_only_to(server: Size?, services: [Size], estate: Estate) -> Bool {
+  today = estate.today else return true
+  every service in services {
+    if today.is_pinned(service) {
+      service < today.placed.size and today.placed[service] == server
+    }
+  }
+}
+
 fn Home.new(server: Size?, services: [Size], estate: Estate) -> Home {
   claim result.server == server and result.counts(services, estate)
+  claim if are_pinned_only_to(server, services, estate) { result.keeps_pins(services, estate) }
 
-  if server is none { return Home {} }
+  is_pinned = services.any(service => estate.is_pinned(service))
+  if server is none { return Home { is_pinned } }
   staying = services.count(service => estate.server_today(service) == server)
-  Home { server, staying, is_pinned: services.any(service => estate.is_pinned(service)) }
+  Home { server, staying, is_pinned }
 }
 
 // The server that two groups take when they merge.
@@ -174,6 +191,10 @@ pub type Groups {
 
   claim every id, home in @homes {
     if @is_live[id] { home.counts(@ledger.members[id], @estate) }
+  }
+
+  claim every id, home in @homes {
+    if @is_live[id] { home.keeps_pins(@ledger.members[id], @estate) }
   }
 
 spec fn names_any(rule: [Size], services: [Size]) -> Bool {
@@ -357,8 +378,14 @@ pub fn Groups.firm_up(self, offer: Offer) -> Offer? {
   Offer { ..offer, saving, spared, certainty: if is_first { :exact_cpu } else { :exact } }
 }
 
+pub spec fn Groups.are_pinned_apart(self, a: GroupId, b: GroupId) -> Bool {
+  (some(first), some(second)) = (@homes.get(a), @homes.get(b)) else return false
+  first.is_pinned and second.is_pinned and first.server != second.server
+}
+
 // Replaces two groups with a new one, and returns it. `peak` is their combined peak.
 fn Groups.combine(edit self, a: GroupId, b: GroupId, peak: PerResource<Amount>) -> GroupId {
+  proved require not @are_pinned_apart(a, b)
   claim @ledger.demands == old @ledger.demands and @estate == old @estate
   claim result == old @needs.size and @needs.size == result + 1
   claim @is_live[result] and not @is_live[a] and not @is_live[b]
@@ -385,6 +412,7 @@ fn Groups.combine(edit self, a: GroupId, b: GroupId, peak: PerResource<Amount>) 
 // Returns the new group.
 pub fn Groups.merge(edit self, offer: Offer) -> GroupId {
   require offer.certainty is :exact and offer.older < offer.newer
+  proved require not @are_pinned_apart(offer.older, offer.newer)
   proved require every deal: Deal {
     if @is_open(deal) { not is_better(deal.offer, offer) }
   }
@@ -439,8 +467,12 @@ fn Groups.clash(self, reason: Eviction, kept: GroupId, service: GroupId) -> Pins
 // number. If it can't join them, it's left on no server, and this returns the reason. A pinned
 // service can't leave, so for one of those it fails instead.
 pub fn Groups.keep_or_evict(edit self, kept: GroupId, service: GroupId) -> Eviction? {
+  require @homes[kept].server == @homes[service].server
   claim @ledger.demands == old @ledger.demands and @estate == old @estate
   claim if succeeds and result is some(reason) { (old self).has_cause(reason, kept, service) }
+  claim if fails PinsClash(clash) {
+    @estate.has_pins() and (old self).has_cause(clash.reason, kept, service)
+  }
 
   (a, b) = (@demand(kept), @demand(service))
   (cpu, memory) = (peaks.combined_peak(a.cpu, b.cpu), peaks.combined_peak(a.memory, b.memory))
@@ -448,7 +480,7 @@ pub fn Groups.keep_or_evict(edit self, kept: GroupId, service: GroupId) -> Evict
   is_apart = @must_stay_apart(service, kept)
   if is_apart or size is none {
     reason: Eviction = if is_apart { :apart } else { :no_room }
-    if @estate.is_pinned(service) { fail @clash(reason, kept, service) }
+    if @homes[service].is_pinned { fail @clash(reason, kept, service) }
     @homes[service] = Home {}
     @moves += 1
     return reason

@@ -31,6 +31,10 @@ pub fn Estate.is_pinned(self, service: Int) -> Bool {
   @today is some(today) and today.is_pinned(service)
 }
 
+pub spec fn Estate.has_pins(self) -> Bool {
+  any service: Size { @is_pinned(service) }
+}
+
 pub spec fn Estate.cost(self, cpu: Int, memory: Int) -> Int {
   prices.lowest_cost(@sizes, @headroom, cpu, memory)
 }

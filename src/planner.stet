@@ -2,7 +2,9 @@
 // the best-saving pair until no pair saves.
 part proofs/planner
 
-import ./groups { Deal, Eviction, GroupId, Groups, Home, Offer, TooLarge, is_better, peak_of }
+import ./groups {
+  Deal, Eviction, GroupId, Groups, Home, Offer, PinsClash, TooLarge, is_better, peak_of,
+}
 import ./hosting { Estate, Server }
 import ./leads { Lead, Rank }
 import ./ledgers { Demand }
@@ -297,6 +299,7 @@ fn Search.firm_up(edit self, groups: Groups, best: Offer) {
 fn Search.best_offer(edit self, groups: Groups, batch: Size) -> Offer? {
   proved require @misses_nothing(groups)
   claim @misses_nothing(groups)
+  claim if result is some(best) { not groups.are_pinned_apart(best.older, best.newer) }
   claim every deal: Deal {
     if groups.is_open(deal) { result is some(best) and not is_better(deal.offer, best) }
   }
@@ -339,7 +342,7 @@ fn Search.introduce(edit self, id: GroupId, groups: Groups) {
 }
 
 fn Search.merge(edit self, edit groups: Groups, best: Offer) {
-  proved require @misses_nothing(groups)
+  proved require @misses_nothing(groups) and not groups.are_pinned_apart(best.older, best.newer)
   proved require every deal: Deal {
     if groups.is_open(deal) { not is_better(deal.offer, best) }
   }
@@ -365,6 +368,7 @@ fn Search.merge(edit self, edit groups: Groups, best: Offer) {
 // first, and then the others in order of name.
 fn keep_todays(edit groups: Groups) -> List<Eviction?> {
   claim groups.ledger.demands == old groups.ledger.demands and groups.estate == old groups.estate
+  claim if fails { groups.estate.has_pins() }
 
   var evictions: List<Eviction?> = List.filled(groups.ledger.service_count, none)
   var by_server = Map<Size, GroupId>()
@@ -453,6 +457,12 @@ spec fn no_size_saves(estate: Estate, demands: [Demand], a: Server, b: Server) -
   every size in estate.sizes { not could_save(estate, demands, a, b, size) }
 }
 
+// One of two servers could be given up, without moving a pinned service or going over the limit.
+spec fn could_give_up(estate: Estate, moves: Size, a: Home, b: Home) -> Bool {
+  (not a.is_pinned and estate.allows(moves + a.staying))
+    or (not b.is_pinned and estate.allows(moves + b.staying))
+}
+
 // The cheapest size, with the server's present one winning a tie.
 fn size_for(groups: Groups, id: GroupId) -> ServerSize {
   claim result.price.units == groups.needs[id].cost
@@ -516,12 +526,15 @@ pub fn plan(estate: Estate, take demands: List<Demand>, batch: Size = 256) -> Pl
       and every at, server in result.servers { result.homes[at].counts(server.services, estate) }
   }
 
+  // No plan moves a pinned service.
+  claim if succeeds {
+    every at, server in result.servers { result.homes[at].keeps_pins(server.services, estate) }
+  }
+
   claim if succeeds {
     every later, b in result.servers {
       every at in 0..later {
-        if estate.allows(
-          result.moves + min(result.homes[at].staying, result.homes[later].staying)
-        ) {
+        if could_give_up(estate, result.moves, result.homes[at], result.homes[later]) {
           no_size_saves(estate, old demands, result.servers[at], b)
         }
       }
@@ -531,6 +544,7 @@ pub fn plan(estate: Estate, take demands: List<Demand>, batch: Size = 256) -> Pl
   claim (fails TooLarge)
     == any demand in old demands { estate.cost_alone(demand) == prices.prohibitive }
   claim if fails TooManyEvictions(_) { estate.max_moves is not none }
+  claim if fails PinsClash(_) { estate.has_pins() }
 
   var groups = Groups(estate, demands)
   bill_alone = Money.units(groups.needs.sum(need => need.cost))

@@ -1,6 +1,5 @@
 import random
 import sim
-import ./groups { PinsClash }
 import ./layouts { Layout, NamedServer }
 import ./units { Amount }
 import ./prices { ServerSize }
