@@ -318,6 +318,20 @@ fn Search.best_offer(edit self, groups: Groups, batch: Size) -> Offer? {
       @advance(groups, queue, batch)
     } else {
       top = try leader
+      prove every deal: Deal {
+        if groups.is_open(deal) {
+          is_offered(@offers, deal) or leads.true_rank(deal) < best_offer
+        }
+      }
+
+      prove every deal: Deal {
+        if top.certainty is :exact and is_offered(@offers, deal) { not is_better(deal.offer, top) }
+      }
+
+      prove every deal: Deal {
+        if top.certainty is :exact and groups.is_open(deal) { not is_better(deal.offer, top) }
+      }
+
       if top.certainty is :exact and groups.can_move_together(top.older, top.newer) { return top }
       @firm_up(groups, top)
     }
