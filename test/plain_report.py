@@ -87,12 +87,15 @@ def table(report, title):
     return [row for row in rows if row[0][-1].isdigit()]
 
 
-def hosting_text(hosts, size_on):
-    rows = [f"{name},{host},{size_on[host][3]}\n" for name, host in sorted(hosts.items())]
-    return "service,server,size\n" + "".join(rows)
+def hosting_text(hosts, size_on, pins):
+    rows = [["service", "server", "size", "pinned"]] + [
+        [name, host, size_on[host][3], "yes" if name in pins else "no"]
+        for name, host in sorted(hosts.items())
+    ]
+    return "".join(",".join(row if pins else row[:3]) + "\n" for row in rows)
 
 
-def check(seed, count, planning, step, headroom, hosts_today=0, spare_moves=None):
+def check(seed, count, planning, step, headroom, hosts_today=0, spare_moves=None, pin_rate=0):
     """`spare_moves` is how many moves are allowed besides the evictions."""
     rng, hours = random.Random(seed), planning + 2 * WEEK
     names = [f"s{at:03}" for at in range(count)]
@@ -175,9 +178,18 @@ def check(seed, count, planning, step, headroom, hosts_today=0, spare_moves=None
         counts = [f"{figure:,}" for figure in (short, overloaded, estimated)]
         return counts + tightest(some_groups, some_hours, hours)[1]
 
-    kept, evicted = {host: () for host in size_today}, {}
+    # Only services that can stay together are pinned, so that there's a plan.
+    kept, pins, evicted = {host: () for host in size_today}, set(), {}
+    for name, host in rng.sample(list(today.items()), int(pin_rate * len(today))):
+        together = tuple(sorted(kept[host] + (name,)))
+        if not breaks_rule(together) and cheapest(peak(together)):
+            kept[host] = together
+            pins.add(name)
+
     for name, host in today.items():
-        if breaks_rule(together := kept[host] + (name,)):
+        if name in pins:
+            continue
+        if breaks_rule(together := tuple(sorted(kept[host] + (name,)))):
             evicted[name] = "apart"
         elif not cheapest(peak(together)):
             evicted[name] = "no room"
@@ -192,7 +204,8 @@ def check(seed, count, planning, step, headroom, hosts_today=0, spare_moves=None
         return sum(name in today and today[name] == host for name in group)
 
     def merged(pair):
-        sides = [(-staying(side, groups[side]), groups[side]) for side in pair if groups[side]]
+        leading = [side for side in pair if pins.intersection(side)] or pair
+        sides = [(-staying(side, groups[side]), groups[side]) for side in leading if groups[side]]
         others = {group: host for group, host in groups.items() if group not in pair}
         return {**others, tuple(sorted(sum(pair, ()))): min(sides)[1] if sides else None}
 
@@ -202,6 +215,7 @@ def check(seed, count, planning, step, headroom, hosts_today=0, spare_moves=None
     max_moves = count if spare_moves is None else len(evicted) + spare_moves
     while True:
         pairs = [pair for pair in combinations(groups, 2) if merit(*pair)[0] > 0]
+        pairs = [pair for pair in pairs if not all(map(pins.intersection, pair))]
         pairs.sort(key=lambda pair: merit(*pair), reverse=True)
         best = next((pair for pair in pairs if moves(merged(pair)) <= max_moves), None)
         if not best:
@@ -213,7 +227,7 @@ def check(seed, count, planning, step, headroom, hosts_today=0, spare_moves=None
     servers = {groups[group] or next(unused): group for group in sorted(groups)}
     alone, bill = sum(price((name,)) for name in names), sum(map(price, groups))
 
-    Path("today.csv").write_text(hosting_text(today, size_today))
+    Path("today.csv").write_text(hosting_text(today, size_today, pins))
     options = "--save plan.csv" + (" --current today.csv" if hosts else "")
     options += "" if spare_moves is None else f" --max-moves {max_moves}"
     report = run(history, sizes, rules, headroom, options)
@@ -221,7 +235,8 @@ def check(seed, count, planning, step, headroom, hosts_today=0, spare_moves=None
     # No two sizes cost the same, so a server's present size never has a tie to win.
     size_on = {host: cheapest(peak(group)) for host, group in servers.items()}
     planned = {name: host for host, group in servers.items() for name in group}
-    assert Path("plan.csv").read_text() == hosting_text(planned, size_on)
+    assert Path("plan.csv").read_text() == hosting_text(planned, size_on, pins)
+    assert re.findall(r"Pinned +(\d+) services", report) == ([str(len(pins))] if pins else [])
 
     bills = [alone, bill, alone - bill]
     if hosts:
@@ -274,3 +289,8 @@ check(seed=3, count=130, planning=128, step=2000, headroom=35)
 check(seed=4, count=50, planning=200, step=1, headroom=20, hosts_today=5)
 check(seed=5, count=60, planning=200, step=1, headroom=20, hosts_today=30, spare_moves=7)
 check(seed=6, count=90, planning=128, step=2000, headroom=35, hosts_today=70, spare_moves=20)
+
+# The same, with some of the services pinned.
+check(seed=7, count=50, planning=200, step=1, headroom=20, hosts_today=5, pin_rate=0.2)
+check(8, count=60, planning=200, step=1, headroom=20, hosts_today=30, spare_moves=7, pin_rate=0.3)
+check(seed=9, count=90, planning=128, step=2000, headroom=35, hosts_today=70, pin_rate=0.3)
