@@ -44,9 +44,9 @@ pub fn layout_of(estate: Estate, plan: Plan, service_count: Size) -> Layout {
 
   // The pins are today's, and each pinned service is on the server that it was.
   claim result.pinned == estate.today?.pinned
-  claim if estate.today is some(today) {
+  claim if estate.today is some(today) and today.pinned is some(pinned) {
     every service, placed in result.placed {
-      if today.is_pinned(service)
+      if pinned.get(service) == true
           and placed is not none
           and server_name(today, service) is some(name) {
         server_name(result, service) == name
