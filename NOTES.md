@@ -2,8 +2,9 @@
 
 ## Open questions
 1. What should happen if the services pinned to one server break a separation rule, or no size holds
-   them together? Keeping them would break rule 2 or 3, and evicting one would break rule 12. For now
-   there's no plan: it exits with 1, and names the server and the services of the first such clash.
+   them together? Keeping them would break rule 2 or 3, and evicting one would break rule 12. For
+   now there's no plan: it exits with 1, and names the server and the services of the first such
+   clash.
 
 ## Rules that must always hold
 1. Every service is placed exactly once.
@@ -74,13 +75,13 @@
 - A `pinned` cell is `yes`, `no` or empty (no), ignoring case and spaces around it. Anything else is
   refused, naming the service.
 - Each of today's servers keeps its pinned services, and then takes its others in order of name. One
-  stays unless it breaks a separation rule with those kept so far (`apart`), or else no size holds it
-  with them (`no room`). The kept ones start as one group. Evicted and new services start alone, on
-  no server.
-- Two groups that each have a pinned service never merge. If one side has one, the merged group takes
-  its server. Otherwise it takes that of the side that has more services still on their own server,
-  or if equal, the first by name. Groups with no server are named `new-1`, `new-2` and so on, in the
-  plan's order, skipping names that look like any of today's, even one that's given up.
+  stays unless it breaks a separation rule with those kept so far (`apart`), or else no size holds
+  it with them (`no room`). The kept ones start as one group. Evicted and new services start alone,
+  on no server.
+- Two groups that each have a pinned service never merge. If one side has one, the merged group
+  takes its server. Otherwise it takes that of the side that has more services still on their own
+  server, or if equal, the first by name. Groups with no server are named `new-1`, `new-2` and so
+  on, in the plan's order, skipping names that look like any of today's, even one that's given up.
 - A move is a listed service ending on another server. Resizing, and placing a new service, aren't
   moves. Each step takes the best merge that keeps the moves within the limit, evictions included.
 - Order of name is by Unicode code point, so `Z` comes before `a`, and `new-10` before `new-2`.

@@ -38,8 +38,9 @@ The report begins:
 | `--max-moves N` | no limit | How many services may leave today's server. It needs `--current` |
 | `--save FILE` | none | Where to write the plan, in the form that `--current` reads |
 
-It exits with 0 for a plan, 1 if a service is too large for every size or the evictions exceed
-`--max-moves`, 2 for bad input, and 3 if the report or the saved plan couldn't be written.
+It exits with 0 for a plan, 1 if there can't be one, 2 for bad input, and 3 if the report or the
+saved plan couldn't be written. There's no plan if a service is too large for every size, the
+services pinned to a server can't share it, or the evictions exceed `--max-moves`.
 
 ## Planning from today's hosting
 With `--current`, each server keeps its services, taken in order of name, and evicts any that would
@@ -64,6 +65,18 @@ It has these limits:
 `--save` may name the file given to `--current`, but none of the other three. The file is replaced
 whole or not at all, and only once the report has been printed in full. So a disk that fills up can
 give exit 3 after a report.
+
+## Pinning a service
+A service that today's hosting marks as `pinned` never moves.
+- Each server keeps its pinned services first, and then takes its others in order of name.
+- Two groups that each have a pinned service never merge. If just one has, the merged group takes
+  its server, however many services that moves. Those moves count towards `--max-moves`.
+- A server with pinned services may still be resized, and take in others.
+- If the services pinned to one server break a separation rule, or no size holds them together,
+  there's no plan. The message names the server and the services of the first such clash.
+
+If the file has the column, the report has a `Pinned` line, even for 0. The saved plan then has the
+column too, with `yes` for the same services and `no` for the rest.
 
 ## The files
 All are CSV. `cpu` is in cores and `memory` in GiB, as plain decimals up to 1000000. Columns
@@ -99,10 +112,18 @@ plan that's saved without `--current` names its servers by their numbers.
     service,server,size
     payroll,rack-12,small
 
+It may also have a column `pinned`, for services that can't leave their server. A cell is `yes`,
+`no` or empty (no), ignoring case and spaces around it, and anything else is refused.
+
+    service,server,size,pinned
+    payroll,rack-12,small,yes
+    wiki,rack-12,small,
+
 ## How fast it is
 A year of 3,000 services (26 million rows, 1.1 GB) takes about 0.4 s on four cores, and 150 MB of
 memory, once the file is in the system's cache. `slow/large_department.sh` makes that load up and
-checks its report. Planning it from today's hosting takes 0.3 to 0.5 s, whatever the limit on moves.
+checks its report. Planning it from today's hosting takes 0.3 to 0.5 s, whatever the limit on moves,
+and however many services are pinned.
 
 - **Reading.** All cores read the history a block at a time, so its text isn't held, unless it comes
   from a pipe. A history that has a mistake or a cell of several lines, or that's nearly all gaps,
@@ -121,14 +142,17 @@ or run forever.
 - A server's two peaks are exactly the most that its services use together in any hour, and each
   comes with the first hour that has it. Its size is the cheapest that keeps the headroom.
 - The vector code that reads all of a pair's hours finds exactly their highest sum (src/peaks.stet).
-- No estimate underrates a pair, and the search never loses one that may share, would save and is
-  within any limit on moves. So no such pair is better than the offer that's taken, and no two of a
-  plan's servers that may share could save by it within that limit. This goes by the planner's count
-  of its moves, which is checked on every run.
-- "Each alone" is the sum of each service's cheapest size. With no limit on moves, the planner
-  refuses just those estates in which no size holds some service.
+- No estimate underrates a pair, and the search never loses one that may share, would save, moves no
+  pinned service and is within any limit on moves. So no such pair is better than the offer that's
+  taken, and no two of a plan's servers are such a pair. This goes by the planner's count of its
+  moves, which is checked on every run.
+- "Each alone" is the sum of each service's cheapest size. With no pins and no limit on moves, the
+  planner refuses just those estates in which no size holds some service.
 
 **Proved of moving and saving:**
+- No plan moves a pinned service: its server has the name that it has today. The plan pins exactly
+  the services that today's hosting did (src/changes.stet). Reading and writing the `pinned` column
+  are only tested.
 - A service is only turned away from a group of kept ones as `apart` if a rule parts it from them,
   and as `no room` if no size holds them together (src/groups.stet). Choosing that group, and the
   order, are only tested.
@@ -175,8 +199,9 @@ or run forever.
   built program read one history in many layouts.
 - Reading the separation rules, the price list and today's hosting, and refusing names that look the
   same. The checks above go by what was read.
-- That the search ends and passes its checks, how it breaks ties, which server a group takes, and
-  when the evictions are too many. It's compared with a plain planner.
+- That the search ends and passes its checks, how it breaks ties, which server a group with no pins
+  takes, when the evictions are too many, and that pins are refused only if they clash. It's
+  compared with a plain planner.
 - That a plan costs no more than today's hosting, if that has every service and keeps the rules.
 - That a plan saved with no limit on moves, and given back, has no moves or server changes, and that
   a crash or a failing disk leaves the old file or the new.
