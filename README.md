@@ -136,72 +136,75 @@ and however many services are pinned.
 
 ## How sure it is
 The proofs cover every input, and are about runs that finish. None says that the program can't panic
-or run forever.
+or run forever. The proofs and checks of a plan go by what was read from the files. Reading those,
+and writing out the report and the saved plan, are only tested, apart from the parts named below.
 
 **Proved of the plan** (src/planner.stet), given each service's demand in the planning hours:
 - A server's two peaks are exactly the most that its services use together in any hour, and each
   comes with the first hour that has it. Its size is the cheapest that keeps the headroom.
 - The vector code that reads all of a pair's hours finds exactly their highest sum (src/peaks.stet).
-- No estimate underrates a pair, and the search never loses one that may share, would save, moves no
-  pinned service and is within any limit on moves. So no such pair is better than the offer that's
-  taken, and no two of a plan's servers are such a pair. This goes by the planner's count of its
-  moves, which is checked on every run.
-- "Each alone" is the sum of each service's cheapest size. With no pins and no limit on moves, the
-  planner refuses just those estates in which no size holds some service.
+- Each merge saves as much as any allowed merge could, and no allowed merge of two of the plan's
+  servers would still save. A merge is allowed if it breaks no separation rule, keeps the headroom,
+  moves no pinned service and is within `--max-moves`. That last part goes by the planner's own
+  count of its moves, which is checked on every run.
+- "Each alone" is the sum of each service's cheapest size.
+- With no pins and no limit on moves, the planner refuses only when a service is too large for every
+  size.
 
 **Proved of moving and saving:**
 - No plan moves a pinned service: its server has the name that it has today. The plan pins exactly
-  the services that today's hosting did (src/changes.stet). Reading and writing the `pinned` column
-  are only tested.
-- A service is only turned away from a group of kept ones as `apart` if a rule parts it from them,
-  and as `no room` if no size holds them together (src/groups.stet). Choosing that group, and the
-  order, are only tested.
-- The services chosen for MOVES are just those whose server's name differs from today's, once each
-  and in order. Each service is given a server that has it in the plan, with that server's size
-  (src/changes.stet). Naming the servers, and writing the rows, are only tested.
+  the services that today's hosting did (src/changes.stet). Both hold only for the pins that were
+  read. A column with a misspelt heading is ignored, so check the report's `Pinned` line.
+- A service is evicted as `apart` only if a rule parts it from the services kept so far, and as
+  `no room` only if no size holds it with them (src/groups.stet). That those are its own server's
+  services, taken in the right order, is only tested.
+- The services chosen for MOVES are just those that are new or whose server's name differs from
+  today's, once each and in order. For saving, each service is given its server in the plan, and
+  that server's size (src/changes.stet). That no two servers get the same name is only tested.
 - No file is changed unless the planner has returned a plan, and then only by the library's call
   that replaces a file whole (src/main.stet).
 
 **Proved of missing readings and the held-back weeks,** given which readings are missing:
-- Every real reading is passed on unchanged, in its own hour. Every missing one is filled as
-  NOTES.md says, so it counts as more than zero, and as at least the highest of the readings it's
-  filled from at that time of day. If those include one on each side of it, it also counts as at
-  least the lower of the nearest two (src/periods.stet, src/gaps.stet).
+- Every real reading is used unchanged, in its own hour.
+- Every missing one is filled as NOTES.md says. It counts as more than zero, and as at least the
+  service's highest reading at that time of day. If there's a reading on each side of it, it also
+  counts as at least the lower of the nearest two. For a gap in the planning hours, only readings
+  in those hours count (src/periods.stet, src/gaps.stet).
 - Changing the held-back weeks' readings or gaps changes no service's demand in a planning hour, if
   the history still ends in the same hour. Its last row decides which weeks are held back.
 - For each server, and for each held-back week, the short, overloaded and estimated hours are those
   that a plain count gives, and no hour is fuller than the tightest (src/backtest.stet).
 
-**Proved of the readers,** in parts:
-- The plain reader takes a blank cell for no reading. From the rows that it has parsed, each hour is
-  marked as missing unless a row gave it the amount that it holds (src/history.stet).
-- Neither of the streaming reader's parsers takes an empty cell for a reading (src/scanner.stet,
-  src/shapes.stet). A shelf notes just the readings in the tiles that it's sent, and an hour is
-  marked as missing just if none was noted (src/shelves.stet).
+**Proved of reading the history,** in parts. These guard against a gap being taken for a reading.
+That no real reading is lost, and so taken for a gap, is only tested.
+- The plain reader takes a blank cell for a missing reading. Once it has parsed the rows, each hour
+  either has the amount that a row gave it, or is marked as missing (src/history.stet).
+- In the fast reader, for large files, the parsers never take an empty cell for a reading
+  (src/scanner.stet, src/shapes.stet). The part that stores the readings marks as missing just the
+  hours for which it was handed none (src/shelves.stet).
 - Given which hours have a row, the earliest stretch of over four weeks without one is found, and
   no shorter one is taken for it (src/history.stet). Noting those hours, and refusing the history
   for it, are only tested.
 
 **Checked on every run,** which panics and prints no plan if a check fails:
 - Every service is placed exactly once, services that must stay apart don't share, and each server
-  is a listed size that keeps its headroom in every planning hour. It's proved that this check
-  passes exactly those plans, if each server has a group that the planner has added up
-  (src/hosting.stet).
-- Each merge saves money, and has just the combined peak and the saving that its offer gave.
+  is a listed size that keeps its headroom in every planning hour. It's proved that no plan which
+  breaks one of these passes the check (src/hosting.stet).
+- Each merge saves money, and has just the combined peak and the saving that it was chosen for.
 - Without `--current`, the plan costs no more than a server for each service.
 - With it, the moves are counted again from the servers' names. They're as many as the planner
   counted, and within `--max-moves`.
 
 **Only tested:**
 - The rest of reading the files: finding rows and cells, the value of a number or a time, and
-  getting each line to the right service's tile and shelf. Both readers are compared with the values
+  getting each reading to the right service and hour. Both readers are compared with the values
   that a history was written from, and with each other on damaged ones. test/exports.py has the
   built program read one history in many layouts.
-- Reading the separation rules, the price list and today's hosting, and refusing names that look the
-  same. The checks above go by what was read.
+- Reading the separation rules, the price list and today's hosting, refusing names that look the
+  same, and handing the options, such as the headroom, to the planner.
 - That the search ends and passes its checks, how it breaks ties, which server a group with no pins
-  takes, when the evictions are too many, and that pins are refused only if they clash. It's
-  compared with a plain planner.
+  takes, when the evictions are too many, and that pins are refused only if they clash. The planner
+  is compared with a plain one.
 - That a plan costs no more than today's hosting, if that has every service and keeps the rules.
 - That a plan saved with no limit on moves, and given back, has no moves or server changes, and that
   a crash or a failing disk leaves the old file or the new.
