@@ -1206,3 +1206,30 @@ test "a saved plan has just today's pins, each where it was, and is settled" (_r
     expect run_command(from_today).stdout.contains("MOVES\nNone.\n\nSERVER CHANGES\nNone.\n")
   })
 }
+
+const two_small = "batch,r1,small,no\npayroll,r2,small,yes\n"
+
+// `batch` and `payroll` fit one small server, and would take r1 but for a pin.
+fn with_hosting(today: Str, scene: fn()) {
+  with_today(using("batch", "1 2") + using("payroll", "2 1"), "", "", () => {
+    write_file("current", today)
+    scene()
+  })
+}
+
+test "a heading that's nearly pinned is refused, and named" with scenarios {
+  (written, shown) = each(
+    ("pinned\u{a0}", "pinned<U+00A0>"),
+    ("pin\u{200b}ned", "pin<U+200B>ned"),
+    ("pinned?", "pinned?"),
+    ("Is_Pinned", "Is_Pinned"),
+  )
+  today = "service,server,size,{written}\n{two_small}"
+  with_hosting(today, () => {
+    expect run_command("{from_today} --save current") == refusal(
+      2,
+      "current: line 1: there's no column named pinned, so any pins under \"{shown}\" would be lost",
+    )
+    expect read_file("current") == today
+  })
+}
