@@ -82,3 +82,60 @@ test "a layout reads back as it was written, whatever the names are" (_run: u8) 
 
   expect parse(layout.csv_text(past), past.positions(), [size]) == layout
 }
+
+// The word in any case, with anything but letters inside it, and anything at all around it.
+fn any_pinned_heading() -> Text {
+  fillers = [
+    "",
+    "",
+    "",
+    "",
+    " ",
+    "\u{a0}",
+    "\u{200b}",
+    "\u{feff}",
+    "_",
+    "?",
+    "2",
+    "\u{e9}",
+    ",",
+    "\n",
+  ]
+  var written: Text = sim.one_of(["", "", "is", "Un", "pin", "p"])
+  for letter in ["p", "i", "n", "n", "e", "d"] {
+    written.add(fillers[Sim.below(fillers.size)])
+    written.add(if Sim.below(2) == 0 { letter.upper_ascii() } else { letter })
+  }
+
+  written + fillers[Sim.below(fillers.size)] + sim.one_of(["", "", "by", "(Y/N)"])
+}
+
+test "under any heading that reads as pinned, a pin is kept or the heading is named" (_run: u8) {
+  (written, at) = (any_pinned_heading(), 1 + Sim.below(4))
+  var headings: List<Text> = ["service", "server", "size", "note"]
+  var cells: List<Text> = ["b", "x", "small", ""], text = ""
+  headings.insert(at, written)
+  cells.insert(at, "yes")
+  for row in [headings, cells] { csv.add_exact_row(edit text, row, ',') }
+  layout = layout_in(text) catch e {
+    expect e.message.contains(spelling.spelled_out(written.trim()))
+    return
+  }
+
+  expect layout.pinned == [false, true, false]
+}
+
+test "beside a pinned column, any such heading is ignored" (_run: u8) {
+  var text = ""
+  csv.add_exact_row(
+    edit text,
+    ["service", "server", "size", "{any_pinned_heading()} by", "pinned"],
+    ',',
+  )
+  expect layout_in("{text}a,x,small,yes,no\nb,x,small,finance,yes").pinned == [false, true, false]
+}
+
+test "a heading that doesn't have the word is ignored" {
+  other = each("pin", "pined", "pinxned", "pinn\u{e9}d", "pin,ned", "")
+  expect layout_in("{other},{heading}").pinned is none
+}
