@@ -24,6 +24,7 @@
 11. The file given to `--save` is replaced whole or not at all, and is untouched if there's no plan.
 12. No plan moves a pinned service.
 13. A saved plan pins exactly the services that today's hosting did.
+14. A heading that reads as `pinned` never has its pins dropped without a word.
 
 ## Other rules
 - The history runs from the earliest row of any service to the latest. A service that started late

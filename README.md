@@ -119,6 +119,11 @@ It may also have a column `pinned`, for services that can't leave their server. 
     payroll,rack-12,small,yes
     wiki,rack-12,small,
 
+If there's no such column, the file is refused when a heading contains `pinned`, ignoring case and
+everything but the letters A to Z, as `pinned?` and `is_pinned` do. Other slips, such as `pin`, go
+unnoticed, so check the report's `Pinned` line. Beside the column, `pinned by` and the like are
+ignored.
+
 ## How fast it is
 A year of 3,000 services (26 million rows, 1.1 GB) takes about 0.4 s on four cores, and 150 MB of
 memory, once the file is in the system's cache. `slow/large_department.sh` makes that load up and
@@ -154,7 +159,7 @@ and writing out the report and the saved plan, are only tested, apart from the p
 **Proved of moving and saving:**
 - No plan moves a pinned service: its server has the name that it has today. The plan pins exactly
   the services that today's hosting did (src/changes.stet). Both hold only for the pins that were
-  read. A column with a misspelt heading is ignored, so check the report's `Pinned` line.
+  read. Refusing a heading that's nearly `pinned` is only tested.
 - A service is evicted as `apart` only if a rule parts it from the services kept so far, and as
   `no room` only if no size holds it with them (src/groups.stet). That those are its own server's
   services, taken in the right order, is only tested.

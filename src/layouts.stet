@@ -50,6 +50,27 @@ fn read_pin(cell: Str, service: Str, line: Int) -> Bool {
   }
 }
 
+fn reads_as_pinned(heading: Str) -> Bool {
+  heading.bytes.filter(byte => byte.is_letter()).lower_ascii().contains("pinned")
+}
+
+// Lists headings for a message, with whatever is hidden in them.
+fn quoted(headings: [Text]) -> Text {
+  headings.map(heading => "\"{spelling.spelled_out(heading.trim())}\"").join(", ")
+}
+
+// Other columns are ignored, so a slip in this one's heading would drop every pin. The reader has
+// to be on the header's row.
+fn find_pins(reader: csv.Reader) -> Size? {
+  if input.find_column(reader, "pinned") is some(at) { return at }
+  slips = reader.row.filter(heading => reads_as_pinned(heading))
+  if slips.is_empty() { return none }
+  fail BadInput {
+    line: reader.line,
+    message: "there's no column named pinned, so any pins under {quoted(slips)} would be lost",
+  }
+}
+
 // Rows whose servers' names look the same have to agree.
 fn check_same(earlier: NamedServer, server: NamedServer, line: Int) {
   if earlier.name != server.name {
@@ -69,7 +90,7 @@ pub fn parse(text: Str, positions: Map<Text, Size>, sizes: [ServerSize]) -> Layo
   var server_names: List<Text?> = List.filled(positions.size, none)
   header = input.read_header(edit reader, ["service", "server", "size"])
   [service_at, server_at, size_at] = header.columns
-  pinned_at = input.find_column(reader, "pinned")
+  pinned_at = find_pins(reader)
   var pinned = List.filled(positions.size, false)
   while header.next_row(edit reader) {
     line = reader.line

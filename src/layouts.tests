@@ -111,7 +111,8 @@ fn any_pinned_heading() -> Text {
 }
 
 test "under any heading that reads as pinned, a pin is kept or the heading is named" (_run: u8) {
-  (written, at) = (any_pinned_heading(), 1 + Sim.below(4))
+  written: Text = if Sim.below(8) == 7 { " Pinned" } else { any_pinned_heading() }
+  at = 1 + Sim.below(4)
   var headings: List<Text> = ["service", "server", "size", "note"]
   var cells: List<Text> = ["b", "x", "small", ""], text = ""
   headings.insert(at, written)
