@@ -1233,3 +1233,32 @@ test "a heading that's nearly pinned is refused, and named" with scenarios {
     expect read_file("current") == today
   })
 }
+
+const licensed = "service,server,size,pinned,pinned by,licence\nbatch,r1,small,no,,\npayroll,r2,small,yes,finance,L-2041\n"
+
+fn would_lose(file: Str, columns: Str) -> CommandResult {
+  refusal(2, "--save would remove columns from {file}: {columns}")
+}
+
+test "a plan isn't saved over hosting that has other columns, but is saved beside it"
+    with scenarios {
+  with_hosting(licensed, () => {
+    expect run_command("{from_today} --save current")
+      == would_lose("current", `"pinned by", "licence"`)
+    expect read_file("current") == licensed
+
+    expect run_command("{from_today} --save plan").exit_code == 0
+    expect read_file("plan") == pins_heading + "batch,r2,small,no\npayroll,r2,small,yes\n"
+  })
+}
+
+test "forgetting --current doesn't erase the pins" with scenarios {
+  with_hosting(pins_heading + two_small, () => {
+    expect run_command("{files} --check-weeks 0 --save current")
+      == would_lose("current", `"pinned"`)
+    expect read_file("current") == pins_heading + two_small
+
+    expect run_command("{from_today} --save current").exit_code == 0
+    expect read_file("current") == pins_heading + "batch,r2,small,no\npayroll,r2,small,yes\n"
+  })
+}
