@@ -1262,3 +1262,86 @@ test "forgetting --current doesn't erase the pins" with scenarios {
     expect read_file("current") == pins_heading + "batch,r2,small,no\npayroll,r2,small,yes\n"
   })
 }
+
+fn named_columns(file: Str) -> List<Text> {
+  header = csv.rows(read_file(file) else "", ',')[0]
+  header.map(cell => cell.trim().lower_ascii()).filter(name => not name.is_empty())
+}
+
+// A header for hosting, with any other columns, in any order and any spelling.
+fn any_hosting_header() -> Text {
+  others = [
+    "pinned",
+    "pinned",
+    "licence",
+    "owner, team",
+    "5\" bay",
+    "gr\u{f6}\u{df}e",
+    "size",
+    "",
+    " ",
+  ]
+  var headings: List<Text> = ["service", "server", "size"]
+  for _ in 0..Sim.below(4) {
+    headings.insert(Sim.below(headings.size + 1), others[Sim.below(others.size)])
+  }
+
+  var text: Text = sim.one_of(["", "\u{feff}", "\n\r\n"])
+  spelled = headings.map(name => if Sim.below(3) == 0 { " {name.upper_ascii()}\t" } else { name })
+  csv.add_exact_row(edit text, spelled, ',', sim.one_of([:lf, :crlf]))
+  text
+}
+
+test "a save keeps each named column, or is refused and names those at risk" (_run: u8)
+    with scenarios {
+  old_text = any_hosting_header()
+  current = sim.one_of(["", "--current current", "--current unpinned"])
+  with_hosting(pins_heading + two_small, () => {
+    write_file("unpinned", hosting_heading)
+    write_file("plan", old_text)
+    expect run_command("{files} --check-weeks 0 {current} --save fresh").exit_code == 0
+    var at_risk = named_columns("plan")
+    for name in named_columns("fresh") {
+      if at_risk.find(name) is some(at) { at_risk.remove(at) }
+    }
+
+    outcome = run_command("{files} --check-weeks 0 {current} --save plan")
+    if at_risk.is_empty() {
+      expect outcome.exit_code == 0 and read_file("plan") == read_file("fresh")
+    } else {
+      expect outcome.exit_code == 2 and outcome.stdout == "" and read_file("plan") == old_text
+      expect at_risk.all(name => outcome.stderr.lower_ascii().contains("\"{name}\""))
+    }
+  })
+}
+
+test "hosting keeps its columns even if --current couldn't read it" with scenarios {
+  (damaged, named): (List<u8>, Str) = each(
+    (concat(["service,server,size,licence\na,x,small,caf", [0xE9], "\n"]), `"licence"`),
+    (concat(["service,server,size,caf", [0xE9], "\n"]), "\"caf\u{fffd}\""),
+    (concat(["service,server,size,licence\n\"a,x\n"]), `"licence"`),
+    (concat(["service,server,size,licence\ra,x,small,1\r"]), `"licence"`),
+    (concat(["service,server,size,5\" bay"]), `"5" bay"`),
+    (concat(["\"two\nlines\", \"service\", \"server\", \"size\""]), `"two<U+000A>lines"`),
+  )
+  with_hosting("", () => {
+    write_file("plan", damaged)
+    expect run_command("{files} --check-weeks 0 --save plan") == would_lose("plan", named)
+    expect scenarios.read_file_bytes("plan") == damaged
+  })
+}
+
+test "a file that isn't hosting is replaced" with scenarios {
+  other: List<u8> = each(
+    [],
+    [0xFF, 0xFE, 0],
+    concat(["service,server,licence\n"]),
+    concat(["notes\nservice,server,size,licence\n"]),
+    concat(["\"service,server,size,licence\n"]),
+  )
+  with_hosting("", () => {
+    write_file("plan", other)
+    expect run_command("{files} --check-weeks 0 --save plan").exit_code == 0
+    expect read_file("plan") == hosting_heading + "batch,1,small\npayroll,1,small\n"
+  })
+}
