@@ -25,6 +25,7 @@
 12. No plan moves a pinned service.
 13. A saved plan pins exactly the services that today's hosting did.
 14. A heading that reads as `pinned` never has its pins dropped without a word.
+15. Saving never removes a named column from a file of hosting.
 
 ## Other rules
 - The history runs from the earliest row of any service to the latest. A service that started late
@@ -88,3 +89,7 @@
 - Order of name is by Unicode code point, so `Z` comes before `a`, and `new-10` before `new-2`.
 - A saved plan's lines end in LF. If the report can't be printed in full, the plan isn't saved,
   since that could replace today's hosting and lose the list of moves.
+- The file at `--save` is looked at once there's a plan, and only its header counts. A second column
+  of one name would be lost, so it's refused too. Stray quotes, lines that end in a lone CR and
+  bytes that aren't UTF-8 don't stop it from being hosting, but a header whose quote is never closed
+  does, and so does UTF-16. An ordinary file that can't be read isn't replaced, and it exits with 3.

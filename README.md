@@ -66,6 +66,11 @@ It has these limits:
 whole or not at all, and only once the report has been printed in full. So a disk that fills up can
 give exit 3 after a report.
 
+A saved plan has only the columns `service`, `server` and `size`, and `pinned` if `--current` has it.
+So a file whose header has those three isn't replaced if it has a named column that the plan would
+lack, such as `licence`, or `pinned` when `--current` is forgotten. The refusal names each such
+column, and exits with 2. Any other file is replaced.
+
 ## Pinning a service
 A service that today's hosting marks as `pinned` never moves.
 - Each server keeps its pinned services first, and then takes its others in order of name.
@@ -213,6 +218,7 @@ That no real reading is lost, and so taken for a gap, is only tested.
 - That a plan costs no more than today's hosting, if that has every service and keeps the rules.
 - That a plan saved with no limit on moves, and given back, has no moves or server changes, and that
   a crash or a failing disk leaves the old file or the new.
+- That saving removes no named column from a file of hosting.
 - That the whole command gives the same plan whatever the held-back weeks have, and refuses a
   service that has no readings to plan on.
 - Choosing each server's tightest planning hour from its two peaks, and printing the report.

@@ -1,5 +1,8 @@
-// What the readers of the three CSV files have in common.
+// What the readers of the CSV files have in common.
 import csv
+import io
+import system
+import ./spelling
 import ./units { Amount, Resource, Rounding }
 
 // `line` is none if the fault lies with the file as a whole.
@@ -20,9 +23,37 @@ pub fn next_row(edit reader: csv.Reader) -> Bool {
 // Where the wanted columns are, and how many cells each row has.
 pub data Header<n> { columns: [Size; n], width: Size }
 
+pub fn column_name(heading: Str) -> Text { heading.trim().lower_ascii() }
+
+// Lists headings for a message.
+pub fn quoted(headings: [Text]) -> Text {
+  headings.map(heading => "\"{spelling.revealed(heading.trim())}\"").join(", ")
+}
+
+// Reads no further than a file's header, and returns no headings if it hasn't one. This is for a
+// file that's about to be replaced, so it forgives slips that the other readers refuse.
+pub fn read_headings(edit file: io.Reader) -> List<Text> {
+  var rows = csv.line_reader_with(csv.Options {
+    leniency: csv.Leniency { quotes: :allow_stray, trim_around_quotes: true },
+    max_row_bytes: system.no_limit,
+  })
+
+  while file.read_line() is some(bytes) {
+    for line in bytes.split('\r') {
+      match rows.add_line(line.utf8_lossy()) {
+        :row => return rows.row
+        :need_input => {}
+        :invalid(_) => return []
+      }
+    }
+  }
+
+  []
+}
+
 // The reader has to be on the header's row.
 pub fn find_column(reader: csv.Reader, name: Str) -> Size? {
-  found = reader.row.map(cell => cell.trim().lower_ascii())
+  found = reader.row.map(heading => column_name(heading))
   if found.count(cell => cell == name) > 1 {
     fail BadInput { line: reader.line, message: "two columns are named {name}" }
   }

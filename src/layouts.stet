@@ -19,8 +19,31 @@ pub fn Layout.is_pinned(self, service: Int) -> Bool {
 
 pub fn Layout.bill(self) -> Money { @servers.sum(server => server.size.price) }
 
+const required_columns: [Str; 3] = ["service", "server", "size"]
+
+fn Layout.columns(self) -> List<Str> {
+  if @pinned is none { copy required_columns[..] } else { required_columns + ["pinned"] }
+}
+
+// Returns the headings that a file would lose if this layout were saved over it. Only a file of
+// hosting has any to lose.
+pub fn Layout.lost_columns(self, headings: [Text]) -> List<Text> {
+  names = headings.map(heading => input.column_name(heading))
+  if not required_columns.all(name => names.has(name)) { return [] }
+  var unmatched = @columns(), lost = List<Text>()
+  for at, name in names {
+    if unmatched.find(name) is some(kept) {
+      unmatched.remove(kept)
+    } else if not name.is_empty() {
+      lost.push(headings[at])
+    }
+  }
+
+  lost
+}
+
 pub fn Layout.csv_text(self, past: History) -> Text {
-  var text = "service,server,size{if @pinned is none { "" } else { ",pinned" }}\n"
+  var text = "{@columns().join(",")}\n"
   for at, service in past.services {
     server = @server_of(at) else continue
     var cells: List<Text> = [service.name, server.name, server.size.name]
@@ -54,11 +77,6 @@ fn reads_as_pinned(heading: Str) -> Bool {
   heading.bytes.filter(byte => byte.is_letter()).lower_ascii().contains("pinned")
 }
 
-// Lists headings for a message, with whatever is hidden in them.
-fn quoted(headings: [Text]) -> Text {
-  headings.map(heading => "\"{spelling.spelled_out(heading.trim())}\"").join(", ")
-}
-
 // Other columns are ignored, so a slip in this one's heading would drop every pin. The reader has
 // to be on the header's row.
 fn find_pins(reader: csv.Reader) -> Size? {
@@ -67,7 +85,7 @@ fn find_pins(reader: csv.Reader) -> Size? {
   if slips.is_empty() { return none }
   fail BadInput {
     line: reader.line,
-    message: "there's no column named pinned, so any pins under {quoted(slips)} would be lost",
+    message: "there's no column named pinned, so any pins under {input.quoted(slips)} would be lost",
   }
 }
 
@@ -88,7 +106,7 @@ fn check_same(earlier: NamedServer, server: NamedServer, line: Int) {
 pub fn parse(text: Str, positions: Map<Text, Size>, sizes: [ServerSize]) -> Layout {
   var reader = csv.reader(text, ','), by_appearance = Map<Text, NamedServer>()
   var server_names: List<Text?> = List.filled(positions.size, none)
-  header = input.read_header(edit reader, ["service", "server", "size"])
+  header = input.read_header(edit reader, required_columns)
   [service_at, server_at, size_at] = header.columns
   pinned_at = find_pins(reader)
   var pinned = List.filled(positions.size, false)

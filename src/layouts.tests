@@ -119,7 +119,7 @@ test "under any heading that reads as pinned, a pin is kept or the heading is na
   cells.insert(at, "yes")
   for row in [headings, cells] { csv.add_exact_row(edit text, row, ',') }
   layout = layout_in(text) catch e {
-    expect e.message.contains(spelling.spelled_out(written.trim()))
+    expect e.message.contains(spelling.revealed(written.trim()))
     return
   }
 

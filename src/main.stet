@@ -7,7 +7,7 @@ import ./groups { PinsClash, TooLarge }
 import ./history { History, Readings }
 import ./hosting { Estate }
 import ./input { BadInput }
-import ./layouts
+import ./layouts { Layout }
 import ./periods { Periods }
 import ./planner { TooManyEvictions }
 import ./prices
@@ -78,17 +78,30 @@ fn print(text: Str) {
   }
 }
 
-// The report is printed once the save has begun, but before the file is replaced. The file may be
-// today's hosting, and without it a lost report's moves couldn't be worked out again.
-fn save_and_print(options: Options, file: cli.File, saved: Str, text: Str) {
+// Refuses to replace a file that the plan is made from, or hosting that has more than the plan
+// does.
+fn check_replaceable(options: Options, file: cli.File, planned: Layout) {
   for needed in [options.history, options.prices, options.apart] {
     if io.is_same_file(file.path(), needed.path()) {
       fail Failure { exit_code: 2, message: "--save would overwrite {needed.path()}" }
     }
   }
 
+  if io.stat(file.path())?.kind != :file { return }
+  var reader = io.reader(file.path())
+  lost = planned.lost_columns(input.read_headings(edit reader))
+  if not lost.is_empty() {
+    message = "--save would remove columns from {file.path()}: {input.quoted(lost)}"
+    fail Failure { exit_code: 2, message }
+  }
+}
+
+// The report is printed once the save has begun, but before the file is replaced. The file may be
+// today's hosting, and without it a lost report's moves couldn't be worked out again.
+fn save_and_print(options: Options, file: cli.File, planned: Layout, past: History, text: Str) {
+  check_replaceable(options, file, planned)
   io.save_with(file.path(), add => {
-    add(saved)
+    add(planned.csv_text(past))
     print(text)
   })
 }
@@ -139,7 +152,7 @@ fn run(options: Options) {
   planned = changes.layout_of(estate, plan, past.services.size)
   text = report.write(past, estate, held_back, plan, planned, options.tightest)
   file = options.save else return print(text)
-  save_and_print(options, file, planned.csv_text(past), text) catch io.Error(e) {
+  save_and_print(options, file, planned, past, text) catch io.Error(e) {
     fail Failure { exit_code: 3, message: "the plan couldn't be saved: {e.unquoted()}" }
   }
 }
@@ -147,6 +160,7 @@ fn run(options: Options) {
 fn main() -> u8 {
   // No file is changed unless there's a plan, and then only by replacing it whole.
   claim before io.save_with(_, _, _) { planner.plan returned _ }
+  claim before io.save_with(_, _, _) { check_replaceable returned _ }
   claim never uses files except [files.read, io.save_with]
 
   options = cli.read<Options>("canshare", reject_repeats: true) catch e { return cli.report(e) }

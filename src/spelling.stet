@@ -13,9 +13,16 @@ pub fn appearance(name: Str) -> Text {
   unicode.name_key(visible)
 }
 
-// Shows what's hidden in a name, as in "<U+FEFF>web".
-pub fn spelled_out(name: Str) -> Text {
+fn with_codes(name: Str, is_coded: fn(Char) -> Bool) -> Text {
   name.char_list()
-    .map(char => if char is ' '..='~' { "{char}" } else { "<U+{Int(char).hex(4).upper_ascii()}>" })
+    .map(char => if is_coded(char) { "<U+{Int(char).hex(4).upper_ascii()}>" } else { "{char}" })
     .join("")
+}
+
+// Shows what's hidden in a name, as in "<U+FEFF>web".
+pub fn spelled_out(name: Str) -> Text { with_codes(name, char => char is not ' '..='~') }
+
+// Like `spelled_out`, but leaves alone whatever can be seen, such as an accent.
+pub fn revealed(name: Str) -> Text {
+  with_codes(name, char => unicode.is_default_ignorable(char) or (char.is_space() and char != ' '))
 }

@@ -51,6 +51,17 @@ for unwritable in missing/plan.csv plan.csv/below folder /dev/full; do
   [ ! -s out ] || { echo "a plan was printed for $unwritable"; exit 1; }
 done
 
+# A pipe has no columns to lose, so it isn't read, which would wait for ever.
+mkfifo pipe
+expect_exit 3 timeout 20 "$PROGRAM" history.csv --prices prices.csv --apart /dev/null \
+  --check-weeks 0 --save pipe
+
+# A link leads to the columns that would be lost.
+echo service,server,size,licence > typed.csv
+ln -s typed.csv link.csv
+expect_exit 2 plan --save link.csv
+expect_text err licence
+
 # A plan whose report is lost isn't saved.
 echo earlier > plan.csv
 expect_exit 3 plan_unseen --save plan.csv
