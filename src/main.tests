@@ -1345,3 +1345,13 @@ test "a file that isn't hosting is replaced" with scenarios {
     expect read_file("plan") == hosting_heading + "batch,1,small\npayroll,1,small\n"
   })
 }
+
+test "a price with a point for thousands is refused" with scenarios {
+  with_hosting("", () => {
+    write_file("prices", three_sizes + "huge,32,128,1.040\n")
+    expect run_command("{files} --check-weeks 0") == refusal(
+      2,
+      "prices: line 5: price must be from 0 to 10000000000, with at most two decimal places",
+    )
+  })
+}
