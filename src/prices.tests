@@ -1,3 +1,5 @@
+import sim
+
 const heading = "size,cpu,memory,price\n"
 
 fn complaint(text: Str) -> Text {
@@ -33,4 +35,30 @@ test "the cheapest size keeps the headroom in both resources, to the last thousa
   expect find_cheapest(sizes, PerResource { cpu: 8001, memory: 1 }, 20) == 0
   expect find_cheapest(sizes, PerResource { cpu: 1, memory: 8001 }, 20) == 0
   expect find_cheapest(sizes, PerResource { cpu: 16_001, memory: 1 }, 20) is none
+}
+
+fn price_in(cell: Str) -> Price? {
+  parse("{heading}a,1,1,{cell}")[0].price catch _ { none }
+}
+
+// An exponent moves the point, so 1.040e3 has no decimal places, and 1040e-3 has three.
+test "a price is read as written if it has two decimal places at most, and else refused" (
+  _run: u8,
+) {
+  digits = List.filled_by(1 + Sim.below(6), _ => sim.one_of(["0", "0", "0", "4", "9"])).join("")
+  point = Sim.below(digits.size + 1)
+  (suffix, exponent) =
+    sim.one_of([("", 0), (" ", 0), ("e0", 0), ("E+03", 3), ("e-1", -1), ("e-3", -3)])
+  mark = if point == digits.size { sim.one_of(["", "."]) } else { "." }
+  price = price_in("{sim.one_of(["", " ", "+"])}{digits[..point]}{mark}{digits[point..]}{suffix}")
+  places = digits.size - point - exponent
+  if places > 2 {
+    expect price is none
+  } else {
+    expect price?.units == (digits.to_int() else panic("they're digits")) * 10.pow(2 - places)
+  }
+}
+
+test "a capacity may still have any number of places" {
+  expect parse("{heading}a,1.040,2.00000,1")[0].capacity == PerResource { cpu: 1040, memory: 2000 }
 }
