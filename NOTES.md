@@ -57,7 +57,8 @@
   Case goes by Unicode's full default folding, so `straße` looks like `STRASSE`, but the Turkish
   `ı` doesn't look like `I`, nor `İ` like `i`.
 - Readings are rounded up to a thousandth, and capacities down. How full a server is rounds up.
-- A price has at most two decimal places, and is at most 10,000,000,000.
+- A price has at most two decimal places, even if the rest are zeros, and is at most 10,000,000,000.
+  An exponent moves the point first, so `1.040e3` is 1,040, and `1040e-3` is refused.
 - "Kept apart" is always shown, and counts the separation file's rows that name services, repeats
   included.
 - In the hosting plan's Services column, a name that has a comma or a double quote is put in double

@@ -100,7 +100,8 @@ start or end, or one that covers a whole peak, was busy. Such a gap may count as
 service's idle level, so look at the report's missing readings for services whose peaks are rare.
 A peak that runs on into the held-back weeks ends there as far as the plan is concerned.
 
-**The price list** has each size's monthly price, in any one currency.
+**The price list** has each size's monthly price, in any one currency. A third decimal place is
+refused even if it's zero, since `1.040` may mean 1,040.
 
     size,cpu,memory,price
     small,4,16,140.00

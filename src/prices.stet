@@ -98,7 +98,14 @@ fn read_capacity(cell: Str, resource: units.Resource, line: Int) -> Capacity {
     else fail BadInput { line, message: "a server's {resource.name} must be above 0" }
 }
 
-fn parse_price(cell: Str) -> Price? { Price.of(try Money.read(cell.trim())) }
+// `Money.read` would take 1.040 for 1.04, but its point may be for thousands.
+fn parse_price(cell: Str) -> Price? {
+  written = cell.trim().lower_ascii()
+  price = try Money.read(written)
+  (digits, exponent) = written.cut('e')
+  places = (digits.cut('.').1 else "").size - try (exponent else "0").to_int()
+  if places > Money.places { none } else { Price.of(price) }
+}
 
 pub fn parse(text: Str) -> List<ServerSize> {
   var reader = csv.reader(text, ','), sizes = List<ServerSize>(), names = Set<Text>()
