@@ -1355,3 +1355,12 @@ test "a price with a point for thousands is refused" with scenarios {
     )
   })
 }
+
+test "one refusal names the services with no readings and those too large" with scenarios {
+  with_today(row("dark", 0, ",1") + row("warehouse", 0, "99,1"), "", "", () => {
+    expect run_command("{files} --check-weeks 0") == refusal(
+      2,
+      "history: the planning hours have no readings for dark (cpu), and no server size leaves 20% headroom for warehouse",
+    )
+  })
+}
