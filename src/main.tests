@@ -1364,3 +1364,34 @@ test "one refusal names the services with no readings and those too large" with 
     )
   })
 }
+
+// The one size takes 0.5 of each resource, which is less than a gap with no readings would count
+// as.
+test "every service that can't be sized is named, for each of its reasons" (_run: u8)
+    with scenarios {
+  var rows = "", unmeasured = List<Text>(), too_large = List<Text>()
+  for name in ["a", "b", "c", "d"] {
+    cells = List.filled_by(2, _ => sim.one_of(["0.1", "0.1", "0.1", "0.5", "0.501", ""]))
+    rows.add(row(name, 0, cells.join(",")) + row(name, 1, ","))
+    for hour in 2..170 { rows.add(row(name, hour, "9,9")) }
+    if cells[0] == "" { unmeasured.push("{name} (cpu)") }
+    if cells[1] == "" { unmeasured.push("{name} (memory)") }
+    if cells.has("0.501") { too_large.push(name) }
+  }
+
+  with_history(rows, "", () => {
+    write_file("prices", "size,cpu,memory,price\nonly,1,1,10\n")
+    write_file("plan", "earlier")
+    outcome = run_command("{files} --check-weeks 1 --headroom 50 --save plan")
+    no_readings = "history: the planning hours have no readings for {unmeasured.join(", ")}"
+    no_size = "no server size leaves 50% headroom for {too_large.join(", ")}"
+    match (unmeasured.is_empty(), too_large.is_empty()) {
+      (true, true) => expect outcome.exit_code == 0
+      (true, false) => expect outcome == refusal(1, no_size)
+      (false, true) => expect outcome == refusal(2, no_readings)
+      (false, false) => expect outcome == refusal(2, "{no_readings}, and {no_size}")
+    }
+
+    expect outcome.exit_code == 0 or read_file("plan") == "earlier"
+  })
+}
