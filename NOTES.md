@@ -64,9 +64,10 @@
 - In the hosting plan's Services column, a name that has a comma or a double quote is put in double
   quotes, with its own doubled. Everywhere else, names are printed without them.
 - "Each alone" is the cheapest size for each service with the same headroom, not today's bill.
-- A service that can't be sized stops the run, and every such service is named. It may be too large
-  for every size, or have no processor or no memory reading in the planning hours, as when it
-  started in the held-back weeks.
+- A service that can't be sized stops the run, and one refusal names every such service. It may be
+  too large for every size, or have no processor or no memory reading in the planning hours, as when
+  it started in the held-back weeks. One that lacks one resource and is too large in the other is
+  named for both.
 - A pair may be passed over, so long as the merges are those that reading every pair in full would
   give.
 - If pairs save the same, the one that spares most processor goes first, then most memory, and then

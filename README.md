@@ -40,7 +40,8 @@ The report begins:
 
 It exits with 0 for a plan, 1 if there can't be one, 2 for bad input, and 3 if the report or the
 saved plan couldn't be written. There's no plan if a service is too large for every size, the
-services pinned to a server can't share it, or the evictions exceed `--max-moves`.
+services pinned to a server can't share it, or the evictions exceed `--max-moves`. A service with
+no readings to plan on is bad input, and that refusal also names any services that are too large.
 
 ## Planning from today's hosting
 With `--current`, each server keeps its services, taken in order of name, and evicts any that would
@@ -220,8 +221,8 @@ That no real reading is lost, and so taken for a gap, is only tested.
 - That a plan saved with no limit on moves, and given back, has no moves or server changes, and that
   a crash or a failing disk leaves the old file or the new.
 - That saving removes no named column from a file of hosting.
-- That the whole command gives the same plan whatever the held-back weeks have, and refuses a
-  service that has no readings to plan on.
+- That the whole command gives the same plan whatever the held-back weeks have, refuses a
+  service that has no readings to plan on, and names every service that can't be sized.
 - Choosing each server's tightest planning hour from its two peaks, and printing the report.
   test/plain_report.py works out every table again from the readings, with its own planner.
   test/department.py does that for the peaks, the bill and the short hours of 600 services.

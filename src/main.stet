@@ -13,6 +13,7 @@ import ./planner { TooManyEvictions }
 import ./prices
 import ./report
 import ./separation
+import ./sizing
 import ./streaming
 
 type RowCount = u32 where it >= 1
@@ -125,7 +126,6 @@ fn run(options: Options) {
   today =
     options.current.map(file => load(file, text => layouts.parse(text, past.positions(), sizes)))
   hours = blaming(options.history, () => periods.planning_hours(past, options.check_weeks))
-  blaming(options.history, () => periods.check_measured(past, hours))
   Periods { planning, held_back } = periods.divide(past, amounts, hours)
   estate = Estate {
     hours,
@@ -136,12 +136,10 @@ fn run(options: Options) {
     max_moves: options.max_moves,
   }
 
+  blaming(options.history, () => sizing.check_measured(past, estate, planning))
   plan = planner.plan(estate, planning) catch e {
     message = match e {
-      TooLarge(too_large) => {
-        names = too_large.services.map(service => past.services[service].name).join(", ")
-        "no server size leaves {options.headroom}% headroom for {names}"
-      }
+      TooLarge(too_large) => sizing.too_large_message(past, estate, too_large.services)
       PinsClash(clash) => clash_message(past, estate, clash)
       TooManyEvictions(evicted) => "--max-moves has to be at least {evicted.count}, since that many services can't stay where they are"
     }

@@ -28,21 +28,6 @@ pub fn planning_hours(past: History, check_weeks: u32) -> Size {
 // Each service's demand in the planning hours, and in the hours after them.
 pub data Periods { planning: List<Demand>, held_back: List<Demand> }
 
-pub fn check_measured(past: History, hours: Size) {
-  var unmeasured = List<Text>()
-  for service in past.services {
-    for resource in Resource.all {
-      if service.missing.get(resource).count_in(0, hours) == hours {
-        unmeasured.push("{service.name} ({resource.name})")
-      }
-    }
-  }
-
-  if not unmeasured.is_empty() {
-    fail BadInput { message: "the planning hours have no readings for {unmeasured.join(", ")}" }
-  }
-}
-
 // Every reading is handed on in its own hour, and every gap is filled. Those in the planning hours
 // are filled from the planning hours alone.
 spec fn is_divided(
