@@ -1,0 +1,40 @@
+#!/usr/bin/env python3
+"""Plans a year of 3,000 quiet services with the built program, where millions of pairs tie.
+
+Each checksum is of the report that the program printed when it still read every tied pair in full.
+A run is timed against one that may move nothing, so that the machine's speed doesn't matter.
+"""
+import os
+import subprocess
+import sys
+import zlib
+from pathlib import Path
+
+MAKER = Path(__file__).parent.parent / "sample" / "make_quiet_estate.py"
+FILES = ["history.csv", "--prices", "prices.csv", "--apart", "apart.csv"]
+MOST_TIMES_SLOWER = 20
+
+
+def run(options):
+    """Returns the report's checksum, and the processor time that it took."""
+    before = os.times().children_user
+    report = subprocess.check_output([os.environ["PROGRAM"], *FILES, *options.split()])
+    return zlib.crc32(report), os.times().children_user - before
+
+
+def check(places, checksums):
+    subprocess.check_call([sys.executable, MAKER, ".", "3000", *map(str, places)])
+    _, unmoved = run("--current today.csv --max-moves 0")
+    for options, expected in checksums.items():
+        checksum, seconds = run(options)
+        case = f"to {places} places, with [{options}]"
+        assert checksum == expected, f"{case}, the report has changed"
+        slower = seconds / unmoved
+        assert slower <= MOST_TIMES_SLOWER, f"{case}, it took {slower:.0f} times as long as no moves"
+
+
+# On one core, no time goes in waiting for the others.
+if hasattr(os, "sched_setaffinity"):
+    os.sched_setaffinity(0, [max(os.sched_getaffinity(0))])
+
+check((2, 2), {"": 3103817234, "--current today.csv": 1361271667})
