@@ -459,3 +459,33 @@ test "a group's age goes by the first service that it keeps, pinned or not" {
   evicting = Case { ..estate, apart: [[0, 1, 2], [0, 3]] }
   expect grouping(hosted(evicting, [1, 0, 1, none], pinned: [2])) == [[0], [1, 3], [2]]
 }
+
+// Each resource keeps to a few levels, so most pairs tie in it, and some tie in both. Several
+// services fit the smaller size. The largest unit spares more than a rank can tell apart.
+fn quiet_estate(service_count: Int, hours: Int) -> Case {
+  var rng = random.new(Sim.below(1_000_000))
+  unit = sim.one_of([1, 1_000_000])
+  (cpu_levels, memory_levels) = (sim.one_of([2, 1, 4, 12]), sim.one_of([2, 1, 4, 12]))
+  demands = List.filled_by(service_count, _ => PerResource {
+    cpu: quiet_hours(edit rng, hours, cpu_levels, unit),
+    memory: quiet_hours(edit rng, hours, memory_levels, unit),
+  })
+
+  most = u32(sim.one_of([30, 60]) * unit)
+  sizes: List<ServerSize> = [size("small", most, most, 14), size("large", 4 * most, 4 * most, 53)]
+  Case { hours, demands, apart: [[0, 1]], sizes, headroom: 20 }
+}
+
+fn quiet_hours(edit rng: random.Rng, hours: Int, levels: Int, unit: Int) -> Series {
+  floor = rng.below(3)
+  Series.of(List.filled_by(hours, _ => Amount((floor + rng.below(levels)) * unit)))
+}
+
+test "however quiet services tie, the plan is the plain version's" (many: Bool, is_hosted: Bool) {
+  estate = if many { quiet_estate(10 + Sim.below(10), 4) } else { quiet_estate(6, 200) }
+  if is_hosted {
+    _ = compared_plan(hosted_anyhow(estate))
+  } else {
+    expect estate.plan(batch: sim.one_of([1, 3, 256])).servers == plain_servers(estate)
+  }
+}

@@ -37,4 +37,17 @@ def check(places, checksums):
 if hasattr(os, "sched_setaffinity"):
     os.sched_setaffinity(0, [max(os.sched_getaffinity(0))])
 
-check((2, 2), {"": 3103817234, "--current today.csv": 1361271667})
+check(
+    (2, 2),
+    {
+        "": 3103817234,
+        "--current today.csv": 1361271667,
+        "--current today.csv --max-moves 100": 1407618608,
+    },
+)
+
+# Pairs may tie in both resources, in either or nearly tie in both.
+check((1, 1), {"": 1350768244})
+check((2, 3), {"": 2758745672})
+check((3, 2), {"": 3663365343})
+check((3, 3), {"": 3366254062})
