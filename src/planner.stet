@@ -3,7 +3,7 @@
 part proofs/planner
 
 import ./groups {
-  Deal, Eviction, GroupId, Groups, Home, Offer, PinsClash, TooLarge, is_better, peak_of,
+  Deal, Eviction, GroupId, Groups, Home, Need, Offer, PinsClash, TooLarge, is_better, peak_of,
 }
 import ./hosting { Estate, Server }
 import ./leads { Lead, Rank }
@@ -65,7 +65,8 @@ fn Search.new(groups: Groups) -> Search {
   claim result.misses_nothing(groups)
 
   var waiting = List.filled_by(groups.needs.size, id => {
-    (leads.rank_of(groups.needs[id].cost, groups.needs[id].peak.cpu), u32(id))
+    Need { cost, peak } = groups.needs[id]
+    (leads.rank_of(cost, PerResource { cpu: peak.cpu, memory: peak.memory }, older: 0), u32(id))
   })
 
   waiting.retain(service => groups.is_live[service.1])
@@ -230,7 +231,7 @@ fn Search.look_further(edit self, groups: Groups, batch: Size) {
 
   var ranks = @best_prospects + @waiting.last_items(batch).map(service => service.0)
   ranks.sort()
-  @threshold = max(ranks.get(ranks.size - batch) else 0, leads.lowest_saving_rank)
+  @threshold = leads.threshold_for(ranks.get(ranks.size - batch) else 0)
   first_new = @roster.ids.size
   @admit(groups)
   prove every deal: Deal {
@@ -308,7 +309,7 @@ fn Search.best_offer(edit self, groups: Groups, batch: Size) -> Offer? {
     invariant @misses_nothing(groups)
 
     leader = @offers.best(groups.is_live)
-    best_offer = leader.map(top => leads.rank_of(top.saving, top.spared.cpu)) else 0
+    best_offer = leader.map(top => leads.rank_of(top.saving, top.spared, top.older)) else 0
     queue = @queues.find_max_by(queue => queue.best()) else panic("there are stages")
     best_lead = @queues[queue].best()
     if max(best_lead, best_offer) < @threshold {

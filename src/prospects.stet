@@ -39,6 +39,7 @@ spec fn Roster.is_right_at(self, at: Int, need: Need, demand: Demand) -> Bool {
   PerResource { cpu, memory } = @columns
   @costs[at] == need.cost
     and cpu.peak[at] == need.peak.cpu
+    and memory.peak[at] == need.peak.memory
     and is_sketch_of(demand.cpu, cpu.peak[at], cpu.peak_hour[at], cpu.floor[at])
     and is_sketch_of(demand.memory, memory.peak[at], memory.peak_hour[at], memory.floor[at])
 }
@@ -150,7 +151,7 @@ pub simd fn Prospects.new(groups: Groups, tariff: Tariff, roster: Roster, at: Si
   owner = roster.ids[at]
   (need, demand) = (groups.needs[owner], groups.demand(owner))
   cpu = least_peaks(need.peak.cpu, demand.cpu, roster.columns.cpu, at)[..at]
-  memory = least_peaks(need.peak.memory, demand.memory, roster.columns.memory, at)
+  memory = least_peaks(need.peak.memory, demand.memory, roster.columns.memory, at)[..at]
   prove every other in 0..at {
     every deal: Deal {
       if roster.matches(groups) and groups.is_real(deal) and deal.joins(owner, roster.ids[other]) {
@@ -161,11 +162,18 @@ pub simd fn Prospects.new(groups: Groups, tariff: Tariff, roster: Roster, at: Si
 
   together =
     tariff.costs_of(cpu, memory, PerResource { cpu: need.peak.cpu, memory: need.peak.memory })[..at]
-  (costs, peaks) = (roster.costs[..at], roster.columns.cpu.peak[..at])
+  (ids, costs) = (roster.ids[..at], roster.costs[..at])
+  (cpu_peaks, memory_peaks) = (roster.columns.cpu.peak[..at], roster.columns.memory.peak[..at])
   var ranks = List.filled_by(at, other => {
+    spared = PerResource {
+      cpu: need.peak.cpu + cpu_peaks[other] - cpu[other],
+      memory: need.peak.memory + memory_peaks[other] - memory[other],
+    }
+
     leads.rank_of(
       max(need.cost + costs[other] - together[other], 0),
-      need.peak.cpu + peaks[other] - cpu[other],
+      spared,
+      min(owner, ids[other]),
     )
   })
 
