@@ -1,4 +1,5 @@
-// The first comparison of a group with all the others, which looks at one hour for each resource.
+// The first comparison of a group with all the others. Unless the group is quiet, it looks at one
+// hour for each resource.
 import masks
 import cpu/simd512
 import ./groups { Deal, GroupId, Groups, Need }
@@ -133,6 +134,33 @@ inline fn least_peaks(peak: Amount, demand: Series, others: Column, count: Size)
   least
 }
 
+// Two of the group would fit on its server, and it's often at its peak. Nearly all of its pairs
+// then save the same and spare little, but seem to spare more until many hours have been looked at.
+fn is_quiet(groups: Groups, tariff: Tariff, id: GroupId) -> Bool {
+  Need { peak, cost } = groups.needs[id]
+  groups.get(id).outline.cpu.is_flat_topped()
+    and tariff.cost(PerResource { cpu: 2 * peak.cpu, memory: 2 * peak.memory }) == cost
+}
+
+// Looks at more hours of each of a group's pairs, which is far quicker than following each as a
+// lead. `cpu` and `memory` have the least combined peak with each partner.
+fn look_closer(
+  groups: Groups,
+  owner: GroupId,
+  partners: [GroupId],
+  edit cpu: [u32],
+  edit memory: [u32],
+) {
+  require cpu.size == partners.size and memory.size == partners.size
+
+  for at, partner in partners {
+    if not groups.can_move_together(owner, partner) { continue }
+    cpu[at] = leads.raise_peak(groups, :cpu, owner, partner, cpu[at])
+    if cpu[at] < groups.needs[owner].peak.cpu + groups.needs[partner].peak.cpu { continue }
+    memory[at] = leads.raise_peak(groups, :memory, owner, partner, memory[at])
+  }
+}
+
 // Compares a group with each that's before it in the roster, at that one's peak hours.
 pub simd fn Prospects.new(groups: Groups, tariff: Tariff, roster: Roster, at: Size) -> Prospects {
   proved require tariff.estate == groups.estate
@@ -150,8 +178,12 @@ pub simd fn Prospects.new(groups: Groups, tariff: Tariff, roster: Roster, at: Si
   simd512.enable()
   owner = roster.ids[at]
   (need, demand) = (groups.needs[owner], groups.demand(owner))
-  cpu = least_peaks(need.peak.cpu, demand.cpu, roster.columns.cpu, at)[..at]
-  memory = least_peaks(need.peak.memory, demand.memory, roster.columns.memory, at)[..at]
+  var cpu = least_peaks(need.peak.cpu, demand.cpu, roster.columns.cpu, at)
+  var memory = least_peaks(need.peak.memory, demand.memory, roster.columns.memory, at)
+  if is_quiet(groups, tariff, owner) {
+    look_closer(groups, owner, roster.ids[..at], edit cpu, edit memory)
+  }
+
   prove every other in 0..at {
     every deal: Deal {
       if roster.matches(groups) and groups.is_real(deal) and deal.joins(owner, roster.ids[other]) {
