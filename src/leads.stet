@@ -269,8 +269,7 @@ inline fn follow_some(groups: Groups, tariff: Tariff, edit leads: [Lead], from: 
   }
 }
 
-// Lowers each lead's rank by what this stage's hours show.
-pub simd fn follow(groups: Groups, tariff: Tariff, stage: Int, edit leads: [Lead]) {
+simd fn follow_on_one_core(groups: Groups, tariff: Tariff, stage: Int, edit leads: [Lead]) {
   proved require tariff.estate == groups.estate
   claim every at, lead in leads { lead.still_covers((old leads)[at], groups) }
 
@@ -282,6 +281,20 @@ pub simd fn follow(groups: Groups, tariff: Tariff, stage: Int, edit leads: [Lead
       else => follow_some(groups, tariff, edit some_leads, stage_ends[stage - 1], stage_ends[stage])
     }
   }
+}
+
+// Lowers each lead's rank by what this stage's hours show. Only ties make enough leads to be worth
+// sharing among the cores, `batch` at a time.
+pub fn follow(groups: Groups, tariff: Tariff, stage: Int, edit leads: [Lead], batch: Size) {
+  proved require tariff.estate == groups.estate
+  claim every at, lead in leads { lead.still_covers((old leads)[at], groups) }
+
+  if leads.size <= 4 * batch { return follow_on_one_core(groups, tariff, stage, edit leads) }
+  leads.parallel_chunks(batch, (_, edit part) => {
+    invariant every at, lead in leads { lead.still_covers((old leads)[at], groups) }
+
+    follow_on_one_core(groups, tariff, stage, edit part)
+  })
 }
 
 // The offer that a lead stands for, at best.

@@ -43,6 +43,7 @@ pub data TooManyEvictions { count: Size }
 // 4. It's in `offers`, where it's firmed up until it's exact.
 type Search {
   tariff: Tariff,
+  batch: Size,
   waiting: List<(Rank, GroupId)>,
   roster: Roster = Roster.new(),
   places: List<Size>,
@@ -61,7 +62,7 @@ type Search {
     own.owner == @roster.ids[at] and own.are_within(@best_prospects[at])
   }
 
-fn Search.new(groups: Groups) -> Search {
+fn Search.new(groups: Groups, batch: Size) -> Search {
   claim result.misses_nothing(groups)
 
   var waiting = List.filled_by(groups.needs.size, id => {
@@ -73,7 +74,14 @@ fn Search.new(groups: Groups) -> Search {
   waiting.sort_by_int(service => service.0)
   places: List<Size> = List.filled(2 * groups.needs.size, 0)
   queues = List.filled(leads.stage_count - prospects.early_stages, Queue())
-  Search { tariff: Tariff(groups.estate), queues, waiting, places, offers: Offers(places.size) }
+  Search {
+    tariff: Tariff(groups.estate),
+    batch,
+    queues,
+    waiting,
+    places,
+    offers: Offers(places.size),
+  }
 }
 
 fn Search.enter(edit self, id: GroupId, groups: Groups) {
@@ -123,7 +131,7 @@ fn Search.explore(self, groups: Groups, edit job: Job) {
   }
 
   if job.is_new { job.prospects = Prospects(groups, @tariff, @roster, job.at) }
-  (job.found, job.best_left) = job.prospects.explore(groups, @tariff, @threshold)
+  (job.found, job.best_left) = job.prospects.explore(groups, @tariff, @threshold, @batch)
 }
 
 fn Search.record(edit self, groups: Groups, take job: Job) {
@@ -225,13 +233,13 @@ fn Search.explore_all(edit self, groups: Groups, first_new: Size) {
 }
 
 // Lowers the threshold until about `batch` groups have prospects that reach it.
-fn Search.look_further(edit self, groups: Groups, batch: Size) {
+fn Search.look_further(edit self, groups: Groups) {
   proved require @misses_nothing(groups)
   claim @misses_nothing(groups)
 
-  var ranks = @best_prospects + @waiting.last_items(batch).map(service => service.0)
+  var ranks = @best_prospects + @waiting.last_items(@batch).map(service => service.0)
   ranks.sort()
-  @threshold = leads.threshold_for(ranks.get(ranks.size - batch) else 0)
+  @threshold = leads.threshold_for(ranks.get(ranks.size - @batch) else 0)
   first_new = @roster.ids.size
   @admit(groups)
   prove every deal: Deal {
@@ -242,36 +250,26 @@ fn Search.look_further(edit self, groups: Groups, batch: Size) {
 }
 
 // Takes leads through a stage, and keeps those that may still save.
-fn Search.follow(self, groups: Groups, stage: Int, edit taken: List<Lead>, batch: Size) {
+fn Search.follow(self, groups: Groups, stage: Int, edit taken: List<Lead>) {
   proved require @tariff.estate == groups.estate
   claim every deal: Deal {
     if groups.is_real(deal) and leads.any_covers(old taken, deal) { leads.any_covers(taken, deal) }
   }
 
-  // Only ties make a batch large enough to be worth sharing.
-  if taken.size > 8 * batch {
-    taken.parallel_chunks(batch, (_, edit part) => {
-      invariant every at, lead in taken { lead.still_covers((old taken)[at], groups) }
-
-      leads.follow(groups, @tariff, stage, edit part)
-    })
-  } else {
-    leads.follow(groups, @tariff, stage, edit taken)
-  }
-
+  leads.follow(groups, @tariff, stage, edit taken, @batch)
   taken.retain(lead => lead.rank >= leads.lowest_saving_rank)
 }
 
 // Takes the best leads in one queue through their next stage.
-fn Search.advance(edit self, groups: Groups, queue: Int, batch: Size) {
+fn Search.advance(edit self, groups: Groups, queue: Int) {
   proved require @tariff.estate == groups.estate
   claim every deal: Deal {
     if groups.is_open(deal) and (old self).holds(deal) { @holds(deal) }
   }
 
   stage = queue + prospects.early_stages
-  var taken = @queues[queue].take_best(max(batch >> (2 * queue + 3), 1), groups.is_live)
-  @follow(groups, stage, edit taken, batch)
+  var taken = @queues[queue].take_best(max(@batch >> (2 * queue + 3), 1), groups.is_live)
+  @follow(groups, stage, edit taken)
   if queue + 1 < @queues.size { return @queues[queue + 1].add(taken, groups.is_live) }
   for at, lead in taken {
     invariant every deal: Deal {
@@ -297,7 +295,7 @@ fn Search.firm_up(edit self, groups: Groups, best: Offer) {
   }
 }
 
-fn Search.best_offer(edit self, groups: Groups, batch: Size) -> Offer? {
+fn Search.best_offer(edit self, groups: Groups) -> Offer? {
   proved require @misses_nothing(groups)
   claim @misses_nothing(groups)
   claim if result is some(best) { not groups.are_pinned_apart(best.older, best.newer) }
@@ -314,9 +312,9 @@ fn Search.best_offer(edit self, groups: Groups, batch: Size) -> Offer? {
     best_lead = @queues[queue].best()
     if max(best_lead, best_offer) < @threshold {
       if @threshold == leads.lowest_saving_rank { return none }
-      @look_further(groups, batch)
+      @look_further(groups)
     } else if best_lead >= best_offer {
-      @advance(groups, queue, batch)
+      @advance(groups, queue)
     } else {
       top = try leader
       prove every deal: Deal {
@@ -403,8 +401,8 @@ fn merge_best_pairs(edit groups: Groups, batch: Size) {
   claim groups.ledger.demands == old groups.ledger.demands and groups.estate == old groups.estate
   claim every deal: Deal { not groups.is_open(deal) }
 
-  var search = Search(groups)
-  while search.best_offer(groups, batch) is some(best) {
+  var search = Search(groups, batch)
+  while search.best_offer(groups) is some(best) {
     // Every pair that would save is somewhere in the search, rated at least as well as it deserves.
     // So an exact offer that beats all of those ratings is the best of all pairs.
     invariant search.misses_nothing(groups)

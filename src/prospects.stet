@@ -354,6 +354,7 @@ pub simd fn Prospects.explore(
   groups: Groups,
   tariff: Tariff,
   threshold: Rank,
+  batch: Size,
 ) -> (List<Lead>, Rank) {
   claim @owner == old @owner and @are_within(result.1) and result.1 < max(threshold, 1)
   claim every deal: Deal {
@@ -378,7 +379,7 @@ pub simd fn Prospects.explore(
     }
 
     found.extend(taken[stage])
-    leads.follow(groups, tariff, stage, edit found)
+    leads.follow(groups, tariff, stage, edit found, batch)
     @put_back(edit found, threshold, stages: u8(stage + 1))
   }
 
