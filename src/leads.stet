@@ -253,7 +253,7 @@ inline fn follow_some(groups: Groups, tariff: Tariff, edit leads: [Lead], from: 
     at_worst = tariff.cost(PerResource { cpu, memory: a.peak.memory + b.peak.memory })
     could_change =
       (a.cost + b.cost - at_worst < lead.rank >> saving_shift) | (not lead.may_spare_cpu())
-    wanted = if could_change { to } else if to == outlines.busy_count { stage_ends[0] } else { 0 }
+    wanted = if could_change { to } else if to == outlines.busy_count { stage_ends[1] } else { 0 }
     unsure[unsure_count] = (at, Probe { resource: :memory, from: lead.memory_seen, to: wanted })
     unsure_count += Int((lead.rank >= lowest_saving_rank) & (wanted > lead.memory_seen))
   }

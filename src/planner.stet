@@ -2,6 +2,7 @@
 // the best-saving pair until no pair saves.
 part proofs/planner
 
+import sorted
 import ./groups {
   Deal, Eviction, GroupId, Groups, Home, Need, Offer, PinsClash, TooLarge, is_better, peak_of,
 }
@@ -238,8 +239,9 @@ fn Search.look_further(edit self, groups: Groups) {
   claim @misses_nothing(groups)
 
   var ranks = @best_prospects + @waiting.last_items(@batch).map(service => service.0)
-  ranks.sort()
-  @threshold = leads.threshold_for(ranks.get(ranks.size - @batch) else 0)
+  cut = ranks.size - @batch
+  if cut >= 0 { sorted.select_nth(edit ranks, cut, (a, b) => a < b) }
+  @threshold = leads.threshold_for(ranks.get(cut) else 0)
   first_new = @roster.ids.size
   @admit(groups)
   prove every deal: Deal {
