@@ -142,6 +142,23 @@ fn is_quiet(groups: Groups, tariff: Tariff, id: GroupId) -> Bool {
     and tariff.cost(PerResource { cpu: 2 * peak.cpu, memory: 2 * peak.memory }) == cost
 }
 
+// No pair of the owner's has a lower combined peak than the one that's listed for its partner.
+spec fn are_least(
+  groups: Groups,
+  resource: Resource,
+  owner: GroupId,
+  partners: [GroupId],
+  least: [u32],
+) -> Bool {
+  least.size == partners.size and every at, partner in partners {
+    every deal: Deal {
+      if groups.is_real(deal) and deal.joins(owner, partner) {
+        least[at] <= deal.peak.get(resource)
+      }
+    }
+  }
+}
+
 // Looks at more hours of each of a group's pairs, which is far quicker than following each as a
 // lead. `cpu` and `memory` have the least combined peak with each partner.
 fn look_closer(
@@ -152,6 +169,13 @@ fn look_closer(
   edit memory: [u32],
 ) {
   require cpu.size == partners.size and memory.size == partners.size
+  claim if are_least(groups, :cpu, owner, partners, old cpu) {
+    are_least(groups, :cpu, owner, partners, cpu)
+  }
+
+  claim if are_least(groups, :memory, owner, partners, old memory) {
+    are_least(groups, :memory, owner, partners, memory)
+  }
 
   for at, partner in partners {
     if not groups.can_move_together(owner, partner) { continue }
@@ -161,7 +185,55 @@ fn look_closer(
   }
 }
 
-// Compares a group with each that's before it in the roster, at that one's peak hours.
+// Returns the least combined peak of a group and each that's before it, at that one's peak hour.
+inline fn Roster.first_look(self, groups: Groups, resource: Resource, at: Size) -> List<u32> {
+  claim at < @ids.size and result.size == at
+  claim if @matches(groups) { are_least(groups, resource, @ids[at], @ids[..at], result) }
+
+  (need, demand) = (groups.needs[@ids[at]], groups.demand(@ids[at]))
+  least_peaks(need.peak.get(resource), demand.get(resource), @columns.get(resource), at)
+}
+
+// Returns the best rank that a group could have with each that's before it.
+inline fn Roster.ranks_at(
+  self,
+  groups: Groups,
+  tariff: Tariff,
+  at: Size,
+  cpu: [u32],
+  memory: [u32],
+) -> List<Rank> {
+  require at < @ids.size and cpu.size == at and memory.size == at
+  proved require tariff.estate == groups.estate
+  claim result.size == at
+  claim every other, rank in result {
+    every deal: Deal {
+      if @matches(groups)
+          and groups.is_real(deal)
+          and deal.joins(@ids[at], @ids[other])
+          and cpu[other] <= deal.peak.cpu
+          and memory[other] <= deal.peak.memory {
+        leads.rank_covers(rank, deal)
+      }
+    }
+  }
+
+  owner = @ids[at]
+  Need { peak, cost } = groups.needs[owner]
+  together = tariff.costs_of(cpu, memory, PerResource { cpu: peak.cpu, memory: peak.memory })[..at]
+  (ids, costs) = (@ids[..at], @costs[..at])
+  (cpu_peaks, memory_peaks) = (@columns.cpu.peak[..at], @columns.memory.peak[..at])
+  List.filled_by(at, other => {
+    spared = PerResource {
+      cpu: peak.cpu + cpu_peaks[other] - cpu[other],
+      memory: peak.memory + memory_peaks[other] - memory[other],
+    }
+
+    leads.rank_of(max(cost + costs[other] - together[other], 0), spared, min(owner, ids[other]))
+  })
+}
+
+// Compares a group with each that's before it in the roster.
 pub simd fn Prospects.new(groups: Groups, tariff: Tariff, roster: Roster, at: Size) -> Prospects {
   proved require tariff.estate == groups.estate
   claim at < roster.ids.size and result.owner == roster.ids[at]
@@ -177,38 +249,12 @@ pub simd fn Prospects.new(groups: Groups, tariff: Tariff, roster: Roster, at: Si
 
   simd512.enable()
   owner = roster.ids[at]
-  (need, demand) = (groups.needs[owner], groups.demand(owner))
-  var cpu = least_peaks(need.peak.cpu, demand.cpu, roster.columns.cpu, at)
-  var memory = least_peaks(need.peak.memory, demand.memory, roster.columns.memory, at)
+  var cpu = roster.first_look(groups, :cpu, at), memory = roster.first_look(groups, :memory, at)
   if is_quiet(groups, tariff, owner) {
     look_closer(groups, owner, roster.ids[..at], edit cpu, edit memory)
   }
 
-  prove every other in 0..at {
-    every deal: Deal {
-      if roster.matches(groups) and groups.is_real(deal) and deal.joins(owner, roster.ids[other]) {
-        cpu[other] <= deal.peak.cpu and memory[other] <= deal.peak.memory
-      }
-    }
-  }
-
-  together =
-    tariff.costs_of(cpu, memory, PerResource { cpu: need.peak.cpu, memory: need.peak.memory })[..at]
-  (ids, costs) = (roster.ids[..at], roster.costs[..at])
-  (cpu_peaks, memory_peaks) = (roster.columns.cpu.peak[..at], roster.columns.memory.peak[..at])
-  var ranks = List.filled_by(at, other => {
-    spared = PerResource {
-      cpu: need.peak.cpu + cpu_peaks[other] - cpu[other],
-      memory: need.peak.memory + memory_peaks[other] - memory[other],
-    }
-
-    leads.rank_of(
-      max(need.cost + costs[other] - together[other], 0),
-      spared,
-      min(owner, ids[other]),
-    )
-  })
-
+  var ranks = roster.ranks_at(groups, tariff, at, cpu, memory)
   prove every other in 0..at {
     every deal: Deal {
       if roster.matches(groups) and groups.is_real(deal) and deal.joins(owner, roster.ids[other]) {
