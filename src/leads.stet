@@ -152,35 +152,6 @@ inline fn Probe.highest(self, groups: Groups, lead: Lead) -> u32 {
   )
 }
 
-const hours_at_once = 16
-
-// Raises the least that a pair's combined peak can be, by all of the partner's busy hours, or until
-// nothing is spared. This reads only the owner's demand, which stays in the cache for its next
-// pair.
-pub inline fn raise_peak(
-  groups: Groups,
-  resource: Resource,
-  owner: GroupId,
-  partner: GroupId,
-  least: u32,
-) -> u32 {
-  claim every deal: Deal {
-    if groups.is_real(deal) and deal.joins(owner, partner) and least <= deal.peak.get(resource) {
-      result <= deal.peak.get(resource)
-    }
-  }
-
-  most = groups.needs[owner].peak.get(resource) + groups.needs[partner].peak.get(resource)
-  var highest = least
-  for from in 0..outlines.busy_count by hours_at_once {
-    if highest == most { break }
-    probe = Probe { resource, from, to: from + hours_at_once }
-    highest = max(highest, probe.highest_for(groups, partner, owner))
-  }
-
-  highest
-}
-
 inline fn Lead.may_spare_cpu(self) -> Bool { merit_in(@rank) > cpu_merits }
 inline fn Lead.may_spare_any(self) -> Bool { merit_in(@rank) > memory_merits }
 

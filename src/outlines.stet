@@ -15,11 +15,6 @@ pub data Outline { floor: Amount, busy: [BusyHour; busy_count] }
 
 pub fn Outline.peak(self) -> Amount { @busy[0].amount }
 
-// The demand varies, but most of its busy hours are at its peak, or within about 3% of its range.
-pub fn Outline.is_flat_topped(self) -> Bool {
-  @peak() - @busy[busy_count * 3 / 4].amount < (@peak() - @floor).ceil_div(32)
-}
-
 pub spec fn is_reached(busy: BusyHour, demand: Series) -> Bool {
   busy.hour < demand.hours() and busy.amount <= demand.at(busy.hour)
 }

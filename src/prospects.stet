@@ -1,7 +1,7 @@
-// The first comparison of a group with all the others. Unless the group is quiet, it looks at one
-// hour for each resource.
+// The first comparison of a group with all the others, which looks only at their peak hours.
 import masks
 import cpu/simd512
+import ./crests { Crest }
 import ./groups { Deal, GroupId, Groups, Need }
 import ./leads { Lead, Rank, lowest_saving_rank }
 import ./ledgers { Demand }
@@ -11,10 +11,15 @@ import ./tariffs { Cost, Tariff }
 import ./units { Amount, PerResource, Resource }
 
 // One resource of each group in the roster.
-data Column { peak: List<Amount> = [], floor: List<Amount> = [], peak_hour: List<u32> = [] }
+data Column {
+  peak: List<Amount> = [],
+  floor: List<Amount> = [],
+  peak_hour: List<u32> = [],
+  crest: List<Crest> = [],
+}
 
 spec fn Column.has_size(self, size: Int) -> Bool {
-  @peak.size == size and @floor.size == size and @peak_hour.size == size
+  @peak.size == size and @floor.size == size and @peak_hour.size == size and @crest.size == size
 }
 
 // The demand reaches the peak in its hour, and is never below the floor.
@@ -43,6 +48,8 @@ spec fn Roster.is_right_at(self, at: Int, need: Need, demand: Demand) -> Bool {
     and memory.peak[at] == need.peak.memory
     and is_sketch_of(demand.cpu, cpu.peak[at], cpu.peak_hour[at], cpu.floor[at])
     and is_sketch_of(demand.memory, memory.peak[at], memory.peak_hour[at], memory.floor[at])
+    and cpu.crest[at].is_of(demand.cpu, cpu.peak[at])
+    and memory.crest[at].is_of(demand.memory, memory.peak[at])
 }
 
 // What the roster says of each live group is true.
@@ -57,16 +64,18 @@ pub spec fn Roster.matches(self, groups: Groups) -> Bool {
 
 pub fn Roster.new() -> Roster { Roster {} }
 
-fn Column.push(edit self, outline: Outline) {
+fn Column.push(edit self, outline: Outline, demand: Series) {
   @peak.push(outline.peak())
   @floor.push(outline.floor)
   @peak_hour.push(outline.busy[0].hour)
+  @crest.push(Crest(demand, outline))
 }
 
 fn Column.swap_remove(edit self, at: Int) {
   @peak.swap_remove(at)
   @floor.swap_remove(at)
   @peak_hour.swap_remove(at)
+  @crest.swap_remove(at)
 }
 
 pub fn Roster.push(edit self, id: GroupId, groups: Groups) {
@@ -75,8 +84,8 @@ pub fn Roster.push(edit self, id: GroupId, groups: Groups) {
 
   @ids.push(id)
   @costs.push(groups.needs[id].cost)
-  @columns.cpu.push(groups.get(id).outline.cpu)
-  @columns.memory.push(groups.get(id).outline.memory)
+  @columns.cpu.push(groups.get(id).outline.cpu, groups.demand(id).cpu)
+  @columns.memory.push(groups.get(id).outline.memory, groups.demand(id).memory)
 }
 
 pub fn Roster.swap_remove(edit self, at: Int, groups: ProofOnly<Groups>) {
@@ -134,14 +143,6 @@ inline fn least_peaks(peak: Amount, demand: Series, others: Column, count: Size)
   least
 }
 
-// Two of the group would fit on its server, and it's often at its peak. Nearly all of its pairs
-// then save the same and spare little, but seem to spare more until many hours have been looked at.
-fn is_quiet(groups: Groups, tariff: Tariff, id: GroupId) -> Bool {
-  Need { peak, cost } = groups.needs[id]
-  groups.get(id).outline.cpu.is_flat_topped()
-    and tariff.cost(PerResource { cpu: 2 * peak.cpu, memory: 2 * peak.memory }) == cost
-}
-
 // No pair of the owner's has a lower combined peak than the one that's listed for its partner.
 spec fn are_least(
   groups: Groups,
@@ -159,39 +160,52 @@ spec fn are_least(
   }
 }
 
-// Looks at more hours of each of a group's pairs, which is far quicker than following each as a
-// lead. `cpu` and `memory` have the least combined peak with each partner.
-fn look_closer(
-  groups: Groups,
-  owner: GroupId,
-  partners: [GroupId],
-  edit cpu: [u32],
-  edit memory: [u32],
-) {
-  require cpu.size == partners.size and memory.size == partners.size
-  claim if are_least(groups, :cpu, owner, partners, old cpu) {
-    are_least(groups, :cpu, owner, partners, cpu)
+// Raises the least combined peak of a group and each that's before it, where their crests meet.
+inline fn Column.raise_at_crests(self, at: Size, edit least: [u32]) {
+  require least.size == at
+  claim every other, amount in least {
+    amount == (old least)[other]
+      or (amount == @peak[at] + @peak[other] and crests.share_an_hour(@crest[at], @crest[other]))
   }
 
-  claim if are_least(groups, :memory, owner, partners, old memory) {
-    are_least(groups, :memory, owner, partners, memory)
-  }
-
-  for at, partner in partners {
-    if not groups.can_move_together(owner, partner) { continue }
-    cpu[at] = leads.raise_peak(groups, :cpu, owner, partner, cpu[at])
-    if cpu[at] < groups.needs[owner].peak.cpu + groups.needs[partner].peak.cpu { continue }
-    memory[at] = leads.raise_peak(groups, :memory, owner, partner, memory[at])
+  crest = @crest[at]
+  if crest.is_empty() { return }
+  for other, edit amount in least {
+    if crest.meets(@crest[other]) { amount = @peak[at] + @peak[other] }
   }
 }
 
-// Returns the least combined peak of a group and each that's before it, at that one's peak hour.
+// Returns the least combined peak of a group and each that's before it, going by their peak hours.
 inline fn Roster.first_look(self, groups: Groups, resource: Resource, at: Size) -> List<u32> {
   claim at < @ids.size and result.size == at
   claim if @matches(groups) { are_least(groups, resource, @ids[at], @ids[..at], result) }
 
-  (need, demand) = (groups.needs[@ids[at]], groups.demand(@ids[at]))
-  least_peaks(need.peak.get(resource), demand.get(resource), @columns.get(resource), at)
+  (owner, column) = (@ids[at], @columns.get(resource))
+  demand = groups.demand(owner).get(resource)
+  var least = least_peaks(groups.needs[owner].peak.get(resource), demand, column, at)
+  prove if @matches(groups) { are_least(groups, resource, owner, @ids[..at], least) }
+  prove every other in 0..at {
+    every deal: Deal {
+      if @matches(groups)
+          and groups.is_real(deal)
+          and deal.joins(owner, @ids[other])
+          and crests.share_an_hour(column.crest[at], column.crest[other]) {
+        column.peak[at] + column.peak[other] <= deal.peak.get(resource)
+      }
+    }
+  } by {
+    crests.peaks_add_up(
+      column.crest[at],
+      demand,
+      column.peak[at],
+      column.crest[other],
+      groups.ledger.totals[@ids[other]].get(resource),
+      column.peak[other],
+    )
+  }
+
+  column.raise_at_crests(at, edit least)
+  least
 }
 
 // Returns the best rank that a group could have with each that's before it.
@@ -249,11 +263,7 @@ pub simd fn Prospects.new(groups: Groups, tariff: Tariff, roster: Roster, at: Si
 
   simd512.enable()
   owner = roster.ids[at]
-  var cpu = roster.first_look(groups, :cpu, at), memory = roster.first_look(groups, :memory, at)
-  if is_quiet(groups, tariff, owner) {
-    look_closer(groups, owner, roster.ids[..at], edit cpu, edit memory)
-  }
-
+  (cpu, memory) = (roster.first_look(groups, :cpu, at), roster.first_look(groups, :memory, at))
   var ranks = roster.ranks_at(groups, tariff, at, cpu, memory)
   prove every other in 0..at {
     every deal: Deal {

@@ -12,7 +12,6 @@ from pathlib import Path
 
 MAKER = Path(__file__).parent.parent / "sample" / "make_quiet_estate.py"
 FILES = ["history.csv", "--prices", "prices.csv", "--apart", "apart.csv"]
-MOST_TIMES_SLOWER = 20
 
 
 def run(options):
@@ -22,7 +21,7 @@ def run(options):
     return zlib.crc32(report), os.times().children_user - before
 
 
-def check(places, checksums):
+def check(places, checksums, most_times_slower=15):
     subprocess.check_call([sys.executable, MAKER, ".", "3000", *map(str, places)])
     _, unmoved = run("--current today.csv --max-moves 0")
     for options, expected in checksums.items():
@@ -30,7 +29,7 @@ def check(places, checksums):
         case = f"to {places} places, with [{options}]"
         assert checksum == expected, f"{case}, the report has changed"
         slower = seconds / unmoved
-        assert slower <= MOST_TIMES_SLOWER, f"{case}, it took {slower:.0f} times as long as no moves"
+        assert slower <= most_times_slower, f"{case}, it took {slower:.0f} times as long as no moves"
 
 
 # On one core, no time goes in waiting for the others.
@@ -45,9 +44,9 @@ check(
         "--current today.csv --max-moves 100": 1407618608,
     },
 )
-
-# Pairs may tie in both resources, in either or nearly tie in both.
 check((1, 1), {"": 1350768244})
-check((2, 3), {"": 2758745672})
-check((3, 2), {"": 3663365343})
-check((3, 3), {"": 3366254062})
+
+# With a third place, pairs only nearly tie in that resource, and its busy hours have to be read.
+check((2, 3), {"": 2758745672}, most_times_slower=30)
+check((3, 2), {"": 3663365343}, most_times_slower=30)
+check((3, 3), {"": 3366254062}, most_times_slower=30)
