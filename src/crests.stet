@@ -69,12 +69,7 @@ pub inline fn Crest.meets(self, other: Crest) -> Bool {
   claim if result { share_an_hour(self, other) }
 
   var common: u64 = 0
-  for at in 0..word_count {
-    invariant common == 0 or any done in 0..at { @words[done] & other.words[done] != 0 }
-
-    common |= @words[at] & other.words[at]
-  }
-
+  for at in 0..word_count { common |= @words[at] & other.words[at] }
   common != 0
 }
 

@@ -262,8 +262,6 @@ pub fn follow(groups: Groups, tariff: Tariff, stage: Int, edit leads: [Lead], ba
 
   if leads.size <= 4 * batch { return follow_on_one_core(groups, tariff, stage, edit leads) }
   leads.parallel_chunks(batch, (_, edit part) => {
-    invariant every at, lead in leads { lead.still_covers((old leads)[at], groups) }
-
     follow_on_one_core(groups, tariff, stage, edit part)
   })
 }

@@ -325,10 +325,12 @@ fn Search.best_offer(edit self, groups: Groups) -> Offer? {
         }
       }
 
+      // An exact leader beats every other offer.
       prove every deal: Deal {
         if top.certainty is :exact and is_offered(@offers, deal) { not is_better(deal.offer, top) }
       }
 
+      // Every deal that isn't offered yet has a lower rank, so it beats those too.
       prove every deal: Deal {
         if top.certainty is :exact and groups.is_open(deal) { not is_better(deal.offer, top) }
       }

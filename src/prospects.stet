@@ -276,11 +276,13 @@ pub simd fn Prospects.new(groups: Groups, tariff: Tariff, roster: Roster, at: Si
   spec all_ranks = ranks
   var partners = copy roster.ids[..at], count = 0
   for other in 0..at {
+    // The kept prospects never overtake those that are left to look at.
     invariant 0 <= count <= other
     invariant every left in other..at {
       ranks[left] == all_ranks[left] and partners[left] == roster.ids[left]
     }
 
+    // Only those that save nothing are dropped.
     invariant every done in 0..other {
       all_ranks[done] < lowest_saving_rank or any kept in 0..count {
         ranks[kept] == all_ranks[done] and partners[kept] == roster.ids[done]
