@@ -50,6 +50,8 @@ simd fn crest_of<T: Stored>(amounts: [T], peak: u32) -> Crest {
 pub fn Crest.new(demand: Series, outline: Outline) -> Crest {
   claim result.is_of(demand, outline.peak())
 
+  // A constant demand needs none, since any one hour shows that it spares nothing.
+  if outline.floor == outline.peak() { return Crest {} }
   if outline.busy[fewest_peaks - 1].amount < outline.peak() { return Crest {} }
   match demand {
     :narrow(amounts) => crest_of(amounts, outline.peak())

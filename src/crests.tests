@@ -16,7 +16,8 @@ test "two crests meet in any hour that they both have, and not otherwise" {
   expect even.meets(crest_at(peak, hour => hour % 2 == 1 or hour == shared))
 }
 
-test "a demand that's seldom at its peak has no crest" {
+test "a demand that's seldom at its peak, or always, has no crest" {
+  expect crest_at(100, _ => true).is_empty()
   expect crest_at(100, hour => hour % 900 == 0).is_empty()
   expect not crest_at(100, hour => hour % 9 == 0).is_empty()
 }

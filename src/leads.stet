@@ -64,14 +64,21 @@ pub inline fn rank_of(saving: Int, spared: PerResource<u32>, older: GroupId) -> 
   (saving << saving_shift) | merit_of(spared, older)
 }
 
-// A threshold takes in this many ages at a time. Most are of groups that have been merged, and each
-// would otherwise cost a look at every pair.
 const ages_at_once = 128
 
-// Returns a threshold that this rank reaches.
+// Returns a threshold that's a little below a rank, since each new one costs a look at every pair.
+// It takes in a run of ages, or the pairs that spare up to a 16th less.
 pub fn threshold_for(rank: Rank) -> Rank {
-  is_by_age = merit_in(rank) <= memory_merits
-  max(if is_by_age { rank.round_down(ages_at_once) } else { rank }, lowest_saving_rank)
+  merit = merit_in(rank)
+  slack = if merit > cpu_merits {
+    (merit - cpu_merits) / 16
+  } else if merit > memory_merits {
+    (merit - memory_merits) / 16
+  } else {
+    merit % ages_at_once
+  }
+
+  max(rank - slack, lowest_saving_rank)
 }
 
 // A pair of groups, with the best rank that it could have. Its combined memory is at least
