@@ -1,10 +1,7 @@
 # Notes
 
 ## Open questions
-1. What should happen if the services pinned to one server break a separation rule, or no size holds
-   them together? Keeping them would break rule 2 or 3, and evicting one would break rule 12. For
-   now there's no plan: it exits with 1, and names the server and the services of the first such
-   clash.
+None.
 
 ## Rules that must always hold
 1. Every service is placed exactly once.
@@ -26,6 +23,7 @@
 13. A saved plan pins exactly the services that today's hosting did.
 14. A heading that reads as `pinned` never has its pins dropped without a word.
 15. Saving never removes a named column from a file of hosting.
+16. However fast it's found, the plan is the one that reading every pair in full would give.
 
 ## Other rules
 - The history runs from the earliest row of any service to the latest. A service that started late
@@ -68,8 +66,6 @@
   too large for every size, or have no processor or no memory reading in the planning hours, as when
   it started in the held-back weeks. One that lacks one resource and is too large in the other is
   named for both.
-- A pair may be passed over, so long as the merges are those that reading every pair in full would
-  give.
 - If pairs save the same, the one that spares most processor goes first, then most memory, and then
   the oldest groups. The starting groups' ages go by their first service's name, pinned or not. Of
   equally cheap sizes, the server's present one wins, or else the first.

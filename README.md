@@ -79,7 +79,8 @@ A service that today's hosting marks as `pinned` never moves.
   its server, however many services that moves. Those moves count towards `--max-moves`.
 - A server with pinned services may still be resized, and take in others.
 - If the services pinned to one server break a separation rule, or no size holds them together,
-  there's no plan. The message names the server and the services of the first such clash.
+  there's no plan, and it exits with 1. The message names the server and the services of the first
+  such clash.
 
 If the file has the column, the report has a `Pinned` line, even for 0. The saved plan then has the
 column too, with `yes` for the same services and `no` for the rest.
@@ -131,11 +132,33 @@ everything but the letters A to Z, as `pinned?` and `is_pinned` do. Other slips,
 unnoticed, so check the report's `Pinned` line. Beside the column, `pinned by` and the like are
 ignored.
 
+## What it can't tell
+These give a plan with no warning, so check for them yourself.
+- **A file that was cut short** can pass for a whole one. That may drop services or a pin, or shrink
+  the last reading or price.
+- **A file that's edited during a run** isn't noticed. A pin that's added to today's hosting
+  meanwhile is ignored, and is lost if the plan is saved over that file.
+- **A date that's wrong by under four weeks** is believed. It can stretch the history, so that the
+  bill rises and the held-back weeks fall where there are no readings.
+- **A new service's few readings may have missed its peak.** Its missing hours are filled from those
+  readings, so it may be planned as idle. Look at the report's missing readings.
+
 ## How fast it is
 A year of 3,000 services (26 million rows, 1.1 GB) takes about 0.4 s on four cores, and 150 MB of
 memory, once the file is in the system's cache. `slow/large_department.sh` makes that load up and
 checks its report. Planning it from today's hosting takes 0.3 to 0.5 s, whatever the limit on moves,
 and however many services are pinned.
+
+Quiet, similar services take longer, since nearly all their pairs tie. These times are for a year of
+services that each use 0.02 to 0.10 cores and 0.20 to 0.30 GiB, at random, read to two decimal
+places, on four cores. `sample/make_quiet_estate.py` makes them up.
+
+| Services | Time | From a server each, with one in ten pinned | Memory |
+|-|-|-|-|
+| 3,000 | 0.7 s | 0.7 s | 250 MB |
+| 9,000 | 5 s | 5 s | 1.1 GB |
+
+Read to three decimal places, they take about twice as long.
 
 - **Reading.** All cores read the history a block at a time, so its text isn't held, unless it comes
   from a pipe. A history that has a mistake or a cell of several lines, or that's nearly all gaps,
@@ -143,8 +166,7 @@ and however many services are pinned.
   A stray date can take more to refuse: one row of 2062 in that year took 3.5 s and 4.2 GB.
 - **Comparing.** A few busy hours show the most that a pair could save. All of a pair's hours are
   read only if it could be the best, so the merges are the same as if every pair were read in full.
-  Where a great many pairs tie, as when all readings are whole numbers, it can take several seconds.
-  So can a very long separation file: 800,000 rows take about 5 s, and 2 million about 14 s.
+  A very long separation file slows it down: 800,000 rows take about 5 s, and 2 million about 14 s.
 
 ## How sure it is
 The proofs cover every input, and are about runs that finish. None says that the program can't panic
@@ -216,7 +238,7 @@ That no real reading is lost, and so taken for a gap, is only tested.
   same, and handing the options, such as the headroom, to the planner.
 - That the search ends and passes its checks, how it breaks ties, which server a group with no pins
   takes, when the evictions are too many, and that pins are refused only if they clash. The planner
-  is compared with a plain one.
+  is compared with a plain one, also where most pairs tie. test/quiet.py checks how long those take.
 - That a plan costs no more than today's hosting, if that has every service and keeps the rules.
 - That a plan saved with no limit on moves, and given back, has no moves or server changes, and that
   a crash or a failing disk leaves the old file or the new.
