@@ -155,10 +155,10 @@ places, on four cores. `sample/make_quiet_estate.py` makes them up.
 
 | Services | Time | From a server each, with one in ten pinned | Memory |
 |-|-|-|-|
-| 3,000 | 0.7 s | 0.7 s | 250 MB |
-| 9,000 | 5 s | 5 s | 1.1 GB |
+| 3,000 | 0.8 s | 0.8 s | 250 MB |
+| 9,000 | 5 to 7 s | 5 to 7 s | 1.1 GB |
 
-Read to three decimal places, they take about twice as long.
+They took up to twice as long on a busy machine, and so do readings to three decimal places.
 
 - **Reading.** All cores read the history a block at a time, so its text isn't held, unless it comes
   from a pipe. A history that has a mistake or a cell of several lines, or that's nearly all gaps,
