@@ -5,9 +5,25 @@ import time
 import unicode
 import server/scenarios { CommandResult, read_file, run_command, write_file }
 
-const price_list = "size,cpu,memory,price\nsmall,5,10,100\nlarge,10,20,1200.50\n"
 const files = "history --prices prices --apart apart"
-const heading: Text = "service,hour,cpu,memory\n"
+
+const three_sizes: Text =
+  "size,cpu,memory,price\nsmall,4,16,140\nmedium,8,32,270\nlarge,16,64,530\n"
+
+// The files that a test begins with. `rows` is the history without its header.
+data Inputs { rows: Text, prices: Text = three_sizes, apart: Text = "", current: Text? = none }
+
+fn write_history(rows: Str) { write_file("history", "service,hour,cpu,memory\n{rows}") }
+
+fn with_inputs(inputs: Inputs, scene: fn()) {
+  scenarios.run(main, autostart: false, () => {
+    write_history(inputs.rows)
+    write_file("prices", inputs.prices)
+    write_file("apart", inputs.apart)
+    if inputs.current is some(current) { write_file("current", current) }
+    scene()
+  })
+}
 
 // `hour` counts from the start of Monday 2026-03-02.
 fn row(name: Str, hour: Int, cells: Str) -> Text {
@@ -17,7 +33,7 @@ fn row(name: Str, hour: Int, cells: Str) -> Text {
 // Three weeks from Monday 2026-03-02. `web` and `mirror` are busy by day, and `batch` by night.
 // `changes` replaces the cpu and memory cells of a service, at an hour counted from the start.
 fn three_weeks(changes: [(Str, Int, Str)] = []) -> Text {
-  var text = copy heading
+  var text = ""
   for hour in 0..3 * 168 {
     for name in ["web", "batch", "mirror"] {
       is_busy = if name == "batch" { hour % 24 < 4 } else { 9 <= hour % 24 < 17 }
@@ -33,27 +49,15 @@ fn three_weeks(changes: [(Str, Int, Str)] = []) -> Text {
   text
 }
 
-fn with_tool(scene: fn()) {
-  scenarios.run(
-    main,
-    autostart: false,
-    files: [("prices", price_list), ("apart", "batch,mirror\n")],
-    () => {
-      write_file("history", three_weeks())
-      scene()
-    },
-  )
+fn day_and_night(changes: [(Str, Int, Str)] = []) -> Inputs {
+  Inputs {
+    rows: three_weeks(changes),
+    prices: "size,cpu,memory,price\nsmall,5,10,100\nlarge,10,20,1200.50\n",
+    apart: "batch,mirror\n",
+  }
 }
 
-// The sizes have 10 and 20 cores.
-fn with_history(rows: Str, apart: Str, scene: fn()) {
-  with_tool(() => {
-    write_file("history", heading + rows)
-    write_file("prices", "size,cpu,memory,price\nmedium,10,32,100.00\nlarge,20,64,190.00\n")
-    write_file("apart", apart)
-    scene()
-  })
-}
+const roomy_sizes: Text = "size,cpu,memory,price\nmedium,10,32,100.00\nlarge,20,64,190.00\n"
 
 fn refusal(exit_code: u8, message: Str) -> CommandResult {
   CommandResult { exit_code, stderr: "canshare: {message}\n" }
@@ -68,7 +72,7 @@ fn section(title: Str, options: Str = "") -> Text {
 }
 
 test "a day service and a night service share, unless they must stay apart" with scenarios {
-  with_tool(() => {
+  with_inputs(day_and_night(), () => {
     expect section("Planned") == """
       Planned on  2026-03-02 00:00 to 2026-03-08 23:00 UTC (168 hours)
       Headroom    20% of each server's processor and memory
@@ -87,15 +91,14 @@ test "a day service and a night service share, unless they must stay apart" with
 }
 
 test "more headroom can keep a pair from sharing" with scenarios {
-  with_tool(() => {
+  with_inputs(day_and_night(), () => {
     expect section("HOSTING", "--headroom 30").contains("batch, web")
     expect section("Planned", "--headroom 31").ends_with("Saving      0.00 a month")
   })
 }
 
 test "a missing reading can't make room for another service" with scenarios {
-  with_tool(() => {
-    write_file("history", three_weeks([("web", 1, ",1")]))
+  with_inputs(day_and_night([("web", 1, ",1")]), () => {
     expect section("Planned").contains("Shared      3 servers")
   })
 }
@@ -108,7 +111,7 @@ test "a gap in the middle of a one-off peak isn't idle" with scenarios {
     rows.add(row("payroll", hour, if 169 <= hour <= 173 { "7,2" } else { "0.05,2" }))
   }
 
-  with_history(rows, "", () => {
+  with_inputs(Inputs { rows, prices: roomy_sizes }, () => {
     expect section("HOSTING", "--check-weeks 0")
       .ends_with("\n     1  large  190.00      14.000     4.000  backup, payroll")
     expect section("TIGHTEST", "--check-weeks 0")
@@ -137,7 +140,7 @@ test "a gap counts as the lower of the readings around it, in each resource" wit
     }))
   }
 
-  with_history(rows, "", () => {
+  with_inputs(Inputs { rows, prices: roomy_sizes }, () => {
     expect section("HOSTING", "--check-weeks 0")
       .ends_with("\n     1  large  190.00      11.000    20.000  backup, payroll")
   })
@@ -155,7 +158,7 @@ test "only a held-back gap goes by readings on both sides of the planning's end"
     }))
   }
 
-  with_history(rows, "", () => {
+  with_inputs(Inputs { rows, prices: roomy_sizes }, () => {
     expect section("HOSTING", "--check-weeks 1")
       .ends_with("\n     1  medium  100.00       7.050     4.000  backup, payroll")
     expect section("SERVERS", "--check-weeks 1")
@@ -164,13 +167,9 @@ test "only a held-back gap goes by readings on both sides of the planning's end"
 }
 
 test "the weeks held back have no say in the plan, even to fill a gap" with scenarios {
-  with_tool(() => {
+  with_inputs(day_and_night(), () => {
     before = section("HOSTING")
-    write_file("history", three_weeks([
-      ("web", 9, ","),
-      ("web", 168, "50,50"),
-      ("web", 177, "50,50"),
-    ]))
+    write_history(three_weeks([("web", 9, ","), ("web", 168, "50,50"), ("web", 177, "50,50")]))
     expect section("HOSTING") == before
   })
 }
@@ -190,24 +189,19 @@ fn any_changes(weeks: [Int], cells: [Str]) -> List<(Str, Int, Str)> {
 test "whatever the held-back weeks have, the plan is the same" (_run: u8) with scenarios {
   planning = any_changes([0], [",", "1,", ",1", "0,0", "3.5,7"])
   held_back = any_changes([1, 2], [",", "1,", "0,0", "3.9,7.9", "70,70"])
-  with_tool(() => {
-    write_file("history", three_weeks(planning))
+  with_inputs(day_and_night(planning), () => {
     before = run_command(files).stdout
-    write_file("history", three_weeks(planning + held_back))
+    write_history(three_weeks(planning + held_back))
     expect before.contains("HOSTING PLAN")
     expect run_command(files).stdout.cut_text("HELD-BACK").0 == before.cut_text("HELD-BACK").0
   })
 }
 
 test "there's no plan if a service can't be sized" with scenarios {
-  with_tool(() => {
-    write_file("history", three_weeks([("web", 167, "8.001,1"), ("batch", 0, "1,16.001")]))
+  with_inputs(day_and_night([("web", 167, "8.001,1"), ("batch", 0, "1,16.001")]), () => {
     expect run_command(files) == refusal(1, "no server size leaves 20% headroom for batch, web")
 
-    write_file(
-      "history",
-      three_weeks() + "new,2026-03-02T00:00:00Z,1,\nnew,2026-03-09T00:00:00Z,1,1",
-    )
+    write_history(three_weeks() + "new,2026-03-02T00:00:00Z,1,\nnew,2026-03-09T00:00:00Z,1,1")
     expect run_command(files)
       == refusal(2, "history: the planning hours have no readings for new (memory)")
   })
@@ -221,13 +215,13 @@ fn with_late_row(last_hour: Int) -> Text {
 }
 
 test "a row that comes over four weeks after the rest is refused" with scenarios {
-  with_history(with_late_row(680), "", () => {
+  with_inputs(Inputs { rows: with_late_row(680), prices: roomy_sizes }, () => {
     expect run_command("{files} --check-weeks 0") == refusal(
       2,
       "history: over four weeks between 2026-03-02 06:00 and 2026-03-30 08:00 have no rows. Is a date wrong?",
     )
 
-    write_file("history", heading + with_late_row(679))
+    write_history(with_late_row(679))
     expect section("Planned", "--check-weeks 0").contains("2026-03-30 07:00 UTC (680 hours)")
     expect section("HOSTING", "--check-weeks 0").ends_with("100.00       3.000     4.000  web")
     expect section("MISSING", "--check-weeks 0").ends_with(" 672                0  web")
@@ -236,17 +230,17 @@ test "a row that comes over four weeks after the rest is refused" with scenarios
 
 // Joining files that each begin with a byte-order mark leaves one at the start of a row.
 test "a byte-order mark can't turn one service into two" with scenarios {
-  with_tool(() => {
-    start = "batch,2026-03-02T05"
-    write_file("history", three_weeks().replace(start, "\u{feff}{start}"))
+  start = "batch,2026-03-02T05"
+  with_inputs(Inputs { rows: three_weeks().replace(start, "\u{feff}{start}") }, () => {
     expect run_command(files)
       == refusal(2, "history: two services' names look the same: batch and <U+FEFF>batch")
   })
 }
 
 test "a service that's respelled in another case can't escape its separation rule" with scenarios {
-  rows = [("Web", 0), ("web", 1), ("payroll", 0), ("payroll", 1)]
-  with_history(rows.map(((name, hour)) => row(name, hour, "1,1")).join(""), "payroll,web\n", () => {
+  readings = [("Web", 0), ("web", 1), ("payroll", 0), ("payroll", 1)]
+  rows = readings.map(((name, hour)) => row(name, hour, "1,1")).join("")
+  with_inputs(Inputs { rows, apart: "payroll,web\n" }, () => {
     expect run_command("{files} --check-weeks 0")
       == refusal(2, "history: two services' names look the same: Web and web")
   })
@@ -274,23 +268,23 @@ fn any_lookalike() -> Text {
   ])
 }
 
+fn run_on(inputs: Inputs) -> CommandResult {
+  var outcome = CommandResult {}
+  with_inputs(inputs, () => { outcome = run_command("{files} --check-weeks 0") })
+  outcome
+}
+
 // Runs the command on two services, and then on two sizes, that have these names.
 fn run_with_names(first: Str, second: Str) -> [CommandResult; 2] {
-  rest = "2026-03-02T00:00:00Z,1,1"
-  write_file("apart", "")
-  write_file("history", "service,hour,cpu,memory\n{first},{rest}\nd,{rest}\n{second},{rest}\n")
-  as_services = run_command("{files} --check-weeks 0")
-  write_file("history", "service,hour,cpu,memory\nweb,{rest}\n")
-  write_file("prices", "size,cpu,memory,price\n{first},2,2,1\n{second},4,4,2\n")
-  [as_services, run_command("{files} --check-weeks 0")]
+  services = Inputs { rows: row(first, 0, "1,1") + row("d", 0, "1,1") + row(second, 0, "1,1") }
+  prices = "size,cpu,memory,price\n{first},2,2,1\n{second},4,4,2\n"
+  [run_on(services), run_on(Inputs { rows: row("web", 0, "1,1"), prices })]
 }
 
 fn expect_lookalikes(first: Str, second: Str) {
-  with_tool(() => {
-    [as_services, as_sizes] = run_with_names(first, second)
-    expect as_services.exit_code == 2 and as_services.stderr.contains("names look the same")
-    expect as_sizes.exit_code == 2 and as_sizes.stderr.ends_with("is listed twice\n")
-  })
+  [as_services, as_sizes] = run_with_names(first, second)
+  expect as_services.exit_code == 2 and as_services.stderr.contains("names look the same")
+  expect as_sizes.exit_code == 2 and as_sizes.stderr.ends_with("is listed twice\n")
 }
 
 test "there's no plan if two services or two sizes look the same" (_run: u8) with scenarios {
@@ -314,10 +308,8 @@ test "a letter whose capital is two letters, or is shared, looks the same too" w
 
 test "names that can be told apart are accepted" with scenarios {
   other = each("cafe 1", "CAFE 1", "caf\u{e9}1", "caf\u{e9} \u{b9}", "\u{feff}caf\u{e9} 2")
-  with_tool(() => {
-    [as_services, as_sizes] = run_with_names("caf\u{e9} 1", other)
-    expect as_services.stdout.contains("Each alone  3 servers") and as_sizes.exit_code == 0
-  })
+  [as_services, as_sizes] = run_with_names("caf\u{e9} 1", other)
+  expect as_services.stdout.contains("Each alone  3 servers") and as_sizes.exit_code == 0
 }
 
 // Each service has two hours, at one core and then at two.
@@ -326,7 +318,8 @@ fn two_hours(names: [Str]) -> Text {
 }
 
 test "the report says how many rules it read" with scenarios {
-  with_history(two_hours(["a", "b", "c", "d"]), "a,b,c\na,b\n", () => {
+  rows = two_hours(["a", "b", "c", "d"])
+  with_inputs(Inputs { rows, prices: roomy_sizes, apart: "a,b,c\na,b\n" }, () => {
     expect section("Planned", "--check-weeks 0") == """
       Planned on  2026-03-02 00:00 to 2026-03-02 01:00 UTC (2 hours)
       Headroom    20% of each server's processor and memory
@@ -343,7 +336,7 @@ test "the report says how many rules it read" with scenarios {
 
 test "a name with a comma or a quote can't look like two services" with scenarios {
   rows = two_hours([`"tax, customs"`, `"the ""old"" portal"`, "web"])
-  with_history(rows, "\"tax, customs\",web\n,\n", () => {
+  with_inputs(Inputs { rows, prices: roomy_sizes, apart: "\"tax, customs\",web\n,\n" }, () => {
     expect section("HOSTING", "--check-weeks 0").lines()[2..] == [
       `     1  medium  100.00       4.000     8.000  "tax, customs", "the ""old"" portal"`,
       `     2  medium  100.00       2.000     4.000  web`,
@@ -355,7 +348,7 @@ test "a name with a comma or a quote can't look like two services" with scenario
 test "every row that names services is counted as a rule, and no other" with scenarios {
   (count, text) = each((0, "0 rules"), (1, "1 rule"), (2, "2 rules"), (1000, "1,000 rules"))
   apart = each("", "\n , \n") + each("a,b\n", "a,,b,c\n,,\n").repeat(count)
-  with_history(two_hours(["a", "b", "c"]), apart, () => {
+  with_inputs(Inputs { rows: two_hours(["a", "b", "c"]), apart }, () => {
     expect section("Planned", "--check-weeks 0").lines()[2] == "Kept apart  {text}"
   })
 }
@@ -368,14 +361,14 @@ test "the Services column reads back as CSV, whatever the names are" (_run: u8) 
   }
 
   cells = names.keys().map(name => "\"{name.replace("\"", "\"\"")}\"")
-  with_history(cells.map(cell => row(cell, 0, "1,1")).join(""), "", () => {
+  with_inputs(Inputs { rows: cells.map(cell => row(cell, 0, "1,1")).join("") }, () => {
     column = section("HOSTING", "--check-weeks 0").split_text("  ").last() else ""
     expect csv.rows(column.replace(", ", ","), ',') == [names.keys().sorted()]
   })
 }
 
 test "bad input is blamed on its file" with scenarios {
-  with_tool(() => {
+  with_inputs(day_and_night(), () => {
     expect run_command("{files} --check-weeks 3")
       == refusal(2, "history: it covers 504 hours, so --check-weeks 3 leaves none to plan on")
     expect run_command("nowhere --prices prices --apart apart")
@@ -390,7 +383,7 @@ test "bad input is blamed on its file" with scenarios {
 }
 
 test "the separation file can't be forgotten, and options are in range" with scenarios {
-  with_tool(() => {
+  with_inputs(day_and_night(), () => {
     expect run_command("history --prices prices").exit_code == 2
     expect run_command("{files} --headroom 100").exit_code == 2
     expect run_command("{files} --check-weeks -1").exit_code == 2
@@ -398,7 +391,7 @@ test "the separation file can't be forgotten, and options are in range" with sce
 }
 
 test "a second separation file can't hide the first one's rules" with scenarios {
-  with_tool(() => {
+  with_inputs(day_and_night(), () => {
     write_file("first", "batch,web\n")
     expect run_command("history --prices prices --apart first --apart apart")
       == refusal(2, "--apart was given twice (see --help)")
@@ -407,15 +400,14 @@ test "a second separation file can't hide the first one's rules" with scenarios 
 
 test "no other option can be given twice either" with scenarios {
   option = each("--prices", "--headroom", "--check-weeks", "--tightest")
-  with_tool(() => {
+  with_inputs(day_and_night(), () => {
     expect run_command("{files} {option} 1 {option} 2")
       == refusal(2, "{option} was given twice (see --help)")
   })
 }
 
 test "the tightest hours come first, by whichever resource is fuller" with scenarios {
-  with_tool(() => {
-    write_file("history", three_weeks([("mirror", 167, "3.9,7.801")]))
+  with_inputs(day_and_night([("mirror", 167, "3.9,7.801")]), () => {
     expect section("TIGHTEST") == """
       TIGHTEST HOURS
       Server  Hour               Full  Demand
@@ -427,11 +419,11 @@ test "the tightest hours come first, by whichever resource is fuller" with scena
 }
 
 test "held-back hours are short above the headroom, and overloaded above capacity" with scenarios {
-  with_tool(() => {
+  with_inputs(day_and_night(), () => {
     expect section("HELD").contains("0 of 2 servers would") and section("SERVERS") == ""
     expect section("HELD", "--check-weeks 0").contains("None were held back")
 
-    write_file("history", three_weeks([
+    write_history(three_weeks([
       ("web", 168, "1.001,1"),
       ("mirror", 200, "4,8"),
       ("mirror", 335, "5,1"),
@@ -458,18 +450,17 @@ test "held-back hours are short above the headroom, and overloaded above capacit
 }
 
 test "a missing reading can't hide growth in the held-back weeks" with scenarios {
-  with_tool(() => {
-    write_file("history", three_weeks([("mirror", 200, "4.5,1"), ("mirror", 224, ",1")]))
+  with_inputs(day_and_night([("mirror", 200, "4.5,1"), ("mirror", 224, ",1")]), () => {
     expect section("SERVERS")
       .ends_with("2      2           0          1  2026-03-10 08:00  90.0%  4.500 of 5 cores")
   })
 }
 
 test "services with missing readings are listed, with the least measured first" with scenarios {
-  with_tool(() => {
+  with_inputs(day_and_night(), () => {
     expect section("MISSING") == "MISSING READINGS\nNone."
 
-    write_file("history", three_weeks([("web", 0, ","), ("web", 167, "1,"), ("batch", 168, ",1")]))
+    write_history(three_weeks([("web", 0, ","), ("web", 167, "1,"), ("batch", 168, ",1")]))
     expect section("MISSING") == """
       MISSING READINGS
       Each counts as at least the service's highest reading at that time of day.
@@ -481,8 +472,8 @@ test "services with missing readings are listed, with the least measured first" 
 }
 
 test "held-back weeks that were hardly measured say so" with scenarios {
-  with_tool(() => {
-    write_file("history", three_weeks() + "web,2026-04-05T23:00:00Z,1,1")
+  rows = three_weeks() + "web,2026-04-05T23:00:00Z,1,1"
+  with_inputs(Inputs { ..day_and_night(), rows }, () => {
     expect section("HELD", "--check-weeks 4").contains("50.0% of those service-hours lacked")
   })
 }
@@ -491,7 +482,7 @@ const hosting_heading: Text = "service,server,size\n"
 
 test "a saved plan has a row for each service, and the report is the same" with scenarios {
   rows = two_hours(["web", `"the ""old"" portal"`, `"tax, customs"`])
-  with_history(rows, "\"tax, customs\",web\n", () => {
+  with_inputs(Inputs { rows, prices: roomy_sizes, apart: "\"tax, customs\",web\n" }, () => {
     unsaved = run_command("{files} --check-weeks 0")
     expect run_command("{files} --check-weeks 0 --save plan") == unsaved
     expect read_file("plan")
@@ -502,7 +493,7 @@ test "a saved plan has a row for each service, and the report is the same" with 
 
 test "the saved file is untouched if there's no plan" with scenarios {
   (options, exit_code) = each(("--headroom 99", 1), ("--check-weeks 3", 2))
-  with_tool(() => {
+  with_inputs(day_and_night(), () => {
     write_file("plan", "earlier")
     expect run_command("{files} {options} --save plan").exit_code == exit_code
     expect read_file("plan") == "earlier"
@@ -511,7 +502,7 @@ test "the saved file is untouched if there's no plan" with scenarios {
 
 test "a plan isn't saved in a missing folder, or over a file that it's made from" with scenarios {
   needed = each("history", "prices", "apart")
-  with_tool(() => {
+  with_inputs(day_and_night(), () => {
     expect run_command("{files} --save nowhere/plan")
       == refusal(3, "the plan couldn't be saved: nowhere/plan: no such file or folder")
 
@@ -522,14 +513,13 @@ test "a plan isn't saved in a missing folder, or over a file that it's made from
 }
 
 test "the saved file is replaced whole or not at all, whatever fails" with scenarios {
-  with_history(two_hours(["a", "b"]), "", () => {
+  with_inputs(Inputs { rows: two_hours(["a", "b"]) }, () => {
     write_file("plan", "earlier")
     scenarios.check_all_or_nothing("{files} --check-weeks 0 --save plan")
   })
 }
 
-const three_sizes: Text =
-  "size,cpu,memory,price\nsmall,4,16,140\nmedium,8,32,270\nlarge,16,64,530\n"
+const tied_sizes = three_sizes + "medium-b,8,32,270\n"
 
 const from_today = "{files} --check-weeks 0 --current current"
 
@@ -540,21 +530,13 @@ fn using(name: Str, cores: Str) -> Text {
   rows
 }
 
-fn with_today(rows: Str, apart: Str, today: Str, scene: fn()) {
-  with_history(rows, apart, () => {
-    write_file("prices", three_sizes)
-    write_file("current", hosting_heading + today)
-    scene()
-  })
-}
-
 test "a plan from today's hosting lists its changes, and given back has none" with scenarios {
   rows = using("backup", "5 0.5 0.5")
     + using("office", "0.5 5 0.5")
     + using("portal", "0.5 0.5 4")
     + using("wiki", "1 1 1")
   today = "portal,web,large\noffice,desk,large\nbackup,vault,medium\nwiki,misc,medium\n"
-  with_today(rows, "wiki,portal\n", today, () => {
+  with_inputs(Inputs { rows, apart: "wiki,portal\n", current: hosting_heading + today }, () => {
     expect run_command("{from_today} --save current").stdout == """
       Planned on  2026-03-02 00:00 to 2026-03-02 02:00 UTC (3 hours)
       Headroom    20% of each server's processor and memory
@@ -633,7 +615,7 @@ test "a plan from today's hosting lists its changes, and given back has none" wi
   })
 }
 
-fn with_two_evictions(scene: fn()) {
+fn two_evictions() -> Inputs {
   rows = using("archive", "8 1")
     + using("billing", "6 1")
     + using("census", "1 2")
@@ -646,12 +628,16 @@ fn with_two_evictions(scene: fn()) {
     billing,main,large
     archive,main,large
     """
-  with_today(rows, "payroll,public,archive\nbilling,payroll\n", today, scene)
+  Inputs {
+    rows,
+    apart: "payroll,public,archive\nbilling,payroll\n",
+    current: hosting_heading + today,
+  }
 }
 
 test "evicted services get servers with unused names, and may cost extra" with scenarios {
   limit = each("", "--max-moves 2")
-  with_two_evictions(() => {
+  with_inputs(two_evictions(), () => {
     expect run_command("{from_today} {limit}").stdout == """
       Planned on  2026-03-02 00:00 to 2026-03-02 01:00 UTC (2 hours)
       Headroom    20% of each server's processor and memory
@@ -698,7 +684,8 @@ test "evicted services get servers with unused names, and may cost extra" with s
 
 test "bad hosting is blamed on its file" with scenarios {
   today = "backup,vault,medium\noffice,desk,medium\nledger,desk,medium\n"
-  with_today(using("backup", "5 0.5") + using("office", "0.5 5"), "", today, () => {
+  rows = using("backup", "5 0.5") + using("office", "0.5 5")
+  with_inputs(Inputs { rows, current: hosting_heading + today }, () => {
     expect run_command(from_today) == refusal(2, "current: line 4: ledger isn't in the history")
 
     write_file("current", hosting_heading + "backup,vault,medium\noffice,vault,large\n")
@@ -708,7 +695,7 @@ test "bad hosting is blamed on its file" with scenarios {
 }
 
 test "if nothing is hosted today, every service is new and none moves" with scenarios {
-  with_today(using("wiki", "1"), "", "", () => {
+  with_inputs(Inputs { rows: using("wiki", "1"), current: hosting_heading }, () => {
     text = run_command(from_today).stdout
     expect text.contains("\nToday       0 servers, 0.00 a month\n")
     expect text.contains("\nExtra       140.00 a month\nMoves       0 services\n")
@@ -729,7 +716,7 @@ test "the best merge that fits within the limit on moves is taken" with scenario
     chat,east,small
     mail,annex,small
     """
-  with_today(rows.join(""), "", today, () => {
+  with_inputs(Inputs { rows: rows.join(""), current: hosting_heading + today }, () => {
     expect run_command("{from_today} --max-moves 1").stdout == """
       Planned on  2026-03-02 00:00 to 2026-03-02 01:00 UTC (2 hours)
       Headroom    20% of each server's processor and memory
@@ -774,8 +761,8 @@ test "the best merge that fits within the limit on moves is taken" with scenario
 test "a server keeps its size in a tie, and its name in the held-back weeks" with scenarios {
   rows =
     using("forms", "5 ".repeat(102) + "7" + " 5".repeat(67)) + using("search", "3.5 ".repeat(170))
-  with_today(rows, "", "forms,7,medium-b\nsearch,rack 12,small\n", () => {
-    write_file("prices", three_sizes + "medium-b,8,32,270\n")
+  current = hosting_heading + "forms,7,medium-b\nsearch,rack 12,small\n"
+  with_inputs(Inputs { rows, prices: tied_sizes, current }, () => {
     expect run_command("{files} --check-weeks 1 --current current --max-moves 0").stdout == """
       Planned on  2026-03-02 00:00 to 2026-03-02 01:00 UTC (2 hours)
       Headroom    20% of each server's processor and memory
@@ -823,7 +810,7 @@ test "a server keeps its size in a tie, and its name in the held-back weeks" wit
 }
 
 test "there's no plan if the evictions alone are over the limit" with scenarios {
-  with_two_evictions(() => {
+  with_inputs(two_evictions(), () => {
     before = read_file("current")
     expect run_command("{from_today} --max-moves 1 --save current") == refusal(
       1,
@@ -834,7 +821,7 @@ test "there's no plan if the evictions alone are over the limit" with scenarios 
 }
 
 test "a limit on moves needs today's hosting, and isn't negative" with scenarios {
-  with_two_evictions(() => {
+  with_inputs(two_evictions(), () => {
     expect run_command("{files} --check-weeks 0 --max-moves 5")
       == refusal(2, "--max-moves needs --current (see --help)")
     expect run_command("{from_today} --max-moves -1").exit_code == 2
@@ -862,8 +849,8 @@ test "the moves listed are those made, within the limit, and a saved plan is set
 
   limit: Int? = if Sim.below(2) == 0 { none } else { Sim.below(5) }
   option = limit.map(most => "--max-moves {most}") else ""
-  with_today(rows, "a,b\nc,d,g\n", today, () => {
-    write_file("prices", three_sizes + "medium-b,8,32,270\n")
+  current = hosting_heading + today
+  with_inputs(Inputs { rows, prices: tied_sizes, apart: "a,b\nc,d,g\n", current }, () => {
     outcome = run_command("{from_today} {option} --save current")
     if outcome.exit_code == 1 and limit is some(most) {
       unlimited = table_in(run_command(from_today).stdout, "MOVES")
@@ -886,22 +873,16 @@ test "the moves listed are those made, within the limit, and a saved plan is set
 
 const pins_heading: Text = "service,server,size,pinned\n"
 
-fn with_pins(rows: Str, apart: Str, today: Str, scene: fn()) {
-  with_history(rows, apart, () => {
-    write_file(
-      "prices",
-      "size,cpu,memory,price\nsmall,5,20,100\nmedium,10,40,180\nlarge,20,80,380\n",
-    )
-    write_file("current", pins_heading + today)
-    scene()
-  })
+fn pinning(rows: Str, today: Str, apart: Str = "") -> Inputs {
+  prices = "size,cpu,memory,price\nsmall,5,20,100\nmedium,10,40,180\nlarge,20,80,380\n"
+  Inputs { rows, prices, apart, current: pins_heading + today }
 }
 
 test "there's no plan if the services pinned to a server can't share it" with scenarios {
   limit = each("", "--max-moves 0")
   rows = using("archive", "9") + using("portal", "3") + using("vault", "5")
   today = "vault,rack-1,large,yes\nportal,rack-1,large,yes\narchive,rack-1,large,yes\n"
-  with_pins(rows, "", today, () => {
+  with_inputs(pinning(rows, today), () => {
     expect run_command("{from_today} {limit} --save current") == refusal(
       1,
       "vault is pinned to rack-1 with archive, portal, but no server size leaves 20% headroom for them together",
@@ -921,7 +902,7 @@ fn in_turn() -> Text {
 
 test "more services move to join a pinned one, and the saved plan keeps its pin" with scenarios {
   today = "batch,rack-1,small,\nmail,rack-1,small,no\npayroll,rack-2,small,yes\n"
-  with_pins(in_turn(), "", today, () => {
+  with_inputs(pinning(in_turn(), today), () => {
     expect run_command("{from_today} --save plan").stdout == """
       Planned on  2026-03-02 00:00 to 2026-03-02 02:00 UTC (3 hours)
       Headroom    20% of each server's processor and memory
@@ -996,7 +977,7 @@ test "more services move to join a pinned one, and the saved plan keeps its pin"
 
 test "the moves to join a pinned service count towards the limit" with scenarios {
   today = "batch,rack-1,small,\nmail,rack-1,small,\npayroll,rack-2,small,yes\n"
-  with_pins(in_turn(), "", today, () => {
+  with_inputs(pinning(in_turn(), today), () => {
     expect run_command("{from_today} --max-moves 1").stdout == """
       Planned on  2026-03-02 00:00 to 2026-03-02 02:00 UTC (3 hours)
       Headroom    20% of each server's processor and memory
@@ -1036,7 +1017,7 @@ test "the moves to join a pinned service count towards the limit" with scenarios
 
 test "servers with pinned services don't merge, but are resized and take others" with scenarios {
   rows = using("batch", "0.2 0.2 3") + using("mail", "3 0.2 0.2") + using("search", "3 0.2 0.2")
-  with_pins(rows, "", "batch,rack-1,large,YES\nmail,rack-2,small, Yes \n", () => {
+  with_inputs(pinning(rows, "batch,rack-1,large,YES\nmail,rack-2,small, Yes \n"), () => {
     expect run_command(from_today).stdout == """
       Planned on  2026-03-02 00:00 to 2026-03-02 02:00 UTC (3 hours)
       Headroom    20% of each server's processor and memory
@@ -1087,7 +1068,7 @@ test "a pinned service stays, and evicts one that's earlier by name" with scenar
     portal,rack-2,medium,
     vault,rack-2,medium,yes
     """
-  with_pins(rows, "portal,vault\n", today, () => {
+  with_inputs(pinning(rows, today, apart: "portal,vault\n"), () => {
     expect run_command("{from_today} --max-moves 2").stdout == """
       Planned on  2026-03-02 00:00 to 2026-03-02 02:00 UTC (3 hours)
       Headroom    20% of each server's processor and memory
@@ -1133,7 +1114,7 @@ test "a pinned service stays, and evicts one that's earlier by name" with scenar
 
 test "a column that pins nothing is still reported and saved" with scenarios {
   today = "batch,rack-1,small,\nmail,rack-1,small,No\npayroll,rack-2,small,\n"
-  with_pins(in_turn(), "", today, () => {
+  with_inputs(pinning(in_turn(), today), () => {
     expect run_command("{from_today} --save plan").stdout == """
       Planned on  2026-03-02 00:00 to 2026-03-02 02:00 UTC (3 hours)
       Headroom    20% of each server's processor and memory
@@ -1175,7 +1156,7 @@ test "a column that pins nothing is still reported and saved" with scenarios {
 
 test "a pin that's neither yes nor no is refused, with its service" with scenarios {
   today = "batch,rack-1,small,\nmail,rack-1,small,\npayroll,rack-2,small,maybe\n"
-  with_pins(in_turn(), "", today, () => {
+  with_inputs(pinning(in_turn(), today), () => {
     expect run_command(from_today)
       == refusal(2, `current: line 4: pinned must be yes, no or empty for payroll, not "maybe"`)
   })
@@ -1193,7 +1174,7 @@ test "a saved plan has just today's pins, each where it was, and is settled" (_r
     if pin == "yes" { pins.push("{name} {server.cut(',').0}") }
   }
 
-  with_pins(rows, "a,b\nc,d,g\n", today, () => {
+  with_inputs(pinning(rows, today, apart: "a,b\nc,d,g\n"), () => {
     outcome = run_command("{from_today} --save current")
     if outcome.stderr.contains(" is pinned to ") {
       expect outcome.exit_code == 1 and read_file("current") == pins_heading + today
@@ -1210,11 +1191,8 @@ test "a saved plan has just today's pins, each where it was, and is settled" (_r
 const two_small = "batch,r1,small,no\npayroll,r2,small,yes\n"
 
 // `batch` and `payroll` fit one small server, and would take r1 but for a pin.
-fn with_hosting(today: Str, scene: fn()) {
-  with_today(using("batch", "1 2") + using("payroll", "2 1"), "", "", () => {
-    write_file("current", today)
-    scene()
-  })
+fn batch_and_payroll(current: Text? = none) -> Inputs {
+  Inputs { rows: using("batch", "1 2") + using("payroll", "2 1"), current }
 }
 
 test "a heading that's nearly pinned is refused, and named" with scenarios {
@@ -1225,7 +1203,7 @@ test "a heading that's nearly pinned is refused, and named" with scenarios {
     ("Is_Pinned", "Is_Pinned"),
   )
   today = "service,server,size,{written}\n{two_small}"
-  with_hosting(today, () => {
+  with_inputs(batch_and_payroll(today), () => {
     expect run_command("{from_today} --save current") == refusal(
       2,
       "current: line 1: there's no column named pinned, so any pins under \"{shown}\" would be lost",
@@ -1242,7 +1220,7 @@ fn would_lose(file: Str, columns: Str) -> CommandResult {
 
 test "a plan isn't saved over hosting that has other columns, but is saved beside it"
     with scenarios {
-  with_hosting(licensed, () => {
+  with_inputs(batch_and_payroll(licensed), () => {
     expect run_command("{from_today} --save current")
       == would_lose("current", `"pinned by", "licence"`)
     expect read_file("current") == licensed
@@ -1253,7 +1231,7 @@ test "a plan isn't saved over hosting that has other columns, but is saved besid
 }
 
 test "forgetting --current doesn't erase the pins" with scenarios {
-  with_hosting(pins_heading + two_small, () => {
+  with_inputs(batch_and_payroll(pins_heading + two_small), () => {
     expect run_command("{files} --check-weeks 0 --save current")
       == would_lose("current", `"pinned"`)
     expect read_file("current") == pins_heading + two_small
@@ -1296,7 +1274,7 @@ test "a save keeps each named column, or is refused and names those at risk" (_r
     with scenarios {
   old_text = any_hosting_header()
   current = sim.one_of(["", "--current current", "--current unpinned"])
-  with_hosting(pins_heading + two_small, () => {
+  with_inputs(batch_and_payroll(pins_heading + two_small), () => {
     write_file("unpinned", hosting_heading)
     write_file("plan", old_text)
     expect run_command("{files} --check-weeks 0 {current} --save fresh").exit_code == 0
@@ -1324,7 +1302,7 @@ test "hosting keeps its columns even if --current couldn't read it" with scenari
     (concat(["service,server,size,5\" bay"]), `"5" bay"`),
     (concat(["\"two\nlines\", \"service\", \"server\", \"size\""]), `"two<U+000A>lines"`),
   )
-  with_hosting("", () => {
+  with_inputs(batch_and_payroll(), () => {
     write_file("plan", damaged)
     expect run_command("{files} --check-weeks 0 --save plan") == would_lose("plan", named)
     expect scenarios.read_file_bytes("plan") == damaged
@@ -1339,7 +1317,7 @@ test "a file that isn't hosting is replaced" with scenarios {
     concat(["notes\nservice,server,size,licence\n"]),
     concat(["\"service,server,size,licence\n"]),
   )
-  with_hosting("", () => {
+  with_inputs(batch_and_payroll(), () => {
     write_file("plan", other)
     expect run_command("{files} --check-weeks 0 --save plan").exit_code == 0
     expect read_file("plan") == hosting_heading + "batch,1,small\npayroll,1,small\n"
@@ -1347,8 +1325,7 @@ test "a file that isn't hosting is replaced" with scenarios {
 }
 
 test "a price with a point for thousands is refused" with scenarios {
-  with_hosting("", () => {
-    write_file("prices", three_sizes + "huge,32,128,1.040\n")
+  with_inputs(Inputs { ..batch_and_payroll(), prices: three_sizes + "huge,32,128,1.040\n" }, () => {
     expect run_command("{files} --check-weeks 0") == refusal(
       2,
       "prices: line 5: price must be from 0 to 10000000000, with at most two decimal places",
@@ -1357,7 +1334,7 @@ test "a price with a point for thousands is refused" with scenarios {
 }
 
 test "one refusal names the services with no readings and those too large" with scenarios {
-  with_today(row("dark", 0, ",1") + row("warehouse", 0, "99,1"), "", "", () => {
+  with_inputs(Inputs { rows: row("dark", 0, ",1") + row("warehouse", 0, "99,1") }, () => {
     expect run_command("{files} --check-weeks 0") == refusal(
       2,
       "history: the planning hours have no readings for dark (cpu), and no server size leaves 20% headroom for warehouse",
@@ -1379,8 +1356,7 @@ test "every service that can't be sized is named, for each of its reasons" (_run
     if cells.has("0.501") { too_large.push(name) }
   }
 
-  with_history(rows, "", () => {
-    write_file("prices", "size,cpu,memory,price\nonly,1,1,10\n")
+  with_inputs(Inputs { rows, prices: "size,cpu,memory,price\nonly,1,1,10\n" }, () => {
     write_file("plan", "earlier")
     outcome = run_command("{files} --check-weeks 1 --headroom 50 --save plan")
     no_readings = "history: the planning hours have no readings for {unmeasured.join(", ")}"
