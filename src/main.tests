@@ -7,6 +7,7 @@ import server/scenarios { CommandResult, read_file, run_command, write_file }
 
 const files = "history --prices prices --apart apart"
 
+// The usual price list. Any other size is named for its cores, so that a name has one meaning.
 const three_sizes: Text =
   "size,cpu,memory,price\nsmall,4,16,140\nmedium,8,32,270\nlarge,16,64,530\n"
 
@@ -52,12 +53,12 @@ fn three_weeks(changes: [(Str, Int, Str)] = []) -> Text {
 fn day_and_night(changes: [(Str, Int, Str)] = []) -> Inputs {
   Inputs {
     rows: three_weeks(changes),
-    prices: "size,cpu,memory,price\nsmall,5,10,100\nlarge,10,20,1200.50\n",
+    prices: "size,cpu,memory,price\n5-core,5,10,100\n10-core,10,20,1200.50\n",
     apart: "batch,mirror\n",
   }
 }
 
-const roomy_sizes: Text = "size,cpu,memory,price\nmedium,10,32,100.00\nlarge,20,64,190.00\n"
+const roomy_sizes: Text = "size,cpu,memory,price\n10-core,10,32,100.00\n20-core,20,64,190.00\n"
 
 fn refusal(exit_code: u8, message: Str) -> CommandResult {
   CommandResult { exit_code, stderr: "canshare: {message}\n" }
@@ -83,9 +84,9 @@ test "a day service and a night service share, unless they must stay apart" with
       """
     expect section("HOSTING") == """
       HOSTING PLAN
-      Server  Size    Price  Peak cores  Peak GiB  Services
-           1  small  100.00       3.500     3.000  batch, web
-           2  small  100.00       3.000     2.000  mirror
+      Server  Size     Price  Peak cores  Peak GiB  Services
+           1  5-core  100.00       3.500     3.000  batch, web
+           2  5-core  100.00       3.000     2.000  mirror
       """
   })
 }
@@ -113,7 +114,7 @@ test "a gap in the middle of a one-off peak isn't idle" with scenarios {
 
   with_inputs(Inputs { rows, prices: roomy_sizes }, () => {
     expect section("HOSTING", "--check-weeks 0")
-      .ends_with("\n     1  large  190.00      14.000     4.000  backup, payroll")
+      .ends_with("\n     1  20-core  190.00      14.000     4.000  backup, payroll")
     expect section("TIGHTEST", "--check-weeks 0")
       .ends_with("2026-03-09 03:00  70.0%  14.000 of 20 cores")
   })
@@ -142,7 +143,7 @@ test "a gap counts as the lower of the readings around it, in each resource" wit
 
   with_inputs(Inputs { rows, prices: roomy_sizes }, () => {
     expect section("HOSTING", "--check-weeks 0")
-      .ends_with("\n     1  large  190.00      11.000    20.000  backup, payroll")
+      .ends_with("\n     1  20-core  190.00      11.000    20.000  backup, payroll")
   })
 }
 
@@ -160,7 +161,7 @@ test "only a held-back gap goes by readings on both sides of the planning's end"
 
   with_inputs(Inputs { rows, prices: roomy_sizes }, () => {
     expect section("HOSTING", "--check-weeks 1")
-      .ends_with("\n     1  medium  100.00       7.050     4.000  backup, payroll")
+      .ends_with("\n     1  10-core  100.00       7.050     4.000  backup, payroll")
     expect section("SERVERS", "--check-weeks 1")
       .ends_with("1      1           1          1  2026-03-09 04:00  140.0%  14.000 of 10 cores")
   })
@@ -338,8 +339,8 @@ test "a name with a comma or a quote can't look like two services" with scenario
   rows = two_hours([`"tax, customs"`, `"the ""old"" portal"`, "web"])
   with_inputs(Inputs { rows, prices: roomy_sizes, apart: "\"tax, customs\",web\n,\n" }, () => {
     expect section("HOSTING", "--check-weeks 0").lines()[2..] == [
-      `     1  medium  100.00       4.000     8.000  "tax, customs", "the ""old"" portal"`,
-      `     2  medium  100.00       2.000     4.000  web`,
+      `     1  10-core  100.00       4.000     8.000  "tax, customs", "the ""old"" portal"`,
+      `     2  10-core  100.00       2.000     4.000  web`,
     ]
     expect section("Planned", "--check-weeks 0").contains("\nKept apart  1 rule\n")
   })
@@ -487,7 +488,7 @@ test "a saved plan has a row for each service, and the report is the same" with 
     expect run_command("{files} --check-weeks 0 --save plan") == unsaved
     expect read_file("plan")
       == hosting_heading
-        + "\"tax, customs\",1,medium\n\"the \"\"old\"\" portal\",1,medium\nweb,2,medium\n"
+        + "\"tax, customs\",1,10-core\n\"the \"\"old\"\" portal\",1,10-core\nweb,2,10-core\n"
   })
 }
 
@@ -874,14 +875,14 @@ test "the moves listed are those made, within the limit, and a saved plan is set
 const pins_heading: Text = "service,server,size,pinned\n"
 
 fn pinning(rows: Str, today: Str, apart: Str = "") -> Inputs {
-  prices = "size,cpu,memory,price\nsmall,5,20,100\nmedium,10,40,180\nlarge,20,80,380\n"
+  prices = "size,cpu,memory,price\n5-core,5,20,100\n10-core,10,40,180\n20-core,20,80,380\n"
   Inputs { rows, prices, apart, current: pins_heading + today }
 }
 
 test "there's no plan if the services pinned to a server can't share it" with scenarios {
   limit = each("", "--max-moves 0")
   rows = using("archive", "9") + using("portal", "3") + using("vault", "5")
-  today = "vault,rack-1,large,yes\nportal,rack-1,large,yes\narchive,rack-1,large,yes\n"
+  today = "vault,rack-1,20-core,yes\nportal,rack-1,20-core,yes\narchive,rack-1,20-core,yes\n"
   with_inputs(pinning(rows, today), () => {
     expect run_command("{from_today} {limit} --save current") == refusal(
       1,
@@ -901,7 +902,7 @@ fn in_turn() -> Text {
 }
 
 test "more services move to join a pinned one, and the saved plan keeps its pin" with scenarios {
-  today = "batch,rack-1,small,\nmail,rack-1,small,no\npayroll,rack-2,small,yes\n"
+  today = "batch,rack-1,5-core,\nmail,rack-1,5-core,no\npayroll,rack-2,5-core,yes\n"
   with_inputs(pinning(in_turn(), today), () => {
     expect run_command("{from_today} --save plan").stdout == """
       Planned on  2026-03-02 00:00 to 2026-03-02 02:00 UTC (3 hours)
@@ -915,8 +916,8 @@ test "more services move to join a pinned one, and the saved plan keeps its pin"
       Moves       2 services
 
       HOSTING PLAN
-      Server  Size    Price  Peak cores  Peak GiB  Services
-      rack-2  small  100.00       3.400     6.000  batch, mail, payroll
+      Server  Size     Price  Peak cores  Peak GiB  Services
+      rack-2  5-core  100.00       3.400     6.000  batch, mail, payroll
 
       MOVES
       Service  From    To      Why
@@ -924,8 +925,8 @@ test "more services move to join a pinned one, and the saved plan keeps its pin"
       mail     rack-1  rack-2  saving
 
       SERVER CHANGES
-      Server  From   To
-      rack-1  small  -
+      Server  From    To
+      rack-1  5-core  -
 
       TIGHTEST HOURS
       Server  Hour               Full  Demand
@@ -939,7 +940,7 @@ test "more services move to join a pinned one, and the saved plan keeps its pin"
 
       """
     expect read_file("plan")
-      == pins_heading + "batch,rack-2,small,no\nmail,rack-2,small,no\npayroll,rack-2,small,yes\n"
+      == pins_heading + "batch,rack-2,5-core,no\nmail,rack-2,5-core,no\npayroll,rack-2,5-core,yes\n"
     expect run_command("{files} --check-weeks 0 --current plan").stdout == """
       Planned on  2026-03-02 00:00 to 2026-03-02 02:00 UTC (3 hours)
       Headroom    20% of each server's processor and memory
@@ -952,8 +953,8 @@ test "more services move to join a pinned one, and the saved plan keeps its pin"
       Moves       0 services
 
       HOSTING PLAN
-      Server  Size    Price  Peak cores  Peak GiB  Services
-      rack-2  small  100.00       3.400     6.000  batch, mail, payroll
+      Server  Size     Price  Peak cores  Peak GiB  Services
+      rack-2  5-core  100.00       3.400     6.000  batch, mail, payroll
 
       MOVES
       None.
@@ -976,7 +977,7 @@ test "more services move to join a pinned one, and the saved plan keeps its pin"
 }
 
 test "the moves to join a pinned service count towards the limit" with scenarios {
-  today = "batch,rack-1,small,\nmail,rack-1,small,\npayroll,rack-2,small,yes\n"
+  today = "batch,rack-1,5-core,\nmail,rack-1,5-core,\npayroll,rack-2,5-core,yes\n"
   with_inputs(pinning(in_turn(), today), () => {
     expect run_command("{from_today} --max-moves 1").stdout == """
       Planned on  2026-03-02 00:00 to 2026-03-02 02:00 UTC (3 hours)
@@ -990,9 +991,9 @@ test "the moves to join a pinned service count towards the limit" with scenarios
       Moves       0 services
 
       HOSTING PLAN
-      Server  Size    Price  Peak cores  Peak GiB  Services
-      rack-1  small  100.00       3.200     4.000  batch, mail
-      rack-2  small  100.00       3.000     2.000  payroll
+      Server  Size     Price  Peak cores  Peak GiB  Services
+      rack-1  5-core  100.00       3.200     4.000  batch, mail
+      rack-2  5-core  100.00       3.000     2.000  payroll
 
       MOVES
       None.
@@ -1017,7 +1018,7 @@ test "the moves to join a pinned service count towards the limit" with scenarios
 
 test "servers with pinned services don't merge, but are resized and take others" with scenarios {
   rows = using("batch", "0.2 0.2 3") + using("mail", "3 0.2 0.2") + using("search", "3 0.2 0.2")
-  with_inputs(pinning(rows, "batch,rack-1,large,YES\nmail,rack-2,small, Yes \n"), () => {
+  with_inputs(pinning(rows, "batch,rack-1,20-core,YES\nmail,rack-2,5-core, Yes \n"), () => {
     expect run_command(from_today).stdout == """
       Planned on  2026-03-02 00:00 to 2026-03-02 02:00 UTC (3 hours)
       Headroom    20% of each server's processor and memory
@@ -1030,17 +1031,17 @@ test "servers with pinned services don't merge, but are resized and take others"
       Moves       0 services
 
       HOSTING PLAN
-      Server  Size    Price  Peak cores  Peak GiB  Services
-      rack-1  small  100.00       3.200     4.000  batch, search
-      rack-2  small  100.00       3.000     2.000  mail
+      Server  Size     Price  Peak cores  Peak GiB  Services
+      rack-1  5-core  100.00       3.200     4.000  batch, search
+      rack-2  5-core  100.00       3.000     2.000  mail
 
       MOVES
       Service  From  To      Why
       search   -     rack-1  new
 
       SERVER CHANGES
-      Server  From   To
-      rack-1  large  small
+      Server  From     To
+      rack-1  20-core  5-core
 
       TIGHTEST HOURS
       Server  Hour               Full  Demand
@@ -1063,10 +1064,10 @@ test "a pinned service stays, and evicts one that's earlier by name" with scenar
     + using("vault", "3 3 3")
     + using("warehouse", "14 14 14")
   today = """
-    archive,rack-1,large,
-    warehouse,rack-1,large,yes
-    portal,rack-2,medium,
-    vault,rack-2,medium,yes
+    archive,rack-1,20-core,
+    warehouse,rack-1,20-core,yes
+    portal,rack-2,10-core,
+    vault,rack-2,10-core,yes
     """
   with_inputs(pinning(rows, today, apart: "portal,vault\n"), () => {
     expect run_command("{from_today} --max-moves 2").stdout == """
@@ -1081,10 +1082,10 @@ test "a pinned service stays, and evicts one that's earlier by name" with scenar
       Moves       2 services
 
       HOSTING PLAN
-      Server  Size    Price  Peak cores  Peak GiB  Services
-      new-1   large  380.00      12.000     4.000  archive, portal
-      rack-2  small  100.00       3.000     2.000  vault
-      rack-1  large  380.00      14.000     2.000  warehouse
+      Server  Size      Price  Peak cores  Peak GiB  Services
+      new-1   20-core  380.00      12.000     4.000  archive, portal
+      rack-2  5-core   100.00       3.000     2.000  vault
+      rack-1  20-core  380.00      14.000     2.000  warehouse
 
       MOVES
       Service  From    To     Why
@@ -1092,9 +1093,9 @@ test "a pinned service stays, and evicts one that's earlier by name" with scenar
       portal   rack-2  new-1  apart
 
       SERVER CHANGES
-      Server  From    To
-      new-1   -       large
-      rack-2  medium  small
+      Server  From     To
+      new-1   -        20-core
+      rack-2  10-core  5-core
 
       TIGHTEST HOURS
       Server  Hour               Full  Demand
@@ -1113,7 +1114,7 @@ test "a pinned service stays, and evicts one that's earlier by name" with scenar
 }
 
 test "a column that pins nothing is still reported and saved" with scenarios {
-  today = "batch,rack-1,small,\nmail,rack-1,small,No\npayroll,rack-2,small,\n"
+  today = "batch,rack-1,5-core,\nmail,rack-1,5-core,No\npayroll,rack-2,5-core,\n"
   with_inputs(pinning(in_turn(), today), () => {
     expect run_command("{from_today} --save plan").stdout == """
       Planned on  2026-03-02 00:00 to 2026-03-02 02:00 UTC (3 hours)
@@ -1127,16 +1128,16 @@ test "a column that pins nothing is still reported and saved" with scenarios {
       Moves       1 service
 
       HOSTING PLAN
-      Server  Size    Price  Peak cores  Peak GiB  Services
-      rack-1  small  100.00       3.400     6.000  batch, mail, payroll
+      Server  Size     Price  Peak cores  Peak GiB  Services
+      rack-1  5-core  100.00       3.400     6.000  batch, mail, payroll
 
       MOVES
       Service  From    To      Why
       payroll  rack-2  rack-1  saving
 
       SERVER CHANGES
-      Server  From   To
-      rack-2  small  -
+      Server  From    To
+      rack-2  5-core  -
 
       TIGHTEST HOURS
       Server  Hour               Full  Demand
@@ -1150,12 +1151,12 @@ test "a column that pins nothing is still reported and saved" with scenarios {
 
       """
     expect read_file("plan")
-      == pins_heading + "batch,rack-1,small,no\nmail,rack-1,small,no\npayroll,rack-1,small,no\n"
+      == pins_heading + "batch,rack-1,5-core,no\nmail,rack-1,5-core,no\npayroll,rack-1,5-core,no\n"
   })
 }
 
 test "a pin that's neither yes nor no is refused, with its service" with scenarios {
-  today = "batch,rack-1,small,\nmail,rack-1,small,\npayroll,rack-2,small,maybe\n"
+  today = "batch,rack-1,5-core,\nmail,rack-1,5-core,\npayroll,rack-2,5-core,maybe\n"
   with_inputs(pinning(in_turn(), today), () => {
     expect run_command(from_today)
       == refusal(2, `current: line 4: pinned must be yes, no or empty for payroll, not "maybe"`)
@@ -1164,7 +1165,7 @@ test "a pin that's neither yes nor no is refused, with its service" with scenari
 
 test "a saved plan has just today's pins, each where it was, and is settled" (_run: u8)
     with scenarios {
-  servers = ["west,large", "East,small", "NEW-1,medium", "new-3,small"]
+  servers = ["west,20-core", "East,5-core", "NEW-1,10-core", "new-3,5-core"]
   var rows = "", today = "", pins = List<Text>()
   for name in ["a", "b", "c", "d", "e", "f", "g"] {
     rows.add(using(name, List.filled_by(3, _ => sim.one_of(["0.5", "1", "3", "5", "9"])).join(" ")))
