@@ -72,6 +72,25 @@ fn section(title: Str, options: Str = "") -> Text {
     else "").trim_end()
 }
 
+// How a report ends if no weeks were held back, and no readings are missing.
+const usual_ending = """
+
+
+  HELD-BACK WEEKS
+  None were held back, so the plan hasn't been tried on other weeks.
+
+  MISSING READINGS
+  None.
+
+  """
+
+// Runs the command, expects the usual ending, and returns all of the report before that.
+fn short_report(arguments: Str) -> Text {
+  outcome = run_command(arguments)
+  expect outcome.exit_code == 0 and outcome.stderr == "" and outcome.stdout.ends_with(usual_ending)
+  outcome.stdout.trim_suffix(usual_ending)
+}
+
 test "a day service and a night service share, unless they must stay apart" with scenarios {
   with_inputs(day_and_night(), () => {
     expect section("Planned") == """
@@ -538,7 +557,7 @@ test "a plan from today's hosting lists its changes, and given back has none" wi
     + using("wiki", "1 1 1")
   today = "portal,web,large\noffice,desk,large\nbackup,vault,medium\nwiki,misc,medium\n"
   with_inputs(Inputs { rows, apart: "wiki,portal\n", current: hosting_heading + today }, () => {
-    expect run_command("{from_today} --save current").stdout == """
+    expect short_report("{from_today} --save current") == """
       Planned on  2026-03-02 00:00 to 2026-03-02 02:00 UTC (3 hours)
       Headroom    20% of each server's processor and memory
       Kept apart  1 rule
@@ -569,18 +588,11 @@ test "a plan from today's hosting lists its changes, and given back has none" wi
       Server  Hour               Full  Demand
       desk    2026-03-02 00:00  75.0%  6.000 of 8 cores
       misc    2026-03-02 00:00  25.0%  1.000 of 4 cores
-
-      HELD-BACK WEEKS
-      None were held back, so the plan hasn't been tried on other weeks.
-
-      MISSING READINGS
-      None.
-
       """
     expect read_file("current")
       == hosting_heading
         + "backup,desk,medium\noffice,desk,medium\nportal,desk,medium\nwiki,misc,small\n"
-    expect run_command(from_today).stdout == """
+    expect short_report(from_today) == """
       Planned on  2026-03-02 00:00 to 2026-03-02 02:00 UTC (3 hours)
       Headroom    20% of each server's processor and memory
       Kept apart  1 rule
@@ -605,13 +617,6 @@ test "a plan from today's hosting lists its changes, and given back has none" wi
       Server  Hour               Full  Demand
       desk    2026-03-02 00:00  75.0%  6.000 of 8 cores
       misc    2026-03-02 00:00  25.0%  1.000 of 4 cores
-
-      HELD-BACK WEEKS
-      None were held back, so the plan hasn't been tried on other weeks.
-
-      MISSING READINGS
-      None.
-
       """
   })
 }
@@ -639,7 +644,7 @@ fn two_evictions() -> Inputs {
 test "evicted services get servers with unused names, and may cost extra" with scenarios {
   limit = each("", "--max-moves 2")
   with_inputs(two_evictions(), () => {
-    expect run_command("{from_today} {limit}").stdout == """
+    expect short_report("{from_today} {limit}") == """
       Planned on  2026-03-02 00:00 to 2026-03-02 01:00 UTC (2 hours)
       Headroom    20% of each server's processor and memory
       Kept apart  2 rules
@@ -672,13 +677,6 @@ test "evicted services get servers with unused names, and may cost extra" with s
       new-3   2026-03-02 00:00  75.0%  3.000 of 4 cores
       main    2026-03-02 00:00  56.3%  9.000 of 16 cores
       New-1   2026-03-02 00:00  50.0%  2.000 of 4 cores
-
-      HELD-BACK WEEKS
-      None were held back, so the plan hasn't been tried on other weeks.
-
-      MISSING READINGS
-      None.
-
       """
   })
 }
@@ -718,7 +716,7 @@ test "the best merge that fits within the limit on moves is taken" with scenario
     mail,annex,small
     """
   with_inputs(Inputs { rows: rows.join(""), current: hosting_heading + today }, () => {
-    expect run_command("{from_today} --max-moves 1").stdout == """
+    expect short_report("{from_today} --max-moves 1") == """
       Planned on  2026-03-02 00:00 to 2026-03-02 01:00 UTC (2 hours)
       Headroom    20% of each server's processor and memory
       Kept apart  0 rules
@@ -748,13 +746,6 @@ test "the best merge that fits within the limit on moves is taken" with scenario
       east    2026-03-02 00:00  72.5%  2.900 of 4 cores
       south   2026-03-02 01:00  63.8%  10.200 of 16 cores
       north   2026-03-02 00:00  63.2%  10.100 of 16 cores
-
-      HELD-BACK WEEKS
-      None were held back, so the plan hasn't been tried on other weeks.
-
-      MISSING READINGS
-      None.
-
       """
   })
 }
@@ -904,7 +895,7 @@ fn in_turn() -> Text {
 test "more services move to join a pinned one, and the saved plan keeps its pin" with scenarios {
   today = "batch,rack-1,5-core,\nmail,rack-1,5-core,no\npayroll,rack-2,5-core,yes\n"
   with_inputs(pinning(in_turn(), today), () => {
-    expect run_command("{from_today} --save plan").stdout == """
+    expect short_report("{from_today} --save plan") == """
       Planned on  2026-03-02 00:00 to 2026-03-02 02:00 UTC (3 hours)
       Headroom    20% of each server's processor and memory
       Kept apart  0 rules
@@ -931,17 +922,10 @@ test "more services move to join a pinned one, and the saved plan keeps its pin"
       TIGHTEST HOURS
       Server  Hour               Full  Demand
       rack-2  2026-03-02 00:00  68.0%  3.400 of 5 cores
-
-      HELD-BACK WEEKS
-      None were held back, so the plan hasn't been tried on other weeks.
-
-      MISSING READINGS
-      None.
-
       """
     expect read_file("plan")
       == pins_heading + "batch,rack-2,5-core,no\nmail,rack-2,5-core,no\npayroll,rack-2,5-core,yes\n"
-    expect run_command("{files} --check-weeks 0 --current plan").stdout == """
+    expect short_report("{files} --check-weeks 0 --current plan") == """
       Planned on  2026-03-02 00:00 to 2026-03-02 02:00 UTC (3 hours)
       Headroom    20% of each server's processor and memory
       Kept apart  0 rules
@@ -965,13 +949,6 @@ test "more services move to join a pinned one, and the saved plan keeps its pin"
       TIGHTEST HOURS
       Server  Hour               Full  Demand
       rack-2  2026-03-02 00:00  68.0%  3.400 of 5 cores
-
-      HELD-BACK WEEKS
-      None were held back, so the plan hasn't been tried on other weeks.
-
-      MISSING READINGS
-      None.
-
       """
   })
 }
@@ -979,7 +956,7 @@ test "more services move to join a pinned one, and the saved plan keeps its pin"
 test "the moves to join a pinned service count towards the limit" with scenarios {
   today = "batch,rack-1,5-core,\nmail,rack-1,5-core,\npayroll,rack-2,5-core,yes\n"
   with_inputs(pinning(in_turn(), today), () => {
-    expect run_command("{from_today} --max-moves 1").stdout == """
+    expect short_report("{from_today} --max-moves 1") == """
       Planned on  2026-03-02 00:00 to 2026-03-02 02:00 UTC (3 hours)
       Headroom    20% of each server's processor and memory
       Kept apart  0 rules
@@ -1005,13 +982,6 @@ test "the moves to join a pinned service count towards the limit" with scenarios
       Server  Hour               Full  Demand
       rack-1  2026-03-02 00:00  64.0%  3.200 of 5 cores
       rack-2  2026-03-02 01:00  60.0%  3.000 of 5 cores
-
-      HELD-BACK WEEKS
-      None were held back, so the plan hasn't been tried on other weeks.
-
-      MISSING READINGS
-      None.
-
       """
   })
 }
@@ -1019,7 +989,7 @@ test "the moves to join a pinned service count towards the limit" with scenarios
 test "servers with pinned services don't merge, but are resized and take others" with scenarios {
   rows = using("batch", "0.2 0.2 3") + using("mail", "3 0.2 0.2") + using("search", "3 0.2 0.2")
   with_inputs(pinning(rows, "batch,rack-1,20-core,YES\nmail,rack-2,5-core, Yes \n"), () => {
-    expect run_command(from_today).stdout == """
+    expect short_report(from_today) == """
       Planned on  2026-03-02 00:00 to 2026-03-02 02:00 UTC (3 hours)
       Headroom    20% of each server's processor and memory
       Kept apart  0 rules
@@ -1047,13 +1017,6 @@ test "servers with pinned services don't merge, but are resized and take others"
       Server  Hour               Full  Demand
       rack-1  2026-03-02 00:00  64.0%  3.200 of 5 cores
       rack-2  2026-03-02 00:00  60.0%  3.000 of 5 cores
-
-      HELD-BACK WEEKS
-      None were held back, so the plan hasn't been tried on other weeks.
-
-      MISSING READINGS
-      None.
-
       """
   })
 }
@@ -1070,7 +1033,7 @@ test "a pinned service stays, and evicts one that's earlier by name" with scenar
     vault,rack-2,10-core,yes
     """
   with_inputs(pinning(rows, today, apart: "portal,vault\n"), () => {
-    expect run_command("{from_today} --max-moves 2").stdout == """
+    expect short_report("{from_today} --max-moves 2") == """
       Planned on  2026-03-02 00:00 to 2026-03-02 02:00 UTC (3 hours)
       Headroom    20% of each server's processor and memory
       Kept apart  1 rule
@@ -1102,13 +1065,6 @@ test "a pinned service stays, and evicts one that's earlier by name" with scenar
       rack-1  2026-03-02 00:00  70.0%  14.000 of 20 cores
       new-1   2026-03-02 00:00  60.0%  12.000 of 20 cores
       rack-2  2026-03-02 00:00  60.0%  3.000 of 5 cores
-
-      HELD-BACK WEEKS
-      None were held back, so the plan hasn't been tried on other weeks.
-
-      MISSING READINGS
-      None.
-
       """
   })
 }
@@ -1116,7 +1072,7 @@ test "a pinned service stays, and evicts one that's earlier by name" with scenar
 test "a column that pins nothing is still reported and saved" with scenarios {
   today = "batch,rack-1,5-core,\nmail,rack-1,5-core,No\npayroll,rack-2,5-core,\n"
   with_inputs(pinning(in_turn(), today), () => {
-    expect run_command("{from_today} --save plan").stdout == """
+    expect short_report("{from_today} --save plan") == """
       Planned on  2026-03-02 00:00 to 2026-03-02 02:00 UTC (3 hours)
       Headroom    20% of each server's processor and memory
       Kept apart  0 rules
@@ -1142,13 +1098,6 @@ test "a column that pins nothing is still reported and saved" with scenarios {
       TIGHTEST HOURS
       Server  Hour               Full  Demand
       rack-1  2026-03-02 00:00  68.0%  3.400 of 5 cores
-
-      HELD-BACK WEEKS
-      None were held back, so the plan hasn't been tried on other weeks.
-
-      MISSING READINGS
-      None.
-
       """
     expect read_file("plan")
       == pins_heading + "batch,rack-1,5-core,no\nmail,rack-1,5-core,no\npayroll,rack-1,5-core,no\n"
