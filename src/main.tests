@@ -828,21 +828,34 @@ fn table_in(text: Str, title: Str) -> List<List<Text>> {
   part.lines()[2..].map(line => line.words().map(word => "{word}"))
 }
 
-test "the moves listed are those made, within the limit, and a saved plan is settled" (_run: u8)
-    with scenarios {
-  servers = [("west", "large"), ("East", "small"), ("NEW-1", "medium-b"), ("new-3", "medium")]
-  var rows = "", today = "", before = Map<Text, Text>()
+// Seven services, of which today's hosting lists most, last first. Each row has the cells of one of
+// `servers`, and then any pin if the heading has that column.
+fn any_estate(prices: Str, heading: Str, servers: [Str; 4]) -> Inputs {
+  var rows = "", today = ""
   for name in ["a", "b", "c", "d", "e", "f", "g"] {
     rows.add(using(name, List.filled_by(3, _ => sim.one_of(["0.5", "1", "3", "5", "9"])).join(" ")))
-    (server, size) = servers.get(Sim.below(5)) else continue
-    today = "{name},{server},{size}\n{today}"
-    before[name] = server
+    server = servers.get(Sim.below(5)) else continue
+    pin = if heading == pins_heading { sim.one_of([",yes", ",no", ","]) } else { "" }
+    today = "{name},{server}{pin}\n{today}"
   }
 
+  Inputs { rows, prices, apart: "a,b\nc,d,g\n", current: heading + today }
+}
+
+// The rows of the file that --current reads, without its header.
+fn current_rows() -> List<List<Text>> { copy csv.rows(read_file("current") else "", ',')[1..] }
+
+fn expect_settled() {
+  expect run_command(from_today).stdout.contains("MOVES\nNone.\n\nSERVER CHANGES\nNone.\n")
+}
+
+test "the moves listed are those made, within the limit, and a saved plan is settled" (_run: u8)
+    with scenarios {
+  servers = ["west,large", "East,small", "NEW-1,medium-b", "new-3,medium"]
   limit: Int? = if Sim.below(2) == 0 { none } else { Sim.below(5) }
   option = limit.map(most => "--max-moves {most}") else ""
-  current = hosting_heading + today
-  with_inputs(Inputs { rows, prices: tied_sizes, apart: "a,b\nc,d,g\n", current }, () => {
+  with_inputs(any_estate(tied_sizes, hosting_heading, servers), () => {
+    before = Map.of(current_rows(), cells => (cells[0], cells[1]))
     outcome = run_command("{from_today} {option} --save current")
     if outcome.exit_code == 1 and limit is some(most) {
       unlimited = table_in(run_command(from_today).stdout, "MOVES")
@@ -850,24 +863,50 @@ test "the moves listed are those made, within the limit, and a saved plan is set
       return
     }
 
-    saved = csv.rows(read_file("current") else "", ',')
-    moved = saved[1..].filter(cells => before.get(cells[0]) != cells[1])
-    expect saved.size == 8
+    saved = current_rows()
+    moved = saved.filter(cells => before.get(cells[0]) != cells[1])
+    expect saved.size == 7
     expect table_in(outcome.stdout, "MOVES").map(move => move[..3].join(" "))
       == moved.map(cells => "{cells[0]} {before.get(cells[0]) else "-"} {cells[1]}")
     if limit is some(most) {
       expect moved.count(cells => before.has(cells[0])) <= most
     } else {
-      expect run_command(from_today).stdout.contains("MOVES\nNone.\n\nSERVER CHANGES\nNone.\n")
+      expect_settled()
     }
   })
 }
 
+// Each pinned service, and its server.
+fn pins_in(rows: [List<Text>]) -> List<Text> {
+  rows.filter(cells => cells[3] == "yes").map(cells => cells[..2].join(" "))
+}
+
+test "a saved plan has just today's pins, each where it was, and is settled" (_run: u8)
+    with scenarios {
+  servers = ["west,20-core", "East,5-core", "NEW-1,10-core", "new-3,5-core"]
+  inputs = any_estate(round_sizes, pins_heading, servers)
+  with_inputs(inputs, () => {
+    pins = pins_in(current_rows()).sorted()
+    outcome = run_command("{from_today} --save current")
+    if outcome.stderr.contains(" is pinned to ") {
+      expect outcome.exit_code == 1 and read_file("current") == inputs.current
+      return
+    }
+
+    saved = current_rows()
+    expect outcome.exit_code == 0 and saved.count(cells => cells[3] == "no") == 7 - pins.size
+    expect pins_in(saved) == pins
+    expect_settled()
+  })
+}
+
+const round_sizes: Text =
+  "size,cpu,memory,price\n5-core,5,20,100\n10-core,10,40,180\n20-core,20,80,380\n"
+
 const pins_heading: Text = "service,server,size,pinned\n"
 
 fn pinning(rows: Str, today: Str, apart: Str = "") -> Inputs {
-  prices = "size,cpu,memory,price\n5-core,5,20,100\n10-core,10,40,180\n20-core,20,80,380\n"
-  Inputs { rows, prices, apart, current: pins_heading + today }
+  Inputs { rows, prices: round_sizes, apart, current: pins_heading + today }
 }
 
 test "there's no plan if the services pinned to a server can't share it" with scenarios {
@@ -1109,32 +1148,6 @@ test "a pin that's neither yes nor no is refused, with its service" with scenari
   with_inputs(pinning(in_turn(), today), () => {
     expect run_command(from_today)
       == refusal(2, `current: line 4: pinned must be yes, no or empty for payroll, not "maybe"`)
-  })
-}
-
-test "a saved plan has just today's pins, each where it was, and is settled" (_run: u8)
-    with scenarios {
-  servers = ["west,20-core", "East,5-core", "NEW-1,10-core", "new-3,5-core"]
-  var rows = "", today = "", pins = List<Text>()
-  for name in ["a", "b", "c", "d", "e", "f", "g"] {
-    rows.add(using(name, List.filled_by(3, _ => sim.one_of(["0.5", "1", "3", "5", "9"])).join(" ")))
-    server = servers.get(Sim.below(5)) else continue
-    pin = sim.one_of(["yes", "no", ""])
-    today = "{name},{server},{pin}\n{today}"
-    if pin == "yes" { pins.push("{name} {server.cut(',').0}") }
-  }
-
-  with_inputs(pinning(rows, today, apart: "a,b\nc,d,g\n"), () => {
-    outcome = run_command("{from_today} --save current")
-    if outcome.stderr.contains(" is pinned to ") {
-      expect outcome.exit_code == 1 and read_file("current") == pins_heading + today
-      return
-    }
-
-    saved = csv.rows(read_file("current") else "", ',')[1..]
-    expect outcome.exit_code == 0 and saved.count(cells => cells[3] == "no") == 7 - pins.size
-    expect saved.filter(cells => cells[3] == "yes").map(cells => cells[..2].join(" ")) == pins
-    expect run_command(from_today).stdout.contains("MOVES\nNone.\n\nSERVER CHANGES\nNone.\n")
   })
 }
 
