@@ -1,22 +1,36 @@
-// These tests run the real main on a simulated machine.
+// Runs the real main on a simulated machine, for the tests in command/, which has a file for each
+// subject. What several of those files use is here.
 import csv
 import sim
 import time
 import unicode
 import server/scenarios { CommandResult, read_file, run_command, write_file }
 
-const files = "history --prices prices --apart apart"
+pub const files = "history --prices prices --apart apart"
+
+const from_today = "{files} --check-weeks 0 --current current"
+
+const hosting_heading: Text = "service,server,size\n"
+
+const pins_heading: Text = "service,server,size,pinned\n"
 
 // The usual price list. Any other size is named for its cores, so that a name has one meaning.
 const three_sizes: Text =
   "size,cpu,memory,price\nsmall,4,16,140\nmedium,8,32,270\nlarge,16,64,530\n"
 
+const tied_sizes = three_sizes + "medium-b,8,32,270\n"
+
+pub const roomy_sizes: Text = "size,cpu,memory,price\n10-core,10,32,100.00\n20-core,20,64,190.00\n"
+
+const round_sizes: Text =
+  "size,cpu,memory,price\n5-core,5,20,100\n10-core,10,40,180\n20-core,20,80,380\n"
+
 // The files that a test begins with. `rows` is the history without its header.
-data Inputs { rows: Text, prices: Text = three_sizes, apart: Text = "", current: Text? = none }
+pub data Inputs { rows: Text, prices: Text = three_sizes, apart: Text = "", current: Text? = none }
 
-fn write_history(rows: Str) { write_file("history", "service,hour,cpu,memory\n{rows}") }
+pub fn write_history(rows: Str) { write_file("history", "service,hour,cpu,memory\n{rows}") }
 
-fn with_inputs(inputs: Inputs, scene: fn()) {
+pub fn with_inputs(inputs: Inputs, scene: fn()) {
   scenarios.run(main, autostart: false, () => {
     write_history(inputs.rows)
     write_file("prices", inputs.prices)
@@ -26,46 +40,12 @@ fn with_inputs(inputs: Inputs, scene: fn()) {
   })
 }
 
-// `hour` counts from the start of Monday 2026-03-02.
-fn row(name: Str, hour: Int, cells: Str) -> Text {
-  "{name},{time.format(Moment.from_seconds(1_772_409_600 + hour * 3600))},{cells}\n"
-}
-
-// Three weeks from Monday 2026-03-02. `web` and `mirror` are busy by day, and `batch` by night.
-// `changes` replaces the cpu and memory cells of a service, at an hour counted from the start.
-fn three_weeks(changes: [(Str, Int, Str)] = []) -> Text {
-  var text = ""
-  for hour in 0..3 * 168 {
-    for name in ["web", "batch", "mirror"] {
-      is_busy = if name == "batch" { hour % 24 < 4 } else { 9 <= hour % 24 < 17 }
-      usual = if is_busy { "3,2" } else { "0.5,1" }
-      cells = changes
-          .first_where(change => change.0 == name and change.1 == hour)
-          .map(change => change.2)
-        else usual
-      text.add(row(name, hour, cells))
-    }
-  }
-
-  text
-}
-
-fn day_and_night(changes: [(Str, Int, Str)] = []) -> Inputs {
-  Inputs {
-    rows: three_weeks(changes),
-    prices: "size,cpu,memory,price\n5-core,5,10,100\n10-core,10,20,1200.50\n",
-    apart: "batch,mirror\n",
-  }
-}
-
-const roomy_sizes: Text = "size,cpu,memory,price\n10-core,10,32,100.00\n20-core,20,64,190.00\n"
-
-fn refusal(exit_code: u8, message: Str) -> CommandResult {
+pub fn refusal(exit_code: u8, message: Str) -> CommandResult {
   CommandResult { exit_code, stderr: "canshare: {message}\n" }
 }
 
 // Runs the command, and returns the part of its report that begins with `title`.
-fn section(title: Str, options: Str = "") -> Text {
+pub fn section(title: Str, options: Str = "") -> Text {
   outcome = run_command("{files} {options}")
   expect outcome.exit_code == 0 and outcome.stderr == ""
   (outcome.stdout.split_text("\n\n").first_where(part => part.starts_with(title))
@@ -91,140 +71,55 @@ fn short_report(arguments: Str) -> Text {
   outcome.stdout.trim_suffix(usual_ending)
 }
 
-test "a day service and a night service share, unless they must stay apart" with scenarios {
-  with_inputs(day_and_night(), () => {
-    expect section("Planned") == """
-      Planned on  2026-03-02 00:00 to 2026-03-08 23:00 UTC (168 hours)
-      Headroom    20% of each server's processor and memory
-      Kept apart  1 rule
-      Each alone  3 servers, 300.00 a month
-      Shared      2 servers, 200.00 a month
-      Saving      100.00 a month (33.3%)
-      """
-    expect section("HOSTING") == """
-      HOSTING PLAN
-      Server  Size     Price  Peak cores  Peak GiB  Services
-           1  5-core  100.00       3.500     3.000  batch, web
-           2  5-core  100.00       3.000     2.000  mirror
-      """
-  })
+// `hour` counts from the start of Monday 2026-03-02.
+pub fn row(name: Str, hour: Int, cells: Str) -> Text {
+  "{name},{time.format(Moment.from_seconds(1_772_409_600 + hour * 3600))},{cells}\n"
 }
 
-test "more headroom can keep a pair from sharing" with scenarios {
-  with_inputs(day_and_night(), () => {
-    expect section("HOSTING", "--headroom 30").contains("batch, web")
-    expect section("Planned", "--headroom 31").ends_with("Saving      0.00 a month")
-  })
-}
-
-test "a missing reading can't make room for another service" with scenarios {
-  with_inputs(day_and_night([("web", 1, ",1")]), () => {
-    expect section("Planned").contains("Shared      3 servers")
-  })
-}
-
-test "a gap in the middle of a one-off peak isn't idle" with scenarios {
+// A service's rows, from the cores that it uses in each hour.
+fn using(name: Str, cores: Str) -> Text {
   var rows = ""
-  for hour in 0..176 {
-    rows.add(row("backup", hour, if hour % 24 == 3 { "7,2" } else { "0.05,2" }))
-    if hour == 171 { continue }
-    rows.add(row("payroll", hour, if 169 <= hour <= 173 { "7,2" } else { "0.05,2" }))
+  for hour, cpu in cores.words().list() { rows.add(row(name, hour, "{cpu},2")) }
+  rows
+}
+
+// Each service has two hours, at one core and then at two.
+fn two_hours(names: [Str]) -> Text {
+  names.map(name => row(name, 0, "1,4") + row(name, 1, "2,4")).join("")
+}
+
+// Three weeks from Monday 2026-03-02. `web` and `mirror` are busy by day, and `batch` by night.
+// `changes` replaces the cpu and memory cells of a service, at an hour counted from the start.
+pub fn three_weeks(changes: [(Str, Int, Str)] = []) -> Text {
+  var text = ""
+  for hour in 0..3 * 168 {
+    for name in ["web", "batch", "mirror"] {
+      is_busy = if name == "batch" { hour % 24 < 4 } else { 9 <= hour % 24 < 17 }
+      usual = if is_busy { "3,2" } else { "0.5,1" }
+      cells = changes
+          .first_where(change => change.0 == name and change.1 == hour)
+          .map(change => change.2)
+        else usual
+      text.add(row(name, hour, cells))
+    }
   }
 
-  with_inputs(Inputs { rows, prices: roomy_sizes }, () => {
-    expect section("HOSTING", "--check-weeks 0")
-      .ends_with("\n     1  20-core  190.00      14.000     4.000  backup, payroll")
-    expect section("TIGHTEST", "--check-weeks 0")
-      .ends_with("2026-03-09 03:00  70.0%  14.000 of 20 cores")
-  })
+  text
 }
 
-test "a gap counts as the lower of the readings around it, in each resource" with scenarios {
-  var rows = ""
-  for hour in 0..184 {
-    rows.add(row("backup", hour, match hour % 24 {
-      3 => "7,1"
-      10 => "6,1"
-      13 => "0.05,11"
-      else => "0.05,1"
-    }))
-
-    rows.add(row("payroll", hour, match hour {
-      169 | 179 => "7,2"
-      170..=172 | 178 => ",2"
-      173 => "4,2"
-      180 => "0.05,9"
-      181 => "0.05,"
-      182 => "0.05,12"
-      else => "0.05,2"
-    }))
+pub fn day_and_night(changes: [(Str, Int, Str)] = []) -> Inputs {
+  Inputs {
+    rows: three_weeks(changes),
+    prices: "size,cpu,memory,price\n5-core,5,10,100\n10-core,10,20,1200.50\n",
+    apart: "batch,mirror\n",
   }
-
-  with_inputs(Inputs { rows, prices: roomy_sizes }, () => {
-    expect section("HOSTING", "--check-weeks 0")
-      .ends_with("\n     1  20-core  190.00      11.000    20.000  backup, payroll")
-  })
 }
 
-// The first of the two missing hours is the last planning hour.
-test "only a held-back gap goes by readings on both sides of the planning's end" with scenarios {
-  var rows = ""
-  for hour in 0..340 {
-    rows.add(row("backup", hour, if 3 <= hour % 24 <= 4 { "7,2" } else { "0.05,2" }))
-    rows.add(row("payroll", hour, match hour {
-      170 | 173 => "7,2"
-      171 | 172 => ",2"
-      else => "0.05,2"
-    }))
-  }
+const two_small = "batch,r1,small,no\npayroll,r2,small,yes\n"
 
-  with_inputs(Inputs { rows, prices: roomy_sizes }, () => {
-    expect section("HOSTING", "--check-weeks 1")
-      .ends_with("\n     1  10-core  100.00       7.050     4.000  backup, payroll")
-    expect section("SERVERS", "--check-weeks 1")
-      .ends_with("1      1           1          1  2026-03-09 04:00  140.0%  14.000 of 10 cores")
-  })
-}
-
-test "the weeks held back have no say in the plan, even to fill a gap" with scenarios {
-  with_inputs(day_and_night(), () => {
-    before = section("HOSTING")
-    write_history(three_weeks([("web", 9, ","), ("web", 168, "50,50"), ("web", 177, "50,50")]))
-    expect section("HOSTING") == before
-  })
-}
-
-// Changes to a few hours of the day in some weeks, so that gaps and large readings often line up.
-fn any_changes(weeks: [Int], cells: [Str]) -> List<(Str, Int, Str)> {
-  var changes = List<(Str, Int, Str)>()
-  for _ in 0..Sim.below(12) {
-    hour = 168 * sim.one_of(weeks) + sim.one_of([0, 9, 24, 33, 143, 167])
-    changes.push((["web", "batch", "mirror"][Sim.below(3)], hour, cells[Sim.below(cells.size)]))
-  }
-
-  changes
-}
-
-// A reading of 70 also changes how the service's planning hours are stored.
-test "whatever the held-back weeks have, the plan is the same" (_run: u8) with scenarios {
-  planning = any_changes([0], [",", "1,", ",1", "0,0", "3.5,7"])
-  held_back = any_changes([1, 2], [",", "1,", "0,0", "3.9,7.9", "70,70"])
-  with_inputs(day_and_night(planning), () => {
-    before = run_command(files).stdout
-    write_history(three_weeks(planning + held_back))
-    expect before.contains("HOSTING PLAN")
-    expect run_command(files).stdout.cut_text("HELD-BACK").0 == before.cut_text("HELD-BACK").0
-  })
-}
-
-test "there's no plan if a service can't be sized" with scenarios {
-  with_inputs(day_and_night([("web", 167, "8.001,1"), ("batch", 0, "1,16.001")]), () => {
-    expect run_command(files) == refusal(1, "no server size leaves 20% headroom for batch, web")
-
-    write_history(three_weeks() + "new,2026-03-02T00:00:00Z,1,\nnew,2026-03-09T00:00:00Z,1,1")
-    expect run_command(files)
-      == refusal(2, "history: the planning hours have no readings for new (memory)")
-  })
+// `batch` and `payroll` fit one small server, and would take r1 but for a pin.
+fn batch_and_payroll(current: Text? = none) -> Inputs {
+  Inputs { rows: using("batch", "1 2") + using("payroll", "2 1"), current }
 }
 
 // A first row at 00:00, six more, and then one at `last_hour`.
@@ -332,11 +227,6 @@ test "names that can be told apart are accepted" with scenarios {
   expect as_services.stdout.contains("Each alone  3 servers") and as_sizes.exit_code == 0
 }
 
-// Each service has two hours, at one core and then at two.
-fn two_hours(names: [Str]) -> Text {
-  names.map(name => row(name, 0, "1,4") + row(name, 1, "2,4")).join("")
-}
-
 test "the report says how many rules it read" with scenarios {
   rows = two_hours(["a", "b", "c", "d"])
   with_inputs(Inputs { rows, prices: roomy_sizes, apart: "a,b,c\na,b\n" }, () => {
@@ -438,68 +328,6 @@ test "the tightest hours come first, by whichever resource is fuller" with scena
   })
 }
 
-test "held-back hours are short above the headroom, and overloaded above capacity" with scenarios {
-  with_inputs(day_and_night(), () => {
-    expect section("HELD").contains("0 of 2 servers would") and section("SERVERS") == ""
-    expect section("HELD", "--check-weeks 0").contains("None were held back")
-
-    write_history(three_weeks([
-      ("web", 168, "1.001,1"),
-      ("mirror", 200, "4,8"),
-      ("mirror", 335, "5,1"),
-      ("mirror", 336, "1,8.001"),
-      ("mirror", 503, "5.001,1"),
-    ]))
-    expect section("HELD") == """
-      HELD-BACK WEEKS
-      Checked on 2026-03-09 00:00 to 2026-03-22 23:00 UTC (336 hours).
-      2 of 2 servers would have run short of headroom.
-      Week  Short  Overloaded  Estimated  Tightest hour       Full  Demand
-         1      2           0          0  2026-03-15 23:00  100.0%  5.000 of 5 cores
-         2      2           1          0  2026-03-22 23:00  100.1%  5.001 of 5 cores
-      Short: server-hours without the headroom. Of those, Overloaded were beyond the
-      server's whole capacity, and Estimated had a missing reading.
-      """
-    expect section("SERVERS") == """
-      SERVERS THAT RAN SHORT
-      Server  Short  Overloaded  Estimated  Tightest hour       Full  Demand
-           1      1           0          0  2026-03-09 00:00   80.1%  4.001 of 5 cores
-           2      3           1          0  2026-03-22 23:00  100.1%  5.001 of 5 cores
-      """
-  })
-}
-
-test "a missing reading can't hide growth in the held-back weeks" with scenarios {
-  with_inputs(day_and_night([("mirror", 200, "4.5,1"), ("mirror", 224, ",1")]), () => {
-    expect section("SERVERS")
-      .ends_with("2      2           0          1  2026-03-10 08:00  90.0%  4.500 of 5 cores")
-  })
-}
-
-test "services with missing readings are listed, with the least measured first" with scenarios {
-  with_inputs(day_and_night(), () => {
-    expect section("MISSING") == "MISSING READINGS\nNone."
-
-    write_history(three_weeks([("web", 0, ","), ("web", 167, "1,"), ("batch", 168, ",1")]))
-    expect section("MISSING") == """
-      MISSING READINGS
-      Each counts as at least the service's highest reading at that time of day.
-      Planning hours  Held-back hours  Service
-                   2                0  web
-                   0                1  batch
-      """
-  })
-}
-
-test "held-back weeks that were hardly measured say so" with scenarios {
-  rows = three_weeks() + "web,2026-04-05T23:00:00Z,1,1"
-  with_inputs(Inputs { ..day_and_night(), rows }, () => {
-    expect section("HELD", "--check-weeks 4").contains("50.0% of those service-hours lacked")
-  })
-}
-
-const hosting_heading: Text = "service,server,size\n"
-
 test "a saved plan has a row for each service, and the report is the same" with scenarios {
   rows = two_hours(["web", `"the ""old"" portal"`, `"tax, customs"`])
   with_inputs(Inputs { rows, prices: roomy_sizes, apart: "\"tax, customs\",web\n" }, () => {
@@ -537,17 +365,6 @@ test "the saved file is replaced whole or not at all, whatever fails" with scena
     write_file("plan", "earlier")
     scenarios.check_all_or_nothing("{files} --check-weeks 0 --save plan")
   })
-}
-
-const tied_sizes = three_sizes + "medium-b,8,32,270\n"
-
-const from_today = "{files} --check-weeks 0 --current current"
-
-// A service's rows, from the cores that it uses in each hour.
-fn using(name: Str, cores: Str) -> Text {
-  var rows = ""
-  for hour, cpu in cores.words().list() { rows.add(row(name, hour, "{cpu},2")) }
-  rows
 }
 
 test "a plan from today's hosting lists its changes, and given back has none" with scenarios {
@@ -900,11 +717,6 @@ test "a saved plan has just today's pins, each where it was, and is settled" (_r
   })
 }
 
-const round_sizes: Text =
-  "size,cpu,memory,price\n5-core,5,20,100\n10-core,10,40,180\n20-core,20,80,380\n"
-
-const pins_heading: Text = "service,server,size,pinned\n"
-
 fn pinning(rows: Str, today: Str, apart: Str = "") -> Inputs {
   Inputs { rows, prices: round_sizes, apart, current: pins_heading + today }
 }
@@ -1151,13 +963,6 @@ test "a pin that's neither yes nor no is refused, with its service" with scenari
   })
 }
 
-const two_small = "batch,r1,small,no\npayroll,r2,small,yes\n"
-
-// `batch` and `payroll` fit one small server, and would take r1 but for a pin.
-fn batch_and_payroll(current: Text? = none) -> Inputs {
-  Inputs { rows: using("batch", "1 2") + using("payroll", "2 1"), current }
-}
-
 test "a heading that's nearly pinned is refused, and named" with scenarios {
   (written, shown) = each(
     ("pinned\u{a0}", "pinned<U+00A0>"),
@@ -1293,44 +1098,5 @@ test "a price with a point for thousands is refused" with scenarios {
       2,
       "prices: line 5: price must be from 0 to 10000000000, with at most two decimal places",
     )
-  })
-}
-
-test "one refusal names the services with no readings and those too large" with scenarios {
-  with_inputs(Inputs { rows: row("dark", 0, ",1") + row("warehouse", 0, "99,1") }, () => {
-    expect run_command("{files} --check-weeks 0") == refusal(
-      2,
-      "history: the planning hours have no readings for dark (cpu), and no server size leaves 20% headroom for warehouse",
-    )
-  })
-}
-
-// The one size takes 0.5 of each resource, which is less than a gap with no readings would count
-// as.
-test "every service that can't be sized is named, for each of its reasons" (_run: u8)
-    with scenarios {
-  var rows = "", unmeasured = List<Text>(), too_large = List<Text>()
-  for name in ["a", "b", "c", "d"] {
-    cells = List.filled_by(2, _ => sim.one_of(["0.1", "0.1", "0.1", "0.5", "0.501", ""]))
-    rows.add(row(name, 0, cells.join(",")) + row(name, 1, ","))
-    for hour in 2..170 { rows.add(row(name, hour, "9,9")) }
-    if cells[0] == "" { unmeasured.push("{name} (cpu)") }
-    if cells[1] == "" { unmeasured.push("{name} (memory)") }
-    if cells.has("0.501") { too_large.push(name) }
-  }
-
-  with_inputs(Inputs { rows, prices: "size,cpu,memory,price\nonly,1,1,10\n" }, () => {
-    write_file("plan", "earlier")
-    outcome = run_command("{files} --check-weeks 1 --headroom 50 --save plan")
-    no_readings = "history: the planning hours have no readings for {unmeasured.join(", ")}"
-    no_size = "no server size leaves 50% headroom for {too_large.join(", ")}"
-    match (unmeasured.is_empty(), too_large.is_empty()) {
-      (true, true) => expect outcome.exit_code == 0
-      (true, false) => expect outcome == refusal(1, no_size)
-      (false, true) => expect outcome == refusal(2, no_readings)
-      (false, false) => expect outcome == refusal(2, "{no_readings}, and {no_size}")
-    }
-
-    expect outcome.exit_code == 0 or read_file("plan") == "earlier"
   })
 }
