@@ -3,7 +3,6 @@
 import csv
 import sim
 import time
-import unicode
 import server/scenarios { CommandResult, read_file, run_command, write_file }
 
 pub const files = "history --prices prices --apart apart"
@@ -15,7 +14,7 @@ const hosting_heading: Text = "service,server,size\n"
 const pins_heading: Text = "service,server,size,pinned\n"
 
 // The usual price list. Any other size is named for its cores, so that a name has one meaning.
-const three_sizes: Text =
+pub const three_sizes: Text =
   "size,cpu,memory,price\nsmall,4,16,140\nmedium,8,32,270\nlarge,16,64,530\n"
 
 const tied_sizes = three_sizes + "medium-b,8,32,270\n"
@@ -84,7 +83,7 @@ fn using(name: Str, cores: Str) -> Text {
 }
 
 // Each service has two hours, at one core and then at two.
-fn two_hours(names: [Str]) -> Text {
+pub fn two_hours(names: [Str]) -> Text {
   names.map(name => row(name, 0, "1,4") + row(name, 1, "2,4")).join("")
 }
 
@@ -118,214 +117,8 @@ pub fn day_and_night(changes: [(Str, Int, Str)] = []) -> Inputs {
 const two_small = "batch,r1,small,no\npayroll,r2,small,yes\n"
 
 // `batch` and `payroll` fit one small server, and would take r1 but for a pin.
-fn batch_and_payroll(current: Text? = none) -> Inputs {
+pub fn batch_and_payroll(current: Text? = none) -> Inputs {
   Inputs { rows: using("batch", "1 2") + using("payroll", "2 1"), current }
-}
-
-// A first row at 00:00, six more, and then one at `last_hour`.
-fn with_late_row(last_hour: Int) -> Text {
-  var rows = ""
-  for hour, cpu in [1, 2, 3, 2, 1, 1, 1] { rows.add(row("web", hour, "{cpu},4")) }
-  rows + row("web", last_hour, "1,4")
-}
-
-test "a row that comes over four weeks after the rest is refused" with scenarios {
-  with_inputs(Inputs { rows: with_late_row(680), prices: roomy_sizes }, () => {
-    expect run_command("{files} --check-weeks 0") == refusal(
-      2,
-      "history: over four weeks between 2026-03-02 06:00 and 2026-03-30 08:00 have no rows. Is a date wrong?",
-    )
-
-    write_history(with_late_row(679))
-    expect section("Planned", "--check-weeks 0").contains("2026-03-30 07:00 UTC (680 hours)")
-    expect section("HOSTING", "--check-weeks 0").ends_with("100.00       3.000     4.000  web")
-    expect section("MISSING", "--check-weeks 0").ends_with(" 672                0  web")
-  })
-}
-
-// Joining files that each begin with a byte-order mark leaves one at the start of a row.
-test "a byte-order mark can't turn one service into two" with scenarios {
-  start = "batch,2026-03-02T05"
-  with_inputs(Inputs { rows: three_weeks().replace(start, "\u{feff}{start}") }, () => {
-    expect run_command(files)
-      == refusal(2, "history: two services' names look the same: batch and <U+FEFF>batch")
-  })
-}
-
-test "a service that's respelled in another case can't escape its separation rule" with scenarios {
-  readings = [("Web", 0), ("web", 1), ("payroll", 0), ("payroll", 1)]
-  rows = readings.map(((name, hour)) => row(name, hour, "1,1")).join("")
-  with_inputs(Inputs { rows, apart: "payroll,web\n" }, () => {
-    expect run_command("{files} --check-weeks 0")
-      == refusal(2, "history: two services' names look the same: Web and web")
-  })
-}
-
-fn any_char_with(property: Str) -> Char {
-  ranges = unicode.property_ranges(property) else panic("Unicode has it")
-  range = ranges.chunk(Sim.below(ranges.size / 2), 2)
-  Char.of(u32(range[0] + Sim.below(range[1] - range[0] + 1))) else panic("it's no surrogate")
-}
-
-// Another way to write "caf\u{e9} 1", which a reader of the report couldn't tell from it.
-fn any_lookalike() -> Text {
-  (unseen, space) = (any_char_with("Default_Ignorable_Code_Point"), any_char_with("Zs"))
-  wide_space = if space == ' ' { '\u{a0}' } else { space }
-  sim.one_of([
-    "{unseen}caf\u{e9} 1",
-    "ca{unseen}f\u{e9} 1",
-    "caf\u{e9} 1 {unseen}",
-    "{wide_space}caf\u{e9} 1",
-    "caf\u{e9}{wide_space}1",
-    "caf\u{e9} 1{wide_space}",
-    "cafe\u{301} 1",
-    "cafe{unseen}\u{301} 1",
-  ])
-}
-
-fn run_on(inputs: Inputs) -> CommandResult {
-  var outcome = CommandResult {}
-  with_inputs(inputs, () => { outcome = run_command("{files} --check-weeks 0") })
-  outcome
-}
-
-// Runs the command on two services, and then on two sizes, that have these names.
-fn run_with_names(first: Str, second: Str) -> [CommandResult; 2] {
-  services = Inputs { rows: row(first, 0, "1,1") + row("d", 0, "1,1") + row(second, 0, "1,1") }
-  prices = "size,cpu,memory,price\n{first},2,2,1\n{second},4,4,2\n"
-  [run_on(services), run_on(Inputs { rows: row("web", 0, "1,1"), prices })]
-}
-
-fn expect_lookalikes(first: Str, second: Str) {
-  [as_services, as_sizes] = run_with_names(first, second)
-  expect as_services.exit_code == 2 and as_services.stderr.contains("names look the same")
-  expect as_sizes.exit_code == 2 and as_sizes.stderr.ends_with("is listed twice\n")
-}
-
-test "there's no plan if two services or two sizes look the same" (_run: u8) with scenarios {
-  expect_lookalikes("caf\u{e9} 1", any_lookalike())
-}
-
-test "any capital looks the same as its small letter" (_run: u8) with scenarios {
-  capital = "web-{any_char_with("Changes_When_Lowercased")}"
-  expect_lookalikes(capital, unicode.lower(capital))
-}
-
-test "case counts for nothing beside the other differences either" (_run: u8) with scenarios {
-  letters = any_lookalike().char_list().map(char => sim.one_of([char, unicode.upper_char(char)]))
-  expect_lookalikes("Caf\u{e9} 1", letters.map(letter => "{letter}").join(""))
-}
-
-test "a letter whose capital is two letters, or is shared, looks the same too" with scenarios {
-  (first, second) = each(("stra\u{df}e", "STRASSE"), ("\u{3bf}\u{3c2}", "\u{39f}\u{3a3}"))
-  expect_lookalikes(first, second)
-}
-
-test "names that can be told apart are accepted" with scenarios {
-  other = each("cafe 1", "CAFE 1", "caf\u{e9}1", "caf\u{e9} \u{b9}", "\u{feff}caf\u{e9} 2")
-  [as_services, as_sizes] = run_with_names("caf\u{e9} 1", other)
-  expect as_services.stdout.contains("Each alone  3 servers") and as_sizes.exit_code == 0
-}
-
-test "the report says how many rules it read" with scenarios {
-  rows = two_hours(["a", "b", "c", "d"])
-  with_inputs(Inputs { rows, prices: roomy_sizes, apart: "a,b,c\na,b\n" }, () => {
-    expect section("Planned", "--check-weeks 0") == """
-      Planned on  2026-03-02 00:00 to 2026-03-02 01:00 UTC (2 hours)
-      Headroom    20% of each server's processor and memory
-      Kept apart  2 rules
-      Each alone  4 servers, 400.00 a month
-      Shared      3 servers, 300.00 a month
-      Saving      100.00 a month (25.0%)
-      """
-
-    write_file("apart", "")
-    expect section("Planned", "--check-weeks 0").contains("\nKept apart  0 rules\n")
-  })
-}
-
-test "a name with a comma or a quote can't look like two services" with scenarios {
-  rows = two_hours([`"tax, customs"`, `"the ""old"" portal"`, "web"])
-  with_inputs(Inputs { rows, prices: roomy_sizes, apart: "\"tax, customs\",web\n,\n" }, () => {
-    expect section("HOSTING", "--check-weeks 0").lines()[2..] == [
-      `     1  10-core  100.00       4.000     8.000  "tax, customs", "the ""old"" portal"`,
-      `     2  10-core  100.00       2.000     4.000  web`,
-    ]
-    expect section("Planned", "--check-weeks 0").contains("\nKept apart  1 rule\n")
-  })
-}
-
-test "every row that names services is counted as a rule, and no other" with scenarios {
-  (count, text) = each((0, "0 rules"), (1, "1 rule"), (2, "2 rules"), (1000, "1,000 rules"))
-  apart = each("", "\n , \n") + each("a,b\n", "a,,b,c\n,,\n").repeat(count)
-  with_inputs(Inputs { rows: two_hours(["a", "b", "c"]), apart }, () => {
-    expect section("Planned", "--check-weeks 0").lines()[2] == "Kept apart  {text}"
-  })
-}
-
-// All the services fit on one server.
-test "the Services column reads back as CSV, whatever the names are" (_run: u8) with scenarios {
-  var names = Set<Text>()
-  for _ in 0..3 {
-    names.add(List.filled_by(1 + Sim.below(4), _ => sim.one_of(["a", "'", ",", "\""])).join(""))
-  }
-
-  cells = names.keys().map(name => "\"{name.replace("\"", "\"\"")}\"")
-  with_inputs(Inputs { rows: cells.map(cell => row(cell, 0, "1,1")).join("") }, () => {
-    column = section("HOSTING", "--check-weeks 0").split_text("  ").last() else ""
-    expect csv.rows(column.replace(", ", ","), ',') == [names.keys().sorted()]
-  })
-}
-
-test "bad input is blamed on its file" with scenarios {
-  with_inputs(day_and_night(), () => {
-    expect run_command("{files} --check-weeks 3")
-      == refusal(2, "history: it covers 504 hours, so --check-weeks 3 leaves none to plan on")
-    expect run_command("nowhere --prices prices --apart apart")
-      == refusal(2, "nowhere: no such file or folder")
-
-    write_file("apart", "web,mirorr")
-    expect run_command(files) == refusal(2, "apart: line 1: mirorr isn't in the history")
-
-    write_file("prices", [u8(0xff)])
-    expect run_command(files) == refusal(2, "prices: it isn't UTF-8 text")
-  })
-}
-
-test "the separation file can't be forgotten, and options are in range" with scenarios {
-  with_inputs(day_and_night(), () => {
-    expect run_command("history --prices prices").exit_code == 2
-    expect run_command("{files} --headroom 100").exit_code == 2
-    expect run_command("{files} --check-weeks -1").exit_code == 2
-  })
-}
-
-test "a second separation file can't hide the first one's rules" with scenarios {
-  with_inputs(day_and_night(), () => {
-    write_file("first", "batch,web\n")
-    expect run_command("history --prices prices --apart first --apart apart")
-      == refusal(2, "--apart was given twice (see --help)")
-  })
-}
-
-test "no other option can be given twice either" with scenarios {
-  option = each("--prices", "--headroom", "--check-weeks", "--tightest")
-  with_inputs(day_and_night(), () => {
-    expect run_command("{files} {option} 1 {option} 2")
-      == refusal(2, "{option} was given twice (see --help)")
-  })
-}
-
-test "the tightest hours come first, by whichever resource is fuller" with scenarios {
-  with_inputs(day_and_night([("mirror", 167, "3.9,7.801")]), () => {
-    expect section("TIGHTEST") == """
-      TIGHTEST HOURS
-      Server  Hour               Full  Demand
-           2  2026-03-08 23:00  78.1%  7.801 of 10 GiB
-           1  2026-03-02 00:00  70.0%  3.500 of 5 cores
-      """
-    expect section("TIGHTEST", "--tightest 1").ends_with("GiB")
-  })
 }
 
 test "a saved plan has a row for each service, and the report is the same" with scenarios {
@@ -1089,14 +882,5 @@ test "a file that isn't hosting is replaced" with scenarios {
     write_file("plan", other)
     expect run_command("{files} --check-weeks 0 --save plan").exit_code == 0
     expect read_file("plan") == hosting_heading + "batch,1,small\npayroll,1,small\n"
-  })
-}
-
-test "a price with a point for thousands is refused" with scenarios {
-  with_inputs(Inputs { ..batch_and_payroll(), prices: three_sizes + "huge,32,128,1.040\n" }, () => {
-    expect run_command("{files} --check-weeks 0") == refusal(
-      2,
-      "prices: line 5: price must be from 0 to 10000000000, with at most two decimal places",
-    )
   })
 }
