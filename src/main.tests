@@ -11,7 +11,9 @@ pub const hosting_heading: Text = "service,server,size\n"
 
 pub const pins_heading: Text = "service,server,size,pinned\n"
 
-// The usual price list. Any other size is named for its cores, so that a name has one meaning.
+// The usual price lists. Any other size is named for its cores, so that a name has one meaning.
+pub const two_sizes: Text = "size,cpu,memory,price\nsmall,4,16,140.00\nlarge,16,64,530.00\n"
+
 pub const three_sizes: Text =
   "size,cpu,memory,price\nsmall,4,16,140\nmedium,8,32,270\nlarge,16,64,530\n"
 
@@ -22,14 +24,22 @@ pub const roomy_sizes: Text = "size,cpu,memory,price\n10-core,10,32,100.00\n20-c
 pub const round_sizes: Text =
   "size,cpu,memory,price\n5-core,5,20,100\n10-core,10,40,180\n20-core,20,80,380\n"
 
-// The files that a test begins with. `rows` is the history without its header.
-pub data Inputs { rows: Text, prices: Text = three_sizes, apart: Text = "", current: Text? = none }
+const history_heading: Text = "service,hour,cpu,memory\n"
 
-pub fn write_history(rows: Str) { write_file("history", "service,hour,cpu,memory\n{rows}") }
+// The files that a test begins with. The history is `heading` and then `rows`.
+pub data Inputs {
+  heading: Text = history_heading,
+  rows: Text,
+  prices: Text = three_sizes,
+  apart: Text = "",
+  current: Text? = none,
+}
+
+pub fn write_history(rows: Str) { write_file("history", history_heading + rows) }
 
 pub fn with_inputs(inputs: Inputs, scene: fn()) {
   scenarios.run(main, autostart: false, () => {
-    write_history(inputs.rows)
+    write_file("history", inputs.heading + inputs.rows)
     write_file("prices", inputs.prices)
     write_file("apart", inputs.apart)
     if inputs.current is some(current) { write_file("current", current) }

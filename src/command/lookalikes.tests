@@ -2,7 +2,10 @@
 import sim
 import unicode
 import server/scenarios { CommandResult, run_command }
-import ../main { Inputs, files, refusal, row, three_weeks, with_inputs }
+import ../main {
+  Inputs, batch_and_payroll, files, from_today, hosting_heading, refusal, row, three_weeks,
+  two_sizes, with_inputs,
+}
 
 // Joining files that each begin with a byte-order mark leaves one at the start of a row.
 test "a byte-order mark can't turn one service into two" with scenarios {
@@ -19,6 +22,21 @@ test "a service that's respelled in another case can't escape its separation rul
   with_inputs(Inputs { rows, apart: "payroll,web\n" }, () => {
     expect run_command("{files} --check-weeks 0")
       == refusal(2, "history: two services' names look the same: Web and web")
+  })
+}
+
+test "a size that's respelled in another case is listed twice" with scenarios {
+  with_inputs(Inputs { ..batch_and_payroll(), prices: two_sizes + "Small,4,16,120.00\n" }, () => {
+    expect run_command("{files} --check-weeks 0")
+      == refusal(2, "prices: line 4: Small is listed twice")
+  })
+}
+
+test "a no-break space can't turn one server into two" with scenarios {
+  current = hosting_heading + "batch,rack 1,small\npayroll,rack\u{a0}1,small\n"
+  with_inputs(Inputs { ..batch_and_payroll(current), prices: two_sizes }, () => {
+    expect run_command(from_today)
+      == refusal(2, "current: line 3: two servers' names look the same: rack 1 and rack<U+00A0>1")
   })
 }
 

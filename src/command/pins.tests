@@ -2,7 +2,7 @@
 import server/scenarios { read_file, run_command, write_file }
 import ../main {
   Inputs, batch_and_payroll, files, from_today, pins_heading, refusal, round_sizes, short_report,
-  two_small, using, with_inputs,
+  two_sizes, two_small, using, with_inputs,
 }
 
 fn pinning(rows: Str, today: Str, apart: Str = "") -> Inputs {
@@ -223,6 +223,53 @@ test "a column that pins nothing is still reported and saved" with scenarios {
       """
     expect read_file("plan")
       == pins_heading + "batch,rack-1,5-core,no\nmail,rack-1,5-core,no\npayroll,rack-1,5-core,no\n"
+  })
+}
+
+test "a new service that ties joins the group whose first service is earlier" with scenarios {
+  rows = using("archive", "0.5 0.5")
+    + using("billing", "1 1")
+    + using("vault", "0.5 0.5")
+    + using("wiki", "0.5 0.5")
+  current = pins_heading + "archive,r2,small,\nbilling,r1,small,\nvault,r2,small,yes\n"
+  with_inputs(Inputs { rows, prices: two_sizes, apart: "billing,vault\n", current }, () => {
+    expect short_report(from_today) == """
+      Planned on  2026-03-02 00:00 to 2026-03-02 01:00 UTC (2 hours)
+      Headroom    20% of each server's processor and memory
+      Kept apart  1 rule
+      Pinned      1 service
+      Today       2 servers, 280.00 a month
+      Each alone  4 servers, 560.00 a month
+      Shared      2 servers, 280.00 a month
+      Saving      0.00 a month
+      Moves       0 services
+
+      HOSTING PLAN
+      Server  Size    Price  Peak cores  Peak GiB  Services
+      r2      small  140.00       1.500     6.000  archive, vault, wiki
+      r1      small  140.00       1.000     2.000  billing
+
+      MOVES
+      Service  From  To  Why
+      wiki     -     r2  new
+
+      SERVER CHANGES
+      None.
+
+      TIGHTEST HOURS
+      Server  Hour               Full  Demand
+      r2      2026-03-02 00:00  37.5%  1.500 of 4 cores
+      r1      2026-03-02 00:00  25.0%  1.000 of 4 cores
+      """
+  })
+}
+
+test "there's no plan if a rule parts two services that are pinned together" with scenarios {
+  rows = using("payroll", "1 1") + using("portal", "1 1")
+  current = pins_heading + "payroll,r1,small,yes\nportal,r1,small,yes\n"
+  with_inputs(Inputs { rows, prices: two_sizes, apart: "payroll,portal\n", current }, () => {
+    expect run_command(from_today)
+      == refusal(1, "portal is pinned to r1 with payroll, but a separation rule keeps them apart")
   })
 }
 

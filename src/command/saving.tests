@@ -4,7 +4,7 @@ import sim
 import server/scenarios { CommandResult, read_file, run_command, write_file }
 import ../main {
   Inputs, batch_and_payroll, day_and_night, files, from_today, hosting_heading, pins_heading,
-  refusal, roomy_sizes, two_hours, two_small, with_inputs,
+  refusal, roomy_sizes, two_hours, two_sizes, two_small, with_inputs,
 }
 
 test "a saved plan has a row for each service, and the report is the same" with scenarios {
@@ -36,6 +36,14 @@ test "a plan isn't saved in a missing folder, or over a file that it's made from
     before = read_file(needed)
     expect run_command("{files} --save ./{needed}") == refusal(2, "--save would overwrite {needed}")
     expect read_file(needed) == before
+  })
+}
+
+test "a plan that can't be saved writes no file, and prints no report" with scenarios {
+  with_inputs(Inputs { ..batch_and_payroll(), prices: two_sizes }, () => {
+    expect run_command("{files} --check-weeks 0 --save missing/plan.csv")
+      == refusal(3, "the plan couldn't be saved: missing/plan.csv: no such file or folder")
+    expect read_file("missing/plan.csv") is none and read_file("plan.csv") is none
   })
 }
 

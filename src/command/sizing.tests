@@ -2,7 +2,8 @@
 import sim
 import server/scenarios { read_file, run_command, write_file }
 import ../main {
-  Inputs, day_and_night, files, refusal, row, section, three_weeks, with_inputs, write_history,
+  Inputs, day_and_night, files, refusal, row, section, short_report, three_weeks, two_sizes,
+  with_inputs, write_history,
 }
 
 test "a day service and a night service share, unless they must stay apart" with scenarios {
@@ -28,6 +29,94 @@ test "more headroom can keep a pair from sharing" with scenarios {
   with_inputs(day_and_night(), () => {
     expect section("HOSTING", "--headroom 30").contains("batch, web")
     expect section("Planned", "--headroom 31").ends_with("Saving      0.00 a month")
+  })
+}
+
+// `small` has 3.999 cores, of which 2.599 may be used, so `crm` just misses it.
+test "readings are rounded up and capacities down, in files that a spreadsheet saved"
+    with scenarios {
+  rows = [
+    "2026-03-02T02:00:00+01:00,5.399,,web,0.5\r\n",
+    "2026-03-02T01:00:00+01:00,6,\"patched, then restarted\", web ,2.0001\r\n",
+    "2026-03-01T19:00:00-05:00,1,,batch,0.20001\r\n",
+    "2026-03-01T20:00:00-05:00,5.0005,,batch,2\r\n",
+    "2026-03-02T00:00:00Z,1,,crm,2.6\r\n",
+    "2026-03-02T01:00:00Z,1,,crm,2.6\r\n",
+  ]
+  inputs = Inputs {
+    heading: "\u{feff}Hour, Memory ,note,Service,CPU\r\n",
+    rows: rows.join(""),
+    prices: "price,size,cpu,memory\r\n140.5,small,3.9999,16\r\n530,large,16,64\r\n",
+    apart: "crm,web\n",
+  }
+
+  with_inputs(inputs, () => {
+    expect short_report("{files} --check-weeks 0 --headroom 35 --tightest 1") == """
+      Planned on  2026-03-02 00:00 to 2026-03-02 01:00 UTC (2 hours)
+      Headroom    35% of each server's processor and memory
+      Kept apart  1 rule
+      Each alone  3 servers, 811.00 a month
+      Shared      2 servers, 670.50 a month
+      Saving      140.50 a month (17.3%)
+
+      HOSTING PLAN
+      Server  Size    Price  Peak cores  Peak GiB  Services
+           1  small  140.50       2.500    10.400  batch, web
+           2  large  530.00       2.600     1.000  crm
+
+      TIGHTEST HOURS
+      Server  Hour               Full  Demand
+           1  2026-03-02 01:00  65.0%  10.400 of 16 GiB
+      """
+  })
+}
+
+test "of pairs that tie, those that spare most memory share, and then the oldest" with scenarios {
+  var rows = ""
+  for (name, first, second) in [
+    ("alerts", 2, 1),
+    ("billing", 3, 1),
+    ("census", 2, 1),
+    ("diary", 2, 1),
+    ("export", 1, 3),
+  ] {
+    rows.add(row(name, 0, "1.5,{first}") + row(name, 1, "1.5,{second}"))
+  }
+
+  with_inputs(Inputs { rows, prices: two_sizes }, () => {
+    expect short_report("{files} --check-weeks 0") == """
+      Planned on  2026-03-02 00:00 to 2026-03-02 01:00 UTC (2 hours)
+      Headroom    20% of each server's processor and memory
+      Kept apart  0 rules
+      Each alone  5 servers, 700.00 a month
+      Shared      3 servers, 420.00 a month
+      Saving      280.00 a month (40.0%)
+
+      HOSTING PLAN
+      Server  Size    Price  Peak cores  Peak GiB  Services
+           1  small  140.00       3.000     4.000  alerts, census
+           2  small  140.00       3.000     4.000  billing, export
+           3  small  140.00       1.500     2.000  diary
+
+      TIGHTEST HOURS
+      Server  Hour               Full  Demand
+           1  2026-03-02 00:00  75.0%  3.000 of 4 cores
+           2  2026-03-02 00:00  75.0%  3.000 of 4 cores
+           3  2026-03-02 00:00  37.5%  1.500 of 4 cores
+      """
+  })
+}
+
+test "a thousandth over the largest size is too large, in either resource" with scenarios {
+  var rows = ""
+  for hour in 0..2 {
+    rows.add(row("cache", hour, "1,51.201") + row("search", hour, "12.8,51.2"))
+    rows.add(row("warehouse", hour, "12.801,2"))
+  }
+
+  with_inputs(Inputs { rows, prices: two_sizes }, () => {
+    expect run_command("{files} --check-weeks 0")
+      == refusal(1, "no server size leaves 20% headroom for cache, warehouse")
   })
 }
 
