@@ -5,81 +5,9 @@
 import ./groups { Deal, GroupId, Groups, Need, Offer }
 import ./outlines { BusyHour }
 import ./peaks
+import ./ranking { Rank, lowest_saving_rank }
 import ./tariffs { Tariff }
 import ./units { PerResource, Resource }
-
-// An offer's saving and its merit as one number. A higher rank is always a better offer, but offers
-// of equal rank may differ.
-pub type Rank = Int
-
-// A saving is at most one price, which takes 40 bits, and the merit has those below it.
-const saving_shift = 23
-pub const lowest_saving_rank = 1 << saving_shift
-
-// A merit has room for just one of the things that break a tie. It has the spared processor, or if
-// there's none the spared memory, or if there's none of that either, the age. Each of those has its
-// own range, and whatever is too large for its range ties.
-const memory_merits = 1 << 20
-const cpu_merits = 2 * memory_merits
-const top_merit = lowest_saving_rank - 1
-
-inline fn merit_of(spared: PerResource<u32>, older: GroupId) -> Int {
-  if spared.cpu > 0 {
-    min(cpu_merits + spared.cpu, top_merit)
-  } else if spared.memory > 0 {
-    min(memory_merits + spared.memory, cpu_merits)
-  } else {
-    max(memory_merits - older, 0)
-  }
-}
-
-inline fn merit_in(rank: Rank) -> Int { rank & top_merit }
-
-pub spec fn true_rank(deal: Deal) -> Int {
-  deal.offer.saving * lowest_saving_rank + merit_of(deal.offer.spared, deal.offer.older)
-}
-
-// No pair that has this group ranks higher.
-pub spec fn top_rank(need: Need) -> Int {
-  need.cost * lowest_saving_rank
-    + merit_of(PerResource { cpu: need.peak.cpu, memory: need.peak.memory }, 0)
-}
-
-// Each part of the rank is at least the deal's.
-pub spec fn rank_covers(rank: Rank, deal: Deal) -> Bool {
-  claim if result { rank >= true_rank(deal) }
-
-  rank >= 0
-    and rank / lowest_saving_rank >= deal.offer.saving
-    and rank % lowest_saving_rank >= merit_of(deal.offer.spared, deal.offer.older)
-}
-
-pub inline fn rank_of(saving: Int, spared: PerResource<u32>, older: GroupId) -> Rank {
-  claim if saving >= 0 {
-    result == saving * lowest_saving_rank + merit_of(spared, older)
-  } else {
-    result < 0
-  }
-
-  (saving << saving_shift) | merit_of(spared, older)
-}
-
-const ages_at_once = 128
-
-// Returns a threshold that's a little below a rank, since each new one costs a look at every pair.
-// It takes in a run of ages, or the pairs that spare up to a 16th less.
-pub fn threshold_for(rank: Rank) -> Rank {
-  merit = merit_in(rank)
-  slack = if merit > cpu_merits {
-    (merit - cpu_merits) / 16
-  } else if merit > memory_merits {
-    (merit - memory_merits) / 16
-  } else {
-    merit % ages_at_once
-  }
-
-  max(rank - slack, lowest_saving_rank)
-}
 
 // A pair of groups, with the best rank that it could have. Its combined memory is at least
 // `least_memory`, going by the first `memory_seen` of each side's busy hours.
@@ -97,7 +25,9 @@ pub spec fn Lead.is_live(self, is_live: [Bool]) -> Bool {
 }
 
 pub spec fn Lead.covers(self, deal: Deal) -> Bool {
-  deal.joins(@owner, @partner) and rank_covers(@rank, deal) and @least_memory <= deal.peak.memory
+  deal.joins(@owner, @partner)
+    and ranking.rank_covers(@rank, deal)
+    and @least_memory <= deal.peak.memory
 }
 
 pub spec fn any_covers(leads: [Lead], deal: Deal) -> Bool {
@@ -159,9 +89,6 @@ inline fn Probe.highest(self, groups: Groups, lead: Lead) -> u32 {
   )
 }
 
-inline fn Lead.may_spare_cpu(self) -> Bool { merit_in(@rank) > cpu_merits }
-inline fn Lead.may_spare_any(self) -> Bool { merit_in(@rank) > memory_merits }
-
 // The least that a lead's combined processor peak can be, going by its rank.
 inline fn least_cpu(lead: Lead, a: Need, b: Need) -> u32 {
   claim every deal: Deal {
@@ -170,19 +97,12 @@ inline fn least_cpu(lead: Lead, a: Need, b: Need) -> u32 {
     }
   }
 
-  merit = merit_in(lead.rank)
-  if merit == top_merit { return max(a.peak.cpu, b.peak.cpu) }
-  a.peak.cpu + b.peak.cpu - u32(max(merit - cpu_merits, 0))
+  ranking.least_peak(lead.rank, :cpu, a.peak.cpu, b.peak.cpu)
 }
 
-// The same for memory, which a rank only tells of if no processor is spared.
+// The same for memory, of which the lead itself may know more.
 inline fn least_memory(lead: Lead, a: Need, b: Need) -> u32 {
-  merit = merit_in(lead.rank)
-  if merit >= cpu_merits {
-    return max(lead.least_memory, max(a.peak.memory, b.peak.memory))
-  }
-
-  max(lead.least_memory, a.peak.memory + b.peak.memory - u32(max(merit - memory_merits, 0)))
+  max(lead.least_memory, ranking.least_peak(lead.rank, :memory, a.peak.memory, b.peak.memory))
 }
 
 inline fn lower(edit lead: Lead, tariff: Tariff, a: Need, b: Need, cpu: u32) {
@@ -193,13 +113,13 @@ inline fn lower(edit lead: Lead, tariff: Tariff, a: Need, b: Need, cpu: u32) {
   }
 
   cost = tariff.cost(PerResource { cpu, memory: lead.least_memory })
-  saving = min(lead.rank >> saving_shift, a.cost + b.cost - cost)
+  saving = min(ranking.saving_in(lead.rank), a.cost + b.cost - cost)
   spared = PerResource {
     cpu: a.peak.cpu + b.peak.cpu - cpu,
     memory: a.peak.memory + b.peak.memory - lead.least_memory,
   }
 
-  lead.rank = rank_of(max(saving, 0), spared, min(lead.owner, lead.partner))
+  lead.rank = ranking.rank_of(max(saving, 0), spared, min(lead.owner, lead.partner))
 }
 
 // A resource is only looked at if it could change the rank, though memory is also at the end, to
@@ -210,11 +130,11 @@ inline fn follow_some(groups: Groups, tariff: Tariff, edit leads: [Lead], from: 
 
   cpu_probe = Probe { resource: :cpu, from, to }
   for lead in leads {
-    if lead.may_spare_cpu() { cpu_probe.prefetch_groups(groups, lead) }
+    if ranking.may_spare(lead.rank, :cpu) { cpu_probe.prefetch_groups(groups, lead) }
   }
 
   for lead in leads {
-    if lead.may_spare_cpu() { cpu_probe.prefetch_hours(groups, lead) }
+    if ranking.may_spare(lead.rank, :cpu) { cpu_probe.prefetch_hours(groups, lead) }
   }
 
   var unsure = [(0, cpu_probe); follow_size], unsure_count = 0
@@ -222,15 +142,15 @@ inline fn follow_some(groups: Groups, tariff: Tariff, edit leads: [Lead], from: 
     invariant 0 <= unsure_count <= follow_size
       and every one in 0..unsure_count { unsure[one].1.resource is :memory }
 
-    if not lead.may_spare_any() { continue }
+    if not ranking.may_spare(lead.rank, :memory) { continue }
     (a, b) = (groups.needs[lead.owner], groups.needs[lead.partner])
     var cpu = least_cpu(lead, a, b)
-    if lead.may_spare_cpu() { cpu = max(cpu, cpu_probe.highest(groups, lead)) }
+    if ranking.may_spare(lead.rank, :cpu) { cpu = max(cpu, cpu_probe.highest(groups, lead)) }
     lead.least_memory = least_memory(lead, a, b)
     lower(edit lead, tariff, a, b, cpu)
     at_worst = tariff.cost(PerResource { cpu, memory: a.peak.memory + b.peak.memory })
-    could_change =
-      (a.cost + b.cost - at_worst < lead.rank >> saving_shift) | (not lead.may_spare_cpu())
+    could_change = (a.cost + b.cost - at_worst < ranking.saving_in(lead.rank))
+      | (not ranking.may_spare(lead.rank, :cpu))
     wanted = if could_change { to } else if to == outlines.busy_count { stage_ends[1] } else { 0 }
     unsure[unsure_count] = (at, Probe { resource: :memory, from: lead.memory_seen, to: wanted })
     unsure_count += Int((lead.rank >= lowest_saving_rank) & (wanted > lead.memory_seen))
@@ -281,7 +201,7 @@ pub fn offer_for(groups: Groups, lead: Lead) -> Offer {
 
   (a, b) = (groups.needs[lead.owner], groups.needs[lead.partner])
   Offer {
-    saving: lead.rank >> saving_shift,
+    saving: ranking.saving_in(lead.rank),
     spared: PerResource {
       cpu: a.peak.cpu + b.peak.cpu - least_cpu(lead, a, b),
       memory: a.peak.memory + b.peak.memory - least_memory(lead, a, b),

@@ -7,13 +7,14 @@ import ./groups {
   Deal, Eviction, GroupId, Groups, Home, Need, Offer, PinsClash, TooLarge, is_better, peak_of,
 }
 import ./hosting { Estate, Server }
-import ./leads { Lead, Rank }
+import ./leads { Lead }
 import ./ledgers { Demand }
 import ./offers { Offers }
 import ./outlines { BusyHour }
 import ./prices { Money, ServerSize }
 import ./prospects { Prospects, Roster }
 import ./queues { Queue }
+import ./ranking { Rank }
 import ./tariffs { Tariff }
 import ./units { PerResource, Resource }
 
@@ -54,7 +55,7 @@ type Search {
   queues: List<Queue>,
   offers: Offers,
 }
-  claim @threshold >= leads.lowest_saving_rank
+  claim @threshold >= ranking.lowest_saving_rank
   claim every later, service in @waiting {
     every at in 0..later { @waiting[at].0 <= service.0 }
   }
@@ -68,7 +69,7 @@ fn Search.new(groups: Groups, batch: Size) -> Search {
 
   var waiting = List.filled_by(groups.needs.size, id => {
     Need { cost, peak } = groups.needs[id]
-    (leads.rank_of(cost, PerResource { cpu: peak.cpu, memory: peak.memory }, older: 0), u32(id))
+    (ranking.rank_of(cost, PerResource { cpu: peak.cpu, memory: peak.memory }, older: 0), u32(id))
   })
 
   waiting.retain(service => groups.is_live[service.1])
@@ -241,7 +242,7 @@ fn Search.look_further(edit self, groups: Groups) {
   var ranks = @best_prospects + @waiting.last_items(@batch).map(service => service.0)
   cut = ranks.size - @batch
   if cut >= 0 { sorted.select_nth(edit ranks, cut, (a, b) => a < b) }
-  @threshold = leads.threshold_for(ranks.get(cut) else 0)
+  @threshold = ranking.threshold_for(ranks.get(cut) else 0)
   first_new = @roster.ids.size
   @admit(groups)
   prove every deal: Deal {
@@ -259,7 +260,7 @@ fn Search.follow(self, groups: Groups, stage: Int, edit taken: List<Lead>) {
   }
 
   leads.follow(groups, @tariff, stage, edit taken, @batch)
-  taken.retain(lead => lead.rank >= leads.lowest_saving_rank)
+  taken.retain(lead => lead.rank >= ranking.lowest_saving_rank)
 }
 
 // Takes the best leads in one queue through their next stage.
@@ -309,11 +310,11 @@ fn Search.best_offer(edit self, groups: Groups) -> Offer? {
     invariant @misses_nothing(groups)
 
     leader = @offers.best(groups.is_live)
-    best_offer = leader.map(top => leads.rank_of(top.saving, top.spared, top.older)) else 0
+    best_offer = leader.map(top => ranking.rank_of(top.saving, top.spared, top.older)) else 0
     queue = @queues.find_max_by(queue => queue.best()) else panic("there are stages")
     best_lead = @queues[queue].best()
     if max(best_lead, best_offer) < @threshold {
-      if @threshold == leads.lowest_saving_rank { return none }
+      if @threshold == ranking.lowest_saving_rank { return none }
       @look_further(groups)
     } else if best_lead >= best_offer {
       @advance(groups, queue)
@@ -321,7 +322,7 @@ fn Search.best_offer(edit self, groups: Groups) -> Offer? {
       top = try leader
       prove every deal: Deal {
         if groups.is_open(deal) {
-          is_offered(@offers, deal) or leads.true_rank(deal) < best_offer
+          is_offered(@offers, deal) or ranking.true_rank(deal) < best_offer
         }
       }
 

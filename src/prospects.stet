@@ -3,9 +3,10 @@ import masks
 import cpu/simd512
 import ./crests { Crest }
 import ./groups { Deal, GroupId, Groups, Need }
-import ./leads { Lead, Rank, lowest_saving_rank }
+import ./leads { Lead }
 import ./ledgers { Demand }
 import ./outlines { Outline }
+import ./ranking { Rank, lowest_saving_rank }
 import ./series { Series, Stored }
 import ./tariffs { Cost, Tariff }
 import ./units { Amount, PerResource, Resource }
@@ -110,7 +111,7 @@ pub type Prospects {
 
 pub spec fn Prospects.covers(self, deal: Deal) -> Bool {
   any at in 0..@ranks.size {
-    deal.joins(@owner, @partners[at]) and leads.rank_covers(@ranks[at], deal)
+    deal.joins(@owner, @partners[at]) and ranking.rank_covers(@ranks[at], deal)
   }
 }
 
@@ -227,7 +228,7 @@ inline fn Roster.ranks_at(
           and deal.joins(@ids[at], @ids[other])
           and cpu[other] <= deal.peak.cpu
           and memory[other] <= deal.peak.memory {
-        leads.rank_covers(rank, deal)
+        ranking.rank_covers(rank, deal)
       }
     }
   }
@@ -243,7 +244,7 @@ inline fn Roster.ranks_at(
       memory: peak.memory + memory_peaks[other] - memory[other],
     }
 
-    leads.rank_of(max(cost + costs[other] - together[other], 0), spared, min(owner, ids[other]))
+    ranking.rank_of(max(cost + costs[other] - together[other], 0), spared, min(owner, ids[other]))
   })
 }
 
@@ -268,7 +269,7 @@ pub simd fn Prospects.new(groups: Groups, tariff: Tariff, roster: Roster, at: Si
   prove every other in 0..at {
     every deal: Deal {
       if roster.matches(groups) and groups.is_real(deal) and deal.joins(owner, roster.ids[other]) {
-        leads.rank_covers(ranks[other], deal)
+        ranking.rank_covers(ranks[other], deal)
       }
     }
   }

@@ -1,6 +1,7 @@
 // A queue of pairs that gives out its best a batch at a time. Most pairs go stale before their
 // turn, so they're only sorted into coarse bands, and a band is divided when it comes to the front.
-import ./leads { Lead, Rank }
+import ./leads { Lead }
+import ./ranking { Rank }
 
 // `purge_at` is the size at which its stale leads are next dropped.
 data Band { leads: List<Lead> = [], best: Rank = 0, purge_at: Size = least_purge }

@@ -44,7 +44,7 @@ spec fn Search.matches(self, groups: Groups) -> Bool {
       not is_live or is_waiting(@waiting, id) or any listed in @roster.ids { listed == id }
     })
     and every service in @waiting {
-      service.1 < groups.needs.size and service.0 >= leads.top_rank(groups.needs[service.1])
+      service.1 < groups.needs.size and service.0 >= ranking.top_rank(groups.needs[service.1])
     }
 }
 

@@ -1,4 +1,5 @@
 import sim
+import ./groups { Offer }
 
 // Each figure is often nothing, or at the edge of what a merit has room for.
 fn any_offer() -> Offer {
@@ -30,4 +31,12 @@ test "pairs that spare no processor are ranked by memory, and then by age" {
     )
   )
   for at in 1..ranks.size { expect ranks[at - 1] > ranks[at] }
+}
+
+test "a rank gives back its saving, and never understates what's spared" (_run: u8) {
+  (offer, resource) = (any_offer(), sim.one_of(Resource.all))
+  (spared, peak) = (offer.spared.get(resource), u32(units.max_amount))
+  expect saving_in(rank(offer)) == offer.saving
+  expect spared == 0 or may_spare(rank(offer), resource)
+  expect peak <= least_peak(rank(offer), resource, peak, peak) <= 2 * peak - spared
 }
