@@ -43,7 +43,7 @@ pub spec fn Lead.still_covers(self, before: Lead, groups: Groups) -> Bool {
 
 // By the end of each stage, this many of both sides' busy hours have been looked at.
 const stage_ends = [2, 8, 24, outlines.busy_count]
-pub const stage_count = 4
+pub const stage_count = stage_ends.size
 
 // Enough leads to keep many reads from memory under way at once.
 const follow_size = 32
@@ -105,66 +105,100 @@ inline fn least_memory(lead: Lead, a: Need, b: Need) -> u32 {
   max(lead.least_memory, ranking.least_peak(lead.rank, :memory, a.peak.memory, b.peak.memory))
 }
 
-inline fn lower(edit lead: Lead, tariff: Tariff, a: Need, b: Need, cpu: u32) {
+// Ranks a lead again, now that its combined peak is known to be at least `least`.
+inline fn lower(edit lead: Lead, tariff: Tariff, a: Need, b: Need, least: PerResource<u32>) {
   claim every deal: Deal {
-    if deal.is_between(a, b, tariff.estate) and (old lead).covers(deal) and cpu <= deal.peak.cpu {
+    if deal.is_between(a, b, tariff.estate)
+        and (old lead).covers(deal)
+        and least.cpu <= deal.peak.cpu
+        and least.memory <= deal.peak.memory {
       lead.covers(deal)
     }
   }
 
-  cost = tariff.cost(PerResource { cpu, memory: lead.least_memory })
-  saving = min(ranking.saving_in(lead.rank), a.cost + b.cost - cost)
+  saving = min(ranking.saving_in(lead.rank), a.cost + b.cost - tariff.cost(least))
   spared = PerResource {
-    cpu: a.peak.cpu + b.peak.cpu - cpu,
-    memory: a.peak.memory + b.peak.memory - lead.least_memory,
+    cpu: a.peak.cpu + b.peak.cpu - least.cpu,
+    memory: a.peak.memory + b.peak.memory - least.memory,
   }
 
   lead.rank = ranking.rank_of(max(saving, 0), spared, min(lead.owner, lead.partner))
+  lead.least_memory = least.memory
 }
 
-// A resource is only looked at if it could change the rank, though memory is also at the end, to
-// break ties.
+// Looks at the processor's busy hours, for the leads that may still spare some.
+inline fn follow_cpu(groups: Groups, tariff: Tariff, edit leads: [Lead], from: Int, to: Int) {
+  proved require tariff.estate == groups.estate
+  claim every at, lead in leads { lead.still_covers((old leads)[at], groups) }
+
+  probe = Probe { resource: :cpu, from, to }
+  for lead in leads {
+    if ranking.may_spare(lead.rank, :cpu) { probe.prefetch_groups(groups, lead) }
+  }
+
+  for lead in leads {
+    if ranking.may_spare(lead.rank, :cpu) { probe.prefetch_hours(groups, lead) }
+  }
+
+  for edit lead in leads {
+    if not ranking.may_spare(lead.rank, :cpu) { continue }
+    (a, b) = (groups.needs[lead.owner], groups.needs[lead.partner])
+    cpu = max(least_cpu(lead, a, b), probe.highest(groups, lead))
+    lower(edit lead, tariff, a, b, PerResource { cpu, memory: least_memory(lead, a, b) })
+  }
+}
+
+// Memory can lower a rank if it's what the merit goes by, or if it could force a dearer size.
+inline fn memory_matters(lead: Lead, groups: Groups, tariff: Tariff) -> Bool {
+  if not ranking.may_spare(lead.rank, :cpu) { return true }
+  (a, b) = (groups.needs[lead.owner], groups.needs[lead.partner])
+  worst = PerResource { cpu: least_cpu(lead, a, b), memory: a.peak.memory + b.peak.memory }
+  a.cost + b.cost - tariff.cost(worst) < ranking.saving_in(lead.rank)
+}
+
+// An offer's spared memory breaks ties that its rank can't. So by the last stage, this many of
+// memory's busy hours have been looked at, even where they can't lower the rank.
+const tie_break_hours = stage_ends[1]
+
+// Looks at memory's busy hours up to `to`, for the leads where it matters. A lead may have skipped
+// earlier stages' hours, so each has its own probe.
+inline fn follow_memory(groups: Groups, tariff: Tariff, edit leads: [Lead], to: Int) {
+  proved require tariff.estate == groups.estate
+  claim every at, lead in leads { lead.still_covers((old leads)[at], groups) }
+
+  fewest_hours = if to == outlines.busy_count { tie_break_hours } else { 0 }
+  var probes = [(0, Probe { resource: :memory, from: 0, to: 0 }); follow_size], count = 0
+  for at, lead in leads {
+    invariant 0 <= count <= follow_size
+      and every one in 0..count { probes[one].1.resource is :memory }
+
+    if not ranking.may_spare(lead.rank, :memory) { continue }
+    hours = if memory_matters(lead, groups, tariff) { to } else { fewest_hours }
+
+    // Each probe is written, but only counted if it's needed, since a branch would be
+    // unpredictable.
+    probes[count] = (at, Probe { resource: :memory, from: lead.memory_seen, to: hours })
+    count += Int((lead.rank >= lowest_saving_rank) & (hours > lead.memory_seen))
+  }
+
+  for (at, probe) in probes[..count] { probe.prefetch_groups(groups, leads[at]) }
+  for (at, probe) in probes[..count] { probe.prefetch_hours(groups, leads[at]) }
+  for (at, probe) in probes[..count] {
+    edit lead = leads[at]
+    (a, b) = (groups.needs[lead.owner], groups.needs[lead.partner])
+    memory = max(least_memory(lead, a, b), probe.highest(groups, lead))
+    lower(edit lead, tariff, a, b, PerResource { cpu: least_cpu(lead, a, b), memory })
+    lead.memory_seen = u8(probe.to)
+  }
+}
+
+// The processor goes first, since what it shows decides whether memory matters.
 inline fn follow_some(groups: Groups, tariff: Tariff, edit leads: [Lead], from: Int, to: Int) {
   proved require tariff.estate == groups.estate
   claim every at, lead in leads { lead.still_covers((old leads)[at], groups) }
 
-  cpu_probe = Probe { resource: :cpu, from, to }
-  for lead in leads {
-    if ranking.may_spare(lead.rank, :cpu) { cpu_probe.prefetch_groups(groups, lead) }
-  }
-
-  for lead in leads {
-    if ranking.may_spare(lead.rank, :cpu) { cpu_probe.prefetch_hours(groups, lead) }
-  }
-
-  var unsure = [(0, cpu_probe); follow_size], unsure_count = 0
-  for at, edit lead in leads {
-    invariant 0 <= unsure_count <= follow_size
-      and every one in 0..unsure_count { unsure[one].1.resource is :memory }
-
-    if not ranking.may_spare(lead.rank, :memory) { continue }
-    (a, b) = (groups.needs[lead.owner], groups.needs[lead.partner])
-    var cpu = least_cpu(lead, a, b)
-    if ranking.may_spare(lead.rank, :cpu) { cpu = max(cpu, cpu_probe.highest(groups, lead)) }
-    lead.least_memory = least_memory(lead, a, b)
-    lower(edit lead, tariff, a, b, cpu)
-    at_worst = tariff.cost(PerResource { cpu, memory: a.peak.memory + b.peak.memory })
-    could_change = (a.cost + b.cost - at_worst < ranking.saving_in(lead.rank))
-      | (not ranking.may_spare(lead.rank, :cpu))
-    wanted = if could_change { to } else if to == outlines.busy_count { stage_ends[1] } else { 0 }
-    unsure[unsure_count] = (at, Probe { resource: :memory, from: lead.memory_seen, to: wanted })
-    unsure_count += Int((lead.rank >= lowest_saving_rank) & (wanted > lead.memory_seen))
-  }
-
-  for (at, probe) in unsure[..unsure_count] { probe.prefetch_groups(groups, leads[at]) }
-  for (at, probe) in unsure[..unsure_count] { probe.prefetch_hours(groups, leads[at]) }
-  for (at, probe) in unsure[..unsure_count] {
-    edit lead = leads[at]
-    (a, b) = (groups.needs[lead.owner], groups.needs[lead.partner])
-    lead.least_memory = max(lead.least_memory, probe.highest(groups, lead))
-    lead.memory_seen = u8(probe.to)
-    lower(edit lead, tariff, a, b, least_cpu(lead, a, b))
-  }
+  follow_cpu(groups, tariff, edit leads, from, to)
+  follow_memory(groups, tariff, edit leads, to)
 }
 
 simd fn follow_on_one_core(groups: Groups, tariff: Tariff, stage: Int, edit leads: [Lead]) {

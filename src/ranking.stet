@@ -78,7 +78,7 @@ inline fn merit_in(rank: Rank) -> Int { rank & top_merit }
 
 // A pair that may spare processor may spare memory too, since its rank then says nothing of that.
 pub inline fn may_spare(rank: Rank, resource: Resource) -> Bool {
-  scale_of(resource).spared_at(merit_in(rank)) > 0
+  merit_in(rank) > scale_of(resource).base
 }
 
 // Returns the least that two peaks can combine to, going by their pair's rank. A merit at the top
