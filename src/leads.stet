@@ -207,6 +207,10 @@ simd fn follow_on_one_core(groups: Groups, tariff: Tariff, stage: Int, edit lead
 
   for part in 0..leads.size.ceil_div(follow_size) {
     edit some_leads = leads.chunk_up_to(part, follow_size)
+
+    // Most leads never get past the first two stages, which have only a few hours. A branch for
+    // each makes its bounds constants, so that its loops are unrolled. Stage 1's saves about 2% of
+    // a run's instructions, and the last branch would give the same ranks.
     match stage {
       0 => follow_some(groups, tariff, edit some_leads, 0, stage_ends[0])
       1 => follow_some(groups, tariff, edit some_leads, stage_ends[0], stage_ends[1])

@@ -263,6 +263,15 @@ fn Search.follow(self, groups: Groups, stage: Int, edit taken: List<Lead>) {
   taken.retain(lead => lead.rank >= ranking.lowest_saving_rank)
 }
 
+// How many of a queue's leads to follow at a time, which by default is 32 and then 8. Several at
+// once overlap their reads from memory, but work on any but the best is wasted if a merge then
+// makes them stale. Each stage has about three times the hours of the last, so it takes a quarter
+// of the leads. These figures were found by timing, and don't change the plan.
+fn Search.leads_at_once(self, queue: Int) -> Size {
+  for_first_queue = @batch / 8
+  max(for_first_queue >> (2 * queue), 1)
+}
+
 // Takes the best leads in one queue through their next stage.
 fn Search.advance(edit self, groups: Groups, queue: Int) {
   proved require @tariff.estate == groups.estate
@@ -271,7 +280,7 @@ fn Search.advance(edit self, groups: Groups, queue: Int) {
   }
 
   stage = queue + prospects.early_stages
-  var taken = @queues[queue].take_best(max(@batch >> (2 * queue + 3), 1), groups.is_live)
+  var taken = @queues[queue].take_best(@leads_at_once(queue), groups.is_live)
   @follow(groups, stage, edit taken)
   if queue + 1 < @queues.size { return @queues[queue + 1].add(taken, groups.is_live) }
   for at, lead in taken {
