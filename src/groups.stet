@@ -1,19 +1,13 @@
 // The groups of services that share a server so far, and what merging two of them would save.
 import parallel
+import ./deals { Deal, GroupId, Need, Offer, is_better }
+import ./homes { Home, moves_to_merge, shared_server }
 import ./hosting { Estate }
 import ./ledgers { Demand, Ledger }
 import ./outlines { Outline }
 import ./peaks
 import ./prices
-import ./tariffs { Cost }
 import ./units { Amount, PerResource, Resource }
-
-// A group that the search starts with has its first service's number. Later ones are numbered as
-// they're made.
-pub type GroupId = u32
-
-// `cost` is that of the cheapest size that holds the peak.
-pub data Need { peak: PerResource<Amount>, cost: Cost where it <= prices.prohibitive / 2 }
 
 // `rules` has the positions of the separation rules that name any of the services.
 pub data Group { size: Size, rules: List<Size>, outline: PerResource<Outline> }
@@ -35,120 +29,6 @@ spec fn Group.describes(self, demand: Demand, estate: Estate) -> Bool {
     and @size < estate.sizes.size
     and estate.sizes[@size].price.units == estate.cost_alone(demand)
     and prices.is_cheapest(estate.sizes[@size], estate.sizes, peak_of(@outline), estate.headroom)
-}
-
-// A merge that may save money, in hundredths. `spared` is how far the combined peak is below the
-// two peaks' sum. Until an offer is exact, its figures may be too good, but are never too poor.
-pub data Offer {
-  saving: Int,
-  spared: PerResource<u32>,
-  older: GroupId,
-  newer: GroupId,
-  certainty: Certainty,
-}
-
-pub type Certainty = estimated | exact_cpu | exact
-
-// Prices come in steps, so savings often tie. The pair whose peaks overlap least then goes first.
-// No two different offers tie, so a heap has only one best.
-pub fn is_better(a: Offer, b: Offer) -> Bool {
-  claim if a.saving != b.saving { result == (a.saving > b.saving) }
-
-  (a.saving, a.spared.cpu, a.spared.memory, b.older, b.newer, Int(a.certainty))
-    > (b.saving, b.spared.cpu, b.spared.memory, a.older, a.newer, Int(b.certainty))
-}
-
-// What a merge would really save, and its combined peak. Only claims use this, to say that the
-// estimates don't sell it short.
-pub data Deal { offer: Offer, peak: PerResource<u32> }
-
-pub spec fn Deal.joins(self, a: GroupId, b: GroupId) -> Bool {
-  (@offer.older == a and @offer.newer == b) or (@offer.older == b and @offer.newer == a)
-}
-
-pub spec fn Deal.has(self, id: GroupId) -> Bool { @offer.older == id or @offer.newer == id }
-
-pub spec fn Deal.is_live(self, is_live: [Bool]) -> Bool {
-  @offer.older < @offer.newer < is_live.size and is_live[@offer.older] and is_live[@offer.newer]
-}
-
-// The offer is for the deal's pair, is at least as good, and is right wherever it says that it is.
-pub spec fn Offer.covers(self, deal: Deal) -> Bool {
-  real = deal.offer
-  (@older, @newer) == (real.older, real.newer)
-    and @saving >= real.saving
-    and @spared.cpu >= real.spared.cpu
-    and @spared.memory >= real.spared.memory
-    and (@certainty is :estimated or @spared.cpu == real.spared.cpu)
-    and (@certainty is not :exact
-      or (@spared.memory == real.spared.memory and @saving == real.saving))
-}
-
-// The deal's figures follow from its peak and its two groups' needs.
-pub spec fn Deal.is_between(self, a: Need, b: Need, estate: Estate) -> Bool {
-  @peak.cpu >= max(a.peak.cpu, b.peak.cpu)
-    and @peak.memory >= max(a.peak.memory, b.peak.memory)
-    and @offer.spared.cpu == a.peak.cpu + b.peak.cpu - @peak.cpu
-    and @offer.spared.memory == a.peak.memory + b.peak.memory - @peak.memory
-    and @offer.saving == a.cost + b.cost - estate.cost(@peak.cpu, @peak.memory)
-    and 0 < @offer.saving <= min(a.cost, b.cost)
-}
-
-// Which of today's servers a group is on, how many of its services are there today, and whether any
-// of them is pinned.
-pub data Home { server: Size? = none, staying: Size = 0, is_pinned: Bool = false }
-
-pub spec fn Home.counts(self, services: [Size], estate: Estate) -> Bool {
-  opaque
-
-  (some(server), some(today)) = (@server, estate.today) else return @staying == 0
-  @staying
-    == services.count(service => service < today.placed.size and today.placed[service] == server)
-}
-
-// Every pinned service among these is on today's server, and the home says whether there are any.
-pub spec fn Home.keeps_pins(self, services: [Size], estate: Estate) -> Bool {
-  @is_pinned == (any service in services { estate.is_pinned(service) })
-    and are_pinned_only_to(@server, services, estate)
-}
-
-spec fn are_pinned_only_to(server: Size?, services: [Size], estate: Estate) -> Bool {
-  today = estate.today else return true
-  every service in services {
-    if today.is_pinned(service) {
-      service < today.placed.size and today.placed[service] == server
-    }
-  }
-}
-
-fn Home.new(server: Size?, services: [Size], estate: Estate) -> Home {
-  claim result.server == server and result.counts(services, estate)
-  claim if are_pinned_only_to(server, services, estate) { result.keeps_pins(services, estate) }
-
-  is_pinned = services.any(service => estate.is_pinned(service))
-  if server is none { return Home { is_pinned } }
-  staying = services.count(service => estate.server_today(service) == server)
-  Home { server, staying, is_pinned }
-}
-
-// The server that two groups take when they merge.
-fn shared_server(a: Home, b: Home) -> Size? {
-  if a.is_pinned { return a.server }
-  if b.is_pinned { return b.server }
-  (some(first), some(second)) = (a.server, b.server) else return a.server else b.server
-  if a.staying == b.staying {
-    min(first, second)
-  } else if a.staying > b.staying {
-    first
-  } else {
-    second
-  }
-}
-
-// When two groups merge, one side gives up its server. An evicted service never gets back, since
-// those that it couldn't join stay as long as the server does.
-pub fn moves_to_merge(a: Home, b: Home) -> Size {
-  if a.is_pinned { b.staying } else if b.is_pinned { a.staying } else { min(a.staying, b.staying) }
 }
 
 // Why a service can't stay on today's server.

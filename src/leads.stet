@@ -2,7 +2,8 @@
 //
 // A combined peak is at least the sum in any one hour, and a higher peak never costs less. So a few
 // hours give a limit on what a pair could save, and more hours can only lower it.
-import ./groups { Deal, GroupId, Groups, Need, Offer }
+import ./deals { Deal, GroupId, Need, Offer }
+import ./groups { Groups }
 import ./outlines { BusyHour }
 import ./peaks
 import ./ranking { Rank, lowest_saving_rank }

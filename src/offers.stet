@@ -1,6 +1,6 @@
 // The offers that are waiting for their turn. If many pairs tie there are millions, so each group's
 // are kept apart, and all go at once when it's merged.
-import ./groups { GroupId, Offer, is_better }
+import ./deals { GroupId, Offer, is_better }
 
 // `leaders` has the best of each older group's offers, among some that no longer are.
 pub type Offers { by_older: List<Heap<Offer>>, leaders: Heap<Offer> = Heap() }

@@ -2,7 +2,9 @@
 // the best-saving pair until no pair saves.
 part proofs/planner
 
-import ./groups { Deal, Eviction, GroupId, Groups, Home, Offer, PinsClash, TooLarge, peak_of }
+import ./deals { Deal, GroupId, Offer }
+import ./groups { Eviction, Groups, PinsClash, TooLarge, peak_of }
+import ./homes { Home }
 import ./hosting { Estate, Server }
 import ./ledgers { Demand }
 import ./outlines { BusyHour }

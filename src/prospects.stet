@@ -2,7 +2,8 @@
 import masks
 import cpu/simd512
 import ./crests { Crest }
-import ./groups { Deal, GroupId, Groups, Need }
+import ./deals { Deal, GroupId, Need }
+import ./groups { Groups }
 import ./leads { Lead }
 import ./ledgers { Demand }
 import ./outlines { Outline }

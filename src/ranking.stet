@@ -1,6 +1,6 @@
 // Packs what makes one offer better than another into a number, which vector code can compare.
 // Only this module knows how a rank is laid out.
-import ./groups { Deal, GroupId, Need }
+import ./deals { Deal, GroupId, Need }
 import ./units { PerResource, Resource }
 
 // An offer's saving and its merit as one number. A higher rank is always a better offer, but offers

@@ -1,5 +1,5 @@
 import sim
-import ./groups { Offer }
+import ./deals { Offer }
 
 // Each figure is often nothing, or at the edge of what a merit has room for.
 fn any_offer() -> Offer {
@@ -18,7 +18,7 @@ fn rank(offer: Offer) -> Rank { rank_of(offer.saving, offer.spared, offer.older)
 
 test "a higher rank is a better offer, and reaches its own threshold" (_run: u8) {
   (a, b) = (any_offer(), any_offer())
-  expect rank(a) <= rank(b) or groups.is_better(a, b)
+  expect rank(a) <= rank(b) or deals.is_better(a, b)
   expect lowest_saving_rank <= threshold_for(rank(a)) <= rank(a)
 }
 

@@ -2,7 +2,8 @@
 part proofs/search
 
 import sorted
-import ./groups { Deal, GroupId, Groups, Need, Offer, is_better }
+import ./deals { Deal, GroupId, Need, Offer, is_better }
+import ./groups { Groups }
 import ./leads { Lead }
 import ./offers { Offers }
 import ./prospects { Prospects, Roster }
