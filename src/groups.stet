@@ -31,14 +31,8 @@ spec fn Group.describes(self, demand: Demand, estate: Estate) -> Bool {
     and prices.is_cheapest(estate.sizes[@size], estate.sizes, peak_of(@outline), estate.headroom)
 }
 
-// Why a service can't stay on today's server.
-pub type Eviction = apart | no_room
-
 // No size holds these services, even alone.
 pub data TooLarge { services: List<Size> }
-
-// A pinned service can't stay with `others`, which are pinned to the same one of today's servers.
-pub data PinsClash { service: Size, others: List<Size>, reason: Eviction }
 
 // What the search reads most is in lists of its own, to stay in the cache. A group that's been
 // merged leaves none in `slots`. `moves` counts the services that have left today's server.
@@ -323,55 +317,33 @@ pub fn Groups.merge(edit self, offer: Offer) -> GroupId {
   merged
 }
 
-// No service is evicted that could have stayed.
-spec fn Groups.has_cause(self, reason: Eviction, kept: GroupId, service: GroupId) -> Bool {
-  if @is_live.get(kept) != true or @is_live.get(service) != true { return false }
-  (a, b) = (@ledger.totals[kept], @ledger.totals[service])
-  match reason {
-    :apart => not may_share(@ledger.members[service], @ledger.members[kept], @estate)
-    :no_room => @estate.cost(peaks.joint_peak(a.cpu, b.cpu), peaks.joint_peak(a.memory, b.memory))
-      == prices.prohibitive
-  }
-}
-
-fn Groups.clash(self, reason: Eviction, kept: GroupId, service: GroupId) -> PinsClash {
-  var others = copy @ledger.members[kept]
-  if reason is :apart {
-    others.retain(other => @get(service).rules.any(rule => @estate.apart[rule].has(other)))
-  }
-
-  PinsClash { service, others, reason }
-}
-
-// Adds a lone service to those that its server has kept so far, and their group takes the lower
-// number. If it can't join them, it's left on no server, and this returns the reason. A pinned
-// service can't leave, so for one of those it fails instead.
-pub fn Groups.keep_or_evict(edit self, kept: GroupId, service: GroupId) -> Eviction? {
-  require @homes[kept].server == @homes[service].server
+// Gives the newest group the number of one that's been merged.
+fn Groups.renumber_newest(edit self, id: GroupId) {
   claim @ledger.demands == old @ledger.demands and @estate == old @estate
-  claim if succeeds and result is some(reason) { (old self).has_cause(reason, kept, service) }
-  claim if fails PinsClash(clash) {
-    @estate.has_pins() and (old self).has_cause(clash.reason, kept, service)
-  }
 
-  (a, b) = (@demand(kept), @demand(service))
-  (cpu, memory) = (peaks.combined_peak(a.cpu, b.cpu), peaks.combined_peak(a.memory, b.memory))
-  size = prices.find_cheapest(@estate.sizes, PerResource { cpu, memory }, @estate.headroom)
-  is_apart = @must_stay_apart(service, kept)
-  if is_apart or size is none {
-    reason: Eviction = if is_apart { :apart } else { :no_room }
-    if @homes[service].is_pinned { fail @clash(reason, kept, service) }
-    @homes[service] = Home {}
-    @moves += 1
-    return reason
-  }
+  @ledger.swap_remove(id)
+  @is_live.swap_remove(id)
+  @needs.swap_remove(id)
+  @homes.swap_remove(id)
+  @slots.swap_remove(id)
+}
 
-  _ = @combine(kept, service, PerResource { cpu, memory })
-  first = min(kept, service)
-  @ledger.swap_remove(first)
-  @is_live.swap_remove(first)
-  @needs.swap_remove(first)
-  @homes.swap_remove(first)
-  @slots.swap_remove(first)
-  none
+// Joins two groups that are on one server today, under the lower of their numbers. A group's number
+// is its age, which breaks ties between merges. So one that's kept from today stays as old as its
+// first service, where a new number would make it the youngest.
+pub fn Groups.keep_together(edit self, a: GroupId, b: GroupId, peak: PerResource<Amount>) {
+  proved require not @are_pinned_apart(a, b)
+  claim @ledger.demands == old @ledger.demands and @estate == old @estate
+
+  _ = @combine(a, b, peak)
+  @renumber_newest(min(a, b))
+}
+
+// Leaves a lone service on no server, which is one move.
+pub fn Groups.evict(edit self, service: GroupId) {
+  require not @homes[service].is_pinned
+  claim @ledger.demands == old @ledger.demands and @estate == old @estate
+
+  @homes[service] = Home {}
+  @moves += 1
 }

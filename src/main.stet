@@ -3,7 +3,8 @@ import cli
 import io
 import system
 import ./changes
-import ./groups { PinsClash, TooLarge }
+import ./evictions { PinsClash }
+import ./groups { TooLarge }
 import ./history { History, Readings }
 import ./hosting { Estate }
 import ./input { BadInput }

@@ -3,7 +3,8 @@
 part proofs/planner
 
 import ./deals { Deal, GroupId, Offer }
-import ./groups { Eviction, Groups, PinsClash, TooLarge, peak_of }
+import ./evictions { Eviction, PinsClash, keep_todays }
+import ./groups { Groups, TooLarge, peak_of }
 import ./homes { Home }
 import ./hosting { Estate, Server }
 import ./ledgers { Demand }
@@ -31,26 +32,6 @@ pub fn Plan.bill(self) -> Money {
 
 // The evictions alone are more moves than the limit allows.
 pub data TooManyEvictions { count: Size }
-
-// Makes one group of the services that each of today's servers can keep. It takes its pinned ones
-// first, and then the others in order of name.
-fn keep_todays(edit groups: Groups) -> List<Eviction?> {
-  claim groups.ledger.demands == old groups.ledger.demands and groups.estate == old groups.estate
-  claim if fails { groups.estate.has_pins() }
-
-  var evictions: List<Eviction?> = List.filled(groups.ledger.service_count, none)
-  var by_server = Map<Size, GroupId>()
-  by_name = List.filled_by(evictions.size, service => u32(service))
-  for service in by_name.sorted_by(service => not groups.estate.is_pinned(service)) {
-    server = groups.estate.server_today(service) else continue
-    kept = by_server.get_or_insert(server, service)
-    if kept == service { continue }
-    evictions[service] = groups.keep_or_evict(kept, service)
-    if evictions[service] is none { by_server[server] = min(kept, service) }
-  }
-
-  evictions
-}
 
 // `peak` is the most that the services use together in any hour, with the first hour that has it.
 spec fn is_first_peak(

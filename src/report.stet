@@ -2,7 +2,7 @@
 import unicode
 import ./backtest { Outcome }
 import ./changes
-import ./groups { Eviction }
+import ./evictions { Eviction }
 import ./history { History, hours_per_week }
 import ./hosting { Estate }
 import ./layouts { Layout }
