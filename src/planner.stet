@@ -33,6 +33,82 @@ pub fn Plan.bill(self) -> Money {
 // The evictions alone are more moves than the limit allows.
 pub data TooManyEvictions { count: Size }
 
+// The claims are what every plan promises, in terms that are defined below and in hosting.stet.
+// `batch` changes only how the work is divided.
+pub fn plan(estate: Estate, take demands: List<Demand>, batch: Size = 256) -> Plan {
+  claim if succeeds { hosting.keeps_rules(estate, old demands, result.servers) }
+
+  // Each server's peaks are exact, and its size is the cheapest that holds them.
+  claim if succeeds {
+    result.peaks.size == result.servers.size and every at, server in result.servers {
+      is_sized_exactly(estate, old demands, server, result.peaks[at])
+    }
+  }
+
+  claim if succeeds {
+    (estate.today is not none or result.bill() <= result.bill_alone)
+      and result.bill_alone.units == (old demands).sum(demand => estate.cost_alone(demand))
+  }
+
+  claim if succeeds {
+    result.homes.size == result.servers.size
+      and every at, server in result.servers { result.homes[at].counts(server.services, estate) }
+  }
+
+  // No plan moves a pinned service.
+  claim if succeeds {
+    every at, server in result.servers { result.homes[at].keeps_pins(server.services, estate) }
+  }
+
+  // No merge that's allowed would still save.
+  claim if succeeds {
+    every later, b in result.servers {
+      every at in 0..later {
+        if could_give_up(estate, result.moves, result.homes[at], result.homes[later]) {
+          no_size_saves(estate, old demands, result.servers[at], b)
+        }
+      }
+    }
+  }
+
+  claim (fails TooLarge)
+    == any demand in old demands { estate.cost_alone(demand) == prices.prohibitive }
+  claim if fails TooManyEvictions(_) { estate.max_moves is not none }
+  claim if fails PinsClash(_) { estate.has_pins() }
+
+  var groups = Groups(estate, demands)
+  bill_alone = Money.units(groups.needs.sum(need => need.cost))
+  evictions = keep_todays(edit groups)
+  if not estate.allows(groups.moves) { fail TooManyEvictions { count: groups.moves } }
+  search.merge_best_pairs(edit groups, batch)
+  ids = groups.live_ids().sorted_by(id => groups.ledger.members[id][0])
+  servers = ids.map(id => server_for(groups, id))
+
+  prove every later in 0..ids.size {
+    every at in 0..later {
+      if groups.can_move_together(ids[at], ids[later]) {
+        no_size_saves(estate, old demands, servers[at], servers[later])
+      }
+    }
+  } by {
+    nothing_is_left(groups, ids[at], ids[later], servers[at], servers[later])
+  }
+
+  if not hosting.is_sound(estate, groups.ledger, servers) { panic("the planner broke a rule") }
+  homes = ids.map(id => groups.homes[id])
+  found = Plan {
+    servers,
+    peaks: ids.map(id => peaks_of(groups, id)),
+    homes,
+    evictions,
+    moves: groups.moves,
+    bill_alone,
+  }
+
+  if estate.today is none and found.bill() > bill_alone { panic("the planner raised the bill") }
+  found
+}
+
 // `peak` is the most that the services use together in any hour, with the first hour that has it.
 spec fn is_first_peak(
   peak: BusyHour,
@@ -140,76 +216,4 @@ fn peaks_of(groups: Groups, id: GroupId) -> PerResource<BusyHour> {
 
   outline = groups.get(id).outline
   PerResource { cpu: outline.cpu.first_peak(), memory: outline.memory.first_peak() }
-}
-
-// `batch` changes only how the work is divided.
-pub fn plan(estate: Estate, take demands: List<Demand>, batch: Size = 256) -> Plan {
-  claim if succeeds { hosting.keeps_rules(estate, old demands, result.servers) }
-  claim if succeeds {
-    result.peaks.size == result.servers.size and every at, server in result.servers {
-      is_sized_exactly(estate, old demands, server, result.peaks[at])
-    }
-  }
-
-  claim if succeeds {
-    (estate.today is not none or result.bill() <= result.bill_alone)
-      and result.bill_alone.units == (old demands).sum(demand => estate.cost_alone(demand))
-  }
-
-  claim if succeeds {
-    result.homes.size == result.servers.size
-      and every at, server in result.servers { result.homes[at].counts(server.services, estate) }
-  }
-
-  // No plan moves a pinned service.
-  claim if succeeds {
-    every at, server in result.servers { result.homes[at].keeps_pins(server.services, estate) }
-  }
-
-  claim if succeeds {
-    every later, b in result.servers {
-      every at in 0..later {
-        if could_give_up(estate, result.moves, result.homes[at], result.homes[later]) {
-          no_size_saves(estate, old demands, result.servers[at], b)
-        }
-      }
-    }
-  }
-
-  claim (fails TooLarge)
-    == any demand in old demands { estate.cost_alone(demand) == prices.prohibitive }
-  claim if fails TooManyEvictions(_) { estate.max_moves is not none }
-  claim if fails PinsClash(_) { estate.has_pins() }
-
-  var groups = Groups(estate, demands)
-  bill_alone = Money.units(groups.needs.sum(need => need.cost))
-  evictions = keep_todays(edit groups)
-  if not estate.allows(groups.moves) { fail TooManyEvictions { count: groups.moves } }
-  search.merge_best_pairs(edit groups, batch)
-  ids = groups.live_ids().sorted_by(id => groups.ledger.members[id][0])
-  servers = ids.map(id => server_for(groups, id))
-
-  prove every later in 0..ids.size {
-    every at in 0..later {
-      if groups.can_move_together(ids[at], ids[later]) {
-        no_size_saves(estate, old demands, servers[at], servers[later])
-      }
-    }
-  } by {
-    nothing_is_left(groups, ids[at], ids[later], servers[at], servers[later])
-  }
-
-  if not hosting.is_sound(estate, groups.ledger, servers) { panic("the planner broke a rule") }
-  homes = ids.map(id => groups.homes[id])
-  found = Plan {
-    servers,
-    peaks: ids.map(id => peaks_of(groups, id)),
-    homes,
-    evictions,
-    moves: groups.moves,
-    bill_alone,
-  }
-
-  if estate.today is none and found.bill() > bill_alone { panic("the planner raised the bill") }
-  found
 }
