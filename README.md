@@ -223,7 +223,7 @@ That no real reading is lost, and so taken for a gap, is only tested.
 **Checked on every run,** which panics and prints no plan if a check fails:
 - Every service is placed exactly once, services that must stay apart don't share, and each server
   is a listed size that keeps its headroom in every planning hour. It's proved that no plan which
-  breaks one of these passes the check (src/hosting.stet).
+  breaks one of these passes the check (src/soundness.stet).
 - Each merge saves money, and has just the combined peak and the saving that it was chosen for.
 - Without `--current`, the plan costs no more than a server for each service.
 - With it, the moves are counted again from the servers' names. They're as many as the planner

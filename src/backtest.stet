@@ -3,8 +3,8 @@ part proofs/backtest
 
 import bitset { BitSet }
 import parallel
+import ./estates { Estate, Server }
 import ./history { History, hours_per_week }
-import ./hosting { Estate, Server }
 import ./ledgers { Demand }
 import ./prices { Headroom }
 import ./series { Stored }

@@ -1,5 +1,5 @@
 // Names a plan's servers, and finds how it differs from today's hosting.
-import ./hosting { Estate }
+import ./estates { Estate }
 import ./layouts { Layout, NamedServer }
 import ./planner { Plan }
 import ./spelling

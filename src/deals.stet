@@ -1,5 +1,5 @@
 // What merging two groups may save, as an offer, and what it really would, as a deal.
-import ./hosting { Estate }
+import ./estates { Estate }
 import ./prices
 import ./tariffs { Cost }
 import ./units { Amount, PerResource }

@@ -1,8 +1,8 @@
 // The groups of services that share a server so far, and what merging two of them would save.
 import parallel
 import ./deals { Deal, GroupId, Need, Offer, is_better }
+import ./estates { Estate }
 import ./homes { Home, moves_to_merge, shared_server }
-import ./hosting { Estate }
 import ./ledgers { Demand, Ledger }
 import ./outlines { Outline }
 import ./peaks

@@ -1,5 +1,5 @@
 // Which of today's servers a group is on, and which it takes when it merges. Pins decide first.
-import ./hosting { Estate }
+import ./estates { Estate }
 
 // Which of today's servers a group is on, how many of its services are there today, and whether any
 // of them is pinned.

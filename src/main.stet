@@ -3,10 +3,10 @@ import cli
 import io
 import system
 import ./changes
+import ./estates { Estate }
 import ./evictions { PinsClash }
 import ./groups { TooLarge }
 import ./history { History, Readings }
-import ./hosting { Estate }
 import ./input { BadInput }
 import ./layouts { Layout }
 import ./periods { Periods }

@@ -3,14 +3,15 @@
 part proofs/planner
 
 import ./deals { Deal, GroupId, Offer }
+import ./estates { Estate, Server }
 import ./evictions { Eviction, PinsClash, keep_todays }
 import ./groups { Groups, TooLarge, peak_of }
 import ./homes { Home }
-import ./hosting { Estate, Server }
 import ./ledgers { Demand }
 import ./outlines { BusyHour }
 import ./prices { Money, ServerSize }
 import ./search
+import ./soundness
 import ./units { PerResource, Resource }
 
 // `peaks` and `homes` have an item for each server, and `evictions` for each service. `bill_alone`
@@ -33,10 +34,10 @@ pub fn Plan.bill(self) -> Money {
 // The evictions alone are more moves than the limit allows.
 pub data TooManyEvictions { count: Size }
 
-// The claims are what every plan promises, in terms that are defined below and in hosting.stet.
+// The claims are what every plan promises, in terms that are defined below and in soundness.stet.
 // `batch` changes only how the work is divided.
 pub fn plan(estate: Estate, take demands: List<Demand>, batch: Size = 256) -> Plan {
-  claim if succeeds { hosting.keeps_rules(estate, old demands, result.servers) }
+  claim if succeeds { soundness.keeps_rules(estate, old demands, result.servers) }
 
   // Each server's peaks are exact, and its size is the cheapest that holds them.
   claim if succeeds {
@@ -94,7 +95,7 @@ pub fn plan(estate: Estate, take demands: List<Demand>, batch: Size = 256) -> Pl
     nothing_is_left(groups, ids[at], ids[later], servers[at], servers[later])
   }
 
-  if not hosting.is_sound(estate, groups.ledger, servers) { panic("the planner broke a rule") }
+  if not soundness.is_sound(estate, groups.ledger, servers) { panic("the planner broke a rule") }
   homes = ids.map(id => groups.homes[id])
   found = Plan {
     servers,

@@ -2,9 +2,9 @@
 import unicode
 import ./backtest { Outcome }
 import ./changes
+import ./estates { Estate }
 import ./evictions { Eviction }
 import ./history { History, hours_per_week }
-import ./hosting { Estate }
 import ./layouts { Layout }
 import ./ledgers { Demand }
 import ./planner { Plan }

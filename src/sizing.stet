@@ -1,6 +1,6 @@
 // Names the services that can't be given a size, even alone.
+import ./estates { Estate }
 import ./history { History, Service }
-import ./hosting { Estate }
 import ./input { BadInput }
 import ./ledgers { Demand }
 import ./outlines { Outline }

@@ -1,7 +1,7 @@
 // The price list, laid out so that vector code can price a peak. The search only uses it to rule
 // pairs out, and a server's size is always chosen by prices.find_cheapest.
 import masks
-import ./hosting { Estate }
+import ./estates { Estate }
 import ./prices
 import ./units { PerResource }
 

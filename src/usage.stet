@@ -1,5 +1,5 @@
 // How full a plan's servers get.
-import ./hosting { Server }
+import ./estates { Server }
 import ./planner { Plan }
 import ./prices { Capacity }
 import ./units { Resource }

@@ -1,5 +1,5 @@
 import sim
-import ./hosting { Estate }
+import ./estates { Estate }
 import ./ledgers { Demand }
 import ./prices { ServerSize }
 import ./series { Series }

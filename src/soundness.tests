@@ -1,6 +1,6 @@
 import ./units { PerResource, Resource }
 
-const small = ServerSize {
+const small = prices.ServerSize {
   name: "small",
   capacity: PerResource { cpu: 100, memory: 100 },
   price: 10,
