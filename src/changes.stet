@@ -1,6 +1,6 @@
 // Names a plan's servers, and finds how it differs from today's hosting.
 import ./estates { Estate }
-import ./layouts { Layout, NamedServer }
+import ./hosting { Hosting, NamedServer }
 import ./planner { Plan }
 import ./spelling
 
@@ -23,7 +23,7 @@ fn server_names(estate: Estate, plan: Plan) -> List<Text> {
 }
 
 // The servers keep the plan's order, and the services keep today's pins.
-pub fn layout_of(estate: Estate, plan: Plan, service_count: Size) -> Layout {
+pub fn hosting_of(estate: Estate, plan: Plan, service_count: Size) -> Hosting {
   proved require plan.homes.size == plan.servers.size
     and every at, server in plan.servers { plan.homes[at].keeps_pins(server.services, estate) }
   claim result.placed.size == service_count and result.servers.size == plan.servers.size
@@ -55,31 +55,31 @@ pub fn layout_of(estate: Estate, plan: Plan, service_count: Size) -> Layout {
   }
 
   names = server_names(estate, plan)
-  var layout = Layout {
+  var hosting = Hosting {
     servers: [],
     placed: List.filled(service_count, none),
     pinned: estate.today?.pinned,
   }
 
   for at, server in plan.servers {
-    layout.servers.push(NamedServer { name: names[at], size: server.size })
-    for service in server.services { layout.placed[service] = at }
+    hosting.servers.push(NamedServer { name: names[at], size: server.size })
+    for service in server.services { hosting.placed[service] = at }
   }
 
   if estate.today is some(today)
-      and (move_count(today, layout) != plan.moves or not estate.allows(plan.moves)) {
+      and (move_count(today, hosting) != plan.moves or not estate.allows(plan.moves)) {
     panic("the planner miscounted its moves, or made too many")
   }
 
-  layout
+  hosting
 }
 
-spec fn server_name(layout: Layout, service: Int) -> Text? {
-  layout.servers.get(try try layout.placed.get(service))?.name
+spec fn server_name(hosting: Hosting, service: Int) -> Text? {
+  hosting.servers.get(try try hosting.placed.get(service))?.name
 }
 
 // Returns the services that are moved or new, in order.
-pub fn relocated(today: Layout, planned: Layout) -> List<Size> {
+pub fn relocated(today: Hosting, planned: Hosting) -> List<Size> {
   claim every service: Size {
     result.has(service)
       == (service < planned.placed.size
@@ -96,7 +96,7 @@ pub fn relocated(today: Layout, planned: Layout) -> List<Size> {
 }
 
 // Placing a new service isn't a move.
-pub fn move_count(today: Layout, planned: Layout) -> Int {
+pub fn move_count(today: Hosting, planned: Hosting) -> Int {
   relocated(today, planned).count(service => today.placed[service] is not none)
 }
 
@@ -104,7 +104,7 @@ pub fn move_count(today: Layout, planned: Layout) -> Int {
 pub data ServerChange { name: Text, from: Text? = none, to: Text? = none }
 
 // Returns the servers that are resized, added or given up, in order of name.
-pub fn server_changes(today: Layout, planned: Layout) -> List<ServerChange> {
+pub fn server_changes(today: Hosting, planned: Hosting) -> List<ServerChange> {
   var by_name = Map<Text, ServerChange>()
   for NamedServer { name, size } in today.servers {
     by_name[name] = ServerChange { name, from: size.name }

@@ -1,5 +1,5 @@
 // The rules, sizes and hosting that a plan is made from, and the servers that it's made of.
-import ./layouts { Layout }
+import ./hosting { Hosting }
 import ./ledgers { Demand }
 import ./peaks
 import ./prices { Headroom, ServerSize }
@@ -12,7 +12,7 @@ pub data Estate {
   apart: List<List<Size>>,
   sizes: List<ServerSize>,
   headroom: Headroom,
-  today: Layout? = none,
+  today: Hosting? = none,
   max_moves: Int? = none,
 }
 

@@ -7,8 +7,8 @@ import ./estates { Estate }
 import ./evictions { PinsClash }
 import ./groups { TooLarge }
 import ./history { History, Readings }
+import ./hosting { Hosting }
 import ./input { BadInput }
-import ./layouts { Layout }
 import ./periods { Periods }
 import ./planner { TooManyEvictions }
 import ./prices
@@ -82,7 +82,7 @@ fn print(text: Str) {
 
 // Refuses to replace a file that the plan is made from, or hosting that has more than the plan
 // does.
-fn check_replaceable(options: Options, file: cli.File, planned: Layout) {
+fn check_replaceable(options: Options, file: cli.File, planned: Hosting) {
   for needed in [options.history, options.prices, options.apart] {
     if io.is_same_file(file.path(), needed.path()) {
       fail Failure { exit_code: 2, message: "--save would overwrite {needed.path()}" }
@@ -100,7 +100,7 @@ fn check_replaceable(options: Options, file: cli.File, planned: Layout) {
 
 // The report is printed once the save has begun, but before the file is replaced. The file may be
 // today's hosting, and without it a lost report's moves couldn't be worked out again.
-fn save_and_print(options: Options, file: cli.File, planned: Layout, past: History, text: Str) {
+fn save_and_print(options: Options, file: cli.File, planned: Hosting, past: History, text: Str) {
   check_replaceable(options, file, planned)
   io.save_with(file.path(), add => {
     add(planned.csv_text(past))
@@ -125,7 +125,7 @@ fn run(options: Options) {
   blaming(options.history, () => past.check_names())
   apart = load(options.apart, text => separation.parse(text, past.positions()))
   today =
-    options.current.map(file => load(file, text => layouts.parse(text, past.positions(), sizes)))
+    options.current.map(file => load(file, text => hosting.parse(text, past.positions(), sizes)))
   hours = blaming(options.history, () => periods.planning_hours(past, options.check_weeks))
   Periods { planning, held_back } = periods.divide(past, amounts, hours)
   estate = Estate {
@@ -148,7 +148,7 @@ fn run(options: Options) {
     fail Failure { exit_code: 1, message }
   }
 
-  planned = changes.layout_of(estate, plan, past.services.size)
+  planned = changes.hosting_of(estate, plan, past.services.size)
   text = report.write(past, estate, held_back, plan, planned, options.tightest)
   file = options.save else return print(text)
   save_and_print(options, file, planned, past, text) catch io.Error(e) {

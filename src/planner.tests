@@ -1,9 +1,9 @@
 import random
 import sim
-import ./layouts { Layout, NamedServer }
-import ./units { Amount }
+import ./hosting { Hosting, NamedServer }
 import ./prices { ServerSize }
 import ./series { Series }
+import ./units { Amount }
 
 fn size(name: Str, cpu: u32, memory: u32, price: prices.Price) -> ServerSize {
   ServerSize { name, capacity: PerResource { cpu, memory }, price }
@@ -16,7 +16,7 @@ data Case {
   apart: List<List<Size>>,
   sizes: List<ServerSize>,
   headroom: prices.Headroom,
-  today: Layout? = none,
+  today: Hosting? = none,
   max_moves: Int? = none,
 }
 
@@ -111,17 +111,17 @@ fn plain_merit(estate: Case, a: List<Size>, b: List<Size>) -> (Money, Int, Int)?
 
 data PlainGroup { services: List<Size>, server: Size? = none }
 
-fn plain_today(estate: Case) -> Layout {
-  estate.today else Layout { servers: [], placed: List.filled(estate.demands.size, none) }
+fn plain_today(estate: Case) -> Hosting {
+  estate.today else Hosting { servers: [], placed: List.filled(estate.demands.size, none) }
 }
 
-fn plain_pins(today: Layout) -> List<Size> {
+fn plain_pins(today: Hosting) -> List<Size> {
   pinned = today.pinned else return []
   List.filled_by(pinned.size, service => Size(service)).filter(service => pinned[service])
 }
 
 // Each of today's servers, with just its pinned services.
-fn plain_pinned_groups(today: Layout) -> List<PlainGroup> {
+fn plain_pinned_groups(today: Hosting) -> List<PlainGroup> {
   List.filled_by(today.servers.size, server => PlainGroup {
     services: plain_pins(today).filter(service => today.placed[service] == server),
     server,
@@ -152,22 +152,22 @@ fn plain_start(estate: Case) -> (List<PlainGroup>, List<Eviction?>) {
   (groups.sorted_by(group => group.services[0]), evictions)
 }
 
-fn plain_staying(today: Layout, group: PlainGroup) -> Int {
+fn plain_staying(today: Hosting, group: PlainGroup) -> Int {
   group.services.count(
     service => group.server is not none and today.placed[service] == group.server
   )
 }
 
-fn plain_moves(today: Layout, groups: [PlainGroup]) -> Int {
+fn plain_moves(today: Hosting, groups: [PlainGroup]) -> Int {
   today.placed.count(server => server is not none)
     - groups.sum(group => plain_staying(today, group))
 }
 
-fn has_pin(today: Layout, group: PlainGroup) -> Bool {
+fn has_pin(today: Hosting, group: PlainGroup) -> Bool {
   plain_pins(today).any(service => group.services.has(service))
 }
 
-fn plain_merge(today: Layout, take groups: List<PlainGroup>, a: Int, b: Int) -> List<PlainGroup> {
+fn plain_merge(today: Hosting, take groups: List<PlainGroup>, a: Int, b: Int) -> List<PlainGroup> {
   sides = [groups.remove(b), groups.remove(a)]
   leader = sides
     .filter(side => side.server is not none)
@@ -321,7 +321,7 @@ fn hosted_anyhow(estate: Case) -> Case {
     placed.swap(at, Sim.below(at + 1))
   }
 
-  Case { ..estate, today: Layout { servers, placed } }
+  Case { ..estate, today: Hosting { servers, placed } }
 }
 
 // Compares a plan with the plain version's, under some limit on moves or none, and returns it.
@@ -359,7 +359,7 @@ test "from any hosting, the plan is the plain version's" (count: u8, is_noisy: B
 fn pinned_anyhow(estate: Case) -> Case {
   (today, odds) = (plain_today(estate), sim.one_of([6, 3, 2, 1]))
   pinned = today.placed.map(server => server is not none and Sim.below(odds) == 0)
-  Case { ..estate, today: Layout { ..today, pinned } }
+  Case { ..estate, today: Hosting { ..today, pinned } }
 }
 
 test "with any pins, the plan is the plain version's, and moves none" (count: u8, is_noisy: Bool) {
@@ -404,7 +404,7 @@ fn hosted_soundly(estate: Case) -> Case {
     NamedServer { name: at.zero_pad(2), size: sizes[Sim.below(sizes.size)] }
   })
 
-  Case { ..estate, today: Layout { servers, placed } }
+  Case { ..estate, today: Hosting { servers, placed } }
 }
 
 test "from hosting that keeps the rules, nothing is evicted and the bill doesn't rise" (count: u8) {
@@ -417,7 +417,7 @@ test "from hosting that keeps the rules, nothing is evicted and the bill doesn't
 
 test "a server isn't split to save, so the plan may cost more than a server each" {
   sizes: List<ServerSize> = [size("small", 100, 100, 10), size("large", 200, 200, 25)]
-  today = Layout { servers: [NamedServer { name: "x", size: sizes[1] }], placed: [0, 0] }
+  today = Hosting { servers: [NamedServer { name: "x", size: sizes[1] }], placed: [0, 0] }
   found = Case { ..estate_of([[70], [70]]), sizes, today }.plan()
   expect found.bill() == 25 and found.bill_alone == 20
 }
@@ -431,7 +431,7 @@ fn hosted(estate: Case, placed: List<Size?>, pinned: [Int]) -> Case {
 
   Case {
     ..estate,
-    today: Layout {
+    today: Hosting {
       servers,
       placed,
       pinned: List.filled_by(placed.size, service => pinned.has(service)),

@@ -5,7 +5,7 @@ import ./changes
 import ./estates { Estate }
 import ./evictions { Eviction }
 import ./history { History, hours_per_week }
-import ./layouts { Layout }
+import ./hosting { Hosting }
 import ./ledgers { Demand }
 import ./planner { Plan }
 import ./prices { Money }
@@ -17,7 +17,7 @@ pub fn write(
   estate: Estate,
   held_back: [Demand],
   plan: Plan,
-  planned: Layout,
+  planned: Hosting,
   tightest_count: Size,
 ) -> Text {
   labels = Labels {
@@ -67,7 +67,7 @@ fn saving_row(before: Money, after: Money) -> List<Text> {
   ["Saving", "{money(saving)} a month{share}"]
 }
 
-fn summary(past: History, estate: Estate, plan: Plan, planned: Layout) -> Text {
+fn summary(past: History, estate: Estate, plan: Plan, planned: Hosting) -> Text {
   var rows: List<List<Text>> = [
     ["Planned on", span(past, 0, estate.hours)],
     ["Headroom", "{estate.headroom}% of each server's processor and memory"],
@@ -125,7 +125,7 @@ table reason(is_new: Bool, eviction: Eviction?) -> Str {
   false | none           => "saving"
 }
 
-fn moves(past: History, plan: Plan, today: Layout, planned: Layout) -> Text {
+fn moves(past: History, plan: Plan, today: Hosting, planned: Hosting) -> Text {
   var rows: List<List<Text>> = [["Service", "From", "To", "Why"]]
   for service in changes.relocated(today, planned) {
     from = today.server_of(service)
@@ -137,7 +137,7 @@ fn moves(past: History, plan: Plan, today: Layout, planned: Layout) -> Text {
   "MOVES\n" + table_or_none(rows)
 }
 
-fn server_changes(today: Layout, planned: Layout) -> Text {
+fn server_changes(today: Hosting, planned: Hosting) -> Text {
   var rows: List<List<Text>> = [["Server", "From", "To"]]
   for change in changes.server_changes(today, planned) {
     rows.push([change.name, change.from else "-", change.to else "-"])

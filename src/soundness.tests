@@ -1,6 +1,7 @@
+import ./prices { ServerSize }
 import ./units { PerResource, Resource }
 
-const small = prices.ServerSize {
+const small = ServerSize {
   name: "small",
   capacity: PerResource { cpu: 100, memory: 100 },
   price: 10,

@@ -1,4 +1,4 @@
-// Which named server each service is on, in the form that's kept in a file.
+// Which named server each service is on, today or in a plan, as --current reads and --save writes.
 import csv
 import ./history { History }
 import ./input { BadInput }
@@ -9,25 +9,25 @@ pub data NamedServer { name: Text, size: ServerSize }
 
 // `placed` has each service's position in `servers`, or none if it's on no server. `pinned`
 // says whether each service has to stay there, and is none if the file has no such column.
-pub data Layout { servers: List<NamedServer>, placed: List<Size?>, pinned: List<Bool>? = none }
+pub data Hosting { servers: List<NamedServer>, placed: List<Size?>, pinned: List<Bool>? = none }
 
-pub fn Layout.server_of(self, service: Int) -> read NamedServer? { @servers[try @placed[service]] }
+pub fn Hosting.server_of(self, service: Int) -> read NamedServer? { @servers[try @placed[service]] }
 
-pub fn Layout.is_pinned(self, service: Int) -> Bool {
+pub fn Hosting.is_pinned(self, service: Int) -> Bool {
   @pinned is some(pinned) and pinned.get(service) == true
 }
 
-pub fn Layout.bill(self) -> Money { @servers.sum(server => server.size.price) }
+pub fn Hosting.bill(self) -> Money { @servers.sum(server => server.size.price) }
 
 const required_columns: [Str; 3] = ["service", "server", "size"]
 
-fn Layout.columns(self) -> List<Str> {
+fn Hosting.columns(self) -> List<Str> {
   if @pinned is none { copy required_columns[..] } else { required_columns + ["pinned"] }
 }
 
-// Returns the headings that a file would lose if this layout were saved over it. Only a file of
+// Returns the headings that a file would lose if this hosting were saved over it. Only a file of
 // hosting has any to lose.
-pub fn Layout.lost_columns(self, headings: [Text]) -> List<Text> {
+pub fn Hosting.lost_columns(self, headings: [Text]) -> List<Text> {
   names = headings.map(heading => input.column_name(heading))
   if not required_columns.all(name => names.has(name)) { return [] }
   var unmatched = @columns(), lost = List<Text>()
@@ -42,7 +42,7 @@ pub fn Layout.lost_columns(self, headings: [Text]) -> List<Text> {
   lost
 }
 
-pub fn Layout.csv_text(self, past: History) -> Text {
+pub fn Hosting.csv_text(self, past: History) -> Text {
   var text = "{@columns().join(",")}\n"
   for at, service in past.services {
     server = @server_of(at) else continue
@@ -103,7 +103,7 @@ fn check_same(earlier: NamedServer, server: NamedServer, line: Int) {
 }
 
 // The servers are put in order of name, so the order of the file's rows can't change a plan.
-pub fn parse(text: Str, positions: Map<Text, Size>, sizes: [ServerSize]) -> Layout {
+pub fn parse(text: Str, positions: Map<Text, Size>, sizes: [ServerSize]) -> Hosting {
   var reader = csv.reader(text, ','), by_appearance = Map<Text, NamedServer>()
   var server_names: List<Text?> = List.filled(positions.size, none)
   header = input.read_header(edit reader, required_columns)
@@ -132,5 +132,5 @@ pub fn parse(text: Str, positions: Map<Text, Size>, sizes: [ServerSize]) -> Layo
   placed = server_names.map(
     listed => listed.map(name => Size(servers.partition_point(server => server.name < name)))
   )
-  Layout { servers, placed, pinned: if pinned_at is none { none } else { pinned } }
+  Hosting { servers, placed, pinned: if pinned_at is none { none } else { pinned } }
 }

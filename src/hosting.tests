@@ -6,22 +6,22 @@ fn sizes() -> List<ServerSize> {
   prices.parse("size,cpu,memory,price\nsmall,1,1,1\nlarge,2,2,2")
 }
 
-fn layout_in(text: Str) -> Layout {
+fn hosting_in(text: Str) -> Hosting {
   parse(text, Map.of_pairs([("a", 0), ("b", 1), ("c", 2)]), sizes())
 }
 
 fn complaint(text: Str) -> Text {
-  _ = layout_in(text) catch e { return e.text() }
+  _ = hosting_in(text) catch e { return e.text() }
   "accepted"
 }
 
 test "columns are found by name, servers are sorted, and a service may be left out" {
-  layout =
-    layout_in("\u{feff}Size, Server ,note,SERVICE\r\nlarge, west ,x,a\r\n\r\nsmall,east,, c\r\n")
-  expect layout.servers.map(server => "{server.name} {server.size.name}")
+  hosting =
+    hosting_in("\u{feff}Size, Server ,note,SERVICE\r\nlarge, west ,x,a\r\n\r\nsmall,east,, c\r\n")
+  expect hosting.servers.map(server => "{server.name} {server.size.name}")
     == ["east small", "west large"]
-  expect layout.placed == [1, none, 0]
-  expect layout_in(heading) == Layout { servers: [], placed: [none, none, none] }
+  expect hosting.placed == [1, none, 0]
+  expect hosting_in(heading) == Hosting { servers: [], placed: [none, none, none] }
 }
 
 test "bad hosting is refused, with the place and the name at fault" {
@@ -43,13 +43,13 @@ test "bad hosting is refused, with the place and the name at fault" {
 
 test "a pin is yes, no or empty, in any case, and a service that's left out has none" {
   (cell, is_pinned) = each(("yes", true), (" YeS ", true), ("No", false), ("", false), (" ", false))
-  expect layout_in(" Pinned ,{heading}no,c,x,small\n{cell},a,x,small").pinned
+  expect hosting_in(" Pinned ,{heading}no,c,x,small\n{cell},a,x,small").pinned
     == [is_pinned, false, false]
 }
 
 test "hosting that pins nothing is told from hosting that has no column for it" {
-  expect layout_in("pinned,{heading}").pinned == [false, false, false]
-  expect layout_in("{heading}a,x,small").pinned is none
+  expect hosting_in("pinned,{heading}").pinned == [false, false, false]
+  expect hosting_in("{heading}a,x,small").pinned is none
 }
 
 test "any other pin is refused, and so is a second column of them" {
@@ -66,7 +66,7 @@ fn any_name(number: Int) -> Text {
   "{sim.one_of(["a", "=", "\"", "\u{feff}"])}{middle}{number}"
 }
 
-test "a layout reads back as it was written, whatever the names are" (_run: u8) {
+test "hosting reads back as it was written, whatever the names are" (_run: u8) {
   var rows = "service,hour,cpu,memory\n"
   for at in 0..3 {
     csv.add_exact_row(edit rows, [any_name(at), "2026-03-02T00:00:00Z", "1", "1"], ',')
@@ -75,12 +75,12 @@ test "a layout reads back as it was written, whatever the names are" (_run: u8) 
   past = history.parse(rows).past
   size = ServerSize { ..sizes()[0], name: any_name(0) }
   servers = [any_name(0), any_name(1)].sorted().map(name => NamedServer { name, size })
-  var layout = Layout { servers, placed: [1, sim.one_of([none, 0, 1]), 0] }
+  var hosting = Hosting { servers, placed: [1, sim.one_of([none, 0, 1]), 0] }
   if Sim.below(2) == 0 {
-    layout.pinned = layout.placed.map(server => server is not none and Sim.below(2) == 0)
+    hosting.pinned = hosting.placed.map(server => server is not none and Sim.below(2) == 0)
   }
 
-  expect parse(layout.csv_text(past), past.positions(), [size]) == layout
+  expect parse(hosting.csv_text(past), past.positions(), [size]) == hosting
 }
 
 // The word in any case, with anything but letters inside it, and anything at all around it.
@@ -118,12 +118,12 @@ test "under any heading that reads as pinned, a pin is kept or the heading is na
   headings.insert(at, written)
   cells.insert(at, "yes")
   for row in [headings, cells] { csv.add_exact_row(edit text, row, ',') }
-  layout = layout_in(text) catch e {
+  hosting = hosting_in(text) catch e {
     expect e.message.contains(spelling.revealed(written.trim()))
     return
   }
 
-  expect layout.pinned == [false, true, false]
+  expect hosting.pinned == [false, true, false]
 }
 
 test "beside a pinned column, any such heading is ignored" (_run: u8) {
@@ -133,10 +133,10 @@ test "beside a pinned column, any such heading is ignored" (_run: u8) {
     ["service", "server", "size", "{any_pinned_heading()} by", "pinned"],
     ',',
   )
-  expect layout_in("{text}a,x,small,yes,no\nb,x,small,finance,yes").pinned == [false, true, false]
+  expect hosting_in("{text}a,x,small,yes,no\nb,x,small,finance,yes").pinned == [false, true, false]
 }
 
 test "a heading that doesn't have the word is ignored" {
   other = each("pin", "pined", "pinxned", "pinn\u{e9}d", "pin,ned", "")
-  expect layout_in("{other},{heading}").pinned is none
+  expect hosting_in("{other},{heading}").pinned is none
 }
