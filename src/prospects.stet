@@ -1,4 +1,9 @@
-// The first comparison of a group with all the others, which looks only at their peak hours.
+// Finds the groups that one might save money with, and drops most of them cheaply.
+//
+// The first comparison of a group with all the others goes by each one's peak hour, floor and
+// crest. Pairs that may still save are kept as its prospects. Those that reach the search's
+// threshold are then taken through the early stages of leads.stet, and checked against the
+// separation rules.
 import masks
 import cpu/simd512
 import ./crests { Crest }

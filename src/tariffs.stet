@@ -5,9 +5,8 @@ import ./estates { Estate }
 import ./prices
 import ./units { PerResource }
 
-// A price in hundredths, or twice the highest for a peak that no size holds, so that it saves
-// nothing.
-pub type Cost = Int where 0 <= it <= 2_000_000_000_000
+// A price in hundredths. A peak that no size holds costs so much that it saves nothing.
+pub type Cost = Int where 0 <= it <= prices.prohibitive
 
 const lanes = 32
 
