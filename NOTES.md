@@ -1,7 +1,9 @@
 # Notes
 
 ## Open questions
-None.
+- Should the history and the price list refuse a name that's made only of unusual spaces, such as a
+  no-break or a zero-width space? They accept it, but today's hosting refuses it as no name. So a
+  plan that has such a service or size can be saved, and is then refused when it's given back.
 
 ## Rules that must always hold
 1. Every service is placed exactly once.

@@ -1,8 +1,8 @@
 // Files and options that are refused.
 import server/scenarios { run_command, write_file }
 import ../main {
-  Inputs, batch_and_payroll, day_and_night, files, refusal, roomy_sizes, row, section, three_sizes,
-  with_inputs, write_history,
+  Inputs, batch_and_payroll, day_and_night, files, from_today, refusal, roomy_sizes, row, section,
+  three_sizes, with_inputs, write_history,
 }
 
 test "bad input is blamed on its file" with scenarios {
@@ -71,5 +71,15 @@ test "no other option can be given twice either" with scenarios {
   with_inputs(day_and_night(), () => {
     expect run_command("{files} {option} 1 {option} 2")
       == refusal(2, "{option} was given twice (see --help)")
+  })
+}
+
+// NOTES.md asks whether the three files should agree.
+test "only today's hosting takes a name of unusual spaces for no name" with scenarios {
+  name = each("\u{a0}", "\u{200b}")
+  inputs = Inputs { rows: row(name, 0, "1,1"), prices: "size,cpu,memory,price\n{name},4,16,140\n" }
+  with_inputs(inputs, () => {
+    expect run_command("{files} --check-weeks 0 --save current").exit_code == 0
+    expect run_command(from_today) == refusal(2, "current: line 2: the service has no name")
   })
 }
