@@ -5,8 +5,8 @@ import parallel
 import time
 import csv/split
 import ./input { BadInput }
+import ./naming { SeenNames }
 import ./series { Series }
-import ./spelling
 import ./units { Amount, PerResource, Resource }
 
 pub const hours_per_day = 24
@@ -82,8 +82,7 @@ fn read_batch(chunk: Chunk, header: input.Header<4>, header_line: Int) -> Batch 
   while header.next_row(edit reader) {
     line = reader.line
     if chunk.lines_before + line == header_line { continue }
-    name = reader.row[name_at].trim()
-    if name.is_empty() { fail BadInput { line, message: "the service has no name" } }
+    name = naming.read(reader.row[name_at], "service", line)
     rows.push(Row {
       line: chunk.lines_before + line,
       service: positions.get_or_insert(name, u32(positions.size)),
@@ -309,14 +308,6 @@ pub fn History.positions(self) -> Map<Text, Size> {
 // Two names that look the same would put one service in the plan twice, and a separation rule
 // would only hold for one of them.
 pub fn History.check_names(self) {
-  var by_appearance = Map<Text, Text>()
-  for service in @services {
-    appearance = spelling.appearance(service.name)
-    if by_appearance.get(appearance) is some(earlier) {
-      both = "{spelling.spelled_out(earlier)} and {spelling.spelled_out(service.name)}"
-      fail BadInput { message: "two services' names look the same: {both}" }
-    }
-
-    by_appearance[appearance] = service.name
-  }
+  var seen = SeenNames()
+  for service in @services { seen.add_or_refuse(service.name, "services") }
 }

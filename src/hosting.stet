@@ -2,8 +2,8 @@
 import csv
 import ./history { History }
 import ./input { BadInput }
+import ./naming { SeenNames }
 import ./prices { Money, ServerSize }
-import ./spelling
 
 pub data NamedServer { name: Text, size: ServerSize }
 
@@ -57,11 +57,6 @@ pub fn Hosting.csv_text(self, past: History) -> Text {
   text
 }
 
-fn read_name(cell: Str, column: Str, line: Int) -> Text {
-  if cell.is_blank() { fail BadInput { line, message: "the {column} has no name" } }
-  cell.trim()
-}
-
 fn read_pin(cell: Str, service: Str, line: Int) -> Bool {
   match cell.trim().lower_ascii() {
     "yes" => true
@@ -89,13 +84,8 @@ fn find_pins(reader: csv.Reader) -> Size? {
   }
 }
 
-// Rows whose servers' names look the same have to agree.
-fn check_same(earlier: NamedServer, server: NamedServer, line: Int) {
-  if earlier.name != server.name {
-    both = "{spelling.spelled_out(earlier.name)} and {spelling.spelled_out(server.name)}"
-    fail BadInput { line, message: "two servers' names look the same: {both}" }
-  }
-
+// The rows for one server have to agree.
+fn check_size(earlier: NamedServer, server: NamedServer, line: Int) {
   if earlier.size != server.size {
     both = "{earlier.size.name} and {server.size.name}"
     fail BadInput { line, message: "{server.name} has two sizes: {both}" }
@@ -104,7 +94,7 @@ fn check_same(earlier: NamedServer, server: NamedServer, line: Int) {
 
 // The servers are put in order of name, so the order of the file's rows can't change a plan.
 pub fn parse(text: Str, positions: Map<Text, Size>, sizes: [ServerSize]) -> Hosting {
-  var reader = csv.reader(text, ','), by_appearance = Map<Text, NamedServer>()
+  var reader = csv.reader(text, ','), seen = SeenNames(), by_name = Map<Text, NamedServer>()
   var server_names: List<Text?> = List.filled(positions.size, none)
   header = input.read_header(edit reader, required_columns)
   [service_at, server_at, size_at] = header.columns
@@ -112,23 +102,24 @@ pub fn parse(text: Str, positions: Map<Text, Size>, sizes: [ServerSize]) -> Host
   var pinned = List.filled(positions.size, false)
   while header.next_row(edit reader) {
     line = reader.line
-    name = read_name(reader.row[service_at], "service", line)
-    service = positions.get(name)
-      else fail BadInput { line, message: "{name} isn't in the history" }
+    name = naming.read_strictly(reader.row[service_at], "service", line)
+    service = naming.find_service(positions, name, line)
     if server_names[service] is not none {
       fail BadInput { line, message: "{name} is listed twice" }
     }
 
-    size_name = read_name(reader.row[size_at], "size for {name}", line)
+    size_name = naming.read_strictly(reader.row[size_at], "size for {name}", line)
     size = sizes.first_where(size => size.name == size_name)
       else fail BadInput { line, message: "{size_name} isn't in the price list" }
-    server = NamedServer { name: read_name(reader.row[server_at], "server for {name}", line), size }
-    check_same(by_appearance.get_or_insert(spelling.appearance(server.name), server), server, line)
+    server_name = naming.read_strictly(reader.row[server_at], "server for {name}", line)
+    seen.add_or_refuse(server_name, "servers", line)
+    server = NamedServer { name: server_name, size }
+    check_size(by_name.get_or_insert(server_name, server), server, line)
     server_names[service] = server.name
     if pinned_at is some(at) { pinned[service] = read_pin(reader.row[at], name, line) }
   }
 
-  servers = by_appearance.values().sorted_by(server => server.name[..])
+  servers = by_name.values().sorted_by(server => server.name[..])
   placed = server_names.map(
     listed => listed.map(name => Size(servers.partition_point(server => server.name < name)))
   )

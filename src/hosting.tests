@@ -1,4 +1,5 @@
 import sim
+import ./spelling
 
 const heading = "service,server,size\n"
 

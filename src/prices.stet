@@ -1,7 +1,7 @@
 // The price list, and the choice of a server size for a peak.
 import csv
 import ./input { BadInput }
-import ./spelling
+import ./naming { SeenNames }
 import ./units { Amount, PerResource }
 
 pub type Money = Decimal(2)
@@ -108,17 +108,13 @@ fn parse_price(cell: Str) -> Price? {
 }
 
 pub fn parse(text: Str) -> List<ServerSize> {
-  var reader = csv.reader(text, ','), sizes = List<ServerSize>(), names = Set<Text>()
+  var reader = csv.reader(text, ','), sizes = List<ServerSize>(), seen = SeenNames()
   header = input.read_header(edit reader, ["size", "cpu", "memory", "price"])
   [name_at, cpu_at, memory_at, price_at] = header.columns
   while header.next_row(edit reader) {
     line = reader.line
-    name = reader.row[name_at].trim()
-    if name.is_empty() { fail BadInput { line, message: "the size has no name" } }
-    if not names.add(spelling.appearance(name)) {
-      fail BadInput { line, message: "{name} is listed twice" }
-    }
-
+    name = naming.read(reader.row[name_at], "size", line)
+    if seen.add(name) is not none { fail BadInput { line, message: "{name} is listed twice" } }
     capacity = PerResource {
       cpu: read_capacity(reader.row[cpu_at], :cpu, line),
       memory: read_capacity(reader.row[memory_at], :memory, line),

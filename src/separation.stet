@@ -1,6 +1,7 @@
 // Reads which services must stay apart.
 import csv
 import ./input { BadInput }
+import ./naming
 
 // Each row lists services of which no two may share a server. Returns their positions.
 //
@@ -13,8 +14,7 @@ pub fn parse(text: Str, positions: Map<Text, Size>) -> List<List<Size>> {
     for cell in reader.row {
       name = cell.trim()
       if name.is_empty() { continue }  // A spreadsheet pads its shorter rows.
-      service = positions.get(name)
-        else fail BadInput { line, message: "{name} isn't in the history" }
+      service = naming.find_service(positions, name, line)
       if services.has(service) { fail BadInput { line, message: "{name} is named twice" } }
       services.push(service)
     }
