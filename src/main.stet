@@ -12,6 +12,7 @@ import ./input { BadInput }
 import ./periods { Periods }
 import ./planner { TooManyEvictions }
 import ./prices
+import ./refusals
 import ./report
 import ./separation
 import ./sizing
@@ -108,17 +109,6 @@ fn save_and_print(options: Options, file: cli.File, planned: Hosting, past: Hist
   })
 }
 
-fn clash_message(past: History, estate: Estate, clash: PinsClash) -> Text {
-  server = estate.today?.server_of(clash.service) else panic("a pinned service has a server")
-  others = clash.others.map(other => past.services[other].name).join(", ")
-  why: Text = match clash.reason {
-    :apart => "a separation rule keeps them apart"
-    :no_room => "no server size leaves {estate.headroom}% headroom for them together"
-  }
-
-  "{past.services[clash.service].name} is pinned to {server.name} with {others}, but {why}"
-}
-
 fn run(options: Options) {
   sizes = load(options.prices, text => prices.parse(text))
   Readings { past, amounts } = load_history(options.history)
@@ -140,9 +130,9 @@ fn run(options: Options) {
   blaming(options.history, () => sizing.check_measured(past, estate, planning))
   plan = planner.plan(estate, planning) catch e {
     message = match e {
-      TooLarge(too_large) => sizing.too_large_message(past, estate, too_large.services)
-      PinsClash(clash) => clash_message(past, estate, clash)
-      TooManyEvictions(evicted) => "--max-moves has to be at least {evicted.count}, since that many services can't stay where they are"
+      TooLarge(too_large) => refusals.too_large(past, estate, too_large.services)
+      PinsClash(clash) => refusals.pins_clash(past, estate, clash)
+      TooManyEvictions(evicted) => refusals.too_many_evictions(evicted.count)
     }
 
     fail Failure { exit_code: 1, message }

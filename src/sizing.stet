@@ -5,12 +5,8 @@ import ./input { BadInput }
 import ./ledgers { Demand }
 import ./outlines { Outline }
 import ./prices
+import ./refusals
 import ./units { PerResource, Resource }
-
-pub fn too_large_message(past: History, estate: Estate, services: [Size]) -> Text {
-  names = services.map(service => past.services[service].name).join(", ")
-  "no server size leaves {estate.headroom}% headroom for {names}"
-}
 
 fn is_measured(service: Service, resource: Resource, hours: Size) -> Bool {
   service.missing.get(resource).count_in(0, hours) < hours
@@ -48,7 +44,7 @@ pub fn check_measured(past: History, estate: Estate, planning: [Demand]) {
     .filled_by(planning.size, at => Size(at))
     .filter(at => is_too_large(past.services[at], planning[at], estate))
   if not too_large.is_empty() {
-    message.add(", and {too_large_message(past, estate, too_large)}")
+    message.add(", and {refusals.too_large(past, estate, too_large)}")
   }
 
   fail BadInput { message }
