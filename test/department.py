@@ -11,7 +11,9 @@ import sys
 from collections import defaultdict
 from pathlib import Path
 
-HOURS, PLANNING_HOURS = 13 * 168, 11 * 168
+from plain_gaps import WEEK, filled
+
+HOURS, PLANNING_HOURS = 13 * WEEK, 11 * WEEK
 
 
 def thousandths(text):
@@ -21,24 +23,6 @@ def thousandths(text):
 def rows_of(name):
     with open(name) as file:
         return list(csv.reader(file))
-
-
-def filled(readings):
-    def highest(some):
-        return max(reading or 0 for reading in some)
-
-    def stand_in(hour):
-        was_seen_busy = highest(readings[hour % 168 :: 168]) > 0
-        return highest(readings[hour % 24 :: 24] if was_seen_busy else readings) or 1000
-
-    def nearest(hours):
-        return next((readings[hour] for hour in hours if readings[hour] is not None), 0)
-
-    def counted(gap):
-        before, after = nearest(reversed(range(gap))), nearest(range(gap, len(readings)))
-        return max(stand_in(gap), min(before, after))
-
-    return [counted(hour) if reading is None else reading for hour, reading in enumerate(readings)]
 
 
 def load(services, resource, hours):

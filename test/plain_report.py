@@ -15,7 +15,8 @@ from itertools import combinations
 from operator import add
 from pathlib import Path
 
-WEEK = 168
+from plain_gaps import WEEK, filled
+
 RESOURCES = (0, 1)
 
 
@@ -29,24 +30,6 @@ def money(hundredths):
 
 def hour_text(hour, form="%Y-%m-%d %H:%M"):
     return (datetime(2026, 3, 4, 7) + timedelta(hours=hour)).strftime(form)
-
-
-def filled(readings):
-    def highest(some):
-        return max(reading or 0 for reading in some)
-
-    def stand_in(hour):
-        was_seen_busy = highest(readings[hour % WEEK :: WEEK]) > 0
-        return highest(readings[hour % 24 :: 24] if was_seen_busy else readings) or 1000
-
-    def nearest(hours):
-        return next((readings[hour] for hour in hours if readings[hour] is not None), 0)
-
-    def counted(gap):
-        before, after = nearest(reversed(range(gap))), nearest(range(gap, len(readings)))
-        return max(stand_in(gap), min(before, after))
-
-    return [counted(hour) if reading is None else reading for hour, reading in enumerate(readings)]
 
 
 def any_readings(rng, planning, hours, step):
