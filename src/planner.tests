@@ -10,38 +10,31 @@ fn size(name: Str, cpu: u32, memory: u32, price: prices.Price) -> ServerSize {
 }
 
 // An estate, with its services' demands.
-data Case {
-  hours: Size,
-  demands: List<Demand>,
-  apart: List<List<Size>>,
-  sizes: List<ServerSize>,
-  headroom: prices.Headroom,
-  today: Hosting? = none,
-  max_moves: Int? = none,
+data Case { estate: Estate, demands: List<Demand> }
+
+fn Case.plan(self, batch: Size = 256) -> Plan { plan(@estate, @demands, batch) }
+
+fn Case.with_sizes(self, take sizes: List<ServerSize>) -> Case {
+  Case { ..self, estate: Estate { ..@estate, sizes } }
 }
 
-fn Case.plan(self, batch: Size = 256) -> Plan {
-  Case { hours, demands, apart, sizes, headroom, today, max_moves } = self
-  plan(Estate { hours, apart, sizes, headroom, today, max_moves }, demands, batch)
+fn Case.with_today(self, take today: Hosting) -> Case {
+  Case { ..self, estate: Estate { ..@estate, today } }
+}
+
+fn Case.with_max_moves(self, max_moves: Int?) -> Case {
+  Case { ..self, estate: Estate { ..@estate, max_moves } }
 }
 
 // Each service uses the given processor, and a little memory.
 fn estate_of(cpus: [List<Amount>], take apart: List<List<Size>> = []) -> Case {
-  Case {
-    hours: cpus[0].size,
-    demands: cpus.map(cpu => PerResource {
-      cpu: Series.of(cpu),
-      memory: Series.of(List.filled(cpu.size, 1)),
-    }),
-    apart,
-    sizes: [size("small", 100, 100, 10), size("large", 200, 200, 20)],
-    headroom: 20,
-  }
+  demands =
+    cpus.map(cpu => Demand { cpu: Series.of(cpu), memory: Series.of(List.filled(cpu.size, 1)) })
+  sizes: List<ServerSize> = [size("small", 100, 100, 10), size("large", 200, 200, 20)]
+  Case { estate: Estate { hours: cpus[0].size, apart, sizes, headroom: 20 }, demands }
 }
 
-fn grouping(estate: Case) -> List<List<Size>> {
-  estate.plan().servers.map(server => server.services)
-}
+fn grouping(case: Case) -> List<List<Size>> { case.plan().servers.map(server => server.services) }
 
 test "services share if their peaks fall at different times, and not if nothing is saved" {
   expect grouping(estate_of([[70, 10], [10, 70]])) == [[0, 1]]
@@ -63,56 +56,52 @@ test "every service that's too large is reported" {
 
 test "the largest amounts and prices don't overflow" {
   most: Amount = units.max_amount
-  estate = Case {
-    ..estate_of([[most, 0], [most, most], [0, most]]),
-    sizes: [size("vast", most, most, 10_000_000_000)],
-    headroom: 0,
-  }
-
-  expect grouping(estate) == [[0, 2], [1]]
+  var case = estate_of([[most, 0], [most, most], [0, most]])
+  case.estate.sizes = [size("vast", most, most, 10_000_000_000)]
+  case.estate.headroom = 0
+  expect grouping(case) == [[0, 2], [1]]
 }
 
 // The plain version works everything out again for every pair, in every round.
-fn plain_peak(estate: Case, services: [Size]) -> (Int, Int) {
+fn plain_peak(case: Case, services: [Size]) -> (Int, Int) {
   var cpu = 0, memory = 0
-  for hour in 0..estate.hours {
-    cpu = max(cpu, services.sum(service => Int(estate.demands[service].cpu.at(hour))))
-    memory = max(memory, services.sum(service => Int(estate.demands[service].memory.at(hour))))
+  for hour in 0..case.estate.hours {
+    cpu = max(cpu, services.sum(service => Int(case.demands[service].cpu.at(hour))))
+    memory = max(memory, services.sum(service => Int(case.demands[service].memory.at(hour))))
   }
 
   (cpu, memory)
 }
 
-fn plain_size(estate: Case, services: [Size]) -> ServerSize? {
-  (cpu, memory) = plain_peak(estate, services)
-  percent = 100 - estate.headroom
-  fitting = estate.sizes.filter(
+fn plain_size(case: Case, services: [Size]) -> ServerSize? {
+  (cpu, memory) = plain_peak(case, services)
+  percent = 100 - case.estate.headroom
+  fitting = case.estate.sizes.filter(
     size => cpu * 100 <= percent * size.capacity.cpu
       and memory * 100 <= percent * size.capacity.memory
   )
   fitting.min_by(size => size.price)
 }
 
-fn breaks_rule(estate: Case, services: [Size]) -> Bool {
-  estate.apart.any(rule => services.count(service => rule.has(service)) > 1)
+fn breaks_rule(case: Case, services: [Size]) -> Bool {
+  case.estate.apart.any(rule => services.count(service => rule.has(service)) > 1)
 }
 
-fn plain_merit(estate: Case, a: List<Size>, b: List<Size>) -> (Money, Int, Int)? {
+fn plain_merit(case: Case, a: List<Size>, b: List<Size>) -> (Money, Int, Int)? {
   both = a + b
-  if breaks_rule(estate, both) { return none }
-  saving = (try plain_size(estate, a)).price
-    + (try plain_size(estate, b)).price
-    - (try plain_size(estate, both)).price
+  if breaks_rule(case, both) { return none }
+  saving = (try plain_size(case, a)).price
+    + (try plain_size(case, b)).price
+    - (try plain_size(case, both)).price
   if saving <= 0 { return none }
-  (first, second, together) =
-    (plain_peak(estate, a), plain_peak(estate, b), plain_peak(estate, both))
+  (first, second, together) = (plain_peak(case, a), plain_peak(case, b), plain_peak(case, both))
   (saving, first.0 + second.0 - together.0, first.1 + second.1 - together.1)
 }
 
 data PlainGroup { services: List<Size>, server: Size? = none }
 
-fn plain_today(estate: Case) -> Hosting {
-  estate.today else Hosting { servers: [], placed: List.filled(estate.demands.size, none) }
+fn plain_today(case: Case) -> Hosting {
+  case.estate.today else Hosting { servers: [], placed: List.filled(case.demands.size, none) }
 }
 
 fn plain_pins(today: Hosting) -> List<Size> {
@@ -128,17 +117,17 @@ fn plain_pinned_groups(today: Hosting) -> List<PlainGroup> {
   })
 }
 
-fn plain_start(estate: Case) -> (List<PlainGroup>, List<Eviction?>) {
-  today = plain_today(estate)
+fn plain_start(case: Case) -> (List<PlainGroup>, List<Eviction?>) {
+  today = plain_today(case)
   var groups = plain_pinned_groups(today)
-  var evictions: List<Eviction?> = List.filled(estate.demands.size, none)
+  var evictions: List<Eviction?> = List.filled(case.demands.size, none)
   for service, placed in today.placed {
     if plain_pins(today).has(service) { continue }
     if placed is some(server) {
       together = (groups[server].services + [service]).sorted()
-      if breaks_rule(estate, together) {
+      if breaks_rule(case, together) {
         evictions[service] = :apart
-      } else if plain_size(estate, together) is none {
+      } else if plain_size(case, together) is none {
         evictions[service] = :no_room
       } else {
         groups[server].services = together
@@ -182,18 +171,18 @@ fn plain_merge(today: Hosting, take groups: List<PlainGroup>, a: Int, b: Int) ->
   groups + [PlainGroup { services, server: leader?.server }]
 }
 
-fn plain_groups(estate: Case) -> List<PlainGroup> {
-  today = plain_today(estate)
-  var groups = plain_start(estate).0
+fn plain_groups(case: Case) -> List<PlainGroup> {
+  today = plain_today(case)
+  var groups = plain_start(case).0
   loop {
     var best: ((Money, Int, Int), Int, Int)? = none
     for a in 0..groups.size {
       for b in a + 1..groups.size {
-        merit = plain_merit(estate, groups[a].services, groups[b].services) else continue
+        merit = plain_merit(case, groups[a].services, groups[b].services) else continue
         if best is some(leader) and leader.0 >= merit { continue }
         if has_pin(today, groups[a]) and has_pin(today, groups[b]) { continue }
         moves = plain_moves(today, plain_merge(today, groups, a, b))
-        if estate.max_moves is some(most) and moves > most { continue }
+        if case.estate.max_moves is some(most) and moves > most { continue }
         best = (merit, a, b)
       }
     }
@@ -206,11 +195,11 @@ fn plain_groups(estate: Case) -> List<PlainGroup> {
 }
 
 // Of equally cheap sizes the first wins, so a server's present size is listed first.
-fn plain_servers(estate: Case) -> List<Server> {
-  plain_groups(estate).map(group => {
-    var listed = copy estate
+fn plain_servers(case: Case) -> List<Server> {
+  plain_groups(case).map(group => {
+    var listed = copy case
     if group.server is some(server) {
-      listed.sizes.insert(0, plain_today(estate).servers[server].size)
+      listed.estate.sizes.insert(0, plain_today(case).servers[server].size)
     }
 
     Server {
@@ -243,13 +232,14 @@ fn any_estate(service_count: Int) -> Case {
       Money.units(100 * Sim.below(12)),
     ),
   )
-  Case {
+  estate = Estate {
     hours,
-    demands,
     apart,
     sizes: sizes + [size("last", 100, 100, 12)],
     headroom: sim.one_of([0, 20, 33, 50]),
   }
+
+  Case { estate, demands }
 }
 
 fn any_hours(hours: Int) -> Series {
@@ -259,13 +249,11 @@ fn any_hours(hours: Int) -> Series {
 }
 
 test "the plan is the plain version's, and costs no more than a server each" (count: u8) {
-  estate = any_estate(count % 10)
-  found = estate.plan(batch: sim.one_of([1, 3, 256]))
-  expect found.servers == plain_servers(estate)
-  alone = List.filled_by(
-    estate.demands.size,
-    service => plain_size(estate, [service]) else panic("it fits"),
-  )
+  case = any_estate(count % 10)
+  found = case.plan(batch: sim.one_of([1, 3, 256]))
+  expect found.servers == plain_servers(case)
+  alone =
+    List.filled_by(case.demands.size, service => plain_size(case, [service]) else panic("it fits"))
   expect found.bill() <= found.bill_alone
   expect found.bill_alone == alone.sum(size => size.price)
 }
@@ -289,7 +277,7 @@ fn noisy_estate(service_count: Int, hours: Int) -> Case {
   })
 
   last = size("last", u32(100 * unit), u32(100 * unit), 9)
-  Case { hours, demands, apart: [[0, 1]], sizes: sizes + [last], headroom: 20 }
+  Case { estate: Estate { hours, apart: [[0, 1]], sizes: sizes + [last], headroom: 20 }, demands }
 }
 
 fn noise(edit rng: random.Rng, hours: Int, unit: Int) -> Series {
@@ -298,16 +286,16 @@ fn noise(edit rng: random.Rng, hours: Int, unit: Int) -> Series {
 }
 
 test "the plan is the plain version's for noisy hours, and for many services" (many: Bool) {
-  estate = if many { noisy_estate(17 + Sim.below(20), 3) } else { noisy_estate(5, 700) }
-  expect estate.plan(batch: sim.one_of([1, 3, 256])).servers == plain_servers(estate)
+  case = if many { noisy_estate(17 + Sim.below(20), 3) } else { noisy_estate(5, 700) }
+  expect case.plan(batch: sim.one_of([1, 3, 256])).servers == plain_servers(case)
 }
 
 // Puts the services on servers with no regard for the rules, and leaves some out.
-fn hosted_anyhow(estate: Case) -> Case {
-  count = estate.demands.size
+fn hosted_anyhow(case: Case) -> Case {
+  count = case.demands.size
   servers = List.filled_by(Sim.below(count + 1), at => NamedServer {
     name: at.zero_pad(2),
-    size: estate.sizes[Sim.below(estate.sizes.size)],
+    size: case.estate.sizes[Sim.below(case.estate.sizes.size)],
   })
 
   var placed: List<Size?> = List.filled(count, none)
@@ -321,7 +309,7 @@ fn hosted_anyhow(estate: Case) -> Case {
     placed.swap(at, Sim.below(at + 1))
   }
 
-  Case { ..estate, today: Hosting { servers, placed } }
+  case.with_today(Hosting { servers, placed })
 }
 
 // Compares a plan with the plain version's, under some limit on moves or none, and returns it.
@@ -329,21 +317,19 @@ fn compared_plan(unlimited: Case) -> Plan {
   evictions = plain_start(unlimited).1
   evicted = evictions.count(eviction => eviction is not none)
   if evicted > 0 {
-    expect Case { ..unlimited, max_moves: evicted - 1 }.plan() fails TooManyEvictions {
-      count: evicted,
-    }
+    expect unlimited.with_max_moves(evicted - 1).plan() fails TooManyEvictions { count: evicted }
   }
 
-  estate = if Sim.below(3) == 0 {
+  case = if Sim.below(3) == 0 {
     unlimited
   } else {
-    Case { ..unlimited, max_moves: evicted + Sim.below(6) }
+    unlimited.with_max_moves(evicted + Sim.below(6))
   }
 
-  found = estate.plan(batch: sim.one_of([1, 3, 256]))
+  found = case.plan(batch: sim.one_of([1, 3, 256]))
   expect found.evictions == evictions
-  expect found.servers == plain_servers(estate)
-  expect found.homes.map(home => home.server) == plain_groups(estate).map(group => group.server)
+  expect found.servers == plain_servers(case)
+  expect found.homes.map(home => home.server) == plain_groups(case).map(group => group.server)
   found
 }
 
@@ -356,23 +342,23 @@ test "from any hosting, the plan is the plain version's" (count: u8, is_noisy: B
 }
 
 // Pins a few of the services that have a server, or many, or all.
-fn pinned_anyhow(estate: Case) -> Case {
-  (today, odds) = (plain_today(estate), sim.one_of([6, 3, 2, 1]))
+fn pinned_anyhow(case: Case) -> Case {
+  (today, odds) = (plain_today(case), sim.one_of([6, 3, 2, 1]))
   pinned = today.placed.map(server => server is not none and Sim.below(odds) == 0)
-  Case { ..estate, today: Hosting { ..today, pinned } }
+  case.with_today(Hosting { ..today, pinned })
 }
 
 test "with any pins, the plan is the plain version's, and moves none" (count: u8, is_noisy: Bool) {
-  estate = pinned_anyhow(any_hosted_estate(count, is_noisy))
-  today = plain_today(estate)
+  case = pinned_anyhow(any_hosted_estate(count, is_noisy))
+  today = plain_today(case)
   for group in plain_pinned_groups(today) {
-    if breaks_rule(estate, group.services) or plain_size(estate, group.services) is none {
-      expect estate.plan() fails PinsClash { .. }
+    if breaks_rule(case, group.services) or plain_size(case, group.services) is none {
+      expect case.plan() fails PinsClash { .. }
       return
     }
   }
 
-  found = compared_plan(estate)
+  found = compared_plan(case)
   var moved = List<Size>()
   for at, server in found.servers {
     moved += server.services.filter(
@@ -386,57 +372,50 @@ test "with any pins, the plan is the plain version's, and moves none" (count: u8
 
 // Puts each service on a new server, or one that can take it, and gives each any size that holds
 // it.
-fn hosted_soundly(estate: Case) -> Case {
+fn hosted_soundly(case: Case) -> Case {
   var groups = List<List<Size>>(), placed = List<Size?>()
-  for service in 0..estate.demands.size {
+  for service in 0..case.demands.size {
     var at = Sim.below(groups.size + 1)
     together = (groups.get(at) else []) + [Size(service)]
-    if breaks_rule(estate, together) or plain_size(estate, together) is none { at = groups.size }
+    if breaks_rule(case, together) or plain_size(case, together) is none { at = groups.size }
     if at == groups.size { groups.push([]) }
     groups[at].push(service)
     placed.push(at)
   }
 
   servers = List.filled_by(groups.size, at => {
-    sizes = estate.sizes.filter(
-      size => plain_size(Case { ..estate, sizes: [size] }, groups[at]) is not none
-    )
+    sizes =
+      case.estate.sizes.filter(size => plain_size(case.with_sizes([size]), groups[at]) is not none)
     NamedServer { name: at.zero_pad(2), size: sizes[Sim.below(sizes.size)] }
   })
 
-  Case { ..estate, today: Hosting { servers, placed } }
+  case.with_today(Hosting { servers, placed })
 }
 
 test "from hosting that keeps the rules, nothing is evicted and the bill doesn't rise" (count: u8) {
-  estate = Case { ..hosted_soundly(any_estate(count % 12)), max_moves: sim.one_of([none, 0, 2]) }
-  for found in [estate.plan(), pinned_anyhow(estate).plan()] {
+  case = hosted_soundly(any_estate(count % 12)).with_max_moves(sim.one_of([none, 0, 2]))
+  for found in [case.plan(), pinned_anyhow(case).plan()] {
     expect found.evictions.all(eviction => eviction is none)
-    expect found.bill() <= plain_today(estate).servers.sum(server => server.size.price)
+    expect found.bill() <= plain_today(case).servers.sum(server => server.size.price)
   }
 }
 
 test "a server isn't split to save, so the plan may cost more than a server each" {
   sizes: List<ServerSize> = [size("small", 100, 100, 10), size("large", 200, 200, 25)]
   today = Hosting { servers: [NamedServer { name: "x", size: sizes[1] }], placed: [0, 0] }
-  found = Case { ..estate_of([[70], [70]]), sizes, today }.plan()
+  found = estate_of([[70], [70]]).with_sizes(sizes).with_today(today).plan()
   expect found.bill() == 25 and found.bill_alone == 20
 }
 
 // Every server is small today.
-fn hosted(estate: Case, placed: List<Size?>, pinned: [Int]) -> Case {
+fn hosted(case: Case, placed: List<Size?>, pinned: [Int]) -> Case {
   servers = List.filled_by(Set.of(placed.filter_map(server => server)).size, at => NamedServer {
     name: "{at}",
-    size: estate.sizes[0],
+    size: case.estate.sizes[0],
   })
 
-  Case {
-    ..estate,
-    today: Hosting {
-      servers,
-      placed,
-      pinned: List.filled_by(placed.size, service => pinned.has(service)),
-    },
-  }
+  pins = List.filled_by(placed.size, service => pinned.has(service))
+  case.with_today(Hosting { servers, placed, pinned: pins })
 }
 
 test "a server keeps its pinned services first, and then the others by name" {
@@ -453,10 +432,10 @@ test "a server keeps its pinned services first, and then the others by name" {
 
 // The new service saves as much with either server's group, so it joins the older.
 test "a group's age goes by the first service that it keeps, pinned or not" {
-  estate = estate_of([[10], [20], [10], [10]], apart: [[1, 2]])
-  expect grouping(hosted(estate, [1, 0, 1, none], pinned: [2])) == [[0, 2, 3], [1]]
+  case = estate_of([[10], [20], [10], [10]], apart: [[1, 2]])
+  expect grouping(hosted(case, [1, 0, 1, none], pinned: [2])) == [[0, 2, 3], [1]]
 
-  evicting = Case { ..estate, apart: [[0, 1, 2], [0, 3]] }
+  evicting = estate_of([[10], [20], [10], [10]], apart: [[0, 1, 2], [0, 3]])
   expect grouping(hosted(evicting, [1, 0, 1, none], pinned: [2])) == [[0], [1, 3], [2]]
 }
 
@@ -473,7 +452,7 @@ fn quiet_estate(service_count: Int, hours: Int) -> Case {
 
   most = u32(sim.one_of([30, 60]) * unit)
   sizes: List<ServerSize> = [size("small", most, most, 14), size("large", 4 * most, 4 * most, 53)]
-  Case { hours, demands, apart: [[0, 1]], sizes, headroom: 20 }
+  Case { estate: Estate { hours, apart: [[0, 1]], sizes, headroom: 20 }, demands }
 }
 
 fn quiet_hours(edit rng: random.Rng, hours: Int, levels: Int, unit: Int) -> Series {
@@ -482,10 +461,10 @@ fn quiet_hours(edit rng: random.Rng, hours: Int, levels: Int, unit: Int) -> Seri
 }
 
 test "however quiet services tie, the plan is the plain version's" (many: Bool, is_hosted: Bool) {
-  estate = if many { quiet_estate(10 + Sim.below(10), 4) } else { quiet_estate(6, 200) }
+  case = if many { quiet_estate(10 + Sim.below(10), 4) } else { quiet_estate(6, 200) }
   if is_hosted {
-    _ = compared_plan(hosted_anyhow(estate))
+    _ = compared_plan(hosted_anyhow(case))
   } else {
-    expect estate.plan(batch: sim.one_of([1, 3, 256])).servers == plain_servers(estate)
+    expect case.plan(batch: sim.one_of([1, 3, 256])).servers == plain_servers(case)
   }
 }
