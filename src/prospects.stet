@@ -272,6 +272,8 @@ pub simd fn Prospects.new(groups: Groups, tariff: Tariff, roster: Roster, at: Si
   owner = roster.ids[at]
   (cpu, memory) = (roster.first_look(groups, :cpu, at), roster.first_look(groups, :memory, at))
   var ranks = roster.ranks_at(groups, tariff, at, cpu, memory)
+
+  // The first look underrates no pair.
   prove every other in 0..at {
     every deal: Deal {
       if roster.matches(groups) and groups.is_real(deal) and deal.joins(owner, roster.ids[other]) {
@@ -333,6 +335,8 @@ inline fn Prospects.take_best(
   var taken = [List<Lead>(), List<Lead>(), List<Lead>()], end = @ranks.size
   while end > 0 {
     invariant 0 <= end <= @ranks.size and every at in end..@ranks.size { @ranks[at] < threshold }
+
+    // A live pair is either still here or among those taken.
     invariant every deal: Deal {
       if (old self).covers(deal) and deal.is_live(is_live) {
         @covers(deal) or any list in taken { leads.any_covers(list, deal) }
